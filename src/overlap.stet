@@ -1,0 +1,32 @@
+// How much of a rotor a wake covers. There are no library calls here, so it runs in vector lanes.
+
+// Returns the fraction of the rotor's disk that's inside the wake's, from their radii and the
+// distance between their centers.
+pub inline fn covered_fraction(rotor: F32, wake: F32, distance: F32) -> F32 {
+  // Where the circles cross, their common chord cuts a cap off each, and the overlap is those two
+  // caps. Unlike the law of cosines, this stays accurate in F32 when the wake is very wide.
+  depth = rotor + wake - distance
+  margin = wake - rotor
+  scale = depth / (2.0 * distance)
+  rotor_cap = cap_fraction(scale * (distance + margin) * (1.0 / rotor))
+  wake_cap = cap_fraction(scale * (distance - margin) * (1.0 / wake))
+  area_ratio = (wake * wake) * (1.0 / (rotor * rotor))
+
+  nested = if margin >= 0.0 { 1.0 } else { area_ratio }
+  crossing = rotor_cap + wake_cap * area_ratio
+  if depth <= 0.0 { 0.0 } else if distance <= margin.abs() { nested } else { crossing }
+}
+
+// Returns the fraction of a disk of radius 1 that's in a cap of this height, from 0 to 2.
+inline fn cap_fraction(height: F32) -> F32 {
+  // A cap of more than half the disk is what a smaller one leaves. Rounding can take a height just
+  // past 2, which is why this needs `abs`.
+  h = (if height > 1.0 { 2.0 - height } else { height }).abs()
+
+  // The exact fraction is (acos(1 - h) - (1 - h) sqrt(2h - h^2)) / pi. That's h^1.5 times a smooth
+  // function, which this polynomial interpolates at six Chebyshev points, to within 2e-7.
+  high_terms = -0.00177182441 + h * (-0.0000170404746 + h * -0.000394187421)
+  smooth = 0.600210877 + h * (-0.0900343407 + h * (-0.00799348444 + h * high_terms))
+  smaller = h * h.sqrt() * smooth
+  if height > 1.0 { 1.0 - smaller } else { smaller }
+}
