@@ -2,6 +2,7 @@
 // the program's data, and must call none of its code.
 import math { pi }
 import ./curve { Point }
+import ./farm { Farm }
 
 // Returns the power and the thrust coefficient.
 pub fn look_up(points: [Point], speed: F64) -> (F64, F64) {
@@ -29,4 +30,22 @@ fn cap_area(radius: F64, other: F64, distance: F64) -> F64 {
   cosine = (distance * distance + radius * radius - other * other) / (2.0 * distance * radius)
   angle = 2.0 * cosine.clamp(-1.0, 1.0).acos()
   radius * radius * (angle - angle.sin()) / 2.0
+}
+
+// Returns how far the target is behind the source, and how far from the middle of its wake.
+pub fn offsets(farm: Farm, direction: F64, source: Int, target: Int) -> (F64, F64) {
+  (from, to) = (farm.turbines[source], farm.turbines[target])
+  (east, north) = (to.x - from.x, to.y - from.y)
+  distance = east.hypot(north)
+  angle = east.atan2(north) - (direction + 180.0).to_radians()
+  (distance * angle.cos(), (distance * angle.sin()).hypot(to.hub_height - from.hub_height))
+}
+
+// Returns the share of the deficit just behind the source that the target feels.
+pub fn share_felt(farm: Farm, direction: F64, source: Int, target: Int) -> F64 {
+  (behind, off_center) = offsets(farm, direction, source, target)
+  if behind <= 0.0 { return 0.0 }
+  radius = farm.turbines[source].diameter / 2.0
+  cone = radius + farm.expansion * behind
+  covered_fraction(farm.turbines[target].diameter / 2.0, cone, off_center) * (radius / cone).powi(2)
 }

@@ -1,5 +1,7 @@
 // Inputs that several modules' tests share.
+import random
 import ./curve { Curve, Point }
+import ./farm { Farm, Turbine }
 
 pub fn curve_of(rows: [(F64, F64, F64)]) -> Curve {
   var built = Curve.new()
@@ -26,4 +28,36 @@ pub fn large_model() -> Curve {
     (25.0, 5000.0, 0.06),
     (30.0, 2000.0, 0.03),
   ])
+}
+
+// Small turbines at these places. 800 m behind one, its wake is twice as wide, and so slows the
+// wind by an eighth.
+pub fn farm_at(places: [(F64, F64)]) -> Farm {
+  var turbines = List<Turbine>()
+  for index, (x, y) in places {
+    turbines.push(Turbine { name: "T{index}", x, y, hub_height: 70.0, diameter: 80.0, model: 0 })
+  }
+
+  Farm { turbines, curves: [small_model()], expansion: 0.05 }
+}
+
+// A crowded, uneven grid of both models, in no order and far from the map's origin.
+pub fn random_farm(edit rng: random.Rng, count: Size) -> Farm {
+  columns = rng.between(1, 8)
+  var turbines = List<Turbine>()
+  for index in 0..count {
+    model = rng.below(2)
+    turbines.push(Turbine {
+      name: "T{index}",
+      x: 423_000.0 + 300.0 * F64(index % columns) + 150.0 * rng.float(),
+      y: 6_150_000.0 + 300.0 * F64(index / columns) + 150.0 * rng.float(),
+      hub_height: 70.0 + 50.0 * rng.float(),
+      diameter: if model == 0 { 80.0 } else { 126.0 },
+      model,
+    })
+  }
+
+  rng.shuffle(edit turbines)
+  expansion = [0.0, 0.04, 0.075, 0.3][rng.below(4)]
+  Farm { turbines, curves: [small_model(), large_model()], expansion }
 }

@@ -1,0 +1,22 @@
+// The turbines, and where they stand. Lengths are in meters.
+import ./curve { Curve }
+
+// These ranges hold any map grid on Earth, and any rotor from a wind tunnel's upward.
+pub type Coordinate = F64 where -1e8 <= it <= 1e8, "must be within 100,000,000 of 0"
+pub type Diameter = F64 where 0.01 <= it <= 1e4, "must be from 0.01 to 10,000"
+
+// How much a wake's radius grows for each meter downwind.
+pub type Expansion = F64 where 0.0 <= it <= 1.0, "must be from 0 to 1"
+
+// x is to the east and y to the north. `model` is an index into the farm's curves.
+pub data Turbine {
+  name: Text,
+  x: Coordinate,
+  y: Coordinate,
+  hub_height: Coordinate,
+  diameter: Diameter,
+  model: Size,
+}
+
+// Everywhere else, a turbine is known by its index in `turbines`.
+pub data Farm { turbines: List<Turbine>, curves: List<Curve>, expansion: Expansion }
