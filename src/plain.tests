@@ -49,3 +49,27 @@ pub fn share_felt(farm: Farm, direction: F64, source: Int, target: Int) -> F64 {
   cone = radius + farm.expansion * behind
   covered_fraction(farm.turbines[target].diameter / 2.0, cone, off_center) * (radius / cone).powi(2)
 }
+
+// `deficits[target][source]` is the fraction of the free wind that one takes from the other.
+pub data Solution { power: List<F64>, deficits: List<List<F64>> }
+
+pub fn solve(farm: Farm, direction: F64, free: F64, stopped: [Size]) -> Solution {
+  count = farm.turbines.size
+  order =
+    List.filled_by(count, index => index).sorted_by(index => offsets(farm, direction, 0, index).0)
+  var power = List.filled(count, 0.0), deficits = List.filled(count, List.filled(count, 0.0))
+  for source in order {
+    if stopped.any(turbine => turbine == source) { continue }
+    speed = free * max(1.0 - sum_of_squares(deficits[source]).sqrt(), 0.0)
+    (kilowatts, thrust) = look_up(farm.curves[farm.turbines[source].model].points, speed)
+    power[source] = kilowatts
+    for target in 0..count {
+      share = share_felt(farm, direction, source, target)
+      deficits[target][source] = share * (1.0 - (1.0 - min(thrust, 1.0)).sqrt())
+    }
+  }
+
+  Solution { power, deficits }
+}
+
+fn sum_of_squares(values: [F64]) -> F64 { values.sum(value => value * value) }
