@@ -3,6 +3,7 @@
 import math { pi }
 import ./curve { Point }
 import ./farm { Farm }
+import ./wind { Wind }
 
 // Returns the power and the thrust coefficient.
 pub fn look_up(points: [Point], speed: F64) -> (F64, F64) {
@@ -73,3 +74,20 @@ pub fn solve(farm: Farm, direction: F64, free: F64, stopped: [Size]) -> Solution
 }
 
 fn sum_of_squares(values: [F64]) -> F64 { values.sum(value => value * value) }
+
+pub fn gross_energy(farm: Farm, winds: [Wind], turbine: Int) -> F64 {
+  points = farm.curves[farm.turbines[turbine].model].points
+  winds.sum(wind => wind.hours * look_up(points, wind.speed).0)
+}
+
+// Returns what each turbine makes.
+pub fn net_energy(farm: Farm, winds: [Wind], stopped: [Size]) -> List<F64> {
+  var energy = List.filled(farm.turbines.size, 0.0)
+  for wind in winds {
+    for turbine, power in solve(farm, wind.direction, wind.speed, stopped).power {
+      energy[turbine] += wind.hours * power
+    }
+  }
+
+  energy
+}

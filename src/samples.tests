@@ -2,6 +2,7 @@
 import random
 import ./curve { Curve, Point }
 import ./farm { Farm, Turbine }
+import ./wind { Wind }
 
 pub fn curve_of(rows: [(F64, F64, F64)]) -> Curve {
   var built = Curve.new()
@@ -61,3 +62,18 @@ pub fn random_farm(edit rng: random.Rng, count: Size) -> Farm {
   expansion = [0.0, 0.04, 0.075, 0.3][rng.below(4)]
   Farm { turbines, curves: [small_model(), large_model()], expansion }
 }
+
+// There are only two directions, so that one often has more speeds than a row can hold.
+pub fn random_winds(edit rng: random.Rng, count: Size) -> List<Wind> {
+  directions = [360.0 * rng.float(), 360.0 * rng.float()]
+  var winds = List<Wind>()
+  for _ in 0..count {
+    direction = directions[rng.below(2)]
+    winds.push(Wind { direction, speed: 32.0 * rng.float(), hours: 8.0 * rng.float() })
+  }
+
+  winds
+}
+
+// How far one turbine's energy may be from the plain version's: 0.001% of 2,000 kW, for that long.
+pub fn tolerance(winds: [Wind]) -> F64 { 0.02 * winds.sum(wind => wind.hours) }

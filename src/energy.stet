@@ -1,0 +1,73 @@
+// What a farm makes and loses over a period, with every turbine running. Energy is in kWh.
+import parallel
+import ./farm { Farm }
+import ./flow { Flow, LaneSet }
+import ./row { Row, dot, lanes, minus, zeros }
+import ./wake_map { WakeMap }
+import ./wind { Wind, by_direction }
+
+// `gross` is what a turbine would make in the free wind, and `lost` is what wakes take from that.
+pub data Energy { gross: F64 = 0.0, lost: F64 = 0.0 }
+
+pub fn Energy.add(edit self, other: Energy) {
+  @gross += other.gross
+  @lost += other.lost
+}
+
+// One direction's winds, one to a lane. `free_power` has a row for each model.
+type Batch { speeds: Row, hours: Row, free_power: List<Row> }
+
+// This doesn't depend on the number of cores, so that the sums round the same way everywhere.
+const parts = 64
+
+// Returns each turbine's energy.
+pub fn by_turbine(farm: Farm, winds: [Wind]) -> List<Energy> {
+  groups = by_direction(winds)
+  parallel.fold(
+    groups.size,
+    parts,
+    List.filled(farm.turbines.size, Energy {}),
+    (edit totals, index) => {
+      map = WakeMap.new(farm, groups[index][0].direction)
+      solve_each(
+        farm,
+        map,
+        groups[index],
+        (batch, flow) => add_energy(edit totals, farm, batch, flow),
+      )
+    },
+    (edit totals, take more) => {
+      for turbine, energy in more { totals[turbine].add(energy) }
+    },
+  )
+}
+
+// Solves the farm for each batch of the winds, which all come from the map's direction.
+fn solve_each(farm: Farm, map: WakeMap, winds: [Wind], visit: fn(Batch, Flow)) {
+  none_stopped = List.filled(farm.turbines.size, LaneSet(0))
+  var flow = Flow.new(farm)
+  for chunk in winds.chunks(lanes) {
+    batch = Batch.new(farm, chunk)
+    flow.solve(farm, map, batch.speeds, none_stopped)
+    visit(batch, flow)
+  }
+}
+
+// Spare lanes last for no time. They repeat a speed, which keeps the search of a curve short.
+simd fn Batch.new(farm: Farm, winds: [Wind]) -> Batch {
+  var speeds = [F32(winds[0].speed); lanes], hours = zeros
+  for k, wind in winds {
+    speeds[k] = F32(wind.speed)
+    hours[k] = F32(wind.hours)
+  }
+
+  Batch { speeds, hours, free_power: farm.curves.map(curve => curve.at(speeds).0) }
+}
+
+simd fn add_energy(edit totals: [Energy], farm: Farm, batch: Batch, flow: Flow) {
+  for turbine, power in flow.power {
+    free_power = batch.free_power[farm.turbines[turbine].model]
+    totals[turbine].gross += dot(batch.hours, free_power)
+    totals[turbine].lost += dot(batch.hours, minus(free_power, power))
+  }
+}

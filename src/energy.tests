@@ -1,0 +1,27 @@
+import random
+import ./plain
+import ./samples { farm_at, random_farm, random_winds, tolerance }
+
+const three_winds = [
+  Wind { direction: 270.0, speed: 8.0, hours: 30.0 },
+  Wind { direction: 90.0, speed: 8.0, hours: 10.0 },
+  Wind { direction: 0.0, speed: 8.0, hours: 60.0 },
+]
+
+test "two turbines lose 200 kW for as long as each is behind the other" {
+  expect by_turbine(farm_at([(0.0, 0.0), (800.0, 0.0)]), three_winds)
+    == [Energy { gross: 100_000.0, lost: 2000.0 }, Energy { gross: 100_000.0, lost: 6000.0 }]
+}
+
+test "each turbine's energy matches the plain version" (seed: u32) {
+  var rng = random.new(seed)
+  farm = random_farm(edit rng, rng.between(1, 20))
+  winds = random_winds(edit rng, rng.below(40))
+  net = plain.net_energy(farm, winds, [])
+  totals = by_turbine(farm, winds)
+  expect totals.size == net.size
+  for turbine, energy in totals {
+    expect energy.gross.is_near(plain.gross_energy(farm, winds, turbine), tolerance(winds))
+    expect (energy.gross - energy.lost).is_near(net[turbine], tolerance(winds))
+  }
+}
