@@ -20,6 +20,8 @@ type Batch { speeds: Row, hours: Row, free_power: List<Row> }
 // This doesn't depend on the number of cores, so that the sums round the same way everywhere.
 const parts = 64
 
+const directions_at_once = 16
+
 // Returns each turbine's energy.
 pub fn by_turbine(farm: Farm, winds: [Wind]) -> List<Energy> {
   groups = by_direction(winds)
@@ -40,6 +42,35 @@ pub fn by_turbine(farm: Farm, winds: [Wind]) -> List<Energy> {
       for turbine, energy in more { totals[turbine].add(energy) }
     },
   )
+}
+
+// Returns a table in which `[target][source]` is the energy that one turbine takes from another.
+// Wakes add up as squares, so in each wind, a turbine's loss is shared out by those squares.
+pub fn by_pair(farm: Farm, winds: [Wind]) -> List<List<F32>> {
+  count = farm.turbines.size
+  var taken = List.filled(count, List.filled(count, F32(0)))
+
+  // The table is too large to give each core a copy. So they work out a few directions, and then
+  // add those to it, each in its own rows.
+  for groups in by_direction(winds).chunks(directions_at_once) {
+    found = parallel.map(groups, group => wake_losses(farm, group))
+    taken.parallel_each((target, edit sources) => {
+      for (map, losses) in found {
+        first = map.first_wake_on(target)
+        for index, wake in map.wakes_on(target) { sources[wake.source] += losses[first + index] }
+      }
+    })
+  }
+
+  taken
+}
+
+// Returns the map for the winds' one direction, and the energy that each of its wakes takes.
+fn wake_losses(farm: Farm, winds: [Wind]) -> (WakeMap, List<F32>) {
+  map = WakeMap.new(farm, winds[0].direction)
+  var losses = List.filled(map.wake_count(), F32(0))
+  solve_each(farm, map, winds, (batch, flow) => add_losses(edit losses, farm, map, batch, flow))
+  (map, losses)
 }
 
 // Solves the farm for each batch of the winds, which all come from the map's direction.
@@ -69,5 +100,20 @@ simd fn add_energy(edit totals: [Energy], farm: Farm, batch: Batch, flow: Flow) 
     free_power = batch.free_power[farm.turbines[turbine].model]
     totals[turbine].gross += dot(batch.hours, free_power)
     totals[turbine].lost += dot(batch.hours, minus(free_power, power))
+  }
+}
+
+simd fn add_losses(edit losses: [F32], farm: Farm, map: WakeMap, batch: Batch, flow: Flow) {
+  for target, felt in flow.felt {
+    lost = minus(batch.free_power[farm.turbines[target].model], flow.power[target])
+    var lost_per_felt = zeros
+    for k in 0..lanes {
+      lost_per_felt[k] = if felt[k] > 0.0 { batch.hours[k] * lost[k] / felt[k] } else { 0.0 }
+    }
+
+    first = map.first_wake_on(target)
+    for index, wake in map.wakes_on(target) {
+      losses[first + index] += wake.weight * dot(flow.cast[wake.source], lost_per_felt)
+    }
   }
 }

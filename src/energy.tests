@@ -25,3 +25,34 @@ test "each turbine's energy matches the plain version" (seed: u32) {
     expect (energy.gross - energy.lost).is_near(net[turbine], tolerance(winds))
   }
 }
+
+test "only a turbine that's sometimes upwind is blamed" {
+  farm = farm_at([(0.0, 0.0), (800.0, 0.0)])
+  expect by_pair(farm, three_winds) == [[0.0, 2000.0], [6000.0, 0.0]]
+  expect by_pair(farm, three_winds[..1]) == [[0.0, 0.0], [6000.0, 0.0]]
+}
+
+test "who shades whom matches the plain version" (seed: u32) {
+  var rng = random.new(seed)
+  farm = random_farm(edit rng, rng.between(1, 20))
+  winds = random_winds(edit rng, rng.below(40))
+  taken = by_pair(farm, winds)
+  for target, sources in plain.shading(farm, winds) {
+    for source, lost in sources {
+      expect F64(taken[target][source]).is_near(lost, tolerance(winds))
+    }
+  }
+}
+
+test "over many directions, what others take from a turbine adds up to its loss" (seed: u32) {
+  var rng = random.new(seed)
+  farm = random_farm(edit rng, rng.between(1, 12))
+  var winds = random_winds(edit rng, parts + 5)
+  for edit wind in winds { wind.direction = 360.0 * rng.float() }
+
+  taken = by_pair(farm, winds)
+  for target, energy in by_turbine(farm, winds) {
+    expect taken[target].sum(lost => F64(lost)).is_near(energy.lost, 1e-6 * energy.gross)
+    expect taken[target][target] == 0.0
+  }
+}

@@ -91,3 +91,21 @@ pub fn net_energy(farm: Farm, winds: [Wind], stopped: [Size]) -> List<F64> {
 
   energy
 }
+
+// Returns the energy that's taken from each turbine by each other.
+pub fn shading(farm: Farm, winds: [Wind]) -> List<List<F64>> {
+  var taken = List.filled(farm.turbines.size, List.filled(farm.turbines.size, 0.0))
+  for wind in winds {
+    solution = solve(farm, wind.direction, wind.speed, [])
+    for target, deficits in solution.deficits {
+      lost = gross_energy(farm, [wind], target) - wind.hours * solution.power[target]
+      for source, deficit in deficits {
+        if deficit > 0.0 {
+          taken[target][source] += lost * deficit * deficit / sum_of_squares(deficits)
+        }
+      }
+    }
+  }
+
+  taken
+}

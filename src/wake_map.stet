@@ -48,6 +48,11 @@ pub inline fn WakeMap.wakes_on(self, turbine: Size) -> [Wake] {
   @wakes[@starts[turbine]..@starts[turbine + 1]]
 }
 
+// The map's wakes are numbered from 0, and those on one turbine are consecutive.
+pub fn WakeMap.first_wake_on(self, turbine: Size) -> Size { @starts[turbine] }
+
+pub fn WakeMap.wake_count(self) -> Size { @wakes.size }
+
 // Cones are narrow, so a rotor can only be reached from a strip of the farm that runs upwind from
 // it. That strip is one run of the columns, and usually a small part of them.
 simd fn WakeMap.find_wakes(edit self, rotors: [Rotor], expansion: F64) {
