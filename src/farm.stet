@@ -20,3 +20,10 @@ pub data Turbine {
 
 // Everywhere else, a turbine is known by its index in `turbines`.
 pub data Farm { turbines: List<Turbine>, curves: List<Curve>, expansion: Expansion }
+
+// A rotor turns to face the wind, so it needs a whole sphere to itself.
+pub fn Turbine.collides_with(self, other: Turbine) -> Bool {
+  (east, north, up) = (@x - other.x, @y - other.y, @hub_height - other.hub_height)
+  clearance = (@diameter + other.diameter) / 2.0
+  east * east + north * north + up * up < clearance * clearance
+}

@@ -1,0 +1,115 @@
+// Reads the operator's CSV files, and checks everything that the other modules rely on.
+import csv
+import ./curve { Curve, Kilowatts, Point, Speed, Thrust }
+import ./farm { Coordinate, Diameter, Expansion, Farm, Turbine }
+import ./wind { Wind }
+
+const hours_per_year = 8760.0
+
+// What's wrong with an input, in words for the operator.
+pub data Invalid { message: Text }
+
+type Name = Text where not it.is_empty(), "can't be blank"
+type Direction = F64 where 0.0 <= it <= 360.0, "must be from 0 to 360"
+type Frequency = F64 where it >= 0.0, "can't be negative"
+
+data CurveRow { model: Name, speed_mps: Speed, power_kw: Kilowatts, thrust_coefficient: Thrust }
+
+data TurbineRow {
+  name: Name,
+  x_m: Coordinate,
+  y_m: Coordinate,
+  hub_height_m: Coordinate,
+  diameter_m: Diameter,
+  model: Name,
+}
+
+data RoseRow { direction_deg: Direction, speed_mps: Speed, frequency: Frequency }
+
+CurveRow is csv.Csv
+TurbineRow is csv.Csv
+RoseRow is csv.Csv
+
+// Returns each model's curve, by its name.
+pub fn read_curves(text: Str) -> Map<Text, Curve> {
+  var curves = Map<Text, Curve>()
+  for (line, row) in numbered_rows<CurveRow>(text) {
+    point = Point { speed: row.speed_mps, power: row.power_kw, thrust: row.thrust_coefficient }
+    curves.get_or_insert(row.model, Curve.new()).add(point) catch _ {
+      fail on_line(line, "the speeds of model {row.model} must rise from row to row")
+    }
+  }
+
+  for model, curve in curves {
+    if curve.points.size < 2 {
+      fail Invalid { message: "model {model} needs at least two rows" }
+    }
+  }
+
+  curves
+}
+
+pub fn read_farm(text: Str, curves: Map<Text, Curve>, expansion: Expansion) -> Farm {
+  models = curves.keys()
+  var turbines = List<Turbine>(), names = Set<Text>()
+  for (line, row) in numbered_rows<TurbineRow>(text) {
+    if names.has(row.name) {
+      fail on_line(line, "there's already a turbine named {row.name}")
+    }
+
+    model = models.find(row.model) else fail on_line(line, "there's no curve for model {row.model}")
+    turbine = Turbine {
+      name: row.name,
+      x: row.x_m,
+      y: row.y_m,
+      hub_height: row.hub_height_m,
+      diameter: row.diameter_m,
+      model,
+    }
+
+    // This also catches positions that were given in degrees or kilometers.
+    if turbines.first_where(earlier => earlier.collides_with(turbine)) is some(other) {
+      fail on_line(line, "the rotors of {other.name} and {row.name} would collide")
+    }
+
+    names.add(row.name)
+    turbines.push(turbine)
+  }
+
+  Farm { turbines, curves: curves.values(), expansion }
+}
+
+// Returns a year's winds. The frequencies may be in any unit, since only their shares count.
+pub fn read_rose(text: Str) -> List<Wind> {
+  rows = numbered_rows<RoseRow>(text).map(((_, row)) => row)
+  total = rows.sum(row => row.frequency)
+  if total == 0.0 { fail Invalid { message: "the frequencies are all 0" } }
+  if not total.is_finite() {
+    fail Invalid { message: "the frequencies are too large to add up" }
+  }
+
+  rows.map(row => Wind {
+    direction: row.direction_deg,
+    speed: row.speed_mps,
+    hours: row.frequency / total * hours_per_year,
+  })
+}
+
+// Returns each row after the header, with its line number. There has to be at least one.
+fn numbered_rows<T: csv.Csv + Owned>(text: Str) -> List<(Size, T)> {
+  var rows = List<(Size, T)>()
+  {
+    var reader = csv.named_reader(text, ',')
+    while reader.next() {
+      if reader.row.all(cell => cell.is_blank()) { continue }  // A spreadsheet's empty row.
+      rows.push((reader.line, reader.decode<T>(csv.RecordOptions { trim_cells: true })))
+    }
+  } catch problem {
+    fail Invalid { message: "{problem}" }
+  }
+
+  if rows.is_empty() { fail Invalid { message: "it has no rows of data" } }
+  rows
+}
+
+fn on_line(line: Size, problem: Str) -> Invalid { Invalid { message: "{problem}, on line {line}" } }
