@@ -1,0 +1,58 @@
+// These run the real main on a simulated machine, with figures that were worked by hand. In a wind
+// of 8 m/s each turbine makes 1,000 kW, or 800 kW when it's behind the other.
+import server/scenarios { CommandResult, run_command, write_file }
+
+const turbines = "name,x_m,y_m,hub_height_m,diameter_m,model\nWest,0,0,70,80,a\nEast,800,0,70,80,a"
+const curves = "model,speed_mps,power_kw,thrust_coefficient\na,4,200,0.75\na,13,2000,0.75"
+const rose = "direction_deg,speed_mps,frequency\n270,8,30\n90,8,10\n0,8,60"
+
+fn with_files(scene: fn()) {
+  scenarios.run(
+    main,
+    autostart: false,
+    files: [("turbines", turbines), ("curves", curves), ("rose", rose)],
+    scene,
+  )
+}
+
+fn wakes(arguments: Str) -> CommandResult { run_command("{arguments} -t turbines -c curves") }
+
+fn printed(lines: [Str]) -> CommandResult { CommandResult { stdout: lines.join("\n") + "\n" } }
+
+fn refused(message: Str) -> CommandResult {
+  CommandResult { exit_code: 2, stderr: "wakes: {message}\n" }
+}
+
+test "losses lists each turbine's year, and the farm's" with scenarios {
+  with_files(() => {
+    expect wakes("losses rose") == printed([
+      "turbine     gross MWh   net MWh  lost MWh   lost",
+      "West          8,760.0   8,584.8     175.2  2.00%",
+      "East          8,760.0   8,234.4     525.6  6.00%",
+      "whole farm   17,520.0  16,819.2     700.8  4.00%",
+    ])
+  })
+}
+
+test "a wake that widens faster takes less" with scenarios {
+  // The cone is four times as wide as the rotor, so the wind is slowed by a 32nd, or 50 kW.
+  with_files(() => {
+    expect wakes("losses rose --expansion 0.15").stdout.ends_with("175.2  1.00%\n")
+  })
+}
+
+test "a year of calm has no percentage lost" with scenarios {
+  with_files(() => {
+    write_file("calm", "direction_deg,speed_mps,frequency\n0,0,1")
+    expect wakes("losses calm").stdout.ends_with("whole farm        0.0      0.0       0.0     -\n")
+  })
+}
+
+test "a missing file, a wrong file and a bad option all exit with 2" with scenarios {
+  with_files(() => {
+    write_file("bad", "direction_deg,speed_mps,frequency\n400,8,1")
+    expect wakes("losses bad") == refused("bad: direction_deg: must be from 0 to 360, on line 2")
+    expect wakes("losses missing") == refused("missing: no such file or folder")
+    expect wakes("losses rose --expansion 2").exit_code == 2
+  })
+}

@@ -1,0 +1,23 @@
+#!/bin/sh
+# Runs the built program, with its real vector instructions, on a farm of 1,024 turbines.
+set -e
+
+awk 'BEGIN {
+  print "name,x_m,y_m,hub_height_m,diameter_m,model"
+  for (i = 0; i < 1024; i++)
+    printf "T%d,%d,%d,70,80,a\n", i, 424000 + 800 * (i % 32), 6151000 + 1400 * int(i / 32)
+}' > turbines.csv
+printf 'model,speed_mps,power_kw,thrust_coefficient\na,4,200,0.75\na,13,2000,0.75\n' > curves.csv
+
+wakes() { "$PROGRAM" -t turbines.csv -c curves.csv "$@"; }
+
+# In a west wind no wake reaches the next row, and the turbine n places upwind takes 0.5 / (n + 1)^2
+# of the wind. That gives every turbine's loss in closed form.
+printf 'direction_deg,speed_mps,frequency\n270,8,1\n' > west.csv
+wakes losses west.csv > out
+tr -d , < out | awk '/^T/ {
+  squares = 0
+  for (n = 1; n <= substr($1, 2) % 32; n++) squares += (0.5 / (n + 1) ^ 2) ^ 2
+  error = $4 - 8.76 * 200 * 8 * sqrt(squares)
+  if (-0.06 < error && error < 0.06) right++; else print "wrong loss: " $0
+} END { exit right != 1024 }'
