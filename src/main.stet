@@ -6,12 +6,14 @@ import ./energy
 import ./farm { Expansion }
 import ./input { Invalid }
 import ./report
+import ./wind { Width, spread }
 
 // Works out the wake losses of a wind farm.
 data Options {
   turbines: cli.File,           // a CSV of name, x_m, y_m, hub_height_m, diameter_m, model
   curves: cli.File,             // a CSV of model, speed_mps, power_kw, thrust_coefficient
   expansion: Expansion = 0.05,  // how much a wake's radius grows for each meter downwind
+  spread: Width = 0.0,          // spread each wind direction over a sector this many degrees wide
   command: Command,
 }
 
@@ -34,7 +36,7 @@ fn run(options: Options) -> Text {
   farm = load(options.turbines, text => input.read_farm(text, curves, options.expansion))
   match options.command {
     :losses(rose) => {
-      winds = load(rose, text => input.read_rose(text))
+      winds = load(rose, text => spread(input.read_rose(text), options.spread))
       report.losses(farm, energy.by_turbine(farm, winds))
     }
   }

@@ -41,6 +41,15 @@ test "a wake that widens faster takes less" with scenarios {
   })
 }
 
+test "a wind that's spread all round costs both turbines the same" with scenarios {
+  with_files(() => {
+    output = wakes("losses rose --spread 360").stdout
+    lines = output.lines()
+    expect lines[1].trim_prefix("West") == lines[2].trim_prefix("East")
+    expect not lines[1].ends_with("0.00%")
+  })
+}
+
 test "a year of calm has no percentage lost" with scenarios {
   with_files(() => {
     write_file("calm", "direction_deg,speed_mps,frequency\n0,0,1")

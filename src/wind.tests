@@ -4,3 +4,19 @@ test "winds are grouped by direction, whatever their order, without those that n
   gale = Wind { ..west, speed: 20.0 }
   expect by_direction([gale, north, Wind { ..north, hours: 0.0 }, west]) == [[north], [west, gale]]
 }
+
+test "a sector is centered on its direction, and wraps around north" {
+  winds = spread([Wind { direction: 0.0, speed: 7.0, hours: 8.0 }], 4.0)
+  expect winds.map(wind => wind.direction) == [358.5, 359.5, 0.5, 1.5]
+  expect winds.all(wind => wind.speed == 7.0 and wind.hours == 2.0)
+}
+
+test "a sector of up to a degree is just its direction" {
+  west = Wind { direction: 270.0, speed: 5.0, hours: 2.0 }
+  expect spread([west], each(0.0, 0.5, 1.0)) == [west]
+}
+
+test "spreading keeps the hours" (width: Width) {
+  winds = spread([Wind { direction: 10.0, speed: 7.0, hours: 8.0 }], width)
+  expect winds.sum(wind => wind.hours).is_near(8.0, 1e-9)
+}
