@@ -18,7 +18,14 @@ data Options {
 }
 
 type Command =
-  | losses(rose: cli.File)  // each turbine's yearly energy and losses
+  | losses(rose: cli.File)                   // each turbine's yearly energy and losses
+  | shading(rose: cli.File, ShadingOptions)  // who shades whom, and what that costs in a year
+
+data ShadingOptions {
+  top: Size = 20,  // how many pairs to list
+}
+
+ShadingOptions is cli.Cli
 
 Options is cli.Cli {
   turbines as "-t --turbines", curves as "-c --curves", command as "COMMAND"
@@ -38,6 +45,10 @@ fn run(options: Options) -> Text {
     :losses(rose) => {
       winds = load(rose, text => spread(input.read_rose(text), options.spread))
       report.losses(farm, energy.by_turbine(farm, winds))
+    }
+    :shading(rose, shading) => {
+      winds = load(rose, text => spread(input.read_rose(text), options.spread))
+      report.shading(farm, energy.by_pair(farm, winds), shading.top)
     }
   }
 }

@@ -57,6 +57,23 @@ test "a year of calm has no percentage lost" with scenarios {
   })
 }
 
+test "shading lists the costliest pairs first" with scenarios {
+  with_files(() => {
+    lines = ["turbine  shades  lost MWh", "West     East       525.6", "East     West       175.2"]
+    expect wakes("shading rose") == printed(lines)
+    expect wakes("shading rose --top 1") == printed(lines[..2])
+    expect wakes("shading rose --top 0") == printed(lines[..1])
+  })
+}
+
+test "a wake that shelters a turbine from a storm is a negative loss" with scenarios {
+  with_files(() => {
+    write_file("curves", curves + "\na,23,1000,0.75")
+    write_file("storm", "direction_deg,speed_mps,frequency\n270,16,1")
+    expect wakes("shading storm").stdout.ends_with("West     East    -1,752.0\n")
+  })
+}
+
 test "a missing file, a wrong file and a bad option all exit with 2" with scenarios {
   with_files(() => {
     write_file("bad", "direction_deg,speed_mps,frequency\n400,8,1")

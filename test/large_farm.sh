@@ -21,3 +21,12 @@ tr -d , < out | awk '/^T/ {
   error = $4 - 8.76 * 200 * 8 * sqrt(squares)
   if (-0.06 < error && error < 0.06) right++; else print "wrong loss: " $0
 } END { exit right != 1024 }'
+
+# With 360 directions and 30 speeds, the worst pairs are neighbors in a row.
+awk 'BEGIN {
+  print "direction_deg,speed_mps,frequency"
+  for (direction = 0; direction < 360; direction += 30)
+    for (speed = 1; speed <= 30; speed++) print direction "," speed ",1"
+}' > rose.csv
+wakes shading rose.csv --spread 30 --top 100 > out
+awk '/^T/ && (substr($1, 2) - substr($2, 2)) ^ 2 == 1 { right++ } END { exit right != 100 }' out
