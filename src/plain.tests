@@ -109,3 +109,7 @@ pub fn shading(farm: Farm, winds: [Wind]) -> List<List<F64>> {
 
   taken
 }
+
+pub fn stop_cost(farm: Farm, winds: [Wind], stopped: [Size]) -> F64 {
+  net_energy(farm, winds, []).sum() - net_energy(farm, winds, stopped).sum()
+}
