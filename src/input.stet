@@ -2,6 +2,7 @@
 import csv
 import ./curve { Curve, Kilowatts, Point, Speed, Thrust }
 import ./farm { Coordinate, Diameter, Expansion, Farm, Turbine }
+import ./shift { Shift }
 import ./wind { Wind }
 
 const hours_per_year = 8760.0
@@ -12,6 +13,7 @@ pub data Invalid { message: Text }
 type Name = Text where not it.is_empty(), "can't be blank"
 type Direction = F64 where 0.0 <= it <= 360.0, "must be from 0 to 360"
 type Frequency = F64 where it >= 0.0, "can't be negative"
+type Hours = F64 where 0.0 < it <= 1e6, "must be above 0, and at most 1,000,000"
 
 data CurveRow { model: Name, speed_mps: Speed, power_kw: Kilowatts, thrust_coefficient: Thrust }
 
@@ -26,9 +28,18 @@ data TurbineRow {
 
 data RoseRow { direction_deg: Direction, speed_mps: Speed, frequency: Frequency }
 
+data ForecastRow {
+  shift: Name,
+  crews: Size,
+  hours: Hours,
+  direction_deg: Direction,
+  speed_mps: Speed,
+}
+
 CurveRow is csv.Csv
 TurbineRow is csv.Csv
 RoseRow is csv.Csv
+ForecastRow is csv.Csv
 
 // Returns each model's curve, by its name.
 pub fn read_curves(text: Str) -> Map<Text, Curve> {
@@ -93,6 +104,49 @@ pub fn read_rose(text: Str) -> List<Wind> {
     speed: row.speed_mps,
     hours: row.frequency / total * hours_per_year,
   })
+}
+
+// Returns the shifts in the order that they first appear. A shift has a row for each of its winds.
+pub fn read_forecast(text: Str) -> List<Shift> {
+  var shifts = Map<Text, Shift>()
+  for (line, row) in numbered_rows<ForecastRow>(text) {
+    edit shift =
+      shifts.get_or_insert(row.shift, Shift { name: row.shift, crews: row.crews, winds: [] })
+    if row.crews != shift.crews {
+      fail on_line(line, "shift {row.shift} must have the same crews in every row")
+    }
+
+    shift.winds.push(Wind { direction: row.direction_deg, speed: row.speed_mps, hours: row.hours })
+  }
+
+  if shifts.all((_, shift) => shift.crews == 0) { fail Invalid { message: "no shift has a crew" } }
+  shifts.values()
+}
+
+// Returns the turbines that have these names, in the farm's order.
+pub fn find_turbines(farm: Farm, names: [Text]) -> List<Size> {
+  // Each turbine that's named is there once, however often it's named, and no other is.
+  claim if succeeds {
+    every index, turbine in farm.turbines {
+      result.count(found => found == index) == Int(names.has(turbine.name))
+    }
+  }
+
+  // A name is never passed over.
+  claim succeeds == names.all(name => farm.turbines.any(turbine => turbine.name == name))
+
+  for name in names {
+    if not farm.turbines.any(turbine => turbine.name == name) {
+      fail Invalid { message: "there's no turbine named {name}" }
+    }
+  }
+
+  var named = List<Size>()
+  for index, turbine in farm.turbines {
+    if names.has(turbine.name) { named.push(index) }
+  }
+
+  named
 }
 
 // Returns each row after the header, with its line number. There has to be at least one.

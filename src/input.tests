@@ -1,6 +1,7 @@
 const curves_header = "model,speed_mps,power_kw,thrust_coefficient\n"
 const turbines_header = "name,x_m,y_m,hub_height_m,diameter_m,model\n"
 const rose_header = "direction_deg,speed_mps,frequency\n"
+const forecast_header = "shift,crews,hours,direction_deg,speed_mps\n"
 
 fn farm_from(text: Str) -> Farm {
   curves = read_curves(curves_header + "a,4,200,0.8\nb,3,0,1.1\na,25,2000,0.1\nb,30,5000,0.1\n")
@@ -22,6 +23,10 @@ fn farm_complaint(rows: Str) -> Text {
 
 fn rose_complaint(rows: Str) -> Text {
   complaint(() => { _ = read_rose(rose_header + rows) })
+}
+
+fn forecast_complaint(rows: Str) -> Text {
+  complaint(() => { _ = read_forecast(forecast_header + rows) })
 }
 
 test "columns are found by name, and spaces, other columns and empty rows are ignored" {
@@ -65,4 +70,19 @@ test rose_complaint {
   "0,8,-1"               => "frequency: can't be negative, on line 2"
   "0,8,0"                => "the frequencies are all 0"
   "0,8,1e308\n0,9,1e308" => "the frequencies are too large to add up"
+}
+
+test "a shift's rows are gathered, even if they're apart" {
+  shifts = read_forecast(forecast_header + "tue,2,3,270,8\nmon,0,8,0,5\ntue,2,5,280,9")
+  expect shifts.map(shift => "{shift.name} {shift.crews}") == ["tue 2", "mon 0"]
+  expect shifts[0].winds == [
+    Wind { direction: 270.0, speed: 8.0, hours: 3.0 },
+    Wind { direction: 280.0, speed: 9.0, hours: 5.0 },
+  ]
+}
+
+test forecast_complaint {
+  "mon,2,4,0,8\nmon,3,4,0,8" => "shift mon must have the same crews in every row, on line 3"
+  "mon,2,0,0,8"              => "hours: must be above 0, and at most 1,000,000, on line 2"
+  "mon,0,4,0,8"              => "no shift has a crew"
 }

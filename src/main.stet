@@ -6,9 +6,10 @@ import ./energy
 import ./farm { Expansion }
 import ./input { Invalid }
 import ./report
-import ./wind { Width, spread }
+import ./shift { Shift, cheapest_stops }
+import ./wind { Width, Wind, spread }
 
-// Works out the wake losses of a wind farm.
+// Works out the wake losses of a wind farm, and which turbines are cheapest to stop for service.
 data Options {
   turbines: cli.File,           // a CSV of name, x_m, y_m, hub_height_m, diameter_m, model
   curves: cli.File,             // a CSV of model, speed_mps, power_kw, thrust_coefficient
@@ -20,6 +21,9 @@ data Options {
 type Command =
   | losses(rose: cli.File)                   // each turbine's yearly energy and losses
   | shading(rose: cli.File, ShadingOptions)  // who shades whom, and what that costs in a year
+  | rank(forecast: cli.File, names: Names)   // which of the named turbines cost least to stop
+
+type Names = List<Text> where it.size > 0
 
 data ShadingOptions {
   top: Size = 20,  // how many pairs to list
@@ -37,18 +41,27 @@ fn load<T: Owned>(file: cli.File, parse: fn(Str) -> T fails Invalid) -> T {
   parse(text) catch invalid { fail Invalid { message: "{file.text()}: {invalid.message}" } }
 }
 
+fn load_rose(file: cli.File, width: Width) -> List<Wind> {
+  spread(load(file, text => input.read_rose(text)), width)
+}
+
+fn load_forecast(file: cli.File, width: Width) -> List<Shift> {
+  shifts = load(file, text => input.read_forecast(text))
+  shifts.map(shift => Shift { ..shift, winds: spread(shift.winds, width) })
+}
+
 // Returns what to print.
 fn run(options: Options) -> Text {
   curves = load(options.curves, text => input.read_curves(text))
   farm = load(options.turbines, text => input.read_farm(text, curves, options.expansion))
   match options.command {
-    :losses(rose) => {
-      winds = load(rose, text => spread(input.read_rose(text), options.spread))
-      report.losses(farm, energy.by_turbine(farm, winds))
-    }
+    :losses(rose) => report.losses(farm, energy.by_turbine(farm, load_rose(rose, options.spread)))
     :shading(rose, shading) => {
-      winds = load(rose, text => spread(input.read_rose(text), options.spread))
-      report.shading(farm, energy.by_pair(farm, winds), shading.top)
+      report.shading(farm, energy.by_pair(farm, load_rose(rose, options.spread)), shading.top)
+    }
+    :rank(forecast, names) => {
+      shifts = load_forecast(forecast, options.spread)
+      report.ranking(farm, shifts, cheapest_stops(farm, shifts, input.find_turbines(farm, names)))
     }
   }
 }

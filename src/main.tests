@@ -5,12 +5,19 @@ import server/scenarios { CommandResult, run_command, write_file }
 const turbines = "name,x_m,y_m,hub_height_m,diameter_m,model\nWest,0,0,70,80,a\nEast,800,0,70,80,a"
 const curves = "model,speed_mps,power_kw,thrust_coefficient\na,4,200,0.75\na,13,2000,0.75"
 const rose = "direction_deg,speed_mps,frequency\n270,8,30\n90,8,10\n0,8,60"
+const forecast = """
+  shift,crews,hours,direction_deg,speed_mps
+  sun,0,10,0,2
+  mon,2,10,0,8
+  tue,1,4,270,8
+  tue,1,6,90,8
+  """
 
 fn with_files(scene: fn()) {
   scenarios.run(
     main,
     autostart: false,
-    files: [("turbines", turbines), ("curves", curves), ("rose", rose)],
+    files: [("turbines", turbines), ("curves", curves), ("rose", rose), ("forecast", forecast)],
     scene,
   )
 }
@@ -71,6 +78,18 @@ test "a wake that shelters a turbine from a storm is a negative loss" with scena
     write_file("curves", curves + "\na,23,1000,0.75")
     write_file("storm", "direction_deg,speed_mps,frequency\n270,16,1")
     expect wakes("shading storm").stdout.ends_with("West     East    -1,752.0\n")
+  })
+}
+
+test "rank lists each named turbine once, with its cheapest shift" with scenarios {
+  with_files(() => {
+    expect wakes("rank forecast East West East") == printed([
+      "turbine  best shift  cost kWh",
+      "West     tue            8,000",
+      "East     tue            8,000",
+    ])
+    expect wakes("rank forecast West North") == refused("there's no turbine named North")
+    expect wakes("rank forecast").exit_code == 2
   })
 }
 

@@ -2,6 +2,7 @@
 import unicode
 import ./energy { Energy }
 import ./farm { Farm }
+import ./shift { Shift, Stop }
 
 pub fn losses(farm: Farm, energies: [Energy]) -> Text {
   var rows: List<List<Text>> = [["turbine", "gross MWh", "net MWh", "lost MWh", "lost"]]
@@ -54,6 +55,15 @@ fn largest_pairs(taken: [List<F32>], top: Size) -> List<Pair> {
 fn Pair.sort_key(self) -> (F32, Size, Size) { (-@lost.abs(), @source, @target) }
 
 fn is_listed_later(a: Pair, b: Pair) -> Bool { a.sort_key() > b.sort_key() }
+
+pub fn ranking(farm: Farm, shifts: [Shift], stops: [Stop]) -> Text {
+  var rows: List<List<Text>> = [["turbine", "best shift", "cost kWh"]]
+  for stop in stops {
+    rows.push([farm.turbines[stop.turbine].name, shifts[stop.shift].name, number(stop.cost, 0)])
+  }
+
+  unicode.format_table(rows, [:left, :left, :right])
+}
 
 fn mwh(kwh: F64) -> Text { number(kwh / 1000.0, 1) }
 
