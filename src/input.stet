@@ -143,6 +143,10 @@ pub fn find_turbines(farm: Farm, names: [Text]) -> List<Size> {
 
   var named = List<Size>()
   for index, turbine in farm.turbines {
+    invariant every other, each in farm.turbines {
+      named.count(found => found == other) == Int(other < index and names.has(each.name))
+    }
+
     if names.has(turbine.name) { named.push(index) }
   }
 
