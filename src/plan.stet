@@ -47,6 +47,10 @@ pub fn Plan.jobs_in(self, shift: Size) -> List<Size> {
   jobs
 }
 
+pub fn Plan.stopped_in(self, shift: Size) -> List<Size> {
+  @jobs_in(shift).map(job => @turbines[job])
+}
+
 pub fn Plan.has_free_crew(self, shift: Size) -> Bool {
   shift < @crews.size and @shift_of.count(each => each == shift) < @crews[shift]
 }

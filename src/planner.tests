@@ -1,0 +1,64 @@
+import random
+import ./samples { farm_at, random_farm, random_winds }
+import ./wind { Wind }
+
+type Crews = Int where 0 <= it <= 3
+type Roster = List<Crews> where it.size <= 5
+
+fn shifts_with(edit rng: random.Rng, roster: [Crews]) -> List<Shift> {
+  var shifts = List<Shift>()
+  for crews in roster {
+    shifts.push(Shift { name: "day", crews, winds: random_winds(edit rng, 2) })
+  }
+
+  shifts
+}
+
+fn pick(edit rng: random.Rng, farm: Farm, count: Size) -> List<Size> {
+  rng.sample(List.filled_by(farm.turbines.size, index => Size(index)), count)
+}
+
+test "each turbine is stopped once, within the crews, whenever there are enough" (
+  seed: u32,
+  roster: Roster,
+) {
+  var rng = random.new(seed)
+  farm = random_farm(edit rng, 12)
+  shifts = shifts_with(edit rng, roster)
+  turbines = pick(edit rng, farm, rng.below(10))
+  if turbines.size > roster.sum() {
+    expect make_plan(farm, shifts, turbines) fails TooFewCrews { .. }
+    return
+  }
+
+  plan = make_plan(farm, shifts, turbines)
+  var stopped = List<Size>()
+  for shift, crews in roster {
+    expect plan.stopped_in(shift).size <= crews
+    stopped.append(plan.stopped_in(shift))
+  }
+
+  expect stopped.sorted() == turbines.sorted()
+}
+
+test "the assignment is the cheapest of all, even with ties and gains" (table: [[i8; 4]; 3]) {
+  crews: List<Size> = [2, 1, 2]
+  costs = table.map(row => row.map(cost => F64(cost)))
+  best = cheapest_assignment(4, crews, costs)
+  for code in 0..81 {
+    other = List.filled_by(4, job => Size(code / 3.pow(job) % 3))
+    if [0, 1, 2].all(shift => other.count(each => each == shift) <= crews[shift]) {
+      expect [0, 1, 2, 3].sum(job => costs[other[job]][job] - costs[best[job]][job]) >= 0.0
+    }
+  }
+}
+
+test "a calm, with more crews than an Int can add up, still gets a plan" {
+  calm = Shift {
+    name: "day",
+    crews: 1 << 56,
+    winds: [Wind { direction: 0.0, speed: 0.0, hours: 8.0 }],
+  }
+
+  expect make_plan(farm_at([(0.0, 0.0)]), List.filled(200, calm), [0]).turbines == [0]
+}
