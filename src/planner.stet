@@ -1,6 +1,8 @@
-// Chooses a shift for each turbine that's awaiting service.
+// Chooses a shift for each turbine that's awaiting service. The first draft would be the best plan
+// if stops didn't affect each other, and exchanges then improve it where they do.
 import graph
 import parallel
+import ./exchange
 import ./farm { Farm }
 import ./plan { Plan }
 import ./shift { Shift }
@@ -22,8 +24,10 @@ pub fn make_plan(farm: Farm, shifts: [Shift], turbines: [Size]) -> Plan {
 
   crews = shifts.map(shift => shift.crews)
   costs = parallel.map(shifts, shift => shift.solo_costs(farm, turbines))
-  Plan.checked(turbines, crews, cheapest_assignment(turbines.size, crews, costs))
+  var plan = Plan.checked(turbines, crews, cheapest_assignment(turbines.size, crews, costs))
     else panic("a full flow gives each job one crew")
+  exchange.improve(edit plan, farm, shifts)
+  plan
 }
 
 // Returns each job's shift in the assignment with the lowest sum of `costs[shift][job]`. It's a

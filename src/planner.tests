@@ -62,3 +62,14 @@ test "a calm, with more crews than an Int can add up, still gets a plan" {
 
   expect make_plan(farm_at([(0.0, 0.0)]), List.filled(200, calm), [0]).turbines == [0]
 }
+
+test "two turbines in line are split up, though each alone is cheapest in the same shift" {
+  // In the west wind either one costs 800 kWh, but both cost 1,800. In the north wind one
+  // costs 900.
+  farm = farm_at([(0.0, 0.0), (800.0, 0.0)])
+  shifts = [
+    Shift { name: "west", crews: 2, winds: [Wind { direction: 270.0, speed: 8.0, hours: 1.0 }] },
+    Shift { name: "north", crews: 2, winds: [Wind { direction: 0.0, speed: 7.5, hours: 1.0 }] },
+  ]
+  expect make_plan(farm, shifts, [0, 1]).shift_of.sorted() == [0, 1]
+}

@@ -1,0 +1,47 @@
+import random
+import ./plain
+import ./samples { random_farm, random_winds, tolerance }
+
+const turbines: List<Size> = [5, 0, 3, 2]
+const crews: List<Size> = [2, 1, 2]
+
+fn plain_cost(farm: Farm, shifts: [Shift], shift_of: [Size]) -> F64 {
+  var total = 0.0
+  for index, shift in shifts {
+    stopped = [0, 1, 2, 3].filter(job => shift_of[job] == index).map(job => turbines[job])
+    total += plain.stop_cost(farm, shift.winds, stopped)
+  }
+
+  total
+}
+
+test "by the plain version, no move or swap would make the result cheaper" (seed: u32) {
+  var rng = random.new(seed), shifts = List<Shift>()
+  farm = random_farm(edit rng, 6)
+  for count in crews {
+    shifts.push(Shift { name: "day", crews: count, winds: random_winds(edit rng, 2) })
+  }
+
+  draft: List<Size> = [0, 0, 1, 2]
+  var plan = Plan.checked(turbines, crews, draft) else panic("that fits")
+  improve(edit plan, farm, shifts)
+
+  var rivals: List<List<Size>> = [draft]
+  for job in 0..turbines.size {
+    for other in 0..job {
+      var swapped = plan.shift_of
+      swapped.swap(job, other)
+      rivals.push(swapped)
+    }
+
+    for shift, available in crews {
+      var moved = plan.shift_of
+      moved[job] = shift
+      if moved.count(each => each == shift) <= available { rivals.push(moved) }
+    }
+  }
+
+  cost = plain_cost(farm, shifts, plan.shift_of)
+  slack = 0.01 + shifts.sum(shift => tolerance(shift.winds))
+  for rival in rivals { expect cost <= plain_cost(farm, shifts, rival) + slack }
+}
