@@ -5,6 +5,7 @@ import system
 import ./energy
 import ./farm { Expansion }
 import ./input { Invalid }
+import ./planner { TooFewCrews, make_plan, shift_costs }
 import ./report
 import ./shift { Shift, cheapest_stops }
 import ./wind { Width, Wind, spread }
@@ -22,6 +23,7 @@ type Command =
   | losses(rose: cli.File)                   // each turbine's yearly energy and losses
   | shading(rose: cli.File, ShadingOptions)  // who shades whom, and what that costs in a year
   | rank(forecast: cli.File, names: Names)   // which of the named turbines cost least to stop
+  | plan(forecast: cli.File, names: Names)   // a shift in which to service each named turbine
 
 type Names = List<Text> where it.size > 0
 
@@ -63,13 +65,24 @@ fn run(options: Options) -> Text {
       shifts = load_forecast(forecast, options.spread)
       report.ranking(farm, shifts, cheapest_stops(farm, shifts, input.find_turbines(farm, names)))
     }
+    :plan(forecast, names) => {
+      shifts = load_forecast(forecast, options.spread)
+      plan = make_plan(farm, shifts, input.find_turbines(farm, names))
+      report.schedule(farm, shifts, plan, shift_costs(farm, shifts, plan))
+    }
   }
 }
 
 fn main() -> u8 {
   options = cli.read<Options>("wakes") catch error { return cli.report(error) }
-  output = run(options) catch invalid {
-    return io.report(2, "wakes: {system.unquoted_line(invalid.message)}")
+  output = run(options) catch failure {
+    return match failure {
+      Invalid(invalid) => io.report(2, "wakes: {system.unquoted_line(invalid.message)}")
+      TooFewCrews(crews) => io.report(
+        1,
+        "wakes: {crews.needed} turbines await service, but the crews can only do {crews.available}",
+      )
+    }
   }
 
   io.with_stdout(add => add(output)) catch error {

@@ -93,6 +93,29 @@ test "rank lists each named turbine once, with its cheapest shift" with scenario
   })
 }
 
+test "plan lists every shift, and stops each named turbine once" with scenarios {
+  with_files(() => {
+    write_file("turbines", turbines + "\nFar,3000,3000,70,80,a")
+    expect wakes("plan forecast Far West Far") == printed([
+      "shift        crews  cost kWh  stop",
+      "sun         0 of 0         0  -",
+      "mon         1 of 2    10,000  Far",
+      "tue         1 of 1     8,000  West",
+      "whole plan            18,000",
+    ])
+  })
+}
+
+test "with too few crews there's no plan, and the exit code is 1" with scenarios {
+  with_files(() => {
+    write_file("short", "shift,crews,hours,direction_deg,speed_mps\nmon,1,8,0,8")
+    expect wakes("plan short West East") == CommandResult {
+      exit_code: 1,
+      stderr: "wakes: 2 turbines await service, but the crews can only do 1\n",
+    }
+  })
+}
+
 test "a missing file, a wrong file and a bad option all exit with 2" with scenarios {
   with_files(() => {
     write_file("bad", "direction_deg,speed_mps,frequency\n400,8,1")

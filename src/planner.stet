@@ -30,6 +30,11 @@ pub fn make_plan(farm: Farm, shifts: [Shift], turbines: [Size]) -> Plan {
   plan
 }
 
+// Returns what the plan costs in each shift.
+pub fn shift_costs(farm: Farm, shifts: [Shift], plan: Plan) -> List<F64> {
+  parallel.filled_by(shifts.size, shift => shifts[shift].costs(farm, [plan.stopped_in(shift)])[0])
+}
+
 // Returns each job's shift in the assignment with the lowest sum of `costs[shift][job]`. It's a
 // flow of one unit through each job, and at most its crews through each shift.
 fn cheapest_assignment(jobs: Size, crews: [Size], costs: [List<F64>]) -> List<Size> {

@@ -2,6 +2,7 @@
 import unicode
 import ./energy { Energy }
 import ./farm { Farm }
+import ./plan { Plan }
 import ./shift { Shift, Stop }
 
 pub fn losses(farm: Farm, energies: [Energy]) -> Text {
@@ -63,6 +64,18 @@ pub fn ranking(farm: Farm, shifts: [Shift], stops: [Stop]) -> Text {
   }
 
   unicode.format_table(rows, [:left, :left, :right])
+}
+
+pub fn schedule(farm: Farm, shifts: [Shift], plan: Plan, costs: [F64]) -> Text {
+  var rows: List<List<Text>> = [["shift", "crews", "cost kWh", "stop"]]
+  for index, shift in shifts {
+    names = plan.stopped_in(index).map(turbine => farm.turbines[turbine].name)
+    listed = if names.is_empty() { "-" } else { names.join(", ") }
+    rows.push([shift.name, "{names.size} of {shift.crews}", number(costs[index], 0), listed])
+  }
+
+  rows.push(["whole plan", "", number(costs.sum(), 0)])
+  unicode.format_table(rows, [:left, :right, :right, :left])
 }
 
 fn mwh(kwh: F64) -> Text { number(kwh / 1000.0, 1) }

@@ -30,3 +30,15 @@ awk 'BEGIN {
 }' > rose.csv
 wakes shading rose.csv --spread 30 --top 100 > out
 awk '/^T/ && (substr($1, 2) - substr($2, 2)) ^ 2 == 1 { right++ } END { exit right != 100 }' out
+
+# A plan for 128 turbines, in 28 shifts of 5 crews, has each turbine once and overloads no shift.
+awk 'BEGIN {
+  print "shift,crews,hours,direction_deg,speed_mps"
+  for (day = 0; day < 28; day++)
+    for (hour = 0; hour < 8; hour++)
+      print "day" day ",5,1," (day * 45 + hour) % 360 "," 6 + (day * 7 + hour) % 5
+}' > forecast.csv
+awk 'BEGIN { for (i = 0; i < 128; i++) print "T" i }' | sort > requested
+wakes plan forecast.csv $(cat requested) > out
+tr -s ' ,' '\n\n' < out | grep '^T' | sort | diff requested -
+awk 'gsub(/T/, "T") > 5 { exit 1 }' out
