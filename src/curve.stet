@@ -1,5 +1,5 @@
 // A turbine model's power and thrust table.
-import ./row { Row, lanes, zeros }
+import ./row { Row, highest, lanes, lowest, zeros }
 
 // These ranges are far beyond any real turbine's. They keep every later sum finite.
 pub type Speed = F64 where 0.0 <= it <= 1000.0, "must be from 0 to 1,000"
@@ -52,12 +52,7 @@ fn Segment.aim_at(edit self, next: Segment) {
 // Looking up each lane's own segment would take gathers. It's quicker to pass over all the segments
 // from the slowest lane's to the fastest's, and let each lane keep the last one that it reaches.
 pub inline fn Curve.at(self, speeds: Row) -> (Row, Row) {
-  var slowest = speeds[0], fastest = speeds[0]
-  for speed in speeds {
-    slowest = if speed < slowest { speed } else { slowest }
-    fastest = if speed > fastest { speed } else { fastest }
-  }
-
+  (slowest, fastest) = (lowest(speeds), highest(speeds))
   reached_by_all = @segments.partition_point(segment => segment.start <= slowest)
   var power = zeros, thrust = zeros
   for segment in @segments[max(reached_by_all - 1, 0)..] {
