@@ -1,26 +1,14 @@
 import random
 import ./plain
-import ./samples { random_farm, random_winds, tolerance }
+import ./samples { random_farm, random_shifts, tolerance }
 
 const turbines: List<Size> = [5, 0, 3, 2]
 const crews: List<Size> = [2, 1, 2]
 
-fn plain_cost(farm: Farm, shifts: [Shift], shift_of: [Size]) -> F64 {
-  var total = 0.0
-  for index, shift in shifts {
-    stopped = [0, 1, 2, 3].filter(job => shift_of[job] == index).map(job => turbines[job])
-    total += plain.stop_cost(farm, shift.winds, stopped)
-  }
-
-  total
-}
-
 test "by the plain version, no move or swap would make the result cheaper" (seed: u32) {
-  var rng = random.new(seed), shifts = List<Shift>()
+  var rng = random.new(seed)
   farm = random_farm(edit rng, 6)
-  for count in crews {
-    shifts.push(Shift { name: "day", crews: count, winds: random_winds(edit rng, 2) })
-  }
+  shifts = random_shifts(edit rng, crews)
 
   draft: List<Size> = [0, 0, 1, 2]
   var plan = Plan.checked(turbines, crews, draft) else panic("that fits")
@@ -41,7 +29,9 @@ test "by the plain version, no move or swap would make the result cheaper" (seed
     }
   }
 
-  cost = plain_cost(farm, shifts, plan.shift_of)
+  cost = plain.plan_cost(farm, shifts, turbines, plan.shift_of)
   slack = 0.01 + shifts.sum(shift => tolerance(shift.winds))
-  for rival in rivals { expect cost <= plain_cost(farm, shifts, rival) + slack }
+  for rival in rivals {
+    expect cost <= plain.plan_cost(farm, shifts, turbines, rival) + slack
+  }
 }

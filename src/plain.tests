@@ -3,6 +3,7 @@
 import math { pi }
 import ./curve { Point }
 import ./farm { Farm }
+import ./shift { Shift }
 import ./wind { Wind }
 
 // Returns the power and the thrust coefficient.
@@ -112,4 +113,15 @@ pub fn shading(farm: Farm, winds: [Wind]) -> List<List<F64>> {
 
 pub fn stop_cost(farm: Farm, winds: [Wind], stopped: [Size]) -> F64 {
   net_energy(farm, winds, []).sum() - net_energy(farm, winds, stopped).sum()
+}
+
+pub fn plan_cost(farm: Farm, shifts: [Shift], turbines: [Size], shift_of: [Size]) -> F64 {
+  jobs = List.filled_by(turbines.size, job => job)
+  var total = 0.0
+  for index, shift in shifts {
+    stopped = jobs.filter(job => shift_of[job] == index).map(job => turbines[job])
+    total += stop_cost(farm, shift.winds, stopped)
+  }
+
+  total
 }

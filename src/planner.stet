@@ -1,7 +1,7 @@
-// Chooses a shift for each turbine that's awaiting service. The first draft would be the best plan
-// if stops didn't affect each other, and exchanges then improve it where they do.
+// Chooses a shift for each turbine that's awaiting service.
 import graph
 import parallel
+import ./exact
 import ./exchange
 import ./farm { Farm }
 import ./plan { Plan }
@@ -23,6 +23,12 @@ pub fn make_plan(farm: Farm, shifts: [Shift], turbines: [Size]) -> Plan {
   if turbines.size > available { fail TooFewCrews { needed: turbines.size, available } }
 
   crews = shifts.map(shift => shift.crews)
+  if turbines.size <= exact.max_jobs {
+    return Plan.checked(turbines, crews, exact.cheapest(farm, shifts, turbines))
+      else panic("the exact search keeps within the crews")
+  }
+
+  // This draft would be the best plan if stops didn't affect each other.
   costs = parallel.map(shifts, shift => shift.solo_costs(farm, turbines))
   var plan = Plan.checked(turbines, crews, cheapest_assignment(turbines.size, crews, costs))
     else panic("a full flow gives each job one crew")

@@ -1,18 +1,9 @@
 import random
-import ./samples { farm_at, random_farm, random_winds }
+import ./samples { farm_at, random_farm, random_shifts }
 import ./wind { Wind }
 
-type Crews = Int where 0 <= it <= 3
+type Crews = Int where 0 <= it <= 9
 type Roster = List<Crews> where it.size <= 5
-
-fn shifts_with(edit rng: random.Rng, roster: [Crews]) -> List<Shift> {
-  var shifts = List<Shift>()
-  for crews in roster {
-    shifts.push(Shift { name: "day", crews, winds: random_winds(edit rng, 2) })
-  }
-
-  shifts
-}
 
 fn pick(edit rng: random.Rng, farm: Farm, count: Size) -> List<Size> {
   rng.sample(List.filled_by(farm.turbines.size, index => Size(index)), count)
@@ -23,9 +14,9 @@ test "each turbine is stopped once, within the crews, whenever there are enough"
   roster: Roster,
 ) {
   var rng = random.new(seed)
-  farm = random_farm(edit rng, 12)
-  shifts = shifts_with(edit rng, roster)
-  turbines = pick(edit rng, farm, rng.below(10))
+  farm = random_farm(edit rng, 20)
+  shifts = random_shifts(edit rng, roster.map(crews => Size(crews)))
+  turbines = pick(edit rng, farm, rng.below(21))  // These are on both sides of exact.max_jobs.
   if turbines.size > roster.sum() {
     expect make_plan(farm, shifts, turbines) fails TooFewCrews { .. }
     return
@@ -60,7 +51,9 @@ test "a calm, with more crews than an Int can add up, still gets a plan" {
     winds: [Wind { direction: 0.0, speed: 0.0, hours: 8.0 }],
   }
 
-  expect make_plan(farm_at([(0.0, 0.0)]), List.filled(200, calm), [0]).turbines == [0]
+  turbines = List.filled_by(each(1, exact.max_jobs + 1), index => Size(index))
+  farm = farm_at(turbines.map(index => (800.0 * F64(index), 0.0)))
+  expect make_plan(farm, List.filled(200, calm), turbines).turbines == turbines
 }
 
 test "two turbines in line are split up, though each alone is cheapest in the same shift" {

@@ -2,6 +2,7 @@
 import random
 import ./curve { Curve, Point }
 import ./farm { Farm, Turbine }
+import ./shift { Shift }
 import ./wind { Wind }
 
 pub fn curve_of(rows: [(F64, F64, F64)]) -> Curve {
@@ -73,6 +74,15 @@ pub fn random_winds(edit rng: random.Rng, count: Size) -> List<Wind> {
   }
 
   winds
+}
+
+pub fn random_shifts(edit rng: random.Rng, roster: [Size]) -> List<Shift> {
+  var shifts = List<Shift>()
+  for crews in roster {
+    shifts.push(Shift { name: "day", crews, winds: random_winds(edit rng, 2) })
+  }
+
+  shifts
 }
 
 // How far one turbine's energy may be from the plain version's: 0.001% of 2,000 kW, for that long.

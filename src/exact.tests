@@ -1,0 +1,25 @@
+import random
+import ./plain
+import ./samples { farm_at, random_farm, random_shifts, tolerance }
+import ./wind { Wind }
+
+test "by the plain version, no plan at all is cheaper" (seed: u32) {
+  var rng = random.new(seed)
+  farm = random_farm(edit rng, 5)
+  shifts = random_shifts(edit rng, [3, 1, 2])
+  turbines: List<Size> = [4, 0, 3, 2]
+  cost = plain.plan_cost(farm, shifts, turbines, cheapest(farm, shifts, turbines))
+  slack = shifts.sum(shift => tolerance(shift.winds))
+  for code in 0..81 {
+    rival = List.filled_by(4, job => Size(code / 3.pow(job) % 3))
+    if [0, 1, 2].all(shift => rival.count(each => each == shift) <= shifts[shift].crews) {
+      expect cost <= plain.plan_cost(farm, shifts, turbines, rival) + slack
+    }
+  }
+}
+
+test "when shifts cost the same, the earliest are used" {
+  calm = Shift { name: "day", crews: 2, winds: [Wind { direction: 0.0, speed: 0.0, hours: 8.0 }] }
+  farm = farm_at([(0.0, 0.0), (800.0, 0.0), (1600.0, 0.0)])
+  expect cheapest(farm, List.filled(4, calm), [0, 1, 2]).sorted() == [0, 0, 1]
+}
