@@ -102,6 +102,11 @@ fn Columns.new(rotors: [Rotor]) -> Columns {
 
 // Returns the weights on `target` of the wakes from a row of rotors, with 0 for those that miss.
 inline fn Columns.weights_on(self, target: Rotor, at: Size, expansion: F32) -> Row {
+  // A turbine never slows one that's upwind of it, or abreast of it.
+  claim every k in 0..lanes {
+    if target.downwind <= @downwind[at + k] { result[k] == 0.0 }
+  }
+
   downwind = @downwind[at..at + lanes]
   across = @across[at..at + lanes]
   height = @height[at..at + lanes]
@@ -109,6 +114,10 @@ inline fn Columns.weights_on(self, target: Rotor, at: Size, expansion: F32) -> R
 
   var weights = zeros
   for k in 0..lanes {
+    invariant every j in 0..k {
+      if target.downwind <= downwind[j] { weights[j] == 0.0 }
+    }
+
     behind = F32(target.downwind - downwind[k])
     aside = F32(target.across - across[k])
     above = F32(target.height - height[k])
@@ -116,7 +125,7 @@ inline fn Columns.weights_on(self, target: Rotor, at: Size, expansion: F32) -> R
     covered = overlap.covered_fraction(target.radius, cone, (aside * aside + above * above).sqrt())
     narrowness = radius[k] * (1.0 / cone)
     share = covered * narrowness * narrowness
-    weights[k] = if behind > 0.0 { share * share } else { 0.0 }
+    weights[k] = if target.downwind > downwind[k] { share * share } else { 0.0 }
   }
 
   weights
