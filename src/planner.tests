@@ -59,10 +59,13 @@ test "a calm, with more crews than an Int can add up, still gets a plan" {
 test "two turbines in line are split up, though each alone is cheapest in the same shift" {
   // In the west wind either one costs 800 kWh, but both cost 1,800. In the north wind one
   // costs 900.
-  farm = farm_at([(0.0, 0.0), (800.0, 0.0)])
+  pairs = each(1, exact.max_jobs)
+  turbines = List.filled_by(2 * pairs, index => Size(index))
+  farm = farm_at(turbines.map(index => (800.0 * F64(index), 2000.0 * F64(index / 2))))
   shifts = [
-    Shift { name: "west", crews: 2, winds: [Wind { direction: 270.0, speed: 8.0, hours: 1.0 }] },
-    Shift { name: "north", crews: 2, winds: [Wind { direction: 0.0, speed: 7.5, hours: 1.0 }] },
+    Shift { name: "west", crews: 24, winds: [Wind { direction: 270.0, speed: 8.0, hours: 1.0 }] },
+    Shift { name: "north", crews: 24, winds: [Wind { direction: 0.0, speed: 7.5, hours: 1.0 }] },
   ]
-  expect make_plan(farm, shifts, [0, 1]).shift_of.sorted() == [0, 1]
+  plan = make_plan(farm, shifts, turbines)
+  for pair in plan.shift_of.chunks(2) { expect pair.sorted() == [0, 1] }
 }

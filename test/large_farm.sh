@@ -1,5 +1,5 @@
 #!/bin/sh
-# Runs the built program, with its real vector instructions, on a farm of 1,024 turbines.
+# Runs the built program on a farm of 1,024 turbines.
 set -e
 
 awk 'BEGIN {
