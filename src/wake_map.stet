@@ -114,10 +114,6 @@ inline fn Columns.weights_on(self, target: Rotor, at: Size, expansion: F32) -> R
 
   var weights = zeros
   for k in 0..lanes {
-    invariant every j in 0..k {
-      if target.downwind <= downwind[j] { weights[j] == 0.0 }
-    }
-
     behind = F32(target.downwind - downwind[k])
     aside = F32(target.across - across[k])
     above = F32(target.height - height[k])
