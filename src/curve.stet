@@ -17,8 +17,27 @@ type Segment {
   thrust_slope: F32 = 0.0,
 }
 
+// A grid cuts the speeds from 0 into this many cells of one width.
+const cells = 64
+
+// A number for each cell. It's in halves, since one shuffle can read 16 lanes from 32 numbers.
+type Column = [[F32; 32]; 2]
+
+const empty_column: Column = [[0.0; 32]; 2]
+
+// A curve whose points all lie on the edges of cells, as most real tables' do. A speed's cell is
+// then found without a search. A rise is how much a value grows across its cell.
+type Grid {
+  power: Column = empty_column,
+  power_rise: Column = empty_column,
+  thrust: Column = empty_column,
+  thrust_rise: Column = empty_column,
+  cells_per_speed: F32,
+  last_speed: F32,
+}
+
 // Each point starts a segment. One more, of zeros, starts just above the last point.
-pub type Curve { pub readonly points: List<Point>, segments: List<Segment> }
+pub type Curve { pub readonly points: List<Point>, segments: List<Segment>, grid: Grid? = none }
 
 pub data SpeedNotRising {}
 
@@ -32,6 +51,7 @@ pub fn Curve.add(edit self, point: Point) {
   @segments.push(next)
   @segments.push(Segment { start: next.start.nextafter(F32.infinity()) })
   @points.push(point)
+  @grid = Grid.of(@points)
 }
 
 // Fails unless the next segment starts far enough above this one for the slopes to be finite.
@@ -47,11 +67,71 @@ fn Segment.aim_at(edit self, next: Segment) {
   @thrust_slope = thrust_slope
 }
 
+// Returns none if the points don't lie on a grid.
+fn Grid.of(points: [Point]) -> Grid? {
+  if not 2 <= points.size < cells { return none }
+
+  // A power of two scales a speed exactly. The last cell is left empty, for winds above the table.
+  last = points[points.size - 1].speed
+  var scale = 1024.0
+  while last * scale > F64(cells - 2) { scale /= 2.0 }
+  if points.any(point => (point.speed * scale).floor() != point.speed * scale) { return none }
+
+  var grid = Grid { cells_per_speed: F32(scale), last_speed: F32(last) }
+  for index, low in points {
+    high = points[min(index + 1, points.size - 1)]
+    first = (low.speed * scale).to_int() else panic("a speed is finite")
+    width = max((high.speed * scale).to_int() else panic("a speed is finite"), first + 1) - first
+    power_rise = (high.power - low.power) / F64(width)
+    thrust_rise = (high.thrust - low.thrust) / F64(width)
+    for step in 0..width {
+      (half, cell) = ((first + step) / 32, (first + step) % 32)
+      grid.power[half][cell] = F32(low.power + F64(step) * power_rise)
+      grid.power_rise[half][cell] = F32(power_rise)
+      grid.thrust[half][cell] = F32(low.thrust + F64(step) * thrust_rise)
+      grid.thrust_rise[half][cell] = F32(thrust_rise)
+    }
+  }
+
+  grid
+}
+
 // Returns the power and the thrust coefficient at each speed. Both are 0 outside the table.
-//
+pub inline fn Curve.at(self, speeds: Row) -> (Row, Row) {
+  if @grid is some(grid) { grid.at(speeds) } else { @search(speeds) }
+}
+
+inline fn Grid.at(self, speeds: Row) -> (Row, Row) {
+  var cell = [u32(0); lanes], part = zeros
+  for k in 0..lanes {
+    place = if speeds[k] <= @last_speed { speeds[k] * @cells_per_speed } else { F32(cells - 1) }
+    cell[k] = u32(place.to_int_clamped(0, cells - 1))
+    part[k] = place - F32(cell[k])
+  }
+
+  (interpolate(@power, @power_rise, cell, part), interpolate(@thrust, @thrust_rise, cell, part))
+}
+
+inline fn interpolate(starts: Column, rises: Column, cell: [u32; lanes], part: Row) -> Row {
+  var low = zeros, high = zeros, values = zeros
+  for k in 0..lanes {
+    low[k] = part[k].mul_add(rises[0][Int(cell[k] & 31)], starts[0][Int(cell[k] & 31)])
+  }
+
+  for k in 0..lanes {
+    high[k] = part[k].mul_add(rises[1][Int(cell[k] & 31)], starts[1][Int(cell[k] & 31)])
+  }
+
+  for k in 0..lanes {
+    values[k] = if cell[k] < 32 { low[k] } else { high[k] }
+  }
+
+  values
+}
+
 // Looking up each lane's own segment would take gathers. It's quicker to pass over all the segments
 // from the slowest lane's to the fastest's, and let each lane keep the last one that it reaches.
-pub inline fn Curve.at(self, speeds: Row) -> (Row, Row) {
+inline fn Curve.search(self, speeds: Row) -> (Row, Row) {
   (slowest, fastest) = (lowest(speeds), highest(speeds))
   reached_by_all = @segments.partition_point(segment => segment.start <= slowest)
   var power = zeros, thrust = zeros

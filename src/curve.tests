@@ -1,7 +1,20 @@
 import ./plain
-import ./samples { large_model, small_model }
+import ./samples { curve_of, large_model, small_model }
 
 fn power_at(speed: F32) -> F32 { small_model().at([speed; lanes]).0[0] }
+
+// It has a row for each 0.5 m/s from 3 to 31, which fills a grid.
+fn fine_model() -> Curve {
+  curve_of(List.filled_by(57, row => {
+    (3.0 + F64(row) / 2.0, 3.0 * F64(min(row * row, 900)) + 7.0, 0.9 - F64(row % 13) / 20.0)
+  }))
+}
+
+test "a table gets a grid only if all its rows fall on the edges of cells" {
+  expect small_model().grid is not none and fine_model().grid is not none
+  expect large_model().grid is none
+  expect curve_of([(3.5, 1.0, 1.0), (31.5, 1.0, 1.0)]).grid is none
+}
 
 test "power is interpolated within the table, ends included, and is 0 outside it" {
   expect power_at(each(0.0, 3.999, 25.001)) == 0.0
@@ -11,7 +24,7 @@ test "power is interpolated within the table, ends included, and is 0 outside it
 }
 
 test "each lane matches the plain version, whatever the others hold" (eighths: [u8; 16]) {
-  model = large_model()
+  model = each(small_model(), large_model(), fine_model())
   var speeds = zeros
   for k in 0..lanes { speeds[k] = F32(eighths[k]) / 8.0 }
 
