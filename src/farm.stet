@@ -27,3 +27,18 @@ pub fn Turbine.collides_with(self, other: Turbine) -> Bool {
   clearance = (@diameter + other.diameter) / 2.0
   east * east + north * north + up * up < clearance * clearance
 }
+
+// Visits each pair of turbines, earlier one first, that might be within `diameters` of each other,
+// in diameters of the largest. It goes from west to east, and so passes over most pairs.
+pub fn each_close_pair(turbines: [Turbine], diameters: F64, visit: fn(Size, Size)) {
+  largest = turbines.max_by(turbine => turbine.diameter) else return
+  limit = diameters * largest.diameter
+  var places = List.filled_by(turbines.size, index => (turbines[index].x, turbines[index].y, index))
+  places.sort_by(place => place.0)
+  for at, (x, y, one) in places {
+    for (other_x, other_y, other) in places[at + 1..] {
+      if other_x - x > limit { break }
+      if (other_y - y).abs() <= limit { visit(Size(min(one, other)), Size(max(one, other))) }
+    }
+  }
+}

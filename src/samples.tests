@@ -64,6 +64,28 @@ pub fn random_farm(edit rng: random.Rng, count: Size) -> Farm {
   Farm { turbines, curves: [small_model(), large_model()], expansion }
 }
 
+// Farms of `count` turbines each, strung out from west to east with a few kilometers to a hundred
+// between them, so that in a wind from near either they stand in each other's wakes.
+pub fn random_cluster(edit rng: random.Rng, farms: Size, count: Size) -> Farm {
+  var cluster = Farm { ..farm_at([]), curves: [small_model(), large_model()] }, east = 0.0
+  for _ in 0..farms {
+    farm = random_farm(edit rng, count)
+    (stretch, north) = (1.0 + 2.0 * rng.float(), 3000.0 * rng.float())
+    for turbine in farm.turbines {
+      cluster.turbines.push(Turbine {
+        ..turbine,
+        x: east + stretch * (turbine.x - 423_000.0),
+        y: north + stretch * (turbine.y - 6_150_000.0),
+      })
+    }
+
+    cluster.expansion = farm.expansion
+    east += 8000.0 + 100_000.0 * rng.float().powi(3)
+  }
+
+  cluster
+}
+
 // There are only two directions, so that one often has more speeds than a row can hold.
 pub fn random_winds(edit rng: random.Rng, count: Size) -> List<Wind> {
   directions = [360.0 * rng.float(), 360.0 * rng.float()]
