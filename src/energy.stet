@@ -1,10 +1,14 @@
 // What a farm makes and loses over a period, with every turbine running. Energy is in kWh.
+import cores
 import parallel
+import ./fan { Fan }
 import ./farm { Farm }
 import ./flow { Flow, LaneSet }
 import ./row { Row, dot, lanes, minus, zeros }
+import ./site { Site }
+import ./sweep { Sweep }
 import ./wake_map { WakeMap }
-import ./wind { Wind, by_direction }
+import ./wind { Wind, by_direction, sort_into_fans }
 
 // `gross` is what a turbine would make in the free wind, and `lost` is what wakes take from that.
 pub data Energy { gross: F64 = 0.0, lost: F64 = 0.0 }
@@ -17,31 +21,32 @@ pub fn Energy.add(edit self, other: Energy) {
 // One direction's winds, one to a lane. `free_power` has a row for each model.
 type Batch { speeds: Row, hours: Row, free_power: List<Row> }
 
-// This doesn't depend on the number of cores, so that the sums round the same way everywhere.
-const parts = 64
-
 const directions_at_once = 16
 
 // Returns each turbine's energy.
-pub fn by_turbine(farm: Farm, winds: [Wind]) -> List<Energy> {
-  groups = by_direction(winds)
-  parallel.fold(
-    groups.size,
-    parts,
+pub fn by_turbine(farm: Farm, take winds: List<Wind>) -> List<Energy> {
+  site = Site.new(farm)
+  bounds = sort_into_fans(edit winds, site.widest_fan)
+  cores.fold(
+    List.filled_by(bounds.size - 1, fan => fan),
+    :in_order,
     List.filled(farm.turbines.size, Energy {}),
-    (edit totals, index) => {
-      map = WakeMap.new(farm, groups[index][0].direction)
-      solve_each(
-        farm,
-        map,
-        groups[index],
-        (batch, flow) => add_energy(edit totals, farm, batch, flow),
-      )
-    },
+    fan => in_one_fan(site, winds[bounds[fan]..bounds[fan + 1]]),
     (edit totals, take more) => {
       for turbine, energy in more { totals[turbine].add(energy) }
     },
   )
+}
+
+fn in_one_fan(site: Site, winds: [Wind]) -> List<Energy> {
+  fan = Fan.around(site, winds)
+  sweep = Sweep.through(site, fan, winds)
+  var energies = List.filled(fan.spots.size, Energy {})
+  for slot, spot in fan.spots {
+    energies[spot.turbine] = Energy { gross: sweep.gross[spot.model], lost: sweep.lost[slot] }
+  }
+
+  energies
 }
 
 // Returns a table in which `[target][source]` is the energy that one turbine takes from another.
@@ -93,14 +98,6 @@ simd fn Batch.new(farm: Farm, winds: [Wind]) -> Batch {
   }
 
   Batch { speeds, hours, free_power: farm.curves.map(curve => curve.at(speeds).0) }
-}
-
-simd fn add_energy(edit totals: [Energy], farm: Farm, batch: Batch, flow: Flow) {
-  for turbine, power in flow.power {
-    free_power = batch.free_power[farm.turbines[turbine].model]
-    totals[turbine].gross += dot(batch.hours, free_power)
-    totals[turbine].lost += dot(batch.hours, minus(free_power, power))
-  }
 }
 
 simd fn add_losses(edit losses: [F32], farm: Farm, map: WakeMap, batch: Batch, flow: Flow) {

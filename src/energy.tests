@@ -1,6 +1,6 @@
 import random
 import ./plain
-import ./samples { farm_at, random_farm, random_winds, tolerance }
+import ./samples { farm_at, random_cluster, random_farm, random_winds, tolerance, winds_along }
 
 const three_winds = [
   Wind { direction: 270.0, speed: 8.0, hours: 30.0 },
@@ -13,10 +13,7 @@ test "two turbines lose 200 kW for as long as each is behind the other" {
     == [Energy { gross: 100_000.0, lost: 2000.0 }, Energy { gross: 100_000.0, lost: 6000.0 }]
 }
 
-test "each turbine's energy matches the plain version" (seed: u32) {
-  var rng = random.new(seed)
-  farm = random_farm(edit rng, rng.between(1, 20))
-  winds = random_winds(edit rng, rng.below(40))
+fn expect_plain_energy(farm: Farm, winds: [Wind]) {
   net = plain.net_energy(farm, winds, [])
   totals = by_turbine(farm, winds)
   expect totals.size == net.size
@@ -24,6 +21,25 @@ test "each turbine's energy matches the plain version" (seed: u32) {
     expect energy.gross.is_near(plain.gross_energy(farm, winds, turbine), tolerance(winds))
     expect (energy.gross - energy.lost).is_near(net[turbine], tolerance(winds))
   }
+}
+
+test "each turbine's energy matches the plain version" (seed: u32) {
+  var rng = random.new(seed)
+  farm = random_farm(edit rng, rng.between(1, 20))
+  expect_plain_energy(farm, random_winds(edit rng, rng.below(40)))
+}
+
+test "so does it with more speeds than the bands hold, some of them repeated" (seed: u32) {
+  var rng = random.new(seed)
+  farm = random_farm(edit rng, 4)
+  winds = random_winds(edit rng, rng.below(400))
+  expect_plain_energy(farm, winds + winds.first_items(20))
+}
+
+test "so does it in a cluster of farms, with directions that share a fan" (seed: u32) {
+  var rng = random.new(seed)
+  farm = random_cluster(edit rng, 3, rng.between(1, 24))
+  expect_plain_energy(farm, winds_along(edit rng, 6))
 }
 
 test "only a turbine that's sometimes upwind is blamed" {
@@ -47,7 +63,7 @@ test "who shades whom matches the plain version" (seed: u32) {
 test "over many directions, what others take from a turbine adds up to its loss" (seed: u32) {
   var rng = random.new(seed)
   farm = random_farm(edit rng, rng.between(1, 12))
-  var winds = random_winds(edit rng, parts + 5)
+  var winds = random_winds(edit rng, 69)
   for edit wind in winds { wind.direction = 360.0 * rng.float() }
 
   taken = by_pair(farm, winds)

@@ -4,14 +4,13 @@
 // A turbine's place in the order from upwind to downwind is its slot.
 import sorted/numbers
 import ./cones { Cones, Keys, nowhere }
+import ./overlap { Offset }
 import ./site { Site }
+import ./wind { Wind }
 
 // A rotor, in coordinates that are turned to the middle of the fan. Positions stay in F64 until
 // they're subtracted, since an F32 is too coarse for a large site.
 pub data Spot { along: F64, across: F64, height: F64, radius: F64, turbine: u32, model: u32 }
-
-// Where a target is from a source, and the source's radius, all in radii of the target.
-pub data Offset { behind: F32, aside: F32, above: F32, radius: F32 }
 
 // How far a direction is from the middle of the fan.
 pub data Turn { cosine: F32, sine: F32 }
@@ -50,6 +49,13 @@ pub fn Fan.new(site: Site, first: F64, last: F64) -> Fan {
   fan
 }
 
+// The winds are those of one fan, in order. Each direction is known by its first wind.
+pub fn Fan.around(site: Site, winds: [Wind]) -> Fan {
+  bearing = winds[winds.size - 1].bearing()
+  last = winds.partition_point(wind => wind.bearing() < bearing)
+  Fan.new(site, winds[0].direction, winds[last].direction)
+}
+
 pub fn Fan.turn_to(self, direction: F64) -> Turn {
   angle = (direction - @middle).to_radians()
   Turn { cosine: F32(angle.cos()), sine: F32(angle.sin()) }
@@ -66,6 +72,14 @@ pub inline fn Spot.offset_from(self, source: Spot) -> Offset {
     aside: F32((@across - source.across) * scale),
     above: F32((@height - source.height) * scale),
     radius: F32(source.radius * scale),
+  }
+}
+
+pub inline fn Turn.apply(self, offset: Offset) -> Offset {
+  Offset {
+    ..offset,
+    behind: offset.aside.mul_add(-@sine, offset.behind * @cosine),
+    aside: offset.behind.mul_add(@sine, offset.aside * @cosine),
   }
 }
 

@@ -40,7 +40,7 @@ pub simd fn Flow.solve(edit self, farm: Farm, map: WakeMap, free: Row, stopped: 
 }
 
 // Many strong wakes can add up to more than the whole wind. Then the air is still.
-inline fn slowed(free: Row, felt: Row) -> Row {
+pub inline fn slowed(free: Row, felt: Row) -> Row {
   var speeds = zeros
   for k in 0..lanes {
     speeds[k] = if felt[k] < 1.0 { free[k] * (1.0 - felt[k].sqrt()) } else { 0.0 }
@@ -50,7 +50,7 @@ inline fn slowed(free: Row, felt: Row) -> Row {
 }
 
 // Returns a turbine's power, and the squared deficit that it leaves.
-inline fn operate(curve: Curve, speeds: Row, stopped: LaneSet) -> (Row, Row) {
+pub inline fn operate(curve: Curve, speeds: Row, stopped: LaneSet) -> (Row, Row) {
   // A stopped turbine makes neither power nor wake.
   claim every k in 0..lanes {
     if has_lane(stopped, k) { result.0[k] == 0.0 and result.1[k] == 0.0 }

@@ -1,5 +1,21 @@
 // How much of a rotor a wake covers. There are no library calls here, so it runs in vector lanes.
 
+// Where a target is from a source, and the source's radius, all in radii of the target.
+pub data Offset { behind: F32, aside: F32, above: F32, radius: F32 }
+
+// Returns the square of the share of a wake's first deficit that the target feels, after the cone
+// has widened and perhaps partly missed.
+pub inline fn weight(offset: Offset, expansion: F32) -> F32 {
+  // A turbine never slows one that's upwind of it, or abreast of it.
+  claim if offset.behind <= 0.0 { result == 0.0 }
+
+  cone = expansion.mul_add(offset.behind, offset.radius)
+  distance = offset.aside.mul_add(offset.aside, offset.above * offset.above).sqrt()
+  narrowness = offset.radius * (1.0 / cone)
+  share = covered_fraction(1.0, cone, distance) * narrowness * narrowness
+  if offset.behind > 0.0 { share * share } else { 0.0 }
+}
+
 // Returns the fraction of the rotor's disk that's inside the wake's, from their radii and the
 // distance between their centers.
 pub inline fn covered_fraction(rotor: F32, wake: F32, distance: F32) -> F32 {

@@ -15,8 +15,10 @@ pub inline fn minus(a: Row, b: Row) -> Row {
 pub inline fn dot(a: Row, b: Row) -> F32 {
   var products = zeros
   for k in 0..lanes { products[k] = a[k] * b[k] }
-  fold(products, (x, y) => x + y)
+  total(products)
 }
+
+pub inline fn total(row: Row) -> F32 { fold(row, (x, y) => x + y) }
 
 pub inline fn lowest(row: Row) -> F32 {
   fold(row, (x, y) => if x < y { x } else { y })

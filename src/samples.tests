@@ -98,6 +98,14 @@ pub fn random_winds(edit rng: random.Rng, count: Size) -> List<Wind> {
   winds
 }
 
+// Winds along a cluster, from directions that are close enough to share fans.
+pub fn winds_along(edit rng: random.Rng, count: Size) -> List<Wind> {
+  middle = [90.0, 270.0][rng.below(2)]
+  var winds = random_winds(edit rng, count)
+  for edit wind in winds { wind.direction = middle + 1.7 * F64(rng.between(-4, 4)) }
+  winds
+}
+
 pub fn random_shifts(edit rng: random.Rng, roster: [Size]) -> List<Shift> {
   var shifts = List<Shift>()
   for crews in roster {

@@ -24,6 +24,8 @@ pub type Site {
   pub readonly extent: F64,  // No rotor is farther than this from the middle.
   pub readonly widest_fan: F64,
   pub readonly blocks: Size = 0,
+  slowest: F32,  // These are the ends of all the curves together.
+  fastest: F32,
 }
 
 type Range { low: F64, high: F64 }
@@ -47,6 +49,7 @@ pub fn Site.new(farm: Farm) -> Site {
   north = range_of(farm.turbines, turbine => turbine.y)
   heights = range_of(farm.turbines, turbine => turbine.hub_height)
   radii = range_of(farm.turbines, turbine => turbine.diameter / 2.0)
+  speeds = range_of(farm.curves.flat_map(curve => curve.points), point => point.speed)
   var site = Site {
     rotors: farm.turbines.map(turbine => Rotor {
       x: turbine.x - east.middle(),
@@ -61,12 +64,17 @@ pub fn Site.new(farm: Farm) -> Site {
     largest_radius: radii.high,
     extent: east.length().hypot(north.length()) / 2.0,
     widest_fan: if is_crowded(farm.turbines) { 0.0 } else { fan_degrees },
+    slowest: F32(speeds.low),
+    fastest: F32(speeds.high),
   }
 
   var members = List.filled_by(site.rotors.size, index => u32(index))
   site.divide(edit members)
   site
 }
+
+// In such a free wind no turbine runs, so there's neither power nor wake.
+pub fn Site.is_idle_at(self, speed: F32) -> Bool { speed < @slowest or speed > @fastest }
 
 // Heights don't count here, since a wake that clears a rotor is still searched for.
 fn is_crowded(turbines: [Turbine]) -> Bool {

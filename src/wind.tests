@@ -5,6 +5,16 @@ test "winds are grouped by direction, whatever their order, without those that n
   expect by_direction([gale, north, Wind { ..north, hours: 0.0 }, west]) == [[north], [west, gale]]
 }
 
+test "a fan is narrower where directions are closer, and never wider than is allowed" {
+  (step, widest, size) = each((1.0, 10.0, 8), (0.125, 10.0, 22), (1.0, 2.0, 3), (0.125, 0.0, 1))
+  var winds = List.filled_by(2 * size, at => {
+    Wind { direction: step * F64(2 * size - at), speed: 7.0, hours: 1.0 }
+  })
+
+  expect sort_into_fans(edit winds, widest) == [0, size, 2 * size]
+  expect winds[0].direction == step
+}
+
 test "a sector is centered on its direction, and wraps around north" {
   winds = spread([Wind { direction: 0.0, speed: 7.0, hours: 8.0 }], 4.0)
   expect winds.map(wind => wind.direction) == [358.5, 359.5, 0.5, 1.5]

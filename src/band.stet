@@ -1,0 +1,110 @@
+// Up to 64 wind speeds from one direction, which go through the farm together, one to a lane.
+import ./fan { Fan }
+import ./flow { operate, slowed }
+import ./row { Row, dot, lanes, total, zeros }
+import ./site { Site }
+
+// A turbine's sums for this many rows stay in registers.
+pub const max_rows = 4
+
+// The free wind's speed, and how long it lasts.
+pub data Gust { speed: F32, hours: F64 }
+
+// `speeds` and `hours` have `rows` rows. `free_power` has that many for each model, and `cast` for
+// each slot. A deficit is the fraction of the free wind that's lost, and it's kept squared because
+// that's how wakes add up.
+pub type Band {
+  pub readonly rows: Size = 0,
+  speeds: List<Row> = [],
+  hours: List<Row> = [],
+  free_power: List<Row> = [],  // in kW
+  pub cast: List<Row> = [],    // the squared deficit that a turbine's own wake starts with
+}
+
+pub fn Band.new() -> Band { Band {} }
+
+// Spare lanes last for no time. They repeat a speed, which keeps the search of a curve short.
+pub simd fn Band.load(edit self, site: Site, gusts: [Gust]) {
+  require 0 < gusts.size <= max_rows * lanes
+
+  @rows = gusts.size.ceil_div(lanes)
+  @speeds = List.filled(@rows, [gusts[gusts.size - 1].speed; lanes])
+  @hours = List.filled(@rows, zeros)
+  for at, gust in gusts {
+    @speeds[at / lanes][at % lanes] = gust.speed
+    @hours[at / lanes][at % lanes] = F32(gust.hours)
+  }
+
+  @free_power.clear()
+  for curve in site.curves {
+    for speeds in @speeds { @free_power.push(curve.at(speeds).0) }
+  }
+
+  @cast.grow_to(site.rotors.size * @rows, zeros)
+}
+
+// Returns the kWh that a turbine of this model makes in the free wind.
+pub fn Band.gross(self, model: Size) -> F64 {
+  var energy = 0.0
+  for row, hours in @hours { energy += dot(hours, @free_power[model * @rows + row]) }
+  energy
+}
+
+// Solves a run of slots, and adds the kWh that each loses to `lost`. The slots before it have to be
+// solved already. `weights` has one for each of the fan's wakes.
+pub fn Band.solve(
+  edit self,
+  site: Site,
+  fan: Fan,
+  weights: [F32],
+  from: Size,
+  to: Size,
+  edit lost: [F64],
+) {
+  match @rows {
+    1 => @solve_rows<1>(site, fan, weights, from, to, edit lost)
+    2 => @solve_rows<2>(site, fan, weights, from, to, edit lost)
+    3 => @solve_rows<3>(site, fan, weights, from, to, edit lost)
+    else => @solve_rows<max_rows>(site, fan, weights, from, to, edit lost)
+  }
+}
+
+simd fn Band.solve_rows<n>(
+  edit self,
+  site: Site,
+  fan: Fan,
+  weights: [F32],
+  from: Size,
+  to: Size,
+  edit lost: [F64],
+) {
+  (speeds, hours) = (@speeds[..n], @hours[..n])
+  edit casts = @cast[..]
+  for slot in from..to {
+    var felt = [zeros; n]
+    span = fan.spans[slot]
+    shares = weights[span.start..span.end]
+    for wake, source in fan.sources[span.start..span.end] {
+      weight = shares[wake]
+      cast = casts[Int(source) * n..Int(source) * n + n]
+      for row in 0..n {
+        for k in 0..lanes { felt[row][k] = weight.mul_add(cast[row][k], felt[row][k]) }
+      }
+    }
+
+    model = Int(fan.spots[slot].model)
+    curve = site.curves[model]
+    free_power = @free_power[model * n..model * n + n]
+    edit own = casts[slot * n..slot * n + n]
+    var energy = zeros
+    for row in 0..n {
+      (power, cast) = operate(curve, slowed(speeds[row], felt[row]), 0)
+      own[row] = cast
+      for k in 0..lanes {
+        energy[k] = hours[row][k].mul_add(free_power[row][k] - power[k], energy[k])
+      }
+    }
+
+    lost[slot] += total(energy)
+  }
+}
