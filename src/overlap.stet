@@ -46,3 +46,38 @@ inline fn cap_fraction(height: F32) -> F32 {
   smaller = h * h.sqrt() * smooth
   if height > 1.0 { 1.0 - smaller } else { smaller }
 }
+
+// A wake is wide if its radius is this many times those of both rotors.
+pub const wide_radii = 6.0
+
+// The same weight for a wide wake, from its radius where it meets the target, in less than half the
+// time. `off_center` is the square of the distance between their centers. The share is within 1e-6.
+pub inline fn wide_weight(cone: F32, off_center: F32, source: F32, target: F32) -> F32 {
+  // A cone is only wider than its rotor downwind of it.
+  claim if cone <= source { result == 0.0 }
+
+  // The circles cross at an angle whose cosine is 1 if the rotor is covered, and -1 if it's missed.
+  inverse = 1.0 / cone
+  exact = cone.mul_add(cone, target * target - off_center) * (inverse * (0.5 / target))
+  at_most_1 = if exact < 1.0 { exact } else { 1.0 }
+  cosine = if at_most_1 > -1.0 { at_most_1 } else { -1.0 }
+  sine_squared = cosine.mul_add(-cosine, 1.0)
+
+  // A straight edge would cut off (angle - sine * cosine) / pi, or leave that much. Here that's the
+  // sine cubed times `cap`, which is fitted to within 1.4e-5.
+  c = cosine.abs()
+  high_terms = c.mul_add(c.mul_add(-0.137285090, 0.453193540), -0.695595997)
+  cap = c.mul_add(c.mul_add(c.mul_add(high_terms, 0.726074839), -0.635209503), 0.499986494)
+
+  // The edge's curve takes off the sine cubed times `bend`, a series in the ratio of the radii.
+  ratio = target * inverse
+  (a, b) = (ratio * cosine, ratio * ratio)
+  in_a = a.mul_add(a.mul_add(a.mul_add(1.69765273, 1.01859164), 0.636619772), 0.424413182)
+  bend = ratio * b.mul_add(a.mul_add(-0.636619772, -0.169765273), in_a)
+
+  part = sine_squared * sine_squared.sqrt() * ((if cosine > 0.0 { -cap } else { cap }) - bend)
+  covered = if cosine > 0.0 { 1.0 + part } else { part }
+  narrowness = source * inverse
+  share = covered * narrowness * narrowness
+  if cone > source { share * share } else { 0.0 }
+}
