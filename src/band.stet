@@ -1,5 +1,6 @@
 // Up to 64 wind speeds from one direction, which go through the farm together, one to a lane.
-import ./fan { Fan }
+import ./distant { Distant }
+import ./fan { Block, Fan }
 import ./flow { operate, slowed }
 import ./row { Row, dot, lanes, total, zeros }
 import ./site { Site }
@@ -18,7 +19,7 @@ pub type Band {
   speeds: List<Row> = [],
   hours: List<Row> = [],
   free_power: List<Row> = [],  // in kW
-  pub cast: List<Row> = [],    // the squared deficit that a turbine's own wake starts with
+  cast: List<Row> = [],        // the squared deficit that a turbine's own wake starts with
 }
 
 pub fn Band.new() -> Band { Band {} }
@@ -41,6 +42,16 @@ pub simd fn Band.load(edit self, site: Site, gusts: [Gust]) {
   }
 
   @cast.grow_to(site.rotors.size * @rows, zeros)
+}
+
+// Until a slot is solved, its rows hold the distant wakes that it feels. This sets them for the
+// block that was last aimed at, or to nothing.
+pub simd fn Band.open(edit self, block: Block, distant: Distant, is_reached: Bool) {
+  for slot in block.members {
+    for edit row in @cast[Int(slot) * @rows..][..@rows] { row = zeros }
+  }
+
+  if is_reached { distant.add_to(edit @cast, @rows) }
 }
 
 // Returns the kWh that a turbine of this model makes in the free wind.
@@ -82,6 +93,8 @@ simd fn Band.solve_rows<n>(
   edit casts = @cast[..]
   for slot in from..to {
     var felt = [zeros; n]
+    for row in 0..n { felt[row] = casts[slot * n + row] }
+
     span = fan.spans[slot]
     shares = weights[span.start..span.end]
     for wake, source in fan.sources[span.start..span.end] {

@@ -39,7 +39,7 @@ pub fn by_turbine(farm: Farm, take winds: List<Wind>) -> List<Energy> {
 }
 
 fn in_one_fan(site: Site, winds: [Wind]) -> List<Energy> {
-  fan = Fan.around(site, winds)
+  fan = Fan.around(site, winds, List.filled(site.blocks, 0.0))
   sweep = Sweep.through(site, fan, winds)
   var energies = List.filled(fan.spots.size, Energy {})
   for slot, spot in fan.spots {

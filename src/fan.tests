@@ -5,7 +5,7 @@ import ./samples { farm_at, random_cluster }
 test "a direction is where the wind comes from, clockwise from north" {
   site = Site.new(farm_at([(0.0, 0.0), (0.0, 800.0), (800.0, 0.0), (0.0, -800.0), (-800.0, 0.0)]))
   (direction, upwind) = each((0.0, 1), (90.0, 2), (180.0, 3), (270.0, 4), (360.0, 1))
-  fan = Fan.new(site, direction, direction)
+  fan = Fan.new(site, direction, direction, [0.0])
   middle = fan.spots.find_where(spot => spot.turbine == 0) else panic("it has a slot")
   expect fan.sources_of(middle) is [source] and fan.spots[source].turbine == upwind
 }
@@ -16,7 +16,7 @@ test "every wake in any direction of a fan is listed once, and from an earlier s
   site = Site.new(farm)
   first = 350.0 * rng.float()
   last = first + 0.999 * site.widest_fan
-  fan = Fan.new(site, first, last)
+  fan = Fan.new(site, first, last, List.filled(site.blocks, F64.infinity()))
   expect fan.spots.map(spot => Int(spot.turbine)).sorted()
     == List.filled_by(farm.turbines.size, index => index)
   for direction in [first, first + (last - first) * rng.float(), last] {

@@ -21,6 +21,7 @@ pub type Site {
   pub readonly expansion: F64,
   pub readonly smallest_radius: F64,
   pub readonly largest_radius: F64,
+  pub readonly height_range: F64,
   pub readonly extent: F64,  // No rotor is farther than this from the middle.
   pub readonly widest_fan: F64,
   pub readonly blocks: Size = 0,
@@ -28,9 +29,9 @@ pub type Site {
   fastest: F32,
 }
 
-type Range { low: F64, high: F64 }
+pub data Range { low: F64, high: F64 }
 
-fn range_of<T>(items: [T], value: fn(T) -> F64) -> Range {
+pub fn range_of<T>(items: [T], value: fn(T) -> F64) -> Range {
   first = value(items.first() else return Range { low: 0.0, high: 0.0 })
   var low = first, high = first
   for item in items {
@@ -40,7 +41,7 @@ fn range_of<T>(items: [T], value: fn(T) -> F64) -> Range {
   Range { low, high }
 }
 
-fn Range.length(self) -> F64 { @high - @low }
+pub fn Range.length(self) -> F64 { @high - @low }
 
 fn Range.middle(self) -> F64 { (@low + @high) / 2.0 }
 
@@ -62,6 +63,7 @@ pub fn Site.new(farm: Farm) -> Site {
     expansion: farm.expansion,
     smallest_radius: radii.low,
     largest_radius: radii.high,
+    height_range: heights.length(),
     extent: east.length().hypot(north.length()) / 2.0,
     widest_fan: if is_crowded(farm.turbines) { 0.0 } else { fan_degrees },
     slowest: F32(speeds.low),

@@ -1,5 +1,6 @@
 // The wind through the farm with every turbine running, worked out from upwind to downwind.
 import ./band { Band, Gust, max_rows }
+import ./distant { Distant }
 import ./fan { Fan, Turn }
 import ./overlap { Offset }
 import ./row { Row, lanes, zeros }
@@ -20,6 +21,7 @@ pub type Sweep {
   offsets: List<Offsets>,
   weights: List<F32>,
   bands: List<Band>,
+  distant: Distant,
 }
 
 // Solves the farm for all the winds of a fan, which are in order.
@@ -31,12 +33,15 @@ pub fn Sweep.through(site: Site, fan: Fan, winds: [Wind]) -> Sweep {
     weights: List.filled(offsets.size * lanes, F32(0)),
     offsets,
     bands: List.filled(bands_at_once, Band.new()),
+    distant: Distant.new(site, fan),
   }
 
   for alike in winds.chunks_by(wind => wind.bearing()) {
     gusts = gusts_of(site, alike)
     if gusts.is_empty() { continue }
-    sweep.weigh(fan.turn_to(alike[0].direction), F32(site.expansion))
+    turn = fan.turn_to(alike[0].direction)
+    sweep.weigh(turn, F32(site.expansion))
+    sweep.distant.turn_to(turn)
     for some_gusts in gusts.chunks(bands_at_once * max_rows * lanes) {
       sweep.solve(site, fan, some_gusts)
     }
@@ -95,12 +100,25 @@ simd fn Sweep.weigh(edit self, turn: Turn, expansion: F32) {
   }
 }
 
+// When the sweep comes to a block's first slot, all that's beyond its horizon has been solved.
 fn Sweep.solve(edit self, site: Site, fan: Fan, gusts: [Gust]) {
-  count = gusts.size.ceil_div(max_rows * lanes)
-  for index in 0..count {
-    edit band = @bands[index]
+  edit bands = @bands[..gusts.size.ceil_div(max_rows * lanes)]
+  for index, edit band in bands {
     band.load(site, gusts[index * max_rows * lanes..].first_items(max_rows * lanes))
     for model, edit energy in @gross { energy += band.gross(model) }
-    band.solve(site, fan, @weights, 0, fan.spots.size, edit @lost)
+  }
+
+  for index, block in fan.blocks {
+    is_reached = @distant.aim_at(site, block)
+    end = if fan.blocks.get(index + 1) is some(next) {
+      Int(next.members[0])
+    } else {
+      fan.spots.size
+    }
+
+    for edit band in bands {
+      band.open(block, @distant, is_reached)
+      band.solve(site, fan, @weights, block.members[0], end, edit @lost)
+    }
   }
 }
