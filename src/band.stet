@@ -2,7 +2,7 @@
 import ./distant { Distant }
 import ./fan { Block, Fan }
 import ./flow { operate, slowed }
-import ./row { Row, dot, lanes, total, zeros }
+import ./row { Row, dot, lanes, scaled_onto, total, zeros }
 import ./site { Site }
 
 // A turbine's sums for this many rows stay in registers.
@@ -24,7 +24,8 @@ pub type Band {
 
 pub fn Band.new() -> Band { Band {} }
 
-// Spare lanes last for no time. They repeat a speed, which keeps the search of a curve short.
+// The gusts go from slowest to fastest. Spare lanes last for no time. They repeat a speed, which
+// keeps the search of a curve short.
 pub simd fn Band.load(edit self, site: Site, gusts: [Gust]) {
   require 0 < gusts.size <= max_rows * lanes
 
@@ -38,7 +39,7 @@ pub simd fn Band.load(edit self, site: Site, gusts: [Gust]) {
 
   @free_power.clear()
   for curve in site.curves {
-    for speeds in @speeds { @free_power.push(curve.at(speeds).0) }
+    for speeds in @speeds { @free_power.push(curve.at(speeds, speeds[lanes - 1]).0) }
   }
 
   @cast.grow_to(site.rotors.size * @rows, zeros)
@@ -46,12 +47,12 @@ pub simd fn Band.load(edit self, site: Site, gusts: [Gust]) {
 
 // Until a slot is solved, its rows hold the distant wakes that it feels. This sets them for the
 // block that was last aimed at, or to nothing.
-pub simd fn Band.open(edit self, block: Block, distant: Distant, is_reached: Bool) {
-  for slot in block.members {
-    for edit row in @cast[Int(slot) * @rows..][..@rows] { row = zeros }
+pub fn Band.open(edit self, block: Block, distant: Distant, is_reached: Bool) {
+  if is_reached {
+    distant.sum_into(edit @cast, @rows)
+  } else {
+    @cast[block.start * @rows..block.end * @rows].fill(zeros)
   }
-
-  if is_reached { distant.add_to(edit @cast, @rows) }
 }
 
 // Returns the kWh that a turbine of this model makes in the free wind.
@@ -61,57 +62,49 @@ pub fn Band.gross(self, model: Size) -> F64 {
   energy
 }
 
-// Solves a run of slots, and adds the kWh that each loses to `lost`. The slots before it have to be
-// solved already. `weights` has one for each of the fan's wakes.
-pub fn Band.solve(
-  edit self,
-  site: Site,
-  fan: Fan,
-  weights: [F32],
-  from: Size,
-  to: Size,
-  edit lost: [F64],
-) {
+// Solves some slots that don't shade each other, and adds the kWh that each loses to `lost`. Their
+// sources have to be solved already. `weights` has one for each of the fan's wakes.
+pub fn Band.solve(edit self, site: Site, fan: Fan, weights: [F32], slots: [u32], edit lost: [F64]) {
   match @rows {
-    1 => @solve_rows<1>(site, fan, weights, from, to, edit lost)
-    2 => @solve_rows<2>(site, fan, weights, from, to, edit lost)
-    3 => @solve_rows<3>(site, fan, weights, from, to, edit lost)
-    else => @solve_rows<max_rows>(site, fan, weights, from, to, edit lost)
+    1 => @solve_rows<1>(site, fan, weights, slots, edit lost)
+    2 => @solve_rows<2>(site, fan, weights, slots, edit lost)
+    3 => @solve_rows<3>(site, fan, weights, slots, edit lost)
+    else => @solve_rows<max_rows>(site, fan, weights, slots, edit lost)
   }
 }
 
+// Each of the two loops takes one square root for a row, which the rest of its work then hides.
 simd fn Band.solve_rows<n>(
   edit self,
   site: Site,
   fan: Fan,
   weights: [F32],
-  from: Size,
-  to: Size,
+  slots: [u32],
   edit lost: [F64],
 ) {
   (speeds, hours) = (@speeds[..n], @hours[..n])
   edit casts = @cast[..]
-  for slot in from..to {
+  for slot in slots {
+    own = Int(slot) * n
     var felt = [zeros; n]
-    for row in 0..n { felt[row] = casts[slot * n + row] }
+    for row in 0..n { felt[row] = casts[own..own + n][row] }
 
-    span = fan.spans[slot]
-    shares = weights[span.start..span.end]
-    for wake, source in fan.sources[span.start..span.end] {
-      weight = shares[wake]
+    shares = weights[fan.starts[slot]..fan.starts[Int(slot) + 1]]
+    for wake, source in fan.sources_of(slot) {
       cast = casts[Int(source) * n..Int(source) * n + n]
-      for row in 0..n {
-        for k in 0..lanes { felt[row][k] = weight.mul_add(cast[row][k], felt[row][k]) }
-      }
+      for row in 0..n { felt[row] = scaled_onto(felt[row], shares[wake], cast[row]) }
     }
 
-    model = Int(fan.spots[slot].model)
-    curve = site.curves[model]
-    free_power = @free_power[model * n..model * n + n]
-    edit own = casts[slot * n..slot * n + n]
+    for row in 0..n { casts[own..own + n][row] = slowed(speeds[row], felt[row]) }
+  }
+
+  for slot in slots {
+    model = Int(fan.models[slot])
+    (curve, free_power) = (site.curves[model], @free_power[model * n..model * n + n])
+    edit own = casts[Int(slot) * n..Int(slot) * n + n]
     var energy = zeros
     for row in 0..n {
-      (power, cast) = operate(curve, slowed(speeds[row], felt[row]), 0)
+      (power, cast) = operate(curve, own[row], speeds[row][lanes - 1], 0)
       own[row] = cast
       for k in 0..lanes {
         energy[k] = hours[row][k].mul_add(free_power[row][k] - power[k], energy[k])

@@ -3,6 +3,7 @@
 // A cone whose sides have some slope reaches a point that's `along` the wind and `across` it if
 // `slope * along + across` is past its left key, and `slope * along - across` is past its right.
 import masks
+import ./row { least_of }
 
 // This many cones are tested at once.
 const batch = 64
@@ -40,6 +41,14 @@ pub inline fn Cones.fill(edit self, count: Size, keys_of: fn(Size) -> Keys) {
 
 pub inline fn Cones.keys(self, index: Size) -> Keys {
   Keys { left: @left[index], right: @right[index] }
+}
+
+// Returns keys that are no higher than those of any cone from `from` up to `to`.
+pub inline fn Cones.least(self, from: Size, to: Size) -> Keys {
+  Keys {
+    left: least_of(@left[from..], to - from, key => key),
+    right: least_of(@right[from..], to - from, key => key),
+  }
 }
 
 // Visits, in order, each cone from `from` up to `to` whose keys are both within the limits.

@@ -17,24 +17,22 @@ type Segment {
   thrust_slope: F32 = 0.0,
 }
 
-// A grid cuts the speeds from 0 into this many cells of one width.
+// A grid cuts the speeds from 0 into this many cells of one width. It's in halves, since one
+// shuffle can read 16 lanes from 32 numbers.
 const cells = 64
+const half = 32
 
-// A number for each cell. It's in halves, since one shuffle can read 16 lanes from 32 numbers.
-type Column = [[F32; 32]; 2]
-
-const empty_column: Column = [[0.0; 32]; 2]
+// Each cell's values where it starts, and how much they rise across it.
+type Half {
+  power: [F32; half] = [0.0; half],
+  power_rise: [F32; half] = [0.0; half],
+  thrust: [F32; half] = [0.0; half],
+  thrust_rise: [F32; half] = [0.0; half],
+}
 
 // A curve whose points all lie on the edges of cells, as most real tables' do. A speed's cell is
-// then found without a search. A rise is how much a value grows across its cell.
-type Grid {
-  power: Column = empty_column,
-  power_rise: Column = empty_column,
-  thrust: Column = empty_column,
-  thrust_rise: Column = empty_column,
-  cells_per_speed: F32,
-  last_speed: F32,
-}
+// then found without a search. Up to `last_in_first_half`, it takes only that half.
+type Grid { halves: List<Half>, cells_per_speed: F32, last_speed: F32, last_in_first_half: F32 }
 
 // Each point starts a segment. One more, of zeros, starts just above the last point.
 pub type Curve { pub readonly points: List<Point>, segments: List<Segment>, grid: Grid? = none }
@@ -77,7 +75,7 @@ fn Grid.of(points: [Point]) -> Grid? {
   while last * scale > F64(cells - 2) { scale /= 2.0 }
   if points.any(point => (point.speed * scale).floor() != point.speed * scale) { return none }
 
-  var grid = Grid { cells_per_speed: F32(scale), last_speed: F32(last) }
+  var halves = List.filled(2, Half {})
   for index, low in points {
     high = points[min(index + 1, points.size - 1)]
     first = (low.speed * scale).to_int() else panic("a speed is finite")
@@ -85,48 +83,67 @@ fn Grid.of(points: [Point]) -> Grid? {
     power_rise = (high.power - low.power) / F64(width)
     thrust_rise = (high.thrust - low.thrust) / F64(width)
     for step in 0..width {
-      (half, cell) = ((first + step) / 32, (first + step) % 32)
-      grid.power[half][cell] = F32(low.power + F64(step) * power_rise)
-      grid.power_rise[half][cell] = F32(power_rise)
-      grid.thrust[half][cell] = F32(low.thrust + F64(step) * thrust_rise)
-      grid.thrust_rise[half][cell] = F32(thrust_rise)
+      edit values = halves[(first + step) / half]
+      cell = (first + step) % half
+      values.power[cell] = F32(low.power + F64(step) * power_rise)
+      values.power_rise[cell] = F32(power_rise)
+      values.thrust[cell] = F32(low.thrust + F64(step) * thrust_rise)
+      values.thrust_rise[cell] = F32(thrust_rise)
     }
   }
 
-  grid
+  Grid {
+    halves,
+    cells_per_speed: F32(scale),
+    last_speed: F32(last),
+    last_in_first_half: min(F32(last), F32(F64(half) / scale).nextafter(0.0)),
+  }
 }
 
-// Returns the power and the thrust coefficient at each speed. Both are 0 outside the table.
-pub inline fn Curve.at(self, speeds: Row) -> (Row, Row) {
-  if @grid is some(grid) { grid.at(speeds) } else { @search(speeds) }
+// Returns the power and the thrust coefficient at each speed. Both are 0 outside the table. No
+// speed may be over `fastest`.
+pub inline fn Curve.at(self, speeds: Row, fastest: F32) -> (Row, Row) {
+  if @grid is some(grid) { grid.at(speeds, fastest) } else { @search(speeds) }
 }
 
-inline fn Grid.at(self, speeds: Row) -> (Row, Row) {
+inline fn Grid.at(self, speeds: Row, fastest: F32) -> (Row, Row) {
   var cell = [u32(0); lanes], part = zeros
+  if fastest <= @last_in_first_half {
+    for k in 0..lanes {
+      place = speeds[k] * @cells_per_speed
+      cell[k] = u32(place.to_int_clamped(0, cells - 1))
+      part[k] = place - F32(cell[k])
+    }
+
+    return @halves[0].at(cell, part)
+  }
+
   for k in 0..lanes {
     place = if speeds[k] <= @last_speed { speeds[k] * @cells_per_speed } else { F32(cells - 1) }
     cell[k] = u32(place.to_int_clamped(0, cells - 1))
     part[k] = place - F32(cell[k])
   }
 
-  (interpolate(@power, @power_rise, cell, part), interpolate(@thrust, @thrust_rise, cell, part))
+  (low, high) = (@halves[0].at(cell, part), @halves[1].at(cell, part))
+  var power = zeros, thrust = zeros
+  for k in 0..lanes {
+    power[k] = if cell[k] < half { low.0[k] } else { high.0[k] }
+    thrust[k] = if cell[k] < half { low.1[k] } else { high.1[k] }
+  }
+
+  (power, thrust)
 }
 
-inline fn interpolate(starts: Column, rises: Column, cell: [u32; lanes], part: Row) -> Row {
-  var low = zeros, high = zeros, values = zeros
+// A cell of the other half reads the one in the same place here.
+inline fn Half.at(self, cell: [u32; lanes], part: Row) -> (Row, Row) {
+  var power = zeros, thrust = zeros
   for k in 0..lanes {
-    low[k] = part[k].mul_add(rises[0][Int(cell[k] & 31)], starts[0][Int(cell[k] & 31)])
+    at = Int(cell[k] & (half - 1))
+    power[k] = part[k].mul_add(@power_rise[at], @power[at])
+    thrust[k] = part[k].mul_add(@thrust_rise[at], @thrust[at])
   }
 
-  for k in 0..lanes {
-    high[k] = part[k].mul_add(rises[1][Int(cell[k] & 31)], starts[1][Int(cell[k] & 31)])
-  }
-
-  for k in 0..lanes {
-    values[k] = if cell[k] < 32 { low[k] } else { high[k] }
-  }
-
-  values
+  (power, thrust)
 }
 
 // Looking up each lane's own segment would take gathers. It's quicker to pass over all the segments

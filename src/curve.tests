@@ -1,7 +1,7 @@
 import ./plain
 import ./samples { curve_of, large_model, small_model }
 
-fn power_at(speed: F32) -> F32 { small_model().at([speed; lanes]).0[0] }
+fn power_at(speed: F32) -> F32 { small_model().at([speed; lanes], speed).0[0] }
 
 // It has a row for each 0.5 m/s from 3 to 31, which fills a grid.
 fn fine_model() -> Curve {
@@ -26,9 +26,10 @@ test "power is interpolated within the table, ends included, and is 0 outside it
 test "each lane matches the plain version, whatever the others hold" (eighths: [u8; 16]) {
   model = each(small_model(), large_model(), fine_model())
   var speeds = zeros
-  for k in 0..lanes { speeds[k] = F32(eighths[k]) / 8.0 }
+  scale: F32 = each(8.0, 16.0)
+  for k in 0..lanes { speeds[k] = F32(eighths[k]) / scale }
 
-  (power, thrust) = model.at(speeds)
+  (power, thrust) = model.at(speeds, highest(speeds))
   for k in 0..lanes {
     (plain_power, plain_thrust) = plain.look_up(model.points, F64(speeds[k]))
     expect F64(power[k]).is_near(plain_power, 0.005)

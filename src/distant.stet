@@ -7,10 +7,12 @@
 // time each wake is added where its cone starts, and the second time it's taken off where its cone
 // ends. Only a wake whose edge is on a rotor is weighed for that rotor.
 import masks
-import ./cones { Cones, Keys, nowhere }
+import ./buckets { Buckets, Sorter }
+import ./cones { Cones, Keys }
 import ./fan { Block, Fan, Turn }
-import ./overlap
-import ./row { Row, lanes, zeros }
+import ./offsets { Offsets }
+import ./overlap { Offset }
+import ./row { Row, lanes, least_of, scaled_onto, zeros }
 import ./site { Site }
 
 // The depths at which wakes are summed. A depth is how much a cone has widened since the front of
@@ -29,106 +31,32 @@ const bucket_radii = 0.5
 // A number for each depth, for each of 16 rotors.
 type ByDepth = [Row; depth_count]
 
-// A rotor, in coordinates that are turned to the middle of the fan.
+// A rotor, in coordinates that are turned to the wind.
 type Place { along: F32, across: F32, height: F32, radius: F32 }
 
-// Some rotors, turned to the wind, with a list for each field so that they load as rows. A cone's
-// radius is `expansion * along - apex`.
-type Columns {
-  apex: List<F32> = [],
-  across: List<F32> = [],
-  height: List<F32> = [],
-  radius: List<F32> = [],
+const nothing_there = Place { along: 0.0, across: 0.0, height: 0.0, radius: 1.0 }
+
+inline fn Place.keys(self, expansion: F32) -> Keys {
+  apex = expansion.mul_add(@along, -@radius)
+  Keys { left: apex + @across, right: apex - @across }
 }
 
-// A rotor that a crossing comes to. By then it has summed the first `summed` cones, and those from
-// `from` up to `to` may have their edge on the rotor.
-type Step { slot: u32, member: u32, summed: u32, from: u32, to: u32 }
-
-// One pass across the block. `slots` are the cones' sources, in the order that it meets their
-// edges.
-type Crossing {
-  slots: List<u32> = [],
-  sources: Columns = Columns {},
-  at_depths: List<ByDepth> = [],
-  steps: List<Step> = [],
-  edge_weights: List<F32> = [],
+// Returns where the middle of the site is from this rotor, in meters.
+inline fn Place.to_middle(self) -> Offset {
+  Offset { behind: -@along, aside: -@across, above: -@height, radius: @radius }
 }
 
-// Its lists are kept from one block to the next, and may be longer than what's in use.
-pub type Distant {
-  places: List<Place>,
-  expansion: F32,
-  turn: Turn = Turn { cosine: 1.0, sine: 0.0 },
-  cones: Cones = Cones.new(),
-  picked: List<u32> = [],
-  crossings: [Crossing; 2] = [Crossing {}, Crossing {}],
-  shares: List<ByDepth> = [],  // what each member takes of the sum at each depth
-  covering: List<Int> = [],    // how many cones cover each member
-  members: Columns = Columns {},
-  sorter: Sorter = Sorter {},
-  member_sorter: Sorter = Sorter {},
-}
-
-pub fn Distant.new(site: Site, fan: Fan) -> Distant {
-  places = fan.spots.map(spot => Place {
-    along: F32(spot.along),
-    across: F32(spot.across),
-    height: F32(spot.height),
-    radius: F32(spot.radius),
-  })
-
-  Distant { places, expansion: F32(site.expansion) }
-}
-
-pub simd fn Distant.turn_to(edit self, turn: Turn) {
-  @turn = turn
-  (places, expansion) = (@places[..], @expansion)
-  @cones.fill(places.size, slot => {
-    (apex, across) = places[slot].turned(turn, expansion)
-    Keys { left: apex + across, right: apex - across }
-  })
-}
-
-// Returns the apex of the rotor's cone, and how far it is across the wind.
-inline fn Place.turned(self, turn: Turn, expansion: F32) -> (F32, F32) {
-  along = @across.mul_add(-turn.sine, @along * turn.cosine)
-  (expansion.mul_add(along, -@radius), @along.mul_add(turn.sine, @across * turn.cosine))
-}
-
-// Lays out the crossings of a block. Returns false if no distant wake reaches it.
-pub simd fn Distant.aim_at(edit self, site: Site, block: Block) -> Bool {
-  if block.horizon == 0 { return false }
-
-  var outline = nowhere, inner = nowhere
-  for slot in block.members {
-    keys = @cones.keys(slot)
-    outline = outline.union(keys.widened(2.0 * @places[slot].radius))
-    inner = inner.union(Keys { left: -keys.left, right: -keys.right })
+// Returns this rotor's offset from a source, given the middle's. `scale` is 1 over its radius.
+inline fn Place.offset_from(self, middle: Offset, scale: F32) -> Offset {
+  Offset {
+    behind: (@along + middle.behind) * scale,
+    aside: (@across + middle.aside) * scale,
+    above: (@height + middle.above) * scale,
+    radius: middle.radius * scale,
   }
-
-  @picked.clear()
-  @cones.each_within(0, block.horizon, outline, slot => @picked.push(u32(slot)))
-  if @picked.is_empty() { return false }
-
-  @members.gather(@places, block.members, @turn, @expansion)
-  var front = F32.infinity()
-  for member in 0..block.members.size {
-    along = @members.apex[member] + @members.radius[member]
-    front = if along < front { along } else { front }
-  }
-
-  // A cone covers a rotor at any height if it has this much to spare.
-  spare = F32(site.height_range.powi(2) / (block.least_cone - site.largest_radius))
-  width = F32(bucket_radii * site.largest_radius)
-  @covering.grow_to(block.members.size, 0)
-  @cross(block, :entering, Buckets.between(-inner.left - spare, outline.left, width), spare, front)
-  @cross(block, :leaving, Buckets.between(-outline.right, inner.right + spare, width), spare, front)
-  @find_shares(block, front)
-  true
 }
 
-// The edges that a crossing looks for.
+// The edges of the cones that a crossing looks for.
 type Edge = entering | leaving
 
 // Both crossings go the way that left keys rise and right keys fall.
@@ -136,87 +64,209 @@ inline fn Edge.position(self, keys: Keys) -> F32 {
   if self is :entering { keys.left } else { -keys.right }
 }
 
+// A member of the block that a crossing comes to. By then it has summed the first `summed` cones,
+// and those from `from` up to `to` may have their edge on the rotor.
+type Step { member: u32, summed: u32, from: u32, to: u32 }
+
+// One pass across the block. It meets the cones of `slots` in that order, and needs `count` of
+// them.
+type Crossing {
+  count: Size = 0,
+  slots: List<u32> = [],
+  sources: List<Place> = [],
+  to_middle: Offsets = Offsets.new(),
+  at_depths: List<ByDepth> = [],
+  steps: List<Step> = [],
+  edge_weights: List<F32> = [],
+}
+
+// The offsets of this many cones are written at a time, whether or not they're all needed.
+const edges_at_once = 8
+
+// Its lists are kept from one block to the next, and may be longer than what's in use.
+pub type Distant {
+  expansion: F32,
+  unturned: List<Place>,
+  places: List<Place>,
+  cones: Cones = Cones.new(),
+  corners: Cones = Cones.new(),
+  block: Block = Block { start: 0, end: 0 },
+  crossings: [Crossing; 2] = [Crossing {}, Crossing {}],
+  shares: List<ByDepth> = [],  // what each member takes of the sum at each depth
+  covering: List<Int> = [],    // how many cones cover each member
+  picked: List<u32>,           // the slots whose cones reach the block
+  picked_places: List<Place>,
+  edges: Offsets = Offsets.new(),
+  sorter: Sorter = Sorter.new(),
+  member_sorter: Sorter = Sorter.new(),
+  lows: List<u32> = [],
+  highs: List<u32> = [],
+}
+
+pub fn Distant.new(site: Site, fan: Fan) -> Distant {
+  var unturned = fan.spots.map(spot => Place {
+    along: F32(spot.along),
+    across: F32(spot.across),
+    height: F32(spot.height),
+    radius: F32(spot.radius),
+  })
+
+  unturned.grow_by(lanes, nothing_there)
+  Distant {
+    expansion: F32(site.expansion),
+    places: unturned,
+    unturned,
+    picked: [],
+    picked_places: [],
+  }
+}
+
+pub simd fn Distant.turn_to(edit self, fan: Fan, turn: Turn) {
+  if fan.blocks.all(block => block.horizon == 0) { return }
+
+  (unturned, expansion) = (@unturned[..], @expansion)
+  edit places = @places[..unturned.size]
+  for slot, place in unturned {
+    places[slot] = Place {
+      ..place,
+      along: place.across.mul_add(-turn.sine, place.along * turn.cosine),
+      across: place.along.mul_add(turn.sine, place.across * turn.cosine),
+    }
+  }
+
+  @cones.fill(places.size, slot => places[slot].keys(expansion))
+  fan.find_corners(@cones, edit @corners)
+}
+
+// Lays out the crossings of a block. Returns false if no distant wake reaches it.
+pub simd fn Distant.aim_at(edit self, site: Site, fan: Fan, block: Block) -> Bool {
+  if block.horizon == 0 { return false }
+
+  @block = block
+  (members, expansion) = (@places[block.start..block.end + lanes], @expansion)
+  count = block.end - block.start
+  outline = Keys {
+    left: -least_of(members, count, place => -place.keys(expansion).left - 2.0 * place.radius),
+    right: -least_of(members, count, place => -place.keys(expansion).right - 2.0 * place.radius),
+  }
+
+  front = least_of(members, count, place => place.along)
+  picked = @pick(fan, outline)
+  if picked == 0 { return false }
+
+  // A cone covers a rotor at any height if it has this much to spare.
+  spare = F32(site.height_range.powi(2) / (block.least_cone - site.largest_radius))
+  (inner, width) = (@cones.least(block.start, block.end), F32(bucket_radii * site.largest_radius))
+  @covering.grow_to(count, 0)
+  @cross(:entering, picked, Buckets.between(inner.left - spare, outline.left, width), spare, front)
+  @cross(
+    :leaving,
+    picked,
+    Buckets.between(-outline.right, spare - inner.right, width),
+    spare,
+    front,
+  )
+  @find_shares(front)
+  true
+}
+
+// Returns how many distant cones reach the outline.
+inline fn Distant.pick(edit self, fan: Fan, outline: Keys) -> Size {
+  var count = 0
+  @corners.each_within(0, fan.blocks.size, outline, index => {
+    (from, to) = (fan.blocks[index].start, fan.slot_from(fan.blocks[index], @block.horizon))
+    @picked.grow_to(count + to - from, 0)
+    @picked_places.grow_to(count + to - from, nothing_there)
+    edit slots = @picked[..]
+    edit found = @picked_places[..]
+    places = @places[..]
+    @cones.each_within(from, to, outline, slot => {
+      (slots[count], found[count]) = (u32(slot), places[slot])
+      count += 1
+    })
+  })
+
+  count
+}
+
 inline fn Distant.cross(
   edit self,
-  block: Block,
   edge: Edge,
+  picked: Size,
   buckets: Buckets,
   spare: F32,
   front: F32,
 ) {
   is_entering = edge is :entering
   edit crossing = @crossings[if is_entering { 0 } else { 1 }]
-  cones = @cones
-  @sorter.sort(@picked, buckets, slot => edge.position(cones.keys(slot)))
-  @member_sorter.sort(block.members, buckets, slot => {
-    edge.position(cones.keys(slot)) + (if is_entering { -spare } else { spare })
+  (slots, sources, expansion) = (@picked[..picked], @picked_places[..picked], @expansion)
+  crossing.slots.grow_to(picked, 0)
+  crossing.sources.grow_to(picked + lanes, nothing_there)
+  edit sorted_slots = crossing.slots[..picked]
+  edit sorted = crossing.sources[..picked]
+  buckets.find(sources, edit @lows, place => edge.position(place.keys(expansion)))
+  @sorter.sort(buckets, @lows[..picked], (at, to) => {
+    (sorted_slots[to], sorted[to]) = (slots[at], sources[at])
   })
 
-  crossing.steps.clear()
-  var edge_count = 0, needed = 0
-  for member in @member_sorter.order[..block.members.size] {
-    slot = block.members[member]
-    (position, diameter) = (edge.position(cones.keys(slot)), 2.0 * @places[slot].radius)
-    from = @sorter.starts[buckets.of(position - (if is_entering { spare } else { diameter }))]
-    to = @sorter.starts[buckets.of(position + (if is_entering { diameter } else { spare })) + 1]
-    crossing.steps.push(Step {
-      slot,
-      member,
-      summed: if is_entering { from } else { to },
-      from,
-      to,
-    })
+  members = @places[@block.start..@block.end]
+  buckets.find(members, edit @lows, place => {
+    edge.position(place.keys(expansion)) - (if is_entering { spare } else { 2.0 * place.radius })
+  })
 
-    @covering[member] = if is_entering { from } else { @covering[member] - to }
+  buckets.find(members, edit @highs, place => {
+    edge.position(place.keys(expansion)) + (if is_entering { 2.0 * place.radius } else { spare })
+  })
+
+  crossing.steps.grow_to(members.size, Step { member: 0, summed: 0, from: 0, to: 0 })
+  crossing.steps.truncate(members.size)
+  (lows, highs) = (@lows[..members.size], @highs[..members.size])
+  edit steps = crossing.steps[..]
+  edit covering = @covering[..members.size]
+  var edge_count = 0, needed = 0
+  @member_sorter.sort(buckets, if is_entering { lows } else { highs }, (member, at) => {
+    (from, to) = (@sorter.start_of(lows[member]), @sorter.start_of(highs[member] + 1))
+    steps[at] = Step { member: u32(member), summed: if is_entering { from } else { to }, from, to }
+    covering[member] = if is_entering { from } else { covering[member] - to }
     edge_count += to - from
     needed = max(needed, to)
-  }
+  })
 
-  crossing.slots.grow_to(needed, 0)
-  for at, index in @sorter.order[..needed] { crossing.slots[at] = @picked[index] }
-  crossing.sources.gather(@places, crossing.slots[..needed], @turn, @expansion)
-  crossing.weigh_at_depths(needed, front, F32(block.least_cone), edge)
-  crossing.weigh_edges(@members, edge_count)
+  crossing.count = needed
+  crossing.weigh_at_depths(front, F32(@block.least_cone), expansion, edge)
+  @edges.make_room(edge_count)
+  crossing.find_edges(members, edit @edges)
+  @edges.weigh(
+    edge_count,
+    edit crossing.edge_weights,
+    offset => overlap.wide_weight(offset, expansion),
+  )
 }
 
-inline fn Columns.gather(edit self, places: [Place], slots: [u32], turn: Turn, expansion: F32) {
-  count = slots.size
-  @apex.grow_to(count + lanes, 0.0)
-  @across.grow_to(count + lanes, 0.0)
-  @height.grow_to(count + lanes, 0.0)
-  @radius.grow_to(count + lanes, 0.0)
-  edit apex = @apex[..count]
-  edit across = @across[..count]
-  edit height = @height[..count]
-  edit radius = @radius[..count]
-  for at, slot in slots {
-    place = places[slot]
-    (apex[at], across[at]) = (place.along, place.across)
-    (height[at], radius[at]) = (place.height, place.radius)
-  }
-
-  for at in 0..count {
-    place = Place { along: apex[at], across: across[at], height: 0.0, radius: radius[at] }
-    (apex[at], across[at]) = place.turned(turn, expansion)
-  }
-}
-
+// A cone that's leaving has a negative weight.
 inline fn Crossing.weigh_at_depths(
   edit self,
-  count: Size,
   front: F32,
   least_cone: F32,
+  expansion: F32,
   edge: Edge,
 ) {
-  @at_depths.grow_to(count.ceil_div(lanes), [zeros; depth_count])
-  for at in 0..count by lanes {
-    (apex, radius) = (@sources.apex[at..at + lanes], @sources.radius[at..at + lanes])
+  @at_depths.grow_to(@count.ceil_div(lanes), [zeros; depth_count])
+  @to_middle.make_room(@count)
+  for at in 0..@count by lanes {
+    sources = @sources[at..at + lanes]
+    @to_middle.put_row<lanes>(at, k => sources[k].to_middle())
+    var at_front = zeros, radius = zeros
+    for k in 0..lanes {
+      radius[k] = sources[k].radius
+      at_front[k] = expansion.mul_add(front - sources[k].along, sources[k].radius)
+    }
+
     edit weights = @at_depths[at / lanes]
     for depth in 0..depth_count {
-      along = depths[depth].mul_add(least_cone, front)
       var row = zeros
       for k in 0..lanes {
-        narrowness = radius[k] / (along - apex[k])
+        narrowness = radius[k] / depths[depth].mul_add(least_cone, at_front[k])
         share = narrowness * narrowness
         row[k] = if edge is :entering { share * share } else { -share * share }
       }
@@ -226,47 +276,43 @@ inline fn Crossing.weigh_at_depths(
   }
 }
 
-inline fn Crossing.weigh_edges(edit self, members: Columns, count: Size) {
-  @edge_weights.grow_to(count + lanes, 0.0)
+// Writes the offsets of each step's edges, one step after another.
+inline fn Crossing.find_edges(self, members: [Place], edit edges: Offsets) {
   var done = 0
   for step in @steps {
-    for at in Int(step.from)..Int(step.to) by lanes {
-      weights = @sources.weights_on(members, step.member, at)
-      @edge_weights[done..done + lanes].copy_from(weights)
-      done += min(step.to - at, lanes)
+    target = members[step.member]
+    scale = 1.0 / target.radius
+    var at = Int(step.from)
+    loop {
+      edges.copy_row<edges_at_once>(
+        done,
+        @to_middle,
+        at,
+        middle => target.offset_from(middle, scale),
+      )
+      done += min(step.to - at, edges_at_once)
+      at += edges_at_once
+      if at >= step.to { break }
     }
   }
 }
 
-// Returns the weights on one of the members of a row of these rotors' wakes.
-inline fn Columns.weights_on(self, members: Columns, member: Size, at: Size) -> Row {
-  (target, across) = (members.radius[member], members.across[member])
-  (along, height) = (members.apex[member] + target, members.height[member])
-  (apex, radius) = (@apex[at..at + lanes], @radius[at..at + lanes])
-  (sides, heights) = (@across[at..at + lanes], @height[at..at + lanes])
-  var weights = zeros
-  for k in 0..lanes {
-    (aside, above) = (across - sides[k], height - heights[k])
-    off_center = aside.mul_add(aside, above * above)
-    weights[k] = overlap.wide_weight(along - apex[k], off_center, radius[k], target)
-  }
-
-  weights
-}
-
-inline fn Distant.find_shares(edit self, block: Block, front: F32) {
-  count = block.members.size
+inline fn Distant.find_shares(edit self, front: F32) {
+  count = @block.end - @block.start
   @shares.grow_to(count.ceil_div(lanes), [zeros; depth_count])
-  scale = F32(1.0 / block.least_cone)
+  scale = @expansion / F32(@block.least_cone)
   for at in 0..count by lanes {
-    (apex, radius) = (@members.apex[at..at + lanes], @members.radius[at..at + lanes])
+    members = @places[@block.start + at..][..lanes]
+    var member_depths = zeros, fall = zeros
+    for k in 0..lanes {
+      member_depths[k] = (members[k].along - front) * scale
+      fall[k] = sixth_power(1.0 / (member_depths[k] + pole))
+    }
+
     edit shares = @shares[at / lanes]
     for depth in 0..depth_count {
       var row = zeros
-      for k in 0..lanes {
-        row[k] = share_of(depth, (apex[k] + radius[k] - front) * scale)
-      }
-
+      for k in 0..lanes { row[k] = fall[k] * share_of(depth, member_depths[k]) }
       shares[depth] = row
     }
   }
@@ -279,140 +325,119 @@ inline fn Distant.find_shares(edit self, block: Block, front: F32) {
   }
 }
 
-// Returns how much of the sum at one of the depths is felt at another, by Lagrange's formula.
+// Lagrange's formula, for how much of the sum at one of the depths is felt at another.
 inline fn share_of(index: Int, depth: F32) -> F32 {
-  ratio = (depths[index] + pole) * (1.0 / (depth + pole))
-  cube = ratio * ratio * ratio
-  var share = cube * cube
+  var share = sixth_power(depths[index] + pole)
   for other in 0..depth_count {
-    if other != index {
-      share *= (depth - depths[other]) * (1.0 / (depths[index] - depths[other]))
-    }
+    if other != index { share /= depths[index] - depths[other] }
+  }
+
+  for other in 0..depth_count {
+    if other != index { share *= depth - depths[other] }
   }
 
   share
 }
 
-// Adds the distant wakes to the rows of the block that was last aimed at. `casts` has `rows` rows
-// for each slot, which for one beyond the horizon are the squared deficits that it casts.
-pub fn Distant.add_to(self, edit casts: [Row], rows: Size) {
+inline fn sixth_power(x: F32) -> F32 { (x * x * x) * (x * x * x) }
+
+// Sets the rows of the block that was last aimed at to the distant wakes that it feels. `casts` has
+// `rows` rows for each slot, which for one beyond the horizon are the squared deficits that it
+// casts.
+pub fn Distant.sum_into(self, edit casts: [Row], rows: Size) {
+  var faint = List<u32>()
   match rows {
-    1 => @add_rows<1>(edit casts)
-    2 => @add_rows<2>(edit casts)
-    3 => @add_rows<3>(edit casts)
-    else => @add_rows<4>(edit casts)
+    1 => @sum_rows<1>(edit casts, edit faint)
+    2 => @sum_rows<2>(edit casts, edit faint)
+    3 => @sum_rows<3>(edit casts, edit faint)
+    else => @sum_rows<4>(edit casts, edit faint)
   }
-}
 
-fn Distant.add_rows<n>(self, edit casts: [Row]) {
-  var faint = List<Step>()
-  for crossing in @crossings { crossing.add_to<n>(edit casts, @shares, edit faint) }
-  for step in faint { @add_one_by_one(edit casts, n, step) }
-}
-
-simd fn Distant.add_one_by_one(self, edit casts: [Row], rows: Size, step: Step) {
-  entering = @crossings[0]
-  count = entering.steps.max_by(each => each.to)?.to else 0
-  first = Int(step.slot) * rows
-  casts[first..first + rows].fill(zeros)
-  for at in 0..Int(count) by lanes {
-    weights = entering.sources.weights_on(@members, step.member, at)
-    for index, source in entering.slots[at..count].first_items(lanes) {
-      for row in 0..rows {
-        (weight, cast) = (weights[index], casts[Int(source) * rows + row])
-        var felt = casts[first + row]
-        for k in 0..lanes { felt[k] = weight.mul_add(cast[k], felt[k]) }
-        casts[first + row] = felt
-      }
-    }
-  }
+  for member in faint { @sum_one_by_one(@block.start + member, edit casts, rows) }
 }
 
 // Wakes that were added and taken off again leave some rounding, which the square root of a faint
-// sum would magnify. That's rare, and the steps where it could matter are listed in `faint`.
-simd fn Crossing.add_to<n>(self, edit casts: [Row], shares: [ByDepth], edit faint: List<Step>) {
+// sum would magnify. That's rare, and the members where it could matter are listed in `faint`.
+simd fn Distant.sum_rows<n>(self, edit casts: [Row], edit faint: List<u32>) {
+  start = @block.start
+  @crossings[0].sum<n>(edit casts, @shares, (edit rows, member, felt) => {
+    for row in 0..n { rows[(start + member) * n..][..n][row] = felt[row] }
+  })
+
+  @crossings[1].sum<n>(edit casts, @shares, (edit rows, member, felt) => {
+    edit own = rows[(start + member) * n..][..n]
+    var faint_lanes = u16(0)
+    for row in 0..n {
+      entered = own[row]
+      var left = zeros
+      for k in 0..lanes { left[k] = entered[k] + felt[row][k] }
+      faint_lanes |= masks.bitmask_x16(k => left[k] < entered[k] * entered[k])
+      own[row] = left
+    }
+
+    if faint_lanes != 0 { faint.push(member) }
+  })
+}
+
+// Passes each member the wakes that it feels in this crossing.
+inline fn Crossing.sum<n>(
+  self,
+  edit casts: [Row],
+  shares: [ByDepth],
+  give: fn(edit [Row], u32, [Row; n]),
+) {
+  (slots, at_depths) = (@slots[..], @at_depths[..])
   var sums = [[zeros; n]; depth_count], summed = 0, done = 0
   for step in @steps {
     for at in summed..Int(step.summed) {
-      cast = casts[Int(@slots[at]) * n..Int(@slots[at]) * n + n]
+      first = Int(slots[at]) * n
+      (cast, weights) = (casts[first..first + n], at_depths[at >> 4])
       for depth in 0..depth_count {
-        weight = @at_depths[at >> 4][depth][at & 15]
+        weight = weights[depth][at & 15]
         for row in 0..n {
-          for k in 0..lanes {
-            sums[depth][row][k] = weight.mul_add(cast[row][k], sums[depth][row][k])
-          }
+          sums[depth][row] = scaled_onto(sums[depth][row], weight, cast[row])
         }
       }
     }
 
     summed = step.summed
+    own_shares = shares[step.member >> 4]
     var felt = [zeros; n]
-    for row in 0..n { felt[row] = casts[Int(step.slot) * n + row] }
     for depth in 0..depth_count {
-      share = shares[step.member / lanes][depth][step.member % lanes]
-      for row in 0..n {
-        for k in 0..lanes {
-          felt[row][k] = share.mul_add(sums[depth][row][k], felt[row][k])
-        }
-      }
+      share = own_shares[depth][step.member & 15]
+      for row in 0..n { felt[row] = scaled_onto(felt[row], share, sums[depth][row]) }
     }
 
-    for source in @slots[step.from..step.to] {
-      (weight, cast) = (@edge_weights[done], casts[Int(source) * n..Int(source) * n + n])
-      for row in 0..n {
-        for k in 0..lanes { felt[row][k] = weight.mul_add(cast[row][k], felt[row][k]) }
-      }
-
-      done += 1
+    sources = slots[step.from..step.to]
+    weights = @edge_weights[done..done + sources.size]
+    done += sources.size
+    for at, source in sources {
+      cast = casts[Int(source) * n..Int(source) * n + n]
+      for row in 0..n { felt[row] = scaled_onto(felt[row], weights[at], cast[row]) }
     }
 
-    var faint_lanes = u16(0)
-    for row in 0..n {
-      before = casts[Int(step.slot) * n + row]
-      faint_lanes |= masks.bitmask_x16(k => felt[row][k] < before[k] * before[k])
-      casts[Int(step.slot) * n + row] = felt[row]
-    }
-
-    if faint_lanes != 0 { faint.push(step) }
+    give(edit casts, step.member, felt)
   }
 }
 
-// Equal stretches across the wind. The first and the last also hold all that's beyond them.
-type Buckets { start: F32, per_meter: F32, count: Size }
+simd fn Distant.sum_one_by_one(self, slot: Size, edit casts: [Row], rows: Size) {
+  (entering, target) = (@crossings[0], @places[slot])
+  casts[slot * rows..][..rows].fill(zeros)
+  for at in 0..entering.count by lanes {
+    sources = entering.sources[at..at + lanes]
+    var weights = zeros
+    for k in 0..lanes {
+      weights[k] = overlap.wide_weight(
+        target.offset_from(sources[k].to_middle(), 1.0 / target.radius),
+        @expansion,
+      )
+    }
 
-fn Buckets.between(low: F32, high: F32, width: F32) -> Buckets {
-  count = ((high - low) / width).to_int() else panic("a block is small")
-  Buckets { start: low - 1.5 * width, per_meter: 1.0 / width, count: count + 4 }
-}
-
-inline fn Buckets.of(self, position: F32) -> Int {
-  place = (position - @start) * @per_meter
-  (if place < F32(@count - 1) { place } else { F32(@count - 1) }).to_int_clamped(0, 1 << 20)
-}
-
-// A counting sort. Those in bucket b are `order[starts[b]..starts[b + 1]]`.
-type Sorter { buckets: List<u32> = [], starts: List<u32> = [], order: List<u32> = [] }
-
-// Orders the indexes of the slots by the buckets that their positions fall in.
-inline fn Sorter.sort(edit self, slots: [u32], buckets: Buckets, position: fn(u32) -> F32) {
-  @buckets.grow_to(slots.size, 0)
-  @order.grow_to(slots.size, 0)
-  @starts.grow_to(buckets.count + 2, 0)
-  edit found = @buckets[..slots.size]
-  edit starts = @starts[..buckets.count + 2]
-  edit order = @order[..slots.size]
-  starts.fill(0)
-  for at, slot in slots { found[at] = u32(buckets.of(position(slot))) }
-  for bucket in found { starts[Int(bucket) + 2] += 1 }
-
-  var total = u32(0)
-  for edit start in starts {
-    total += start
-    start = total
-  }
-
-  for at, bucket in found {
-    order[starts[Int(bucket) + 1]] = u32(at)
-    starts[Int(bucket) + 1] += 1
+    for k, source in entering.slots[at..entering.count].first_items(lanes) {
+      for row in 0..rows {
+        felt = scaled_onto(casts[slot * rows + row], weights[k], casts[Int(source) * rows + row])
+        casts[slot * rows + row] = felt
+      }
+    }
   }
 }

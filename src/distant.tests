@@ -8,19 +8,19 @@ fn expect_plain_deficits(seed: u32, farms: Size) -> Int {
   farm = random_cluster(edit rng, farms, rng.between(16, 36))
   site = Site.new(farm)
   first = [80.0, 260.0][rng.below(2)] + 10.0 * rng.float()
-  fan = Fan.new(site, first, first + 0.999 * site.widest_fan, List.filled(site.blocks, 0.0))
+  fan = Fan.new(site, first, first + 0.999 * site.widest_fan, site.for_each_block(0.0))
   direction = first + [0.0, 0.5, 0.999][rng.below(3)] * site.widest_fan
   var distant = Distant.new(site, fan), reached = 0
-  distant.turn_to(fan.turn_to(direction))
+  distant.turn_to(fan, fan.turn_to(direction))
   for block in fan.blocks {
     var casts = List.filled(fan.spots.size, zeros)
-    for edit cast in casts[..block.horizon] { cast = [F32(rng.float()); lanes] }
-    if distant.aim_at(site, block) { distant.add_to(edit casts, 1) }
+    for slot in fan.order[..block.horizon] { casts[slot] = [F32(rng.float()); lanes] }
+    if distant.aim_at(site, fan, block) { distant.sum_into(edit casts, 1) }
 
-    for slot in block.members {
+    for slot in block.start..block.end {
       var felt = 0.0
-      for source, spot in fan.spots[..block.horizon] {
-        share = plain.share_felt(farm, direction, spot.turbine, fan.spots[slot].turbine)
+      for source in fan.order[..block.horizon] {
+        share = plain.share_felt(farm, direction, fan.turbines[source], fan.turbines[slot])
         felt += share * share * F64(casts[source][0])
       }
 

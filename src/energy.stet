@@ -4,7 +4,7 @@ import parallel
 import ./fan { Fan }
 import ./farm { Farm }
 import ./flow { Flow, LaneSet }
-import ./row { Row, dot, lanes, minus, zeros }
+import ./row { Row, dot, highest, lanes, minus, zeros }
 import ./site { Site }
 import ./sweep { Sweep }
 import ./wake_map { WakeMap }
@@ -39,11 +39,11 @@ pub fn by_turbine(farm: Farm, take winds: List<Wind>) -> List<Energy> {
 }
 
 fn in_one_fan(site: Site, winds: [Wind]) -> List<Energy> {
-  fan = Fan.around(site, winds, List.filled(site.blocks, 0.0))
+  fan = Fan.around(site, winds, site.for_each_block(0.0))
   sweep = Sweep.through(site, fan, winds)
   var energies = List.filled(fan.spots.size, Energy {})
-  for slot, spot in fan.spots {
-    energies[spot.turbine] = Energy { gross: sweep.gross[spot.model], lost: sweep.lost[slot] }
+  for slot, turbine in fan.turbines {
+    energies[turbine] = Energy { gross: sweep.gross[fan.models[slot]], lost: sweep.lost[slot] }
   }
 
   energies
@@ -97,7 +97,7 @@ simd fn Batch.new(farm: Farm, winds: [Wind]) -> Batch {
     hours[k] = F32(wind.hours)
   }
 
-  Batch { speeds, hours, free_power: farm.curves.map(curve => curve.at(speeds).0) }
+  Batch { speeds, hours, free_power: farm.curves.map(curve => curve.at(speeds, highest(speeds)).0) }
 }
 
 simd fn add_losses(edit losses: [F32], farm: Farm, map: WakeMap, batch: Batch, flow: Flow) {

@@ -1,8 +1,10 @@
 // Which wakes may reach which rotors, in a narrow fan of wind directions. Sorting and searching
 // cost more than weighing a wake, so neighboring directions share them.
 //
-// A turbine's place in the order from upwind to downwind is its slot.
-import sorted/numbers
+// A turbine's place in the order from upwind to downwind is its rank. Its place in memory is its
+// slot. Slots go block by block, and by rank within a block, so that a wake's neighbors are at
+// hand.
+import sorted/numbers { sort_ints }
 import ./cones { Cones, Keys, nowhere }
 import ./overlap { Offset, wide_radii }
 import ./site { Site, range_of }
@@ -10,12 +12,10 @@ import ./wind { Wind }
 
 // A rotor, in coordinates that are turned to the middle of the fan. Positions stay in F64 until
 // they're subtracted, since an F32 is too coarse for a large site.
-pub data Spot { along: F64, across: F64, height: F64, radius: F64, turbine: u32, model: u32 }
+pub data Spot { along: F64, across: F64, height: F64, radius: F64 }
 
 // How far a direction is from the middle of the fan.
 pub data Turn { cosine: F32, sine: F32 }
-
-pub data Span { start: u32, end: u32 }
 
 // A smaller block is quicker to reach one wake at a time.
 const least_members = 16
@@ -23,9 +23,9 @@ const least_members = 16
 // Distant wakes are placed in F32, which is too coarse for a site of more than this many radii.
 const most_radii = 2e4
 
-// `members` are a block's slots, in order. The slots before `horizon` are distant, and their wakes
-// on the block aren't listed. Each such cone has at least the radius `least_cone` when it arrives.
-pub data Block { members: List<u32> = [], horizon: Size = 0, least_cone: F64 = 0.0 }
+// A block has the slots from `start` up to `end`. The ranks before `horizon` are distant, and their
+// wakes on it aren't listed. Each such cone has at least the radius `least_cone` when it arrives.
+pub data Block { start: Size, end: Size, horizon: Size = 0, least_cone: F64 = 0.0 }
 
 // How a cone is widened to all that it covers as the wind turns through the fan. Its sides get this
 // slope, and its rotor is stretched by this factor.
@@ -38,10 +38,14 @@ fn Swing.new(expansion: F64, half_angle: F64) -> Swing {
 }
 
 pub type Fan {
-  pub readonly spots: List<Spot>,
-  pub readonly blocks: List<Block>,  // in the order of their first slots
-  pub readonly sources: List<u32>,   // a slot for each wake
-  pub readonly spans: List<Span>,    // for each slot, the wakes that may reach it
+  pub readonly spots: List<Spot> = [],
+  pub readonly turbines: List<u32> = [],  // for each slot
+  pub readonly models: List<u32> = [],  // for each slot
+  pub readonly ranks: List<u32> = [],  // for each slot
+  pub readonly order: List<u32> = [],  // the slot of each rank
+  pub readonly blocks: List<Block> = [],  // in the order of their first ranks
+  pub readonly sources: List<u32> = [],  // a slot for each wake
+  pub readonly starts: List<u32> = [],  // The wakes on slot s are from starts[s] to starts[s + 1].
   middle: F64,
 }
 
@@ -51,21 +55,9 @@ pub type Fan {
 pub fn Fan.new(site: Site, first: F64, last: F64, listed: [F64]) -> Fan {
   require 0.0 <= last - first <= site.widest_fan
 
-  middle = (first + last) / 2.0
-  spots = upwind_first(site, middle.to_radians())
-  var blocks = List.filled(site.blocks, Block {})
-  for slot, spot in spots {
-    blocks[site.rotors[spot.turbine].block].members.push(u32(slot))
-  }
-
-  blocks.retain(block => not block.members.is_empty())
-
+  var fan = Fan { middle: (first + last) / 2.0 }
   swing = Swing.new(site.expansion, ((last - first) / 2.0).to_radians())
-  for index, edit block in blocks { block.set_horizon(site, spots, swing, listed[index]) }
-  blocks.sort_by_int(block => block.members[0])
-
-  spans = List.filled(spots.size, Span { start: 0, end: 0 })
-  var fan = Fan { spots, blocks, sources: [], spans, middle }
+  for index, block in fan.lay_out(site) { fan.set_horizon(site, index, swing, listed[block]) }
   fan.find_wakes(site, swing)
   fan
 }
@@ -83,7 +75,7 @@ pub fn Fan.turn_to(self, direction: F64) -> Turn {
 }
 
 pub inline fn Fan.sources_of(self, slot: Size) -> [u32] {
-  @sources[@spans[slot].start..@spans[slot].end]
+  @sources[@starts[slot]..@starts[slot + 1]]
 }
 
 pub inline fn Spot.offset_from(self, source: Spot) -> Offset {
@@ -104,10 +96,54 @@ pub inline fn Turn.apply(self, offset: Offset) -> Offset {
   }
 }
 
+// Fills `corners` with the least keys of each block, so that a search can pass over most blocks.
+pub inline fn Fan.find_corners(self, cones: Cones, edit corners: Cones) {
+  corners.fill(@blocks.size, index => cones.least(@blocks[index].start, @blocks[index].end))
+}
+
+// Returns the first of a block's slots that has at least this rank, or else its end.
+pub inline fn Fan.slot_from(self, block: Block, rank: Size) -> Size {
+  if @ranks[block.end - 1] < rank { return block.end }
+  if @ranks[block.start] >= rank { return block.start }
+  block.start + @ranks[block.start..block.end].partition_point(each => each < rank)
+}
+
+// Gives each turbine its rank and its slot. Returns the site's number for each block.
+fn Fan.lay_out(edit self, site: Site) -> List<Size> {
+  (sine, cosine) = (@middle.to_radians().sin(), @middle.to_radians().cos())
+  count = site.rotors.size
+  @spots.grow_to(count, Spot { along: 0.0, across: 0.0, height: 0.0, radius: 0.0 })
+  @turbines.grow_to(count, 0)
+  @models.grow_to(count, 0)
+  @ranks.grow_to(count, 0)
+
+  var next_slots: List<Size?> = List.filled(site.block_sizes.size, none), numbers = List<Size>()
+  for rank, turbine in upwind_first(site, sine, cosine) {
+    rotor = site.rotors[turbine]
+    slot = next_slots[rotor.block] else {
+      start = @blocks.last()?.end else 0
+      @blocks.push(Block { start, end: start + site.block_sizes[rotor.block] })
+      numbers.push(rotor.block)
+      start
+    }
+
+    next_slots[rotor.block] = slot + 1
+    @order.push(u32(slot))
+    (@turbines[slot], @models[slot], @ranks[slot]) = (u32(turbine), rotor.model, u32(rank))
+    @spots[slot] = Spot {
+      along: -rotor.x * sine - rotor.y * cosine,
+      across: rotor.x * cosine - rotor.y * sine,
+      height: rotor.height,
+      radius: rotor.radius,
+    }
+  }
+
+  numbers
+}
+
 // Plain numbers sort fastest, so each holds a turbine's position above its index. That leaves the
 // position nearly all the digits of an F64.
-fn upwind_first(site: Site, angle: F64) -> List<Spot> {
-  (sine, cosine) = (angle.sin(), angle.cos())
+fn upwind_first(site: Site, sine: F64, cosine: F64) -> List<Int> {
   index_bits = 64 - u64(site.rotors.size).leading_zeros()
   scale = F64(1 << (62 - index_bits)) / (site.extent + 1.0)
   var keys = List.filled_by(site.rotors.size, index => {
@@ -116,73 +152,75 @@ fn upwind_first(site: Site, angle: F64) -> List<Spot> {
     ((position.to_int() else panic("a site is finite")) << index_bits) + index
   })
 
-  numbers.sort_ints(edit keys)
-  keys.map(key => {
-    turbine = key & ((1 << index_bits) - 1)
-    rotor = site.rotors[turbine]
-    Spot {
-      along: -rotor.x * sine - rotor.y * cosine,
-      across: rotor.x * cosine - rotor.y * sine,
-      height: rotor.height,
-      radius: rotor.radius,
-      turbine: u32(turbine),
-      model: rotor.model,
-    }
-  })
+  sort_ints(edit keys)
+  for edit key in keys { key &= (1 << index_bits) - 1 }
+  keys
 }
 
-// A wake is distant if it's wide when it reaches the block, and no more than doubles in crossing
-// it.
-fn Block.set_horizon(edit self, site: Site, spots: [Spot], swing: Swing, listed: F64) {
+// A wake is distant if it's wide when it reaches the block, and no more than doubles in
+// crossing it.
+fn Fan.set_horizon(edit self, site: Site, index: Size, swing: Swing, listed: F64) {
+  edit block = @blocks[index]
+  members = @spots[block.start..block.end]
   is_too_wide = site.extent + site.height_range > most_radii * site.smallest_radius
-  if @members.size < least_members or site.expansion == 0.0 or is_too_wide { return }
+  if members.size < least_members or site.expansion == 0.0 or is_too_wide { return }
 
-  front = spots[@members[0]].along
-  depth = spots[@members[@members.size - 1]].along - front
-  width = range_of(@members, slot => spots[slot].across).length()
-  @least_cone = max(
+  front = members[0].along
+  depth = members[members.size - 1].along - front
+  width = range_of(members, spot => spot.across).length()
+  block.least_cone = max(
     max(wide_radii * site.largest_radius, site.largest_radius + 2.0 * site.height_range),
     site.expansion * (depth + width * swing.sine),
   )
 
   // A source that's off to one side comes nearer as the wind turns.
   aside = width + 2.0 * swing.stretch * site.largest_radius + swing.slope * depth
-  behind = (@least_cone - site.smallest_radius) / site.expansion
+  behind = (block.least_cone - site.smallest_radius) / site.expansion
   gap = (behind + aside * swing.sine) / (swing.cosine - swing.slope * swing.sine)
-  @horizon = spots.partition_point(spot => spot.along < front - max(gap, listed))
+  block.horizon = @order.partition_point(slot => @spots[slot].along < front - max(gap, listed))
 }
 
 // The cones that reach a block are picked out first, and only those are tested against its members.
 simd fn Fan.find_wakes(edit self, site: Site, swing: Swing) {
-  (slope, stretch) = (swing.slope, swing.stretch)
-  rounding = F32(1e-6 * (site.extent + site.largest_radius))
-  var all = Cones.new(), picked = Cones.new(), slots = List<u32>(), limits = List<Keys>()
+  var all = Cones.new(), corners = Cones.new(), picked = Cones.new()
   all.fill(@spots.size, slot => {
     spot = @spots[slot]
-    ahead = slope * spot.along - stretch * spot.radius
+    ahead = swing.slope * spot.along - swing.stretch * spot.radius
     Keys { left: F32(ahead + spot.across), right: F32(ahead - spot.across) }
   })
 
-  for block in @blocks {
+  @find_corners(all, edit corners)
+  @starts.push(0)
+  rounding = F32(1e-6 * (site.extent + site.largest_radius))
+  var slots = List<u32>(), limits = List<Keys>()
+  for index, block in @blocks {
     var outline = nowhere
     limits.clear()
-    for slot in block.members {
-      limit = all.keys(slot).widened(F32(2.0 * stretch * @spots[slot].radius) + rounding)
+    for slot in block.start..block.end {
+      limit = all.keys(slot).widened(F32(2.0 * swing.stretch * @spots[slot].radius) + rounding)
       limits.push(limit)
       outline = outline.union(limit)
     }
 
     slots.clear()
-    all.each_within(block.horizon, block.members[block.members.size - 1], outline, slot => {
-      slots.push(u32(slot))
+    corners.each_within(0, @blocks.size, outline, other => {
+      if other != index {
+        from = @slot_from(@blocks[other], block.horizon)
+        to = @slot_from(@blocks[other], @ranks[block.end - 1])
+        all.each_within(from, to, outline, slot => slots.push(u32(slot)))
+      }
     })
 
-    picked.fill(slots.size, index => all.keys(slots[index]))
-    for member, target in block.members {
-      start = u32(@sources.size)
-      upwind = slots.partition_point(slot => slot < target)
-      picked.each_within(0, upwind, limits[member], index => @sources.push(slots[index]))
-      @spans[target] = Span { start, end: u32(@sources.size) }
+    outsiders = slots.size
+    for slot in block.start..block.end { slots.push(u32(slot)) }
+    picked.fill(slots.size, at => all.keys(slots[at]))
+    for member, limit in limits {
+      rank = @ranks[block.start + member]
+      picked.each_within(0, outsiders + member, limit, at => {
+        if @ranks[slots[at]] < rank { @sources.push(slots[at]) }
+      })
+
+      @starts.push(u32(@sources.size))
     }
   }
 }

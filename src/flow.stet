@@ -3,7 +3,7 @@
 // with its own free wind speed and its own stopped turbines.
 import ./curve { Curve }
 import ./farm { Farm }
-import ./row { Row, lanes, zeros }
+import ./row { Row, highest, lanes, zeros }
 import ./wake_map { WakeMap }
 
 // A set of lanes, in which bit k stands for lane k.
@@ -32,7 +32,7 @@ pub simd fn Flow.solve(edit self, farm: Farm, map: WakeMap, free: Row, stopped: 
     }
 
     curve = farm.curves[farm.turbines[turbine].model]
-    (power, cast) = operate(curve, slowed(free, felt), stopped[turbine])
+    (power, cast) = operate(curve, slowed(free, felt), highest(free), stopped[turbine])
     @power[turbine] = power
     @felt[turbine] = felt
     @cast[turbine] = cast
@@ -43,26 +43,25 @@ pub simd fn Flow.solve(edit self, farm: Farm, map: WakeMap, free: Row, stopped: 
 pub inline fn slowed(free: Row, felt: Row) -> Row {
   var speeds = zeros
   for k in 0..lanes {
-    speeds[k] = if felt[k] < 1.0 { free[k] * (1.0 - felt[k].sqrt()) } else { 0.0 }
+    speed = felt[k].sqrt().mul_add(-free[k], free[k])
+    speeds[k] = if speed > 0.0 { speed } else { 0.0 }
   }
 
   speeds
 }
 
-// Returns a turbine's power, and the squared deficit that it leaves.
-pub inline fn operate(curve: Curve, speeds: Row, stopped: LaneSet) -> (Row, Row) {
+// Returns a turbine's power, and the squared deficit that it leaves. No speed is over `fastest`.
+pub inline fn operate(curve: Curve, speeds: Row, fastest: F32, stopped: LaneSet) -> (Row, Row) {
   // A stopped turbine makes neither power nor wake.
   claim every k in 0..lanes {
     if has_lane(stopped, k) { result.0[k] == 0.0 and result.1[k] == 0.0 }
   }
 
-  (running_power, thrust) = curve.at(speeds)
+  (running_power, thrust) = curve.at(speeds, fastest)
   var power = zeros, cast = zeros
   for k in 0..lanes {
-    // Momentum theory ends at a thrust coefficient of 1, though real tables go a little higher.
-    deficit = if thrust[k] < 1.0 { 1.0 - (1.0 - thrust[k]).sqrt() } else { 1.0 }
     power[k] = if has_lane(stopped, k) { 0.0 } else { running_power[k] }
-    cast[k] = if has_lane(stopped, k) { 0.0 } else { deficit * deficit }
+    cast[k] = if has_lane(stopped, k) { 0.0 } else { squared_deficit(thrust[k]) }
   }
 
   (power, cast)
@@ -72,4 +71,11 @@ inline fn has_lane(set: LaneSet, lane: Int) -> Bool {
   require 0 <= lane < lanes
 
   u32(set) & (u32(1) << lane) != 0
+}
+
+// Momentum theory ends at a thrust coefficient of 1, though real tables go a little higher.
+inline fn squared_deficit(thrust: F32) -> F32 {
+  rest = 1.0 - thrust
+  deficit = 1.0 - (if rest > 0.0 { rest } else { 0.0 }).sqrt()
+  deficit * deficit
 }

@@ -41,8 +41,8 @@ inline fn cap_fraction(height: F32) -> F32 {
 
   // The exact fraction is (acos(1 - h) - (1 - h) sqrt(2h - h^2)) / pi. That's h^1.5 times a smooth
   // function, which this polynomial interpolates at six Chebyshev points, to within 2e-7.
-  high_terms = -0.00177182441 + h * (-0.0000170404746 + h * -0.000394187421)
-  smooth = 0.600210877 + h * (-0.0900343407 + h * (-0.00799348444 + h * high_terms))
+  high_terms = h.mul_add(h.mul_add(-0.000394187421, -0.0000170404746), -0.00177182441)
+  smooth = h.mul_add(h.mul_add(h.mul_add(high_terms, -0.00799348444), -0.0900343407), 0.600210877)
   smaller = h * h.sqrt() * smooth
   if height > 1.0 { 1.0 - smaller } else { smaller }
 }
@@ -50,15 +50,17 @@ inline fn cap_fraction(height: F32) -> F32 {
 // A wake is wide if its radius is this many times those of both rotors.
 pub const wide_radii = 6.0
 
-// The same weight for a wide wake, from its radius where it meets the target, in less than half the
-// time. `off_center` is the square of the distance between their centers. The share is within 1e-6.
-pub inline fn wide_weight(cone: F32, off_center: F32, source: F32, target: F32) -> F32 {
-  // A cone is only wider than its rotor downwind of it.
-  claim if cone <= source { result == 0.0 }
+// The same weight for a wide wake, in about half the time. The share is within a millionth.
+pub inline fn wide_weight(offset: Offset, expansion: F32) -> F32 {
+  // A turbine never slows one that's upwind of it, or abreast of it.
+  claim if offset.behind <= 0.0 { result == 0.0 }
+
+  cone = expansion.mul_add(offset.behind, offset.radius)
+  ratio = 1.0 / cone
+  off_center = offset.aside.mul_add(offset.aside, offset.above.mul_add(offset.above, -1.0))
 
   // The circles cross at an angle whose cosine is 1 if the rotor is covered, and -1 if it's missed.
-  inverse = 1.0 / cone
-  exact = cone.mul_add(cone, target * target - off_center) * (inverse * (0.5 / target))
+  exact = cone.mul_add(cone, -off_center) * (0.5 * ratio)
   at_most_1 = if exact < 1.0 { exact } else { 1.0 }
   cosine = if at_most_1 > -1.0 { at_most_1 } else { -1.0 }
   sine_squared = cosine.mul_add(-cosine, 1.0)
@@ -70,14 +72,13 @@ pub inline fn wide_weight(cone: F32, off_center: F32, source: F32, target: F32) 
   cap = c.mul_add(c.mul_add(c.mul_add(high_terms, 0.726074839), -0.635209503), 0.499986494)
 
   // The edge's curve takes off the sine cubed times `bend`, a series in the ratio of the radii.
-  ratio = target * inverse
   (a, b) = (ratio * cosine, ratio * ratio)
   in_a = a.mul_add(a.mul_add(a.mul_add(1.69765273, 1.01859164), 0.636619772), 0.424413182)
   bend = ratio * b.mul_add(a.mul_add(-0.636619772, -0.169765273), in_a)
 
   part = sine_squared * sine_squared.sqrt() * ((if cosine > 0.0 { -cap } else { cap }) - bend)
   covered = if cosine > 0.0 { 1.0 + part } else { part }
-  narrowness = source * inverse
+  narrowness = offset.radius * ratio
   share = covered * narrowness * narrowness
-  if cone > source { share * share } else { 0.0 }
+  if offset.behind > 0.0 { share * share } else { 0.0 }
 }

@@ -22,11 +22,18 @@ test "it matches the plain version as a rotor crosses a wake's edge" {
 }
 
 test "a wide wake's share matches the plain version as a rotor crosses its edge" {
-  (source, target) = each((64.0, 64.0), (64.0, 20.0), (20.0, 64.0))
+  (source, target) = each((64.0, 64.0), (64.0, 16.0), (20.0, 64.0))
   cone = each(wide_radii * 64.0, 1000.0, 20_000.0)
   for step in -1..=1100 {
     distance = if step < 0 { 0.0 } else { cone + 65.0 - F64(step) / 8.0 }
-    fast = wide_weight(F32(cone), F32(distance * distance), F32(source), F32(target))
+    offset = Offset {
+      behind: F32((cone - source) / target),
+      aside: F32(distance / target),
+      above: 0.0,
+      radius: F32(source / target),
+    }
+
+    fast = wide_weight(offset, 1.0)
     share = plain.covered_fraction(target, cone, distance) * (source / cone).powi(2)
     expect F64(fast).sqrt().is_near(share, 1e-6)
   }

@@ -6,10 +6,20 @@ pub type Row = [F32; lanes]
 
 pub const zeros: Row = [0.0; lanes]
 
+const positions: Row = [
+  0.0, 1.0, 2.0, 3.0, 4.0, 5.0, 6.0, 7.0, 8.0, 9.0, 10.0, 11.0, 12.0, 13.0, 14.0, 15.0,
+]
+
 pub inline fn minus(a: Row, b: Row) -> Row {
   var difference = zeros
   for k in 0..lanes { difference[k] = a[k] - b[k] }
   difference
+}
+
+pub inline fn scaled_onto(sum: Row, scale: F32, row: Row) -> Row {
+  var more = zeros
+  for k in 0..lanes { more[k] = scale.mul_add(row[k], sum[k]) }
+  more
 }
 
 pub inline fn dot(a: Row, b: Row) -> F32 {
@@ -26,6 +36,21 @@ pub inline fn lowest(row: Row) -> F32 {
 
 pub inline fn highest(row: Row) -> F32 {
   fold(row, (x, y) => if x > y { x } else { y })
+}
+
+// Returns the lowest value among the first `count` items. The list needs room for a row more.
+pub inline fn least_of<T>(items: [T], count: Size, value: fn(T) -> F32) -> F32 {
+  var least = [F32.infinity(); lanes]
+  for at in 0..count by lanes {
+    (row, used) = (items[at..at + lanes], F32(count - at))
+    for k in 0..lanes {
+      own = value(row[k])
+      next = if positions[k] < used { own } else { F32.infinity() }
+      least[k] = if next < least[k] { next } else { least[k] }
+    }
+  }
+
+  lowest(least)
 }
 
 // Floats are combined in the order that's written, so this goes by halves to stay in vectors.

@@ -24,7 +24,7 @@ pub type Site {
   pub readonly height_range: F64,
   pub readonly extent: F64,  // No rotor is farther than this from the middle.
   pub readonly widest_fan: F64,
-  pub readonly blocks: Size = 0,
+  pub readonly block_sizes: List<Size> = [],
   slowest: F32,  // These are the ends of all the curves together.
   fastest: F32,
 }
@@ -71,9 +71,12 @@ pub fn Site.new(farm: Farm) -> Site {
   }
 
   var members = List.filled_by(site.rotors.size, index => u32(index))
-  site.divide(edit members)
+  if not members.is_empty() { site.divide(edit members) }
   site
 }
+
+// Returns the same value for each block.
+pub fn Site.for_each_block(self, value: F64) -> List<F64> { List.filled(@block_sizes.size, value) }
 
 // In such a free wind no turbine runs, so there's neither power nor wake.
 pub fn Site.is_idle_at(self, speed: F32) -> Bool { speed < @slowest or speed > @fastest }
@@ -95,8 +98,8 @@ fn Site.divide(edit self, edit members: [u32]) {
   width = range_of(members, index => @rotors[index].x).length()
   depth = range_of(members, index => @rotors[index].y).length()
   if max(width, depth) <= block_radii * @largest_radius {
-    for index in members { @rotors[index].block = u32(@blocks) }
-    @blocks += 1
+    for index in members { @rotors[index].block = u32(@block_sizes.size) }
+    @block_sizes.push(members.size)
     return
   }
 

@@ -2,23 +2,29 @@
 import ./band { Band, Gust, max_rows }
 import ./distant { Distant }
 import ./fan { Fan, Turn }
-import ./overlap { Offset }
-import ./row { Row, lanes, zeros }
+import ./offsets { Offsets }
+import ./overlap
+import ./row { lanes }
 import ./site { Site }
 import ./wind { Wind }
 
 // This many bands share the weighing of a direction's wakes. Each needs its own memory.
 const bands_at_once = 2
 
-// The offsets of 16 wakes.
-type Offsets { behind: Row = zeros, aside: Row = zeros, above: Row = zeros, radius: Row = zeros }
+// A tier is a run of ranks that don't shade each other, and so can be solved a stage at a time.
+// `opens` is the block whose first turbine it starts with.
+type Tier { start: Size, end: Size, opens: Size? }
+
+// This many turbines' rows stay in the fastest cache.
+const longest_tier = 32
 
 // Energy is in kWh. `gross` has each model's in the free wind, and `lost` has what wakes take from
 // each slot.
 pub type Sweep {
   pub readonly gross: List<F64>,
   pub readonly lost: List<F64>,
-  offsets: List<Offsets>,
+  offsets: Offsets,
+  tiers: List<Tier>,
   weights: List<F32>,
   bands: List<Band>,
   distant: Distant,
@@ -26,12 +32,12 @@ pub type Sweep {
 
 // Solves the farm for all the winds of a fan, which are in order.
 pub fn Sweep.through(site: Site, fan: Fan, winds: [Wind]) -> Sweep {
-  offsets = offsets_of(fan)
   var sweep = Sweep {
     gross: List.filled(site.curves.size, 0.0),
     lost: List.filled(fan.spots.size, 0.0),
-    weights: List.filled(offsets.size * lanes, F32(0)),
-    offsets,
+    weights: [],
+    offsets: offsets_of(fan),
+    tiers: tiers_of(fan),
     bands: List.filled(bands_at_once, Band.new()),
     distant: Distant.new(site, fan),
   }
@@ -40,8 +46,8 @@ pub fn Sweep.through(site: Site, fan: Fan, winds: [Wind]) -> Sweep {
     gusts = gusts_of(site, alike)
     if gusts.is_empty() { continue }
     turn = fan.turn_to(alike[0].direction)
-    sweep.weigh(turn, F32(site.expansion))
-    sweep.distant.turn_to(turn)
+    sweep.weigh(fan.sources.size, turn, F32(site.expansion))
+    sweep.distant.turn_to(fan, turn)
     for some_gusts in gusts.chunks(bands_at_once * max_rows * lanes) {
       sweep.solve(site, fan, some_gusts)
     }
@@ -66,38 +72,37 @@ fn gusts_of(site: Site, winds: [Wind]) -> List<Gust> {
   gusts
 }
 
-fn offsets_of(fan: Fan) -> List<Offsets> {
-  var offsets = List.filled(fan.sources.size.ceil_div(lanes), Offsets {})
-  for slot, span in fan.spans {
-    target = fan.spots[slot]
-    for wake in span.start..span.end {
-      offset = target.offset_from(fan.spots[fan.sources[wake]])
-      edit rows = offsets[wake / lanes]
-      k = wake % lanes
-      (rows.behind[k], rows.aside[k]) = (offset.behind, offset.aside)
-      (rows.above[k], rows.radius[k]) = (offset.above, offset.radius)
+fn offsets_of(fan: Fan) -> Offsets {
+  var offsets = Offsets.new()
+  offsets.make_room(fan.sources.size)
+  for slot, target in fan.spots {
+    for wake in Int(fan.starts[slot])..Int(fan.starts[slot + 1]) {
+      offsets.put(wake, target.offset_from(fan.spots[fan.sources[wake]]))
     }
   }
 
   offsets
 }
 
-simd fn Sweep.weigh(edit self, turn: Turn, expansion: F32) {
-  for index, rows in @offsets {
-    var weights = zeros
-    for k in 0..lanes {
-      offset = Offset {
-        behind: rows.behind[k],
-        aside: rows.aside[k],
-        above: rows.above[k],
-        radius: rows.radius[k],
-      }
-
-      weights[k] = overlap.weight(turn.apply(offset), expansion)
+fn tiers_of(fan: Fan) -> List<Tier> {
+  var tiers = List<Tier>(), start = 0, opened = 0
+  for rank, slot in fan.order {
+    opens = fan.blocks.get(opened) is some(block) and block.start == slot
+    is_shaded = fan.sources_of(slot).any(source => fan.ranks[source] >= start)
+    if opens or is_shaded or rank - start == longest_tier {
+      tiers.push(Tier { start: rank, end: rank, opens: if opens { some(opened) } else { none } })
+      start = rank
+      opened += Int(opens)
     }
 
-    @weights[index * lanes..index * lanes + lanes].copy_from(weights)
+    tiers[tiers.size - 1].end = rank + 1
   }
+
+  tiers
+}
+
+simd fn Sweep.weigh(edit self, count: Size, turn: Turn, expansion: F32) {
+  @offsets.weigh(count, edit @weights, offset => overlap.weight(turn.apply(offset), expansion))
 }
 
 // When the sweep comes to a block's first slot, all that's beyond its horizon has been solved.
@@ -108,17 +113,14 @@ fn Sweep.solve(edit self, site: Site, fan: Fan, gusts: [Gust]) {
     for model, edit energy in @gross { energy += band.gross(model) }
   }
 
-  for index, block in fan.blocks {
-    is_reached = @distant.aim_at(site, block)
-    end = if fan.blocks.get(index + 1) is some(next) {
-      Int(next.members[0])
-    } else {
-      fan.spots.size
+  for tier in @tiers {
+    if tier.opens is some(index) {
+      is_reached = @distant.aim_at(site, fan, fan.blocks[index])
+      for edit band in bands { band.open(fan.blocks[index], @distant, is_reached) }
     }
 
     for edit band in bands {
-      band.open(block, @distant, is_reached)
-      band.solve(site, fan, @weights, block.members[0], end, edit @lost)
+      band.solve(site, fan, @weights, fan.order[tier.start..tier.end], edit @lost)
     }
   }
 }
