@@ -42,3 +42,14 @@ pub fn each_close_pair(turbines: [Turbine], diameters: F64, visit: fn(Size, Size
     }
   }
 }
+
+// Returns the first turbine that collides with an earlier one, and the first that it collides with.
+pub fn first_collision(turbines: [Turbine]) -> (Size, Size)? {
+  var first: (Size, Size)? = none
+  each_close_pair(turbines, 1.0, (earlier, later) => {
+    if first is some(found) and found < (later, earlier) { return }
+    if turbines[earlier].collides_with(turbines[later]) { first = (later, earlier) }
+  })
+
+  first
+}

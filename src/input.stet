@@ -1,7 +1,7 @@
 // Reads the operator's CSV files, and checks everything that the other modules rely on.
 import csv
 import ./curve { Curve, Kilowatts, Point, Speed, Thrust }
-import ./farm { Coordinate, Diameter, Expansion, Farm, Turbine }
+import ./farm { Coordinate, Diameter, Expansion, Farm, Turbine, first_collision }
 import ./shift { Shift }
 import ./wind { Wind }
 
@@ -62,29 +62,31 @@ pub fn read_curves(text: Str) -> Map<Text, Curve> {
 
 pub fn read_farm(text: Str, curves: Map<Text, Curve>, expansion: Expansion) -> Farm {
   models = curves.keys()
-  var turbines = List<Turbine>(), names = Set<Text>()
-  for (line, row) in numbered_rows<TurbineRow>(text) {
-    if names.has(row.name) {
+  rows = numbered_rows<TurbineRow>(text)
+  turbines = rows.map(((_, row)) => Turbine {
+    name: row.name,
+    x: row.x_m,
+    y: row.y_m,
+    hub_height: row.hub_height_m,
+    diameter: row.diameter_m,
+    model: models.find(row.model) else models.size,
+  })
+
+  // This also catches positions that were given in degrees or kilometers.
+  collision = first_collision(turbines)
+  var names = Set<Str>()
+  for index, (line, row) in rows {
+    if not names.add(row.name) {
       fail on_line(line, "there's already a turbine named {row.name}")
     }
 
-    model = models.find(row.model) else fail on_line(line, "there's no curve for model {row.model}")
-    turbine = Turbine {
-      name: row.name,
-      x: row.x_m,
-      y: row.y_m,
-      hub_height: row.hub_height_m,
-      diameter: row.diameter_m,
-      model,
+    if turbines[index].model == models.size {
+      fail on_line(line, "there's no curve for model {row.model}")
     }
 
-    // This also catches positions that were given in degrees or kilometers.
-    if turbines.first_where(earlier => earlier.collides_with(turbine)) is some(other) {
-      fail on_line(line, "the rotors of {other.name} and {row.name} would collide")
+    if collision is some((later, earlier)) and later == index {
+      fail on_line(line, "the rotors of {turbines[earlier].name} and {row.name} would collide")
     }
-
-    names.add(row.name)
-    turbines.push(turbine)
   }
 
   Farm { turbines, curves: curves.values(), expansion }
