@@ -2,7 +2,7 @@
 import ./distant { Distant }
 import ./fan { Block, Fan }
 import ./flow { operate, slowed }
-import ./row { Row, dot, lanes, scaled_onto, total, zeros }
+import ./row { Row, lanes, scaled_onto, total, zeros }
 import ./site { Site }
 
 // A turbine's sums for this many rows stay in registers.
@@ -53,13 +53,6 @@ pub fn Band.open(edit self, block: Block, distant: Distant, is_reached: Bool) {
   } else {
     @cast[block.start * @rows..block.end * @rows].fill(zeros)
   }
-}
-
-// Returns the kWh that a turbine of this model makes in the free wind.
-pub fn Band.gross(self, model: Size) -> F64 {
-  var energy = 0.0
-  for row, hours in @hours { energy += dot(hours, @free_power[model * @rows + row]) }
-  energy
 }
 
 // Solves some slots that don't shade each other, and adds the kWh that each loses to `lost`. Their

@@ -18,13 +18,15 @@ fn expect_plain_deficits(seed: u32, farms: Size) -> Int {
     if distant.aim_at(site, fan, block) { distant.sum_into(edit casts, 1) }
 
     for slot in block.start..block.end {
-      var felt = 0.0
+      var felt = 0.0, weight = 0.0
       for source in fan.order[..block.horizon] {
         share = plain.share_felt(farm, direction, fan.turbines[source], fan.turbines[slot])
+        weight += share * share
         felt += share * share * F64(casts[source][0])
       }
 
       expect F64(casts[slot][0]).sqrt().is_near(felt.sqrt(), 2e-6)
+      expect weight <= block.distant_weight
       if felt > 0.0 { reached += 1 }
     }
   }

@@ -1,6 +1,7 @@
 // What a farm makes and loses over a period, with every turbine running. Energy is in kWh.
 import cores
 import parallel
+import ./curve { Curve }
 import ./fan { Fan }
 import ./farm { Farm }
 import ./flow { Flow, LaneSet }
@@ -41,12 +42,25 @@ pub fn by_turbine(farm: Farm, take winds: List<Wind>) -> List<Energy> {
 fn in_one_fan(site: Site, winds: [Wind]) -> List<Energy> {
   fan = Fan.around(site, winds, site.for_each_block(0.0))
   sweep = Sweep.through(site, fan, winds)
+  gross = site.curves.map(curve => free_energy(curve, winds))
   var energies = List.filled(fan.spots.size, Energy {})
   for slot, turbine in fan.turbines {
-    energies[turbine] = Energy { gross: sweep.gross[fan.models[slot]], lost: sweep.lost[slot] }
+    energies[turbine] = Energy { gross: gross[fan.models[slot]], lost: sweep.lost[slot] }
   }
 
   energies
+}
+
+simd fn free_energy(curve: Curve, winds: [Wind]) -> F64 {
+  var energy = 0.0
+  for some_winds in winds.chunks(lanes) {
+    var speeds = [F32(some_winds[0].speed); lanes]
+    for k, wind in some_winds { speeds[k] = F32(wind.speed) }
+    power = curve.at(speeds, highest(speeds)).0
+    for k, wind in some_winds { energy += wind.hours * F64(power[k]) }
+  }
+
+  energy
 }
 
 // Returns a table in which `[target][source]` is the energy that one turbine takes from another.

@@ -24,8 +24,15 @@ const least_members = 16
 const most_radii = 2e4
 
 // A block has the slots from `start` up to `end`. The ranks before `horizon` are distant, and their
-// wakes on it aren't listed. Each such cone has at least the radius `least_cone` when it arrives.
-pub data Block { start: Size, end: Size, horizon: Size = 0, least_cone: F64 = 0.0 }
+// wakes on it aren't listed. Each such cone has at least the radius `least_cone` when it arrives,
+// and their weights on a rotor add up to no more than `distant_weight`.
+pub data Block {
+  start: Size,
+  end: Size,
+  horizon: Size = 0,
+  least_cone: F64 = 0.0,
+  distant_weight: F64 = 0.0,
+}
 
 // How a cone is widened to all that it covers as the wind turns through the fan. Its sides get this
 // slope, and its rotor is stretched by this factor.
@@ -46,6 +53,7 @@ pub type Fan {
   pub readonly blocks: List<Block> = [],  // in the order of their first ranks
   pub readonly sources: List<u32> = [],  // a slot for each wake
   pub readonly starts: List<u32> = [],  // The wakes on slot s are from starts[s] to starts[s + 1].
+  pub readonly widest_turn: Turn,
   middle: F64,
 }
 
@@ -55,8 +63,9 @@ pub type Fan {
 pub fn Fan.new(site: Site, first: F64, last: F64, listed: [F64]) -> Fan {
   require 0.0 <= last - first <= site.widest_fan
 
-  var fan = Fan { middle: (first + last) / 2.0 }
   swing = Swing.new(site.expansion, ((last - first) / 2.0).to_radians())
+  widest_turn = Turn { cosine: F32(swing.cosine), sine: F32(swing.sine) }
+  var fan = Fan { widest_turn, middle: (first + last) / 2.0 }
   for index, block in fan.lay_out(site) { fan.set_horizon(site, index, swing, listed[block]) }
   fan.find_wakes(site, swing)
   fan
@@ -180,6 +189,14 @@ fn Fan.set_horizon(edit self, site: Site, index: Size, swing: Swing, listed: F64
   block.horizon = @order.partition_point(slot => @spots[slot].along < front - max(gap, listed))
 }
 
+// Returns the most that the wakes of a run of another block's distant slots could weigh on a rotor.
+fn Fan.most_weight(self, site: Site, swing: Swing, block: Block, from: Size, to: Size) -> F64 {
+  if from == to { return 0.0 }
+  beyond = @spots[@order[block.horizon - 1]].along - @spots[to - 1].along
+  cone = block.least_cone + site.expansion * beyond * (swing.cosine - swing.slope * swing.sine)
+  F64(to - from) * (site.largest_radius / cone).powi(4)
+}
+
 // The cones that reach a block are picked out first, and only those are tested against its members.
 simd fn Fan.find_wakes(edit self, site: Site, swing: Swing) {
   var all = Cones.new(), corners = Cones.new(), picked = Cones.new()
@@ -193,8 +210,9 @@ simd fn Fan.find_wakes(edit self, site: Site, swing: Swing) {
   @starts.push(0)
   rounding = F32(1e-6 * (site.extent + site.largest_radius))
   var slots = List<u32>(), limits = List<Keys>()
-  for index, block in @blocks {
-    var outline = nowhere
+  for index in 0..@blocks.size {
+    block = @blocks[index]
+    var outline = nowhere, distant_weight = 0.0
     limits.clear()
     for slot in block.start..block.end {
       limit = all.keys(slot).widened(F32(2.0 * swing.stretch * @spots[slot].radius) + rounding)
@@ -208,9 +226,11 @@ simd fn Fan.find_wakes(edit self, site: Site, swing: Swing) {
         from = @slot_from(@blocks[other], block.horizon)
         to = @slot_from(@blocks[other], @ranks[block.end - 1])
         all.each_within(from, to, outline, slot => slots.push(u32(slot)))
+        distant_weight += @most_weight(site, swing, block, @blocks[other].start, from)
       }
     })
 
+    @blocks[index].distant_weight = distant_weight
     outsiders = slots.size
     for slot in block.start..block.end { slots.push(u32(slot)) }
     picked.fill(slots.size, at => all.keys(slots[at]))

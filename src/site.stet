@@ -17,7 +17,7 @@ pub data Rotor { x: F64, y: F64, height: F64, radius: F64, model: u32, block: u3
 
 pub type Site {
   pub readonly rotors: List<Rotor>,
-  pub readonly curves: List<Curve>,
+  pub readonly curves: List<Curve>,  // only those that are used
   pub readonly expansion: F64,
   pub readonly smallest_radius: F64,
   pub readonly largest_radius: F64,
@@ -50,16 +50,22 @@ pub fn Site.new(farm: Farm) -> Site {
   north = range_of(farm.turbines, turbine => turbine.y)
   heights = range_of(farm.turbines, turbine => turbine.hub_height)
   radii = range_of(farm.turbines, turbine => turbine.diameter / 2.0)
-  speeds = range_of(farm.curves.flat_map(curve => curve.points), point => point.speed)
+  var used = Map<Size, u32>()
+  for turbine in farm.turbines {
+    if not used.has(turbine.model) { used[turbine.model] = u32(used.size) }
+  }
+
+  curves = used.map((model, _) => farm.curves[model])
+  speeds = range_of(curves.flat_map(curve => curve.points), point => point.speed)
   var site = Site {
     rotors: farm.turbines.map(turbine => Rotor {
       x: turbine.x - east.middle(),
       y: turbine.y - north.middle(),
       height: turbine.hub_height - heights.low,
       radius: turbine.diameter / 2.0,
-      model: u32(turbine.model),
+      model: used.get(turbine.model) else panic("it was just added"),
     }),
-    curves: farm.curves,
+    curves,
     expansion: farm.expansion,
     smallest_radius: radii.low,
     largest_radius: radii.high,

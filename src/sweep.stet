@@ -4,6 +4,7 @@ import ./distant { Distant }
 import ./fan { Fan, Turn }
 import ./offsets { Offsets }
 import ./overlap
+import ./plateau { Speeds }
 import ./row { lanes }
 import ./site { Site }
 import ./wind { Wind }
@@ -18,10 +19,8 @@ type Tier { start: Size, end: Size, opens: Size? }
 // This many turbines' rows stay in the fastest cache.
 const longest_tier = 32
 
-// Energy is in kWh. `gross` has each model's in the free wind, and `lost` has what wakes take from
-// each slot.
+// `lost` has the kWh that wakes take from each slot.
 pub type Sweep {
-  pub readonly gross: List<F64>,
   pub readonly lost: List<F64>,
   offsets: Offsets,
   tiers: List<Tier>,
@@ -33,7 +32,6 @@ pub type Sweep {
 // Solves the farm for all the winds of a fan, which are in order.
 pub fn Sweep.through(site: Site, fan: Fan, winds: [Wind]) -> Sweep {
   var sweep = Sweep {
-    gross: List.filled(site.curves.size, 0.0),
     lost: List.filled(fan.spots.size, 0.0),
     weights: [],
     offsets: offsets_of(fan),
@@ -42,8 +40,9 @@ pub fn Sweep.through(site: Site, fan: Fan, winds: [Wind]) -> Sweep {
     distant: Distant.new(site, fan),
   }
 
+  lossless = plateau.lossless(site.curves, sweep.most_weight(fan, F32(site.expansion)))
   for alike in winds.chunks_by(wind => wind.bearing()) {
-    gusts = gusts_of(site, alike)
+    gusts = gusts_of(site, alike, lossless)
     if gusts.is_empty() { continue }
     turn = fan.turn_to(alike[0].direction)
     sweep.weigh(fan.sources.size, turn, F32(site.expansion))
@@ -56,12 +55,12 @@ pub fn Sweep.through(site: Site, fan: Fan, winds: [Wind]) -> Sweep {
   sweep
 }
 
-// Each speed takes one lane, however often it blows, and none if no turbine runs in it.
-fn gusts_of(site: Site, winds: [Wind]) -> List<Gust> {
+// Each speed takes one lane, however often it blows, and none if nothing can be lost in it.
+fn gusts_of(site: Site, winds: [Wind], lossless: Speeds) -> List<Gust> {
   var gusts = List<Gust>()
   for wind in winds {
     speed = F32(wind.speed)
-    if wind.hours == 0.0 or site.is_idle_at(speed) { continue }
+    if wind.hours == 0.0 or site.is_idle_at(speed) or lossless.has(speed) { continue }
     if not gusts.is_empty() and gusts[gusts.size - 1].speed == speed {
       gusts[gusts.size - 1].hours += wind.hours
     } else {
@@ -101,6 +100,27 @@ fn tiers_of(fan: Fan) -> List<Tier> {
   tiers
 }
 
+// Returns the most that the wakes on any rotor could weigh, if each were to cover it.
+simd fn Sweep.most_weight(edit self, fan: Fan, expansion: F32) -> F64 {
+  turn = fan.widest_turn
+  @offsets.weigh(fan.sources.size, edit @weights, offset => {
+    behind = offset.behind * turn.cosine - offset.aside.abs() * turn.sine
+    narrowness =
+      offset.radius / (offset.radius + expansion * (if behind > 0.0 { behind } else { 0.0 }))
+    narrowness * narrowness * narrowness * narrowness
+  })
+
+  var most = 0.0
+  for block in fan.blocks {
+    for slot in block.start..block.end {
+      listed = @weights[fan.starts[slot]..fan.starts[slot + 1]].sum()
+      most = max(most, F64(listed) + block.distant_weight)
+    }
+  }
+
+  most
+}
+
 simd fn Sweep.weigh(edit self, count: Size, turn: Turn, expansion: F32) {
   @offsets.weigh(count, edit @weights, offset => overlap.weight(turn.apply(offset), expansion))
 }
@@ -110,7 +130,6 @@ fn Sweep.solve(edit self, site: Site, fan: Fan, gusts: [Gust]) {
   edit bands = @bands[..gusts.size.ceil_div(max_rows * lanes)]
   for index, edit band in bands {
     band.load(site, gusts[index * max_rows * lanes..].first_items(max_rows * lanes))
-    for model, edit energy in @gross { energy += band.gross(model) }
   }
 
   for tier in @tiers {
