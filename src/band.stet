@@ -1,4 +1,5 @@
 // Up to 64 wind speeds from one direction, which go through the farm together, one to a lane.
+import ./blame { Blame }
 import ./distant { Distant }
 import ./fan { Block, Fan }
 import ./flow { operate, slowed }
@@ -20,6 +21,8 @@ pub type Band {
   hours: List<Row> = [],
   free_power: List<Row> = [],  // in kW
   cast: List<Row> = [],        // the squared deficit that a turbine's own wake starts with
+  felt: List<Row> = [],        // These two are only for the slots that are being solved.
+  lost: List<Row> = [],
 }
 
 pub fn Band.new() -> Band { Band {} }
@@ -55,29 +58,43 @@ pub fn Band.open(edit self, block: Block, distant: Distant, is_reached: Bool) {
   }
 }
 
-// Solves some slots that don't shade each other, and adds the kWh that each loses to `lost`. Their
-// sources have to be solved already. `weights` has one for each of the fan's wakes.
-pub fn Band.solve(edit self, site: Site, fan: Fan, weights: [F32], slots: [u32], edit lost: [F64]) {
+// What the sweeps have found so far. `lost` has the kWh that wakes take from each slot.
+pub data Losses { lost: List<F64>, blame: Blame? }
+
+// Solves some slots that don't shade each other, and adds up what they lose. Their sources have to
+// be solved already. `weights` has one for each of the fan's wakes.
+pub fn Band.solve(
+  edit self,
+  site: Site,
+  fan: Fan,
+  weights: [F32],
+  slots: [u32],
+  edit losses: Losses,
+) {
+  @felt.grow_to(slots.size * @rows, zeros)
+  @lost.grow_to(slots.size * @rows, zeros)
   match @rows {
-    1 => @solve_rows<1>(site, fan, weights, slots, edit lost)
-    2 => @solve_rows<2>(site, fan, weights, slots, edit lost)
-    3 => @solve_rows<3>(site, fan, weights, slots, edit lost)
-    else => @solve_rows<max_rows>(site, fan, weights, slots, edit lost)
+    1 => @solve_rows<1>(site, fan, weights, slots, edit losses)
+    2 => @solve_rows<2>(site, fan, weights, slots, edit losses)
+    3 => @solve_rows<3>(site, fan, weights, slots, edit losses)
+    else => @solve_rows<max_rows>(site, fan, weights, slots, edit losses)
   }
 }
 
-// Each of the two loops takes one square root for a row, which the rest of its work then hides.
+// Each loop takes one root or quotient for a row, which the rest of its work then hides.
 simd fn Band.solve_rows<n>(
   edit self,
   site: Site,
   fan: Fan,
   weights: [F32],
   slots: [u32],
-  edit lost: [F64],
+  edit losses: Losses,
 ) {
   (speeds, hours) = (@speeds[..n], @hours[..n])
   edit casts = @cast[..]
-  for slot in slots {
+  edit all_felt = @felt[..slots.size * n]
+  edit all_lost = @lost[..slots.size * n]
+  for index, slot in slots {
     own = Int(slot) * n
     var felt = [zeros; n]
     for row in 0..n { felt[row] = casts[own..own + n][row] }
@@ -88,22 +105,38 @@ simd fn Band.solve_rows<n>(
       for row in 0..n { felt[row] = scaled_onto(felt[row], shares[wake], cast[row]) }
     }
 
-    for row in 0..n { casts[own..own + n][row] = slowed(speeds[row], felt[row]) }
+    for row in 0..n {
+      all_felt[index * n + row] = felt[row]
+      casts[own..own + n][row] = slowed(speeds[row], felt[row])
+    }
   }
 
-  for slot in slots {
+  for index, slot in slots {
     model = Int(fan.models[slot])
     (curve, free_power) = (site.curves[model], @free_power[model * n..model * n + n])
     edit own = casts[Int(slot) * n..Int(slot) * n + n]
-    var energy = zeros
+    var sum = zeros
     for row in 0..n {
       (power, cast) = operate(curve, own[row], speeds[row][lanes - 1], 0)
-      own[row] = cast
+      var lost = zeros
       for k in 0..lanes {
-        energy[k] = hours[row][k].mul_add(free_power[row][k] - power[k], energy[k])
+        lost[k] = hours[row][k] * (free_power[row][k] - power[k])
+        sum[k] += lost[k]
       }
+
+      (own[row], all_lost[index * n + row]) = (cast, lost)
     }
 
-    lost[slot] += total(energy)
+    losses.lost[slot] += total(sum)
+  }
+
+  edit blame = losses.blame else return
+  for index, slot in slots {
+    var felt = [zeros; n], lost = [zeros; n]
+    for row in 0..n {
+      (felt[row], lost[row]) = (all_felt[index * n + row], all_lost[index * n + row])
+    }
+
+    blame.share_out<n>(fan, weights, casts, slot, felt, lost)
   }
 }

@@ -1,12 +1,8 @@
 import random
 import ./plain
-import ./samples { farm_at, random_cluster, random_farm, random_winds, tolerance, winds_along }
-
-const three_winds = [
-  Wind { direction: 270.0, speed: 8.0, hours: 30.0 },
-  Wind { direction: 90.0, speed: 8.0, hours: 10.0 },
-  Wind { direction: 0.0, speed: 8.0, hours: 60.0 },
-]
+import ./samples {
+  farm_at, random_cluster, random_farm, random_winds, three_winds, tolerance, winds_along,
+}
 
 test "two turbines lose 200 kW for as long as each is behind the other" {
   expect by_turbine(farm_at([(0.0, 0.0), (800.0, 0.0)]), three_winds)
@@ -40,35 +36,4 @@ test "so does it in a cluster of farms, with directions that share a fan" (seed:
   var rng = random.new(seed)
   farm = random_cluster(edit rng, 3, rng.between(1, 24))
   expect_plain_energy(farm, winds_along(edit rng, 6))
-}
-
-test "only a turbine that's sometimes upwind is blamed" {
-  farm = farm_at([(0.0, 0.0), (800.0, 0.0)])
-  expect by_pair(farm, three_winds) == [[0.0, 2000.0], [6000.0, 0.0]]
-  expect by_pair(farm, three_winds[..1]) == [[0.0, 0.0], [6000.0, 0.0]]
-}
-
-test "who shades whom matches the plain version" (seed: u32) {
-  var rng = random.new(seed)
-  farm = random_farm(edit rng, rng.between(1, 20))
-  winds = random_winds(edit rng, rng.below(40))
-  taken = by_pair(farm, winds)
-  for target, sources in plain.shading(farm, winds) {
-    for source, lost in sources {
-      expect F64(taken[target][source]).is_near(lost, tolerance(winds))
-    }
-  }
-}
-
-test "over many directions, what others take from a turbine adds up to its loss" (seed: u32) {
-  var rng = random.new(seed)
-  farm = random_farm(edit rng, rng.between(1, 12))
-  var winds = random_winds(edit rng, 69)
-  for edit wind in winds { wind.direction = 360.0 * rng.float() }
-
-  taken = by_pair(farm, winds)
-  for target, energy in by_turbine(farm, winds) {
-    expect taken[target].sum(lost => F64(lost)).is_near(energy.lost, 1e-6 * energy.gross)
-    expect taken[target][target] == 0.0
-  }
 }

@@ -7,6 +7,7 @@ import ./farm { Expansion }
 import ./input { Invalid }
 import ./planner { TooFewCrews, make_plan, shift_costs }
 import ./report
+import ./shading { largest_pairs }
 import ./shift { Shift, cheapest_stops }
 import ./wind { Width, Wind, spread }
 
@@ -59,7 +60,7 @@ fn run(options: Options) -> Text {
   match options.command {
     :losses(rose) => report.losses(farm, energy.by_turbine(farm, load_rose(rose, options.spread)))
     :shading(rose, shading) => {
-      report.shading(farm, energy.by_pair(farm, load_rose(rose, options.spread)), shading.top)
+      report.shading(farm, largest_pairs(farm, load_rose(rose, options.spread), shading.top))
     }
     :rank(forecast, names) => {
       shifts = load_forecast(forecast, options.spread)

@@ -3,6 +3,7 @@ import unicode
 import ./energy { Energy }
 import ./farm { Farm }
 import ./plan { Plan }
+import ./shading { Pair }
 import ./shift { Shift, Stop }
 
 pub fn losses(farm: Farm, energies: [Energy]) -> Text {
@@ -22,40 +23,14 @@ fn loss_row(name: Str, energy: Energy) -> List<Text> {
   [name, mwh(energy.gross), mwh(net), mwh(energy.lost), percent(energy.lost, energy.gross)]
 }
 
-type Pair { source: Size, target: Size, lost: F32 }
-
-// Lists the `top` pairs with the largest effect. A pair may gain, if a wake shelters a turbine from
-// a storm, and then its loss is negative.
-pub fn shading(farm: Farm, taken: [List<F32>], top: Size) -> Text {
+pub fn shading(farm: Farm, pairs: [Pair]) -> Text {
   var rows: List<List<Text>> = [["turbine", "shades", "lost MWh"]]
-  for pair in largest_pairs(taken, top) {
+  for pair in pairs {
     rows.push([farm.turbines[pair.source].name, farm.turbines[pair.target].name, mwh(pair.lost)])
   }
 
   unicode.format_table(rows, [:left, :left, :right])
 }
-
-// A large farm has millions of pairs, so this keeps only the largest so far, in a heap.
-fn largest_pairs(taken: [List<F32>], top: Size) -> List<Pair> {
-  var kept = Heap<Pair>()
-  for target, sources in taken {
-    for source, lost in sources {
-      if lost == 0.0 { continue }
-      pair = Pair { source, target, lost }
-      if kept.size < top {
-        kept.push(pair, is_listed_later)
-      } else if kept.peek() is some(last) and is_listed_later(last, pair) {
-        kept.replace_first(pair, is_listed_later)
-      }
-    }
-  }
-
-  kept.into_list().sorted_by(pair => pair.sort_key())
-}
-
-fn Pair.sort_key(self) -> (F32, Size, Size) { (-@lost.abs(), @source, @target) }
-
-fn is_listed_later(a: Pair, b: Pair) -> Bool { a.sort_key() > b.sort_key() }
 
 pub fn ranking(farm: Farm, shifts: [Shift], stops: [Stop]) -> Text {
   var rows: List<List<Text>> = [["turbine", "best shift", "cost kWh"]]

@@ -10,22 +10,10 @@ const positions: Row = [
   0.0, 1.0, 2.0, 3.0, 4.0, 5.0, 6.0, 7.0, 8.0, 9.0, 10.0, 11.0, 12.0, 13.0, 14.0, 15.0,
 ]
 
-pub inline fn minus(a: Row, b: Row) -> Row {
-  var difference = zeros
-  for k in 0..lanes { difference[k] = a[k] - b[k] }
-  difference
-}
-
 pub inline fn scaled_onto(sum: Row, scale: F32, row: Row) -> Row {
   var more = zeros
   for k in 0..lanes { more[k] = scale.mul_add(row[k], sum[k]) }
   more
-}
-
-pub inline fn dot(a: Row, b: Row) -> F32 {
-  var products = zeros
-  for k in 0..lanes { products[k] = a[k] * b[k] }
-  total(products)
 }
 
 pub inline fn total(row: Row) -> F32 { fold(row, (x, y) => x + y) }

@@ -86,6 +86,12 @@ pub fn random_cluster(edit rng: random.Rng, farms: Size, count: Size) -> Farm {
   cluster
 }
 
+pub const three_winds = [
+  Wind { direction: 270.0, speed: 8.0, hours: 30.0 },
+  Wind { direction: 90.0, speed: 8.0, hours: 10.0 },
+  Wind { direction: 0.0, speed: 8.0, hours: 60.0 },
+]
+
 // There are only two directions, so that one often has more speeds than a row can hold.
 pub fn random_winds(edit rng: random.Rng, count: Size) -> List<Wind> {
   directions = [360.0 * rng.float(), 360.0 * rng.float()]

@@ -1,5 +1,6 @@
 // The wind through the farm with every turbine running, worked out from upwind to downwind.
-import ./band { Band, Gust, max_rows }
+import ./band { Band, Gust, Losses, max_rows }
+import ./blame { Blame }
 import ./distant { Distant }
 import ./fan { Fan, Turn }
 import ./offsets { Offsets }
@@ -19,9 +20,8 @@ type Tier { start: Size, end: Size, opens: Size? }
 // This many turbines' rows stay in the fastest cache.
 const longest_tier = 32
 
-// `lost` has the kWh that wakes take from each slot.
-pub type Sweep {
-  pub readonly lost: List<F64>,
+type Sweep {
+  losses: Losses,
   offsets: Offsets,
   tiers: List<Tier>,
   weights: List<F32>,
@@ -30,9 +30,9 @@ pub type Sweep {
 }
 
 // Solves the farm for all the winds of a fan, which are in order.
-pub fn Sweep.through(site: Site, fan: Fan, winds: [Wind]) -> Sweep {
+pub fn losses_in(site: Site, fan: Fan, winds: [Wind], take blame: Blame? = none) -> Losses {
   var sweep = Sweep {
-    lost: List.filled(fan.spots.size, 0.0),
+    losses: Losses { lost: List.filled(fan.spots.size, 0.0), blame },
     weights: [],
     offsets: offsets_of(fan),
     tiers: tiers_of(fan),
@@ -52,7 +52,7 @@ pub fn Sweep.through(site: Site, fan: Fan, winds: [Wind]) -> Sweep {
     }
   }
 
-  sweep
+  sweep.losses
 }
 
 // Each speed takes one lane, however often it blows, and none if nothing can be lost in it.
@@ -139,7 +139,7 @@ fn Sweep.solve(edit self, site: Site, fan: Fan, gusts: [Gust]) {
     }
 
     for edit band in bands {
-      band.solve(site, fan, @weights, fan.order[tier.start..tier.end], edit @lost)
+      band.solve(site, fan, @weights, fan.order[tier.start..tier.end], edit @losses)
     }
   }
 }
