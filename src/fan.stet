@@ -49,6 +49,7 @@ pub type Fan {
   pub readonly turbines: List<u32> = [],  // for each slot
   pub readonly models: List<u32> = [],  // for each slot
   pub readonly ranks: List<u32> = [],  // for each slot
+  pub readonly slots: List<u32> = [],  // for each turbine
   pub readonly order: List<u32> = [],  // the slot of each rank
   pub readonly blocks: List<Block> = [],  // in the order of their first ranks
   pub readonly sources: List<u32> = [],  // a slot for each wake
@@ -87,6 +88,35 @@ pub inline fn Fan.sources_of(self, slot: Size) -> [u32] {
   @sources[@starts[slot]..@starts[slot + 1]]
 }
 
+// Returns a mark for each slot, with a bit for each of the turbines. Beyond 64 they share bits.
+pub fn Fan.marks(self, turbines: [Size]) -> List<u64> {
+  var marks = List.filled(@order.size, u64(0))
+  for index, turbine in turbines { marks[@slots[turbine]] |= u64(1) << (index % 64) }
+  marks
+}
+
+// Passes each slot's mark on to all that it may affect.
+pub fn Fan.downwind_of(self, take marks: List<u64>) -> List<u64> {
+  for slot in @order {
+    var mark = marks[slot]
+    for source in @sources_of(slot) { mark |= marks[source] }
+    marks[slot] = mark
+  }
+
+  marks
+}
+
+// Passes each slot's mark on to all that may affect it.
+pub fn Fan.upwind_of(self, take marks: List<u64>) -> List<u64> {
+  for slot in reverse @order {
+    mark = marks[slot]
+    if mark == 0 { continue }
+    for source in @sources_of(slot) { marks[source] |= mark }
+  }
+
+  marks
+}
+
 pub inline fn Spot.offset_from(self, source: Spot) -> Offset {
   scale = 1.0 / @radius
   Offset {
@@ -102,6 +132,16 @@ pub inline fn Turn.apply(self, offset: Offset) -> Offset {
     ..offset,
     behind: offset.aside.mul_add(-@sine, offset.behind * @cosine),
     aside: offset.behind.mul_add(@sine, offset.aside * @cosine),
+  }
+}
+
+// Returns an offset that's as near behind and as far aside as a turn this far either way can make
+// it.
+pub inline fn Turn.worst(self, offset: Offset) -> Offset {
+  Offset {
+    ..offset,
+    behind: offset.behind * @cosine - offset.aside.abs() * @sine,
+    aside: offset.aside.abs() + offset.behind.abs() * @sine,
   }
 }
 
@@ -125,6 +165,7 @@ fn Fan.lay_out(edit self, site: Site) -> List<Size> {
   @turbines.grow_to(count, 0)
   @models.grow_to(count, 0)
   @ranks.grow_to(count, 0)
+  @slots.grow_to(count, 0)
 
   var next_slots: List<Size?> = List.filled(site.block_sizes.size, none), numbers = List<Size>()
   for rank, turbine in upwind_first(site, sine, cosine) {
@@ -138,6 +179,7 @@ fn Fan.lay_out(edit self, site: Site) -> List<Size> {
 
     next_slots[rotor.block] = slot + 1
     @order.push(u32(slot))
+    @slots[turbine] = u32(slot)
     (@turbines[slot], @models[slot], @ranks[slot]) = (u32(turbine), rotor.model, u32(rank))
     @spots[slot] = Spot {
       along: -rotor.x * sine - rotor.y * cosine,

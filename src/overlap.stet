@@ -47,6 +47,16 @@ inline fn cap_fraction(height: F32) -> F32 {
   if height > 1.0 { 1.0 - smaller } else { smaller }
 }
 
+// The same weight for a wake that covers the whole rotor.
+pub inline fn full_weight(offset: Offset, expansion: F32) -> F32 {
+  // A turbine never slows one that's upwind of it, or abreast of it.
+  claim if offset.behind <= 0.0 { result == 0.0 }
+
+  narrowness = offset.radius / expansion.mul_add(offset.behind, offset.radius)
+  share = narrowness * narrowness
+  if offset.behind > 0.0 { share * share } else { 0.0 }
+}
+
 // A wake is wide if its radius is this many times those of both rotors.
 pub const wide_radii = 6.0
 

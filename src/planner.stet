@@ -5,7 +5,8 @@ import ./exact
 import ./exchange
 import ./farm { Farm }
 import ./plan { Plan }
-import ./shift { Shift }
+import ./shift { Shift, solo_costs }
+import ./site { Site }
 
 pub data TooFewCrews { needed: Size, available: i128 }
 
@@ -29,7 +30,7 @@ pub fn make_plan(farm: Farm, shifts: [Shift], turbines: [Size]) -> Plan {
   }
 
   // This draft would be the best plan if stops didn't affect each other.
-  costs = parallel.map(shifts, shift => shift.solo_costs(farm, turbines))
+  costs = solo_costs(Site.new(farm), shifts, turbines)
   var plan = Plan.checked(turbines, crews, cheapest_assignment(turbines.size, crews, costs))
     else panic("a full flow gives each job one crew")
   exchange.improve(edit plan, farm, shifts)

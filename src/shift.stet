@@ -4,9 +4,12 @@
 // would have made, less what those behind them gain. So it depends on which are stopped together,
 // and it can be negative.
 import parallel
+import ./batch { Batch, Spell, batches_of }
 import ./farm { Farm }
 import ./flow { Flow, LaneSet }
 import ./row { Row, lanes, zeros }
+import ./scene { fold_batches }
+import ./site { Site }
 import ./wake_map { WakeMap }
 import ./wind { Wind, by_direction }
 
@@ -26,9 +29,44 @@ pub fn Shift.costs(self, farm: Farm, sets: [List<Size>]) -> List<F64> {
   totals
 }
 
-// Returns the cost of stopping each of the turbines while all the others run.
-pub fn Shift.solo_costs(self, farm: Farm, turbines: [Size]) -> List<F64> {
-  @costs(farm, turbines.map(turbine => List.filled(1, turbine)))
+// Returns the batches of some of the shifts, with their winds mixed.
+pub fn batches_in(site: Site, shifts: [Shift], chosen: [Size]) -> List<Batch> {
+  batches_of(site, chosen.flat_map(shift => shifts[shift].winds.map(wind => Spell { shift, wind })))
+}
+
+// Returns `[shift][job]`, the cost of stopping each of the turbines while all the others run. It's
+// left at 0 for a shift with no crew.
+pub fn solo_costs(site: Site, shifts: [Shift], turbines: [Size]) -> List<List<F64>> {
+  var costs = fold_batches(
+    batches_in(site, shifts, staffed(shifts)),
+    List.filled(shifts.size, List.filled(turbines.size, 0.0)),
+    (edit scene, batch) => {
+      scene.load(site, batch, batch.fan(site), turbines)
+      List.filled_by(turbines.size, job => scene.try_switch(site, job))
+    },
+    (edit totals, batch, lost) => {
+      for use in batch.uses {
+        for job, edit total in totals[use.shift] { total += use.hours * F64(lost[job][use.lane]) }
+      }
+    },
+  )
+
+  for edit row in costs {
+    for edit cost in row { cost = settled(cost) }
+  }
+
+  costs
+}
+
+pub fn staffed(shifts: [Shift]) -> List<Size> {
+  List.filled_by(shifts.size, index => Size(index)).filter(index => shifts[index].crews > 0)
+}
+
+// Drops a cost's last 16 bits, which depend on the order that it was added up in. Shifts that cost
+// the same then tie, as they do whenever all run at their rated power.
+pub fn settled(cost: F64) -> F64 {
+  scaled = cost * 65_537.0
+  scaled - (scaled - cost)
 }
 
 pub data Stop { turbine: Size, shift: Size, cost: F64 }
@@ -36,11 +74,10 @@ pub data Stop { turbine: Size, shift: Size, cost: F64 }
 // Returns each turbine's cheapest stop by itself in a shift that has a crew, cheapest first. If no
 // shift has a crew, there are none.
 pub fn cheapest_stops(farm: Farm, shifts: [Shift], turbines: [Size]) -> List<Stop> {
-  staffed = List.filled_by(shifts.size, index => index).filter(index => shifts[index].crews > 0)
-  costs = parallel.map(shifts, shift => shift.solo_costs(farm, turbines))
+  (choices, costs) = (staffed(shifts), solo_costs(Site.new(farm), shifts, turbines))
   var stops = List<Stop>()
   for index, turbine in turbines {
-    if staffed.min_by(shift => costs[shift][index]) is some(best) {
+    if choices.min_by(shift => costs[shift][index]) is some(best) {
       stops.push(Stop { turbine, shift: best, cost: costs[best][index] })
     }
   }

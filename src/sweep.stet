@@ -104,7 +104,7 @@ fn tiers_of(fan: Fan) -> List<Tier> {
 simd fn Sweep.most_weight(edit self, fan: Fan, expansion: F32) -> F64 {
   turn = fan.widest_turn
   @offsets.weigh(fan.sources.size, edit @weights, offset => {
-    behind = offset.behind * turn.cosine - offset.aside.abs() * turn.sine
+    behind = turn.worst(offset).behind
     narrowness =
       offset.radius / (offset.radius + expansion * (if behind > 0.0 { behind } else { 0.0 }))
     narrowness * narrowness * narrowness * narrowness
