@@ -46,6 +46,9 @@ pub fn Batch.fan(self, site: Site) -> Fan {
   Fan.new(site, @directions[0], @directions[lanes - 1], site.for_each_block(F64.infinity()))
 }
 
+// This is for a batch that has only one shift's winds.
+pub fn Batch.shift(self) -> Size { @uses[0].shift }
+
 // Returns how long each lane's wind blows, in all shifts together.
 pub fn Batch.hours(self) -> [F64; lanes] {
   var hours = [0.0; lanes]

@@ -1,8 +1,9 @@
 // Improves a plan by what its stops cost together. Stopping a turbine lets those behind it make
 // more, but only if they aren't stopped too, and costs that are taken one at a time miss that.
-import ./farm { Farm }
 import ./plan { Plan }
-import ./shift { Shift }
+import ./prices { Prices, reprice }
+import ./shift { Shift, staffed }
+import ./site { Site }
 
 // In kWh. A smaller saving is only rounding.
 const least_saving = 0.01
@@ -10,79 +11,49 @@ const least_saving = 0.01
 // A job goes to another shift. It either takes a free crew, or trades places with a partner.
 type Exchange { job: Size, from: Size, to: Size, partner: Size?, saving: F64 }
 
-// What an exchange does to one shift.
-type Change { leaving: Size? = none, joining: Size? = none }
-
-// What a shift would cost after each change, including the one that changes nothing.
-type Prices = Map<Change, F64>
-
-// Makes exchanges until none saves anything. Each lowers the total cost, so that has to happen.
-pub fn improve(edit plan: Plan, farm: Farm, shifts: [Shift]) {
+// Makes exchanges until none saves anything. `solo` has what
+// each job costs by itself, by shift and then by job.
+pub fn improve(edit plan: Plan, site: Site, shifts: [Shift], solo: [List<F64>]) {
   claim plan.turbines == old plan.turbines and plan.crews == old plan.crews
 
-  var prices = List.filled(shifts.size, Prices()), is_stale = List.filled(shifts.size, true)
-  while is_stale.has(true) {
-    prices.parallel_each((shift, edit own) => {
-      if is_stale[shift] { own = price_changes(plan, farm, shifts, shift) }
-    })
-
+  unknown = List.filled(shifts.size, Prices.apart([], []))
+  var prices = reprice(site, shifts, plan, solo, staffed(shifts), unknown)
+  loop {
     // A shift's prices only hold until it changes, so it gets one exchange in each round.
-    is_stale.fill(false)
+    var next = plan, stale = List<Size>()
     for exchange in worthwhile_exchanges(plan, prices) {
-      if is_stale[exchange.from] or is_stale[exchange.to] { continue }
+      if stale.has(exchange.from) or stale.has(exchange.to) { continue }
       match exchange.partner {
-        some(partner) => plan.swap_jobs(exchange.job, partner)
-        none => plan.move_job(exchange.job, exchange.to)
+        some(partner) => next.swap_jobs(exchange.job, partner)
+        none => next.move_job(exchange.job, exchange.to)
       }
 
-      is_stale[exchange.from] = true
-      is_stale[exchange.to] = true
+      stale.extend([exchange.from, exchange.to])
     }
+
+    // A saving may turn out to have been rounding. Only a round that lowers the total is kept, so
+    // no plan comes up twice.
+    before = prices.sum(own => own.cost)
+    prices = reprice(site, shifts, next, solo, stale, prices)
+    if prices.sum(own => own.cost) >= before { return }
+    plan = next
   }
-}
-
-fn price_changes(plan: Plan, farm: Farm, shifts: [Shift], shift: Size) -> Prices {
-  inside = plan.jobs_in(shift)
-  var changes: List<Change> = [Change {}]
-  for job in inside { changes.push(Change { leaving: job }) }
-
-  partners = partners_in(plan, shift)
-  for job, its_shift in plan.shift_of {
-    if its_shift == shift { continue }
-    for partner in partners { changes.push(Change { leaving: partner, joining: job }) }
-  }
-
-  sets = changes.map(change => change.applied_to(inside).map(job => plan.turbines[job]))
-  var prices = Prices()
-  for index, cost in shifts[shift].costs(farm, sets) { prices[changes[index]] = cost }
-  prices
-}
-
-fn Change.applied_to(self, jobs: [Size]) -> List<Size> {
-  var after = jobs.filter(job => job != @leaving)
-  if @joining is some(job) { after.push(job) }
-  after
-}
-
-// Returns the jobs that a newcomer to the shift could replace, and a none if it has a free crew.
-fn partners_in(plan: Plan, shift: Size) -> List<Size?> {
-  var partners: List<Size?> = plan.jobs_in(shift).map(job => some(job))
-  if plan.has_free_crew(shift) { partners.push(none) }
-  partners
 }
 
 // Returns the exchanges that save something, best first.
 fn worthwhile_exchanges(plan: Plan, prices: [Prices]) -> List<Exchange> {
-  var exchanges = List<Exchange>()
+  var places = List.filled(plan.shift_of.size, Size(0)), exchanges = List<Exchange>()
+  for own in prices {
+    for place, job in own.inside { places[job] = place }
+  }
+
   for to in 0..prices.size {
     partners = partners_in(plan, to)
     for job, from in plan.shift_of {
       if from == to { continue }
-      before = price(prices[from], Change {}) + price(prices[to], Change {})
       for partner in partners {
-        after = price(prices[from], Change { leaving: job, joining: partner })
-          + price(prices[to], Change { leaving: partner, joining: job })
-        saving = before - after
+        saving = -prices[from].rise(places[job], partner)
+          - prices[to].rise(partner.map(other => places[other]), job)
         if saving > least_saving { exchanges.push(Exchange { job, from, to, partner, saving }) }
       }
     }
@@ -91,6 +62,9 @@ fn worthwhile_exchanges(plan: Plan, prices: [Prices]) -> List<Exchange> {
   exchanges.sorted_by(exchange => -exchange.saving)
 }
 
-fn price(prices: Prices, change: Change) -> F64 {
-  prices.get(change) else panic("every change that a shift has room for is priced")
+// Returns the jobs that a newcomer to the shift could replace, and a none if it has a free crew.
+fn partners_in(plan: Plan, shift: Size) -> List<Size?> {
+  var partners: List<Size?> = plan.jobs_in(shift).map(job => some(job))
+  if plan.has_free_crew(shift) { partners.push(none) }
+  partners
 }

@@ -1,6 +1,7 @@
 import random
 import ./plain
 import ./samples { random_farm, random_shifts, tolerance }
+import ./shift { solo_costs }
 
 const turbines: List<Size> = [5, 0, 3, 2]
 const crews: List<Size> = [2, 1, 2]
@@ -12,7 +13,8 @@ test "by the plain version, no move or swap would make the result cheaper" (seed
 
   draft: List<Size> = [0, 0, 1, 2]
   var plan = Plan.checked(turbines, crews, draft) else panic("that fits")
-  improve(edit plan, farm, shifts)
+  site = Site.new(farm)
+  improve(edit plan, site, shifts, solo_costs(site, shifts, turbines))
 
   var rivals: List<List<Size>> = [draft]
   for job in 0..turbines.size {

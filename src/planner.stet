@@ -1,11 +1,10 @@
 // Chooses a shift for each turbine that's awaiting service.
 import graph
-import parallel
 import ./exact
 import ./exchange
 import ./farm { Farm }
 import ./plan { Plan }
-import ./shift { Shift, solo_costs }
+import ./shift { Shift, set_costs, solo_costs }
 import ./site { Site }
 
 pub data TooFewCrews { needed: Size, available: i128 }
@@ -30,16 +29,17 @@ pub fn make_plan(farm: Farm, shifts: [Shift], turbines: [Size]) -> Plan {
   }
 
   // This draft would be the best plan if stops didn't affect each other.
-  costs = solo_costs(Site.new(farm), shifts, turbines)
+  site = Site.new(farm)
+  costs = solo_costs(site, shifts, turbines)
   var plan = Plan.checked(turbines, crews, cheapest_assignment(turbines.size, crews, costs))
     else panic("a full flow gives each job one crew")
-  exchange.improve(edit plan, farm, shifts)
+  exchange.improve(edit plan, site, shifts, costs)
   plan
 }
 
 // Returns what the plan costs in each shift.
 pub fn shift_costs(farm: Farm, shifts: [Shift], plan: Plan) -> List<F64> {
-  parallel.filled_by(shifts.size, shift => shifts[shift].costs(farm, [plan.stopped_in(shift)])[0])
+  set_costs(Site.new(farm), shifts, List.filled_by(shifts.size, shift => plan.stopped_in(shift)))
 }
 
 // Returns each job's shift in the assignment with the lowest sum of `costs[shift][job]`. It's a
