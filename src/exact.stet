@@ -1,62 +1,125 @@
 // Finds the cheapest of all plans for a few jobs, by dynamic programming over sets of jobs. A set
 // is a number, in which bit j stands for job j.
-import parallel
-import ./farm { Farm }
-import ./shift { Shift }
+import ./scene { fold_batches }
+import ./shift { Shift, batches_by_shift, settled, staffed }
+import ./site { Site }
+import ./subsets { subset_costs }
 
 // The work triples with each job.
 pub const max_jobs = 12
 
-// The cheapest way to do a set of jobs in the shifts so far. `last` is the set for the latest one.
-type Best { cost: F64, last: Size }
+// This keeps a core's variants to 4 MB.
+const most_variants = 1 << 16
+
+// The cost of what the crews can't do.
+const impossible = F64.infinity()
 
 // Returns each job's shift. The crews have to be enough.
-pub fn cheapest(farm: Farm, shifts: [Shift], turbines: [Size]) -> List<Size> {
+pub fn cheapest(site: Site, shifts: [Shift], turbines: [Size]) -> List<Size> {
   require turbines.size <= max_jobs
 
-  var before_any: List<Best?> = List.filled(1 << turbines.size, none)
-  before_any[0] = Best { cost: 0.0, last: 0 }
-  var stages: List<List<Best?>> = [before_any]
-  for shift, costs in parallel.map(shifts, each => set_costs(farm, each, turbines)) {
-    stages.push(List.filled_by(costs.size, set => best_split(set, stages[shift], costs)))
-  }
+  // Stage s has the least that each set can cost in the first s shifts.
+  costs = set_costs(site, shifts, turbines)
+  var stages: List<List<F64>> = [List.filled(1 << turbines.size, impossible)]
+  stages[0][0] = 0.0
+  for shift, own in costs { stages.push(next_stage(stages[shift], own)) }
 
   var shift_of = List.filled(turbines.size, Size(0)), left = (1 << turbines.size) - 1
   for shift in reverse 0..shifts.size {
-    best = stages[shift + 1][left] else panic("the crews are enough")
-    for job in jobs_of(best.last) { shift_of[job] = shift }
-    left -= best.last
+    last = best_part(left, stages[shift], costs[shift]) else panic("the crews are enough")
+    for job, edit its_shift in shift_of {
+      if (last >> job) & 1 == 1 { its_shift = shift }
+    }
+
+    left -= last
   }
 
   shift_of
 }
 
-// Returns the cost of each set in the shift, or none for a set that needs too many crews.
-fn set_costs(farm: Farm, shift: Shift, turbines: [Size]) -> List<F64?> {
-  count = 1 << turbines.size
-  allowed = List.filled_by(count, set => set).filter(set => jobs_of(set).size <= shift.crews)
-  stopped = allowed.map(set => jobs_of(set).map(job => turbines[job]))
-  var costs: List<F64?> = List.filled(count, none)
-  for index, cost in shift.costs(farm, stopped) { costs[allowed[index]] = cost }
+// Returns the cost of each set in each shift.
+fn set_costs(site: Site, shifts: [Shift], turbines: [Size]) -> List<List<F64>> {
+  var costs = fold_batches(
+    batches_by_shift(site, shifts, staffed(shifts)),
+    List.filled(shifts.size, List.filled(1 << turbines.size, 0.0)),
+    (edit scene, batch) => {
+      scene.load(site, batch, batch.fan(site), turbines)
+      subset_costs(scene, site.curves, batch.hours(), shifts[batch.shift()].crews, most_variants)
+    },
+    (edit totals, batch, more) => {
+      for set, edit total in totals[batch.shift()] { total += more[set] }
+    },
+  )
+
+  for shift, edit own in costs {
+    for set, edit cost in own {
+      cost = if u64(set).count_ones() > shifts[shift].crews { impossible } else { settled(cost) }
+    }
+
+    own[0] = 0.0
+  }
+
   costs
 }
 
-// Tries each part of the set in the latest shift, with the rest in the earlier ones.
-fn best_split(set: Size, earlier: [Best?], costs: [F64?]) -> Best? {
-  var best: Best? = none, last = set
-  loop {
-    if costs[last] is some(own) and earlier[set - last] is some(rest) {
-      cost = rest.cost + own
+// The sets that differ only in the first three jobs are one vector.
+const width = 8
 
-      // The parts shrink toward the empty one, so a tie goes to doing the work sooner.
-      if cost <= (best?.cost else F64.infinity()) { best = Best { cost, last } }
+// Returns the least that each set can cost, once a shift with these costs is added.
+simd fn next_stage(earlier: [F64], costs: [F64]) -> List<F64> {
+  var before = copy earlier, own = copy costs
+  before.grow_to(width, impossible)
+  own.grow_to(width, impossible)
+
+  // `joined[row][low]` is what each set of a row cost before, without the jobs in `low`.
+  rows = before.size / width
+  var joined = List.filled(rows, [[impossible; width]; width])
+  for row, edit by_low in joined {
+    for low in 0..width {
+      for k in 0..width {
+        if k & low == low { by_low[low][k] = before[row * width + k - low] }
+      }
+    }
+  }
+
+  var best = List<F64>()
+  for row in 0..rows {
+    var least = [[impossible; width]; width], high = row
+    loop {
+      (rests, parts) = (joined[row - high], own[high * width..][..width])
+      for low in 0..width {
+        for k in 0..width {
+          sum = rests[low][k] + parts[low]
+          least[low][k] = if sum < least[low][k] { sum } else { least[low][k] }
+        }
+      }
+
+      if high == 0 { break }
+      high = (high - 1) & row
     }
 
-    if last == 0 { return best }
-    last = (last - 1) & set
+    var all = copy least[0]
+    for low in 1..width {
+      for k in 0..width {
+        all[k] = if least[low][k] < all[k] { least[low][k] } else { all[k] }
+      }
+    }
+
+    best.extend(all)
   }
+
+  best.truncate(earlier.size)
+  best
 }
 
-fn jobs_of(set: Size) -> List<Int> {
-  List.filled_by(max_jobs, job => job).filter(job => (set >> job) & 1 == 1)
+// Returns the part of a set to do in the latest shift, with the rest in the earlier ones.
+fn best_part(set: Size, earlier: [F64], costs: [F64]) -> Size? {
+  var best: Size? = none, least = impossible, part = set
+  loop {
+    // The parts shrink toward the empty one, so a tie goes to doing the work sooner.
+    cost = earlier[set - part] + costs[part]
+    if cost <= least and cost < impossible { (best, least) = (part, cost) }
+    if part == 0 { return best }
+    part = (part - 1) & set
+  }
 }

@@ -8,7 +8,7 @@ test "by the plain version, no plan at all is cheaper" (seed: u32) {
   farm = random_farm(edit rng, 5)
   shifts = random_shifts(edit rng, [3, 1, 2])
   turbines: List<Size> = [4, 0, 3, 2]
-  cost = plain.plan_cost(farm, shifts, turbines, cheapest(farm, shifts, turbines))
+  cost = plain.plan_cost(farm, shifts, turbines, cheapest(Site.new(farm), shifts, turbines))
   slack = shifts.sum(shift => tolerance(shift.winds))
   for code in 0..81 {
     rival = List.filled_by(4, job => Size(code / 3.pow(job) % 3))
@@ -21,5 +21,23 @@ test "by the plain version, no plan at all is cheaper" (seed: u32) {
 test "when shifts cost the same, the earliest are used" {
   calm = Shift { name: "day", crews: 2, winds: [Wind { direction: 0.0, speed: 0.0, hours: 8.0 }] }
   farm = farm_at([(0.0, 0.0), (800.0, 0.0), (1600.0, 0.0)])
-  expect cheapest(farm, List.filled(4, calm), [0, 1, 2]).sorted() == [0, 0, 1]
+  expect cheapest(Site.new(farm), List.filled(4, calm), [0, 1, 2]).sorted() == [0, 0, 1]
+}
+
+test "a stage has the least of all splits of each set" (seed: u32) {
+  var rng = random.new(seed)
+  count = 1 << rng.below(7)
+  earlier =
+    List.filled_by(count, _ => if rng.below(4) == 0 { impossible } else { rng.float() - 0.5 })
+  costs = List.filled_by(count, _ => if rng.below(4) == 0 { impossible } else { rng.float() - 0.5 })
+  stage = next_stage(earlier, costs)
+  expect stage.size == count
+  for set, least in stage {
+    var expected = impossible
+    for part in 0..count {
+      if part & set == part { expected = min(expected, earlier[set - part] + costs[part]) }
+    }
+
+    expect least == expected
+  }
 }

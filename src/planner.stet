@@ -23,13 +23,13 @@ pub fn make_plan(farm: Farm, shifts: [Shift], turbines: [Size]) -> Plan {
   if turbines.size > available { fail TooFewCrews { needed: turbines.size, available } }
 
   crews = shifts.map(shift => shift.crews)
+  site = Site.new(farm)
   if turbines.size <= exact.max_jobs {
-    return Plan.checked(turbines, crews, exact.cheapest(farm, shifts, turbines))
+    return Plan.checked(turbines, crews, exact.cheapest(site, shifts, turbines))
       else panic("the exact search keeps within the crews")
   }
 
   // This draft would be the best plan if stops didn't affect each other.
-  site = Site.new(farm)
   costs = solo_costs(site, shifts, turbines)
   var plan = Plan.checked(turbines, crews, cheapest_assignment(turbines.size, crews, costs))
     else panic("a full flow gives each job one crew")

@@ -16,6 +16,12 @@ pub inline fn scaled_onto(sum: Row, scale: F32, row: Row) -> Row {
   more
 }
 
+pub inline fn plus_product(sum: Row, a: Row, b: Row) -> Row {
+  var more = zeros
+  for k in 0..lanes { more[k] = a[k].mul_add(b[k], sum[k]) }
+  more
+}
+
 pub inline fn total(row: Row) -> F32 { fold(row, (x, y) => x + y) }
 
 pub inline fn lowest(row: Row) -> F32 {
