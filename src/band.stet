@@ -117,7 +117,7 @@ simd fn Band.solve_rows<n>(
     edit own = casts[Int(slot) * n..Int(slot) * n + n]
     var sum = zeros
     for row in 0..n {
-      (power, cast) = operate(curve, own[row], speeds[row][lanes - 1], 0)
+      (power, cast) = operate(curve, own[row], speeds[row][lanes - 1], false)
       var lost = zeros
       for k in 0..lanes {
         lost[k] = hours[row][k] * (free_power[row][k] - power[k])

@@ -1,6 +1,12 @@
 import random
+import ./overlap
 import ./plain
-import ./samples { farm_at, random_cluster }
+import ./samples { farm_at, random_cluster, random_farm }
+
+fn Fan.weight(self, site: Site, direction: F64, source: Size, target: Size) -> F32 {
+  offset = @turn_to(direction).apply(@spots[target].offset_from(@spots[source]))
+  overlap.weight(offset, F32(site.expansion))
+}
 
 test "a direction is where the wind comes from, clockwise from north" {
   site = Site.new(farm_at([(0.0, 0.0), (0.0, 800.0), (800.0, 0.0), (0.0, -800.0), (-800.0, 0.0)]))
@@ -8,6 +14,7 @@ test "a direction is where the wind comes from, clockwise from north" {
   fan = Fan.new(site, direction, direction, [0.0])
   middle = fan.turbines.find(0) else panic("it has a slot")
   expect fan.sources_of(middle) is [source] and fan.turbines[source] == upwind
+  expect fan.weight(site, direction, fan.sources_of(middle)[0], middle).is_near(0.0625, 1e-7)
 }
 
 test "every wake in any direction of a fan is listed once, and from an earlier slot" (seed: u32) {
@@ -26,6 +33,34 @@ test "every wake in any direction of a fan is listed once, and from an earlier s
         if plain.share_felt(farm, direction, source, target) > 0.0 {
           expect fan.sources_of(slot).count(each => each == other) == 1
         }
+      }
+    }
+  }
+}
+
+test "turbines that stand abreast don't shade each other, even tip to tip" {
+  (site, direction) = (Site.new(farm_at([(0.0, 0.0), (0.0, 80.0)])), each(90.0, 270.0))
+  fan = Fan.new(site, direction, direction, [0.0])
+  expect fan.weight(site, direction, 0, 1) == 0.0 and fan.weight(site, direction, 1, 0) == 0.0
+}
+
+test "every pair's weight matches the plain version, and only one upwind has any" (seed: u32) {
+  var rng = random.new(seed)
+  farm = random_farm(edit rng, rng.below(50))
+  site = Site.new(farm)
+  first = 350.0 * rng.float()
+  fan = Fan.new(site, first, first + 0.999 * site.widest_fan, site.for_each_block(F64.infinity()))
+  direction = first + 0.999 * site.widest_fan * rng.float()
+  for slot, target in fan.turbines {
+    var shares = List.filled(farm.turbines.size, 0.0)
+    for source in fan.sources_of(slot) {
+      shares[fan.turbines[source]] += F64(fan.weight(site, direction, source, slot)).sqrt()
+    }
+
+    for source, share in shares {
+      expect share.is_near(plain.share_felt(farm, direction, source, target), 2e-6)
+      if share > 0.0 {
+        expect plain.offsets(farm, direction, source, target).0 > 0.0
       }
     }
   }

@@ -70,7 +70,7 @@ simd fn Scene.solve(edit self, curves: [Curve]) {
   for index, edit node in @nodes {
     node.felt = replace(edit @changes[index], zeros)
     curve = curves[@links.models[index]]
-    (node.power, node.cast) = operate(curve, slowed(@free, node.felt), @fastest, 0)
+    (node.power, node.cast) = operate(curve, slowed(@free, node.felt), @fastest, false)
     pass_on(@links, index, node.cast, edit @changes)
   }
 }
@@ -130,8 +130,8 @@ simd fn Scene.follow(edit self, curves: [Curve], job: Size, is_kept: Bool) -> Ro
         felt = add_up(@links, nodes, reached, index)
       }
 
-      stopped = if @is_stopped[index] { u16(0xffff) } else { 0 }
-      (power, cast) = operate(curves[@links.models[index]], slowed(free, felt), fastest, stopped)
+      is_stopped = @is_stopped[index]
+      (power, cast) = operate(curves[@links.models[index]], slowed(free, felt), fastest, is_stopped)
       edit node = nodes[index]
       var more = zeros
       for k in 0..lanes {

@@ -3,31 +3,14 @@
 // The cost is the kWh by which the whole farm's output falls. That's what the stopped turbines
 // would have made, less what those behind them gain. So it depends on which are stopped together,
 // and it can be negative.
-import parallel
 import ./batch { Batch, Spell, batches_of, energy_of }
 import ./farm { Farm }
-import ./flow { Flow, LaneSet }
-import ./row { Row, lanes, zeros }
 import ./scene { fold_batches }
 import ./site { Site }
-import ./wake_map { WakeMap }
-import ./wind { Wind, by_direction }
+import ./wind { Wind }
 
 // Each crew can service one turbine, which is stopped for the whole shift.
 pub data Shift { name: Text, crews: Size, winds: List<Wind> }
-
-// Returns the cost of stopping each set of turbines.
-pub fn Shift.costs(self, farm: Farm, sets: [List<Size>]) -> List<F64> {
-  var totals = List.filled(sets.size, 0.0)
-  for costs in parallel.map(
-    by_direction(@winds),
-    winds => costs_from_one_direction(farm, winds, sets),
-  ) {
-    for index, cost in costs { totals[index] += cost }
-  }
-
-  totals
-}
 
 // Returns the batches of some of the shifts, with their winds mixed.
 pub fn batches_in(site: Site, shifts: [Shift], chosen: [Size]) -> List<Batch> {
@@ -105,39 +88,4 @@ pub fn cheapest_stops(farm: Farm, shifts: [Shift], turbines: [Size]) -> List<Sto
   }
 
   stops.sorted_by(stop => stop.cost)
-}
-
-// Each lane has the same wind, and a different set stopped.
-fn costs_from_one_direction(farm: Farm, winds: [Wind], sets: [List<Size>]) -> List<F64> {
-  map = WakeMap.new(farm, winds[0].direction)
-  var costs = List.filled(sets.size, 0.0), stopped = List.filled(farm.turbines.size, LaneSet(0))
-  var all_running = Flow.new(farm), flow = Flow.new(farm)
-  for wind in winds {
-    free = [F32(wind.speed); lanes]
-    all_running.solve(farm, map, free, stopped)
-    for first in 0..sets.size by lanes {
-      batch = sets[first..].first_items(lanes)
-      for k, set in batch {
-        for turbine in set { stopped[turbine] |= LaneSet(1) << k }
-      }
-
-      flow.solve(farm, map, free, stopped)
-      stopped.fill(0)
-      lost = power_lost(all_running, flow)
-      for k in 0..batch.size { costs[first + k] += wind.hours * F64(lost[k]) }
-    }
-  }
-
-  costs
-}
-
-// Subtracting turbine by turbine keeps the digits that subtracting two farm totals would lose.
-simd fn power_lost(before: Flow, after: Flow) -> Row {
-  var lost = zeros
-  for turbine, was in before.power {
-    now = after.power[turbine]
-    for k in 0..lanes { lost[k] += was[k] - now[k] }
-  }
-
-  lost
 }

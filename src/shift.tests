@@ -1,6 +1,7 @@
 import random
 import ./plain
-import ./samples { farm_at, random_farm, random_winds, tolerance }
+import ./samples { farm_at, random_cluster, random_farm, random_winds, tolerance, winds_along }
+import ./wind { spread }
 
 fn steady(direction: F64, speed: F64, crews: Size) -> Shift {
   Shift { name: "day", crews, winds: [Wind { direction, speed, hours: 10.0 }] }
@@ -8,7 +9,7 @@ fn steady(direction: F64, speed: F64, crews: Size) -> Shift {
 
 test "stopping the front turbine gives its wake back, unless the one behind is stopped too" {
   farm = farm_at([(0.0, 0.0), (800.0, 0.0)])
-  expect steady(270.0, 8.0, 1).costs(farm, [[], [0], [1], [0, 1]])
+  expect set_costs(Site.new(farm), List.filled(4, steady(270.0, 8.0, 1)), [[], [0], [1], [0, 1]])
     == [0.0, 8000.0, 8000.0, 18_000.0]
 }
 
@@ -19,17 +20,45 @@ test "stops are ranked by cost, in their best shift that has a crew" {
     == [Stop { turbine: 1, shift: 2, cost: 8000.0 }, Stop { turbine: 0, shift: 2, cost: 10_000.0 }]
 }
 
-test "a set's cost matches the plain version, and is the same in any lane" (seed: u32) {
+test "a set's cost matches the plain version, and is the same in any shift" (seed: u32) {
   var rng = random.new(seed)
   farm = random_farm(edit rng, 8)
   shift = Shift { name: "day", crews: 1, winds: random_winds(edit rng, 3) }
   all: List<Size> = [0, 1, 2, 3, 4, 5, 6, 7]
   var sets = List<List<Size>>()
-  for _ in 0..lanes + 3 { sets.push(rng.sample(all, rng.below(5))) }
+  for _ in 0..19 { sets.push(rng.sample(all, rng.below(5))) }
 
-  costs = shift.costs(farm, sets)
+  site = Site.new(farm)
+  costs = set_costs(site, List.filled(sets.size, shift), sets)
   for index, set in sets {
     expect costs[index].is_near(plain.stop_cost(farm, shift.winds, set), tolerance(shift.winds))
-    expect shift.costs(farm, [set]) == [costs[index]]
+    expect set_costs(site, [shift], [set]) == [costs[index]]
   }
+}
+
+test "each turbine's cost by itself matches the plain version, with the shifts' winds mixed" (
+  seed: u32,
+) {
+  var rng = random.new(seed)
+  farm = random_cluster(edit rng, 2, 5)
+  shifts = List.filled_by(3, _ => Shift { name: "day", crews: 1, winds: winds_along(edit rng, 3) })
+  turbines: List<Size> = [7, 0, 3, 9]
+  for index, costs in solo_costs(Site.new(farm), shifts, turbines) {
+    winds = shifts[index].winds
+    for job, cost in costs {
+      expect cost.is_near(plain.stop_cost(farm, winds, [turbines[job]]), tolerance(winds))
+    }
+  }
+}
+
+test "when shifts cost the same, the earliest is the best, however their winds are cut up" {
+  gale = Wind { direction: 10.0, speed: 20.0, hours: 12.0 }
+  shifts = [7.0, 15.0, 11.0, 33.0].map(width => Shift {
+    name: "day",
+    crews: 1,
+    winds: spread([gale], width),
+  })
+
+  expect cheapest_stops(farm_at([(0.0, 0.0)]), shifts[each(0..3)..], [0])
+    == [Stop { turbine: 0, shift: 0, cost: 24_000.0 }]
 }

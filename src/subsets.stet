@@ -86,8 +86,8 @@ simd fn solve_variants(
     lost.grow_to(count, 0.0)
     each_variant(node.causes, (variant, set) => {
       if (set | fixed).count_ones() > crews { return }
-      stopped = if (set | fixed) & node.own != 0 { u16(0xffff) } else { 0 }
-      (power, cast) = operate(curve, slowed(scene.free, felt[variant]), scene.fastest, stopped)
+      is_stopped = (set | fixed) & node.own != 0
+      (power, cast) = operate(curve, slowed(scene.free, felt[variant]), scene.fastest, is_stopped)
       var less = zeros
       for k in 0..lanes { less[k] = before[k] - power[k] }
       casts[node.first + variant] = cast

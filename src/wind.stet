@@ -4,12 +4,6 @@ import parallel
 // For this many hours, the free wind blows at this speed from this direction.
 pub data Wind { direction: F64, speed: F64, hours: F64 }
 
-// Returns a list for each direction, slowest first. Those winds can all share one wake map.
-pub fn by_direction(winds: [Wind]) -> List<List<Wind>> {
-  sorted = winds.filter(wind => wind.hours > 0.0).sorted_by(wind => (wind.direction, wind.speed))
-  sorted.chunks_by(wind => wind.direction).map(group => copy group)
-}
-
 // Directions within a 4,000,000th of a degree count as one. Spreading a wind leaves such crumbs.
 pub inline fn Wind.bearing(self) -> Int {
   (@direction * 4_194_304.0 + 0.5).to_int_clamped(0, 1 << 31)

@@ -1,8 +1,9 @@
-test "winds are grouped by direction, whatever their order, without those that never blow" {
+test "winds are sorted by direction and then speed, whatever their order" {
   north = Wind { direction: 0.0, speed: 7.0, hours: 1.0 }
   west = Wind { direction: 270.0, speed: 5.0, hours: 2.0 }
   gale = Wind { ..west, speed: 20.0 }
-  expect by_direction([gale, north, Wind { ..north, hours: 0.0 }, west]) == [[north], [west, gale]]
+  var winds: List<Wind> = [gale, north, west]
+  expect sort_into_fans(edit winds, 10.0) == [0, 1, 3] and winds == [north, west, gale]
 }
 
 test "a fan is narrower where directions are closer, and never wider than is allowed" {
