@@ -58,6 +58,10 @@ pub type Fan {
   middle: F64,
 }
 
+pub fn Fan.empty() -> Fan {
+  Fan { widest_turn: Turn { cosine: 1.0, sine: 0.0 }, middle: 0.0 }
+}
+
 // The fan goes from one direction to another, in degrees clockwise from north. A direction is where
 // the wind comes from. For each of the site's blocks, `listed` has a distance within which no wake
 // counts as distant.
@@ -115,6 +119,21 @@ pub fn Fan.upwind_of(self, take marks: List<u64>) -> List<u64> {
   }
 
   marks
+}
+
+// Writes the offsets of the wakes on a slot.
+pub inline fn Fan.find_offsets(self, slot: Size, edit offsets: [Offset]) {
+  (target, sources) = (@spots[slot], @sources_of(slot))
+  scale = 1.0 / target.radius
+  (own, scales) = ([target.along, target.across, target.height, 0.0], [scale, scale, scale, -scale])
+  edit found = offsets[..sources.size]
+  for at, source in sources {
+    spot = @spots[source]
+    theirs = [spot.along, spot.across, spot.height, spot.radius]
+    var fields = [F32(0); 4]
+    for k in 0..4 { fields[k] = F32((own[k] - theirs[k]) * scales[k]) }
+    found[at] = Offset { behind: fields[0], aside: fields[1], above: fields[2], radius: fields[3] }
+  }
 }
 
 pub inline fn Spot.offset_from(self, source: Spot) -> Offset {

@@ -1,8 +1,7 @@
 // The wakes that matter to some turbines' stops, weighed in each lane of a batch.
 //
-// A stop affects the turbines that its wake reaches, and those that theirs reach. Those, and all
-// that shade them, each get a number called a node. Every wake goes from a lower node to a higher
-// one.
+// A stop affects the turbines that its wake reaches, and those that theirs reach. Only those, and
+// all that shade them, need to be solved.
 import masks
 import ./batch { Batch }
 import ./fan { Fan, Turn }
@@ -10,22 +9,16 @@ import ./overlap { Offset, wide_radii }
 import ./row { Row, lanes, zeros }
 import ./site { Site }
 
-// A wake on some node, with the node that it comes from and its place in `weights`.
-pub data Link { source: u32, wake: u32 }
-
-// The wakes from node n are those from `out_starts[n]` up to `out_starts[n + 1]`, and the links to
-// it are placed in the same way by `in_starts`. The lists of wakes are used again for each batch,
-// and may be longer than it needs.
+// Turbines are known by their slots in the fan, and `needed` and `affected` go from upwind to
+// downwind. The lists of wakes are used again for each batch, and may be longer than it needs.
 pub type Links {
-  pub readonly models: List<u32> = [],    // for each node
-  pub readonly first_affected: Size = 0,  // The nodes before this one never change.
-  pub readonly jobs: List<Size> = [],     // the node of each turbine that may be stopped
-  pub readonly out_starts: List<u32> = [],
-  pub readonly targets: List<u32> = [],
+  pub readonly fan: Fan = Fan.empty(),
+  pub readonly jobs: List<u32> = [],  // the turbines that may be stopped
+  pub readonly needed: List<u32> = [],
+  pub readonly affected: List<u32> = [],
   pub readonly weights: List<Row> = [],
+  pub readonly first_wakes: List<u32> = [],  // for each needed slot, where its weights start
   offsets: List<Offset> = [],
-  in_starts: List<u32> = [],
-  links: List<Link> = [],
 }
 
 // This many wakes are sorted at a time, by the way to weigh them.
@@ -33,63 +26,53 @@ const at_once = 32
 
 pub fn Links.new() -> Links { Links {} }
 
-pub fn Links.find(edit self, site: Site, batch: Batch, fan: Fan, turbines: [Size]) {
+// `fan` has to be the batch's.
+pub fn Links.find(edit self, site: Site, batch: Batch, take fan: Fan, turbines: [Size]) {
   is_affected = fan.downwind_of(fan.marks(turbines))
   is_needed = fan.upwind_of(is_affected)
-  var slots = fan.order.filter(slot => is_needed[slot] != 0 and is_affected[slot] == 0)
-  @first_affected = slots.size
-  slots.append(fan.order.filter(slot => is_affected[slot] != 0))
-
-  var nodes = List.filled(fan.order.size, u32(0)), next_wake = List.filled(fan.order.size, u32(0))
-  for node, slot in slots {
-    nodes[slot] = u32(node)
-    for source in fan.sources_of(slot) { next_wake[source] += 1 }
-  }
-
-  @models = slots.map(slot => fan.models[slot])
-  @jobs = turbines.map(turbine => Size(nodes[fan.slots[turbine]]))
-  (@out_starts, @in_starts) = ([0], [0])
-  for node, slot in slots {
-    @in_starts.push(@in_starts[node] + u32(fan.sources_of(slot).size))
-    @out_starts.push(@out_starts[node] + next_wake[slot])
-    next_wake[slot] = @out_starts[node]
-  }
-
-  count = Size(@out_starts[slots.size])
-  @targets.grow_to(count, 0)
-  @links.grow_to(count, Link { source: 0, wake: 0 })
-  @offsets.grow_to(count + at_once, Offset { behind: 0.0, aside: 0.0, above: 0.0, radius: 1.0 })
-  edit targets = @targets[..count]
-  edit offsets = @offsets[..count]
-  spots = fan.spots[..nodes.size]
-  for node, slot in slots {
-    (target, sources) = (spots[slot], fan.sources_of(slot))
-    edit own = @links[@in_starts[node]..][..sources.size]
-    for at, source in sources {
-      wake = next_wake[source]
-      next_wake[source] = wake + 1
-      own[at] = Link { source: nodes[source], wake }
-      (targets[wake], offsets[wake]) = (u32(node), target.offset_from(spots[source]))
-    }
-  }
-
-  @weigh(count, batch, fan, F32(site.expansion))
+  @jobs = turbines.map(turbine => fan.slots[turbine])
+  @affected = fan.order.filter(slot => is_affected[slot] != 0)
+  @needed = fan.order.filter(slot => is_needed[slot] != 0)
+  @fan = fan
+  @weigh(@find_offsets(), batch, F32(site.expansion))
 }
 
-pub inline fn Links.to(self, node: Size) -> [Link] {
-  @links[@in_starts[node]..@in_starts[node + 1]]
+// Returns the sources and the weights of the wakes on a needed slot.
+pub inline fn Links.to(self, slot: Size) -> ([u32], [Row]) {
+  sources = @fan.sources_of(slot)
+  (sources, @weights[@first_wakes[slot]..][..sources.size])
+}
+
+// Returns how many wakes there are.
+simd fn Links.find_offsets(edit self) -> Size {
+  @first_wakes.grow_to(@fan.spots.size, 0)
+  @offsets.grow_to(@fan.sources.size + at_once, Offset {
+    behind: 0.0,
+    aside: 0.0,
+    above: 0.0,
+    radius: 1.0,
+  })
+
+  var count = 0
+  for slot in @needed {
+    @first_wakes[slot] = u32(count)
+    @fan.find_offsets(slot, edit @offsets[count..])
+    count += @fan.sources_of(slot).size
+  }
+
+  count
 }
 
 // Each wake is weighed in the cheapest way that suits all its lanes.
-simd fn Links.weigh(edit self, count: Size, batch: Batch, fan: Fan, expansion: F32) {
+simd fn Links.weigh(edit self, count: Size, batch: Batch, expansion: F32) {
   var turns = Turns {}
   for k, direction in batch.directions {
-    turn = fan.turn_to(direction)
+    turn = @fan.turn_to(direction)
     (turns.cosines[k], turns.sines[k]) = (turn.cosine, turn.sine)
   }
 
   @weights.grow_to(count, zeros)
-  widest = fan.widest_turn
+  widest = @fan.widest_turn
   for at in 0..count by at_once {
     offsets = @offsets[at..at + at_once]
     edit weights = @weights[at..min(at + at_once, count)]

@@ -137,9 +137,9 @@ test "a scene that's used again keeps nothing from before" (seed: u32) {
   }
 }
 
-test "a stop reaches the end of a line that's longer than a chunk" {
+test "a stop reaches the end of a line of more than 512" {
   set_time_limit(120s)
-  var farm = farm_at(List.filled_by(chunk_bits + 40, at => (800.0 * F64(at), 60.0 * F64(at))))
+  var farm = farm_at(List.filled_by(552, at => (800.0 * F64(at), 60.0 * F64(at))))
   farm.expansion = 0.0
   case = Case.of(farm, [Wind { direction: 270.0, speed: 4.1, hours: 1.0 }])
 

@@ -25,9 +25,9 @@ pub fn subset_costs(
 ) -> List<F64> {
   var nodes = List.filled(scene.nodes.size, Variants {})
   for job, node in scene.links.jobs { nodes[node].own = u32(1) << job }
-  for node in scene.links.first_affected..nodes.size {
+  for node in scene.links.affected {
     var causes = nodes[node].own
-    for link in scene.links.to(node) { causes |= nodes[link.source].causes }
+    for source in scene.links.to(node).0 { causes |= nodes[source].causes }
     nodes[node].causes = causes
   }
 
@@ -67,7 +67,7 @@ simd fn solve_variants(
   edit shares: [F64],
 ) {
   var felt = List<Row>(), sums = List<Row>(), lost = List<F64>()
-  for index in scene.links.first_affected..nodes.size {
+  for index in scene.links.affected {
     node = nodes[index]
     count = 1 << node.causes.count_ones()
     felt.clear()
@@ -81,7 +81,7 @@ simd fn solve_variants(
       causes = next
     }
 
-    (curve, before) = (curves[scene.links.models[index]], scene.nodes[index].power)
+    (curve, before) = (curves[scene.links.fan.models[index]], scene.nodes[index].power)
     lost.clear()
     lost.grow_to(count, 0.0)
     each_variant(node.causes, (variant, set) => {
@@ -115,11 +115,12 @@ inline fn add_wakes(
   sums.clear()
   sums.grow_to(count, zeros)
   var next = no_more
-  for link in scene.links.to(index) {
-    source = nodes[link.source]
+  (sources, all_weights) = scene.links.to(index)
+  for at, slot in sources {
+    source = nodes[slot]
     next = min(next, if source.causes > causes { source.causes } else { no_more })
     if source.causes != causes { continue }
-    weights = scene.links.weights[link.wake]
+    weights = all_weights[at]
     for variant, cast in casts[source.first..][..count] {
       sums[variant] = plus_product(sums[variant], weights, cast)
     }
