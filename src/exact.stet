@@ -1,9 +1,9 @@
 // Finds the cheapest of all plans for a few jobs, by dynamic programming over sets of jobs. A set
 // is a number, in which bit j stands for job j.
 import ./scene { fold_batches }
-import ./shift { Shift, batches_by_shift, settled, staffed }
+import ./shift { Shift, batches_in, settled, staffed }
 import ./site { Site }
-import ./subsets { subset_costs }
+import ./subsets { add_subsets, subset_shares }
 
 // The work triples with each job.
 pub const max_jobs = 12
@@ -40,23 +40,26 @@ pub fn cheapest(site: Site, shifts: [Shift], turbines: [Size]) -> List<Size> {
 // Returns the cost of each set in each shift.
 fn set_costs(site: Site, shifts: [Shift], turbines: [Size]) -> List<List<F64>> {
   var costs = fold_batches(
-    batches_by_shift(site, shifts, staffed(shifts)),
+    batches_in(site, shifts, staffed(shifts)),
     List.filled(shifts.size, List.filled(1 << turbines.size, 0.0)),
     (edit scene, batch) => {
       scene.load(site, batch, batch.fan(site), turbines)
-      subset_costs(scene, site.curves, batch.hours(), shifts[batch.shift()].crews, most_variants)
+      crews = batch.uses.map(use => shifts[use.shift].crews).max() else panic("a batch has a wind")
+      subset_shares(scene, site.curves, crews, most_variants).entry_list()
     },
-    (edit totals, batch, more) => {
-      for set, edit total in totals[batch.shift()] { total += more[set] }
+    (edit totals, batch, shares) => {
+      for use in batch.uses {
+        edit own = totals[use.shift]
+        for share in shares { own[share.key] += use.hours * F64(share.value[use.lane]) }
+      }
     },
   )
 
   for shift, edit own in costs {
+    add_subsets(edit own)
     for set, edit cost in own {
       cost = if u64(set).count_ones() > shifts[shift].crews { impossible } else { settled(cost) }
     }
-
-    own[0] = 0.0
   }
 
   costs

@@ -10,6 +10,18 @@ const positions: Row = [
   0.0, 1.0, 2.0, 3.0, 4.0, 5.0, 6.0, 7.0, 8.0, 9.0, 10.0, 11.0, 12.0, 13.0, 14.0, 15.0,
 ]
 
+pub inline fn plus(a: Row, b: Row) -> Row {
+  var sum = zeros
+  for k in 0..lanes { sum[k] = a[k] + b[k] }
+  sum
+}
+
+pub inline fn minus(a: Row, b: Row) -> Row {
+  var difference = zeros
+  for k in 0..lanes { difference[k] = a[k] - b[k] }
+  difference
+}
+
 pub inline fn scaled_onto(sum: Row, scale: F32, row: Row) -> Row {
   var more = zeros
   for k in 0..lanes { more[k] = scale.mul_add(row[k], sum[k]) }

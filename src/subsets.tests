@@ -1,5 +1,5 @@
 import random
-import ./batch { Spell, batches_of }
+import ./batch { Spell, batches_of, energy_of }
 import ./plain
 import ./samples { random_cluster, tolerance, winds_along }
 import ./site { Site }
@@ -13,11 +13,12 @@ test "every set's cost matches the plain version, however few variants are kept"
   var costs = List.filled(32, 0.0), scene = Scene.new()
   for batch in batches_of(site, winds.map(wind => Spell { shift: 0, wind })) {
     scene.load(site, batch, batch.fan(site), turbines)
-    for set, cost in subset_costs(scene, site.curves, batch.hours(), crews, most_variants) {
-      costs[set] += cost
+    for set, share in subset_shares(scene, site.curves, crews, most_variants) {
+      costs[set] += energy_of(share, batch.hours())
     }
   }
 
+  add_subsets(edit costs)
   for set, cost in costs {
     stopped = [0, 1, 2, 3, 4].filter(job => (set >> job) & 1 == 1).map(job => turbines[job])
     if stopped.size <= crews {
