@@ -14,8 +14,8 @@ const most_variants = 1 << 16
 // The cost of what the crews can't do.
 const impossible = F64.infinity()
 
-// Returns each job's shift. The crews have to be enough.
-pub fn cheapest(site: Site, shifts: [Shift], turbines: [Size]) -> List<Size> {
+// Returns each job's shift, and what each shift then costs. The crews have to be enough.
+pub fn cheapest(site: Site, shifts: [Shift], turbines: [Size]) -> (List<Size>, List<F64>) {
   require turbines.size <= max_jobs
 
   // Stage s has the least that each set can cost in the first s shifts.
@@ -25,16 +25,18 @@ pub fn cheapest(site: Site, shifts: [Shift], turbines: [Size]) -> List<Size> {
   for shift, own in costs { stages.push(next_stage(stages[shift], own)) }
 
   var shift_of = List.filled(turbines.size, Size(0)), left = (1 << turbines.size) - 1
+  var shift_costs = List.filled(shifts.size, 0.0)
   for shift in reverse 0..shifts.size {
     last = best_part(left, stages[shift], costs[shift]) else panic("the crews are enough")
     for job, edit its_shift in shift_of {
       if (last >> job) & 1 == 1 { its_shift = shift }
     }
 
+    shift_costs[shift] = costs[shift][last]
     left -= last
   }
 
-  shift_of
+  (shift_of, shift_costs)
 }
 
 // Returns the cost of each set in each shift.

@@ -11,9 +11,9 @@ const least_saving = 0.01
 // A job goes to another shift. It either takes a free crew, or trades places with a partner.
 type Exchange { job: Size, from: Size, to: Size, partner: Size?, saving: F64 }
 
-// Makes exchanges until none saves anything. `solo` has what
-// each job costs by itself, by shift and then by job.
-pub fn improve(edit plan: Plan, site: Site, shifts: [Shift], solo: [List<F64>]) {
+// Makes exchanges until none saves anything, and returns what each shift then costs. `solo` has
+// what each job costs by itself, by shift and then by job.
+pub fn improve(edit plan: Plan, site: Site, shifts: [Shift], solo: [List<F64>]) -> List<F64> {
   claim plan.turbines == old plan.turbines and plan.crews == old plan.crews
 
   unknown = List.filled(shifts.size, Prices.apart([], []))
@@ -33,9 +33,9 @@ pub fn improve(edit plan: Plan, site: Site, shifts: [Shift], solo: [List<F64>]) 
 
     // A saving may turn out to have been rounding. Only a round that lowers the total is kept, so
     // no plan comes up twice.
-    before = prices.sum(own => own.cost)
+    costs = prices.map(own => own.cost)
     prices = reprice(site, shifts, next, solo, stale, prices)
-    if prices.sum(own => own.cost) >= before { return }
+    if prices.sum(own => own.cost) >= costs.sum() { return costs }
     plan = next
   }
 }

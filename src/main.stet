@@ -5,7 +5,7 @@ import system
 import ./energy
 import ./farm { Expansion }
 import ./input { Invalid }
-import ./planner { TooFewCrews, make_plan, shift_costs }
+import ./planner { TooFewCrews, make_plan }
 import ./report
 import ./shading { largest_pairs }
 import ./shift { Shift, cheapest_stops }
@@ -68,8 +68,8 @@ fn run(options: Options) -> Text {
     }
     :plan(forecast, names) => {
       shifts = load_forecast(forecast, options.spread)
-      plan = make_plan(farm, shifts, input.find_turbines(farm, names))
-      report.schedule(farm, shifts, plan, shift_costs(farm, shifts, plan))
+      costed = make_plan(farm, shifts, input.find_turbines(farm, names))
+      report.schedule(farm, shifts, costed.plan, costed.costs)
     }
   }
 }

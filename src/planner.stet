@@ -4,7 +4,7 @@ import ./exact
 import ./exchange
 import ./farm { Farm }
 import ./plan { Plan }
-import ./shift { Shift, set_costs, solo_costs }
+import ./shift { Shift, solo_costs }
 import ./site { Site }
 
 pub data TooFewCrews { needed: Size, available: i128 }
@@ -12,11 +12,14 @@ pub data TooFewCrews { needed: Size, available: i128 }
 // The flow solver takes whole numbers, so the range of the costs is cut into this many steps.
 const cost_steps = 1e9
 
-pub fn make_plan(farm: Farm, shifts: [Shift], turbines: [Size]) -> Plan {
+// `costs` has what the plan costs in each shift, in kWh.
+pub data CostedPlan { plan: Plan, costs: List<F64> }
+
+pub fn make_plan(farm: Farm, shifts: [Shift], turbines: [Size]) -> CostedPlan {
   // A plan is refused only if the crews can't do all the work.
   claim fails == (turbines.size > shifts.sum(shift => shift.crews))
   claim if succeeds {
-    result.turbines == turbines and result.crews == shifts.map(shift => shift.crews)
+    result.plan.turbines == turbines and result.plan.crews == shifts.map(shift => shift.crews)
   }
 
   available = shifts.sum(shift => i128(shift.crews))
@@ -25,21 +28,18 @@ pub fn make_plan(farm: Farm, shifts: [Shift], turbines: [Size]) -> Plan {
   crews = shifts.map(shift => shift.crews)
   site = Site.new(farm)
   if turbines.size <= exact.max_jobs {
-    return Plan.checked(turbines, crews, exact.cheapest(site, shifts, turbines))
-      else panic("the exact search keeps within the crews")
+    (shift_of, costs) = exact.cheapest(site, shifts, turbines)
+    plan =
+      Plan.checked(turbines, crews, shift_of) else panic("the exact search keeps within the crews")
+    return CostedPlan { plan, costs }
   }
 
   // This draft would be the best plan if stops didn't affect each other.
-  costs = solo_costs(site, shifts, turbines)
-  var plan = Plan.checked(turbines, crews, cheapest_assignment(turbines.size, crews, costs))
+  solo = solo_costs(site, shifts, turbines)
+  var plan = Plan.checked(turbines, crews, cheapest_assignment(turbines.size, crews, solo))
     else panic("a full flow gives each job one crew")
-  exchange.improve(edit plan, site, shifts, costs)
-  plan
-}
-
-// Returns what the plan costs in each shift.
-pub fn shift_costs(farm: Farm, shifts: [Shift], plan: Plan) -> List<F64> {
-  set_costs(Site.new(farm), shifts, List.filled_by(shifts.size, shift => plan.stopped_in(shift)))
+  costs = exchange.improve(edit plan, site, shifts, solo)
+  CostedPlan { plan, costs }
 }
 
 // Returns each job's shift in the assignment with the lowest sum of `costs[shift][job]`. It's a

@@ -22,7 +22,7 @@ test "each turbine is stopped once, within the crews, whenever there are enough"
     return
   }
 
-  plan = make_plan(farm, shifts, turbines)
+  plan = make_plan(farm, shifts, turbines).plan
   var stopped = List<Size>()
   for shift, crews in roster {
     expect plan.stopped_in(shift).size <= crews
@@ -53,7 +53,7 @@ test "a calm, with more crews than an Int can add up, still gets a plan" {
 
   turbines = List.filled_by(each(1, exact.max_jobs + 1), index => Size(index))
   farm = farm_at(turbines.map(index => (800.0 * F64(index), 0.0)))
-  expect make_plan(farm, List.filled(200, calm), turbines).turbines == turbines
+  expect make_plan(farm, List.filled(200, calm), turbines).plan.turbines == turbines
 }
 
 test "two turbines in line are split up, though each alone is cheapest in the same shift" {
@@ -66,6 +66,6 @@ test "two turbines in line are split up, though each alone is cheapest in the sa
     Shift { name: "west", crews: 24, winds: [Wind { direction: 270.0, speed: 8.0, hours: 1.0 }] },
     Shift { name: "north", crews: 24, winds: [Wind { direction: 0.0, speed: 7.5, hours: 1.0 }] },
   ]
-  plan = make_plan(farm, shifts, turbines)
+  plan = make_plan(farm, shifts, turbines).plan
   for pair in plan.shift_of.chunks(2) { expect pair.sorted() == [0, 1] }
 }

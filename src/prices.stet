@@ -5,7 +5,7 @@
 import ./batch { Batch, energy_of }
 import ./plan { Plan }
 import ./scene { Scene, fold_batches }
-import ./shift { Shift, batches_by_shift }
+import ./shift { Shift, batches_in }
 import ./site { Site }
 
 // Costs are in kWh. `inside` has the shift's jobs, which cost `cost`, and `leaving` has how much
@@ -64,8 +64,9 @@ pub fn reprice(
   }
 
   insides = prices.map(own => own.inside)
+  busy = stale.filter(shift => not insides[shift].is_empty())
   fold_batches(
-    batches_by_shift(site, shifts, stale.filter(shift => not insides[shift].is_empty())),
+    busy.flat_map(shift => batches_in(site, shifts, [shift])),
     prices,
     (edit scene, batch) => in_one_batch(site, batch, plan, insides[batch.shift()], edit scene),
     (edit all, batch, found) => all[batch.shift()].add(found),

@@ -1,7 +1,42 @@
 import random
 import ./plain
-import ./samples { random_cluster, tolerance, winds_along }
+import ./samples {
+  farm_at, random_cluster, random_farm, random_winds, steady, tolerance, winds_along,
+}
 import ./shift { solo_costs }
+
+// Returns the cost in each shift of stopping its set of turbines together.
+fn set_costs(site: Site, shifts: [Shift], sets: [List<Size>]) -> List<F64> {
+  all = List.filled_by(shifts.size, shift => Size(shift))
+  (turbines, crews) = (sets.flat_map(set => set), sets.map(set => Size(set.size)))
+  shift_of = all.flat_map(shift => List.filled(crews[shift], shift))
+  plan = Plan.checked(turbines, crews, shift_of) else panic("that fits")
+  solo = List.filled(shifts.size, List.filled(turbines.size, 0.0))
+  unknown = List.filled(shifts.size, Prices.apart([], []))
+  reprice(site, shifts, plan, solo, all, unknown).map(own => own.cost)
+}
+
+test "stopping the front turbine gives its wake back, unless the one behind is stopped too" {
+  farm = farm_at([(0.0, 0.0), (800.0, 0.0)])
+  expect set_costs(Site.new(farm), List.filled(4, steady(270.0, 8.0, 1)), [[], [0], [1], [0, 1]])
+    == [0.0, 8000.0, 8000.0, 18_000.0]
+}
+
+test "a set's cost matches the plain version, and is the same in any shift" (seed: u32) {
+  var rng = random.new(seed)
+  farm = random_farm(edit rng, 8)
+  shift = Shift { name: "day", crews: 1, winds: random_winds(edit rng, 3) }
+  all: List<Size> = [0, 1, 2, 3, 4, 5, 6, 7]
+  var sets = List<List<Size>>()
+  for _ in 0..19 { sets.push(rng.sample(all, rng.below(5))) }
+
+  site = Site.new(farm)
+  costs = set_costs(site, List.filled(sets.size, shift), sets)
+  for index, set in sets {
+    expect costs[index].is_near(plain.stop_cost(farm, shift.winds, set), tolerance(shift.winds))
+    expect set_costs(site, [shift], [set]) == [costs[index]]
+  }
+}
 
 test "the price of every change matches the plain version" (seed: u32) {
   var rng = random.new(seed)

@@ -112,6 +112,10 @@ pub fn winds_along(edit rng: random.Rng, count: Size) -> List<Wind> {
   winds
 }
 
+pub fn steady(direction: F64, speed: F64, crews: Size) -> Shift {
+  Shift { name: "day", crews, winds: [Wind { direction, speed, hours: 10.0 }] }
+}
+
 pub fn random_shifts(edit rng: random.Rng, roster: [Size]) -> List<Shift> {
   var shifts = List<Shift>()
   for crews in roster {

@@ -3,7 +3,7 @@
 // The cost is the kWh by which the whole farm's output falls. That's what the stopped turbines
 // would have made, less what those behind them gain. So it depends on which are stopped together,
 // and it can be negative.
-import ./batch { Batch, Spell, batches_of, energy_of }
+import ./batch { Batch, Spell, batches_of }
 import ./farm { Farm }
 import ./scene { fold_batches }
 import ./site { Site }
@@ -39,28 +39,6 @@ pub fn solo_costs(site: Site, shifts: [Shift], turbines: [Size]) -> List<List<F6
   }
 
   costs
-}
-
-// Returns the batches of some of the shifts, each of which has only one shift's winds.
-pub fn batches_by_shift(site: Site, shifts: [Shift], chosen: [Size]) -> List<Batch> {
-  chosen.flat_map(shift => batches_in(site, shifts, [shift]))
-}
-
-// Returns the cost in each shift of stopping its set of turbines together.
-pub fn set_costs(site: Site, shifts: [Shift], sets: [List<Size>]) -> List<F64> {
-  busy = List.filled_by(sets.size, shift => Size(shift)).filter(shift => not sets[shift].is_empty())
-  fold_batches(
-    batches_by_shift(site, shifts, busy),
-    List.filled(shifts.size, 0.0),
-    (edit scene, batch) => {
-      (set, hours) = (sets[batch.shift()], batch.hours())
-      scene.load(site, batch, batch.fan(site), set)
-      var cost = 0.0
-      for job in 0..set.size { cost += energy_of(scene.switch(site, job), hours) }
-      cost
-    },
-    (edit totals, batch, cost) => { totals[batch.shift()] += cost },
-  )
 }
 
 pub fn staffed(shifts: [Shift]) -> List<Size> {
