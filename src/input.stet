@@ -3,6 +3,7 @@ import csv
 import ./curve { Curve, Kilowatts, Point, Speed, Thrust }
 import ./farm { Coordinate, Diameter, Expansion, Farm, Turbine, first_collision }
 import ./shift { Shift }
+import ./simple_csv { read_numbers }
 import ./wind { Wind }
 
 const hours_per_year = 8760.0
@@ -94,18 +95,36 @@ pub fn read_farm(text: Str, curves: Map<Text, Curve>, expansion: Expansion) -> F
 
 // Returns a year's winds. The frequencies may be in any unit, since only their shares count.
 pub fn read_rose(text: Str) -> List<Wind> {
-  rows = numbered_rows<RoseRow>(text).map(((_, row)) => row)
-  total = rows.sum(row => row.frequency)
+  var winds = simple_frequencies(text) else any_frequencies(text)
+  total = winds.sum(wind => wind.hours)
   if total == 0.0 { fail Invalid { message: "the frequencies are all 0" } }
   if not total.is_finite() {
     fail Invalid { message: "the frequencies are too large to add up" }
   }
 
-  rows.map(row => Wind {
-    direction: row.direction_deg,
-    speed: row.speed_mps,
-    hours: row.frequency / total * hours_per_year,
+  for edit wind in winds { wind.hours = wind.hours / total * hours_per_year }
+  winds
+}
+
+// Returns a wind for each row of a rose, with its frequency as its hours.
+fn any_frequencies(text: Str) -> List<Wind> {
+  numbered_rows<RoseRow>(text).map(((_, row)) => {
+    Wind { direction: row.direction_deg, speed: row.speed_mps, hours: row.frequency }
   })
+}
+
+// Returns the same much sooner, or none if the file is unusual or has a mistake.
+fn simple_frequencies(text: Str) -> List<Wind>? {
+  blank = Wind { direction: 0.0, speed: 0.0, hours: 0.0 }
+  winds = try read_numbers(text, ["direction_deg", "speed_mps", "frequency"], blank, row => {
+    some(Wind {
+      direction: try Direction.of(row[0]),
+      speed: try Speed.of(row[1]),
+      hours: try Frequency.of(row[2]),
+    })
+  })
+
+  if winds.is_empty() { none } else { winds }
 }
 
 // Returns the shifts in the order that they first appear. A shift has a row for each of its winds.

@@ -1,3 +1,5 @@
+import sim
+
 const curves_header = "model,speed_mps,power_kw,thrust_coefficient\n"
 const turbines_header = "name,x_m,y_m,hub_height_m,diameter_m,model\n"
 const rose_header = "direction_deg,speed_mps,frequency\n"
@@ -43,6 +45,50 @@ test "frequencies are scaled to a year" {
     Wind { direction: 270.0, speed: 8.0, hours: 6570.0 },
     Wind { direction: 90.0, speed: 5.5, hours: 2190.0 },
   ]
+}
+
+test "a usual rose is read the quick way, with other columns and either line ending" {
+  text = "\u{feff}frequency,time,speed_mps,direction_deg\n1.5e-05,2027-01-08 12:00,7.25,359.9\n2,,0.1234567890123456789,0"
+  rose = text.replace("\n", each("\n", "\r\n")) + each("", "\n")
+  expect simple_frequencies(rose) == any_frequencies(rose)
+}
+
+test "a long rose is read in pieces, with no row lost or repeated" {
+  rose = rose_header
+    + List.filled_by(9000, row => "{row % 360}.{row % 7},{row % 29}.25,{row}").join("\n")
+  expect simple_frequencies(rose) == any_frequencies(rose)
+}
+
+test "what's read the quick way is just what the full reader gives" (rows: u8) {
+  usual = [
+    "0",
+    "8",
+    "12.5",
+    "0.1",
+    "359.9",
+    "007.50",
+    "1.500",
+    "3e1",
+    "0.30000000000000004",
+    "{Sim.below(360)}.{Sim.below(1 << 40)}",
+  ]
+  odd = [
+    "", " 8", "8 ", "-0", "+1", "5.", ".5", "1.2.3", "1e999", "1e", "361", "1001", "\"8\"", "8\"",
+    "8,8", "8\r", "8\n", "1_0", "0x1", "é",
+  ]
+  var text = sim.one_of(["", "\u{feff}", "\u{feff}\u{feff}", "\n"]) + rose_header.trim_end()
+  extra = sim.one_of(["", "", ",note", ",", ",frequency", ", frequency", ",\"a", ",a\rb"])
+  text.add(extra)
+  for _ in 0..rows % 4 {
+    cells = List.filled_by(if extra.is_empty() { 3 } else { 4 }, _ => {
+      if Sim.below(8) == 0 { Text(sim.one_of(odd)) } else { Text(sim.one_of(usual)) }
+    })
+
+    text.add(sim.one_of(["\n", "\n", "\r\n", "\n\n"]) + cells.join(","))
+  }
+
+  text.add(sim.one_of(["", "\n", "\r\n", "\r"]))
+  if simple_frequencies(text) is some(winds) { expect winds == any_frequencies(text) }
 }
 
 test curves_complaint {

@@ -6,6 +6,18 @@ test "winds are sorted by direction and then speed, whatever their order" {
   expect sort_into_fans(edit winds, 10.0) == [0, 1, 3] and winds == [north, west, gale]
 }
 
+test "sorting keeps every wind" (rows: List<(u16, u8)>) {
+  var winds = rows.map(((turn, speed)) => Wind {
+    direction: F64(turn % 1441) / 4.0,
+    speed: F64(speed),
+    hours: 1.0,
+  })
+
+  expected = winds.sorted_by(wind => (wind.direction, wind.speed))
+  _ = sort_into_fans(edit winds, 10.0)
+  expect winds == expected
+}
+
 test "a fan is narrower where directions are closer, and never wider than is allowed" {
   (step, widest, size) = each((1.0, 10.0, 8), (0.125, 10.0, 22), (1.0, 2.0, 3), (0.125, 0.0, 1))
   var winds = List.filled_by(2 * size, at => {
