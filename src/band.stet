@@ -5,9 +5,14 @@ import ./fan { Block, Fan }
 import ./flow { operate, slowed }
 import ./row { Row, lanes, scaled_onto, total, zeros }
 import ./site { Site }
+import ./workers { make_room }
 
 // A turbine's sums for this many rows stay in registers.
-pub const max_rows = 4
+const max_rows = 4
+pub const band_lanes = max_rows * lanes
+
+// This many turbines' rows stay in the fastest cache.
+pub const longest_tier = 32
 
 // The free wind's speed, and how long it lasts.
 pub data Gust { speed: F32, hours: F64 }
@@ -21,7 +26,7 @@ pub type Band {
   hours: List<Row> = [],
   free_power: List<Row> = [],  // in kW
   cast: List<Row> = [],        // the squared deficit that a turbine's own wake starts with
-  felt: List<Row> = [],        // These two are only for the slots that are being solved.
+  felt: List<Row> = [],        // These two are only for the tier that's being solved.
   lost: List<Row> = [],
 }
 
@@ -30,7 +35,7 @@ pub fn Band.new() -> Band { Band {} }
 // The gusts go from slowest to fastest. Spare lanes last for no time. They repeat a speed, which
 // keeps the search of a curve short.
 pub simd fn Band.load(edit self, site: Site, gusts: [Gust]) {
-  require 0 < gusts.size <= max_rows * lanes
+  require 0 < gusts.size <= band_lanes
 
   @rows = gusts.size.ceil_div(lanes)
   @speeds = List.filled(@rows, [gusts[gusts.size - 1].speed; lanes])
@@ -45,7 +50,9 @@ pub simd fn Band.load(edit self, site: Site, gusts: [Gust]) {
     for speeds in @speeds { @free_power.push(curve.at(speeds, speeds[lanes - 1]).0) }
   }
 
-  @cast.grow_to(site.rotors.size * @rows, zeros)
+  make_room(edit @felt, longest_tier * @rows, zeros)
+  make_room(edit @lost, longest_tier * @rows, zeros)
+  make_room(edit @cast, site.rotors.size * @rows, zeros)
 }
 
 // Until a slot is solved, its rows hold the distant wakes that it feels. This sets them for the
@@ -61,28 +68,39 @@ pub fn Band.open(edit self, block: Block, distant: Distant, is_reached: Bool) {
 // What the sweeps have found so far. `lost` has the kWh that wakes take from each slot.
 pub data Losses { lost: List<F64>, blame: Blame? }
 
-// Solves some slots that don't shade each other, and adds up what they lose. Their sources have to
-// be solved already. `weights` has one for each of the fan's wakes.
+// Solves the ranks between some bounds, and adds up what they lose. Those in one tier can't shade
+// each other, and all before it have to be solved. `weights` has one for each of the fan's wakes.
 pub fn Band.solve(
   edit self,
   site: Site,
   fan: Fan,
   weights: [F32],
-  slots: [u32],
+  tiers: [u32],
   edit losses: Losses,
 ) {
-  @felt.grow_to(slots.size * @rows, zeros)
-  @lost.grow_to(slots.size * @rows, zeros)
   match @rows {
-    1 => @solve_rows<1>(site, fan, weights, slots, edit losses)
-    2 => @solve_rows<2>(site, fan, weights, slots, edit losses)
-    3 => @solve_rows<3>(site, fan, weights, slots, edit losses)
-    else => @solve_rows<max_rows>(site, fan, weights, slots, edit losses)
+    1 => @solve_tiers<1>(site, fan, weights, tiers, edit losses)
+    2 => @solve_tiers<2>(site, fan, weights, tiers, edit losses)
+    3 => @solve_tiers<3>(site, fan, weights, tiers, edit losses)
+    else => @solve_tiers<max_rows>(site, fan, weights, tiers, edit losses)
+  }
+}
+
+simd fn Band.solve_tiers<n>(
+  edit self,
+  site: Site,
+  fan: Fan,
+  weights: [F32],
+  tiers: [u32],
+  edit losses: Losses,
+) {
+  for tier in 1..tiers.size {
+    @solve_tier<n>(site, fan, weights, fan.order[tiers[tier - 1]..tiers[tier]], edit losses)
   }
 }
 
 // Each loop takes one root or quotient for a row, which the rest of its work then hides.
-simd fn Band.solve_rows<n>(
+inline fn Band.solve_tier<n>(
   edit self,
   site: Site,
   fan: Fan,

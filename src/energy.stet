@@ -1,12 +1,12 @@
 // What a farm makes and loses over a period, with every turbine running. Energy is in kWh.
-import cores
 import ./curve { Curve }
 import ./fan { Fan }
 import ./farm { Farm }
 import ./row { highest, lanes }
 import ./site { Site }
-import ./sweep { losses_in }
+import ./sweep { Sweep }
 import ./wind { Wind, sort_into_fans }
+import ./workers
 
 // `gross` is what a turbine would make in the free wind, and `lost` is what wakes take from that.
 pub data Energy { gross: F64 = 0.0, lost: F64 = 0.0 }
@@ -20,20 +20,20 @@ pub fn Energy.add(edit self, other: Energy) {
 pub fn by_turbine(farm: Farm, take winds: List<Wind>) -> List<Energy> {
   site = Site.new(farm)
   bounds = sort_into_fans(edit winds, site.widest_fan)
-  cores.fold(
-    List.filled_by(bounds.size - 1, fan => fan),
-    :in_order,
+  workers.fold(
+    bounds.size - 1,
+    Sweep.new(),
     List.filled(farm.turbines.size, Energy {}),
-    fan => in_one_fan(site, winds[bounds[fan]..bounds[fan + 1]]),
-    (edit totals, take more) => {
+    (edit sweep, fan) => in_one_fan(site, winds[bounds[fan]..bounds[fan + 1]], edit sweep),
+    (edit totals, _, more) => {
       for turbine, energy in more { totals[turbine].add(energy) }
     },
   )
 }
 
-fn in_one_fan(site: Site, winds: [Wind]) -> List<Energy> {
+fn in_one_fan(site: Site, winds: [Wind], edit sweep: Sweep) -> List<Energy> {
   fan = Fan.around(site, winds, site.for_each_block(0.0))
-  lost = losses_in(site, fan, winds).lost
+  lost = sweep.losses(site, fan, winds).lost
   gross = site.curves.map(curve => free_energy(curve, winds))
   var energies = List.filled(fan.spots.size, Energy {})
   for slot, turbine in fan.turbines {

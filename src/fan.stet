@@ -121,29 +121,21 @@ pub fn Fan.upwind_of(self, take marks: List<u64>) -> List<u64> {
   marks
 }
 
-// Writes the offsets of the wakes on a slot.
-pub inline fn Fan.find_offsets(self, slot: Size, edit offsets: [Offset]) {
-  (target, sources) = (@spots[slot], @sources_of(slot))
-  scale = 1.0 / target.radius
-  (own, scales) = ([target.along, target.across, target.height, 0.0], [scale, scale, scale, -scale])
-  edit found = offsets[..sources.size]
-  for at, source in sources {
-    spot = @spots[source]
-    theirs = [spot.along, spot.across, spot.height, spot.radius]
-    var fields = [F32(0); 4]
-    for k in 0..4 { fields[k] = F32((own[k] - theirs[k]) * scales[k]) }
-    found[at] = Offset { behind: fields[0], aside: fields[1], above: fields[2], radius: fields[3] }
-  }
-}
-
+// The four fields are worked out as one vector.
 pub inline fn Spot.offset_from(self, source: Spot) -> Offset {
   scale = 1.0 / @radius
-  Offset {
-    behind: F32((@along - source.along) * scale),
-    aside: F32((@across - source.across) * scale),
-    above: F32((@height - source.height) * scale),
-    radius: F32(source.radius * scale),
-  }
+  (own, scales) = ([@along, @across, @height, 0.0], [scale, scale, scale, -scale])
+  theirs = [source.along, source.across, source.height, source.radius]
+  var fields = [F32(0); 4]
+  for k in 0..4 { fields[k] = F32((own[k] - theirs[k]) * scales[k]) }
+  Offset { behind: fields[0], aside: fields[1], above: fields[2], radius: fields[3] }
+}
+
+// Writes the offsets of the wakes on a slot, and returns how many there are.
+pub inline fn Fan.write_offsets(self, slot: Size, edit offsets: [Offset]) -> Size {
+  (target, spots, sources) = (@spots[slot], @spots[..], @sources_of(slot))
+  for at, edit offset in offsets[..sources.size] { offset = target.offset_from(spots[sources[at]]) }
+  sources.size
 }
 
 pub inline fn Turn.apply(self, offset: Offset) -> Offset {

@@ -5,9 +5,10 @@
 import masks
 import ./batch { Batch }
 import ./fan { Fan, Turn }
-import ./overlap { Offset, wide_radii }
+import ./overlap { Offset, abreast, wide_radii }
 import ./row { Row, lanes, zeros }
 import ./site { Site }
+import ./workers { make_room }
 
 // Turbines are known by their slots in the fan, and `needed` and `affected` go from upwind to
 // downwind. The lists of wakes are used again for each batch, and may be longer than it needs.
@@ -46,18 +47,11 @@ pub inline fn Links.to(self, slot: Size) -> ([u32], [Row]) {
 // Returns how many wakes there are.
 simd fn Links.find_offsets(edit self) -> Size {
   @first_wakes.grow_to(@fan.spots.size, 0)
-  @offsets.grow_to(@fan.sources.size + at_once, Offset {
-    behind: 0.0,
-    aside: 0.0,
-    above: 0.0,
-    radius: 1.0,
-  })
-
+  make_room(edit @offsets, @fan.sources.size + at_once, abreast)
   var count = 0
   for slot in @needed {
     @first_wakes[slot] = u32(count)
-    @fan.find_offsets(slot, edit @offsets[count..])
-    count += @fan.sources_of(slot).size
+    count += @fan.write_offsets(slot, edit @offsets[count..])
   }
 
   count
@@ -71,7 +65,7 @@ simd fn Links.weigh(edit self, count: Size, batch: Batch, expansion: F32) {
     (turns.cosines[k], turns.sines[k]) = (turn.cosine, turn.sine)
   }
 
-  @weights.grow_to(count, zeros)
+  make_room(edit @weights, count, zeros)
   widest = @fan.widest_turn
   for at in 0..count by at_once {
     offsets = @offsets[at..at + at_once]

@@ -21,15 +21,6 @@ pub inline fn Offsets.make_room(edit self, count: Size) {
   @radius.grow_to(count + at_once, 1.0)
 }
 
-pub inline fn Offsets.get(self, at: Size) -> Offset {
-  Offset { behind: @behind[at], aside: @aside[at], above: @above[at], radius: @radius[at] }
-}
-
-pub inline fn Offsets.put(edit self, at: Size, offset: Offset) {
-  (@behind[at], @aside[at]) = (offset.behind, offset.aside)
-  (@above[at], @radius[at]) = (offset.above, offset.radius)
-}
-
 // Sets `n` offsets from `at` on.
 pub inline fn Offsets.put_row<n>(edit self, at: Size, offset_of: fn(Int) -> Offset) {
   var behind = [F32(0); n], aside = [F32(0); n], above = [F32(0); n], radius = [F32(0); n]

@@ -3,6 +3,9 @@
 // Where a target is from a source, and the source's radius, all in radii of the target.
 pub data Offset { behind: F32, aside: F32, above: F32, radius: F32 }
 
+// This pads a list of offsets, and has no weight.
+pub const abreast = Offset { behind: 0.0, aside: 2.0, above: 0.0, radius: 1.0 }
+
 // Returns the square of the share of a wake's first deficit that the target feels, after the cone
 // has widened and perhaps partly missed.
 pub inline fn weight(offset: Offset, expansion: F32) -> F32 {

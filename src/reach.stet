@@ -1,6 +1,7 @@
 // The wakes from each turbine that a stop may affect, and all that they affect in turn.
 import masks
 import ./links { Links }
+import ./workers { make_room }
 
 // `index` is the wake's place among the links' weights.
 pub data Wake { target: u32, index: u32 }
@@ -35,7 +36,7 @@ pub simd fn Reach.find(edit self, links: Links) {
   }
 
   for at in 1..starts.size { starts[at] += starts[at - 1] }
-  @wakes.grow_to(starts[count + 1], Wake { target: 0, index: 0 })
+  make_room(edit @wakes, starts[count + 1], Wake { target: 0, index: 0 })
   edit wakes = @wakes[..]
   for target in links.affected {
     first = links.first_wakes[target]
@@ -47,7 +48,7 @@ pub simd fn Reach.find(edit self, links: Links) {
   }
 
   @chunks = links.affected.size.ceil_div(chunk_bits)
-  @sets.grow_to(links.affected.size * @chunks, [0; words_in_chunk])
+  make_room(edit @sets, links.affected.size * @chunks, [0; words_in_chunk])
   for bit, slot in reverse links.affected {
     own = bit / chunk_bits
     @sets[bit * @chunks..][..own].fill([0; words_in_chunk])

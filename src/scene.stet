@@ -2,7 +2,6 @@
 //
 // A stop only affects a few turbines, so only those are solved again. Each passes the change in its
 // wake on to those behind it.
-import cores
 import masks
 import ./batch { Batch }
 import ./curve { Curve }
@@ -12,6 +11,7 @@ import ./links { Links }
 import ./reach { Reach }
 import ./row { Row, highest, lanes, plus_product, zeros }
 import ./site { Site }
+import ./workers
 
 // What one turbine feels and does.
 pub data Node {
@@ -122,27 +122,18 @@ simd fn Scene.follow(edit self, curves: [Curve], job: Size, is_kept: Bool) -> Ro
   lost
 }
 
-// Batches are shared out in about this many runs, each of which uses one scene for all of its own.
-const runs = 48
-
 // Does some work on each batch, on all cores, and adds up the results in order.
-pub inline fn fold_batches<S: Owned, R: Copy + Owned>(
+pub inline fn fold_batches<S: Owned, R: Owned>(
   batches: [Batch],
   take initial: S,
-  work: concurrent fn(edit Scene, Batch) -> R,
-  add: concurrent fn(edit S, Batch, R),
+  work: pure fn(edit Scene, Batch) -> R,
+  add: pure fn(edit S, Batch, R),
 ) -> S {
-  size = batches.size / runs + 1
-  cores.fold(
-    List.filled_by(batches.size.ceil_div(size), run => run * size),
-    :in_order,
+  workers.fold(
+    batches.size,
+    Scene.new(),
     initial,
-    start => {
-      var scene = Scene.new()
-      (start, batches[start..].first_items(size).map(batch => work(edit scene, batch)))
-    },
-    (edit sum, take run) => {
-      for at, found in run.1 { add(edit sum, batches[run.0 + at], found) }
-    },
+    (edit scene, at) => work(edit scene, batches[at]),
+    (edit sum, at, found) => add(edit sum, batches[at], found),
   )
 }

@@ -4,14 +4,14 @@
 // A large farm has millions of pairs, and only a few are listed. So each turbine's loss is shared
 // out only among its neighbors, and the rest is added up by the direction that it comes from. If
 // that could hide a pair that should be listed, it's all done again with more neighbors.
-import cores
 import parallel
 import ./blame { Blame, Watch }
 import ./fan { Fan }
 import ./farm { Farm }
 import ./site { Site }
-import ./sweep { losses_in }
+import ./sweep { Sweep }
 import ./wind { Wind, sort_into_fans }
+import ./workers
 
 // `lost` is the kWh that the source takes from the target. It's negative if the wake shelters the
 // target from a storm.
@@ -84,6 +84,7 @@ fn Neighbors.within(site: Site, reaches: [F64]) -> Neighbors {
   })
 
   var neighbors = Neighbors { reaches, starts: [0], sources: [] }
+  neighbors.sources.reserve(found.sum(near => near.size))
   for near in take found {
     neighbors.sources.extend(near)
     neighbors.starts.push(neighbors.sources.size)
@@ -106,19 +107,31 @@ fn Tally.of(site: Site, neighbors: Neighbors, winds: [Wind], bounds: [Size]) -> 
 
   // A turbine that's no neighbor can only shade from this near to straight upwind.
   slack = (site.expansion.atan() + (2.0 / first_reach).asin()).to_degrees()
-  cores.fold(
-    List.filled_by(bounds.size - 1, fan => fan),
-    :in_order,
+  workers.fold(
+    bounds.size - 1,
+    Sweep.new(),
     Tally {
       taken: List.filled(neighbors.sources.size, F32(0)),
       unexplained: List.filled(sectors, List.filled(site.rotors.size, F32(0))),
     },
-    fan => in_one_fan(site, neighbors, listed, winds[bounds[fan]..bounds[fan + 1]]),
-    (edit tally, take found) => tally.add(found, slack),
+    (edit sweep, fan) => in_one_fan(
+      site,
+      neighbors,
+      listed,
+      winds[bounds[fan]..bounds[fan + 1]],
+      edit sweep,
+    ),
+    (edit tally, _, found) => tally.add(found, slack),
   )
 }
 
-fn in_one_fan(site: Site, neighbors: Neighbors, listed: [F64], winds: [Wind]) -> Found {
+fn in_one_fan(
+  site: Site,
+  neighbors: Neighbors,
+  listed: [F64],
+  winds: [Wind],
+  edit sweep: Sweep,
+) -> Found {
   fan = Fan.around(site, winds, listed)
   var watch = Watch { starts: [0], wakes: [] }, pairs = List<Size>()
   for slot, target in fan.turbines {
@@ -135,7 +148,7 @@ fn in_one_fan(site: Site, neighbors: Neighbors, listed: [F64], winds: [Wind]) ->
     watch.starts.push(u32(pairs.size))
   }
 
-  blame = losses_in(site, fan, winds, Blame.new(watch)).blame else panic("it was passed in")
+  blame = sweep.losses(site, fan, winds, Blame.new(watch)).blame else panic("it was passed in")
   var unexplained = List.filled(fan.turbines.size, F32(0))
   for slot, turbine in fan.turbines { unexplained[turbine] = blame.unexplained[slot] }
   (first, last) = (winds[0].direction, winds[winds.size - 1].direction)

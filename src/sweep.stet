@@ -1,58 +1,55 @@
 // The wind through the farm with every turbine running, worked out from upwind to downwind.
-import ./band { Band, Gust, Losses, max_rows }
+import ./band { Band, Gust, Losses, band_lanes, longest_tier }
 import ./blame { Blame }
 import ./distant { Distant }
 import ./fan { Fan, Turn }
-import ./offsets { Offsets }
-import ./overlap
+import ./overlap { Offset, abreast }
 import ./plateau { Speeds }
 import ./row { lanes }
 import ./site { Site }
 import ./wind { Wind }
+import ./workers { make_room }
 
 // This many bands share the weighing of a direction's wakes. Each needs its own memory.
 const bands_at_once = 2
 
-// A tier is a run of ranks that don't shade each other, and so can be solved a stage at a time.
-// `opens` is the block whose first turbine it starts with.
-type Tier { start: Size, end: Size, opens: Size? }
+// Weighing is a long chain of steps, so two rows are worked on together.
+const at_once = 2 * lanes
 
-// This many turbines' rows stay in the fastest cache.
-const longest_tier = 32
-
-type Sweep {
-  losses: Losses,
-  offsets: Offsets,
-  tiers: List<Tier>,
-  weights: List<F32>,
-  bands: List<Band>,
-  distant: Distant,
+// Its lists are kept from one fan to the next, and may be longer than what's in use.
+pub type Sweep {
+  offsets: List<Offset> = [],  // for each of the fan's wakes
+  weights: List<F32> = [],
+  bands: List<Band> = List.filled(bands_at_once, Band.new()),
 }
 
-// Solves the farm for all the winds of a fan, which are in order.
-pub fn losses_in(site: Site, fan: Fan, winds: [Wind], take blame: Blame? = none) -> Losses {
-  var sweep = Sweep {
-    losses: Losses { lost: List.filled(fan.spots.size, 0.0), blame },
-    weights: [],
-    offsets: offsets_of(fan),
-    tiers: tiers_of(fan),
-    bands: List.filled(bands_at_once, Band.new()),
-    distant: Distant.new(site, fan),
-  }
+pub fn Sweep.new() -> Sweep { Sweep {} }
 
-  lossless = plateau.lossless(site.curves, sweep.most_weight(fan, F32(site.expansion)))
+// Solves the farm for all the winds of a fan, which are in order.
+pub fn Sweep.losses(
+  edit self,
+  site: Site,
+  fan: Fan,
+  winds: [Wind],
+  take blame: Blame? = none,
+) -> Losses {
+  @find_offsets(fan)
+  (tiers, expansion) = (tiers_of(fan), F32(site.expansion))
+  lossless = plateau.lossless(site.curves, @most_weight(fan, expansion))
+  var distant = Distant.new(site, fan)
+  var losses = Losses { lost: List.filled(fan.spots.size, 0.0), blame }
   for alike in winds.chunks_by(wind => wind.bearing()) {
     gusts = gusts_of(site, alike, lossless)
     if gusts.is_empty() { continue }
     turn = fan.turn_to(alike[0].direction)
-    sweep.weigh(fan.sources.size, turn, F32(site.expansion))
-    sweep.distant.turn_to(fan, turn)
-    for some_gusts in gusts.chunks(bands_at_once * max_rows * lanes) {
-      sweep.solve(site, fan, some_gusts)
+    @weigh(fan, turn, expansion)
+    distant.turn_to(fan, turn)
+    for some_gusts in gusts.chunks(bands_at_once * band_lanes) {
+      @solve(site, fan, tiers, some_gusts, edit distant, edit losses)
     }
   }
 
-  sweep.losses
+  losses
 }
 
 // Each speed takes one lane, however often it blows, and none if nothing can be lost in it.
@@ -71,39 +68,47 @@ fn gusts_of(site: Site, winds: [Wind], lossless: Speeds) -> List<Gust> {
   gusts
 }
 
-fn offsets_of(fan: Fan) -> Offsets {
-  var offsets = Offsets.new()
-  offsets.make_room(fan.sources.size)
-  for slot, target in fan.spots {
-    for wake in Int(fan.starts[slot])..Int(fan.starts[slot + 1]) {
-      offsets.put(wake, target.offset_from(fan.spots[fan.sources[wake]]))
-    }
+simd fn Sweep.find_offsets(edit self, fan: Fan) {
+  make_room(edit @offsets, fan.sources.size + at_once, abreast)
+  make_room(edit @weights, fan.sources.size + at_once, 0.0)
+  for slot in 0..fan.spots.size {
+    _ = fan.write_offsets(slot, edit @offsets[fan.starts[slot]..])
   }
-
-  offsets
 }
 
-fn tiers_of(fan: Fan) -> List<Tier> {
-  var tiers = List<Tier>(), start = 0, opened = 0
-  for rank, slot in fan.order {
-    opens = fan.blocks.get(opened) is some(block) and block.start == slot
-    is_shaded = fan.sources_of(slot).any(source => fan.ranks[source] >= start)
-    if opens or is_shaded or rank - start == longest_tier {
-      tiers.push(Tier { start: rank, end: rank, opens: if opens { some(opened) } else { none } })
-      start = rank
-      opened += Int(opens)
-    }
-
-    tiers[tiers.size - 1].end = rank + 1
+// A tier is a run of ranks that don't shade each other. For each block, this returns the bounds of
+// the tiers from its first turbine up to the next block's.
+fn tiers_of(fan: Fan) -> List<List<u32>> {
+  var latest = List.filled(fan.spots.size, -1)
+  for slot, edit rank in latest {
+    for source in fan.sources_of(slot) { rank = max(rank, fan.ranks[source]) }
   }
 
-  tiers
+  List.filled_by(fan.blocks.size, index => {
+    var start = fan.ranks[fan.blocks[index].start]
+    end = if fan.blocks.get(index + 1) is some(next) {
+      fan.ranks[next.start]
+    } else {
+      u32(latest.size)
+    }
+
+    var bounds: List<u32> = [start]
+    for rank in start..end {
+      if latest[fan.order[rank]] >= start or rank - start == longest_tier {
+        bounds.push(rank)
+        start = rank
+      }
+    }
+
+    bounds.push(end)
+    bounds
+  })
 }
 
 // Returns the most that the wakes on any rotor could weigh, if each were to cover it.
 simd fn Sweep.most_weight(edit self, fan: Fan, expansion: F32) -> F64 {
   turn = fan.widest_turn
-  @offsets.weigh(fan.sources.size, edit @weights, offset => {
+  @weigh_by(fan, offset => {
     behind = turn.worst(offset).behind
     narrowness =
       offset.radius / (offset.radius + expansion * (if behind > 0.0 { behind } else { 0.0 }))
@@ -121,25 +126,39 @@ simd fn Sweep.most_weight(edit self, fan: Fan, expansion: F32) -> F64 {
   most
 }
 
-simd fn Sweep.weigh(edit self, count: Size, turn: Turn, expansion: F32) {
-  @offsets.weigh(count, edit @weights, offset => overlap.weight(turn.apply(offset), expansion))
+simd fn Sweep.weigh(edit self, fan: Fan, turn: Turn, expansion: F32) {
+  @weigh_by(fan, offset => overlap.weight(turn.apply(offset), expansion))
+}
+
+inline fn Sweep.weigh_by(edit self, fan: Fan, weight_of: fn(Offset) -> F32) {
+  for at in 0..fan.sources.size by at_once {
+    offsets = @offsets[at..at + at_once]
+    var weights = [F32(0); at_once]
+    for k in 0..at_once { weights[k] = weight_of(offsets[k]) }
+    @weights[at..at + at_once].copy_from(weights)
+  }
 }
 
 // When the sweep comes to a block's first slot, all that's beyond its horizon has been solved.
-fn Sweep.solve(edit self, site: Site, fan: Fan, gusts: [Gust]) {
-  edit bands = @bands[..gusts.size.ceil_div(max_rows * lanes)]
+fn Sweep.solve(
+  edit self,
+  site: Site,
+  fan: Fan,
+  tiers: [List<u32>],
+  gusts: [Gust],
+  edit distant: Distant,
+  edit losses: Losses,
+) {
+  edit bands = @bands[..gusts.size.ceil_div(band_lanes)]
   for index, edit band in bands {
-    band.load(site, gusts[index * max_rows * lanes..].first_items(max_rows * lanes))
+    band.load(site, gusts[index * band_lanes..].first_items(band_lanes))
   }
 
-  for tier in @tiers {
-    if tier.opens is some(index) {
-      is_reached = @distant.aim_at(site, fan, fan.blocks[index])
-      for edit band in bands { band.open(fan.blocks[index], @distant, is_reached) }
-    }
-
+  for index, block in fan.blocks {
+    is_reached = distant.aim_at(site, fan, block)
     for edit band in bands {
-      band.solve(site, fan, @weights, fan.order[tier.start..tier.end], edit @losses)
+      band.open(block, distant, is_reached)
+      band.solve(site, fan, @weights, tiers[index], edit losses)
     }
   }
 }

@@ -16,7 +16,7 @@ pub inline fn Wind.key(self) -> Int { (@bearing() << 31) + Int(F32(@speed).abs()
 
 // A fan's directions share the work of finding wakes, but each pays for the wakes of the others.
 // The two balance when its number of directions times its width in degrees is about this.
-const fan_budget = 60.0
+const fan_budget = 45.0
 
 // Sorts the winds, and returns where each fan of them starts, and where the last one ends.
 pub fn sort_into_fans(edit winds: [Wind], widest: F64) -> List<Size> {

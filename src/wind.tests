@@ -19,7 +19,7 @@ test "sorting keeps every wind" (rows: List<(u16, u8)>) {
 }
 
 test "a fan is narrower where directions are closer, and never wider than is allowed" {
-  (step, widest, size) = each((1.0, 10.0, 8), (0.125, 10.0, 22), (1.0, 2.0, 3), (0.125, 0.0, 1))
+  (step, widest, size) = each((1.0, 10.0, 7), (0.125, 10.0, 19), (1.0, 2.0, 3), (0.125, 0.0, 1))
   var winds = List.filled_by(2 * size, at => {
     Wind { direction: step * F64(2 * size - at), speed: 7.0, hours: 1.0 }
   })
