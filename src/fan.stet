@@ -131,10 +131,11 @@ pub inline fn Spot.offset_from(self, source: Spot) -> Offset {
   Offset { behind: fields[0], aside: fields[1], above: fields[2], radius: fields[3] }
 }
 
-// Writes the offsets of a slot from some others.
-pub inline fn Fan.write_offsets(self, slot: Size, sources: [u32], edit offsets: [Offset]) {
-  (target, spots) = (@spots[slot], @spots[..])
+// Writes the offsets of the wakes on a slot, and returns how many there are.
+pub inline fn Fan.write_offsets(self, slot: Size, edit offsets: [Offset]) -> Size {
+  (target, spots, sources) = (@spots[slot], @spots[..], @sources_of(slot))
   for at, edit offset in offsets[..sources.size] { offset = target.offset_from(spots[sources[at]]) }
+  sources.size
 }
 
 pub inline fn Turn.apply(self, offset: Offset) -> Offset {

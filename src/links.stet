@@ -7,28 +7,18 @@ import ./batch { Batch }
 import ./fan { Fan, Turn }
 import ./overlap { Offset, abreast, wide_radii }
 import ./row { Row, lanes, zeros }
-import ./workers { make_room }
 
-// Some of the wakes on each of some slots. Those on `targets[n]` are from `starts[n]` up to
-// `starts[n + 1]`. `sources` is used again for each batch, and may be longer than it needs.
-pub type Wakes {
-  pub readonly targets: List<u32> = [],  // from upwind to downwind
-  pub readonly starts: List<u32> = [],
-  sources: List<u32> = [],
-}
-
-// Turbines are known by their slots in the fan. Only the wakes of affected turbines can change, so
-// only their weights are kept. The other wakes are steady.
+// Turbines are known by their slots in the fan, and `steady` and `affected` go from upwind to
+// downwind. Steady turbines are solved only once, so the weights of the wakes on them aren't kept.
+// The list of weights is used again for each batch, and may be longer than it needs.
 pub type Links {
   pub readonly fan: Fan = Fan.empty(),
-  pub readonly jobs: List<u32> = [],        // the turbines that may be stopped
-  pub readonly places: List<u32> = [],      // each slot's place among the affected, or `unaffected`
-  pub readonly changing: Wakes = Wakes {},  // on all the affected turbines
-  pub readonly weights: List<Row> = [],     // of the changing wakes, and perhaps more
-  steady: Wakes = Wakes {},                 // on all that have to be solved
+  pub readonly jobs: List<u32> = [],    // the turbines that may be stopped
+  pub readonly steady: List<u32> = [],  // those that no stop affects, but that have to be solved
+  pub readonly affected: List<u32> = [],
+  pub readonly weights: List<Row> = [],
+  pub readonly first_wakes: List<u32> = [],  // for each affected slot, where its weights start
 }
-
-pub const unaffected = u32.max_value()
 
 // This many wakes are sorted at a time, by the way to weigh them.
 const at_once = 32
@@ -49,115 +39,54 @@ pub fn Links.find(edit self, take fan: Fan, turbines: [Size]) {
 
   is_needed = if is_affected.has(0) { fan.upwind_of(is_affected) } else { copy is_affected }
   @jobs = turbines.map(turbine => fan.slots[turbine])
-  @changing.reset(fan.order.filter(slot => is_affected[slot] != 0), fan.sources.size)
-  @steady.reset(fan.order.filter(slot => is_needed[slot] != 0), fan.sources.size)
-  @places = List.filled(fan.order.size, unaffected)
-  for place, slot in @changing.targets { @places[slot] = u32(place) }
+  @affected = fan.order.filter(slot => is_affected[slot] != 0)
+  @steady = fan.order.filter(slot => is_affected[slot] == 0 and is_needed[slot] != 0)
   @fan = fan
-  @sort_wakes()
 }
 
-// Lists each wake that matters as changing or as steady.
-fn Links.sort_wakes(edit self) {
-  (places, is_all_affected) = (@places[..], @changing.targets.size == @places.size)
-  edit changing_sources = @changing.sources[..]
-  edit steady_sources = @steady.sources[..]
-  var changing = 0, steady = 0
-  for slot in @steady.targets {
-    sources = @fan.sources_of(slot)
-    if places[slot] == unaffected {
-      steady_sources[steady..][..sources.size].copy_from(sources)
-      steady += sources.size
-    } else if is_all_affected {
-      changing_sources[changing..][..sources.size].copy_from(sources)
-      changing += sources.size
-    } else {
-      // Each is written to both lists and counted in one, since a branch would be hard to predict.
-      for source in sources {
-        (changing_sources[changing], steady_sources[steady]) = (source, source)
-        changes = if places[source] == unaffected { 0 } else { 1 }
-        (changing, steady) = (changing + changes, steady + 1 - changes)
-      }
-    }
-
-    @steady.starts.push(u32(steady))
-    if places[slot] != unaffected { @changing.starts.push(u32(changing)) }
-  }
-}
-
-// These go from upwind to downwind.
-pub inline fn Links.affected(self) -> [u32] { @changing.targets }
-
-// Returns the sources and the weights of the changing wakes on an affected slot.
+// Returns the sources and the weights of the wakes on an affected slot.
 pub inline fn Links.to(self, slot: Size) -> ([u32], [Row]) {
-  place = @places[slot]
-  sources = @changing.sources_on(place)
-  (sources, @weights[@changing.starts[place]..][..sources.size])
+  sources = @fan.sources_of(slot)
+  (sources, @weights[@first_wakes[slot]..][..sources.size])
 }
 
-// Weighs the steady wakes, and visits those on each slot, from upwind to downwind.
-pub inline fn Links.weigh_steady(self, turns: Turns, visit: fn(Size, [u32], [Row])) {
-  var weights = List<Row>()
-  @steady.each_window(@fan, (from, to, offsets) => {
-    (first, count) = (Int(@steady.starts[from]), offsets.size - at_once)
-    weights.grow_to(count, zeros)
-    turns.weigh_all(offsets, edit weights[..count])
-    for place in from..to {
-      sources = @steady.sources_on(place)
-      visit(
-        @steady.targets[place],
-        sources,
-        weights[@steady.starts[place] - first..][..sources.size],
-      )
-    }
-  })
-}
-
-// The same for the changing wakes.
-pub inline fn Links.weigh_changing(edit self, turns: Turns, visit: fn(Size, [u32], [Row])) {
-  wakes = @changing
+// Weighs the wakes, and visits each steady or affected slot after all that shade it, with the
+// sources and the weights of its wakes.
+pub inline fn Links.weigh(edit self, batch: Batch, expansion: F32, visit: fn(Size, [u32], [Row])) {
+  turns = Turns.new(@fan, batch, expansion)
+  @first_wakes.grow_to(@fan.order.size, 0)
   if @weights.is_empty() { @weights.reserve(2 * @fan.sources.size) }
-  @weights.grow_to(wakes.all_sources().size, zeros)
-  edit weights = @weights[..]
-  wakes.each_window(@fan, (from, to, offsets) => {
-    turns.weigh_all(offsets, edit weights[wakes.starts[from]..wakes.starts[to]])
-    for place in from..to {
-      sources = wakes.sources_on(place)
-      visit(wakes.targets[place], sources, weights[wakes.starts[place]..][..sources.size])
-    }
-  })
-}
 
-fn Wakes.reset(edit self, take targets: List<u32>, most: Size) {
-  (@targets, @starts) = (targets, [0])
-  make_room(edit @sources, most + 1, 0)
-}
+  var offsets = List<Offset>(), kept = 0
+  for is_kept in [false, true] {
+    slots = if is_kept { @affected[..] } else { @steady[..] }
+    var next = 0
+    while next < slots.size {
+      var count = 0
+      first = next
+      while next < slots.size and count < window {
+        offsets.grow_to(count + @fan.sources_of(slots[next]).size + at_once, abreast)
+        @first_wakes[slots[next]] = u32(kept + count)
+        count += @fan.write_offsets(slots[next], edit offsets[count..])
+        next += 1
+      }
 
-pub inline fn Wakes.all_sources(self) -> [u32] { @sources[..@starts[@targets.size]] }
+      @weights.grow_to(kept + count, zeros)
+      turns.weigh_all(offsets, edit @weights[kept..kept + count])
+      for slot in slots[first..next] {
+        (sources, weights) = @to(slot)
+        visit(slot, sources, weights)
+      }
 
-pub inline fn Wakes.sources_on(self, place: Size) -> [u32] {
-  @sources[@starts[place]..@starts[place + 1]]
-}
-
-// Visits runs of the targets, with the offsets of their wakes and then `at_once` spare ones.
-inline fn Wakes.each_window(self, fan: Fan, visit: fn(Size, Size, [Offset])) {
-  var offsets = List<Offset>(), from = 0, count = 0
-  for place, slot in @targets {
-    sources = @sources_on(place)
-    offsets.grow_to(count + sources.size + at_once, abreast)
-    fan.write_offsets(slot, sources, edit offsets[count..])
-    count += sources.size
-    if count >= window or place == @targets.size - 1 {
-      visit(from, place + 1, offsets[..count + at_once])
-      (from, count) = (place + 1, 0)
+      if is_kept { kept += count }
     }
   }
 }
 
 // Each lane's turn from the middle of the fan.
-pub type Turns { cosines: Row = zeros, sines: Row = zeros, widest: Turn, expansion: F32 }
+type Turns { cosines: Row = zeros, sines: Row = zeros, widest: Turn, expansion: F32 }
 
-pub fn Turns.new(fan: Fan, batch: Batch, expansion: F32) -> Turns {
+fn Turns.new(fan: Fan, batch: Batch, expansion: F32) -> Turns {
   var turns = Turns { widest: fan.widest_turn, expansion }
   for k, direction in batch.directions {
     turn = fan.turn_to(direction)

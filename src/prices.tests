@@ -22,7 +22,7 @@ test "stopping the front turbine gives its wake back, unless the one behind is s
     == [0.0, 8000.0, 8000.0, 18_000.0]
 }
 
-test "a set's cost matches the plain version, and is the same in any shift" (seed: u32) {
+fn check_sets(seed: u32) {
   var rng = random.new(seed)
   farm = random_farm(edit rng, 8)
   shift = Shift { name: "day", crews: 1, winds: random_winds(edit rng, 3) }
@@ -37,6 +37,12 @@ test "a set's cost matches the plain version, and is the same in any shift" (see
     expect set_costs(site, [shift], [set]) == [costs[index]]
   }
 }
+
+test "a set's cost matches the plain version, and is the same in any shift" (seed: u32) {
+  check_sets(seed)
+}
+
+test "so is it where the order of adding up a rotor's wakes matters" { check_sets(255) }
 
 test "the price of every change matches the plain version" (seed: u32) {
   var rng = random.new(seed)

@@ -12,10 +12,13 @@ const chunk_bits = 64 * words_in_chunk
 
 type Chunk = [u64; words_in_chunk]
 
+const no_bit = u32.max_value()
+
 // The wakes from slot s are those from `starts[s]` up to `starts[s + 1]`.
 pub type Reach {
   starts: List<u32> = [],
   wakes: List<Wake> = [],
+  bits: List<u32> = [],  // for each slot
   chunks: Size = 0,
   sets: List<Chunk> = [],  // for each bit, the set of those that it affects, itself included
 }
@@ -24,30 +27,35 @@ pub fn Reach.new() -> Reach { Reach {} }
 
 pub simd fn Reach.find(edit self, links: Links) {
   count = links.fan.order.size
+  @bits = List.filled(count, no_bit)
   @starts = List.filled(count + 2, u32(0))
   edit starts = @starts[..]
-  for source in links.changing.all_sources() { starts[Int(source) + 2] += 1 }
+  for bit, slot in links.affected {
+    @bits[slot] = u32(bit)
+    for source in links.fan.sources_of(slot) { starts[Int(source) + 2] += 1 }
+  }
+
   for at in 1..starts.size { starts[at] += starts[at - 1] }
   make_room(edit @wakes, starts[count + 1], Wake { target: 0, index: 0 })
   edit wakes = @wakes[..]
-  for bit, target in links.affected() {
-    first = links.changing.starts[bit]
-    for at, source in links.changing.sources_on(bit) {
+  for target in links.affected {
+    first = links.first_wakes[target]
+    for at, source in links.fan.sources_of(target) {
       place = starts[Int(source) + 1]
       starts[Int(source) + 1] = place + 1
       wakes[place] = Wake { target, index: first + u32(at) }
     }
   }
 
-  @chunks = links.affected().size.ceil_div(chunk_bits)
-  make_room(edit @sets, links.affected().size * @chunks, [0; words_in_chunk])
-  for bit, slot in reverse links.affected() {
+  @chunks = links.affected.size.ceil_div(chunk_bits)
+  make_room(edit @sets, links.affected.size * @chunks, [0; words_in_chunk])
+  for bit, slot in reverse links.affected {
     own = bit / chunk_bits
     @sets[bit * @chunks..][..own].fill([0; words_in_chunk])
     for chunk in own..@chunks {
       var set: Chunk = [0; words_in_chunk]
       for wake in @wakes_from(slot) {
-        theirs = @sets[links.places[wake.target] * @chunks + chunk]
+        theirs = @sets[@bits[wake.target] * @chunks + chunk]
         for word in 0..words_in_chunk { set[word] |= theirs[word] }
       }
 
@@ -62,24 +70,22 @@ pub inline fn Reach.wakes_from(self, slot: Size) -> [Wake] {
   @wakes[@starts[slot]..@starts[slot + 1]]
 }
 
-// Both slots have to be among the affected.
-pub inline fn Reach.affects(self, links: Links, slot: Size, other: Size) -> Bool {
-  bit = Int(links.places[other])
-  (@word(links.places[slot], bit / 64) >> (bit % 64)) & 1 == 1
+pub inline fn Reach.affects(self, slot: Size, other: Size) -> Bool {
+  bit = Int(@bits[other])
+  bit != no_bit and (@word(slot, bit / 64) >> (bit % 64)) & 1 == 1
 }
 
 // Visits the slots that one affects, from upwind to downwind.
 pub inline fn Reach.each_affected(self, links: Links, slot: Size, visit: fn(Size)) {
-  bit = Int(links.places[slot])
-  for word in bit / 64..links.affected().size.ceil_div(64) {
-    var left = @word(bit, word)
+  for word in Int(@bits[slot]) / 64..links.affected.size.ceil_div(64) {
+    var left = @word(slot, word)
     while left != 0 {
-      visit(links.affected()[64 * word + masks.first_set_bit(left)])
+      visit(links.affected[64 * word + masks.first_set_bit(left)])
       left = masks.clear_first_set_bit(left)
     }
   }
 }
 
-inline fn Reach.word(self, bit: Size, word: Size) -> u64 {
-  @sets[bit * @chunks + word / words_in_chunk][word % words_in_chunk]
+inline fn Reach.word(self, slot: Size, word: Size) -> u64 {
+  @sets[@bits[slot] * @chunks + word / words_in_chunk][word % words_in_chunk]
 }

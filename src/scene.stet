@@ -7,7 +7,7 @@ import ./batch { Batch }
 import ./curve { Curve }
 import ./fan { Fan }
 import ./flow { operate, slowed }
-import ./links { Links, Turns, unaffected }
+import ./links { Links }
 import ./reach { Reach }
 import ./row { Row, highest, lanes, plus_product, zeros }
 import ./site { Site }
@@ -34,7 +34,6 @@ const least_left: F32 = 0.015625
 pub type Scene {
   pub readonly links: Links = Links.new(),
   pub readonly nodes: List<Node> = [],
-  pub readonly steady: List<Row> = [],  // what's felt from the turbines that no stop affects
   pub readonly free: Row = zeros,
   pub readonly fastest: F32 = 0.0,
   trials: List<Trial> = [],
@@ -50,7 +49,6 @@ pub fn Scene.load(edit self, site: Site, batch: Batch, take fan: Fan, turbines: 
   @links.find(fan, turbines)
   (@free, @fastest) = (batch.speeds, highest(batch.speeds))
   @nodes.grow_to(site.rotors.size, Node {})
-  @steady.grow_to(site.rotors.size, zeros)
   @has_reach = false
   @solve(site, batch)
 }
@@ -64,34 +62,17 @@ pub fn Scene.try_switch(edit self, site: Site, job: Size) -> Row {
   @follow(site.curves, job, false)
 }
 
-// Nothing that's affected shades a turbine that isn't, so those that aren't are solved first.
+// A rotor's wakes are added in the same order whatever the jobs are, so that a stop's cost doesn't
+// depend even by rounding on what else might be stopped.
 simd fn Scene.solve(edit self, site: Site, batch: Batch) {
-  turns = Turns.new(@links.fan, batch, F32(site.expansion))
   (models, free, fastest) = (copy @links.fan.models, @free, @fastest)
   edit nodes = @nodes[..]
-  edit steady = @steady[..]
-  @links.weigh_steady(turns, (slot, sources, weights) => {
-    steady[slot] = plus_wakes(zeros, sources, weights, nodes)
-    if @links.places[slot] == unaffected {
-      nodes[slot] = Node.running(site.curves[models[slot]], free, fastest, steady[slot])
-    }
+  @links.weigh(batch, F32(site.expansion), (slot, sources, weights) => {
+    var felt = zeros
+    for at, source in sources { felt = plus_product(felt, weights[at], nodes[source].cast) }
+    (power, cast) = operate(site.curves[models[slot]], slowed(free, felt), fastest, false)
+    nodes[slot] = Node { felt, cast, power }
   })
-
-  @links.weigh_changing(turns, (slot, sources, weights) => {
-    felt = plus_wakes(steady[slot], sources, weights, nodes)
-    nodes[slot] = Node.running(site.curves[models[slot]], free, fastest, felt)
-  })
-}
-
-inline fn plus_wakes(before: Row, sources: [u32], weights: [Row], nodes: [Node]) -> Row {
-  var felt = before
-  for at, source in sources { felt = plus_product(felt, weights[at], nodes[source].cast) }
-  felt
-}
-
-inline fn Node.running(curve: Curve, free: Row, fastest: F32, felt: Row) -> Node {
-  (power, cast) = operate(curve, slowed(free, felt), fastest, false)
-  Node { felt, cast, power }
 }
 
 simd fn Scene.follow(edit self, curves: [Curve], job: Size, is_kept: Bool) -> Row {
@@ -103,7 +84,7 @@ simd fn Scene.follow(edit self, curves: [Curve], job: Size, is_kept: Bool) -> Ro
   }
 
   (start, free, fastest, links, reach) = (@links.jobs[job], @free, @fastest, @links, @reach)
-  (models, weights, steady) = (links.fan.models[..], links.weights[..], @steady[..])
+  (models, weights) = (links.fan.models[..], links.weights[..])
   edit nodes = @nodes[..models.size]
   edit trials = @trials[..models.size]
   is_stopped = @is_stopped[..models.size]
@@ -114,15 +95,10 @@ simd fn Scene.follow(edit self, curves: [Curve], job: Size, is_kept: Bool) -> Ro
     (before, change) = (nodes[slot].felt, replace(edit trials[slot].change, zeros))
     for k in 0..lanes { felt[k] = before[k] + change[k] }
     if masks.bitmask_x16(k => felt[k] < least_left * before[k]) != 0 {
-      felt = steady[slot]
+      felt = zeros
       (sources, own_weights) = links.to(slot)
       for at, source in sources {
-        cast = if reach.affects(links, start, source) {
-          trials[source].cast
-        } else {
-          nodes[source].cast
-        }
-
+        cast = if reach.affects(start, source) { trials[source].cast } else { nodes[source].cast }
         felt = plus_product(felt, own_weights[at], cast)
       }
     }

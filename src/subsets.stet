@@ -28,7 +28,7 @@ pub fn subset_shares(
   links = scene.links
   var slots = List.filled(links.fan.order.size, Variants {})
   for job, slot in links.jobs { slots[slot].own = u32(1) << job }
-  for slot in links.affected() {
+  for slot in links.affected {
     var causes = slots[slot].own
     for source in links.to(slot).0 { causes |= slots[source].causes }
     slots[slot].causes = causes
@@ -41,7 +41,7 @@ pub fn subset_shares(
   }
 
   var casts = List<Row>()
-  for slot in links.affected() {
+  for slot in links.steady + links.affected {
     (slots[slot].varied, slots[slot].first) = (slots[slot].causes & varied, casts.size)
     casts.grow_by(count_sets(slots[slot].varied), scene.nodes[slot].cast)
   }
@@ -76,10 +76,10 @@ simd fn solve_variants(
   edit losses: Losses,
 ) {
   var felt = List<Row>(), sums = List<Row>()
-  for slot in scene.links.affected() {
+  for slot in scene.links.affected {
     own = slots[slot]
     felt.clear()
-    felt.push(scene.steady[slot])
+    felt.push(zeros)
 
     // Wakes whose sources have the same causes are added up together, and then spread out.
     var causes = u32(0)

@@ -72,7 +72,7 @@ simd fn Sweep.find_offsets(edit self, fan: Fan) {
   make_room(edit @offsets, fan.sources.size + at_once, abreast)
   make_room(edit @weights, fan.sources.size + at_once, 0.0)
   for slot in 0..fan.spots.size {
-    fan.write_offsets(slot, fan.sources_of(slot), edit @offsets[fan.starts[slot]..])
+    _ = fan.write_offsets(slot, edit @offsets[fan.starts[slot]..])
   }
 }
 
