@@ -25,6 +25,7 @@ pub fn improve(edit plan: Plan, site: Site, shifts: [Shift], solo: [List<F64>]) 
       if stale.has(exchange.from) or stale.has(exchange.to) { continue }
       match exchange.partner {
         some(partner) => next.swap_jobs(exchange.job, partner)
+        // allow(slow-guard): a round has few moves, and pricing each costs far more.
         none => next.move_job(exchange.job, exchange.to)
       }
 
