@@ -23,12 +23,14 @@
 - Power and thrust are interpolated in straight lines. Below a table's first speed and above its
   last, a turbine makes no power and no wake.
 - A thrust coefficient above 1 counts as 1. Wakes that add up to more than the wind leave it still.
+- Directions that round to the same four-millionth of a degree count as one.
 - The free wind is the same at every hub height. Heights only decide how far wakes overlap.
 - In each wind, a turbine's loss is shared among those that shade it by their squared deficits.
 - A loss or a cost can be negative, as when a wake shelters a turbine from a storm. `shading` orders
   pairs by the size of the effect, and lists 20 unless `--top` says otherwise.
 - A turbine that's requested twice is serviced once. An unknown name is refused.
 - `rank` passes over shifts with no crew, and a forecast with no crew at all is bad input.
+- Among shifts that cost the same, `rank` takes the earliest, and so does a plan for up to 12.
 - Rows with the same shift name are one shift, and must agree on its crews. Shifts don't overlap.
 - Turbines whose rotors could collide are refused, as are numbers that no real farm could have, such
   as a wind over 1,000 m/s. The message gives the range.
