@@ -21,6 +21,7 @@ const fan_budget = 45.0
 // Sorts the winds, and returns where each fan of them starts, and where the last one ends.
 pub fn sort_into_fans(edit winds: [Wind], widest: F64) -> List<Size> {
   degrees = group_by_degree(edit winds)
+
   // allow(slow-guard): it checks 362 bounds, once.
   parallel.parts(edit winds, degrees, (_, edit alike) => alike.sort_by_int(wind => wind.key()))
 
