@@ -1,5 +1,6 @@
+import random
 import ./plain
-import ./samples { curve_of, large_model, small_model }
+import ./samples { curve_of, large_model, random_model, small_model }
 
 fn power_at(speed: F32) -> F32 { small_model().at([speed; lanes], speed).0[0] }
 
@@ -34,6 +35,28 @@ test "each lane matches the plain version, whatever the others hold" (eighths: [
     (plain_power, plain_thrust) = plain.look_up(model.points, F64(speeds[k]))
     expect F64(power[k]).is_near(plain_power, 0.005)
     expect F64(thrust[k]).is_near(plain_thrust, 1e-6)
+  }
+}
+
+test "so does a table of any shape, at its own speeds and between them" (seed: u32) {
+  var rng = random.new(seed), speeds = zeros
+  model = random_model(edit rng, [0.0, 3.0, 3.1][rng.below(3)])
+  (first, last) = (model.points[0], model.points[model.points.size - 1])
+  for edit speed in speeds { speed = F32(1.2 * last.speed * rng.float()) }
+
+  (power, thrust) = model.at(speeds, highest(speeds))
+  for k in 0..lanes {
+    (plain_power, plain_thrust) = plain.look_up(model.points, F64(speeds[k]))
+    expect F64(power[k]).is_near(plain_power, 0.005)
+    expect F64(thrust[k]).is_near(plain_thrust, 1e-5)
+  }
+
+  for point in model.points {
+    expect F64(model.at([F32(point.speed); lanes], F32(point.speed)).0[0]) == point.power
+  }
+
+  for speed in [F32(first.speed).nextafter(0.0), F32(last.speed).nextafter(1000.0)] {
+    if speed > 0.0 { expect model.at([speed; lanes], speed) == (zeros, zeros) }
   }
 }
 

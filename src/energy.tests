@@ -2,6 +2,7 @@ import random
 import ./plain
 import ./samples {
   farm_at, random_cluster, random_farm, random_winds, three_winds, tolerance, winds_along,
+  with_random_models,
 }
 
 test "two turbines lose 200 kW for as long as each is behind the other" {
@@ -36,4 +37,10 @@ test "so does it in a cluster of farms, with directions that share a fan" (seed:
   var rng = random.new(seed)
   farm = random_cluster(edit rng, 3, rng.between(1, 24))
   expect_plain_energy(farm, winds_along(edit rng, 6))
+}
+
+test "so does it with tables of any shape" (seed: u32) {
+  var rng = random.new(seed)
+  farm = with_random_models(edit rng, random_cluster(edit rng, rng.between(1, 2), 6))
+  expect_plain_energy(farm, winds_along(edit rng, 30))
 }

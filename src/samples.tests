@@ -32,6 +32,34 @@ pub fn large_model() -> Curve {
   ])
 }
 
+// A table of any shape, on a grid or off it. Its power may stay flat more than once, also at 0, and
+// may dip, and its thrust may be high in any wind. It's no steeper than the large model.
+pub fn random_model(edit rng: random.Rng, first_speed: F64) -> Curve {
+  (is_on_grid, flatness, most_thrust) = (rng.chance(0.5), rng.float(), 1.2 * rng.float())
+  var rows = List<(F64, F64, F64)>(), speed = first_speed, power = 200.0 * F64(rng.below(3))
+  for _ in 0..rng.between(2, 16) {
+    rows.push((speed, power, if rng.chance(0.1) { 0.95 } else { most_thrust * rng.float() }))
+    step = 0.5 * F64(rng.between(1, 8)) + (if is_on_grid { 0.0 } else { 0.4 * rng.float() })
+    speed += step
+    if not rng.chance(flatness) {
+      power = (power + (step * (900.0 * rng.float() - 300.0)).round()).clamp(0.0, 5000.0)
+    }
+  }
+
+  curve_of(rows)
+}
+
+// The same turbines, with one to three random tables among them.
+pub fn with_random_models(edit rng: random.Rng, take farm: Farm) -> Farm {
+  farm.curves = List.filled_by(rng.between(1, 3), _ => {
+    first_speed = 0.5 * F64(rng.below(10))
+    random_model(edit rng, first_speed)
+  })
+
+  for edit turbine in farm.turbines { turbine.model = rng.below(farm.curves.size) }
+  farm
+}
+
 // Small turbines at these places. 800 m behind one, its wake is twice as wide, and so slows the
 // wind by an eighth.
 pub fn farm_at(places: [(F64, F64)]) -> Farm {

@@ -3,6 +3,7 @@ import ./energy { by_turbine }
 import ./plain
 import ./samples {
   farm_at, random_cluster, random_farm, random_winds, three_winds, tolerance, winds_along,
+  with_random_models,
 }
 
 // Returns a table in which `[target][source]` is the energy that one turbine takes from another.
@@ -24,7 +25,8 @@ test "only a turbine that's sometimes upwind is blamed" {
 
 test "who shades whom matches the plain version" (seed: u32) {
   var rng = random.new(seed)
-  farm = random_farm(edit rng, rng.between(1, 20))
+  var farm = random_farm(edit rng, rng.between(1, 20))
+  if each(false, true) { farm = with_random_models(edit rng, farm) }
   winds = random_winds(edit rng, rng.below(40))
   taken = by_pair(farm, winds)
   for target, sources in plain.shading(farm, winds) {

@@ -1,6 +1,6 @@
 import random
 import ./plain
-import ./samples { farm_at, random_cluster, steady, tolerance, winds_along }
+import ./samples { farm_at, random_cluster, steady, tolerance, winds_along, with_random_models }
 import ./wind { spread }
 
 test "stops are ranked by cost, in their best shift that has a crew" {
@@ -14,7 +14,8 @@ test "each turbine's cost by itself matches the plain version, with the shifts' 
   seed: u32,
 ) {
   var rng = random.new(seed)
-  farm = random_cluster(edit rng, 2, 5)
+  var farm = random_cluster(edit rng, 2, 5)
+  if each(false, true) { farm = with_random_models(edit rng, farm) }
   shifts = List.filled_by(3, _ => Shift { name: "day", crews: 1, winds: winds_along(edit rng, 3) })
   turbines: List<Size> = [7, 0, 3, 9]
   for index, costs in solo_costs(Site.new(farm), shifts, turbines) {
