@@ -18,10 +18,23 @@ const margin = 1.001
 // Returns free speeds at which no turbine loses anything. `weight` is the most that the weights of
 // the wakes on any rotor add up to.
 pub fn lossless(curves: [Curve], weight: F64) -> Speeds {
+  // A speed is skipped only where every table is flat.
+  claim every curve in curves {
+    if result.low <= result.high {
+      flattest(curve.points).low <= result.low
+        and result.high <= F64(F32(flattest(curve.points).high))
+    }
+  }
+
   var flat = Speeds { low: 0.0, high: F64.infinity() }
-  for curve in curves {
+  for at, curve in curves {
+    invariant flat.low >= 0.0 and flat.high >= 0.0
+    invariant every done in curves[..at] {
+      flattest(done.points).low <= flat.low and flat.high <= F64(F32(flattest(done.points).high))
+    }
+
     own = flattest(curve.points)
-    flat = Speeds { low: max(flat.low, own.low), high: min(flat.high, own.high) }
+    flat = Speeds { low: max(flat.low, own.low), high: min(flat.high, F64(F32(own.high))) }
   }
 
   var low = F64.infinity()
@@ -33,15 +46,34 @@ pub fn lossless(curves: [Curve], weight: F64) -> Speeds {
     if left > 0.0 { low = min(low, margin * least / left) }
   }
 
-  Speeds { low, high: F64(F32(flat.high)) }
+  Speeds { ..flat, low: max(flat.low, low) }
+}
+
+// The speeds go from one row of the table to another, and every row in between has one power.
+spec fn is_flat(points: [Point], speeds: Speeds) -> Bool {
+  any last in 0..points.size {
+    any first in 0..last + 1 {
+      identical(speeds, Speeds { low: points[first].speed, high: points[last].speed })
+        and every at in first..last { points[at].power == points[at + 1].power }
+    }
+  }
 }
 
 // Returns the longest stretch of a table in which the power doesn't change.
 fn flattest(points: [Point]) -> Speeds {
-  var longest = Speeds { low: F64.infinity(), high: 0.0 }
-  for run in points.chunks_by(point => point.power) {
-    (low, high) = (run[0].speed, run[run.size - 1].speed)
-    if high - low > longest.high - longest.low { longest = Speeds { low, high } }
+  claim result.low > result.high or is_flat(points, result)
+  claim 0.0 <= result.low and 0.0 <= result.high <= 1000.0
+
+  var longest = Speeds { low: F64.infinity(), high: 0.0 }, first = 0
+  for last, point in points {
+    invariant longest.low > longest.high or is_flat(points, longest)
+    invariant 0 <= first <= last
+    invariant 0.0 <= longest.low and 0.0 <= longest.high <= 1000.0
+    invariant every at in first..last - 1 { points[at].power == points[at + 1].power }
+
+    if last > 0 and point.power != points[last - 1].power { first = last }
+    run = Speeds { low: points[first].speed, high: point.speed }
+    if run.high - run.low > longest.high - longest.low { longest = run }
   }
 
   longest
@@ -49,6 +81,27 @@ fn flattest(points: [Point]) -> Speeds {
 
 // Returns a thrust coefficient that isn't exceeded at this speed or above.
 fn most_thrust(points: [Point], speed: F64) -> F64 {
-  from = max(points.partition_point(point => point.speed <= speed) - 1, 0)
-  points[from..].max_by(point => point.thrust)?.thrust else 0.0
+  // That covers both ends of each line of the table that reaches past the speed.
+  claim every at in 1..points.size {
+    if points[at].speed > speed {
+      points[at - 1].thrust <= result and points[at].thrust <= result
+    }
+  }
+
+  var most = 0.0
+  for at, point in points {
+    invariant most >= 0.0
+    invariant every done in 0..at {
+      if points[done].speed >= speed { points[done].thrust <= most }
+    }
+
+    invariant every done in 1..at {
+      if points[done].speed > speed { points[done - 1].thrust <= most }
+    }
+
+    if point.speed >= speed { most = max(most, point.thrust) }
+    if point.speed > speed and at > 0 { most = max(most, points[at - 1].thrust) }
+  }
+
+  most
 }
