@@ -1,7 +1,7 @@
 import random
 import ./plain
 import ./samples {
-  farm_at, random_cluster, random_farm, random_winds, steady, tolerance, winds_along,
+  fading_line, farm_at, random_cluster, random_farm, random_winds, steady, tolerance, winds_along,
 }
 import ./shift { solo_costs }
 
@@ -20,6 +20,12 @@ test "stopping the front turbine gives its wake back, unless the one behind is s
   farm = farm_at([(0.0, 0.0), (800.0, 0.0)])
   expect set_costs(Site.new(farm), List.filled(4, steady(270.0, 8.0, 1)), [[], [0], [1], [0, 1]])
     == [0.0, 8000.0, 8000.0, 18_000.0]
+}
+
+test "stopping all that shade a turbine lets it start, in a wind of exactly its first speed" {
+  (farm, shift) = (fading_line(F64(each(400..420))), steady(270.0, 4.0, 5))
+  expect set_costs(Site.new(farm), [shift], [[1, 2, 3, 4, 5]])[0]
+    .is_near(plain.stop_cost(farm, shift.winds, [1, 2, 3, 4, 5]), tolerance(shift.winds))
 }
 
 fn check_sets(seed: u32) {

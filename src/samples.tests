@@ -114,6 +114,41 @@ pub fn random_cluster(edit rng: random.Rng, farms: Size, count: Size) -> Farm {
   cluster
 }
 
+// The same farm, with a bare tower for each of these turbines. It has no power or thrust, but
+// leaves the site as it was, so that all else rounds in the same way.
+pub fn with_bare_towers(take farm: Farm, turbines: [Size]) -> Farm {
+  for turbine in turbines { farm.turbines[turbine].model = farm.curves.size }
+  farm.curves.push(curve_of([(4.0, 0.0, 0.0), (25.0, 0.0, 0.0)]))
+  farm
+}
+
+// In a west wind of 4 m/s, turbine 0 runs only if no wake at all reaches it. The five others run
+// from 3 m/s, and each one's wake on it is about a 50th of the one before, if `nearest` is
+// about 400.
+pub fn fading_line(nearest: F64) -> Farm {
+  var farm = farm_at([0.0, nearest, 2400.0, 7700.0, 21_800.0, 59_000.0].map(x => (-x, 0.0)))
+  farm.curves.push(curve_of([(3.0, 100.0, 0.8), (13.0, 2100.0, 0.8)]))
+  for edit turbine in farm.turbines[1..] { turbine.model = 1 }
+  farm
+}
+
+// Three rows from west to east, in which a wake keeps its width and takes a half, a quarter or a
+// 16th of the wind. In a west wind the squares of those add up exactly, in any order.
+pub fn unrounded_farm(edit rng: random.Rng, count: Size) -> Farm {
+  var farm = farm_at(List.filled_by(count, at => (500.0 * F64(at), 500.0 * F64(rng.below(3)))))
+  farm.expansion = 0.0
+  farm.curves = [3.0 / 4.0, 7.0 / 16.0, 31.0 / 256.0].map(thrust => {
+    curve_of([(4.0, 200.0, thrust), (20.0, 3400.0, thrust)])
+  })
+
+  for edit turbine in farm.turbines {
+    (turbine.model, turbine.diameter) = (rng.below(3), [64.0, 128.0][rng.below(2)])
+  }
+
+  rng.shuffle(edit farm.turbines)
+  farm
+}
+
 pub const three_winds = [
   Wind { direction: 270.0, speed: 8.0, hours: 30.0 },
   Wind { direction: 90.0, speed: 8.0, hours: 10.0 },

@@ -1,7 +1,8 @@
 // The wind through the farm in each lane of a batch, as turbines are stopped and started.
 //
-// A stop only affects a few turbines, so only those are solved again. Each passes the change in its
-// wake on to those behind it.
+// A stop only affects a few turbines, so only those are solved again. To price a stop, each passes
+// the change in its wake on to those behind it. That's quick, but its rounding would pile up from
+// one stop to the next, so a stop that's kept has their wakes added up afresh.
 import masks
 import ./batch { Batch }
 import ./curve { Curve }
@@ -20,7 +21,7 @@ pub data Node {
   power: Row = zeros,  // in kW
 }
 
-// What differs at a turbine in the switch that's being followed.
+// What differs at a turbine in the switch that's being tried.
 type Trial {
   change: Row = zeros,  // in what it feels. This is 0 between switches.
   cast: Row = zeros,
@@ -49,17 +50,28 @@ pub fn Scene.load(edit self, site: Site, batch: Batch, take fan: Fan, turbines: 
   @links.find(fan, turbines)
   (@free, @fastest) = (batch.speeds, highest(batch.speeds))
   @nodes.grow_to(site.rotors.size, Node {})
+  @is_stopped = List.filled(@nodes.size, false)
   @has_reach = false
   @solve(site, batch)
 }
 
 // Stops a job's turbine, or starts it if it's stopped. Returns the kW by which the farm's
 // power falls.
-pub fn Scene.switch(edit self, site: Site, job: Size) -> Row { @follow(site.curves, job, true) }
+pub fn Scene.switch(edit self, site: Site, job: Size) -> Row {
+  lost = @try_switch(site, job)
+  @keep_switch(site.curves, job)
+  lost
+}
 
 // Returns the same, but leaves the scene as it was.
 pub fn Scene.try_switch(edit self, site: Site, job: Size) -> Row {
-  @follow(site.curves, job, false)
+  if not @has_reach {
+    @reach.find(@links)
+    @trials.grow_to(@nodes.size, Trial {})
+    @has_reach = true
+  }
+
+  @follow(site.curves, job)
 }
 
 // A rotor's wakes are added in the same order whatever the jobs are, so that a stop's cost doesn't
@@ -68,24 +80,35 @@ simd fn Scene.solve(edit self, site: Site, batch: Batch) {
   (models, free, fastest) = (copy @links.fan.models, @free, @fastest)
   edit nodes = @nodes[..]
   @links.weigh(batch, F32(site.expansion), (slot, sources, weights) => {
-    var felt = zeros
-    for at, source in sources { felt = plus_product(felt, weights[at], nodes[source].cast) }
+    felt = felt_from(nodes, sources, weights)
     (power, cast) = operate(site.curves[models[slot]], slowed(free, felt), fastest, false)
     nodes[slot] = Node { felt, cast, power }
   })
 }
 
-simd fn Scene.follow(edit self, curves: [Curve], job: Size, is_kept: Bool) -> Row {
-  if not @has_reach {
-    @reach.find(@links)
-    @trials.grow_to(@nodes.size, Trial {})
-    @is_stopped = List.filled(@nodes.size, false)
-    @has_reach = true
-  }
+inline fn felt_from(nodes: [Node], sources: [u32], weights: [Row]) -> Row {
+  var felt = zeros
+  for at, source in sources { felt = plus_product(felt, weights[at], nodes[source].cast) }
+  felt
+}
 
+// A stopped turbine adds exactly 0 to each sum, so the rest run just as if it weren't there.
+simd fn Scene.keep_switch(edit self, curves: [Curve], job: Size) {
+  (start, free, fastest, links) = (@links.jobs[job], @free, @fastest, @links)
+  @is_stopped[start] = not @is_stopped[start]
+  edit nodes = @nodes[..]
+  @reach.each_affected(links, start, slot => {
+    (sources, weights) = links.to(slot)
+    (curve, felt) = (curves[links.fan.models[slot]], felt_from(nodes, sources, weights))
+    (power, cast) = operate(curve, slowed(free, felt), fastest, @is_stopped[slot])
+    nodes[slot] = Node { felt, cast, power }
+  })
+}
+
+simd fn Scene.follow(edit self, curves: [Curve], job: Size) -> Row {
   (start, free, fastest, links, reach) = (@links.jobs[job], @free, @fastest, @links, @reach)
   (models, weights) = (links.fan.models[..], links.weights[..])
-  edit nodes = @nodes[..models.size]
+  nodes = @nodes[..models.size]
   edit trials = @trials[..models.size]
   is_stopped = @is_stopped[..models.size]
 
@@ -105,7 +128,7 @@ simd fn Scene.follow(edit self, curves: [Curve], job: Size, is_kept: Bool) -> Ro
 
     is_off = is_stopped[slot] != (slot == start)
     (power, cast) = operate(curves[models[slot]], slowed(free, felt), fastest, is_off)
-    edit node = nodes[slot]
+    node = nodes[slot]
     var more = zeros
     for k in 0..lanes {
       lost[k] += node.power[k] - power[k]
@@ -113,14 +136,12 @@ simd fn Scene.follow(edit self, curves: [Curve], job: Size, is_kept: Bool) -> Ro
     }
 
     trials[slot].cast = cast
-    if is_kept { node = Node { felt, cast, power } }
     for wake in reach.wakes_from(slot) {
       edit trial = trials[wake.target]
       trial.change = plus_product(trial.change, weights[wake.index], more)
     }
   })
 
-  if is_kept { @is_stopped[start] = not @is_stopped[start] }
   lost
 }
 

@@ -1,8 +1,12 @@
 import random
 import ./batch { Spell, batches_of }
-import ./farm { Farm }
+import ./farm { Farm, Turbine }
 import ./plain
-import ./samples { farm_at, random_cluster, random_farm }
+import ./row { minus, plus }
+import ./samples {
+  fading_line, farm_at, random_cluster, random_farm, random_model, small_model, unrounded_farm,
+  with_bare_towers, with_random_models,
+}
 import ./wind { Wind }
 
 // One batch of winds, in which every turbine may be stopped.
@@ -17,7 +21,16 @@ fn steady(places: [(F64, F64)], speed: F64) -> Case {
   Case.of(farm_at(places), [Wind { direction: 270.0, speed, hours: 1.0 }])
 }
 
-// Its lanes have winds from up to 8 degrees apart, which blow along a cluster if it has one.
+// There's one for each lane, from up to 8 degrees apart.
+fn random_winds_from(edit rng: random.Rng, first: F64) -> List<Wind> {
+  width = 8.0 * rng.float()
+  List.filled_by(lanes, k => {
+    speed = if k == 0 { 10.0 } else { F64(F32(32.0 * rng.float())) }
+    Wind { direction: first + width * rng.float(), speed, hours: 1.0 }
+  })
+}
+
+// Its winds blow along a cluster if it has one.
 fn random_case(edit rng: random.Rng) -> Case {
   is_cluster = rng.below(2) == 0
   farm = if is_cluster {
@@ -26,11 +39,8 @@ fn random_case(edit rng: random.Rng) -> Case {
     random_farm(edit rng, rng.between(1, 24))
   }
 
-  (first, width) = (if is_cluster { 262.0 } else { 350.0 * rng.float() }, 8.0 * rng.float())
-  Case.of(farm, List.filled_by(lanes, k => {
-    speed = if k == 0 { 10.0 } else { F64(F32(32.0 * rng.float())) }
-    Wind { direction: first + width * rng.float(), speed, hours: 1.0 }
-  }))
+  first = if is_cluster { 262.0 } else { 350.0 * rng.float() }
+  Case.of(farm, random_winds_from(edit rng, first))
 }
 
 fn Case.load(self, edit scene: Scene) {
@@ -115,6 +125,102 @@ test "a stopped turbine makes no power or wake, and the rest run as if it weren'
       expect with_it.of(other).power[k].is_near(without_it.of(other).power[k], 0.02)
     }
   }
+}
+
+// Returns the turbines that some random switches leave stopped.
+fn Case.switch_some(self, edit rng: random.Rng, edit scene: Scene, first: Size = 0) -> List<Size> {
+  switches =
+    List.filled_by(rng.between(1, 30), _ => Size(rng.between(first, @farm.turbines.size - 1)))
+  @load(edit scene)
+  for turbine in switches { _ = scene.switch(@site, turbine) }
+  Set.of(switches).keys().filter(turbine => switches.count(each => each == turbine) % 2 == 1)
+}
+
+// Gives every other lane a wind of exactly a table's first speed.
+fn Case.at_first_speeds(take self) -> Case {
+  for k in 0..lanes by 2 {
+    @batch.speeds[k] = F32(@farm.curves[k / 2 % @farm.curves.size].points[0].speed)
+  }
+
+  self
+}
+
+fn Case.on(self, farm: Farm) -> Case { Case { farm, site: Site.new(farm), batch: @batch } }
+
+test "after any switches, the rest run exactly as if those stopped were taken away" (seed: u32) {
+  var rng = random.new(seed), scene = Scene.new()
+  var farm = random_farm(edit rng, rng.between(1, 24))
+
+  // Two that never stop mark the site's corners, so that positions round the same way in both.
+  corner = Turbine { ..farm.turbines[0], hub_height: 70.0, diameter: 126.0 }
+  farm.turbines.insert(0, Turbine { ..corner, x: 422_700.0, y: 6_149_700.0 })
+  farm.turbines.insert(0, Turbine { ..corner, x: 425_700.0, y: 6_157_500.0 })
+  case = Case.of(farm, random_winds_from(edit rng, 350.0 * rng.float())).at_first_speeds()
+  stopped = case.switch_some(edit rng, edit scene, first: 2)
+
+  rest = List.filled_by(farm.turbines.size, at => Size(at)).filter(at => not stopped.has(at))
+  without = case.on(Farm { ..farm, turbines: rest.map(at => farm.turbines[at]) }).scene([])
+  for at, turbine in rest { expect scene.of(turbine) == without.of(at) }
+}
+
+test "and exactly as if they were bare towers, in a cluster and with any tables" (seed: u32) {
+  var rng = random.new(seed), scene = Scene.new(), case = random_case(edit rng)
+  if rng.chance(0.5) { case = case.on(with_random_models(edit rng, case.farm)) }
+  case = case.at_first_speeds()
+  stopped = case.switch_some(edit rng, edit scene)
+  towers = case.on(with_bare_towers(case.farm, stopped)).scene([])
+  for turbine in 0..case.farm.turbines.size { expect scene.of(turbine) == towers.of(turbine) }
+}
+
+test "stops that each leave a 50th of the wakes on a turbine leave nothing in the end" {
+  farm = fading_line(F64(each(400..420)))
+  case = Case.of(farm, [Wind { direction: 270.0, speed: 4.0, hours: 1.0 }])
+  var all_but_one = case.scene([1, 2, 3, 4])
+  expect all_but_one.powers() == [0.0, 0.0, 0.0, 0.0, 0.0, 300.0]
+  expect all_but_one.try_switch(case.site, 5)[0] == 300.0 - 200.0
+  expect case.scene([1, 2, 3, 4, 5]).powers() == [200.0, 0.0, 0.0, 0.0, 0.0, 0.0]
+}
+
+// Returns the kW that a switch should cost, from two farms that have no stopped turbine.
+fn Case.loss_with_towers(self, stopped: [Size], chosen: Size) -> Row {
+  next = if stopped.has(chosen) {
+    stopped.filter(each => each != chosen)
+  } else {
+    stopped + [chosen]
+  }
+
+  before = @on(with_bare_towers(@farm, stopped)).scene([])
+  after = @on(with_bare_towers(@farm, next)).scene([])
+  var lost = zeros
+  for slot in before.links.affected {
+    lost = plus(lost, minus(before.nodes[slot].power, after.nodes[slot].power))
+  }
+
+  lost
+}
+
+test "a switch's price is exact at a table's first speed, and else within 0.02 kW" (seed: u32) {
+  var rng = random.new(seed), scene = Scene.new(), case = random_case(edit rng)
+  case.farm.curves = [small_model(), random_model(edit rng, 4.0)]
+  case = case.on(case.farm).at_first_speeds()
+  stopped = case.switch_some(edit rng, edit scene)
+  chosen = Size(rng.below(case.farm.turbines.size))
+  (lost, expected) = (scene.try_switch(case.site, chosen), case.loss_with_towers(stopped, chosen))
+  for k in 0..lanes {
+    expect if k % 2 == 0 { lost[k] == expected[k] } else { lost[k].is_near(expected[k], 0.02) }
+  }
+}
+
+test "it's exact at any speed in a farm whose wakes add up without rounding" (seed: u32) {
+  var rng = random.new(seed), scene = Scene.new()
+  farm = unrounded_farm(edit rng, rng.between(1, 24))
+  case = Case.of(farm, List.filled_by(lanes, k => {
+    Wind { direction: 270.0, speed: 4.0 + F64(k) * rng.float(), hours: 1.0 }
+  }))
+
+  stopped = case.switch_some(edit rng, edit scene)
+  chosen = Size(rng.below(case.farm.turbines.size))
+  expect scene.try_switch(case.site, chosen) == case.loss_with_towers(stopped, chosen)
 }
 
 test "trying a switch gives the same loss as making it, and changes nothing" (seed: u32) {
