@@ -356,8 +356,12 @@ pub fn Distant.sum_into(self, edit casts: [Row], rows: Size) {
   for member in faint { @sum_one_by_one(@block.start + member, edit casts, rows) }
 }
 
+// Less than this share of a sum could be nothing but the rounding of some thousands of wakes.
+const least_left: F32 = 1.0 / 4096.0
+
 // Wakes that were added and taken off again leave some rounding, which the square root of a faint
-// sum would magnify. That's rare, and the members where it could matter are listed in `faint`.
+// sum would magnify, and which is enough to stall a turbine at its table's first speed. That's
+// rare, and the members where it could matter are listed in `faint`.
 simd fn Distant.sum_rows<n>(self, edit casts: [Row], edit faint: List<u32>) {
   start = @block.start
   @crossings[0].sum<n>(edit casts, @shares, (edit rows, member, felt) => {
@@ -371,7 +375,7 @@ simd fn Distant.sum_rows<n>(self, edit casts: [Row], edit faint: List<u32>) {
       entered = own[row]
       var left = zeros
       for k in 0..lanes { left[k] = entered[k] + felt[row][k] }
-      faint_lanes |= masks.bitmask_x16(k => left[k] < entered[k] * entered[k])
+      faint_lanes |= masks.bitmask_x16(k => left[k] < entered[k] * (entered[k] + least_left))
       own[row] = left
     }
 

@@ -1,7 +1,7 @@
 import random
 import ./plain
 import ./samples {
-  farm_at, random_cluster, random_farm, random_winds, three_winds, tolerance, winds_along,
+  curve_of, farm_at, random_cluster, random_farm, random_winds, three_winds, tolerance, winds_along,
   with_random_models,
 }
 
@@ -43,4 +43,46 @@ test "so does it with tables of any shape" (seed: u32) {
   var rng = random.new(seed)
   farm = with_random_models(edit rng, random_cluster(edit rng, rng.between(1, 2), 6))
   expect_plain_energy(farm, winds_along(edit rng, 30))
+}
+
+// A wind that doesn't blow widens the fan by up to 9 degrees.
+fn expect_same_turbines_run(edit rng: random.Rng, farm: Farm, direction: F64, speed: F64) {
+  solution = plain.solve(farm, direction, speed, [])
+  if solution.has_faint_wake() { return }
+
+  winds: List<Wind> = [
+    Wind { direction, speed, hours: 1.0 },
+    Wind { direction: direction + 18.0 * rng.float() - 9.0, speed, hours: 0.0 },
+  ]
+  for turbine, energy in by_turbine(farm, winds) {
+    expect (energy.gross > energy.lost) == (solution.power[turbine] > 0.0)
+  }
+}
+
+test "at a table's first speed, just the same turbines run as in the plain version" (seed: u32) {
+  var rng = random.new(seed)
+  farm = random_cluster(edit rng, rng.between(2, 4), rng.between(16, 20))
+  (direction, speed) = (winds_along(edit rng, 1)[0].direction, [3.0, 4.0][rng.below(2)])
+  expect_same_turbines_run(edit rng, farm, direction, speed)
+}
+
+// Two lines of turbines stand far apart, across the wind. Only one end of the first is running, so
+// much of the second is covered only by the cones of idle turbines, while the others' pass by.
+fn check_behind_idle_turbines(seed: u32) {
+  var rng = random.new(seed)
+  (gap, running) = (10_000.0 + 50_000.0 * rng.float(), rng.between(1, 12))
+  var farm = farm_at(List.filled_by(48, at => {
+    (gap * F64(at / 24) + 3000.0 * rng.float(), 330.0 * F64(at % 24))
+  }))
+
+  farm.curves.push(curve_of([(5.0, 200.0, 0.75), (13.0, 2000.0, 0.75)]))
+  for edit turbine in farm.turbines[running..24] { turbine.model = 1 }
+  direction = 268.0 + 4.0 * rng.float()
+  expect_same_turbines_run(edit rng, farm, direction, 4.0)
+}
+
+test "so do they behind a farm that's partly idle" (seed: u32) { check_behind_idle_turbines(seed) }
+
+test "the rounding of distant wakes that pass by stalls no turbine" {
+  for seed in 0..300 { check_behind_idle_turbines(u32(seed)) }
 }

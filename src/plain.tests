@@ -74,6 +74,12 @@ pub fn solve(farm: Farm, direction: F64, free: F64, stopped: [Size]) -> Solution
   Solution { power, deficits }
 }
 
+// A wake that takes less than a millionth of the wind may or may not stall a turbine that's at its
+// first speed, depending on rounding.
+pub fn Solution.has_faint_wake(self) -> Bool {
+  @deficits.any(deficits => 0.0 < sum_of_squares(deficits).sqrt() < 1e-6)
+}
+
 fn sum_of_squares(values: [F64]) -> F64 { values.sum(value => value * value) }
 
 pub fn gross_energy(farm: Farm, winds: [Wind], turbine: Int) -> F64 {
