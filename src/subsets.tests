@@ -1,8 +1,10 @@
 import random
 import ./batch { Spell, batches_of, energy_of }
 import ./plain
-import ./samples { random_cluster, tolerance, winds_along }
+import ./farm { Farm }
+import ./samples { curve_of, random_cluster, tolerance, winds_along, with_bare_towers }
 import ./site { Site }
+import ./wind { Wind }
 
 test "every set's cost matches the plain version, however few variants are kept" (seed: u32) {
   var rng = random.new(seed)
@@ -25,4 +27,34 @@ test "every set's cost matches the plain version, however few variants are kept"
       expect cost.is_near(plain.stop_cost(farm, winds, stopped), tolerance(winds))
     }
   }
+}
+
+// Every power has to be a whole number, so that the shares add up without rounding.
+fn expect_costs_of_bare_towers(edit rng: random.Rng, farm: Farm, winds: [Wind]) {
+  site = Site.new(farm)
+  batch = batches_of(site, winds.map(wind => Spell { shift: 0, wind }))[0]
+  all = List.filled_by(farm.turbines.size, index => Size(index))
+  turbines = rng.sample(all, 5)
+  var scene = Scene.new(), costs = List.filled(32, 0.0)
+  scene.load(site, batch, batch.fan(site), turbines)
+  for set, share in subset_shares(scene, site.curves, 5, rng.below(300)) {
+    costs[set] = energy_of(share, batch.hours())
+  }
+
+  add_subsets(edit costs)
+  outputs = List.filled_by(32, set => {
+    stopped = [0, 1, 2, 3, 4].filter(job => (set >> job) & 1 == 1).map(job => turbines[job])
+    towers = Site.new(with_bare_towers(farm, stopped))
+    scene.load(towers, batch, batch.fan(towers), all)
+    scene.nodes.sum(node => energy_of(node.power, batch.hours()))
+  })
+
+  expect costs == outputs.map(output => outputs[0] - output)
+}
+
+test "at a table's first speed, a set costs exactly what bare towers would" (seed: u32) {
+  var rng = random.new(seed), farm = random_cluster(edit rng, 2, 6)
+  farm.curves[1] = curve_of([(4.0, 330.0, 1.1), (12.0, 5000.0, 0.7)])
+  winds = winds_along(edit rng, 4).map(wind => Wind { ..wind, speed: 4.0, hours: 1.0 })
+  expect_costs_of_bare_towers(edit rng, farm, winds)
 }
