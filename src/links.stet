@@ -30,6 +30,8 @@ pub fn Links.new() -> Links { Links {} }
 
 // `fan` has to be the batch's.
 pub fn Links.find(edit self, take fan: Fan, turbines: [Size]) {
+  claim @jobs == turbines.map(turbine => @fan.slots[turbine])
+
   var is_affected = fan.marks(turbines)
   for slot in fan.order {
     if is_affected[slot] == 0 and fan.sources_of(slot).any(source => is_affected[source] != 0) {

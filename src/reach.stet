@@ -75,10 +75,13 @@ pub inline fn Reach.affects(self, slot: Size, other: Size) -> Bool {
   bit != no_bit and (@word(slot, bit / 64) >> (bit % 64)) & 1 == 1
 }
 
-// Visits the slots that one affects, from upwind to downwind.
+// Visits a slot, and then the others that it affects, from upwind to downwind.
 pub inline fn Reach.each_affected(self, links: Links, slot: Size, visit: fn(Size)) {
-  for word in Int(@bits[slot]) / 64..links.affected.size.ceil_div(64) {
+  visit(slot)
+  own = Int(@bits[slot])
+  for word in own / 64..links.affected.size.ceil_div(64) {
     var left = @word(slot, word)
+    if word == own / 64 { left &= ~(u64(1) << (own % 64)) }
     while left != 0 {
       visit(links.affected[64 * word + masks.first_set_bit(left)])
       left = masks.clear_first_set_bit(left)

@@ -21,6 +21,20 @@ pub data Node {
   power: Row = zeros,  // in kW
 }
 
+spec fn Node.is_still(self) -> Bool {
+  every k in 0..lanes { @power[k] == 0.0 and @cast[k] == 0.0 }
+}
+
+// All that it takes to run a turbine, once its wakes are added up. `models` is by slot.
+type Conditions { curves: [Curve], models: [u32], free: Row, fastest: F32 }
+
+inline fn Conditions.run(self, slot: Size, felt: Row, is_stopped: Bool) -> Node {
+  claim if is_stopped { result.is_still() }
+
+  (power, cast) = operate(@curves[@models[slot]], slowed(@free, felt), @fastest, is_stopped)
+  Node { felt, cast, power }
+}
+
 // What differs at a turbine in the switch that's being tried.
 type Trial {
   change: Row = zeros,  // in what it feels. This is 0 between switches.
@@ -42,11 +56,18 @@ pub type Scene {
   reach: Reach = Reach.new(),
   has_reach: Bool = false,
 }
+  // A stopped turbine makes neither power nor wake.
+  claim every slot, is_off in @is_stopped {
+    if is_off { slot < @nodes.size and @nodes[slot].is_still() }
+  }
 
 pub fn Scene.new() -> Scene { Scene {} }
 
 // Solves a batch with every turbine running. `fan` has to be the batch's.
 pub fn Scene.load(edit self, site: Site, batch: Batch, take fan: Fan, turbines: [Size]) {
+  claim not @is_stopped.has(true)
+  claim @links.jobs == turbines.map(turbine => @links.fan.slots[turbine])
+
   @links.find(fan, turbines)
   (@free, @fastest) = (batch.speeds, highest(batch.speeds))
   @nodes.grow_to(site.rotors.size, Node {})
@@ -58,6 +79,10 @@ pub fn Scene.load(edit self, site: Site, batch: Batch, take fan: Fan, turbines: 
 // Stops a job's turbine, or starts it if it's stopped. Returns the kW by which the farm's
 // power falls.
 pub fn Scene.switch(edit self, site: Site, job: Size) -> Row {
+  // It's that job's turbine that's switched, and no other.
+  claim @is_stopped
+    == (old @is_stopped).with_item_at(old @links.jobs[job], not old @is_stopped[@links.jobs[job]])
+
   lost = @try_switch(site, job)
   @keep_switch(site.curves, job)
   lost
@@ -65,6 +90,9 @@ pub fn Scene.switch(edit self, site: Site, job: Size) -> Row {
 
 // Returns the same, but leaves the scene as it was.
 pub fn Scene.try_switch(edit self, site: Site, job: Size) -> Row {
+  claim identical(@nodes, old @nodes) and @is_stopped == old @is_stopped
+  claim identical(@links, old @links)
+
   if not @has_reach {
     @reach.find(@links)
     @trials.grow_to(@nodes.size, Trial {})
@@ -77,12 +105,13 @@ pub fn Scene.try_switch(edit self, site: Site, job: Size) -> Row {
 // A rotor's wakes are added in the same order whatever the jobs are, so that a stop's cost doesn't
 // depend even by rounding on what else might be stopped.
 simd fn Scene.solve(edit self, site: Site, batch: Batch) {
-  (models, free, fastest) = (copy @links.fan.models, @free, @fastest)
+  proved require not @is_stopped.has(true)
+
+  models = copy @links.fan.models
+  conditions = Conditions { curves: site.curves, models, free: @free, fastest: @fastest }
   edit nodes = @nodes[..]
   @links.weigh(batch, F32(site.expansion), (slot, sources, weights) => {
-    felt = felt_from(nodes, sources, weights)
-    (power, cast) = operate(site.curves[models[slot]], slowed(free, felt), fastest, false)
-    nodes[slot] = Node { felt, cast, power }
+    nodes[slot] = conditions.run(slot, felt_from(nodes, sources, weights), false)
   })
 }
 
@@ -94,20 +123,33 @@ inline fn felt_from(nodes: [Node], sources: [u32], weights: [Row]) -> Row {
 
 // A stopped turbine adds exactly 0 to each sum, so the rest run just as if it weren't there.
 simd fn Scene.keep_switch(edit self, curves: [Curve], job: Size) {
-  (start, free, fastest, links) = (@links.jobs[job], @free, @fastest, @links)
+  claim before Conditions.run(_, slot, _, is_off) { is_off == (old self).is_off_after(job, slot) }
+
+  (start, links) = (@links.jobs[job], @links)
+  conditions = Conditions { curves, models: links.fan.models, free: @free, fastest: @fastest }
   @is_stopped[start] = not @is_stopped[start]
   edit nodes = @nodes[..]
   @reach.each_affected(links, start, slot => {
     (sources, weights) = links.to(slot)
-    (curve, felt) = (curves[links.fan.models[slot]], felt_from(nodes, sources, weights))
-    (power, cast) = operate(curve, slowed(free, felt), fastest, @is_stopped[slot])
-    nodes[slot] = Node { felt, cast, power }
+    nodes[slot] = conditions.run(slot, felt_from(nodes, sources, weights), @is_stopped[slot])
   })
 }
 
+// Whether a slot's turbine is stopped once a job has been switched.
+spec fn Scene.is_off_after(self, job: Int, slot: Int) -> Bool {
+  was_off = @is_stopped.get(slot) == true
+  if @links.jobs.get(job) is some(own) and own == slot { not was_off } else { was_off }
+}
+
 simd fn Scene.follow(edit self, curves: [Curve], job: Size) -> Row {
-  (start, free, fastest, links, reach) = (@links.jobs[job], @free, @fastest, @links, @reach)
+  // The job's turbine is run, and each that's run is stopped or not just as after the switch.
+  claim any Conditions.run(_, slot, _, _) returned _ { slot == @links.jobs[job] }
+  claim before Conditions.run(_, slot, _, is_off) { is_off == (old self).is_off_after(job, slot) }
+  claim never uses operate except [Conditions.run]
+
+  (start, links, reach) = (@links.jobs[job], @links, @reach)
   (models, weights) = (links.fan.models[..], links.weights[..])
+  conditions = Conditions { curves, models, free: @free, fastest: @fastest }
   nodes = @nodes[..models.size]
   edit trials = @trials[..models.size]
   is_stopped = @is_stopped[..models.size]
@@ -126,16 +168,14 @@ simd fn Scene.follow(edit self, curves: [Curve], job: Size) -> Row {
       }
     }
 
-    is_off = is_stopped[slot] != (slot == start)
-    (power, cast) = operate(curves[models[slot]], slowed(free, felt), fastest, is_off)
-    node = nodes[slot]
+    (node, tried) = (nodes[slot], conditions.run(slot, felt, is_stopped[slot] != (slot == start)))
     var more = zeros
     for k in 0..lanes {
-      lost[k] += node.power[k] - power[k]
-      more[k] = cast[k] - node.cast[k]
+      lost[k] += node.power[k] - tried.power[k]
+      more[k] = tried.cast[k] - node.cast[k]
     }
 
-    trials[slot].cast = cast
+    trials[slot].cast = tried.cast
     for wake in reach.wakes_from(slot) {
       edit trial = trials[wake.target]
       trial.change = plus_product(trial.change, weights[wake.index], more)

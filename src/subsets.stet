@@ -10,8 +10,8 @@ import ./row { Row, lanes, minus, plus, plus_product, zeros }
 import ./scene { Scene }
 
 // A turbine's variants are at `first` and on in a list. They're numbered like sets, with a bit for
-// each of its causes that's `varied`. `own` is the bit of its own job, or 0.
-type Variants { causes: u32 = 0, varied: u32 = 0, own: u32 = 0, first: Size = 0 }
+// each of its causes that's `varied`.
+type Variants { causes: u32 = 0, varied: u32 = 0, first: Size = 0 }
 
 // The kW lost by the turbines that have some causes, for each set of those.
 type Losses = Map<u32, List<Row>>
@@ -25,11 +25,12 @@ pub fn subset_shares(
   crews: Size,
   most_variants: Size,
 ) -> Map<u32, Row> {
+  claim never uses operate except [run_in_set]
+
   links = scene.links
   var slots = List.filled(links.fan.order.size, Variants {})
-  for job, slot in links.jobs { slots[slot].own = u32(1) << job }
   for slot in links.affected {
-    var causes = slots[slot].own
+    var causes = jobs_at(links.jobs, slot)
     for source in links.to(slot).0 { causes |= slots[source].causes }
     slots[slot].causes = causes
   }
@@ -91,19 +92,61 @@ simd fn solve_variants(
 
     // Its own job may be the last cause, and changes nothing that it feels.
     (curve, before) = (curves[scene.links.fan.models[slot]], scene.nodes[slot].power)
+    own_jobs = jobs_at(scene.links.jobs, slot)
+    place: ProofOnly<Size> = proof_only(slot)
     edit lost =
       losses.get_or_insert_by(own.causes, () => List.filled(count_sets(own.causes), zeros))
     (first, is_new) = (Int(variant_of(fixed, own.causes)), fixed & ~own.causes == 0)
     each_variant(own.varied, (variant, set) => {
       if (set | fixed).count_ones() > crews { return }
       speeds = slowed(scene.free, felt[variant & (felt.size - 1)])
-      (power, cast) = operate(curve, speeds, scene.fastest, (set | fixed) & own.own != 0)
+      (power, cast) = run_in_set(scene, curve, speeds, place, own_jobs, set | fixed)
       casts[own.first + variant] = cast
       if is_new {
         lost[first + variant] = plus(lost[first + variant], minus(before, power))
       }
     })
   }
+}
+
+// One of the set's jobs is that of the turbine in this slot.
+spec fn stops(set: u32, jobs: [u32], slot: Int) -> Bool {
+  any job, its_slot in jobs { its_slot == slot and job < 32 and (set >> job) & 1 == 1 }
+}
+
+// Returns the set of the jobs that stop a slot's turbine.
+inline fn jobs_at(jobs: [u32], slot: Size) -> u32 {
+  claim every set: u32 { (set & result != 0) == stops(set, jobs, slot) }
+
+  var found = u32(0)
+  for job, its_slot in jobs {
+    invariant every set: u32 { (set & found != 0) == stops(set, jobs[..job], slot) }
+
+    if its_slot == slot { found |= u32(1) << job }
+  }
+
+  found
+}
+
+// Returns a turbine's power and its wake, when a set of jobs is stopped.
+inline fn run_in_set(
+  scene: Scene,
+  curve: Curve,
+  speeds: Row,
+  slot: ProofOnly<Size>,
+  own_jobs: u32,
+  set: u32,
+) -> (Row, Row) {
+  proved require (set & own_jobs != 0) == stops(set, scene.links.jobs, slot)
+
+  // A turbine that the set stops makes neither power nor wake, and any other runs.
+  claim if stops(set, scene.links.jobs, slot) {
+    every k in 0..lanes { result.0[k] == 0.0 and result.1[k] == 0.0 }
+  } else {
+    identical(result, operate(curve, speeds, scene.fastest, false))
+  }
+
+  operate(curve, speeds, scene.fastest, set & own_jobs != 0)
 }
 
 const no_more = u32.max_value()
