@@ -138,8 +138,22 @@ pub simd fn Distant.turn_to(edit self, fan: Fan, turn: Turn) {
   fan.find_corners(@cones, edit @corners)
 }
 
+// In the wind that was last turned to, no member of the block is upwind of a slot or abreast of it.
+spec fn Distant.is_upwind(self, slot: Int, block: Block) -> Bool {
+  0 <= slot < @places.size
+    and block.end <= @places.size
+    and every member in block.start..block.end { not @places[member].along <= @places[slot].along }
+}
+
 // Lays out the crossings of a block. Returns false if no distant wake reaches it.
 pub simd fn Distant.aim_at(edit self, site: Site, fan: Fan, block: Block) -> Bool {
+  // A turbine never slows one upwind: all that's summed for a block is upwind of the whole of it.
+  claim if result {
+    identical(@block, block) and every crossing in @crossings {
+      every slot in crossing.slots { @is_upwind(slot, block) }
+    }
+  }
+
   if block.horizon == 0 { return false }
 
   @block = block
@@ -151,7 +165,7 @@ pub simd fn Distant.aim_at(edit self, site: Site, fan: Fan, block: Block) -> Boo
   }
 
   front = least_of(members, count, place => place.along)
-  picked = @pick(fan, outline)
+  picked = @pick(fan, outline, front)
   if picked == 0 { return false }
 
   // A cone covers a rotor at any height if it has this much to spare.
@@ -170,10 +184,19 @@ pub simd fn Distant.aim_at(edit self, site: Site, fan: Fan, block: Block) -> Boo
   true
 }
 
-// Returns how many distant cones reach the outline.
-inline fn Distant.pick(edit self, fan: Fan, outline: Keys) -> Size {
+// Returns how many distant cones reach the outline from upwind of the block's front. The horizon is
+// meant to leave no others, but it's set for a whole fan, and this is the wind that blows.
+inline fn Distant.pick(edit self, fan: Fan, outline: Keys, front: F32) -> Size {
+  claim result <= @picked.size
+  claim every slot in @picked[..result] { slot < @places.size and @places[slot].along < front }
+
   var count = 0
   @corners.each_within(0, fan.blocks.size, outline, index => {
+    invariant 0 <= count <= @picked.size
+    invariant every at in 0..count {
+      @picked[at] < @places.size and @places[@picked[at]].along < front
+    }
+
     (from, to) = (fan.blocks[index].start, fan.slot_from(fan.blocks[index], @block.horizon))
     @picked.grow_to(count + to - from, 0)
     @picked_places.grow_to(count + to - from, nothing_there)
@@ -181,8 +204,13 @@ inline fn Distant.pick(edit self, fan: Fan, outline: Keys) -> Size {
     edit found = @picked_places[..]
     places = @places[..]
     @cones.each_within(from, to, outline, slot => {
-      (slots[count], found[count]) = (u32(slot), places[slot])
-      count += 1
+      invariant 0 <= count <= slots.size
+      invariant every at in 0..count { slots[at] < places.size and places[slots[at]].along < front }
+
+      if places[slot].along < front {
+        (slots[count], found[count]) = (u32(slot), places[slot])
+        count += 1
+      }
     })
   })
 
@@ -197,15 +225,22 @@ inline fn Distant.cross(
   spare: F32,
   front: F32,
 ) {
+  // The crossing has only cones that were picked.
+  claim every slot in @crossings[Int(edge)].slots { @picked[..picked].has(slot) }
+  claim identical(@crossings[1 - Int(edge)], old @crossings[1 - Int(edge)])
+
   is_entering = edge is :entering
-  edit crossing = @crossings[if is_entering { 0 } else { 1 }]
+  edit crossing = @crossings[Int(edge)]
   (slots, sources, expansion) = (@picked[..picked], @picked_places[..picked], @expansion)
-  crossing.slots.grow_to(picked, 0)
+  crossing.slots.clear()
+  crossing.slots.extend(slots)
   crossing.sources.grow_to(picked + lanes, nothing_there)
-  edit sorted_slots = crossing.slots[..picked]
+  edit sorted_slots = crossing.slots[..]
   edit sorted = crossing.sources[..picked]
   buckets.find(sources, edit @lows, place => edge.position(place.keys(expansion)))
   @sorter.sort(buckets, @lows[..picked], (at, to) => {
+    invariant every slot in sorted_slots { slots.has(slot) }
+
     (sorted_slots[to], sorted[to]) = (slots[at], sources[at])
   })
 
@@ -345,6 +380,11 @@ inline fn sixth_power(x: F32) -> F32 { (x * x * x) * (x * x * x) }
 // `rows` rows for each slot, which for one beyond the horizon are the squared deficits that it
 // casts.
 pub fn Distant.sum_into(self, edit casts: [Row], rows: Size) {
+  require 1 <= rows <= 4
+
+  // No turbine outside the block is slowed.
+  claim same_outside(casts, old casts, @block.start * rows, @block.end * rows)
+
   var faint = List<u32>()
   match rows {
     1 => @sum_rows<1>(edit casts, edit faint)
@@ -353,7 +393,16 @@ pub fn Distant.sum_into(self, edit casts: [Row], rows: Size) {
     else => @sum_rows<4>(edit casts, edit faint)
   }
 
-  for member in faint { @sum_one_by_one(@block.start + member, edit casts, rows) }
+  for member in faint {
+    invariant same_outside(casts, old casts, @block.start * rows, @block.end * rows)
+
+    @sum_one_by_one(member, edit casts, rows)
+  }
+}
+
+spec fn same_outside(rows: [Row], others: [Row], from: Int, to: Int) -> Bool {
+  rows.size == others.size
+    and every at in 0..rows.size { from <= at < to or identical(rows[at], others[at]) }
 }
 
 // Less than this share of a sum could be nothing but the rounding of some thousands of wakes.
@@ -363,13 +412,16 @@ const least_left: F32 = 1.0 / 4096.0
 // sum would magnify, and which is enough to stall a turbine at its table's first speed. That's
 // rare, and the members where it could matter are listed in `faint`.
 simd fn Distant.sum_rows<n>(self, edit casts: [Row], edit faint: List<u32>) {
-  start = @block.start
+  claim same_outside(casts, old casts, @block.start * n, @block.end * n)
+
+  (from, to) = (@block.start * n, @block.end * n)
   @crossings[0].sum<n>(edit casts, @shares, (edit rows, member, felt) => {
-    for row in 0..n { rows[(start + member) * n..][..n][row] = felt[row] }
+    edit own = rows[from..to][Int(member) * n..][..n]
+    for row in 0..n { own[row] = felt[row] }
   })
 
   @crossings[1].sum<n>(edit casts, @shares, (edit rows, member, felt) => {
-    edit own = rows[(start + member) * n..][..n]
+    edit own = rows[from..to][Int(member) * n..][..n]
     var faint_lanes = u16(0)
     for row in 0..n {
       entered = own[row]
@@ -424,9 +476,11 @@ inline fn Crossing.sum<n>(
   }
 }
 
-simd fn Distant.sum_one_by_one(self, slot: Size, edit casts: [Row], rows: Size) {
-  (entering, target) = (@crossings[0], @places[slot])
-  casts[slot * rows..][..rows].fill(zeros)
+simd fn Distant.sum_one_by_one(self, member: Size, edit casts: [Row], rows: Size) {
+  claim same_outside(casts, old casts, @block.start * rows, @block.end * rows)
+
+  (entering, target) = (@crossings[0], @places[@block.start + member])
+  var felt = [zeros; 4]
   for at in 0..entering.count by lanes {
     sources = entering.sources[at..at + lanes]
     var weights = zeros
@@ -439,9 +493,10 @@ simd fn Distant.sum_one_by_one(self, slot: Size, edit casts: [Row], rows: Size) 
 
     for k, source in entering.slots[at..entering.count].first_items(lanes) {
       for row in 0..rows {
-        felt = scaled_onto(casts[slot * rows + row], weights[k], casts[Int(source) * rows + row])
-        casts[slot * rows + row] = felt
+        felt[row] = scaled_onto(felt[row], weights[k], casts[Int(source) * rows + row])
       }
     }
   }
+
+  casts[@block.start * rows..@block.end * rows][member * rows..][..rows].copy_from(felt[..rows])
 }

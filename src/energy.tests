@@ -1,8 +1,8 @@
 import random
 import ./plain
 import ./samples {
-  curve_of, farm_at, random_cluster, random_farm, random_winds, three_winds, tolerance, winds_along,
-  with_random_models,
+  curve_of, farm_at, random_cluster, random_farm, random_sea, random_winds, with_bare_towers,
+  three_winds, tolerance, winds_along, with_random_models,
 }
 
 test "two turbines lose 200 kW for as long as each is behind the other" {
@@ -45,15 +45,45 @@ test "so does it with tables of any shape" (seed: u32) {
   expect_plain_energy(farm, winds_along(edit rng, 30))
 }
 
-// A wind that doesn't blow widens the fan by up to 9 degrees.
+// An hour of each speed from one direction. A wind that doesn't blow widens their fan by up to 10
+// degrees, and so puts them at its edge.
+fn at_edge_of_fan(edit rng: random.Rng, direction: F64, speeds: [F64]) -> List<Wind> {
+  other = (direction + [-9.99, 9.99, 9.0 * rng.float()][rng.below(3)]).floor_mod(360.0)
+  speeds.map(speed => Wind { direction, speed, hours: 1.0 })
+    + [Wind { direction: other, speed: 8.0, hours: 0.0 }]
+}
+
+test "so does it with farms on every side, at the edge of a fan" (seed: u32) {
+  var rng = random.new(seed)
+  (farm, direction) = (random_sea(edit rng, 4), 360.0 * rng.float())
+  speed = 4.0 + 10.0 * rng.float()
+  expect_plain_energy(farm, at_edge_of_fan(edit rng, direction, [speed]))
+}
+
+test "taking away turbines' wakes changes nothing at all upwind of them" (seed: u32) {
+  var rng = random.new(seed)
+  (farm, direction) = if rng.chance(0.5) {
+    (random_sea(edit rng, 4), 360.0 * rng.float())
+  } else {
+    (random_cluster(edit rng, 3, 20), winds_along(edit rng, 1)[0].direction)
+  }
+
+  // These are below any speed that's skipped, so each takes the same lane in both farms.
+  winds = at_edge_of_fan(edit rng, direction, [4.0, 5.0, 8.0, 11.0])
+  order = List
+    .filled_by(farm.turbines.size, index => Size(index))
+    .sorted_by(index => plain.offsets(farm, direction, 0, index).0)
+  cut = rng.below(order.size)
+  (before, after) =
+    (by_turbine(farm, winds), by_turbine(with_bare_towers(farm, order[cut..]), winds))
+  for turbine in order[..cut] { expect before[turbine] == after[turbine] }
+}
+
 fn expect_same_turbines_run(edit rng: random.Rng, farm: Farm, direction: F64, speed: F64) {
   solution = plain.solve(farm, direction, speed, [])
   if solution.has_faint_wake() { return }
 
-  winds: List<Wind> = [
-    Wind { direction, speed, hours: 1.0 },
-    Wind { direction: direction + 18.0 * rng.float() - 9.0, speed, hours: 0.0 },
-  ]
+  winds = at_edge_of_fan(edit rng, direction, [speed])
   for turbine, energy in by_turbine(farm, winds) {
     expect (energy.gross > energy.lost) == (solution.power[turbine] > 0.0)
   }

@@ -37,6 +37,10 @@ pub inline fn plus_product(sum: Row, a: Row, b: Row) -> Row {
 pub inline fn total(row: Row) -> F32 { fold(row, (x, y) => x + y) }
 
 pub inline fn lowest(row: Row) -> F32 {
+  claim if (every k in 0..lanes { not row[k].is_nan() }) {
+    every k in 0..lanes { result <= row[k] }
+  }
+
   fold(row, (x, y) => if x < y { x } else { y })
 }
 
@@ -46,17 +50,34 @@ pub inline fn highest(row: Row) -> F32 {
 
 // Returns the lowest value among the first `count` items. The list needs room for a row more.
 pub inline fn least_of<T>(items: [T], count: Size, value: fn(T) -> F32) -> F32 {
+  claim every at in 0..count { not value(items[at]) < result }
+
   var least = [F32.infinity(); lanes]
   for at in 0..count by lanes {
-    (row, used) = (items[at..at + lanes], F32(count - at))
-    for k in 0..lanes {
-      own = value(row[k])
-      next = if positions[k] < used { own } else { F32.infinity() }
-      least[k] = if next < least[k] { next } else { least[k] }
-    }
+    invariant every k in 0..lanes { not least[k].is_nan() }
+    invariant every done in 0..min(at, count) { not value(items[done]) < least[done % lanes] }
+
+    least = lower_of(least, items[at..at + lanes], min(count - at, lanes), value)
   }
 
+  prove every at in 0..count { lowest(least) <= least[at % lanes] }
   lowest(least)
+}
+
+// Lowers each of the first `count` lanes to its item's value, if that's lower.
+inline fn lower_of<T>(least: Row, items: [T], count: Int, value: fn(T) -> F32) -> Row {
+  require items.size == lanes, 0 <= count <= lanes
+  claim every k in 0..lanes { least[k].is_nan() or result[k] <= least[k] }
+  claim every k in 0..count { not value(items[k]) < result[k] }
+
+  var lower = zeros
+  for k in 0..lanes {
+    own = value(items[k])
+    next = if positions[k] < F32(count) { own } else { F32.infinity() }
+    lower[k] = if next < least[k] { next } else { least[k] }
+  }
+
+  lower
 }
 
 // Floats are combined in the order that's written, so this goes by halves to stay in vectors.

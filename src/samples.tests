@@ -114,6 +114,30 @@ pub fn random_cluster(edit rng: random.Rng, farms: Size, count: Size) -> Farm {
   cluster
 }
 
+// Long, thin farms that lie at any angle and on every side of each other, with wakes of any width.
+// As the wind turns, one that's off to the side can go from upwind to downwind.
+pub fn random_sea(edit rng: random.Rng, farms: Size) -> Farm {
+  var sea = Farm { ..farm_at([]), curves: [small_model(), large_model()] }
+  sea.expansion = [0.02, 0.075, 0.3, 1.0][rng.below(4)]
+  for farm in 0..farms {
+    (angle, spacing) = (6.3 * rng.float(), 150.0 + 450.0 * rng.float())
+    (east, north) = (12_000.0 * F64(farm % 2), 12_000.0 * F64(farm / 2))
+    for at in -9..9 {
+      model = rng.below(2)
+      sea.turbines.push(Turbine {
+        name: "T{sea.turbines.size}",
+        x: east + spacing * F64(at) * angle.cos(),
+        y: north + spacing * F64(at) * angle.sin(),
+        hub_height: 70.0 + 50.0 * rng.float(),
+        diameter: if model == 0 { 80.0 } else { 126.0 },
+        model,
+      })
+    }
+  }
+
+  sea
+}
+
 // The same farm, with a bare tower for each of these turbines. It has no power or thrust, but
 // leaves the site as it was, so that all else rounds in the same way.
 pub fn with_bare_towers(take farm: Farm, turbines: [Size]) -> Farm {
