@@ -57,6 +57,20 @@ pub type Fan {
   pub readonly widest_turn: Turn,
   middle: F64,
 }
+  // A wake is listed only from a turbine that's solved before the one that it reaches.
+  claim every slot in 0..@starts.size - 1 {
+    every wake in Int(@starts[slot])..Int(@starts[slot + 1]) {
+      is_earlier(@ranks, @sources, wake, slot)
+    }
+  }
+  claim every start in @starts { start <= @sources.size }
+
+spec fn is_earlier(ranks: [u32], sources: [u32], wake: Int, slot: Int) -> Bool {
+  0 <= wake < sources.size
+    and 0 <= slot < ranks.size
+    and sources[wake] < ranks.size
+    and ranks[sources[wake]] < ranks[slot]
+}
 
 pub fn Fan.empty() -> Fan {
   Fan { widest_turn: Turn { cosine: 1.0, sine: 0.0 }, middle: 0.0 }
@@ -121,6 +135,25 @@ pub fn Fan.upwind_of(self, take marks: List<u64>) -> List<u64> {
   marks
 }
 
+// In a wind that's turned this far, the target is upwind of the source. That's by at least a
+// millionth of the way between them, since an offset is only an F32.
+pub spec fn Spot.is_upwind_of(self, source: Spot, turn: Turn) -> Bool {
+  (along, across) = (@along - source.along, @across - source.across)
+  length = along.abs() + across.abs()
+  0.005 <= @radius <= 5000.0
+    and 1e-6 <= length <= 1e9
+    and turn.cosine.abs() <= 1.0
+    and turn.sine.abs() <= 1.0
+    and along * F64(turn.cosine) - across * F64(turn.sine) <= -1e-6 * length
+}
+
+// Rounding never puts such a target behind the source, where a wake could have weight.
+pub proof fn upwind_is_not_behind(target: Spot, source: Spot, turn: Turn) {
+  claim if target.is_upwind_of(source, turn) {
+    turn.apply(target.offset_from(source)).behind <= 0.0
+  }
+}
+
 // The four fields are worked out as one vector.
 pub inline fn Spot.offset_from(self, source: Spot) -> Offset {
   scale = 1.0 / @radius
@@ -133,6 +166,11 @@ pub inline fn Spot.offset_from(self, source: Spot) -> Offset {
 
 // Writes the offsets of the wakes on a slot, and returns how many there are.
 pub inline fn Fan.write_offsets(self, slot: Size, edit offsets: [Offset]) -> Size {
+  claim result == @sources_of(slot).size
+  claim every at, source in @sources_of(slot) {
+    identical(offsets[at], @spots[slot].offset_from(@spots[source]))
+  }
+
   (target, spots, sources) = (@spots[slot], @spots[..], @sources_of(slot))
   for at, edit offset in offsets[..sources.size] { offset = target.offset_from(spots[sources[at]]) }
   sources.size
@@ -170,6 +208,9 @@ pub inline fn Fan.slot_from(self, block: Block, rank: Size) -> Size {
 
 // Gives each turbine its rank and its slot. Returns the site's number for each block.
 fn Fan.lay_out(edit self, site: Site) -> List<Size> {
+  proved require @starts.is_empty()
+  claim @starts.is_empty() and identical(@sources, old @sources)
+
   (sine, cosine) = (@middle.to_radians().sin(), @middle.to_radians().cos())
   count = site.rotors.size
   @spots.grow_to(count, Spot { along: 0.0, across: 0.0, height: 0.0, radius: 0.0 })
@@ -252,6 +293,8 @@ fn Fan.most_weight(self, site: Site, swing: Swing, block: Block, from: Size, to:
 
 // The cones that reach a block are picked out first, and only those are tested against its members.
 simd fn Fan.find_wakes(edit self, site: Site, swing: Swing) {
+  proved require @starts.is_empty() and @sources.is_empty()
+
   var all = Cones.new(), corners = Cones.new(), picked = Cones.new()
   all.fill(@spots.size, slot => {
     spot = @spots[slot]
@@ -287,13 +330,25 @@ simd fn Fan.find_wakes(edit self, site: Site, swing: Swing) {
     outsiders = slots.size
     for slot in block.start..block.end { slots.push(u32(slot)) }
     picked.fill(slots.size, at => all.keys(slots[at]))
-    for member, limit in limits {
-      rank = @ranks[block.start + member]
-      picked.each_within(0, outsiders + member, limit, at => {
-        if @ranks[slots[at]] < rank { @sources.push(slots[at]) }
-      })
-
-      @starts.push(u32(@sources.size))
-    }
+    for member, limit in limits { @list_next_slot(picked, slots[..outsiders + member], limit) }
   }
+}
+
+// Lists the wakes on the next slot, from among the slots whose cones these are.
+inline fn Fan.list_next_slot(edit self, cones: Cones, slots: [u32], limit: Keys) {
+  proved require @starts.last() is some(last) and last == @sources.size
+  claim @starts.last() is some(last) and last == @sources.size
+
+  target = @starts.size - 1
+  rank = @ranks[target]
+  cones.each_within(0, slots.size, limit, at => {
+    invariant (old @sources).is_prefix_of(@sources)
+    invariant every wake in old @sources.size..@sources.size {
+      is_earlier(@ranks, @sources, wake, target)
+    }
+
+    if @ranks[slots[at]] < rank { @sources.push(slots[at]) }
+  })
+
+  @starts.push(u32(@sources.size))
 }

@@ -1,7 +1,8 @@
 import random
+import ./farm { Farm }
 import ./overlap
 import ./plain
-import ./samples { farm_at, random_cluster, random_farm }
+import ./samples { farm_at, random_cluster, random_farm, random_sea }
 
 fn Fan.weight(self, site: Site, direction: F64, source: Size, target: Size) -> F32 {
   offset = @turn_to(direction).apply(@spots[target].offset_from(@spots[source]))
@@ -61,6 +62,40 @@ test "every pair's weight matches the plain version, and only one upwind has any
       expect share.is_near(plain.share_felt(farm, direction, source, target), 2e-6)
       if share > 0.0 {
         expect plain.offsets(farm, direction, source, target).0 > 0.0
+      }
+    }
+  }
+}
+
+test "ranks go from upwind to downwind, and each turbine has its own slot" (seed: u32) {
+  var rng = random.new(seed)
+  farm = random_sea(edit rng, rng.between(1, 4))
+  site = Site.new(farm)
+  middle = 5.0 + 350.0 * rng.float()
+  half = 0.499 * site.widest_fan
+  fan = Fan.new(site, middle - half, middle + half, site.for_each_block(0.0))
+  for turbine, slot in fan.slots { expect fan.turbines[slot] == turbine }
+  for rank, slot in fan.order {
+    expect fan.ranks[slot] == rank
+    if rank == 0 { continue }
+    earlier = fan.turbines[fan.order[rank - 1]]
+    expect plain.offsets(farm, middle, earlier, fan.turbines[slot]).0 > -1e-6
+  }
+}
+
+// This is where a wake comes nearest to going against a fan's order.
+test "two that stand close and nearly abreast never shade against their ranks, in any fan" {
+  (gap, expansion) = (each(80.0, 84.0, 87.5, 88.7, 88.9, 92.0), each(0.05, 1.0))
+  for tenths in -70..=70 {
+    angle = (F64(tenths) / 10.0).to_radians()
+    farm = Farm { ..farm_at([(0.0, 0.0), (gap * angle.sin(), gap * angle.cos())]), expansion }
+    site = Site.new(farm)
+    edges = [270.0 - site.widest_fan / 2.0, 270.0 + site.widest_fan / 2.0]
+    fan = Fan.new(site, edges[0], edges[1], site.for_each_block(0.0))
+    for direction in edges {
+      for (source, target) in [(0, 1), (1, 0)] {
+        is_listed = fan.sources_of(fan.slots[target]).has(fan.slots[source])
+        expect is_listed or plain.share_felt(farm, direction, source, target) < 1e-9
       }
     }
   }

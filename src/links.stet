@@ -98,10 +98,25 @@ fn Turns.new(fan: Fan, batch: Batch, expansion: F32) -> Turns {
   turns
 }
 
+inline fn Turns.of_lane(self, k: Int) -> Turn { Turn { cosine: @cosines[k], sine: @sines[k] } }
+
+spec fn Turns.spares_upwind(self, offset: Offset, weights: Row) -> Bool {
+  every k in 0..lanes {
+    if @of_lane(k).apply(offset).behind <= 0.0 { weights[k] == 0.0 }
+  }
+}
+
 // Each wake is weighed in the cheapest way that suits all its lanes. The offsets are padded.
 simd fn Turns.weigh_all(self, all_offsets: [Offset], edit all_weights: [Row]) {
+  // A turbine never slows one that's upwind of it in a lane's wind, whatever their ranks are.
+  claim every wake, weights in all_weights { @spares_upwind(all_offsets[wake], weights) }
+
   (turns, count, expansion) = (self, all_weights.size, @expansion)
   for at in 0..count by at_once {
+    invariant every wake in 0..min(at, count) {
+      @spares_upwind(all_offsets[wake], all_weights[wake])
+    }
+
     offsets = all_offsets[at..at + at_once]
     edit weights = all_weights[at..min(at + at_once, count)]
     var rooms = [F32(0); at_once], widths = [F32(0); at_once]
@@ -140,15 +155,35 @@ inline fn Turns.weigh(
   edit weights: [Row],
   weight_of: fn(Offset) -> F32,
 ) {
+  proved require weights.size <= offsets.size <= at_once
+  proved require every offset: Offset {
+    if offset.behind <= 0.0 { weight_of(offset) == 0.0 }
+  }
+
+  claim every wake in 0..weights.size {
+    if (chosen >> wake) & 1 == 1 {
+      @spares_upwind(offsets[wake], weights[wake])
+    } else {
+      identical(weights[wake], old weights[wake])
+    }
+  }
+
   var left = chosen
   while left != 0 {
+    invariant left & ~chosen == 0
+    invariant every wake in 0..weights.size {
+      if (chosen >> wake) & 1 == 1 and (left >> wake) & 1 == 0 {
+        @spares_upwind(offsets[wake], weights[wake])
+      } else {
+        identical(weights[wake], old weights[wake])
+      }
+    }
+
     wake = masks.first_set_bit(left)
     left = masks.clear_first_set_bit(left)
     offset = offsets[wake]
     var row = zeros
-    for k in 0..lanes {
-      row[k] = weight_of(Turn { cosine: @cosines[k], sine: @sines[k] }.apply(offset))
-    }
+    for k in 0..lanes { row[k] = weight_of(@of_lane(k).apply(offset)) }
 
     weights[wake] = row
   }

@@ -68,10 +68,26 @@ fn gusts_of(site: Site, winds: [Wind], lossless: Speeds) -> List<Gust> {
   gusts
 }
 
+// The offsets of the wakes on a slot are in their places.
+spec fn has_offsets(offsets: [Offset], fan: Fan, slot: Int) -> Bool {
+  0 <= slot < min(fan.spots.size, fan.starts.size - 1)
+    and every wake in Int(fan.starts[slot])..Int(fan.starts[slot + 1]) {
+      wake < min(offsets.size, fan.sources.size)
+        and fan.sources[wake] < fan.spots.size
+        and identical(offsets[wake], fan.spots[slot].offset_from(fan.spots[fan.sources[wake]]))
+    }
+}
+
 simd fn Sweep.find_offsets(edit self, fan: Fan) {
+  claim every slot in 0..fan.spots.size { has_offsets(@offsets, fan, slot) }
+
   make_room(edit @offsets, fan.sources.size + at_once, abreast)
   make_room(edit @weights, fan.sources.size + at_once, 0.0)
   for slot in 0..fan.spots.size {
+    invariant every done in 0..slot {
+      has_offsets(@offsets, fan, done) and fan.starts[done + 1] <= fan.starts[slot]
+    }
+
     _ = fan.write_offsets(slot, edit @offsets[fan.starts[slot]..])
   }
 }
@@ -127,10 +143,18 @@ simd fn Sweep.most_weight(edit self, fan: Fan, expansion: F32) -> F64 {
 }
 
 simd fn Sweep.weigh(edit self, fan: Fan, turn: Turn, expansion: F32) {
+  // A turbine never slows one that's upwind of it in this wind, whatever their ranks are.
+  claim every wake in 0..fan.sources.size {
+    if turn.apply(@offsets[wake]).behind <= 0.0 { @weights[wake] == 0.0 }
+  }
+
   @weigh_by(fan, offset => overlap.weight(turn.apply(offset), expansion))
 }
 
 inline fn Sweep.weigh_by(edit self, fan: Fan, weight_of: fn(Offset) -> F32) {
+  claim identical(@offsets, old @offsets)
+  claim every wake in 0..fan.sources.size { identical(@weights[wake], weight_of(@offsets[wake])) }
+
   for at in 0..fan.sources.size by at_once {
     offsets = @offsets[at..at + at_once]
     var weights = [F32(0); at_once]
