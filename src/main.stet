@@ -3,7 +3,7 @@ import cli
 import io
 import system
 import ./energy
-import ./farm { Expansion }
+import ./farm { Expansion, Farm }
 import ./input { Invalid }
 import ./planner { TooFewCrews, make_plan }
 import ./report
@@ -53,8 +53,35 @@ fn load_forecast(file: cli.File, width: Width) -> List<Shift> {
   shifts.map(shift => Shift { ..shift, winds: spread(shift.winds, width) })
 }
 
+fn service_plan(farm: Farm, shifts: [Shift], names: [Text]) -> Text {
+  // The plan that's printed stops each requested turbine exactly once, and no other.
+  claim before report.schedule(_, _, plan, _) {
+    every index, turbine in farm.turbines {
+      plan.stops().sum(stopped => stopped.count(each => each == index))
+        == Int(names.has(turbine.name))
+    }
+  }
+
+  // It never needs more crews in a shift than the forecast gives.
+  claim before report.schedule(_, _, plan, _) {
+    plan.stops().size == shifts.size
+      and every index, shift in shifts { plan.stops()[index].size <= shift.crews }
+  }
+
+  claim before report.schedule(its_farm, its_shifts, _, _) {
+    identical(its_farm, farm) and identical(its_shifts, shifts)
+  }
+
+  claim if succeeds { last report.schedule returned table and result == table }
+
+  costed = make_plan(farm, shifts, input.find_turbines(farm, names))
+  report.schedule(farm, shifts, costed.plan, costed.costs)
+}
+
 // Returns what to print.
 fn run(options: Options) -> Text {
+  claim never uses report.schedule except [service_plan]
+
   curves = load(options.curves, text => input.read_curves(text))
   farm = load(options.turbines, text => input.read_farm(text, curves, options.expansion))
   match options.command {
@@ -66,11 +93,7 @@ fn run(options: Options) -> Text {
       shifts = load_forecast(forecast, options.spread)
       report.ranking(farm, shifts, cheapest_stops(farm, shifts, input.find_turbines(farm, names)))
     }
-    :plan(forecast, names) => {
-      shifts = load_forecast(forecast, options.spread)
-      costed = make_plan(farm, shifts, input.find_turbines(farm, names))
-      report.schedule(farm, shifts, costed.plan, costed.costs)
-    }
+    :plan(forecast, names) => service_plan(farm, load_forecast(forecast, options.spread), names)
   }
 }
 

@@ -47,8 +47,38 @@ pub fn Plan.jobs_in(self, shift: Size) -> List<Size> {
   jobs
 }
 
-pub fn Plan.stopped_in(self, shift: Size) -> List<Size> {
-  @jobs_in(shift).map(job => @turbines[job])
+// Returns the turbines that each shift stops.
+pub fn Plan.stops(self) -> List<List<Size>> {
+  claim result.size == @crews.size
+
+  // No shift stops more than its crews can do.
+  claim every shift, stopped in result { stopped.size <= @crews[shift] }
+
+  // A turbine is stopped once for each of its jobs, in that job's shift, and at no other time.
+  claim every turbine: Size {
+    result.sum(stopped => stopped.count(each => each == turbine))
+      == @turbines.count(each => each == turbine)
+  }
+
+  claim every job, shift in @shift_of { result[shift].has(@turbines[job]) }
+
+  var stops = List.filled(@crews.size, List<Size>())
+  for job, shift in @shift_of {
+    invariant stops.size == @crews.size
+    invariant every index, stopped in stops {
+      stopped.size == @shift_of[..job].count(each => each == index)
+    }
+
+    invariant every done in 0..job { stops[@shift_of[done]].has(@turbines[done]) }
+    invariant every turbine: Size {
+      stops.sum(stopped => stopped.count(each => each == turbine))
+        == @turbines[..job].count(each => each == turbine)
+    }
+
+    stops[shift].push(@turbines[job])
+  }
+
+  stops
 }
 
 pub fn Plan.has_free_crew(self, shift: Size) -> Bool {

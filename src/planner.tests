@@ -22,11 +22,11 @@ test "each turbine is stopped once, within the crews, whenever there are enough"
     return
   }
 
-  plan = make_plan(farm, shifts, turbines).plan
+  stops = make_plan(farm, shifts, turbines).plan.stops()
   var stopped = List<Size>()
   for shift, crews in roster {
-    expect plan.stopped_in(shift).size <= crews
-    stopped.append(plan.stopped_in(shift))
+    expect stops[shift].size <= crews
+    stopped.append(stops[shift])
   }
 
   expect stopped.sorted() == turbines.sorted()

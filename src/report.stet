@@ -42,15 +42,46 @@ pub fn ranking(farm: Farm, shifts: [Shift], stops: [Stop]) -> Text {
 }
 
 pub fn schedule(farm: Farm, shifts: [Shift], plan: Plan, costs: [F64]) -> Text {
+  // Between the heading and the total there's a row for each shift, with its own stops and cost.
+  claim before unicode.format_table(rows, _) {
+    rows.size == shifts.size + 2
+      and rows[shifts.size + 1] == ["whole plan", "", number(costs.sum(), 0)]
+      and every index, shift in shifts {
+        rows[index + 1] == shift_row(farm, shift, plan.stops()[index], costs[index])
+      }
+  }
+
+  claim last unicode.format_table returned table and result == table
+
+  stops = plan.stops()
   var rows: List<List<Text>> = [["shift", "crews", "cost kWh", "stop"]]
   for index, shift in shifts {
-    names = plan.stopped_in(index).map(turbine => farm.turbines[turbine].name)
-    listed = if names.is_empty() { "-" } else { names.join(", ") }
-    rows.push([shift.name, "{names.size} of {shift.crews}", number(costs[index], 0), listed])
+    invariant rows.size == index + 1
+    invariant every done in 0..index {
+      rows[done + 1] == shift_row(farm, shifts[done], stops[done], costs[done])
+    }
+
+    rows.push(shift_row(farm, shift, stops[index], costs[index]))
   }
 
   rows.push(["whole plan", "", number(costs.sum(), 0)])
   unicode.format_table(rows, [:left, :right, :right, :left])
+}
+
+fn shift_row(farm: Farm, shift: Shift, stopped: [Size], cost: F64) -> List<Text> {
+  claim result.size == 4 and result[0] == shift.name and result[2] == number(cost, 0)
+  claim result[1] == "{stopped.size} of {shift.crews}"
+
+  // It names each turbine that's stopped, and no other.
+  claim if stopped.size > 0 {
+    result[3] == stopped.map(turbine => farm.turbines[turbine].name).join(", ")
+  } else {
+    result[3] == "-"
+  }
+
+  names = stopped.map(turbine => farm.turbines[turbine].name)
+  listed = if names.is_empty() { "-" } else { names.join(", ") }
+  [shift.name, "{names.size} of {shift.crews}", number(cost, 0), listed]
 }
 
 fn mwh(kwh: F64) -> Text { number(kwh / 1000.0, 1) }
