@@ -1,5 +1,6 @@
 // Finds the cheapest of all plans for a few jobs, by dynamic programming over sets of jobs. A set
 // is a number, in which bit j stands for job j.
+import ./plan { Cost, CostedPlan, Plan }
 import ./scene { fold_batches }
 import ./shift { Shift, batches_in, settled, staffed }
 import ./site { Site }
@@ -14,29 +15,68 @@ const most_variants = 1 << 16
 // The cost of what the crews can't do.
 const impossible = F64.infinity()
 
-// Returns each job's shift, and what each shift then costs. The crews have to be enough.
-pub fn cheapest(site: Site, shifts: [Shift], turbines: [Size]) -> (List<Size>, List<F64>) {
+// The crews have to be enough.
+pub fn cheapest(site: Site, shifts: [Shift], turbines: [Size]) -> CostedPlan {
   require turbines.size <= max_jobs
+  claim result.plan.turbines == turbines and result.plan.crews == shifts.map(shift => shift.crews)
 
-  // Stage s has the least that each set can cost in the first s shifts.
   costs = set_costs(site, shifts, turbines)
-  var stages: List<List<F64>> = [List.filled(1 << turbines.size, impossible)]
+  plan = Plan.checked(turbines, shifts.map(shift => shift.crews), best_shifts(costs, turbines.size))
+    else panic("the exact search keeps within the crews")
+  look_up_costs(plan, costs)
+}
+
+// The set has a bit for each of the jobs, and for no other.
+spec fn is_set_of(set: Int, jobs: [Size]) -> Bool {
+  0 <= set < 1 << max_jobs and every job in 0..max_jobs { ((set >> job) & 1 == 1) == jobs.has(job) }
+}
+
+fn set_of(jobs: [Size]) -> Int {
+  require jobs.all(job => job < max_jobs)
+  claim is_set_of(result, jobs)
+
+  var set = 0
+  for at, job in jobs {
+    invariant is_set_of(set, jobs[..at])
+
+    set |= 1 << job
+  }
+
+  set
+}
+
+// `costs` has the cost of each set in each shift.
+fn look_up_costs(plan: Plan, costs: [List<F64>]) -> CostedPlan {
+  require costs.size == plan.crews.size
+  claim identical(result.plan, plan)
+  claim every shift, cost in result.costs {
+    identical(cost.energy, costs[shift][set_of(cost.jobs)])
+  }
+
+  CostedPlan.new(plan, List.filled_by(costs.size, shift => {
+    jobs = plan.jobs_in(shift)
+    Cost { jobs, energy: costs[shift][set_of(jobs)] }
+  }))
+}
+
+// Returns each job's shift in the plan whose sets cost least.
+fn best_shifts(costs: [List<F64>], jobs: Size) -> List<Size> {
+  // Stage s has the least that each set can cost in the first s shifts.
+  var stages: List<List<F64>> = [List.filled(1 << jobs, impossible)]
   stages[0][0] = 0.0
   for shift, own in costs { stages.push(next_stage(stages[shift], own)) }
 
-  var shift_of = List.filled(turbines.size, Size(0)), left = (1 << turbines.size) - 1
-  var shift_costs = List.filled(shifts.size, 0.0)
-  for shift in reverse 0..shifts.size {
+  var shift_of = List.filled(jobs, Size(0)), left = (1 << jobs) - 1
+  for shift in reverse 0..costs.size {
     last = best_part(left, stages[shift], costs[shift]) else panic("the crews are enough")
     for job, edit its_shift in shift_of {
       if (last >> job) & 1 == 1 { its_shift = shift }
     }
 
-    shift_costs[shift] = costs[shift][last]
     left -= last
   }
 
-  (shift_of, shift_costs)
+  shift_of
 }
 
 // Returns the cost of each set in each shift.

@@ -8,10 +8,10 @@ test "by the plain version, no plan at all is cheaper" (seed: u32) {
   farm = random_farm(edit rng, 5)
   shifts = random_shifts(edit rng, [3, 1, 2])
   turbines: List<Size> = [4, 0, 3, 2]
-  (shift_of, costs) = cheapest(Site.new(farm), shifts, turbines)
-  cost = plain.plan_cost(farm, shifts, turbines, shift_of)
+  costed = cheapest(Site.new(farm), shifts, turbines)
+  cost = plain.plan_cost(farm, shifts, turbines, costed.plan.shift_of)
   slack = shifts.sum(shift => tolerance(shift.winds))
-  expect costs.sum().is_near(cost, slack)
+  expect costed.total().is_near(cost, slack)
   for code in 0..81 {
     rival = List.filled_by(4, job => Size(code / 3.pow(job) % 3))
     if [0, 1, 2].all(shift => rival.count(each => each == shift) <= shifts[shift].crews) {
@@ -23,7 +23,8 @@ test "by the plain version, no plan at all is cheaper" (seed: u32) {
 test "when shifts cost the same, the earliest are used" {
   calm = Shift { name: "day", crews: 2, winds: [Wind { direction: 0.0, speed: 0.0, hours: 8.0 }] }
   farm = farm_at([(0.0, 0.0), (800.0, 0.0), (1600.0, 0.0)])
-  expect cheapest(Site.new(farm), List.filled(4, calm), [0, 1, 2]).0.sorted() == [0, 0, 1]
+  expect cheapest(Site.new(farm), List.filled(4, calm), [0, 1, 2]).plan.shift_of.sorted()
+    == [0, 0, 1]
 }
 
 test "a stage has the least of all splits of each set" (seed: u32) {

@@ -1,8 +1,8 @@
 // Improves a plan by what its stops cost together. Stopping a turbine lets those behind it make
 // more, but only if they aren't stopped too, and costs that are taken one at a time miss that.
-import ./plan { Plan }
+import ./plan { CostedPlan, Plan }
 import ./prices { Prices, reprice }
-import ./shift { Shift, staffed }
+import ./shift { Shift }
 import ./site { Site }
 
 // In kWh. A smaller saving is only rounding.
@@ -11,14 +11,16 @@ const least_saving = 0.01
 // A job goes to another shift. It either takes a free crew, or trades places with a partner.
 type Exchange { job: Size, from: Size, to: Size, partner: Size?, saving: F64 }
 
-// Makes exchanges until none saves anything, and returns what each shift then costs. `solo` has
-// what each job costs by itself, by shift and then by job.
-pub fn improve(edit plan: Plan, site: Site, shifts: [Shift], solo: [List<F64>]) -> List<F64> {
-  claim plan.turbines == old plan.turbines and plan.crews == old plan.crews
+// Makes exchanges until none saves anything. `solo` has what each job costs by itself, by shift and
+// then by job.
+pub fn improve(take plan: Plan, site: Site, shifts: [Shift], solo: [List<F64>]) -> CostedPlan {
+  claim result.plan.turbines == old plan.turbines and result.plan.crews == old plan.crews
 
-  unknown = List.filled(shifts.size, Prices.apart([], []))
-  var prices = reprice(site, shifts, plan, solo, staffed(shifts), unknown)
+  var prices = reprice(site, shifts, plan, solo, solo.map(own => Prices.empty(own)))
   loop {
+    invariant prices.size == plan.crews.size
+    invariant every shift, own in prices { plan.has_just(own.inside, shift) }
+
     // A shift's prices only hold until it changes, so it gets one exchange in each round.
     var next = plan, stale = List<Size>()
     for exchange in worthwhile_exchanges(plan, prices) {
@@ -34,9 +36,12 @@ pub fn improve(edit plan: Plan, site: Site, shifts: [Shift], solo: [List<F64>]) 
 
     // A saving may turn out to have been rounding. Only a round that lowers the total is kept, so
     // no plan comes up twice.
-    costs = prices.map(own => own.cost)
-    prices = reprice(site, shifts, next, solo, stale, prices)
-    if prices.sum(own => own.cost) >= costs.sum() { return costs }
+    costs = prices.map(own => own.cost())
+    prices = reprice(site, shifts, next, solo, prices)
+    if prices.sum(own => own.cost().energy) >= costs.sum(cost => cost.energy) {
+      return CostedPlan.new(plan, costs)
+    }
+
     plan = next
   }
 }

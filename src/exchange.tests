@@ -12,9 +12,10 @@ test "by the plain version, no move or swap would make the result cheaper" (seed
   shifts = random_shifts(edit rng, crews)
 
   draft: List<Size> = [0, 0, 1, 2]
-  var plan = Plan.checked(turbines, crews, draft) else panic("that fits")
+  first = Plan.checked(turbines, crews, draft) else panic("that fits")
   site = Site.new(farm)
-  costs = improve(edit plan, site, shifts, solo_costs(site, shifts, turbines))
+  costed = improve(first, site, shifts, solo_costs(site, shifts, turbines))
+  plan = costed.plan
 
   var rivals: List<List<Size>> = [draft]
   for job in 0..turbines.size {
@@ -33,7 +34,7 @@ test "by the plain version, no move or swap would make the result cheaper" (seed
 
   cost = plain.plan_cost(farm, shifts, turbines, plan.shift_of)
   slack = 0.01 + shifts.sum(shift => tolerance(shift.winds))
-  expect costs.sum().is_near(cost, slack)
+  expect costed.total().is_near(cost, slack)
   for rival in rivals {
     expect cost <= plain.plan_cost(farm, shifts, turbines, rival) + slack
   }

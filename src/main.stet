@@ -55,27 +55,26 @@ fn load_forecast(file: cli.File, width: Width) -> List<Shift> {
 
 fn service_plan(farm: Farm, shifts: [Shift], names: [Text]) -> Text {
   // The plan that's printed stops each requested turbine exactly once, and no other.
-  claim before report.schedule(_, _, plan, _) {
+  claim before report.schedule(_, _, costed) {
     every index, turbine in farm.turbines {
-      plan.stops().sum(stopped => stopped.count(each => each == index))
+      costed.plan.stops().sum(stopped => stopped.count(each => each == index))
         == Int(names.has(turbine.name))
     }
   }
 
   // It never needs more crews in a shift than the forecast gives.
-  claim before report.schedule(_, _, plan, _) {
-    plan.stops().size == shifts.size
-      and every index, shift in shifts { plan.stops()[index].size <= shift.crews }
+  claim before report.schedule(_, _, costed) {
+    costed.plan.stops().size == shifts.size
+      and every index, shift in shifts { costed.plan.stops()[index].size <= shift.crews }
   }
 
-  claim before report.schedule(its_farm, its_shifts, _, _) {
+  claim before report.schedule(its_farm, its_shifts, _) {
     identical(its_farm, farm) and identical(its_shifts, shifts)
   }
 
   claim if succeeds { last report.schedule returned table and result == table }
 
-  costed = make_plan(farm, shifts, input.find_turbines(farm, names))
-  report.schedule(farm, shifts, costed.plan, costed.costs)
+  report.schedule(farm, shifts, make_plan(farm, shifts, input.find_turbines(farm, names)))
 }
 
 // Returns what to print.

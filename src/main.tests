@@ -1,6 +1,9 @@
 // These run the real main on a simulated machine, with figures that were worked by hand. In a wind
 // of 8 m/s each turbine makes 1,000 kW, or 800 kW when it's behind the other.
+import random
 import server/scenarios { CommandResult, run_command, write_file }
+import ./plain
+import ./samples { random_farm, random_winds, tolerance, with_random_models }
 
 const turbines = "name,x_m,y_m,hub_height_m,diameter_m,model\nWest,0,0,70,80,a\nEast,800,0,70,80,a"
 const curves = "model,speed_mps,power_kw,thrust_coefficient\na,4,200,0.75\na,13,2000,0.75"
@@ -104,6 +107,51 @@ test "plan lists every shift, and stops each named turbine once" with scenarios 
       "whole plan            18,000",
     ])
   })
+}
+
+fn cells_of(row: Str) -> List<Str> {
+  row.split_text("  ").map(cell => cell.trim()).filter(cell => not cell.is_empty())
+}
+
+fn kwh_in(cell: Str) -> F64 { cell.replace(",", "").to_float() else panic("it's a number") }
+
+test "each printed row costs what the plain version says of the turbines that it names" (
+  seed: u32,
+) {
+  var rng = random.new(seed), farm = random_farm(edit rng, 18)
+  if rng.chance(0.5) { farm = with_random_models(edit rng, farm) }
+
+  // Shifts with much the same winds give the search for more than 12 something to exchange.
+  winds = random_winds(edit rng, 2)
+  shifts = List.filled_by(5, index => Shift {
+    name: "S{index}",
+    crews: [5, 0, 6, 1, 6][index],
+    winds: winds.map(wind => Wind { ..wind, speed: 7.0 + rng.float() }),
+  })
+
+  names = rng.sample(farm.turbines.map(turbine => turbine.name), each(6, 16))
+  output = service_plan(farm, shifts, names + names[..2])
+  rows = output.lines().map(row => cells_of(row))
+  expect rows.size == shifts.size + 2
+
+  var named = List<Text>(), total = 0.0
+  for index, shift in shifts {
+    [name, crews, cost, list] = rows[index + 1] else panic("a shift's row has four cells")
+    own: List<Text> = if list == "-" { [] } else { list.split_text(", ").map(each => "{each}") }
+    expect name == shift.name and crews == "{own.size} of {shift.crews}" and own.size <= shift.crews
+
+    stopped = own.map(each => {
+      Size(farm.turbines.find_where(turbine => turbine.name == each) else panic("it's in the farm"))
+    })
+
+    expected = plain.stop_cost(farm, shift.winds, stopped)
+    expect kwh_in(cost).is_near(expected, 0.5 + tolerance(winds))
+    named.append(own)
+    total += expected
+  }
+
+  expect named.sorted() == names.sorted()
+  expect kwh_in(rows[shifts.size + 1][1]).is_near(total, 0.5 + 4.0 * tolerance(winds))
 }
 
 test "with too few crews there's no plan, and the exit code is 1" with scenarios {

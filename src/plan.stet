@@ -30,13 +30,12 @@ pub fn Plan.checked(turbines: [Size], crews: [Size], shift_of: [Size]) -> Plan? 
 pub fn Plan.jobs_in(self, shift: Size) -> List<Size> {
   require shift < @crews.size
   claim result.size <= @crews[shift]
-  claim every job, its_shift in @shift_of {
-    result.count(each => each == job) == Int(its_shift == shift)
-  }
+  claim @has_just(result, shift)
 
   var jobs = List<Size>()
   for job, its_shift in @shift_of {
     invariant jobs.size == @shift_of[..job].count(each => each == shift)
+    invariant every other in jobs { other < job }
     invariant every other, others_shift in @shift_of {
       jobs.count(each => each == other) == Int(other < job and others_shift == shift)
     }
@@ -92,3 +91,28 @@ pub fn Plan.move_job(edit self, job: Size, shift: Size) {
 }
 
 pub fn Plan.swap_jobs(edit self, job: Size, other: Size) { @shift_of.swap(job, other) }
+
+// What it costs to stop some jobs together in a shift, in kWh.
+pub data Cost { jobs: List<Size>, energy: F64 }
+
+pub type CostedPlan { pub readonly plan: Plan, pub readonly costs: List<Cost> }
+  claim @plan.is_costed_by(@costs)
+
+pub fn CostedPlan.new(take plan: Plan, take costs: List<Cost>) -> CostedPlan {
+  proved require plan.is_costed_by(costs)
+
+  CostedPlan { plan, costs }
+}
+
+pub fn CostedPlan.total(self) -> F64 { @costs.sum(cost => cost.energy) }
+
+// There's a cost for each shift, and it was found for just the jobs that the plan has there.
+pub spec fn Plan.is_costed_by(self, costs: [Cost]) -> Bool {
+  costs.size == @crews.size and every shift, cost in costs { @has_just(cost.jobs, shift) }
+}
+
+pub spec fn Plan.has_just(self, jobs: [Size], shift: Int) -> Bool {
+  (every job in jobs { job < @shift_of.size }) and every job, its_shift in @shift_of {
+    jobs.count(each => each == job) == Int(its_shift == shift)
+  }
+}

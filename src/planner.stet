@@ -3,7 +3,7 @@ import graph
 import ./exact
 import ./exchange
 import ./farm { Farm }
-import ./plan { Plan }
+import ./plan { CostedPlan, Plan }
 import ./shift { Shift, solo_costs }
 import ./site { Site }
 
@@ -11,9 +11,6 @@ pub data TooFewCrews { needed: Size, available: i128 }
 
 // The flow solver takes whole numbers, so the range of the costs is cut into this many steps.
 const cost_steps = 1e9
-
-// `costs` has what the plan costs in each shift, in kWh.
-pub data CostedPlan { plan: Plan, costs: List<F64> }
 
 pub fn make_plan(farm: Farm, shifts: [Shift], turbines: [Size]) -> CostedPlan {
   // A plan is refused only if the crews can't do all the work.
@@ -25,21 +22,14 @@ pub fn make_plan(farm: Farm, shifts: [Shift], turbines: [Size]) -> CostedPlan {
   available = shifts.sum(shift => i128(shift.crews))
   if turbines.size > available { fail TooFewCrews { needed: turbines.size, available } }
 
-  crews = shifts.map(shift => shift.crews)
   site = Site.new(farm)
-  if turbines.size <= exact.max_jobs {
-    (shift_of, costs) = exact.cheapest(site, shifts, turbines)
-    plan =
-      Plan.checked(turbines, crews, shift_of) else panic("the exact search keeps within the crews")
-    return CostedPlan { plan, costs }
-  }
+  if turbines.size <= exact.max_jobs { return exact.cheapest(site, shifts, turbines) }
 
   // This draft would be the best plan if stops didn't affect each other.
-  solo = solo_costs(site, shifts, turbines)
-  var plan = Plan.checked(turbines, crews, cheapest_assignment(turbines.size, crews, solo))
+  (crews, solo) = (shifts.map(shift => shift.crews), solo_costs(site, shifts, turbines))
+  draft = Plan.checked(turbines, crews, cheapest_assignment(turbines.size, crews, solo))
     else panic("a full flow gives each job one crew")
-  costs = exchange.improve(edit plan, site, shifts, solo)
-  CostedPlan { plan, costs }
+  exchange.improve(draft, site, shifts, solo)
 }
 
 // Returns each job's shift in the assignment with the lowest sum of `costs[shift][job]`. It's a

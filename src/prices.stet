@@ -3,22 +3,18 @@
 // Two stops cost the sum of their own costs, unless some turbine is affected by both. In any one
 // wind that's rare, so only those stops are solved together.
 import ./batch { Batch, energy_of }
-import ./plan { Plan }
+import ./plan { Cost, Plan }
 import ./scene { Scene, fold_batches }
 import ./shift { Shift, batches_in }
 import ./site { Site }
 
-// Costs are in kWh. `inside` has the shift's jobs, which cost `cost`, and `leaving` has how much
-// each one's leaving adds to that. For each job of the plan, `joining` has how much its joining
-// adds, and `swapping[place][job]` has how much more it adds if the one at that place inside has
-// left.
-pub type Prices {
-  pub readonly inside: List<Size>,
-  pub readonly cost: F64 = 0.0,
-  leaving: List<F64>,
-  joining: List<F64>,
-  swapping: List<List<F64>>,
-}
+// A shift's prices hold for as long as its jobs are those `inside`.
+pub type Prices { pub readonly inside: List<Size>, totals: Totals }
+
+// Costs are in kWh. The shift's jobs cost `cost`, and `leaving` has how much each one's leaving
+// adds to that. For each job of the plan, `joining` has how much its joining adds, and
+// `swapping[place][job]` has how much more it adds if the one at that place inside has left.
+type Totals { cost: F64 = 0.0, leaving: List<F64>, joining: List<F64>, swapping: List<List<F64>> }
 
 // What one batch adds to a shift's prices. `joining` has a job and how much more it adds than it
 // would alone, and `swapping` has a place, a job and how much more it adds then.
@@ -29,51 +25,78 @@ type Found {
   swapping: List<(Size, Size, F64)> = [],
 }
 
-// `solo` has each job's cost by itself. These are the prices if no stops affect each other.
-pub fn Prices.apart(take inside: List<Size>, solo: [F64]) -> Prices {
-  Prices {
-    leaving: List.filled(inside.size, 0.0),
+// `solo` has each job's cost by itself. These are the totals if no stops affect each other.
+fn Totals.apart(inside: Size, solo: [F64]) -> Totals {
+  Totals {
+    leaving: List.filled(inside, 0.0),
     joining: solo,
-    swapping: List.filled(inside.size, List.filled(solo.size, 0.0)),
-    inside,
+    swapping: List.filled(inside, List.filled(solo.size, 0.0)),
   }
 }
+
+// The prices of a shift that has no jobs.
+pub fn Prices.empty(solo: [F64]) -> Prices { Prices { inside: [], totals: Totals.apart(0, solo) } }
+
+pub fn Prices.cost(self) -> Cost { Cost { jobs: @inside, energy: @totals.cost } }
 
 // Returns how much the cost rises if the job at one place inside leaves, and a job from outside
 // joins.
 pub fn Prices.rise(self, leaving: Size?, joining: Size?) -> F64 {
   match (leaving, joining) {
     (none, none) => 0.0
-    (some(place), none) => @leaving[place]
-    (none, some(job)) => @joining[job]
-    (some(place), some(job)) => @leaving[place] + @joining[job] + @swapping[place][job]
+    (some(place), none) => @totals.leaving[place]
+    (none, some(job)) => @totals.joining[job]
+    (some(place), some(job)) =>
+      @totals.leaving[place] + @totals.joining[job] + @totals.swapping[place][job]
   }
 }
 
-// Works out the prices of some of the shifts again. `solo` is by shift and then by job.
+// Works out the prices again for each shift whose jobs have changed. `solo` is by shift and then by
+// job.
 pub fn reprice(
   site: Site,
   shifts: [Shift],
   plan: Plan,
   solo: [List<F64>],
-  stale: [Size],
   take prices: List<Prices>,
 ) -> List<Prices> {
-  for shift in stale {
-    prices[shift] = Prices.apart(plan.jobs_in(shift), solo[shift])
+  require prices.size == plan.crews.size
+
+  // No shift is left with the prices of jobs that it no longer has.
+  claim result.size == plan.crews.size
+  claim every shift, own in result { plan.has_just(own.inside, shift) }
+
+  insides = List.filled_by(prices.size, shift => plan.jobs_in(shift))
+  var blank = Map<Size, Totals>(), batches = List<Batch>()
+  for shift, inside in insides {
+    if inside == prices[shift].inside { continue }
+    blank[shift] = Totals.apart(inside.size, solo[shift])
+    if not inside.is_empty() { batches.append(batches_in(site, shifts, [shift])) }
   }
 
-  insides = prices.map(own => own.inside)
-  busy = stale.filter(shift => not insides[shift].is_empty())
-  fold_batches(
-    busy.flat_map(shift => batches_in(site, shifts, [shift])),
-    prices,
+  var fresh = fold_batches(
+    batches,
+    blank,
     (edit scene, batch) => in_one_batch(site, batch, plan, insides[batch.shift()], edit scene),
-    (edit all, batch, found) => all[batch.shift()].add(found),
+    (edit all, batch, found) => {
+      edit totals = all.get(batch.shift()) else panic("only stale shifts have batches")
+      totals.add(found)
+    },
   )
+
+  for shift, inside in insides {
+    invariant prices.size == insides.size
+    invariant every done in 0..shift { prices[done].inside == insides[done] }
+
+    if inside == prices[shift].inside { continue }
+    totals = fresh.swap_remove(shift) else panic("each stale shift has totals")
+    prices[shift] = Prices { inside, totals }
+  }
+
+  prices
 }
 
-fn Prices.add(edit self, found: Found) {
+fn Totals.add(edit self, found: Found) {
   @cost += found.cost
   for place, cost in found.leaving { @leaving[place] += cost }
   for (job, cost) in found.joining { @joining[job] += cost }

@@ -12,8 +12,8 @@ fn set_costs(site: Site, shifts: [Shift], sets: [List<Size>]) -> List<F64> {
   shift_of = all.flat_map(shift => List.filled(crews[shift], shift))
   plan = Plan.checked(turbines, crews, shift_of) else panic("that fits")
   solo = List.filled(shifts.size, List.filled(turbines.size, 0.0))
-  unknown = List.filled(shifts.size, Prices.apart([], []))
-  reprice(site, shifts, plan, solo, all, unknown).map(own => own.cost)
+  reprice(site, shifts, plan, solo, solo.map(own => Prices.empty(own)))
+    .map(own => own.cost().energy)
 }
 
 test "stopping the front turbine gives its wake back, unless the one behind is stopped too" {
@@ -57,8 +57,8 @@ test "the price of every change matches the plain version" (seed: u32) {
   turbines = rng.sample(List.filled_by(10, index => Size(index)), 6)
   plan = Plan.checked(turbines, [3, 3], [0, 1, 1, 0, 1, 0]) else panic("that fits")
   site = Site.new(farm)
-  unknown = List.filled(2, Prices.apart([], []))
-  prices = reprice(site, shifts, plan, solo_costs(site, shifts, turbines), [0], unknown)[0]
+  solo = solo_costs(site, shifts, turbines)
+  prices = reprice(site, shifts, plan, solo, solo.map(own => Prices.empty(own)))[0]
 
   for leaving in [none, some(Size(0)), some(1), some(2)] {
     for joining in [none, some(Size(1)), some(2), some(4)] {
@@ -66,7 +66,10 @@ test "the price of every change matches the plain version" (seed: u32) {
       if leaving is some(place) { _ = jobs.remove(place) }
       if joining is some(job) { jobs.push(job) }
       cost = plain.stop_cost(farm, shifts[0].winds, jobs.map(job => turbines[job]))
-      expect (prices.cost + prices.rise(leaving, joining)).is_near(cost, tolerance(shifts[0].winds))
+      expect (prices.cost().energy + prices.rise(leaving, joining)).is_near(
+        cost,
+        tolerance(shifts[0].winds),
+      )
     }
   }
 }

@@ -2,7 +2,7 @@
 import unicode
 import ./energy { Energy }
 import ./farm { Farm }
-import ./plan { Plan }
+import ./plan { CostedPlan }
 import ./shading { Pair }
 import ./shift { Shift, Stop }
 
@@ -41,30 +41,31 @@ pub fn ranking(farm: Farm, shifts: [Shift], stops: [Stop]) -> Text {
   unicode.format_table(rows, [:left, :left, :right])
 }
 
-pub fn schedule(farm: Farm, shifts: [Shift], plan: Plan, costs: [F64]) -> Text {
+pub fn schedule(farm: Farm, shifts: [Shift], costed: CostedPlan) -> Text {
   // Between the heading and the total there's a row for each shift, with its own stops and cost.
   claim before unicode.format_table(rows, _) {
     rows.size == shifts.size + 2
-      and rows[shifts.size + 1] == ["whole plan", "", number(costs.sum(), 0)]
+      and rows[shifts.size + 1] == ["whole plan", "", number(costed.total(), 0)]
       and every index, shift in shifts {
-        rows[index + 1] == shift_row(farm, shift, plan.stops()[index], costs[index])
+        rows[index + 1]
+          == shift_row(farm, shift, costed.plan.stops()[index], costed.costs[index].energy)
       }
   }
 
   claim last unicode.format_table returned table and result == table
 
-  stops = plan.stops()
+  stops = costed.plan.stops()
   var rows: List<List<Text>> = [["shift", "crews", "cost kWh", "stop"]]
   for index, shift in shifts {
     invariant rows.size == index + 1
     invariant every done in 0..index {
-      rows[done + 1] == shift_row(farm, shifts[done], stops[done], costs[done])
+      rows[done + 1] == shift_row(farm, shifts[done], stops[done], costed.costs[done].energy)
     }
 
-    rows.push(shift_row(farm, shift, stops[index], costs[index]))
+    rows.push(shift_row(farm, shift, stops[index], costed.costs[index].energy))
   }
 
-  rows.push(["whole plan", "", number(costs.sum(), 0)])
+  rows.push(["whole plan", "", number(costed.total(), 0)])
   unicode.format_table(rows, [:left, :right, :right, :left])
 }
 
