@@ -42,3 +42,12 @@ awk 'BEGIN { for (i = 0; i < 128; i++) print "T" i }' | sort > requested
 wakes plan forecast.csv $(cat requested) > out
 tr -s ' ,' '\n\n' < out | grep '^T' | sort | diff requested -
 awk 'gsub(/T/, "T") > 5 { exit 1 }' out
+
+# In tests the cores take turns. Here they overlap, and have to print just what one core does.
+if command -v taskset > /dev/null; then
+  core=$(taskset -cp $$ | sed 's/.*: //; s/[,-].*//')
+  for job in "losses rose.csv --spread 30" "plan forecast.csv $(cat requested)"; do
+    wakes $job > out
+    taskset -c "$core" "$PROGRAM" -t turbines.csv -c curves.csv $job | diff out -
+  done
+fi
