@@ -32,7 +32,7 @@ spec fn is_set_of(set: Int, jobs: [Size]) -> Bool {
 }
 
 fn set_of(jobs: [Size]) -> Int {
-  require jobs.all(job => job < max_jobs)
+  proved require every job in jobs { job < max_jobs }
   claim is_set_of(result, jobs)
 
   var set = 0
@@ -47,7 +47,7 @@ fn set_of(jobs: [Size]) -> Int {
 
 // `costs` has the cost of each set in each shift.
 fn look_up_costs(plan: Plan, costs: [List<F64>]) -> CostedPlan {
-  require costs.size == plan.crews.size
+  require costs.size == plan.crews.size, plan.turbines.size <= max_jobs
   claim identical(result.plan, plan)
   claim every shift, cost in result.costs {
     identical(cost.energy, costs[shift][set_of(cost.jobs)])
