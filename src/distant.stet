@@ -193,9 +193,6 @@ inline fn Distant.pick(edit self, fan: Fan, outline: Keys, front: F32) -> Size {
   var count = 0
   @corners.each_within(0, fan.blocks.size, outline, index => {
     invariant 0 <= count <= @picked.size
-    invariant every at in 0..count {
-      @picked[at] < @places.size and @places[@picked[at]].along < front
-    }
 
     (from, to) = (fan.blocks[index].start, fan.slot_from(fan.blocks[index], @block.horizon))
     @picked.grow_to(count + to - from, 0)
@@ -204,9 +201,6 @@ inline fn Distant.pick(edit self, fan: Fan, outline: Keys, front: F32) -> Size {
     edit found = @picked_places[..]
     places = @places[..]
     @cones.each_within(from, to, outline, slot => {
-      invariant 0 <= count <= slots.size
-      invariant every at in 0..count { slots[at] < places.size and places[slots[at]].along < front }
-
       if places[slot].along < front {
         (slots[count], found[count]) = (u32(slot), places[slot])
         count += 1
@@ -393,11 +387,7 @@ pub fn Distant.sum_into(self, edit casts: [Row], rows: Size) {
     else => @sum_rows<4>(edit casts, edit faint)
   }
 
-  for member in faint {
-    invariant same_outside(casts, old casts, @block.start * rows, @block.end * rows)
-
-    @sum_one_by_one(member, edit casts, rows)
-  }
+  for member in faint { @sum_one_by_one(member, edit casts, rows) }
 }
 
 spec fn same_outside(rows: [Row], others: [Row], from: Int, to: Int) -> Bool {

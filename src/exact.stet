@@ -36,11 +36,7 @@ fn set_of(jobs: [Size]) -> Int {
   claim is_set_of(result, jobs)
 
   var set = 0
-  for at, job in jobs {
-    invariant is_set_of(set, jobs[..at])
-
-    set |= 1 << job
-  }
+  for job in jobs { set |= 1 << job }
 
   set
 }

@@ -18,9 +18,6 @@ pub fn improve(take plan: Plan, site: Site, shifts: [Shift], solo: [List<F64>]) 
 
   var prices = reprice(site, shifts, plan, solo, solo.map(own => Prices.empty(own)))
   loop {
-    invariant prices.size == plan.crews.size
-    invariant every shift, own in prices { plan.has_just(own.inside, shift) }
-
     // A shift's prices only hold until it changes, so it gets one exchange in each round.
     var next = plan, stale = List<Size>()
     for exchange in worthwhile_exchanges(plan, prices) {

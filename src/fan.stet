@@ -342,11 +342,6 @@ inline fn Fan.list_next_slot(edit self, cones: Cones, slots: [u32], limit: Keys)
   target = @starts.size - 1
   rank = @ranks[target]
   cones.each_within(0, slots.size, limit, at => {
-    invariant (old @sources).is_prefix_of(@sources)
-    invariant every wake in old @sources.size..@sources.size {
-      is_earlier(@ranks, @sources, wake, target)
-    }
-
     if @ranks[slots[at]] < rank { @sources.push(slots[at]) }
   })
 

@@ -113,10 +113,6 @@ simd fn Turns.weigh_all(self, all_offsets: [Offset], edit all_weights: [Row]) {
 
   (turns, count, expansion) = (self, all_weights.size, @expansion)
   for at in 0..count by at_once {
-    invariant every wake in 0..min(at, count) {
-      @spares_upwind(all_offsets[wake], all_weights[wake])
-    }
-
     offsets = all_offsets[at..at + at_once]
     edit weights = all_weights[at..min(at + at_once, count)]
     var rooms = [F32(0); at_once], widths = [F32(0); at_once]

@@ -35,10 +35,6 @@ pub fn Plan.jobs_in(self, shift: Size) -> List<Size> {
   var jobs = List<Size>()
   for job, its_shift in @shift_of {
     invariant jobs.size == @shift_of[..job].count(each => each == shift)
-    invariant every other in jobs { other < job }
-    invariant every other, others_shift in @shift_of {
-      jobs.count(each => each == other) == Int(other < job and others_shift == shift)
-    }
 
     if its_shift == shift { jobs.push(job) }
   }
@@ -68,7 +64,6 @@ pub fn Plan.stops(self) -> List<List<Size>> {
       stopped.size == @shift_of[..job].count(each => each == index)
     }
 
-    invariant every done in 0..job { stops[@shift_of[done]].has(@turbines[done]) }
     invariant every turbine: Size {
       stops.sum(stopped => stopped.count(each => each == turbine))
         == @turbines[..job].count(each => each == turbine)

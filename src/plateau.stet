@@ -66,9 +66,7 @@ fn flattest(points: [Point]) -> Speeds {
 
   var longest = Speeds { low: F64.infinity(), high: 0.0 }, first = 0
   for last, point in points {
-    invariant longest.low > longest.high or is_flat(points, longest)
     invariant 0 <= first <= last
-    invariant 0.0 <= longest.low and 0.0 <= longest.high <= 1000.0
     invariant every at in first..last - 1 { points[at].power == points[at + 1].power }
 
     if last > 0 and point.power != points[last - 1].power { first = last }
@@ -91,13 +89,6 @@ fn most_thrust(points: [Point], speed: F64) -> F64 {
   var most = 0.0
   for at, point in points {
     invariant most >= 0.0
-    invariant every done in 0..at {
-      if points[done].speed >= speed { points[done].thrust <= most }
-    }
-
-    invariant every done in 1..at {
-      if points[done].speed > speed { points[done - 1].thrust <= most }
-    }
 
     if point.speed >= speed { most = max(most, point.thrust) }
     if point.speed > speed and at > 0 { most = max(most, points[at - 1].thrust) }

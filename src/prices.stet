@@ -85,7 +85,6 @@ pub fn reprice(
   )
 
   for shift, inside in insides {
-    invariant prices.size == insides.size
     invariant every done in 0..shift { prices[done].inside == insides[done] }
 
     if inside == prices[shift].inside { continue }

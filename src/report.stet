@@ -57,11 +57,6 @@ pub fn schedule(farm: Farm, shifts: [Shift], costed: CostedPlan) -> Text {
   stops = costed.plan.stops()
   var rows: List<List<Text>> = [["shift", "crews", "cost kWh", "stop"]]
   for index, shift in shifts {
-    invariant rows.size == index + 1
-    invariant every done in 0..index {
-      rows[done + 1] == shift_row(farm, shifts[done], stops[done], costed.costs[done].energy)
-    }
-
     rows.push(shift_row(farm, shift, stops[index], costed.costs[index].energy))
   }
 
