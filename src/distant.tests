@@ -1,6 +1,7 @@
 import random
+import ./farm { Farm }
 import ./plain
-import ./samples { random_cluster }
+import ./samples { farm_at, random_cluster }
 
 // Returns how many of the turbines felt a distant wake.
 fn expect_plain_deficits(seed: u32, farms: Size) -> Int {
@@ -45,4 +46,34 @@ test "so do those of many farms" {
 
 test "a faint wake isn't lost in the rounding of strong ones that pass by" {
   _ = expect_plain_deficits(3_263_327_233, 3)
+}
+
+// `pick` would pass over a distant wake that came from beside a block, so there mustn't be one.
+// This farm has no gaps between its blocks, and so has turbines right up to each horizon.
+test "at a fan's edges, a distant wake is already wide when it reaches a block's front" (
+  seed: u32,
+) {
+  var rng = random.new(seed)
+  places = List.filled_by(100, at => {
+    (1500.0 * (F64(at % 10) + 0.9 * rng.float()), 1500.0 * (F64(at / 10) + 0.9 * rng.float()))
+  })
+
+  farm = Farm { ..farm_at(places), expansion: [0.075, 0.3, 1.0][rng.below(3)] }
+  (site, first) = (Site.new(farm), 350.0 * rng.float())
+  fan = Fan.new(site, first, first + 9.99, site.for_each_block(0.0))
+  direction = first + [0.0, 9.99][rng.below(2)]
+  for block in fan.blocks {
+    members = fan.turbines[block.start..block.end]
+    for slot in fan.order[..block.horizon] {
+      source = fan.turbines[slot]
+      if members.all(member => plain.share_felt(farm, direction, source, member) == 0.0) {
+        continue
+      }
+
+      for member in members {
+        cone = 40.0 + farm.expansion * plain.offsets(farm, direction, source, member).0
+        expect cone >= block.least_cone
+      }
+    }
+  }
 }
