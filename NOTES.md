@@ -12,7 +12,7 @@
 
 ## Rules that must always hold
 1. A turbine never slows one upwind of it.
-2. A stopped turbine makes neither power nor wake.
+2. A stopped turbine makes neither power nor wake, so the rest run as if it weren't there.
 3. The figures match those of a plain version, within tolerance.
 4. Every kilowatt-hour that a turbine loses is put down to the turbines that shade it, once.
 5. The service plan includes every requested turbine exactly once, and no other.
@@ -22,6 +22,8 @@
 ## Other rules that a user would notice
 - Power and thrust are interpolated in straight lines. Below a table's first speed and above its
   last, a turbine makes no power and no wake.
+- In a free wind of exactly a table's first speed, a turbine runs unless a wake reaches it. A wake
+  that takes less than about a ten-millionth of the wind may be lost in rounding.
 - A thrust coefficient above 1 counts as 1. Wakes that add up to more than the wind leave it still.
 - Directions that round to the same four-millionth of a degree count as one.
 - The free wind is the same at every hub height. Heights only decide how far wakes overlap.
