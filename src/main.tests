@@ -109,6 +109,35 @@ test "plan lists every shift, and stops each named turbine once" with scenarios 
   })
 }
 
+test "of two days with the same forecast, plan uses the first" with scenarios {
+  with_files(() => {
+    write_file("turbines", turbines + "\nFar,3000,3000,70,80,a")
+    write_file(
+      "same",
+      "shift,crews,hours,direction_deg,speed_mps\nmon,3,7.2,0,7.3\ntue,3,7.2,0,7.3",
+    )
+    expect wakes("plan same West East Far") == printed([
+      "shift        crews  cost kWh  stop",
+      "mon         3 of 3    18,576  West, East, Far",
+      "tue         0 of 3         0  -",
+      "whole plan            18,576",
+    ])
+  })
+}
+
+test "of two days whose winds mirror each other along a row, rank takes the first" with scenarios {
+  with_files(() => {
+    (first, second) = each((262, 278), (278, 262))
+    write_file(
+      "mirror",
+      "shift,crews,hours,direction_deg,speed_mps\nmon,1,8,{first},8\ntue,1,8,{second},8",
+    )
+
+    output = wakes("rank mirror West East --spread 15").stdout
+    expect output.lines()[1..].map(row => cells_of(row)[1]) == ["mon", "mon"]
+  })
+}
+
 fn cells_of(row: Str) -> List<Str> {
   row.split_text("  ").map(cell => cell.trim()).filter(cell => not cell.is_empty())
 }
