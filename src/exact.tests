@@ -1,6 +1,8 @@
 import random
 import ./plain
-import ./samples { farm_at, random_farm, random_shifts, tolerance }
+import ./samples {
+  farm_at, random_farm, random_row, random_shifts, same_cost, tied_shifts, tolerance,
+}
 import ./wind { Wind }
 
 test "by the plain version, no plan at all is cheaper" (seed: u32) {
@@ -25,6 +27,30 @@ test "when shifts cost the same, the earliest are used" {
   farm = farm_at([(0.0, 0.0), (800.0, 0.0), (1600.0, 0.0)])
   expect cheapest(Site.new(farm), List.filled(4, calm), [0, 1, 2]).plan.shift_of.sorted()
     == [0, 0, 1]
+}
+
+// In the last shift where the two plans differ, the first has fewer jobs.
+fn is_sooner(plan: [Size], other: [Size]) -> Bool {
+  differing = List.filled_by(plan.size, job => job).filter(job => plan[job] != other[job])
+  last = differing.map(job => max(plan[job], other[job])).max() else return false
+  plan.count(shift => shift == last) < other.count(shift => shift == last)
+}
+
+test "by the plain version, no plan that does the work sooner is as cheap" (seed: u32) {
+  var rng = random.new(seed)
+  (farm, turbines) = (random_row(edit rng), List.filled_by(4, index => Size(index)))
+  shifts = tied_shifts(edit rng, List.filled_by(3, _ => Size(rng.between(2, 4))))
+  plans = List
+    .filled_by(81, code => List.filled_by(4, job => Size(code / 3.pow(job) % 3)))
+    .filter(plan => [0, 1, 2].all(at => plan.count(shift => shift == at) <= shifts[at].crews))
+  costs = plans.map(plan => plain.plan_cost(farm, shifts, turbines, plan))
+  least = costs.min_by(cost => cost) else panic("the crews are enough")
+
+  chosen = cheapest(Site.new(farm), shifts, turbines).plan.shift_of
+  expect plain.plan_cost(farm, shifts, turbines, chosen) <= least + 2.0 * tolerance(shifts[0].winds)
+  for at, rival in plans {
+    if costs[at] <= least + same_cost { expect not is_sooner(rival, chosen) }
+  }
 }
 
 test "a stage has the least of all splits of each set" (seed: u32) {

@@ -3,7 +3,7 @@ import random
 import ./curve { Curve, Point }
 import ./farm { Farm, Turbine }
 import ./shift { Shift }
-import ./wind { Wind }
+import ./wind { Wind, spread }
 
 pub fn curve_of(rows: [(F64, F64, F64)]) -> Curve {
   var built = Curve.new()
@@ -211,6 +211,32 @@ pub fn random_shifts(edit rng: random.Rng, roster: [Size]) -> List<Shift> {
 
   shifts
 }
+
+// Four turbines in a row from west to east. Some are too far apart to matter much to each other.
+pub fn random_row(edit rng: random.Rng) -> Farm {
+  gaps = List.filled_by(4, _ => [500.0, 900.0, 20_000.0][rng.below(3)])
+  farm_at(List.filled_by(4, at => (gaps[..at].sum(), 0.0)))
+}
+
+// Shifts of which several cost such a row just the same, by different sums. Each has one of two
+// winds or its mirror image, and may have it in two spells.
+pub fn tied_shifts(edit rng: random.Rng, roster: [Size]) -> List<Shift> {
+  (hours, width) = (4.0 + 8.0 * rng.float(), [0.0, 3.0, 7.0][rng.below(3)])
+  winds = List.filled_by(2, _ => {
+    Wind { direction: 270.0 + 30.0 * rng.float().powi(2), speed: 5.0 + 12.0 * rng.float(), hours }
+  })
+
+  roster.map(crews => {
+    var wind = copy winds[Int(rng.chance(0.3))]
+    if rng.chance(0.5) { wind.direction = 540.0 - wind.direction }
+    parts: List<F64> = if rng.chance(0.5) { [1.0] } else { [0.3, 0.7] }
+    spells = parts.map(part => Wind { ..wind, hours: part * hours })
+    Shift { name: "day", crews, winds: spread(spells, width) }
+  })
+}
+
+// In kWh. Costs that the plain version puts this close together have to count as the same.
+pub const same_cost = 0.01
 
 // How far one turbine's energy may be from the plain version's: 0.001% of 2,000 kW, for that long.
 pub fn tolerance(winds: [Wind]) -> F64 { 0.02 * winds.sum(wind => wind.hours) }

@@ -1,6 +1,9 @@
 import random
 import ./plain
-import ./samples { farm_at, random_cluster, steady, tolerance, winds_along, with_random_models }
+import ./samples {
+  farm_at, random_cluster, random_row, same_cost, steady, tied_shifts, tolerance, winds_along,
+  with_random_models,
+}
 import ./wind { spread }
 
 test "stops are ranked by cost, in their best shift that has a crew" {
@@ -36,4 +39,19 @@ test "when shifts cost the same, the earliest is the best, however their winds a
 
   expect cheapest_stops(farm_at([(0.0, 0.0)]), shifts[each(0..3)..], [0])
     == [Stop { turbine: 0, shift: 0, cost: 24_000.0 }]
+}
+
+test "by the plain version, the best shift is the cheapest, and no earlier one is as cheap" (
+  seed: u32,
+) {
+  var rng = random.new(seed)
+  (farm, shifts) = (random_row(edit rng), tied_shifts(edit rng, [1, 1, 1, 1]))
+  stops = cheapest_stops(farm, shifts, [0, 1, 2, 3])
+  expect stops.size == 4
+  for stop in stops {
+    costs = shifts.map(shift => plain.stop_cost(farm, shift.winds, [stop.turbine]))
+    least = costs.min_by(cost => cost) else panic("there are shifts")
+    expect costs[stop.shift] <= least + 2.0 * tolerance(shifts[0].winds)
+    expect costs[..stop.shift].all(cost => cost > least + same_cost)
+  }
 }
