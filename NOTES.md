@@ -32,7 +32,9 @@
   pairs by the size of the effect, and lists 20 unless `--top` says otherwise.
 - A turbine that's requested twice is serviced once. An unknown name is refused.
 - `rank` passes over shifts with no crew, and a forecast with no crew at all is bad input.
-- Among shifts that cost the same, `rank` takes the earliest, and so does a plan for up to 12.
+- Among shifts that cost the same, `rank` takes the earliest. A plan for up to 12 does too, by
+  leaving as few turbines as it can to the last shift, and so on backward. A stop or a whole plan
+  that's within 0.1 kWh of the cheapest counts as costing the same.
 - Rows with the same shift name are one shift, and must agree on its crews. Shifts don't overlap.
 - Turbines whose rotors could collide are refused, as are numbers that no real farm could have, such
   as a wind over 1,000 m/s. The message gives the range.

@@ -2,7 +2,7 @@
 // is a number, in which bit j stands for job j.
 import ./plan { Cost, CostedPlan, Plan }
 import ./scene { fold_batches }
-import ./shift { Shift, batches_in, settled, staffed }
+import ./shift { Shift, batches_in, staffed, tie_margin }
 import ./site { Site }
 import ./subsets { add_subsets, subset_shares }
 
@@ -55,16 +55,20 @@ fn look_up_costs(plan: Plan, costs: [List<F64>]) -> CostedPlan {
   }))
 }
 
-// Returns each job's shift in the plan whose sets cost least.
+// Returns each job's shift in the plan whose sets cost least. A tie goes to doing the work sooner.
 fn best_shifts(costs: [List<F64>], jobs: Size) -> List<Size> {
   // Stage s has the least that each set can cost in the first s shifts.
   var stages: List<List<F64>> = [List.filled(1 << jobs, impossible)]
   stages[0][0] = 0.0
   for shift, own in costs { stages.push(next_stage(stages[shift], own)) }
 
-  var shift_of = List.filled(jobs, Size(0)), left = (1 << jobs) - 1
+  // The whole plan has one margin, which each shift may use up a part of.
+  var shift_of = List.filled(jobs, Size(0)), left = (1 << jobs) - 1, margin = tie_margin
   for shift in reverse 0..costs.size {
-    last = best_part(left, stages[shift], costs[shift]) else panic("the crews are enough")
+    (earlier, own, least) = (stages[shift], costs[shift], stages[shift + 1][left])
+    last = smallest_part(left, part => earlier[left - part] + own[part] - least <= margin)
+      else panic("the crews are enough")
+    margin -= earlier[left - last] + own[last] - least
     for job, edit its_shift in shift_of {
       if (last >> job) & 1 == 1 { its_shift = shift }
     }
@@ -96,7 +100,7 @@ fn set_costs(site: Site, shifts: [Shift], turbines: [Size]) -> List<List<F64>> {
   for shift, edit own in costs {
     add_subsets(edit own)
     for set, edit cost in own {
-      cost = if u64(set).count_ones() > shifts[shift].crews { impossible } else { settled(cost) }
+      if u64(set).count_ones() > shifts[shift].crews { cost = impossible }
     }
   }
 
@@ -153,13 +157,12 @@ simd fn next_stage(earlier: [F64], costs: [F64]) -> List<F64> {
   best
 }
 
-// Returns the part of a set to do in the latest shift, with the rest in the earlier ones.
-fn best_part(set: Size, earlier: [F64], costs: [F64]) -> Size? {
-  var best: Size? = none, least = impossible, part = set
+// Returns the part of a set that has the fewest jobs, of those that are allowed.
+fn smallest_part(set: Size, is_allowed: fn(Size) -> Bool) -> Size? {
+  var best: Size? = none, fewest = max_jobs, part = set
   loop {
-    // The parts shrink toward the empty one, so a tie goes to doing the work sooner.
-    cost = earlier[set - part] + costs[part]
-    if cost <= least and cost < impossible { (best, least) = (part, cost) }
+    jobs = u64(part).count_ones()
+    if jobs <= fewest and is_allowed(part) { (best, fewest) = (part, jobs) }
     if part == 0 { return best }
     part = (part - 1) & set
   }

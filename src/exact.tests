@@ -29,6 +29,17 @@ test "when shifts cost the same, the earliest are used" {
     == [0, 0, 1]
 }
 
+test "savings that are each too small to count aren't given up together" {
+  // Each shift costs 0.06 kWh less than the one before.
+  shifts = List.filled_by(50, at => Shift {
+    name: "day",
+    crews: 1,
+    winds: [Wind { direction: 0.0, speed: 8.0, hours: 8.0 - 0.00006 * F64(at) }],
+  })
+
+  expect cheapest(Site.new(farm_at([(0.0, 0.0)])), shifts, [0]).plan.shift_of == [48]
+}
+
 // In the last shift where the two plans differ, the first has fewer jobs.
 fn is_sooner(plan: [Size], other: [Size]) -> Bool {
   differing = List.filled_by(plan.size, job => job).filter(job => plan[job] != other[job])

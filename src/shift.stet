@@ -12,6 +12,9 @@ import ./wind { Wind }
 // Each crew can service one turbine, which is stopped for the whole shift.
 pub data Shift { name: Text, crews: Size, winds: List<Wind> }
 
+// In kWh. Equal costs can round differently, so any within this of the least counts as the least.
+pub const tie_margin = 0.1
+
 // Returns the batches of some of the shifts, with their winds mixed.
 pub fn batches_in(site: Site, shifts: [Shift], chosen: [Size]) -> List<Batch> {
   batches_of(site, chosen.flat_map(shift => shifts[shift].winds.map(wind => Spell { shift, wind })))
@@ -45,24 +48,25 @@ pub fn staffed(shifts: [Shift]) -> List<Size> {
   List.filled_by(shifts.size, index => Size(index)).filter(index => shifts[index].crews > 0)
 }
 
-// Drops a cost's last 16 bits, which depend on the order that it was added up in. Shifts that cost
-// the same then tie, as they do whenever all run at their rated power.
-pub fn settled(cost: F64) -> F64 {
+// Drops a cost's last 16 bits, which depend on the order that it was added up in. When all run at
+// their rated power, those bits would be all that a large plan's first draft had to go by.
+fn settled(cost: F64) -> F64 {
   scaled = cost * 65_537.0
   scaled - (scaled - cost)
 }
 
 pub data Stop { turbine: Size, shift: Size, cost: F64 }
 
-// Returns each turbine's cheapest stop by itself in a shift that has a crew, cheapest first. If no
-// shift has a crew, there are none.
+// Returns each turbine's cheapest stop by itself in a shift that has a crew, cheapest first. A tie
+// goes to the earliest shift. If no shift has a crew, there are none.
 pub fn cheapest_stops(farm: Farm, shifts: [Shift], turbines: [Size]) -> List<Stop> {
   (choices, costs) = (staffed(shifts), solo_costs(Site.new(farm), shifts, turbines))
   var stops = List<Stop>()
   for index, turbine in turbines {
-    if choices.min_by(shift => costs[shift][index]) is some(best) {
-      stops.push(Stop { turbine, shift: best, cost: costs[best][index] })
-    }
+    cheapest = choices.min_by(shift => costs[shift][index]) else return []
+    best = choices.first_where(shift => costs[shift][index] <= costs[cheapest][index] + tie_margin)
+      else panic("the cheapest is within the margin")
+    stops.push(Stop { turbine, shift: best, cost: costs[best][index] })
   }
 
   stops.sorted_by(stop => stop.cost)
