@@ -9,6 +9,17 @@
   drops a turbine to make a plan fit.
 - **Do the frequencies cover the whole year?** They're taken to, and are scaled to 8,760 hours. A
   wind rose that leaves out its calms will overstate the year's energy.
+- **Should a coarse rose be spread by default?** It isn't. Without `--spread 45` the example loses
+  12.0% and not 5.4%, and there's no warning.
+- **Should a shift's name be refused if it comes back later?** Its rows are gathered, so two weeks
+  that both have a "Mon" give one shift, with both days' cost and one day's crews.
+- **Should a faint wake stall a turbine at its first speed?** It does, if the table starts above
+  0 kW. In a wind of exactly 4 m/s, the example's turbine makes nothing 100 km behind another.
+- **How good must a plan for more than 12 be?** It isn't searched in full. In 40 trials with 13
+  turbines and two much alike shifts, 13 plans cost more than the cheapest, by up to 6%. Nor does it
+  prefer the earlier of two shifts that cost the same.
+- **What's the tolerance?** The spec gives none. README.md has the one that's used, and two cases
+  where the model itself is too sensitive for it.
 
 ## Rules that must always hold
 1. A turbine never slows one upwind of it.
@@ -37,4 +48,5 @@
   that's within 0.1 kWh of the cheapest counts as costing the same.
 - Rows with the same shift name are one shift, and must agree on its crews. Shifts don't overlap.
 - Turbines whose rotors could collide are refused, as are numbers that no real farm could have, such
-  as a wind over 1,000 m/s. The message gives the range.
+  as a wind over 1,000 m/s. The message gives the range. A hub height may be from any level, even
+  one above it, since only the differences count.
