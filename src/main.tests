@@ -8,6 +8,7 @@ import ./samples { random_farm, random_winds, tolerance, with_random_models }
 const turbines = "name,x_m,y_m,hub_height_m,diameter_m,model\nWest,0,0,70,80,a\nEast,800,0,70,80,a"
 const curves = "model,speed_mps,power_kw,thrust_coefficient\na,4,200,0.75\na,13,2000,0.75"
 const rose = "direction_deg,speed_mps,frequency\n270,8,30\n90,8,10\n0,8,60"
+const forecast_header = "shift,crews,hours,direction_deg,speed_mps\n"
 const forecast = """
   shift,crews,hours,direction_deg,speed_mps
   sun,0,10,0,2
@@ -135,6 +136,35 @@ test "of two days whose winds mirror each other along a row, rank takes the firs
 
     output = wakes("rank mirror West East --spread 15").stdout
     expect output.lines()[1..].map(row => cells_of(row)[1]) == ["mon", "mon"]
+  })
+}
+
+test "a shift's name that comes back is refused, whatever the crews" with scenarios {
+  with_files(() => {
+    command = each("rank", "plan")
+    write_file("weeks", forecast_header + "Mon,1,8,270,5\nTue,1,8,270,9\nMon,1,8,270,12")
+    expect wakes("{command} weeks West")
+      == refused("weeks: shift Mon comes back after another shift, on line 4")
+
+    write_file(
+      "weeks",
+      forecast_header + "Mon,1,4,270,5\nMon,1,4,270,6\nSun,0,8,270,9\nMon,2,8,270,12",
+    )
+    expect wakes("{command} weeks West")
+      == refused("weeks: shift Mon comes back after another shift, on line 5")
+  })
+}
+
+test "a blank row doesn't end a shift" with scenarios {
+  with_files(() => {
+    blank = each(",,,,", "")
+    write_file("gap", forecast_header + "Mon,1,4,0,5\n{blank}\nMon,1,4,0,6\nTue,1,8,0,9")
+    expect wakes("plan gap West") == printed([
+      "shift        crews  cost kWh  stop",
+      "Mon         1 of 1     4,000  West",
+      "Tue         0 of 1         0  -",
+      "whole plan             4,000",
+    ])
   })
 }
 
