@@ -127,6 +127,40 @@ test "a shift's rows are gathered, even if they're apart" {
   ]
 }
 
+type Day = mon | tue | wed
+data DrawnRow { day: Day, has_other_crews: Bool, follows_blank: Bool }
+
+test "a forecast's shifts are its rows in order, or it's refused at its first bad row" (
+  drawn: List<DrawnRow>,
+) {
+  var text = "first,1,1,0,8", rows: List<(Text, Int, F64)> = [("first", 1, 1.0)]
+  for row in drawn {
+    // Each row has its own hours, so that it can be told from the others.
+    (name, crews, hours) =
+      (row.day.name, Int(row.day) + Int(row.has_other_crews), F64(rows.size + 1))
+    if row.follows_blank { text.add("\n,,,,") }
+    text.add("\n{name},{crews},{hours},0,8")
+
+    (last_name, last_crews, _) = rows[rows.size - 1]
+    if name != last_name and rows.any(earlier => earlier.0 == name) {
+      expect forecast_complaint(text + "\nfirst,1,1,0,8")
+        == "shift {name} comes back after another shift, on line {text.lines().size + 1}"
+      return
+    }
+
+    if name == last_name and crews != last_crews {
+      expect forecast_complaint(text + "\nfirst,1,1,0,8")
+        == "shift {name} must have the same crews in every row, on line {text.lines().size + 1}"
+      return
+    }
+
+    rows.push((name, crews, hours))
+    shifts = read_forecast(forecast_header + text)
+    expect shifts.map(shift => shift.winds.map(wind => (shift.name, Int(shift.crews), wind.hours)))
+      == rows.chunks_by(each => each.0).map(run => copy run)
+  }
+}
+
 test forecast_complaint {
   "mon,2,4,0,8\nmon,3,4,0,8" => "shift mon must have the same crews in every row, on line 3"
   "mon,2,0,0,8"              => "hours: must be above 0, and at most 1,000,000, on line 2"
