@@ -11,8 +11,6 @@
   wind rose that leaves out its calms will overstate the year's energy.
 - **Should a coarse rose be spread by default?** It isn't. Without `--spread 45` the example loses
   12.0% and not 5.4%, and there's no warning.
-- **Should a shift's name be refused if it comes back later?** Its rows are gathered, so two weeks
-  that both have a "Mon" give one shift, with both days' cost and one day's crews.
 - **Should a faint wake stall a turbine at its first speed?** It does, if the table starts above
   0 kW. In a wind of exactly 4 m/s, the example's turbine makes nothing 100 km behind another.
 - **How good must a plan for more than 12 be?** It isn't searched in full. In 40 trials with 13
@@ -29,6 +27,7 @@
 5. The service plan includes every requested turbine exactly once, and no other.
 6. The service plan never needs more crews in a shift than that shift has.
 7. A plan is refused only if the crews can't do all the work.
+8. Rows with another shift between them are never counted as one shift.
 
 ## Other rules that a user would notice
 - Power and thrust are interpolated in straight lines. Below a table's first speed and above its
@@ -46,7 +45,9 @@
 - Among shifts that cost the same, `rank` takes the earliest. A plan for up to 12 does too, by
   leaving as few turbines as it can to the last shift, and so on backward. A stop or a whole plan
   that's within 0.1 kWh of the cheapest counts as costing the same.
-- Rows with the same shift name are one shift, and must agree on its crews. Shifts don't overlap.
+- A shift's rows must agree on its crews, and a blank row doesn't end it. Shifts don't overlap.
+- A name that comes back is refused at the first such row, even if the shift between has no crew.
+  That's the message even if the row's crews differ too.
 - Turbines whose rotors could collide are refused, as are numbers that no real farm could have, such
   as a wind over 1,000 m/s. The message gives the range. A hub height may be from any level, even
   one above it, since only the differences count.

@@ -127,12 +127,19 @@ fn simple_frequencies(text: Str) -> List<Wind>? {
   if winds.is_empty() { none } else { winds }
 }
 
-// Returns the shifts in the order that they first appear. A shift has a row for each of its winds.
+// Returns the shifts in order. A shift has a row for each of its winds, and those must be together.
 pub fn read_forecast(text: Str) -> List<Shift> {
-  var shifts = Map<Text, Shift>()
+  var shifts = List<Shift>(), names = Set<Text>()
   for (line, row) in numbered_rows<ForecastRow>(text) {
-    edit shift =
-      shifts.get_or_insert(row.shift, Shift { name: row.shift, crews: row.crews, winds: [] })
+    if shifts.last()?.name != row.shift {
+      if not names.add(row.shift) {
+        fail on_line(line, "shift {row.shift} comes back after another shift")
+      }
+
+      shifts.push(Shift { name: row.shift, crews: row.crews, winds: [] })
+    }
+
+    edit shift = shifts[shifts.size - 1]
     if row.crews != shift.crews {
       fail on_line(line, "shift {row.shift} must have the same crews in every row")
     }
@@ -140,8 +147,8 @@ pub fn read_forecast(text: Str) -> List<Shift> {
     shift.winds.push(Wind { direction: row.direction_deg, speed: row.speed_mps, hours: row.hours })
   }
 
-  if shifts.all((_, shift) => shift.crews == 0) { fail Invalid { message: "no shift has a crew" } }
-  shifts.values()
+  if shifts.all(shift => shift.crews == 0) { fail Invalid { message: "no shift has a crew" } }
+  shifts
 }
 
 // Returns the turbines that have these names, in the farm's order.

@@ -118,8 +118,8 @@ test rose_complaint {
   "0,8,1e308\n0,9,1e308" => "the frequencies are too large to add up"
 }
 
-test "a shift's rows are gathered, even if they're apart" {
-  shifts = read_forecast(forecast_header + "tue,2,3,270,8\nmon,0,8,0,5\ntue,2,5,280,9")
+test "neighboring rows with one name are one shift" {
+  shifts = read_forecast(forecast_header + "tue,2,3,270,8\ntue,2,5,280,9\nmon,0,8,0,5")
   expect shifts.map(shift => "{shift.name} {shift.crews}") == ["tue 2", "mon 0"]
   expect shifts[0].winds == [
     Wind { direction: 270.0, speed: 8.0, hours: 3.0 },
