@@ -6,7 +6,8 @@ import ./plain
 import ./samples { random_farm, random_winds, tolerance, with_random_models }
 
 const turbines = "name,x_m,y_m,hub_height_m,diameter_m,model\nWest,0,0,70,80,a\nEast,800,0,70,80,a"
-const curves = "model,speed_mps,power_kw,thrust_coefficient\na,4,200,0.75\na,13,2000,0.75"
+const curves_header = "model,speed_mps,power_kw,thrust_coefficient\n"
+const curves = curves_header + "a,4,200,0.75\na,13,2000,0.75"
 const rose = "direction_deg,speed_mps,frequency\n270,8,30\n90,8,10\n0,8,60"
 const forecast_header = "shift,crews,hours,direction_deg,speed_mps\n"
 const forecast = """
@@ -122,6 +123,49 @@ test "of two days with the same forecast, plan uses the first" with scenarios {
       "mon         3 of 3    18,576  West, East, Far",
       "tue         0 of 3         0  -",
       "whole plan            18,576",
+    ])
+  })
+}
+
+// Plans the service of T1 to T`count`. T1 shades T2 in a west wind, and T2 shades T14.
+fn plan_for(count: Size, shifts: Str) -> CommandResult {
+  var farm = "name,x_m,y_m,hub_height_m,diameter_m,model\nT1,0,0,70,80,a\nT2,500,60,70,80,a\n"
+  for number in 3..=13 {
+    farm.add("T{number},{1000 * number},{1000 * number},70,80,a\n")
+  }
+
+  write_file("turbines", farm + "T14,1000,135,70,80,a")
+  write_file("forecast", forecast_header + shifts)
+  wakes("plan forecast " + List.filled_by(count, index => "T{index + 1}").join(" "))
+}
+
+test "a plan for 13 puts work off for a saving, and not for a tie" with scenarios {
+  with_files(() => {
+    write_file("curves", curves_header + "a,3,0,0.75\na,13,2000,0.75\na,25,2000,0.1")
+    expect plan_for(13, "Mon,13,8,0,8.01\nTue,13,8,0,8") == printed([
+      "shift          crews  cost kWh  stop",
+      "Mon          0 of 13         0  -",
+      "Tue         13 of 13   104,000  T1, T2, T3, T4, T5, T6, T7, T8, T9, T10, T11, T12, T13",
+      "whole plan             104,000",
+    ])
+    expect plan_for(13, "Mon,13,8,0,8\nTue,13,8,270,8") == printed([
+      "shift          crews  cost kWh  stop",
+      "Mon         12 of 13    96,000  T1, T3, T4, T5, T6, T7, T8, T9, T10, T11, T12, T13",
+      "Tue          1 of 13     6,061  T2",
+      "whole plan             102,061",
+    ])
+  })
+}
+
+test "the rounding of 12 large turbines' costs doesn't add up to a saving" with scenarios {
+  // Power is a straight line here, so both days cost the same.
+  with_files(() => {
+    write_file("curves", curves_header + "a,4,1500,0.75\na,13,15000,0.75")
+    expect plan_for(12, "Mon,12,12,0,7.3\nTue,12,6,0,7.2\nTue,12,6,0,7.4") == printed([
+      "shift          crews  cost kWh  stop",
+      "Mon         12 of 12   928,800  T1, T2, T3, T4, T5, T6, T7, T8, T9, T10, T11, T12",
+      "Tue          0 of 12         0  -",
+      "whole plan             928,800",
     ])
   })
 }
