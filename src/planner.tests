@@ -1,5 +1,6 @@
 import random
-import ./samples { farm_at, random_farm, random_shifts }
+import ./plain
+import ./samples { curve_of, farm_at, random_farm, random_shifts, same_cost, tolerance }
 import ./wind { Wind }
 
 type Crews = Int where 0 <= it <= 9
@@ -68,4 +69,91 @@ test "two turbines in line are split up, though each alone is cheapest in the sa
   ]
   plan = make_plan(farm, shifts, turbines).plan
   for pair in plan.shift_of.chunks(2) { expect pair.sorted() == [0, 1] }
+}
+
+// Turbines of 2 MW or 15 MW, in threes that partly shade each other in a west or east wind.
+fn farm_of_threes(edit rng: random.Rng) -> Farm {
+  var farm = farm_at(List.filled_by(15, at => {
+    aside = 65.0 * F64(at % 3) + 20.0 * rng.float()
+    (500.0 * F64(at % 3) + 3000.0 * F64(at / 3), 3000.0 * F64(at / 3) + aside)
+  }))
+
+  rated = [2000.0, 15_000.0][rng.below(2)]
+  farm.curves = [curve_of([(3.0, 0.0, 0.75), (13.0, rated, 0.75), (25.0, rated, 0.1)])]
+  farm
+}
+
+// Shifts in most of which a turbine in the open costs the same, though by different sums.
+fn shifts_of_one_speed(edit rng: random.Rng, roster: [Size]) -> List<Shift> {
+  (usual, along) = (5.0 + 10.0 * rng.float(), [0.0, 90.0, 270.0][rng.below(3)])
+  roster.map(crews => {
+    direction = if rng.chance(0.4) { along } else { 0.0 }
+    speed = usual + (if rng.chance(0.2) { 0.2 * rng.float() - 0.1 } else { 0.0 })
+    gust = if rng.chance(0.5) { rng.float() } else { 0.0 }
+    winds = [speed - gust, speed + gust].map(own => Wind { direction, speed: own, hours: 6.0 })
+    Shift { name: "day", crews, winds }
+  })
+}
+
+test "by the plain version, no turbine waits for nothing, and no move or swap saves" (seed: u32) {
+  var rng = random.new(seed)
+  farm = farm_of_threes(edit rng)
+  roster = rng.sample([0, 2, 5, 9, 14, 14].map(crews => Size(crews)), 4)
+  shifts = shifts_of_one_speed(edit rng, roster)
+  turbines = pick(edit rng, farm, each(exact.max_jobs, exact.max_jobs + 2))
+  costed = make_plan(farm, shifts, turbines)
+  chosen = costed.plan.shift_of
+  (cost, slack) = (plain.plan_cost(farm, shifts, turbines, chosen), tolerance(shifts[0].winds))
+  expect costed.total().is_near(cost, F64(turbines.size) * slack)
+
+  for job, from in chosen {
+    for to, shift in shifts {
+      if to == from or chosen.count(each => each == to) == shift.crews { continue }
+      var moved = copy chosen
+      moved[job] = to
+      rise = plain.plan_cost(farm, shifts, turbines, moved) - cost
+      expect rise > if to < from { same_cost } else { -slack }
+    }
+
+    for other in 0..job {
+      if chosen[other] == from { continue }
+      var swapped = copy chosen
+      swapped.swap(job, other)
+      expect plain.plan_cost(farm, shifts, turbines, swapped) - cost > -slack
+    }
+  }
+}
+
+test "at any speed, a steady day isn't passed over for a gusty one that costs the same" {
+  (speed, gust) = (F64(each(40..120)) / 10.0, each(0.1, 0.2))
+  shifts = [0.0, gust].map(swing => Shift {
+    name: "day",
+    crews: 13,
+    winds: [speed - swing, speed + swing].map(own => Wind {
+      direction: 0.0,
+      speed: own,
+      hours: 6.0,
+    }),
+  })
+
+  turbines = List.filled_by(each(exact.max_jobs, exact.max_jobs + 1), index => Size(index))
+  var farm = farm_at(turbines.map(index => (800.0 * F64(index), 0.0)))
+  farm.curves = [curve_of([(3.0, 0.0, 0.75), (13.0, 15_000.0, 0.75)])]
+  expect make_plan(farm, shifts, turbines).plan.shift_of.all(shift => shift == 0)
+}
+
+test "rises that are each too small to count don't add up to a real cost" {
+  // In each shift a stop costs `step` kWh less than in the one before.
+  step = each(0.004, 0.06, 0.1)
+  shifts = List.filled_by(100, at => Shift {
+    name: "day",
+    crews: 13,
+    winds: [Wind { direction: 0.0, speed: 8.0, hours: 8.0 - step / 1000.0 * F64(at) }],
+  })
+
+  turbines = List.filled_by(each(3, exact.max_jobs + 1), index => Size(index))
+  farm = farm_at(turbines.map(index => (800.0 * F64(index), 0.0)))
+  for shift in make_plan(farm, shifts, turbines).plan.shift_of {
+    expect step * F64(99 - shift) <= tolerance(shifts[0].winds)
+  }
 }
