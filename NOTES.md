@@ -13,9 +13,6 @@
   12.0% and not 5.4%, and there's no warning.
 - **Should a faint wake stall a turbine at its first speed?** It does, if the table starts above
   0 kW. In a wind of exactly 4 m/s, the example's turbine makes nothing 100 km behind another.
-- **How good must a plan for more than 12 be?** It isn't searched in full. In 40 trials with 13
-  turbines and two much alike shifts, 13 plans cost more than the cheapest, by up to 6%. Nor does it
-  prefer the earlier of two shifts that cost the same.
 - **What's the tolerance?** The spec gives none. README.md has the one that's used, and two cases
   where the model itself is too sensitive for it.
 
@@ -28,6 +25,8 @@
 6. The service plan never needs more crews in a shift than that shift has.
 7. A plan is refused only if the crews can't do all the work.
 8. Rows with another shift between them are never counted as one shift.
+9. No turbine waits for a later shift when moving it alone to an earlier idle crew would cost no
+   more.
 
 ## Other rules that a user would notice
 - Power and thrust are interpolated in straight lines. Below a table's first speed and above its
@@ -45,6 +44,8 @@
 - Among shifts that cost the same, `rank` takes the earliest. A plan for up to 12 does too, by
   leaving as few turbines as it can to the last shift, and so on backward. A stop or a whole plan
   that's within 0.1 kWh of the cheapest counts as costing the same.
+- In a plan for more than 12, a move to an earlier shift that adds up to 0.1 kWh counts as adding
+  none. Where such moves would add up to a real rise, that margin is narrowed until they don't.
 - A shift's rows must agree on its crews, and a blank row doesn't end it. Shifts don't overlap.
 - A name that comes back is refused at the first such row, even if the shift between has no crew.
   That's the message even if the row's crews differ too.

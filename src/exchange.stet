@@ -2,25 +2,66 @@
 // more, but only if they aren't stopped too, and costs that are taken one at a time miss that.
 import ./plan { CostedPlan, Plan }
 import ./prices { Prices, reprice }
-import ./shift { Shift }
+import ./shift { Shift, tie_margin }
 import ./site { Site }
 
 // In kWh. A smaller saving is only rounding.
 const least_saving = 0.01
 
+// In kWh. If ties this close still add up to a saving, then that saving is only rounding too.
+const least_margin = 1e-5
+
 // A job goes to another shift. It either takes a free crew, or trades places with a partner.
 type Exchange { job: Size, from: Size, to: Size, partner: Size?, saving: F64 }
 
-// Makes exchanges until none saves anything. `solo` has what each job costs by itself, by shift and
-// then by job.
+// A plan and its prices, with all that it takes to work them out again.
+type Search {
+  plan: Plan,
+  prices: List<Prices>,
+  site: read Site,
+  shifts: [Shift],
+  solo: [List<F64>],
+}
+  claim @prices.size == @plan.crews.size
+  claim every shift, own in @prices { @plan.has_just(own.inside, shift) }
+
+// Makes exchanges until none saves anything, and no job waits for a shift that's no cheaper. `solo`
+// has what each job costs by itself, by shift and then by job.
 pub fn improve(take plan: Plan, site: Site, shifts: [Shift], solo: [List<F64>]) -> CostedPlan {
   claim result.plan.turbines == old plan.turbines and result.plan.crews == old plan.crews
 
-  var prices = reprice(site, shifts, plan, solo, solo.map(own => Prices.empty(own)))
+  prices = reprice(site, shifts, plan, solo, solo.map(own => Prices.empty(own)))
+  var search = Search { plan, prices, site, shifts, solo }
+  _ = search.save_more_than(least_saving)
+
+  // Bringing a job forward frees a crew and changes prices, which may open up a saving.
+  var margin = tie_margin, lowest = F64.infinity()
+  loop {
+    search.bring_forward(margin)
+
+    // Several ties can add up to a real rise, which the next saving only undoes. A narrower margin
+    // keeps that from going on forever.
+    if search.total() < lowest { lowest = search.total() } else { margin /= 2.0 }
+    if margin < least_margin or not search.save_more_than(tie_margin) { break }
+  }
+
+  CostedPlan.new(search.plan, search.prices.map(own => own.cost()))
+}
+
+fn Search.total(self) -> F64 { @prices.sum(own => own.cost().energy) }
+
+fn Search.adopt(edit self, take next: Plan) {
+  @prices = reprice(@site, @shifts, next, @solo, replace(edit @prices, []))
+  @plan = next
+}
+
+// Makes exchanges until none saves more than this many kWh. Returns whether it made any.
+fn Search.save_more_than(edit self, least: F64) -> Bool {
+  var has_saved = false
   loop {
     // A shift's prices only hold until it changes, so it gets one exchange in each round.
-    var next = plan, stale = List<Size>()
-    for exchange in worthwhile_exchanges(plan, prices) {
+    var next = @plan, stale = List<Size>()
+    for exchange in @worthwhile_exchanges(least) {
       if stale.has(exchange.from) or stale.has(exchange.to) { continue }
       match exchange.partner {
         some(partner) => next.swap_jobs(exchange.job, partner)
@@ -33,36 +74,90 @@ pub fn improve(take plan: Plan, site: Site, shifts: [Shift], solo: [List<F64>]) 
 
     // A saving may turn out to have been rounding. Only a round that lowers the total is kept, so
     // no plan comes up twice.
-    costs = prices.map(own => own.cost())
-    prices = reprice(site, shifts, next, solo, prices)
-    if prices.sum(own => own.cost().energy) >= costs.sum(cost => cost.energy) {
-      return CostedPlan.new(plan, costs)
+    (before, total) = (@plan, @total())
+    @adopt(next)
+    if @total() >= total {
+      @adopt(before)
+      return has_saved
     }
 
-    plan = next
+    has_saved = true
   }
 }
 
-// Returns the exchanges that save something, best first.
-fn worthwhile_exchanges(plan: Plan, prices: [Prices]) -> List<Exchange> {
-  var places = List.filled(plan.shift_of.size, Size(0)), exchanges = List<Exchange>()
-  for own in prices {
-    for place, job in own.inside { places[job] = place }
+// Moves jobs to free crews in earlier shifts, until each such move costs more than the margin.
+fn Search.bring_forward(edit self, margin: F64) {
+  // Hundreds of jobs may tie, and few affect each other, so each round tries twice as many in a
+  // shift. Prices only hold for one, so a round with more is undone if its moves weren't ties.
+  var most = 1
+  loop {
+    (before, total) = (@plan, @total())
+    (next, moves) = @with_ties_moved(margin, most)
+    if moves == 0 { return }
+
+    @adopt(next)
+    if most > 1 and @total() - total > margin * F64(moves) {
+      @adopt(before)
+      most = 1
+    } else {
+      most = 2 * min(most, moves)
+    }
+  }
+}
+
+// Fills the earliest free crews with the latest jobs that would cost the same there, moving at most
+// `most` into or out of each shift. Returns the new plan, and how many jobs were moved.
+fn Search.with_ties_moved(self, margin: F64, most: Int) -> (Plan, Int) {
+  places = @places()
+  latest_first =
+    List.filled_by(places.size, job => Size(job)).sorted_by(job => -@plan.shift_of[job])
+  var next = @plan, changes = List.filled(@prices.size, 0), moves = 0
+  for to, early in @prices {
+    if not next.has_free_crew(to) { continue }
+    for job in latest_first {
+      from = @plan.shift_of[job]
+      if next.shift_of[job] <= to or changes[from] == most or changes[to] == most { continue }
+      if @prices[from].rise(places[job], none) + early.rise(none, job) > margin { continue }
+      if not next.has_free_crew(to) { break }
+
+      // allow(slow-guard): pricing a move costs far more.
+      next.move_job(job, to)
+      changes[from] += 1
+      changes[to] += 1
+      moves += 1
+    }
   }
 
-  for to in 0..prices.size {
-    partners = partners_in(plan, to)
-    for job, from in plan.shift_of {
+  (next, moves)
+}
+
+// Returns the exchanges that save more than `least`, best first.
+fn Search.worthwhile_exchanges(self, least: F64) -> List<Exchange> {
+  places = @places()
+  var exchanges = List<Exchange>()
+  for to in 0..@prices.size {
+    partners = partners_in(@plan, to)
+    for job, from in @plan.shift_of {
       if from == to { continue }
       for partner in partners {
-        saving = -prices[from].rise(places[job], partner)
-          - prices[to].rise(partner.map(other => places[other]), job)
-        if saving > least_saving { exchanges.push(Exchange { job, from, to, partner, saving }) }
+        saving = -@prices[from].rise(places[job], partner)
+          - @prices[to].rise(partner.map(other => places[other]), job)
+        if saving > least { exchanges.push(Exchange { job, from, to, partner, saving }) }
       }
     }
   }
 
   exchanges.sorted_by(exchange => -exchange.saving)
+}
+
+// Returns each job's place among those inside its shift.
+fn Search.places(self) -> List<Size> {
+  var places = List.filled(@plan.shift_of.size, Size(0))
+  for own in @prices {
+    for place, job in own.inside { places[job] = place }
+  }
+
+  places
 }
 
 // Returns the jobs that a newcomer to the shift could replace, and a none if it has a free crew.

@@ -1,6 +1,6 @@
 import random
 import ./plain
-import ./samples { random_farm, random_shifts, tolerance }
+import ./samples { farm_at, random_farm, random_shifts, steady, tolerance }
 import ./shift { solo_costs }
 
 const turbines: List<Size> = [5, 0, 3, 2]
@@ -38,4 +38,18 @@ test "by the plain version, no move or swap would make the result cheaper" (seed
   for rival in rivals {
     expect cost <= plain.plan_cost(farm, shifts, turbines, rival) + slack
   }
+}
+
+test "of two in line that could each come forward for nothing, only one does" {
+  // On any day, one of a pair costs 8,000 kWh and both cost 18,000.
+  all = List.filled_by(2 * each(1..9), index => Size(index))
+  site = Site.new(farm_at(all.map(index => (800.0 * F64(index % 2), 2000.0 * F64(index / 2)))))
+  shifts = List.filled(3, steady(270.0, 8.0, 16))
+  late =
+    Plan.checked(all, [16, 16, 16], all.map(index => Size(2 - index % 2))) else panic("that fits")
+  solo = solo_costs(site, shifts, all)
+  prices = reprice(site, shifts, late, solo, solo.map(own => Prices.empty(own)))
+  var search = Search { plan: late, prices, site, shifts, solo }
+  search.bring_forward(tie_margin)
+  for pair in search.plan.shift_of.chunks(2) { expect pair.sorted() == [0, 1] }
 }

@@ -43,6 +43,12 @@ wakes plan forecast.csv $(cat requested) > out
 tr -s ' ,' '\n\n' < out | grep '^T' | sort | diff requested -
 awk 'gsub(/T/, "T") > 5 { exit 1 }' out
 
+# When two days cost the same to within 0.1 kWh a stop, all 1,024 turbines go on the first.
+printf 'shift,crews,hours,direction_deg,speed_mps\nmon,1024,8,9,13\ntue,1024,7.99999,9,13\n' > tie.csv
+printf 'model,speed_mps,power_kw,thrust_coefficient\na,4,2000,0.1\na,25,2000,0.1\n' > flat.csv
+"$PROGRAM" -t turbines.csv -c flat.csv plan tie.csv $(cut -d , -f 1 turbines.csv | grep T) > out
+grep -q '^mon  *1024 of 1024' out
+
 # In tests the cores take turns. Here they overlap, and have to print just what one core does.
 if command -v taskset > /dev/null; then
   core=$(taskset -cp $$ | sed 's/.*: //; s/[,-].*//')
