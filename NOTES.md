@@ -43,7 +43,9 @@
 - `rank` passes over shifts with no crew, and a forecast with no crew at all is bad input.
 - Among shifts that cost the same, `rank` takes the earliest. A plan for up to 12 does too, by
   leaving as few turbines as it can to the last shift, and so on backward. A stop or a whole plan
-  that's within 0.1 kWh of the cheapest counts as costing the same.
+  that's within 0.1 kWh of the cheapest counts as costing the same. Beyond that, a turbine still
+  comes forward for a rise that could be rounding: a millionth of the most that any turbine could
+  make in a shift, and at most 0.1 kWh.
 - In a plan for more than 12, a move to an earlier shift that adds up to 0.1 kWh counts as adding
   none. Where such moves would add up to a real rise, that margin is narrowed until they don't.
 - A shift's rows must agree on its crews, and a blank row doesn't end it. Shifts don't overlap.

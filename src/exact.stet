@@ -3,7 +3,7 @@
 import ./plan { Cost, CostedPlan, Plan }
 import ./scene { fold_batches }
 import ./shift { Shift, batches_in, staffed, tie_margin }
-import ./site { Site }
+import ./site { Site, range_of }
 import ./subsets { add_subsets, subset_shares }
 
 // The work triples with each job.
@@ -15,6 +15,9 @@ const most_variants = 1 << 16
 // The cost of what the crews can't do.
 const impossible = F64.infinity()
 
+// Rounding changes a stop's cost by less than this share of the most that a turbine could make.
+const rounding_share = 1e-6
+
 // The crews have to be enough.
 pub fn cheapest(site: Site, shifts: [Shift], turbines: [Size]) -> CostedPlan {
   require turbines.size <= max_jobs
@@ -23,7 +26,48 @@ pub fn cheapest(site: Site, shifts: [Shift], turbines: [Size]) -> CostedPlan {
   costs = set_costs(site, shifts, turbines)
   plan = Plan.checked(turbines, shifts.map(shift => shift.crews), best_shifts(costs, turbines.size))
     else panic("the exact search keeps within the crews")
-  look_up_costs(plan, costs)
+  look_up_costs(brought_forward(plan, costs, stop_rounding(site, shifts)), costs)
+}
+
+// Returns how many kWh of one stop's cost may be put down to rounding.
+fn stop_rounding(site: Site, shifts: [Shift]) -> F64 {
+  power = range_of(site.curves.flat_map(curve => curve.points), point => point.power)
+  hours = range_of(staffed(shifts), shift => shifts[shift].winds.sum(wind => wind.hours))
+  min(rounding_share * power.high * hours.high, tie_margin)
+}
+
+// The rounding of several stops can use up the whole plan's margin, and hide the next tie. So each
+// job has a margin of its own too, which it may spend on moves to earlier free crews.
+fn brought_forward(take plan: Plan, costs: [List<F64>], rounding: F64) -> Plan {
+  require plan.turbines.size <= max_jobs
+  claim result.turbines == old plan.turbines and result.crews == old plan.crews
+
+  var margins = List.filled(plan.turbines.size, rounding)
+  while earliest_tie(plan, costs, margins) is some(tie) {
+    // allow(slow-guard): there are few moves, and finding each costs far more.
+    plan.move_job(tie.job, tie.to)
+    margins[tie.job] -= tie.rise
+  }
+
+  plan
+}
+
+type Tie { job: Size, to: Size, rise: F64 }
+
+fn earliest_tie(plan: Plan, costs: [List<F64>], margins: [F64]) -> Tie? {
+  require plan.turbines.size <= max_jobs
+
+  sets = List.filled_by(plan.crews.size, shift => set_of(plan.jobs_in(shift)))
+  for to, set in sets {
+    for job, from in plan.shift_of {
+      if from <= to or not plan.has_free_crew(to) { continue }
+      rise = (costs[to][set + (1 << job)] - costs[to][set])
+        - (costs[from][sets[from]] - costs[from][sets[from] - (1 << job)])
+      if rise <= margins[job] { return Tie { job, to, rise } }
+    }
+  }
+
+  none
 }
 
 // The set has a bit for each of the jobs, and for no other.
