@@ -8,7 +8,8 @@ import ./samples { random_farm, random_winds, tolerance, with_random_models }
 const turbines = "name,x_m,y_m,hub_height_m,diameter_m,model\nWest,0,0,70,80,a\nEast,800,0,70,80,a"
 const curves_header = "model,speed_mps,power_kw,thrust_coefficient\n"
 const curves = curves_header + "a,4,200,0.75\na,13,2000,0.75"
-const rose = "direction_deg,speed_mps,frequency\n270,8,30\n90,8,10\n0,8,60"
+const rose_header = "direction_deg,speed_mps,frequency\n"
+const rose = rose_header + "270,8,30\n90,8,10\n0,8,60"
 const forecast_header = "shift,crews,hours,direction_deg,speed_mps\n"
 const forecast = """
   shift,crews,hours,direction_deg,speed_mps
@@ -30,6 +31,15 @@ fn with_files(scene: fn()) {
 fn wakes(arguments: Str) -> CommandResult { run_command("{arguments} -t turbines -c curves") }
 
 fn printed(lines: [Str]) -> CommandResult { CommandResult { stdout: lines.join("\n") + "\n" } }
+
+fn warning(directions: Int) -> Text {
+  "wakes: the rose has only {directions} directions; "
+    + "if they stand for sectors, give their width as --spread\n"
+}
+
+fn warned(directions: Int, lines: [Str]) -> CommandResult {
+  CommandResult { ..printed(lines), stderr: warning(directions) }
+}
 
 fn refused(message: Str) -> CommandResult {
   CommandResult { exit_code: 2, stderr: "wakes: {message}\n" }
@@ -83,6 +93,27 @@ test "a wake that shelters a turbine from a storm is a negative loss" with scena
     write_file("curves", curves + "\na,23,1000,0.75")
     write_file("storm", "direction_deg,speed_mps,frequency\n270,16,1")
     expect wakes("shading storm").stdout.ends_with("West     East    -1,752.0\n")
+  })
+}
+
+test "losses warns of a coarse rose, counting a frequency of 0, and 360 as 0" with scenarios {
+  with_files(() => {
+    write_file("rose", rose_header + "0,8,1\n90,8,1\n180,8,0\n270,8,2\n360,8,1")
+    expect wakes("losses rose") == warned(4, [
+      "turbine     gross MWh   net MWh  lost MWh   lost",
+      "West          8,760.0   8,409.6     350.4  4.00%",
+      "East          8,760.0   8,059.2     700.8  8.00%",
+      "whole farm   17,520.0  16,468.8   1,051.2  6.00%",
+    ])
+  })
+}
+
+test "shading warns of a rose with 36 directions" with scenarios {
+  with_files(() => {
+    rows = List.filled_by(36, at => "{10 * at},8,{if at < 18 { 1 } else { 3 }}")
+    write_file("rose", rose_header + rows.join("\n"))
+    lines = ["turbine  shades  lost MWh", "West     East        73.0", "East     West        24.3"]
+    expect wakes("shading rose") == warned(36, lines)
   })
 }
 
