@@ -117,6 +117,54 @@ test "shading warns of a rose with 36 directions" with scenarios {
   })
 }
 
+// A rose with this many directions, each in several rows and in no order.
+fn random_rose(edit rng: random.Rng, directions: Size) -> Text {
+  step = [0.01, 1.0, 360.0 / F64(directions)][rng.below(3)]
+  var rows: List<Text> = ["0,8,1"]
+  for at in 0..directions {
+    for _ in 0..rng.between(1, 3) {
+      direction: Text = if at == 0 {
+        ["0.0", "-0", "360"][rng.below(3)]
+      } else {
+        "{step * F64(at)}"
+      }
+
+      rows.push("{direction},{rng.below(20)},{rng.below(3)}")
+    }
+  }
+
+  rng.shuffle(edit rows)
+  rose_header + rows.join("\n")
+}
+
+test "just a rose of 2 to 36 directions with no spread warns, and that changes nothing else" (
+  seed: u32,
+) with scenarios {
+  var rng = random.new(seed)
+  (command, directions) = (["losses", "shading"][rng.below(2)], each(1, 2, 12, 36, 37, 72))
+  text = random_rose(edit rng, directions)
+  with_files(() => {
+    write_file("rose", text)
+    quiet = wakes("{command} rose --spread 0")
+    expect quiet == CommandResult { stdout: quiet.stdout }
+    expect wakes("{command} rose --spread 3").stderr == ""
+
+    stderr = if 2 <= directions <= 36 { warning(directions) } else { "" }
+    expect wakes("{command} rose") == CommandResult { ..quiet, stderr }
+  })
+}
+
+test "refused input gets only its error, though the rose is coarse" with scenarios {
+  with_files(() => {
+    command = each("losses", "shading")
+    write_file("still", rose_header + "0,8,0\n90,8,0")
+    expect wakes("{command} still") == refused("still: the frequencies are all 0")
+
+    write_file("turbines", turbines + "\nFar,3000,3000,70,80,b")
+    expect wakes("{command} rose") == refused("turbines: there's no curve for model b, on line 4")
+  })
+}
+
 test "rank lists each named turbine once, with its cheapest shift" with scenarios {
   with_files(() => {
     expect wakes("rank forecast East West East") == printed([
