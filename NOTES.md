@@ -9,8 +9,6 @@
   drops a turbine to make a plan fit.
 - **Do the frequencies cover the whole year?** They're taken to, and are scaled to 8,760 hours. A
   wind rose that leaves out its calms will overstate the year's energy.
-- **Should a coarse rose be spread by default?** It isn't. Without `--spread 45` the example loses
-  12.0% and not 5.4%, and there's no warning.
 - **Should a faint wake stall a turbine at its first speed?** It does, if the table starts above
   0 kW. In a wind of exactly 4 m/s, the example's turbine makes nothing 100 km behind another.
 - **What's the tolerance?** The spec gives none. README.md has the one that's used, and two cases
@@ -27,6 +25,7 @@
 8. Rows with another shift between them are never counted as one shift.
 9. No turbine waits for a later shift when moving it alone to an earlier idle crew would cost no
    more.
+10. The warning of a coarse rose changes no figure and no exit code.
 
 ## Other rules that a user would notice
 - Power and thrust are interpolated in straight lines. Below a table's first speed and above its

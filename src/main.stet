@@ -9,14 +9,14 @@ import ./planner { TooFewCrews, make_plan }
 import ./report
 import ./shading { largest_pairs }
 import ./shift { Shift, cheapest_stops }
-import ./wind { Width, Wind, spread }
+import ./wind { Width, Wind, coarse_directions, spread }
 
 // Works out the wake losses of a wind farm, and which turbines are cheapest to stop for service.
 data Options {
   turbines: cli.File,           // a CSV of name, x_m, y_m, hub_height_m, diameter_m, model
   curves: cli.File,             // a CSV of model, speed_mps, power_kw, thrust_coefficient
   expansion: Expansion = 0.05,  // how much a wake's radius grows for each meter downwind
-  spread: Width = 0.0,          // spread each wind direction over a sector this many degrees wide
+  spread: Width?,               // spread each wind direction over a sector this many degrees wide
   command: Command,
 }
 
@@ -44,13 +44,22 @@ fn load<T: Owned>(file: cli.File, parse: fn(Str) -> T fails Invalid) -> T {
   parse(text) catch invalid { fail Invalid { message: "{file.text()}: {invalid.message}" } }
 }
 
-fn load_rose(file: cli.File, width: Width) -> List<Wind> {
-  spread(load(file, text => input.read_rose(text)), width)
+// This may warn, so it has to come after all else that could be refused.
+fn load_rose(file: cli.File, width: Width?) -> List<Wind> {
+  winds = load(file, text => input.read_rose(text))
+  if width is none and coarse_directions(winds) is some(count) {
+    io.print_error(
+      "wakes: the rose has only {count} directions; "
+        + "if they stand for sectors, give their width as --spread"
+    )
+  }
+
+  spread(winds, width else 0.0)
 }
 
-fn load_forecast(file: cli.File, width: Width) -> List<Shift> {
+fn load_forecast(file: cli.File, width: Width?) -> List<Shift> {
   shifts = load(file, text => input.read_forecast(text))
-  shifts.map(shift => Shift { ..shift, winds: spread(shift.winds, width) })
+  shifts.map(shift => Shift { ..shift, winds: spread(shift.winds, width else 0.0) })
 }
 
 fn service_plan(farm: Farm, shifts: [Shift], names: [Text]) -> Text {

@@ -47,7 +47,7 @@ fn refused(message: Str) -> CommandResult {
 
 test "losses lists each turbine's year, and the farm's" with scenarios {
   with_files(() => {
-    expect wakes("losses rose") == printed([
+    expect wakes("losses rose") == warned(3, [
       "turbine     gross MWh   net MWh  lost MWh   lost",
       "West          8,760.0   8,584.8     175.2  2.00%",
       "East          8,760.0   8,234.4     525.6  6.00%",
@@ -82,9 +82,9 @@ test "a year of calm has no percentage lost" with scenarios {
 test "shading lists the costliest pairs first" with scenarios {
   with_files(() => {
     lines = ["turbine  shades  lost MWh", "West     East       525.6", "East     West       175.2"]
-    expect wakes("shading rose") == printed(lines)
-    expect wakes("shading rose --top 1") == printed(lines[..2])
-    expect wakes("shading rose --top 0") == printed(lines[..1])
+    expect wakes("shading rose") == warned(3, lines)
+    expect wakes("shading rose --top 1") == warned(3, lines[..2])
+    expect wakes("shading rose --top 0") == warned(3, lines[..1])
   })
 }
 

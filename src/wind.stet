@@ -11,6 +11,20 @@ pub inline fn Wind.bearing(self) -> Int {
   (@direction * F64(bearings_in_degree) + 0.5).to_int_clamped(0, 1 << 31)
 }
 
+// A rose with more directions than this is fine enough not to be warned of.
+const most_coarse_directions = 36
+
+// Returns how many directions a rose has, if they're so few that they may stand for sectors.
+pub fn coarse_directions(winds: [Wind]) -> Size? {
+  var bearings = Set<Int>()
+  for wind in winds {
+    bearings.add(wind.bearing() % (360 * bearings_in_degree))
+    if bearings.size > most_coarse_directions { return none }
+  }
+
+  if bearings.size > 1 { bearings.size } else { none }
+}
+
 // Puts winds in order of direction and then speed. Those with one key have the same effect.
 pub inline fn Wind.key(self) -> Int { (@bearing() << 31) + Int(F32(@speed).abs().bits()) }
 
