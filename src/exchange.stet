@@ -57,6 +57,8 @@ fn Search.adopt(edit self, take next: Plan) {
 
 // Makes exchanges until none saves more than this many kWh. Returns whether it made any.
 fn Search.save_more_than(edit self, least: F64) -> Bool {
+  claim @plan.turbines == old @plan.turbines and @plan.crews == old @plan.crews
+
   var has_saved = false
   loop {
     // A shift's prices only hold until it changes, so it gets one exchange in each round.
@@ -87,6 +89,8 @@ fn Search.save_more_than(edit self, least: F64) -> Bool {
 
 // Moves jobs to free crews in earlier shifts, until each such move costs more than the margin.
 fn Search.bring_forward(edit self, margin: F64) {
+  claim @plan.turbines == old @plan.turbines and @plan.crews == old @plan.crews
+
   // Hundreds of jobs may tie, and few affect each other, so each round tries twice as many in a
   // shift. Prices only hold for one, so a round with more is undone if its moves weren't ties.
   var most = 1
@@ -108,6 +112,8 @@ fn Search.bring_forward(edit self, margin: F64) {
 // Fills the earliest free crews with the latest jobs that would cost the same there, moving at most
 // `most` into or out of each shift. Returns the new plan, and how many jobs were moved.
 fn Search.with_ties_moved(self, margin: F64, most: Int) -> (Plan, Int) {
+  claim result.0.turbines == @plan.turbines and result.0.crews == @plan.crews
+
   places = @places()
   latest_first =
     List.filled_by(places.size, job => Size(job)).sorted_by(job => -@plan.shift_of[job])
