@@ -1,18 +1,9 @@
 # Notes
 
 ## Open questions about the spec
-- **Which wake model?** The spec says only "a widening cone of slower air". This is Jensen's model,
-  with partly covered rotors weighted by area, and wakes combined as a root sum of squares.
-- **How long does a service take?** Here it takes one crew for one whole shift of the forecast, and
-  the turbine is stopped for all of that shift. Until then it runs as usual.
-- **What if the crews can't do it all?** Then there is no plan, and the command fails. It never
-  drops a turbine to make a plan fit.
-- **Do the frequencies cover the whole year?** They're taken to, and are scaled to 8,760 hours. A
-  wind rose that leaves out its calms will overstate the year's energy.
-- **Should a faint wake stall a turbine at its first speed?** It does, if the table starts above
-  0 kW. In a wind of exactly 4 m/s, the example's turbine makes nothing 100 km behind another.
-- **What's the tolerance?** The spec gives none. README.md has the one that's used, and two cases
-  where the model itself is too sensitive for it.
+- **May a tie's margin grow with a very long shift?** It's at most 0.1 kWh. Rounding can exceed that
+  once a turbine could make well over 150,000 kWh in one shift, as a 15 MW one does in a shift of
+  days. A tie can then pass for a saving, against rule 9.
 
 ## Rules that must always hold
 1. A turbine never slows one upwind of it.
@@ -28,10 +19,13 @@
 10. The warning of a coarse rose changes no figure and no exit code.
 
 ## Other rules that a user would notice
+- A service takes one crew for one whole shift, and the turbine is stopped for just that shift. If
+  the crews can't do it all, there's no plan.
+- Frequencies are scaled to 8,760 hours, so a rose that leaves out its calms overstates the year.
 - Power and thrust are interpolated in straight lines. Below a table's first speed and above its
   last, a turbine makes no power and no wake.
-- In a free wind of exactly a table's first speed, a turbine runs unless a wake reaches it. A wake
-  that takes less than about a ten-millionth of the wind may be lost in rounding.
+- In a free wind of exactly a table's first speed, a turbine runs unless a wake reaches it, however
+  faint. A wake that takes less than about a ten-millionth of the wind may be lost in rounding.
 - A thrust coefficient above 1 counts as 1. Wakes that add up to more than the wind leave it still.
 - Directions that round to the same four-millionth of a degree count as one.
 - The free wind is the same at every hub height. Heights only decide how far wakes overlap.
