@@ -1,9 +1,9 @@
 # Notes
 
 ## Open questions about the spec
-- **May a tie's margin grow with a very long shift?** It's at most 0.1 kWh. Rounding can exceed that
-  once a turbine could make well over 150,000 kWh in one shift, as a 15 MW one does in a shift of
-  days. A tie can then pass for a saving, against rule 9.
+- **May a tie's margin grow with a very long shift?** It's at most 0.1 kWh, and a large turbine's
+  rounding can exceed that in a shift that lasts days. A tie can then pass for a saving, against
+  rule 9, as it did for a 15 MW turbine in shifts of 240 hours.
 
 ## Rules that must always hold
 1. A turbine never slows one upwind of it.
