@@ -13,21 +13,32 @@ test "stops are ranked by cost, in their best shift that has a crew" {
     == [Stop { turbine: 1, shift: 2, cost: 8000.0 }, Stop { turbine: 0, shift: 2, cost: 10_000.0 }]
 }
 
-test "each turbine's cost by itself matches the plain version, with the shifts' winds mixed" (
-  seed: u32,
-) {
+fn check_solo_costs(seed: u32, has_random_models: Bool) {
   var rng = random.new(seed)
   var farm = random_cluster(edit rng, 2, 5)
-  if each(false, true) { farm = with_random_models(edit rng, farm) }
+  if has_random_models { farm = with_random_models(edit rng, farm) }
   shifts = List.filled_by(3, _ => Shift { name: "day", crews: 1, winds: winds_along(edit rng, 3) })
   turbines: List<Size> = [7, 0, 3, 9]
   for index, costs in solo_costs(Site.new(farm), shifts, turbines) {
-    winds = shifts[index].winds
+    // A random table's thrust can be steep enough to magnify even the free wind's rounding, which
+    // README.md allows. So there the plain version starts from the same rounded speed.
+    winds = shifts[index].winds.map(wind => {
+      if has_random_models { Wind { ..wind, speed: F64(F32(wind.speed)) } } else { wind }
+    })
+
     for job, cost in costs {
       expect cost.is_near(plain.stop_cost(farm, winds, [turbines[job]]), tolerance(winds))
     }
   }
 }
+
+test "each turbine's cost by itself matches the plain version, with the shifts' winds mixed" (
+  seed: u32,
+) {
+  check_solo_costs(seed, each(false, true))
+}
+
+test "so does it where a steep thrust magnifies rounding" { check_solo_costs(3_677_268_906, true) }
 
 test "when shifts cost the same, the earliest is the best, however their winds are cut up" {
   gale = Wind { direction: 10.0, speed: 20.0, hours: 12.0 }
