@@ -1,9 +1,8 @@
 # Notes
 
 ## Open questions about the spec
-- **May a tie's margin grow with a very long shift?** It's at most 0.1 kWh, and a large turbine's
-  rounding can exceed that in a shift that lasts days. A tie can then pass for a saving, against
-  rule 9, as it did for a 15 MW turbine in shifts of 240 hours.
+- **May a jobs file have no rows?** For now it's refused, as every other file is, even beside names
+  on the command line. An export that lost its rows would otherwise give a plan with no limits.
 
 ## Rules that must always hold
 1. A turbine never slows one upwind of it.
@@ -12,11 +11,13 @@
 4. Every kilowatt-hour that a turbine loses is put down to the turbines that shade it, once.
 5. The service plan includes every requested turbine exactly once, and no other.
 6. The service plan never needs more crews in a shift than that shift has.
-7. A plan is refused only if the crews can't do all the work.
+7. A plan is refused only if no plan can keep the crews and the limits.
 8. Rows with another shift between them are never counted as one shift.
-9. No turbine waits for a later shift when moving it alone to an earlier idle crew would cost no
-   more.
+9. No turbine waits for a later shift when moving it alone to an idle crew in an earlier open shift
+   would cost no more. A tie's margin is at most 0.1 kWh, even where a shift that lasts days rounds
+   by more.
 10. The warning of a coarse rose changes no figure and no exit code.
+11. No turbine is ever planned or ranked in a shift that's too windy for it, or outside its dates.
 
 ## Other rules that a user would notice
 - A service takes one crew for one whole shift, and the turbine is stopped for just that shift. If
@@ -33,8 +34,11 @@
 - A loss or a cost can be negative, as when a wake shelters a turbine from a storm. `shading` orders
   pairs by the size of the effect, and lists 20 unless `--top` says otherwise.
 - A turbine that's requested twice is serviced once. An unknown name is refused.
-- `rank` passes over shifts with no crew, and a forecast with no crew at all is bad input.
-- Among shifts that cost the same, `rank` takes the earliest. A plan for up to 12 does too, by
+- A forecast with no crew at all is bad input, with limits or without.
+- A job's dates go by the forecast's order, and may name a shift that has no crew.
+- `--jobs` and `--max-wind` come after `rank` or `plan`. Either one brings the message about what to
+  drop, even if its limits close no shift.
+- Among open shifts that cost the same, `rank` takes the earliest. A plan for up to 12 does too, by
   leaving as few turbines as it can to the last shift, and so on backward. A stop or a whole plan
   that's within 0.1 kWh of the cheapest counts as costing the same. Beyond that, a turbine still
   comes forward for a rise that could be rounding: a millionth of the most that any turbine could
