@@ -13,32 +13,46 @@ test "stops are ranked by cost, in their best shift that has a crew" {
     == [Stop { turbine: 1, shift: 2, cost: 8000.0 }, Stop { turbine: 0, shift: 2, cost: 10_000.0 }]
 }
 
-fn check_solo_costs(seed: u32, has_random_models: Bool) {
+// Returns how many of the costs had to be compared from the rounded wind.
+fn check_solo_costs(seed: u32, has_random_models: Bool) -> Int {
   var rng = random.new(seed)
   var farm = random_cluster(edit rng, 2, 5)
   if has_random_models { farm = with_random_models(edit rng, farm) }
   shifts = List.filled_by(3, _ => Shift { name: "day", crews: 1, winds: winds_along(edit rng, 3) })
   turbines: List<Size> = [7, 0, 3, 9]
+  var magnified = 0
   for index, costs in solo_costs(Site.new(farm), shifts, turbines) {
-    // A random table's thrust can be steep enough to magnify even the free wind's rounding, which
-    // README.md allows. So there the plain version starts from the same rounded speed.
-    winds = shifts[index].winds.map(wind => {
-      if has_random_models { Wind { ..wind, speed: F64(F32(wind.speed)) } } else { wind }
-    })
-
+    winds = shifts[index].winds
+    rounded_winds = winds.map(wind => Wind { ..wind, speed: F64(F32(wind.speed)) })
     for job, cost in costs {
-      expect cost.is_near(plain.stop_cost(farm, winds, [turbines[job]]), tolerance(winds))
+      unrounded = plain.stop_cost(farm, winds, [turbines[job]])
+      rounded = plain.stop_cost(farm, rounded_winds, [turbines[job]])
+
+      // Rounding moves the wind by under a millionth of a m/s. At these tables' slopes of power,
+      // that's less than half the tolerance even for all ten turbines. Where the plain version
+      // itself moves by more, a steep thrust has magnified it, which README.md allows.
+      is_magnified = has_random_models and not rounded.is_near(unrounded, tolerance(winds) / 2.0)
+      expect cost.is_near(if is_magnified { rounded } else { unrounded }, tolerance(winds))
+      magnified += Int(is_magnified)
     }
   }
+
+  magnified
 }
 
 test "each turbine's cost by itself matches the plain version, with the shifts' winds mixed" (
   seed: u32,
 ) {
-  check_solo_costs(seed, each(false, true))
+  _ = check_solo_costs(seed, each(false, true))
 }
 
-test "so does it where a steep thrust magnifies rounding" { check_solo_costs(3_677_268_906, true) }
+test "so does it where a steep thrust magnifies rounding" {
+  expect check_solo_costs(3_677_268_906, true) == 1
+}
+
+test "on ordinary random tables, no cost is compared from the rounded wind" {
+  expect check_solo_costs(u32(each(0..200)), true) == 0
+}
 
 test "when shifts cost the same, the earliest is the best, however their winds are cut up" {
   gale = Wind { direction: 10.0, speed: 20.0, hours: 12.0 }
