@@ -2,11 +2,13 @@
 import cli
 import io
 import system
+import ./curve { Speed }
 import ./energy
 import ./farm { Expansion, Farm }
 import ./input { Invalid }
 import ./planner { TooFewCrews, make_plan }
 import ./report
+import ./request { Request }
 import ./shading { largest_pairs }
 import ./shift { Shift, cheapest_stops }
 import ./wind { Width, Wind, coarse_directions, spread }
@@ -23,8 +25,9 @@ data Options {
 type Command =
   | losses(rose: cli.File)                   // each turbine's yearly energy and losses
   | shading(rose: cli.File, ShadingOptions)  // who shades whom, and what that costs in a year
-  | rank(forecast: cli.File, names: Names)   // which of the named turbines cost least to stop
-  | plan(forecast: cli.File, names: Names)   // a shift in which to service each named turbine
+  // which of the named turbines cost least to stop
+  | rank(forecast: cli.File, names: Names, LimitOptions)
+  | plan(forecast: cli.File, names: Names)  // a shift in which to service each named turbine
 
 type Names = List<Text> where it.size > 0
 
@@ -32,7 +35,12 @@ data ShadingOptions {
   top: Size = 20,  // how many pairs to list
 }
 
+data LimitOptions {
+  max_wind: Speed?,  // the most wind, in m/s, that any work may be done in
+}
+
 ShadingOptions is cli.Cli
+LimitOptions is cli.Cli
 
 Options is cli.Cli {
   turbines as "-t --turbines", curves as "-c --curves", command as "COMMAND"
@@ -60,6 +68,12 @@ fn load_rose(file: cli.File, width: Width?) -> List<Wind> {
 fn load_forecast(file: cli.File, width: Width?) -> List<Shift> {
   shifts = load(file, text => input.read_forecast(text))
   shifts.map(shift => Shift { ..shift, winds: spread(shift.winds, width else 0.0) })
+}
+
+fn service_ranking(farm: Farm, shifts: [Shift], request: Request) -> Text {
+  turbines = input.find_turbines(farm, request.names)
+  ranked = cheapest_stops(farm, shifts, turbines, request.allowed(shifts, turbines))
+  report.ranking(farm, shifts, ranked)
 }
 
 fn service_plan(farm: Farm, shifts: [Shift], names: [Text]) -> Text {
@@ -97,9 +111,9 @@ fn run(options: Options) -> Text {
     :shading(rose, shading) => {
       report.shading(farm, largest_pairs(farm, load_rose(rose, options.spread), shading.top))
     }
-    :rank(forecast, names) => {
+    :rank(forecast, names, limits) => {
       shifts = load_forecast(forecast, options.spread)
-      report.ranking(farm, shifts, cheapest_stops(farm, shifts, input.find_turbines(farm, names)))
+      service_ranking(farm, shifts, Request { names, max_wind: limits.max_wind })
     }
     :plan(forecast, names) => service_plan(farm, load_forecast(forecast, options.spread), names)
   }

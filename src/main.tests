@@ -177,6 +177,33 @@ test "rank lists each named turbine once, with its cheapest shift" with scenario
   })
 }
 
+test "rank passes over a shift with any row above --max-wind, however brief" with scenarios {
+  with_files(() => {
+    // The wake leaves East only 7.1 m/s of the gust, but it's the forecast's speed that counts.
+    write_file("gust", forecast_header + "mon,1,8,0,4\nmon,1,0.001,270,8.1\ntue,1,8,0,8")
+    rank = "rank gust East --spread {each(0, 5)} --max-wind"
+    heading = "turbine  best shift  cost kWh"
+    expect wakes("{rank} 8.1") == printed([heading, "East     mon            1,601"])
+    expect wakes("{rank} 8") == printed([heading, "East     tue            8,000"])
+    expect wakes("{rank} 7.9999999") == printed([heading, "East     -                  -"])
+  })
+}
+
+test "--max-wind is from 0 to 1,000, and isn't for losses or shading" with scenarios {
+  with_files(() => {
+    for limit in ["0", "1000"] {
+      expect wakes("rank forecast West --max-wind {limit}").exit_code == 0
+    }
+
+    for limit in ["-1", "1000.1", "NaN", "inf", "calm"] {
+      expect wakes("rank forecast West --max-wind {limit}").exit_code == 2
+    }
+
+    expect wakes("{each("losses", "shading")} rose --max-wind 12")
+      == refused("unknown option --max-wind (see --help)")
+  })
+}
+
 test "plan lists every shift, and stops each named turbine once" with scenarios {
   with_files(() => {
     write_file("turbines", turbines + "\nFar,3000,3000,70,80,a")

@@ -4,7 +4,7 @@ import ./energy { Energy }
 import ./farm { Farm }
 import ./plan { CostedPlan }
 import ./shading { Pair }
-import ./shift { Shift, Stop }
+import ./shift { Ranking, Shift }
 
 pub fn losses(farm: Farm, energies: [Energy]) -> Text {
   var rows: List<List<Text>> = [["turbine", "gross MWh", "net MWh", "lost MWh", "lost"]]
@@ -32,11 +32,13 @@ pub fn shading(farm: Farm, pairs: [Pair]) -> Text {
   unicode.format_table(rows, [:left, :left, :right])
 }
 
-pub fn ranking(farm: Farm, shifts: [Shift], stops: [Stop]) -> Text {
+pub fn ranking(farm: Farm, shifts: [Shift], ranked: Ranking) -> Text {
   var rows: List<List<Text>> = [["turbine", "best shift", "cost kWh"]]
-  for stop in stops {
+  for stop in ranked.stops {
     rows.push([farm.turbines[stop.turbine].name, shifts[stop.shift].name, number(stop.cost, 0)])
   }
+
+  for turbine in ranked.left_out { rows.push([farm.turbines[turbine].name, "-", "-"]) }
 
   unicode.format_table(rows, [:left, :left, :right])
 }

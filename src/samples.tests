@@ -212,6 +212,17 @@ pub fn random_shifts(edit rng: random.Rng, roster: [Size]) -> List<Shift> {
   shifts
 }
 
+// Lets every job into every shift.
+pub fn any_time(shifts: Size, jobs: Size) -> List<List<Bool>> {
+  List.filled(shifts, List.filled(jobs, true))
+}
+
+// Keeps a few of the jobs out of each shift, or most of them.
+pub fn some_times(edit rng: random.Rng, shifts: Size, jobs: Size) -> List<List<Bool>> {
+  share = [0.3, 0.6, 0.9][rng.below(3)]
+  List.filled_by(shifts, _ => List.filled_by(jobs, _ => rng.chance(share)))
+}
+
 // Four turbines in a row from west to east. Some are too far apart to matter much to each other.
 pub fn random_row(edit rng: random.Rng) -> Farm {
   gaps = List.filled_by(4, _ => [500.0, 900.0, 20_000.0][rng.below(3)])

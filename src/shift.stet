@@ -57,17 +57,30 @@ fn settled(cost: F64) -> F64 {
 
 pub data Stop { turbine: Size, shift: Size, cost: F64 }
 
-// Returns each turbine's cheapest stop by itself in a shift that has a crew, cheapest first. A tie
-// goes to the earliest shift. If no shift has a crew, there are none.
-pub fn cheapest_stops(farm: Farm, shifts: [Shift], turbines: [Size]) -> List<Stop> {
-  (choices, costs) = (staffed(shifts), solo_costs(Site.new(farm), shifts, turbines))
-  var stops = List<Stop>()
-  for index, turbine in turbines {
-    cheapest = choices.min_by(shift => costs[shift][index]) else return []
-    best = choices.first_where(shift => costs[shift][index] <= costs[cheapest][index] + tie_margin)
+// `stops` has the cheapest first, and `left_out` has the turbines that have no open shift.
+pub data Ranking { stops: List<Stop>, left_out: List<Size> }
+
+// Ranks each turbine by its cheapest stop by itself, in a shift that has a crew and is
+// `allowed[shift][job]`. A tie goes to the earliest shift.
+pub fn cheapest_stops(
+  farm: Farm,
+  shifts: [Shift],
+  turbines: [Size],
+  allowed: [List<Bool>],
+) -> Ranking {
+  (with_crews, costs) = (staffed(shifts), solo_costs(Site.new(farm), shifts, turbines))
+  var stops = List<Stop>(), left_out = List<Size>()
+  for job, turbine in turbines {
+    open = with_crews.filter(shift => allowed[shift][job])
+    cheapest = open.min_by(shift => costs[shift][job]) else {
+      left_out.push(turbine)
+      continue
+    }
+
+    best = open.first_where(shift => costs[shift][job] <= costs[cheapest][job] + tie_margin)
       else panic("the cheapest is within the margin")
-    stops.push(Stop { turbine, shift: best, cost: costs[best][index] })
+    stops.push(Stop { turbine, shift: best, cost: costs[best][job] })
   }
 
-  stops.sorted_by(stop => stop.cost)
+  Ranking { stops: stops.sorted_by(stop => stop.cost), left_out }
 }
