@@ -2,6 +2,7 @@
 import csv
 import ./curve { Curve, Kilowatts, Point, Speed, Thrust }
 import ./farm { Coordinate, Diameter, Expansion, Farm, Turbine, first_collision }
+import ./request { Limits }
 import ./shift { Shift }
 import ./simple_csv { read_numbers }
 import ./wind { Wind }
@@ -37,10 +38,13 @@ data ForecastRow {
   speed_mps: Speed,
 }
 
+data JobRow { turbine: Name, max_wind_mps: Speed?, earliest: Text?, latest: Text? }
+
 CurveRow is csv.Csv
 TurbineRow is csv.Csv
 RoseRow is csv.Csv
 ForecastRow is csv.Csv
+JobRow is csv.Csv
 
 // Returns each model's curve, by its name.
 pub fn read_curves(text: Str) -> Map<Text, Curve> {
@@ -149,6 +153,30 @@ pub fn read_forecast(text: Str) -> List<Shift> {
 
   if shifts.all(shift => shift.crews == 0) { fail Invalid { message: "no shift has a crew" } }
   shifts
+}
+
+pub fn read_jobs(text: Str, farm: Farm, shifts: [Shift]) -> List<Limits> {
+  numbered_rows<JobRow>(text).map(((line, row)) => {
+    if not farm.turbines.any(turbine => turbine.name == row.turbine) {
+      fail on_line(line, "there's no turbine named {row.turbine}")
+    }
+
+    earliest = find_shift(shifts, row.earliest, line)
+    latest = find_shift(shifts, row.latest, line)
+    if earliest is some(first) and latest is some(last) and first > last {
+      fail on_line(line, "earliest {shifts[first].name} comes after latest {shifts[last].name}")
+    }
+
+    Limits { turbine: row.turbine, max_wind: row.max_wind_mps, earliest, latest }
+  })
+}
+
+// Returns none for a blank cell.
+fn find_shift(shifts: [Shift], cell: Text?, line: Size) -> Size? {
+  name = try cell
+  found = shifts.find_where(shift => shift.name == name)
+    else fail on_line(line, "there's no shift named {name}")
+  Size(found)
 }
 
 // Returns the turbines that have these names, in the farm's order.

@@ -3,6 +3,7 @@ import sim
 const curves_header = "model,speed_mps,power_kw,thrust_coefficient\n"
 const turbines_header = "name,x_m,y_m,hub_height_m,diameter_m,model\n"
 const rose_header = "direction_deg,speed_mps,frequency\n"
+const jobs_header = "turbine,max_wind_mps,earliest,latest\n"
 const forecast_header = "shift,crews,hours,direction_deg,speed_mps\n"
 
 fn farm_from(text: Str) -> Farm {
@@ -165,4 +166,43 @@ test forecast_complaint {
   "mon,2,4,0,8\nmon,3,4,0,8" => "shift mon must have the same crews in every row, on line 3"
   "mon,2,0,0,8"              => "hours: must be above 0, and at most 1,000,000, on line 2"
   "mon,0,4,0,8"              => "no shift has a crew"
+}
+
+fn jobs_from(text: Str) -> List<Limits> {
+  shifts = read_forecast(forecast_header + "tue,1,4,0,8\ntue,1,4,0,8\nsun,0,8,0,8\nmon,1,8,0,8")
+  read_jobs(text, farm_from(turbines_header + "T1,0,0,70,80,a"), shifts)
+}
+
+fn jobs_complaint(rows: Str) -> Text {
+  complaint(() => { _ = jobs_from(jobs_header + rows) })
+}
+
+test "a job's dates are the forecast's shifts, and a blank cell sets no limit" {
+  expect jobs_from(jobs_header + "T1,12.5,sun,mon\n,,,\n T1 , , tue ,  \nT1,\"\",\"\",\"\"") == [
+    Limits { turbine: "T1", max_wind: 12.5, earliest: 1, latest: 2 },
+    Limits { turbine: "T1", max_wind: none, earliest: 0, latest: none },
+    Limits { turbine: "T1", max_wind: none, earliest: none, latest: none },
+  ]
+}
+
+test jobs_complaint {
+  "T1,0,tue,tue\nT1,1000,mon," => "accepted"
+  ""                           => "it has no rows of data"
+  "T1,,,\n\nT2,,,"             => "there's no turbine named T2, on line 4"
+  ",12,,"                      => "turbine: can't be blank, on line 2"
+  "T1,,fri,"                   => "there's no shift named fri, on line 2"
+  "T1,,,Mon"                   => "there's no shift named Mon, on line 2"
+  "T1,,mon,tue"                => "earliest mon comes after latest tue, on line 2"
+  "T1,-1,,"                    => "max_wind_mps: must be from 0 to 1,000, on line 2"
+  "T1,1000.1,,"                => "max_wind_mps: must be from 0 to 1,000, on line 2"
+  "T1,NaN,,"                   => "max_wind_mps: must be from 0 to 1,000, on line 2"
+  "T1,calm,,"                  => "max_wind_mps: must be a number, on line 2"
+}
+
+test "a jobs file needs all four columns" {
+  columns = ["turbine", "max_wind_mps", "earliest", "latest"]
+  missing = each(0..4)
+  text = jobs_header.replace(columns[missing], "note") + "T1,,,"
+  expect complaint(() => { _ = jobs_from(text) })
+    == "{columns[missing]}: there's no column with this name (no field matches 'note'), on line 2"
 }

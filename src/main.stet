@@ -20,22 +20,28 @@ data Options {
   expansion: Expansion = 0.05,  // how much a wake's radius grows for each meter downwind
   spread: Width?,               // spread each wind direction over a sector this many degrees wide
   command: Command,
-}
+} where not command.lacks_turbines(), "too few arguments for FORECAST NAMES...: expected at least 2"
 
 type Command =
   | losses(rose: cli.File)                   // each turbine's yearly energy and losses
   | shading(rose: cli.File, ShadingOptions)  // who shades whom, and what that costs in a year
   // which of the named turbines cost least to stop
-  | rank(forecast: cli.File, names: Names, LimitOptions)
+  | rank(forecast: cli.File, names: List<Text>, LimitOptions)
   | plan(forecast: cli.File, names: Names)  // a shift in which to service each named turbine
 
 type Names = List<Text> where it.size > 0
+
+// Names may be left out only if there's a jobs file.
+fn Command.lacks_turbines(self) -> Bool {
+  self is :rank(_, names, limits) and names.is_empty() and limits.jobs is none
+}
 
 data ShadingOptions {
   top: Size = 20,  // how many pairs to list
 }
 
 data LimitOptions {
+  jobs: cli.File?,   // a CSV of turbine, max_wind_mps, earliest, latest
   max_wind: Speed?,  // the most wind, in m/s, that any work may be done in
 }
 
@@ -70,9 +76,18 @@ fn load_forecast(file: cli.File, width: Width?) -> List<Shift> {
   shifts.map(shift => Shift { ..shift, winds: spread(shift.winds, width else 0.0) })
 }
 
+fn load_request(names: [Text], limits: LimitOptions, farm: Farm, shifts: [Shift]) -> Request {
+  var request = Request { names, max_wind: limits.max_wind }
+  if limits.jobs is some(file) {
+    request.rows = load(file, text => input.read_jobs(text, farm, shifts))
+  }
+
+  request
+}
+
 fn service_ranking(farm: Farm, shifts: [Shift], request: Request) -> Text {
-  turbines = input.find_turbines(farm, request.names)
-  ranked = cheapest_stops(farm, shifts, turbines, request.allowed(shifts, turbines))
+  turbines = input.find_turbines(farm, request.all_names())
+  ranked = cheapest_stops(farm, shifts, turbines, request.allowed(farm, shifts, turbines))
   report.ranking(farm, shifts, ranked)
 }
 
@@ -113,7 +128,7 @@ fn run(options: Options) -> Text {
     }
     :rank(forecast, names, limits) => {
       shifts = load_forecast(forecast, options.spread)
-      service_ranking(farm, shifts, Request { names, max_wind: limits.max_wind })
+      service_ranking(farm, shifts, load_request(names, limits, farm, shifts))
     }
     :plan(forecast, names) => service_plan(farm, load_forecast(forecast, options.spread), names)
   }

@@ -11,6 +11,7 @@ const curves = curves_header + "a,4,200,0.75\na,13,2000,0.75"
 const rose_header = "direction_deg,speed_mps,frequency\n"
 const rose = rose_header + "270,8,30\n90,8,10\n0,8,60"
 const forecast_header = "shift,crews,hours,direction_deg,speed_mps\n"
+const jobs_header = "turbine,max_wind_mps,earliest,latest\n"
 const forecast = """
   shift,crews,hours,direction_deg,speed_mps
   sun,0,10,0,2
@@ -173,7 +174,8 @@ test "rank lists each named turbine once, with its cheapest shift" with scenario
       "East     tue            8,000",
     ])
     expect wakes("rank forecast West North") == refused("there's no turbine named North")
-    expect wakes("rank forecast").exit_code == 2
+    expect wakes("rank forecast")
+      == refused("too few arguments for FORECAST NAMES...: expected at least 2 (see --help)")
   })
 }
 
@@ -189,7 +191,7 @@ test "rank passes over a shift with any row above --max-wind, however brief" wit
   })
 }
 
-test "--max-wind is from 0 to 1,000, and isn't for losses or shading" with scenarios {
+test "--max-wind is from 0 to 1,000, and limits aren't for losses or shading" with scenarios {
   with_files(() => {
     for limit in ["0", "1000"] {
       expect wakes("rank forecast West --max-wind {limit}").exit_code == 0
@@ -199,8 +201,46 @@ test "--max-wind is from 0 to 1,000, and isn't for losses or shading" with scena
       expect wakes("rank forecast West --max-wind {limit}").exit_code == 2
     }
 
-    expect wakes("{each("losses", "shading")} rose --max-wind 12")
-      == refused("unknown option --max-wind (see --help)")
+    option = each("--max-wind", "--jobs")
+    expect wakes("{each("losses", "shading")} rose {option} 12")
+      == refused("unknown option {option} (see --help)")
+  })
+}
+
+// Runs a command on A to E, which stand 800 m apart from west to east.
+fn with_jobs(command: Str, count: Size, shifts: Str, jobs: Str) -> CommandResult {
+  rows = List.filled_by(count, at => "{["A", "B", "C", "D", "E"][at]},{800 * at},0,70,80,a")
+  write_file("turbines", "name,x_m,y_m,hub_height_m,diameter_m,model\n" + rows.join("\n"))
+  write_file("curves", curves_header + "a,3,0,0.75\na,13,2000,0.75\na,25,2000,0.1")
+  write_file("forecast", forecast_header + shifts)
+  write_file("jobs", jobs_header + jobs)
+  wakes(command)
+}
+
+test "rank takes jobs and names, and lists last those that have no open shift" with scenarios {
+  with_files(() => {
+    expect with_jobs(
+      "rank forecast D --jobs jobs",
+      5,
+      "Mon,1,8,270,8\nTue,0,8,270,2\nWed,1,8,270,27\nThu,1,8,0,6",
+      "E,5,,\nB,12,,Wed\nA,,Tue,Tue\nC,12,,",
+    )
+      == printed([
+        "turbine  best shift  cost kWh",
+        "D        Wed                0",
+        "C        Thu            4,800",
+        "B        Mon            5,169",
+        "A        -                  -",
+        "E        -                  -",
+      ])
+  })
+}
+
+test "a mistake in the jobs is refused with its file and line" with scenarios {
+  with_files(() => {
+    command = "rank forecast --jobs jobs"
+    expect with_jobs(command, 2, "Mon,1,8,0,8\nTue,1,8,0,8", "A,12,,Tue\nB,12,,Fri")
+      == refused("jobs: there's no shift named Fri, on line 3")
   })
 }
 
