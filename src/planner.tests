@@ -33,18 +33,6 @@ test "each turbine is stopped once, within the crews, whenever there are enough"
   expect stopped.sorted() == turbines.sorted()
 }
 
-test "the assignment is the cheapest of all, even with ties and gains" (table: [[i8; 4]; 3]) {
-  crews: List<Size> = [2, 1, 2]
-  costs = table.map(row => row.map(cost => F64(cost)))
-  best = cheapest_assignment(4, crews, costs)
-  for code in 0..81 {
-    other = List.filled_by(4, job => Size(code / 3.pow(job) % 3))
-    if [0, 1, 2].all(shift => other.count(each => each == shift) <= crews[shift]) {
-      expect [0, 1, 2, 3].sum(job => costs[other[job]][job] - costs[best[job]][job]) >= 0.0
-    }
-  }
-}
-
 test "a calm, with more crews than an Int can add up, still gets a plan" {
   calm = Shift {
     name: "day",

@@ -223,6 +223,25 @@ pub fn some_times(edit rng: random.Rng, shifts: Size, jobs: Size) -> List<List<B
   List.filled_by(shifts, _ => List.filled_by(jobs, _ => rng.chance(share)))
 }
 
+// Returns each job's shift, in every plan that keeps the crews and the limits.
+pub fn all_plans(jobs: Size, crews: [Size], allowed: [List<Bool>]) -> List<List<Size>> {
+  var plans: List<List<Size>> = [[]]
+  for job in 0..jobs {
+    var longer = List<List<Size>>()
+    for plan in plans {
+      for shift, available in crews {
+        if allowed[shift][job] and plan.count(each => each == shift) < available {
+          longer.push(plan + [Size(shift)])
+        }
+      }
+    }
+
+    plans = longer
+  }
+
+  plans
+}
+
 // Four turbines in a row from west to east. Some are too far apart to matter much to each other.
 pub fn random_row(edit rng: random.Rng) -> Farm {
   gaps = List.filled_by(4, _ => [500.0, 900.0, 20_000.0][rng.below(3)])
