@@ -31,6 +31,39 @@ fn Routes.new(jobs: Size, crews: [Size], allowed: [List<Bool>]) -> Routes {
   Routes { network, source, sink, capacities }
 }
 
+// At least `excess` jobs have to be dropped. Dropping a job lowers that just if it `is_crowded`.
+pub data Shortage { excess: Size, is_crowded: List<Bool> }
+
+// Returns none if there's room for all the jobs.
+pub fn find_shortage(jobs: Size, crews: [Size], allowed: [List<Bool>]) -> Shortage? {
+  // The source still reaches the jobs that the largest flow leaves out, and all whose place one of
+  // them could take, directly or by moving others. Together they fill every shift that they may
+  // use.
+  routes = Routes.new(jobs, crews, allowed)
+  flow = routes.network.max_flow(routes.source, routes.sink, routes.capacities)
+  is_crowded = flow.is_source_side[..jobs]
+  excess = is_crowded.count(crowded => crowded) - room_for(is_crowded, crews, allowed)
+  if excess > 0 { Shortage { excess: Size(excess), is_crowded } } else { none }
+}
+
+// Returns the crews of all the shifts that any of the chosen jobs is allowed in.
+fn room_for(is_chosen: [Bool], crews: [Size], allowed: [List<Bool>]) -> i128 {
+  var room = i128(0)
+  for shift, available in crews {
+    if has_any(allowed[shift], is_chosen) { room += available }
+  }
+
+  room
+}
+
+fn has_any(is_allowed: [Bool], is_chosen: [Bool]) -> Bool {
+  for job, chosen in is_chosen {
+    if chosen and is_allowed[job] { return true }
+  }
+
+  false
+}
+
 // Returns each job's shift in the assignment with the lowest sum of `costs[shift][job]`. There has
 // to be room for them all.
 pub fn cheapest_assignment(
