@@ -12,20 +12,26 @@ pub const max_jobs = 12
 // This keeps a core's variants to 4 MB.
 const most_variants = 1 << 16
 
-// The cost of what the crews can't do.
+// The cost of what the crews can't do, or the limits rule out.
 const impossible = F64.infinity()
 
 // Rounding changes a stop's cost by less than this share of the most that a turbine could make.
 const rounding_share = 1e-6
 
-// The crews have to be enough.
-pub fn cheapest(site: Site, shifts: [Shift], turbines: [Size]) -> CostedPlan {
+// There has to be room for all the jobs.
+pub fn cheapest(
+  site: Site,
+  shifts: [Shift],
+  turbines: [Size],
+  allowed: [List<Bool>],
+) -> CostedPlan {
   require turbines.size <= max_jobs
   claim result.plan.turbines == turbines and result.plan.crews == shifts.map(shift => shift.crews)
+  claim result.plan.allowed == allowed
 
-  costs = set_costs(site, shifts, turbines)
-  plan = Plan.checked(turbines, shifts.map(shift => shift.crews), best_shifts(costs, turbines.size))
-    else panic("the exact search keeps within the crews")
+  (crews, costs) = (shifts.map(shift => shift.crews), set_costs(site, shifts, turbines, allowed))
+  plan = Plan.checked(turbines, crews, allowed, best_shifts(costs, turbines.size))
+    else panic("the exact search keeps within the crews and limits")
   look_up_costs(brought_forward(plan, costs, stop_rounding(site, shifts)), costs)
 }
 
@@ -40,7 +46,7 @@ fn stop_rounding(site: Site, shifts: [Shift]) -> F64 {
 // job has a margin of its own too, which it may spend on moves to earlier free crews.
 fn brought_forward(take plan: Plan, costs: [List<F64>], rounding: F64) -> Plan {
   require plan.turbines.size <= max_jobs
-  claim result.turbines == old plan.turbines and result.crews == old plan.crews
+  claim result.is_like(old plan)
 
   var margins = List.filled(plan.turbines.size, rounding)
   while earliest_tie(plan, costs, margins) is some(tie) {
@@ -60,7 +66,7 @@ fn earliest_tie(plan: Plan, costs: [List<F64>], margins: [F64]) -> Tie? {
   sets = List.filled_by(plan.crews.size, shift => set_of(plan.jobs_in(shift)))
   for to, set in sets {
     for job, from in plan.shift_of {
-      if from <= to or not plan.has_free_crew(to) { continue }
+      if from <= to or not plan.allowed[to][job] or not plan.has_free_crew(to) { continue }
       rise = (costs[to][set + (1 << job)] - costs[to][set])
         - (costs[from][sets[from]] - costs[from][sets[from] - (1 << job)])
       if rise <= margins[job] { return Tie { job, to, rise } }
@@ -111,7 +117,7 @@ fn best_shifts(costs: [List<F64>], jobs: Size) -> List<Size> {
   for shift in reverse 0..costs.size {
     (earlier, own, least) = (stages[shift], costs[shift], stages[shift + 1][left])
     last = smallest_part(left, part => earlier[left - part] + own[part] - least <= margin)
-      else panic("the crews are enough")
+      else panic("there's room for all the jobs")
     margin -= earlier[left - last] + own[last] - least
     for job, edit its_shift in shift_of {
       if (last >> job) & 1 == 1 { its_shift = shift }
@@ -124,7 +130,12 @@ fn best_shifts(costs: [List<F64>], jobs: Size) -> List<Size> {
 }
 
 // Returns the cost of each set in each shift.
-fn set_costs(site: Site, shifts: [Shift], turbines: [Size]) -> List<List<F64>> {
+fn set_costs(
+  site: Site,
+  shifts: [Shift],
+  turbines: [Size],
+  allowed: [List<Bool>],
+) -> List<List<F64>> {
   var costs = fold_batches(
     batches_in(site, shifts, staffed(shifts)),
     List.filled(shifts.size, List.filled(1 << turbines.size, 0.0)),
@@ -143,8 +154,13 @@ fn set_costs(site: Site, shifts: [Shift], turbines: [Size]) -> List<List<F64>> {
 
   for shift, edit own in costs {
     add_subsets(edit own)
+    var ruled_out = 0
+    for job, is_allowed in allowed[shift] {
+      if not is_allowed { ruled_out |= 1 << job }
+    }
+
     for set, edit cost in own {
-      if u64(set).count_ones() > shifts[shift].crews { cost = impossible }
+      if u64(set).count_ones() > shifts[shift].crews or set & ruled_out != 0 { cost = impossible }
     }
   }
 

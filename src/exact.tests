@@ -1,7 +1,8 @@
 import random
 import ./plain
 import ./samples {
-  farm_at, random_farm, random_row, random_shifts, same_cost, tied_shifts, tolerance,
+  all_plans, any_time, farm_at, random_farm, random_row, random_shifts, same_cost, tied_shifts,
+  times_with_room, tolerance,
 }
 import ./wind { Wind }
 
@@ -10,22 +11,24 @@ test "by the plain version, no plan at all is cheaper" (seed: u32) {
   farm = random_farm(edit rng, 5)
   shifts = random_shifts(edit rng, [3, 1, 2])
   turbines: List<Size> = [4, 0, 3, 2]
-  costed = cheapest(Site.new(farm), shifts, turbines)
+  allowed = if each(false, true) { times_with_room(edit rng, [3, 1, 2], 4) } else { any_time(3, 4) }
+  costed = cheapest(Site.new(farm), shifts, turbines, allowed)
   cost = plain.plan_cost(farm, shifts, turbines, costed.plan.shift_of)
   slack = shifts.sum(shift => tolerance(shift.winds))
   expect costed.total().is_near(cost, slack)
-  for code in 0..81 {
-    rival = List.filled_by(4, job => Size(code / 3.pow(job) % 3))
-    if [0, 1, 2].all(shift => rival.count(each => each == shift) <= shifts[shift].crews) {
-      expect cost <= plain.plan_cost(farm, shifts, turbines, rival) + slack
-    }
+
+  plans = all_plans(4, [3, 1, 2], allowed)
+  expect plans.has(costed.plan.shift_of)
+  for rival in plans {
+    expect cost <= plain.plan_cost(farm, shifts, turbines, rival) + slack
   }
 }
 
 test "when shifts cost the same, the earliest are used" {
   calm = Shift { name: "day", crews: 2, winds: [Wind { direction: 0.0, speed: 0.0, hours: 8.0 }] }
   farm = farm_at([(0.0, 0.0), (800.0, 0.0), (1600.0, 0.0)])
-  expect cheapest(Site.new(farm), List.filled(4, calm), [0, 1, 2]).plan.shift_of.sorted()
+  expect cheapest(Site.new(farm), List.filled(4, calm), [0, 1, 2], any_time(4, 3)).plan.shift_of
+      .sorted()
     == [0, 0, 1]
 }
 
@@ -37,7 +40,8 @@ test "savings that are each too small to count aren't given up together" {
     winds: [Wind { direction: 0.0, speed: 8.0, hours: 8.0 - 0.00006 * F64(at) }],
   })
 
-  expect cheapest(Site.new(farm_at([(0.0, 0.0)])), shifts, [0]).plan.shift_of == [48]
+  expect cheapest(Site.new(farm_at([(0.0, 0.0)])), shifts, [0], any_time(50, 1)).plan.shift_of
+    == [48]
 }
 
 // In the last shift where the two plans differ, the first has fewer jobs.
@@ -51,13 +55,13 @@ test "by the plain version, no plan that does the work sooner is as cheap" (seed
   var rng = random.new(seed)
   (farm, turbines) = (random_row(edit rng), List.filled_by(4, index => Size(index)))
   shifts = tied_shifts(edit rng, List.filled_by(3, _ => Size(rng.between(2, 4))))
-  plans = List
-    .filled_by(81, code => List.filled_by(4, job => Size(code / 3.pow(job) % 3)))
-    .filter(plan => [0, 1, 2].all(at => plan.count(shift => shift == at) <= shifts[at].crews))
+  crews = shifts.map(shift => shift.crews)
+  allowed = if each(false, true) { times_with_room(edit rng, crews, 4) } else { any_time(3, 4) }
+  plans = all_plans(4, crews, allowed)
   costs = plans.map(plan => plain.plan_cost(farm, shifts, turbines, plan))
   least = costs.min_by(cost => cost) else panic("the crews are enough")
 
-  chosen = cheapest(Site.new(farm), shifts, turbines).plan.shift_of
+  chosen = cheapest(Site.new(farm), shifts, turbines, allowed).plan.shift_of
   expect plain.plan_cost(farm, shifts, turbines, chosen) <= least + 2.0 * tolerance(shifts[0].winds)
   for at, rival in plans {
     if costs[at] <= least + same_cost { expect not is_sooner(rival, chosen) }

@@ -28,7 +28,7 @@ type Search {
 // Makes exchanges until none saves anything, and no job waits for a shift that's no cheaper. `solo`
 // has what each job costs by itself, by shift and then by job.
 pub fn improve(take plan: Plan, site: Site, shifts: [Shift], solo: [List<F64>]) -> CostedPlan {
-  claim result.plan.turbines == old plan.turbines and result.plan.crews == old plan.crews
+  claim result.plan.is_like(old plan)
 
   prices = reprice(site, shifts, plan, solo, solo.map(own => Prices.empty(own)))
   var search = Search { plan, prices, site, shifts, solo }
@@ -57,7 +57,7 @@ fn Search.adopt(edit self, take next: Plan) {
 
 // Makes exchanges until none saves more than this many kWh. Returns whether it made any.
 fn Search.save_more_than(edit self, least: F64) -> Bool {
-  claim @plan.turbines == old @plan.turbines and @plan.crews == old @plan.crews
+  claim @plan.is_like(old @plan)
 
   var has_saved = false
   loop {
@@ -89,7 +89,7 @@ fn Search.save_more_than(edit self, least: F64) -> Bool {
 
 // Moves jobs to free crews in earlier shifts, until each such move costs more than the margin.
 fn Search.bring_forward(edit self, margin: F64) {
-  claim @plan.turbines == old @plan.turbines and @plan.crews == old @plan.crews
+  claim @plan.is_like(old @plan)
 
   // Hundreds of jobs may tie, and few affect each other, so each round tries twice as many in a
   // shift. Prices only hold for one, so a round with more is undone if its moves weren't ties.
@@ -112,7 +112,7 @@ fn Search.bring_forward(edit self, margin: F64) {
 // Fills the earliest free crews with the latest jobs that would cost the same there, moving at most
 // `most` into or out of each shift. Returns the new plan, and how many jobs were moved.
 fn Search.with_ties_moved(self, margin: F64, most: Int) -> (Plan, Int) {
-  claim result.0.turbines == @plan.turbines and result.0.crews == @plan.crews
+  claim result.0.is_like(@plan)
 
   places = @places()
   latest_first =
@@ -123,6 +123,7 @@ fn Search.with_ties_moved(self, margin: F64, most: Int) -> (Plan, Int) {
     for job in latest_first {
       from = @plan.shift_of[job]
       if next.shift_of[job] <= to or changes[from] == most or changes[to] == most { continue }
+      if not next.allowed[to][job] { continue }
       if @prices[from].rise(places[job], none) + early.rise(none, job) > margin { continue }
       if not next.has_free_crew(to) { break }
 
@@ -144,8 +145,9 @@ fn Search.worthwhile_exchanges(self, least: F64) -> List<Exchange> {
   for to in 0..@prices.size {
     partners = partners_in(@plan, to)
     for job, from in @plan.shift_of {
-      if from == to { continue }
+      if from == to or not @plan.allowed[to][job] { continue }
       for partner in partners {
+        if partner is some(other) and not @plan.can_swap(job, other) { continue }
         saving = -@prices[from].rise(places[job], partner)
           - @prices[to].rise(partner.map(other => places[other]), job)
         if saving > least { exchanges.push(Exchange { job, from, to, partner, saving }) }

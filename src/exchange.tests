@@ -1,6 +1,6 @@
 import random
 import ./plain
-import ./samples { farm_at, random_farm, random_shifts, steady, tolerance }
+import ./samples { any_time, farm_at, random_farm, random_shifts, some_times, steady, tolerance }
 import ./shift { solo_costs }
 
 const turbines: List<Size> = [5, 0, 3, 2]
@@ -12,7 +12,9 @@ test "by the plain version, no move or swap would make the result cheaper" (seed
   shifts = random_shifts(edit rng, crews)
 
   draft: List<Size> = [0, 0, 1, 2]
-  first = Plan.checked(turbines, crews, draft) else panic("that fits")
+  var allowed = if each(false, true) { some_times(edit rng, 3, 4) } else { any_time(3, 4) }
+  for job, shift in draft { allowed[shift][job] = true }
+  first = Plan.checked(turbines, crews, allowed, draft) else panic("that fits")
   site = Site.new(farm)
   costed = improve(first, site, shifts, solo_costs(site, shifts, turbines))
   plan = costed.plan
@@ -34,8 +36,10 @@ test "by the plain version, no move or swap would make the result cheaper" (seed
 
   cost = plain.plan_cost(farm, shifts, turbines, plan.shift_of)
   slack = 0.01 + shifts.sum(shift => tolerance(shift.winds))
+  expect [0, 1, 2, 3].all(job => allowed[plan.shift_of[job]][job])
   expect costed.total().is_near(cost, slack)
   for rival in rivals {
+    if [0, 1, 2, 3].any(job => not allowed[rival[job]][job]) { continue }
     expect cost <= plain.plan_cost(farm, shifts, turbines, rival) + slack
   }
 }
@@ -45,8 +49,12 @@ test "of two in line that could each come forward for nothing, only one does" {
   all = List.filled_by(2 * each(1..9), index => Size(index))
   site = Site.new(farm_at(all.map(index => (800.0 * F64(index % 2), 2000.0 * F64(index / 2)))))
   shifts = List.filled(3, steady(270.0, 8.0, 16))
-  late =
-    Plan.checked(all, [16, 16, 16], all.map(index => Size(2 - index % 2))) else panic("that fits")
+  late = Plan.checked(
+    all,
+    [16, 16, 16],
+    any_time(3, all.size),
+    all.map(index => Size(2 - index % 2)),
+  ) else panic("that fits")
   solo = solo_costs(site, shifts, all)
   prices = reprice(site, shifts, late, solo, solo.map(own => Prices.empty(own)))
   var search = Search { plan: late, prices, site, shifts, solo }

@@ -6,7 +6,7 @@ import ./curve { Speed }
 import ./energy
 import ./farm { Expansion, Farm }
 import ./input { Invalid }
-import ./planner { TooFewCrews, make_plan }
+import ./planner { NoRoom, make_plan }
 import ./report
 import ./request { Request }
 import ./shading { largest_pairs }
@@ -52,6 +52,9 @@ Options is cli.Cli {
   turbines as "-t --turbines", curves as "-c --curves", command as "COMMAND"
 }
 
+// Why there's no plan, in words for the operator.
+data NoPlan { message: Text }
+
 // Reads and parses a file. Whatever goes wrong, the message names the file.
 fn load<T: Owned>(file: cli.File, parse: fn(Str) -> T fails Invalid) -> T {
   text = io.read_text(file.path()) catch error { fail Invalid { message: "{error.unquoted()}" } }
@@ -91,12 +94,13 @@ fn service_ranking(farm: Farm, shifts: [Shift], request: Request) -> Text {
   report.ranking(farm, shifts, ranked)
 }
 
-fn service_plan(farm: Farm, shifts: [Shift], names: [Text]) -> Text {
+fn service_plan(farm: Farm, shifts: [Shift], request: Request) -> Text {
   // The plan that's printed stops each requested turbine exactly once, and no other.
   claim before report.schedule(_, _, costed) {
     every index, turbine in farm.turbines {
-      costed.plan.stops().sum(stopped => stopped.count(each => each == index))
-        == Int(names.has(turbine.name))
+      costed.plan.stops().sum(stopped => stopped.count(each => each == index)) == Int(
+        request.names.has(turbine.name) or request.rows.any(row => row.turbine == turbine.name)
+      )
     }
   }
 
@@ -112,7 +116,9 @@ fn service_plan(farm: Farm, shifts: [Shift], names: [Text]) -> Text {
 
   claim if succeeds { last report.schedule returned table and result == table }
 
-  report.schedule(farm, shifts, make_plan(farm, shifts, input.find_turbines(farm, names)))
+  turbines = input.find_turbines(farm, request.all_names())
+  allowed = request.allowed(farm, shifts, turbines)
+  report.schedule(farm, shifts, make_plan(farm, shifts, turbines, allowed))
 }
 
 // Returns what to print.
@@ -130,7 +136,12 @@ fn run(options: Options) -> Text {
       shifts = load_forecast(forecast, options.spread)
       service_ranking(farm, shifts, load_request(names, limits, farm, shifts))
     }
-    :plan(forecast, names) => service_plan(farm, load_forecast(forecast, options.spread), names)
+    :plan(forecast, names) => {
+      shifts = load_forecast(forecast, options.spread)
+      service_plan(farm, shifts, Request { names }) catch NoRoom(no_room) {
+        fail NoPlan { message: report.too_few_crews(no_room) }
+      }
+    }
   }
 }
 
@@ -139,10 +150,7 @@ fn main() -> u8 {
   output = run(options) catch failure {
     return match failure {
       Invalid(invalid) => io.report(2, "wakes: {system.unquoted_line(invalid.message)}")
-      TooFewCrews(crews) => io.report(
-        1,
-        "wakes: {crews.needed} turbines await service, but the crews can only do {crews.available}",
-      )
+      NoPlan(no_plan) => io.report(1, "wakes: {system.unquoted_line(no_plan.message)}")
     }
   }
 

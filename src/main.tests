@@ -379,7 +379,7 @@ test "each printed row costs what the plain version says of the turbines that it
   })
 
   names = rng.sample(farm.turbines.map(turbine => turbine.name), each(6, 16))
-  output = service_plan(farm, shifts, names + names[..2])
+  output = service_plan(farm, shifts, Request { names: names + names[..2] })
   rows = output.lines().map(row => cells_of(row))
   expect rows.size == shifts.size + 2
 

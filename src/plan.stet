@@ -1,10 +1,11 @@
 // A service plan. Its fields can only change here, so no search can break its rules.
 
 // A job is the service of one turbine: job j stops `turbines[j]` in shift `shift_of[j]`. `crews`
-// has each shift's number of crews.
+// has each shift's number of crews, and `allowed[shift][job]` says where the limits let a job go.
 pub type Plan {
   pub readonly turbines: List<Size>,
   pub readonly crews: List<Size>,
+  pub readonly allowed: List<List<Bool>>,
   pub readonly shift_of: List<Size>,
 }
   // Every job has exactly one shift.
@@ -12,11 +13,25 @@ pub type Plan {
   claim every shift in @shift_of { shift < @crews.size }
   // No shift has more jobs than crews.
   claim every shift, available in @crews { @shift_of.count(each => each == shift) <= available }
+  // No job is in a shift that its limits rule out.
+  claim every job, shift in @shift_of { is_allowed(@allowed, shift, job) }
+
+pub spec fn is_allowed(allowed: [List<Bool>], shift: Int, job: Int) -> Bool {
+  0 <= shift < allowed.size and 0 <= job < allowed[shift].size and allowed[shift][job]
+}
 
 // Returns none if the proposal breaks a rule.
-pub fn Plan.checked(turbines: [Size], crews: [Size], shift_of: [Size]) -> Plan? {
+pub fn Plan.checked(
+  turbines: [Size],
+  crews: [Size],
+  allowed: [List<Bool>],
+  shift_of: [Size],
+) -> Plan? {
   claim if result is some(plan) {
-    plan.turbines == turbines and plan.crews == crews and plan.shift_of == shift_of
+    plan.turbines == turbines
+      and plan.crews == crews
+      and plan.allowed == allowed
+      and plan.shift_of == shift_of
   }
 
   if shift_of.size != turbines.size or shift_of.any(shift => shift >= crews.size) { return none }
@@ -24,7 +39,16 @@ pub fn Plan.checked(turbines: [Size], crews: [Size], shift_of: [Size]) -> Plan? 
     if shift_of.count(each => each == shift) > available { return none }
   }
 
-  Plan { turbines, crews, shift_of }
+  for job, shift in shift_of {
+    if not allowed[shift][job] { return none }
+  }
+
+  Plan { turbines, crews, allowed, shift_of }
+}
+
+// The two differ at most in which shift each job has.
+pub spec fn Plan.is_like(self, other: Plan) -> Bool {
+  @turbines == other.turbines and @crews == other.crews and @allowed == other.allowed
 }
 
 pub fn Plan.jobs_in(self, shift: Size) -> List<Size> {
@@ -80,12 +104,20 @@ pub fn Plan.has_free_crew(self, shift: Size) -> Bool {
 }
 
 pub fn Plan.move_job(edit self, job: Size, shift: Size) {
-  require @has_free_crew(shift)
+  require @has_free_crew(shift), @allowed[shift][job]
 
   @shift_of[job] = shift
 }
 
-pub fn Plan.swap_jobs(edit self, job: Size, other: Size) { @shift_of.swap(job, other) }
+pub fn Plan.can_swap(self, job: Size, other: Size) -> Bool {
+  @allowed[@shift_of[other]][job] and @allowed[@shift_of[job]][other]
+}
+
+pub fn Plan.swap_jobs(edit self, job: Size, other: Size) {
+  require @can_swap(job, other)
+
+  @shift_of.swap(job, other)
+}
 
 // What it costs to stop some jobs together in a shift, in kWh.
 pub data Cost { jobs: List<Size>, energy: F64 }

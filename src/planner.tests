@@ -1,6 +1,8 @@
 import random
 import ./plain
-import ./samples { curve_of, farm_at, random_farm, random_shifts, same_cost, tolerance }
+import ./samples {
+  any_time, curve_of, farm_at, random_farm, random_shifts, same_cost, times_with_room, tolerance,
+}
 import ./wind { Wind }
 
 type Crews = Int where 0 <= it <= 9
@@ -8,6 +10,10 @@ type Roster = List<Crews> where it.size <= 5
 
 fn pick(edit rng: random.Rng, farm: Farm, count: Size) -> List<Size> {
   rng.sample(List.filled_by(farm.turbines.size, index => Size(index)), count)
+}
+
+fn plan_freely(farm: Farm, shifts: [Shift], turbines: [Size]) -> CostedPlan {
+  make_plan(farm, shifts, turbines, any_time(shifts.size, turbines.size))
 }
 
 test "each turbine is stopped once, within the crews, whenever there are enough" (
@@ -19,11 +25,11 @@ test "each turbine is stopped once, within the crews, whenever there are enough"
   shifts = random_shifts(edit rng, roster.map(crews => Size(crews)))
   turbines = pick(edit rng, farm, rng.below(21))  // These are on both sides of exact.max_jobs.
   if turbines.size > roster.sum() {
-    expect make_plan(farm, shifts, turbines) fails TooFewCrews { .. }
+    expect plan_freely(farm, shifts, turbines) fails NoRoom { .. }
     return
   }
 
-  stops = make_plan(farm, shifts, turbines).plan.stops()
+  stops = plan_freely(farm, shifts, turbines).plan.stops()
   var stopped = List<Size>()
   for shift, crews in roster {
     expect stops[shift].size <= crews
@@ -42,7 +48,7 @@ test "a calm, with more crews than an Int can add up, still gets a plan" {
 
   turbines = List.filled_by(each(1, exact.max_jobs + 1), index => Size(index))
   farm = farm_at(turbines.map(index => (800.0 * F64(index), 0.0)))
-  expect make_plan(farm, List.filled(200, calm), turbines).plan.turbines == turbines
+  expect plan_freely(farm, List.filled(200, calm), turbines).plan.turbines == turbines
 }
 
 test "two turbines in line are split up, though each alone is cheapest in the same shift" {
@@ -55,7 +61,7 @@ test "two turbines in line are split up, though each alone is cheapest in the sa
     Shift { name: "west", crews: 24, winds: [Wind { direction: 270.0, speed: 8.0, hours: 1.0 }] },
     Shift { name: "north", crews: 24, winds: [Wind { direction: 0.0, speed: 7.5, hours: 1.0 }] },
   ]
-  plan = make_plan(farm, shifts, turbines).plan
+  plan = plan_freely(farm, shifts, turbines).plan
   for pair in plan.shift_of.chunks(2) { expect pair.sorted() == [0, 1] }
 }
 
@@ -83,19 +89,27 @@ fn shifts_of_one_speed(edit rng: random.Rng, roster: [Size]) -> List<Shift> {
   })
 }
 
-test "by the plain version, no turbine waits for nothing, and no move or swap saves" (seed: u32) {
+fn check_moves_and_swaps(seed: u32, has_limits: Bool) {
   var rng = random.new(seed)
   farm = farm_of_threes(edit rng)
   roster = rng.sample([0, 2, 5, 9, 14, 14].map(crews => Size(crews)), 4)
   shifts = shifts_of_one_speed(edit rng, roster)
   turbines = pick(edit rng, farm, each(exact.max_jobs, exact.max_jobs + 2))
-  costed = make_plan(farm, shifts, turbines)
+  allowed = if has_limits {
+    times_with_room(edit rng, roster, turbines.size)
+  } else {
+    any_time(roster.size, turbines.size)
+  }
+
+  costed = make_plan(farm, shifts, turbines, allowed)
   chosen = costed.plan.shift_of
   (cost, slack) = (plain.plan_cost(farm, shifts, turbines, chosen), tolerance(shifts[0].winds))
   expect costed.total().is_near(cost, F64(turbines.size) * slack)
 
   for job, from in chosen {
+    expect allowed[from][job]
     for to, shift in shifts {
+      if not allowed[to][job] { continue }
       if to == from or chosen.count(each => each == to) == shift.crews { continue }
       var moved = copy chosen
       moved[job] = to
@@ -104,12 +118,23 @@ test "by the plain version, no turbine waits for nothing, and no move or swap sa
     }
 
     for other in 0..job {
-      if chosen[other] == from { continue }
+      if chosen[other] == from or not allowed[chosen[other]][job] or not allowed[from][other] {
+        continue
+      }
+
       var swapped = copy chosen
       swapped.swap(job, other)
       expect plain.plan_cost(farm, shifts, turbines, swapped) - cost > -slack
     }
   }
+}
+
+test "by the plain version, no turbine waits for nothing, and no move or swap saves" (seed: u32) {
+  check_moves_and_swaps(seed, false)
+}
+
+test "that holds within any limits that leave room, and they're kept" (seed: u32) {
+  check_moves_and_swaps(seed, true)
 }
 
 test "at any speed, a steady day isn't passed over for a gusty one that costs the same" {
@@ -127,7 +152,7 @@ test "at any speed, a steady day isn't passed over for a gusty one that costs th
   turbines = List.filled_by(each(exact.max_jobs, exact.max_jobs + 1), index => Size(index))
   var farm = farm_at(turbines.map(index => (800.0 * F64(index), 0.0)))
   farm.curves = [curve_of([(3.0, 0.0, 0.75), (13.0, 15_000.0, 0.75)])]
-  expect make_plan(farm, shifts, turbines).plan.shift_of.all(shift => shift == 0)
+  expect plan_freely(farm, shifts, turbines).plan.shift_of.all(shift => shift == 0)
 }
 
 test "rises that are each too small to count don't add up to a real cost" {
@@ -141,7 +166,7 @@ test "rises that are each too small to count don't add up to a real cost" {
 
   turbines = List.filled_by(each(3, exact.max_jobs + 1), index => Size(index))
   farm = farm_at(turbines.map(index => (800.0 * F64(index), 0.0)))
-  for shift in make_plan(farm, shifts, turbines).plan.shift_of {
+  for shift in plan_freely(farm, shifts, turbines).plan.shift_of {
     expect step * F64(99 - shift) <= tolerance(shifts[0].winds)
   }
 }

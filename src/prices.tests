@@ -1,7 +1,8 @@
 import random
 import ./plain
 import ./samples {
-  fading_line, farm_at, random_cluster, random_farm, random_winds, steady, tolerance, winds_along,
+  any_time, fading_line, farm_at, random_cluster, random_farm, random_winds, steady, tolerance,
+  winds_along,
 }
 import ./shift { solo_costs }
 
@@ -10,7 +11,8 @@ fn set_costs(site: Site, shifts: [Shift], sets: [List<Size>]) -> List<F64> {
   all = List.filled_by(shifts.size, shift => Size(shift))
   (turbines, crews) = (sets.flat_map(set => set), sets.map(set => Size(set.size)))
   shift_of = all.flat_map(shift => List.filled(crews[shift], shift))
-  plan = Plan.checked(turbines, crews, shift_of) else panic("that fits")
+  plan = Plan.checked(turbines, crews, any_time(crews.size, turbines.size), shift_of)
+    else panic("that fits")
   solo = List.filled(shifts.size, List.filled(turbines.size, 0.0))
   reprice(site, shifts, plan, solo, solo.map(own => Prices.empty(own)))
     .map(own => own.cost().energy)
@@ -55,7 +57,7 @@ test "the price of every change matches the plain version" (seed: u32) {
   farm = random_cluster(edit rng, 2, 5)
   shifts = List.filled(2, Shift { name: "day", crews: 3, winds: winds_along(edit rng, 3) })
   turbines = rng.sample(List.filled_by(10, index => Size(index)), 6)
-  plan = Plan.checked(turbines, [3, 3], [0, 1, 1, 0, 1, 0]) else panic("that fits")
+  plan = Plan.checked(turbines, [3, 3], any_time(2, 6), [0, 1, 1, 0, 1, 0]) else panic("that fits")
   site = Site.new(farm)
   solo = solo_costs(site, shifts, turbines)
   prices = reprice(site, shifts, plan, solo, solo.map(own => Prices.empty(own)))[0]

@@ -3,6 +3,7 @@ import unicode
 import ./energy { Energy }
 import ./farm { Farm }
 import ./plan { CostedPlan }
+import ./planner { NoRoom }
 import ./shading { Pair }
 import ./shift { Ranking, Shift }
 
@@ -80,6 +81,12 @@ fn shift_row(farm: Farm, shift: Shift, stopped: [Size], cost: F64) -> List<Text>
   names = stopped.map(turbine => farm.turbines[turbine].name)
   listed = if names.is_empty() { "-" } else { names.join(", ") }
   [shift.name, "{names.size} of {shift.crews}", number(cost, 0), listed]
+}
+
+// This is for a request with no limits, where any of its turbines could be the one to drop.
+pub fn too_few_crews(no_room: NoRoom) -> Text {
+  needed = no_room.turbines.size
+  "{needed} turbines await service, but the crews can only do {needed - no_room.excess}"
 }
 
 fn mwh(kwh: F64) -> Text { number(kwh / 1000.0, 1) }

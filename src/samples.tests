@@ -223,6 +223,14 @@ pub fn some_times(edit rng: random.Rng, shifts: Size, jobs: Size) -> List<List<B
   List.filled_by(shifts, _ => List.filled_by(jobs, _ => rng.chance(share)))
 }
 
+// Random limits that leave room for all the jobs, if the crews are enough.
+pub fn times_with_room(edit rng: random.Rng, crews: [Size], jobs: Size) -> List<List<Bool>> {
+  var allowed = some_times(edit rng, crews.size, jobs), places = List<Size>()
+  for shift, available in crews { places.grow_by(available, shift) }
+  for job, shift in rng.sample(places, jobs) { allowed[shift][job] = true }
+  allowed
+}
+
 // Returns each job's shift, in every plan that keeps the crews and the limits.
 pub fn all_plans(jobs: Size, crews: [Size], allowed: [List<Bool>]) -> List<List<Size>> {
   var plans: List<List<Size>> = [[]]
