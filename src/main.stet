@@ -27,13 +27,15 @@ type Command =
   | shading(rose: cli.File, ShadingOptions)  // who shades whom, and what that costs in a year
   // which of the named turbines cost least to stop
   | rank(forecast: cli.File, names: List<Text>, LimitOptions)
-  | plan(forecast: cli.File, names: Names)  // a shift in which to service each named turbine
-
-type Names = List<Text> where it.size > 0
+  // a shift in which to service each named turbine
+  | plan(forecast: cli.File, names: List<Text>, LimitOptions)
 
 // Names may be left out only if there's a jobs file.
 fn Command.lacks_turbines(self) -> Bool {
-  self is :rank(_, names, limits) and names.is_empty() and limits.jobs is none
+  match self {
+    :losses(_) | :shading(_, _) => false
+    :rank(_, names, limits) | :plan(_, names, limits) => names.is_empty() and limits.jobs is none
+  }
 }
 
 data ShadingOptions {
@@ -136,10 +138,18 @@ fn run(options: Options) -> Text {
       shifts = load_forecast(forecast, options.spread)
       service_ranking(farm, shifts, load_request(names, limits, farm, shifts))
     }
-    :plan(forecast, names) => {
+    :plan(forecast, names, limits) => {
       shifts = load_forecast(forecast, options.spread)
-      service_plan(farm, shifts, Request { names }) catch NoRoom(no_room) {
-        fail NoPlan { message: report.too_few_crews(no_room) }
+      request = load_request(names, limits, farm, shifts)
+      service_plan(farm, shifts, request) catch NoRoom(no_room) {
+        has_limits = limits.jobs is not none or limits.max_wind is not none
+        message = if has_limits {
+          report.what_to_drop(farm, no_room)
+        } else {
+          report.too_few_crews(no_room)
+        }
+
+        fail NoPlan { message }
       }
     }
   }

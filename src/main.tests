@@ -5,9 +5,11 @@ import server/scenarios { CommandResult, run_command, write_file }
 import ./plain
 import ./samples { random_farm, random_winds, tolerance, with_random_models }
 
-const turbines = "name,x_m,y_m,hub_height_m,diameter_m,model\nWest,0,0,70,80,a\nEast,800,0,70,80,a"
+const turbines_header = "name,x_m,y_m,hub_height_m,diameter_m,model\n"
+const turbines = turbines_header + "West,0,0,70,80,a\nEast,800,0,70,80,a"
 const curves_header = "model,speed_mps,power_kw,thrust_coefficient\n"
 const curves = curves_header + "a,4,200,0.75\na,13,2000,0.75"
+const storm_curves = curves_header + "a,3,0,0.75\na,13,2000,0.75\na,25,2000,0.1"
 const rose_header = "direction_deg,speed_mps,frequency\n"
 const rose = rose_header + "270,8,30\n90,8,10\n0,8,60"
 const forecast_header = "shift,crews,hours,direction_deg,speed_mps\n"
@@ -174,7 +176,7 @@ test "rank lists each named turbine once, with its cheapest shift" with scenario
       "East     tue            8,000",
     ])
     expect wakes("rank forecast West North") == refused("there's no turbine named North")
-    expect wakes("rank forecast")
+    expect wakes("{each("rank", "plan")} forecast {each("", "--max-wind 12")}")
       == refused("too few arguments for FORECAST NAMES...: expected at least 2 (see --help)")
   })
 }
@@ -199,6 +201,7 @@ test "--max-wind is from 0 to 1,000, and limits aren't for losses or shading" wi
 
     for limit in ["-1", "1000.1", "NaN", "inf", "calm"] {
       expect wakes("rank forecast West --max-wind {limit}").exit_code == 2
+      expect wakes("plan forecast West --max-wind {limit}").exit_code == 2
     }
 
     option = each("--max-wind", "--jobs")
@@ -210,8 +213,8 @@ test "--max-wind is from 0 to 1,000, and limits aren't for losses or shading" wi
 // Runs a command on A to E, which stand 800 m apart from west to east.
 fn with_jobs(command: Str, count: Size, shifts: Str, jobs: Str) -> CommandResult {
   rows = List.filled_by(count, at => "{["A", "B", "C", "D", "E"][at]},{800 * at},0,70,80,a")
-  write_file("turbines", "name,x_m,y_m,hub_height_m,diameter_m,model\n" + rows.join("\n"))
-  write_file("curves", curves_header + "a,3,0,0.75\na,13,2000,0.75\na,25,2000,0.1")
+  write_file("turbines", turbines_header + rows.join("\n"))
+  write_file("curves", storm_curves)
   write_file("forecast", forecast_header + shifts)
   write_file("jobs", jobs_header + jobs)
   wakes(command)
@@ -238,9 +241,146 @@ test "rank takes jobs and names, and lists last those that have no open shift" w
 
 test "a mistake in the jobs is refused with its file and line" with scenarios {
   with_files(() => {
-    command = "rank forecast --jobs jobs"
+    command = "{each("rank", "plan")} forecast --jobs jobs"
     expect with_jobs(command, 2, "Mon,1,8,0,8\nTue,1,8,0,8", "A,12,,Tue\nB,12,,Fri")
       == refused("jobs: there's no shift named Fri, on line 3")
+  })
+}
+
+test "plan keeps out of a storm, though a stop there costs nothing" with scenarios {
+  with_files(() => {
+    expect with_jobs(
+      "plan forecast A B --max-wind 12",
+      3,
+      "Mon,1,8,270,6\nTue,2,8,270,27\nWed,1,8,0,7",
+      "",
+    )
+      == printed([
+        "shift        crews  cost kWh  stop",
+        "Mon         1 of 1     2,820  B",
+        "Tue         0 of 2         0  -",
+        "Wed         1 of 1     6,400  A",
+        "whole plan             9,220",
+      ])
+  })
+}
+
+test "plan keeps each job's wind limit and dates" with scenarios {
+  with_files(() => {
+    expect with_jobs(
+      "plan forecast --jobs jobs",
+      4,
+      "Mon,2,7,270,4\nMon,2,1,270,12.5\nTue,2,4,270,8\nTue,2,4,270,12\nWed,1,8,0,5\nThu,2,10,90,8",
+      "A,12,,Tue\nB,,,\nC,8,Thu,\nD,10,Tue,Thu",
+    )
+      == printed([
+        "shift        crews  cost kWh  stop",
+        "Mon         1 of 2     1,537  B",
+        "Tue         1 of 2     8,955  A",
+        "Wed         1 of 1     3,200  D",
+        "Thu         1 of 2     6,517  C",
+        "whole plan            20,208",
+      ])
+  })
+}
+
+test "a turbine that's requested several times keeps all its limits" with scenarios {
+  with_files(() => {
+    expect with_jobs(
+      "plan forecast A C --jobs jobs --max-wind 15",
+      3,
+      "Mon,2,8,0,4\nTue,2,8,0,27\nWed,2,8,0,9\nThu,2,8,0,7\nFri,2,8,0,5",
+      "A,30,Tue,\nB,,Tue,\nA,,,Thu",
+    )
+      == printed([
+        "shift        crews  cost kWh  stop",
+        "Mon         1 of 2     1,600  C",
+        "Tue         0 of 2         0  -",
+        "Wed         0 of 2         0  -",
+        "Thu         1 of 2     6,400  A",
+        "Fri         1 of 2     3,200  B",
+        "whole plan            11,200",
+      ])
+  })
+}
+
+test "a tie goes to the earliest shift that's open" with scenarios {
+  with_files(() => {
+    expect with_jobs(
+      "plan forecast --jobs jobs",
+      2,
+      "Mon,2,8,0,8\nTue,2,4,0,3\nTue,2,4,0,13\nWed,2,8,0,8\nThu,2,8,0,8",
+      "A,12,Tue,\nB,,Tue,",
+    )
+      == printed([
+        "shift        crews  cost kWh  stop",
+        "Mon         0 of 2         0  -",
+        "Tue         1 of 2     8,000  B",
+        "Wed         1 of 2     8,000  A",
+        "Thu         0 of 2         0  -",
+        "whole plan            16,000",
+      ])
+  })
+}
+
+test "a plan for 13 leaves the cheap shift to those that can have no other" with scenarios {
+  with_files(() => {
+    rows = List.filled_by(13, at => "T{at + 1},{1000 * (at + 1)},{1000 * (at + 1)},70,80,a")
+    write_file("turbines", turbines_header + rows.join("\n"))
+    write_file("curves", storm_curves)
+    write_file(
+      "forecast",
+      forecast_header + "Mon,5,8,0,9\nTue,4,8,0,5\nWed,13,8,0,27\nThu,13,8,0,11\nFri,13,8,0,10",
+    )
+    write_file(
+      "jobs",
+      jobs_header
+        + "T1,,,\nT2,12,,\nT3,12,,Thu\nT4,,Thu,\nT5,,,Tue\nT6,,,Tue\nT7,,,Tue\nT8,,,Tue\n"
+        + "T9,,,Tue\nT10,6,,\nT11,6,,\nT12,6,,\nT13,6,,",
+    )
+
+    expect wakes("plan forecast --jobs jobs") == printed([
+      "shift         crews  cost kWh  stop",
+      "Mon          5 of 5    48,000  T5, T6, T7, T8, T9",
+      "Tue          4 of 4    12,800  T10, T11, T12, T13",
+      "Wed         1 of 13         0  T1",
+      "Thu         1 of 13    12,800  T3",
+      "Fri         2 of 13    22,400  T2, T4",
+      "whole plan             96,000",
+    ])
+  })
+}
+
+fn no_room(excess: Int, names: Str) -> CommandResult {
+  stderr = "wakes: the crews and limits leave no room for {excess} of these: {names}\n"
+  CommandResult { exit_code: 1, stderr }
+}
+
+test "when the limits leave no room, plan says what could be dropped" with scenarios {
+  with_files(() => {
+    expect with_jobs(
+      "plan forecast --jobs jobs",
+      5,
+      "Mon,1,8,270,6\nTue,1,8,270,7\nWed,1,8,270,11\nThu,4,8,270,14",
+      "D,8,,\nA,,,Mon\nB,12,,Tue\nC,12,,\nE,,,",
+    ) == no_room(1, "A, B, D")
+  })
+}
+
+test "with either option that's the message, even if the crews alone are too few" with scenarios {
+  with_files(() => {
+    write_file("short", forecast_header + "mon,1,8,0,8")
+    write_file("jobs", jobs_header + "East,,,")
+    limit = each("--max-wind 1000", "--jobs jobs")
+    expect wakes("plan short East West {limit}") == no_room(1, "West, East")
+    expect wakes("plan short East West --max-wind 0") == no_room(2, "West, East")
+  })
+}
+
+test "rows that together leave a turbine no shift aren't bad input" with scenarios {
+  with_files(() => {
+    write_file("jobs", jobs_header + "East,,tue,\nEast,,,mon")
+    expect wakes("plan forecast West --jobs jobs") == no_room(1, "East")
   })
 }
 
@@ -287,7 +427,7 @@ fn plan_for(count: Size, shifts: Str) -> CommandResult {
 
 test "a plan for 13 puts work off for a saving, and not for a tie" with scenarios {
   with_files(() => {
-    write_file("curves", curves_header + "a,3,0,0.75\na,13,2000,0.75\na,25,2000,0.1")
+    write_file("curves", storm_curves)
     expect plan_for(13, "Mon,13,8,0,8.01\nTue,13,8,0,8") == printed([
       "shift          crews  cost kWh  stop",
       "Mon          0 of 13         0  -",

@@ -83,6 +83,11 @@ fn shift_row(farm: Farm, shift: Shift, stopped: [Size], cost: F64) -> List<Text>
   [shift.name, "{names.size} of {shift.crews}", number(cost, 0), listed]
 }
 
+pub fn what_to_drop(farm: Farm, no_room: NoRoom) -> Text {
+  names = no_room.turbines.map(turbine => farm.turbines[turbine].name)
+  "the crews and limits leave no room for {no_room.excess} of these: {names.join(", ")}"
+}
+
 // This is for a request with no limits, where any of its turbines could be the one to drop.
 pub fn too_few_crews(no_room: NoRoom) -> Text {
   needed = no_room.turbines.size
