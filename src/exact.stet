@@ -30,7 +30,8 @@ pub fn cheapest(
   claim result.plan.allowed == allowed
 
   (crews, costs) = (shifts.map(shift => shift.crews), set_costs(site, shifts, turbines, allowed))
-  plan = Plan.checked(turbines, crews, allowed, best_shifts(costs, turbines.size))
+  proposal = best_shifts(costs, turbines.size, has_limits: allowed.any(row => row.has(false)))
+  plan = Plan.checked(turbines, crews, allowed, proposal)
     else panic("the exact search keeps within the crews and limits")
   look_up_costs(brought_forward(plan, costs, stop_rounding(site, shifts)), costs)
 }
@@ -105,28 +106,67 @@ fn look_up_costs(plan: Plan, costs: [List<F64>]) -> CostedPlan {
   }))
 }
 
+// A plan's last shifts. The jobs that are `left` come before them. The whole plan has one margin,
+// which each shift may use up a part of.
+type Ending { shift_of: List<Size>, left: Size, margin: F64 }
+
 // Returns each job's shift in the plan whose sets cost least. A tie goes to doing the work sooner.
-fn best_shifts(costs: [List<F64>], jobs: Size) -> List<Size> {
+fn best_shifts(costs: [List<F64>], jobs: Size, has_limits: Bool) -> List<Size> {
   // Stage s has the least that each set can cost in the first s shifts.
   var stages: List<List<F64>> = [List.filled(1 << jobs, impossible)]
   stages[0][0] = 0.0
   for shift, own in costs { stages.push(next_stage(stages[shift], own)) }
 
-  // The whole plan has one margin, which each shift may use up a part of.
-  var shift_of = List.filled(jobs, Size(0)), left = (1 << jobs) - 1, margin = tie_margin
+  var endings: List<Ending> = [
+    Ending { shift_of: List.filled(jobs, Size(0)), left: (1 << jobs) - 1, margin: tie_margin },
+  ]
   for shift in reverse 0..costs.size {
-    (earlier, own, least) = (stages[shift], costs[shift], stages[shift + 1][left])
-    last = smallest_part(left, part => earlier[left - part] + own[part] - least <= margin)
-      else panic("there's room for all the jobs")
-    margin -= earlier[left - last] + own[last] - least
-    for job, edit its_shift in shift_of {
-      if (last >> job) & 1 == 1 { its_shift = shift }
-    }
+    endings = longer_endings(endings, shift, costs[shift], stages[shift], stages[shift + 1])
 
-    left -= last
+    // With limits, which of two tied jobs goes here decides how soon the other can be done, so all
+    // the choices are kept. Without them the first is taken, as those plans have to stay the same.
+    if not has_limits { endings.truncate(1) }
   }
 
-  shift_of
+  best = endings.first() else panic("there's room for all the jobs")
+  best.shift_of
+}
+
+// Puts a shift in front of the endings, in each way that gives it the fewest jobs for no more cost.
+// `own` has its costs, and `earlier` and `least` are the stages before and after it.
+fn longer_endings(
+  endings: [Ending],
+  shift: Size,
+  own: [F64],
+  earlier: [F64],
+  least: [F64],
+) -> List<Ending> {
+  var by_left = Map<Size, Ending>(), fewest = max_jobs
+  for ending in endings {
+    var part = 0
+    loop {
+      (left, count) = (ending.left - part, u64(part).count_ones())
+      rise = earlier[left] + own[part] - least[ending.left]
+      if count <= fewest and rise <= ending.margin {
+        if count < fewest { (by_left, fewest) = (Map(), count) }
+        _ = by_left.get_or_insert_by(left, () => ending.with_part(part, shift, rise))
+      }
+
+      if left == 0 { break }
+      part = (part - ending.left) & ending.left
+    }
+  }
+
+  by_left.values()
+}
+
+fn Ending.with_part(self, part: Size, shift: Size, rise: F64) -> Ending {
+  var shift_of = @shift_of
+  for job, edit its_shift in shift_of {
+    if (part >> job) & 1 == 1 { its_shift = shift }
+  }
+
+  Ending { shift_of, left: @left - part, margin: @margin - rise }
 }
 
 // Returns the cost of each set in each shift.
@@ -215,15 +255,4 @@ simd fn next_stage(earlier: [F64], costs: [F64]) -> List<F64> {
 
   best.truncate(earlier.size)
   best
-}
-
-// Returns the part of a set that has the fewest jobs, of those that are allowed.
-fn smallest_part(set: Size, is_allowed: fn(Size) -> Bool) -> Size? {
-  var best: Size? = none, fewest = max_jobs, part = set
-  loop {
-    jobs = u64(part).count_ones()
-    if jobs <= fewest and is_allowed(part) { (best, fewest) = (part, jobs) }
-    if part == 0 { return best }
-    part = (part - 1) & set
-  }
 }

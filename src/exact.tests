@@ -68,6 +68,35 @@ test "by the plain version, no plan that does the work sooner is as cheap" (seed
   }
 }
 
+test "with limits, a tie leaves the fewest jobs to the last shift, and so on backward" (seed: u32) {
+  var rng = random.new(seed)
+  crews = List.filled_by(4, _ => Size(rng.between(1, 3)))
+  allowed = times_with_room(edit rng, crews, 4)
+  plans = all_plans(4, crews, allowed)
+
+  // Each set that some plan has in a shift costs 0 or 1 there, so that many plans tie.
+  var costs = List.filled(4, List.filled(16, impossible))
+  for plan in plans {
+    for shift, set in sets_in(plan) { costs[shift][set] = F64(rng.below(2)) }
+  }
+
+  order = plans.map(plan => {
+    sets = sets_in(plan)
+    counts = sets.reversed().map(set => u64(set).count_ones())
+    ([0, 1, 2, 3].sum(shift => costs[shift][sets[shift]]), counts)
+  })
+
+  chosen = plans.find(best_shifts(costs, 4, has_limits: true)) else panic("it's one of the plans")
+  expect order.all(other => order[chosen] <= other)
+}
+
+// Returns the set of jobs in each of four shifts.
+fn sets_in(plan: [Size]) -> List<Int> {
+  var sets = List.filled(4, 0)
+  for job, shift in plan { sets[shift] += 1 << job }
+  sets
+}
+
 test "a stage has the least of all splits of each set" (seed: u32) {
   var rng = random.new(seed)
   count = 1 << rng.below(7)

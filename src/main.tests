@@ -323,6 +323,20 @@ test "a tie goes to the earliest shift that's open" with scenarios {
   })
 }
 
+test "of two that tie for a cheap shift, the one that can't come sooner gets it" with scenarios {
+  with_files(() => {
+    (early, late) = each(("A", "B"), ("B", "A"))
+    shifts = "Mon,1,8,0,8\nTue,1,8,0,8\nWed,1,8,0,5"
+    expect with_jobs("plan forecast {early} --jobs jobs", 2, shifts, "{late},,Tue,") == printed([
+      "shift        crews  cost kWh  stop",
+      "Mon         1 of 1     8,000  {early}",
+      "Tue         0 of 1         0  -",
+      "Wed         1 of 1     3,200  {late}",
+      "whole plan            11,200",
+    ])
+  })
+}
+
 test "a plan for 13 leaves the cheap shift to those that can have no other" with scenarios {
   with_files(() => {
     rows = List.filled_by(13, at => "T{at + 1},{1000 * (at + 1)},{1000 * (at + 1)},70,80,a")
