@@ -1,6 +1,7 @@
 // Gives each job a shift, as a flow of one unit through each job, and at most its crews through
 // each shift. A job may only go where it's `allowed[shift][job]`.
 import graph
+import ./plan { is_allowed, is_workable }
 
 // The flow solver takes whole numbers, so the range of the costs is cut into this many steps.
 const cost_steps = 1e9
@@ -36,6 +37,15 @@ pub data Shortage { excess: Size, is_crowded: List<Bool> }
 
 // Returns none if there's room for all the jobs.
 pub fn find_shortage(jobs: Size, crews: [Size], allowed: [List<Bool>]) -> Shortage? {
+  // Whatever the flow solver does, a shortage is real.
+  claim if result is not none {
+    every shift_of: List<Size> { not is_workable(shift_of, jobs, crews, allowed) }
+  }
+
+  claim if result is not none and allowed.all(row => row.all(is_let_in => is_let_in)) {
+    jobs > crews.sum()
+  }
+
   // The source still reaches the jobs that the largest flow leaves out, and all whose place one of
   // them could take, directly or by moving others. Together they fill every shift that they may
   // use.
@@ -43,22 +53,36 @@ pub fn find_shortage(jobs: Size, crews: [Size], allowed: [List<Bool>]) -> Shorta
   flow = routes.network.max_flow(routes.source, routes.sink, routes.capacities)
   is_crowded = flow.is_source_side[..jobs]
   excess = is_crowded.count(crowded => crowded) - room_for(is_crowded, crews, allowed)
+  prove every shift_of: List<Size> {
+    if is_workable(shift_of, jobs, crews, allowed) { excess <= 0 }
+  } by {
+    chosen_jobs_fit(shift_of, is_crowded, crews, allowed)
+  }
+
   if excess > 0 { Shortage { excess: Size(excess), is_crowded } } else { none }
 }
 
 // Returns the crews of all the shifts that any of the chosen jobs is allowed in.
 fn room_for(is_chosen: [Bool], crews: [Size], allowed: [List<Bool>]) -> i128 {
-  var room = i128(0)
-  for shift, available in crews {
-    if has_any(allowed[shift], is_chosen) { room += available }
+  claim result == room(is_chosen, crews, allowed, crews.size)
+
+  claim if is_chosen.has(true) and allowed.all(row => row.all(is_let_in => is_let_in)) {
+    result == crews.sum()
   }
 
-  room
+  var total = i128(0)
+  for shift, available in crews {
+    invariant total == room(is_chosen, crews, allowed, shift)
+
+    if has_any(allowed[shift], is_chosen) { total += available }
+  }
+
+  total
 }
 
-fn has_any(is_allowed: [Bool], is_chosen: [Bool]) -> Bool {
+fn has_any(is_let_in: [Bool], is_chosen: [Bool]) -> Bool {
   for job, chosen in is_chosen {
-    if chosen and is_allowed[job] { return true }
+    if chosen and is_let_in[job] { return true }
   }
 
   false
@@ -96,4 +120,36 @@ fn whole_costs(costs: [F64]) -> List<u32> {
     share = if highest > lowest { (cost - lowest) / (highest - lowest) } else { 0.0 }
     u32((share * cost_steps).round().to_int() else panic("costs are finite"))
   })
+}
+
+spec fn is_usable(is_chosen: [Bool], allowed: [List<Bool>], shift: Int) -> Bool {
+  any job, chosen in is_chosen { chosen and is_allowed(allowed, shift, job) }
+}
+
+// The crews that the chosen jobs may use, in the shifts before `end`.
+spec fn room(is_chosen: [Bool], crews: [Size], allowed: [List<Bool>], end: Int) -> Int {
+  if end <= 0 or end > crews.size { return 0 }
+  room(is_chosen, crews, allowed, end - 1)
+    + if is_usable(is_chosen, allowed, end - 1) { crews[end - 1] } else { 0 }
+}
+
+// In any plan, some chosen jobs are no more than the crews that they may use.
+proof fn chosen_jobs_fit(
+  shift_of: [Size],
+  is_chosen: [Bool],
+  crews: [Size],
+  allowed: [List<Bool>],
+) {
+  require is_workable(shift_of, is_chosen.size, crews, allowed)
+  claim is_chosen.count(chosen => chosen) <= room(is_chosen, crews, allowed, crews.size)
+
+  prove every end in 0..=is_chosen.size {
+    is_chosen[..end].count(chosen => chosen)
+      <= shift_of[..end].count(shift => shift < crews.size and is_usable(is_chosen, allowed, shift))
+  }
+
+  prove every end in 0..=crews.size {
+    shift_of.count(shift => shift < end and is_usable(is_chosen, allowed, shift))
+      <= room(is_chosen, crews, allowed, end)
+  }
 }

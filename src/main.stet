@@ -91,6 +91,29 @@ fn load_request(names: [Text], limits: LimitOptions, farm: Farm, shifts: [Shift]
 }
 
 fn service_ranking(farm: Farm, shifts: [Shift], request: Request) -> Text {
+  // No turbine is ranked in a shift that's too windy for it, or outside its dates, or has no crew.
+  claim before report.ranking(_, _, ranked) {
+    every stop in ranked.stops {
+      request.is_kept_by(farm.turbines[stop.turbine].name, stop.shift, shifts[stop.shift])
+        and shifts[stop.shift].crews > 0
+    }
+  }
+
+  // A turbine is listed with no shift only if none is open to it.
+  claim before report.ranking(_, _, ranked) {
+    every turbine in ranked.left_out {
+      every index, shift in shifts {
+        shift.crews == 0 or not request.is_kept_by(farm.turbines[turbine].name, index, shift)
+      }
+    }
+  }
+
+  claim before report.ranking(its_farm, its_shifts, _) {
+    identical(its_farm, farm) and identical(its_shifts, shifts)
+  }
+
+  claim if succeeds { last report.ranking returned table and result == table }
+
   turbines = input.find_turbines(farm, request.all_names())
   ranked = cheapest_stops(farm, shifts, turbines, request.allowed(farm, shifts, turbines))
   report.ranking(farm, shifts, ranked)
@@ -112,6 +135,22 @@ fn service_plan(farm: Farm, shifts: [Shift], request: Request) -> Text {
       and every index, shift in shifts { costed.plan.stops()[index].size <= shift.crews }
   }
 
+  // It stops no turbine in a shift that's too windy for it, or outside its dates.
+  claim before report.schedule(_, _, costed) {
+    every index, stopped in costed.plan.stops() {
+      every turbine in stopped {
+        request.is_kept_by(farm.turbines[turbine].name, index, shifts[index])
+      }
+    }
+  }
+
+  // There's said to be no room only if no choice of shifts for the requested turbines will do.
+  claim if fails NoRoom(_) {
+    last input.find_turbines(_, names) returned turbines
+      and names == request.all_names()
+      and every shift_of: List<Size> { not request.is_met_by(farm, shifts, turbines, shift_of) }
+  }
+
   claim before report.schedule(its_farm, its_shifts, _) {
     identical(its_farm, farm) and identical(its_shifts, shifts)
   }
@@ -126,6 +165,7 @@ fn service_plan(farm: Farm, shifts: [Shift], request: Request) -> Text {
 // Returns what to print.
 fn run(options: Options) -> Text {
   claim never uses report.schedule except [service_plan]
+  claim never uses report.ranking except [service_ranking]
 
   curves = load(options.curves, text => input.read_curves(text))
   farm = load(options.turbines, text => input.read_farm(text, curves, options.expansion))

@@ -13,11 +13,19 @@ pub type Plan {
   claim every shift in @shift_of { shift < @crews.size }
   // No shift has more jobs than crews.
   claim every shift, available in @crews { @shift_of.count(each => each == shift) <= available }
+  claim @turbines.size <= @crews.sum()
   // No job is in a shift that its limits rule out.
   claim every job, shift in @shift_of { is_allowed(@allowed, shift, job) }
 
 pub spec fn is_allowed(allowed: [List<Bool>], shift: Int, job: Int) -> Bool {
   0 <= shift < allowed.size and 0 <= job < allowed[shift].size and allowed[shift][job]
+}
+
+// A proposal has one shift for each job, within the crews and the limits.
+pub spec fn is_workable(shift_of: [Size], jobs: Int, crews: [Size], allowed: [List<Bool>]) -> Bool {
+  shift_of.size == jobs
+    and (every job, shift in shift_of { shift < crews.size and is_allowed(allowed, shift, job) })
+    and every shift, available in crews { shift_of.count(each => each == shift) <= available }
 }
 
 // Returns none if the proposal breaks a rule.
@@ -43,6 +51,7 @@ pub fn Plan.checked(
     if not allowed[shift][job] { return none }
   }
 
+  prove every end in 0..=crews.size { shift_of.count(shift => shift < end) <= crews[..end].sum() }
   Plan { turbines, crews, allowed, shift_of }
 }
 
@@ -80,6 +89,12 @@ pub fn Plan.stops(self) -> List<List<Size>> {
   }
 
   claim every job, shift in @shift_of { result[shift].has(@turbines[job]) }
+
+  claim every shift, stopped in result {
+    every turbine in stopped {
+      any job, its_shift in @shift_of { its_shift == shift and @turbines[job] == turbine }
+    }
+  }
 
   var stops = List.filled(@crews.size, List<Size>())
   for job, shift in @shift_of {

@@ -3,7 +3,7 @@ import ./assignment { cheapest_assignment, find_shortage }
 import ./exact
 import ./exchange
 import ./farm { Farm }
-import ./plan { CostedPlan, Plan }
+import ./plan { CostedPlan, Plan, is_workable }
 import ./shift { Shift, solo_costs }
 import ./site { Site }
 
@@ -17,6 +17,13 @@ pub fn make_plan(
   turbines: [Size],
   allowed: [List<Bool>],
 ) -> CostedPlan {
+  // A plan is refused only if no plan can keep the crews and the limits.
+  claim if fails {
+    every shift_of: List<Size> {
+      not is_workable(shift_of, turbines.size, shifts.map(shift => shift.crews), allowed)
+    }
+  }
+
   // With no limits, a plan is refused only if the crews can't do all the work.
   claim if allowed.all(row => row.all(is_allowed => is_allowed)) {
     fails == (turbines.size > shifts.sum(shift => shift.crews))

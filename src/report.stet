@@ -34,6 +34,19 @@ pub fn shading(farm: Farm, pairs: [Pair]) -> Text {
 }
 
 pub fn ranking(farm: Farm, shifts: [Shift], ranked: Ranking) -> Text {
+  // Each stop's row has its own turbine and shift, and no row after those has a shift.
+  claim before unicode.format_table(rows, _) {
+    rows.size == 1 + ranked.stops.size + ranked.left_out.size
+      and (every index, stop in ranked.stops {
+        rows[1 + index][..2] == [farm.turbines[stop.turbine].name, shifts[stop.shift].name]
+      })
+      and every index, turbine in ranked.left_out {
+        rows[1 + ranked.stops.size + index] == [farm.turbines[turbine].name, "-", "-"]
+      }
+  }
+
+  claim last unicode.format_table returned table and result == table
+
   var rows: List<List<Text>> = [["turbine", "best shift", "cost kWh"]]
   for stop in ranked.stops {
     rows.push([farm.turbines[stop.turbine].name, shifts[stop.shift].name, number(stop.cost, 0)])

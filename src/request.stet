@@ -11,11 +11,49 @@ pub data Request { names: List<Text>, rows: List<Limits> = [], max_wind: Speed? 
 
 pub fn Request.all_names(self) -> List<Text> { @names + @rows.map(row => row.turbine) }
 
+// No limit is broken if the turbine with this name stops in the shift, which has this index.
+pub spec fn Request.is_kept_by(self, name: Str, index: Int, shift: Shift) -> Bool {
+  (every wind in shift.winds {
+    if @max_wind is some(limit) { wind.speed <= limit }
+  })
+    and every row in @rows {
+      if row.turbine == name {
+        (every wind in shift.winds {
+          if row.max_wind is some(limit) { wind.speed <= limit }
+        }) and (row.earliest else index) <= index <= (row.latest else index)
+      }
+    }
+}
+
+// Stopping each of the turbines in its shift keeps the crews and the limits.
+pub spec fn Request.is_met_by(
+  self,
+  farm: Farm,
+  shifts: [Shift],
+  turbines: [Size],
+  shift_of: [Size],
+) -> Bool {
+  shift_of.size == turbines.size
+    and (every index, shift in shifts { shift_of.count(each => each == index) <= shift.crews })
+    and every job, index in shift_of {
+      index < shifts.size
+        and turbines[job] < farm.turbines.size
+        and @is_kept_by(farm.turbines[turbines[job]].name, index, shifts[index])
+    }
+}
+
 // Returns `[shift][job]`, whether the limits let each of the turbines stop in each shift. The shift
 // is open to it if it also has a crew.
 pub fn Request.allowed(self, farm: Farm, shifts: [Shift], turbines: [Size]) -> List<List<Bool>> {
-  own_rows =
-    turbines.map(turbine => @rows.filter(row => row.turbine == farm.turbines[turbine].name))
+  claim result.size == shifts.size and every row in result { row.size == turbines.size }
+  claim every index, shift in shifts {
+    every job, turbine in turbines {
+      result[index][job] == @is_kept_by(farm.turbines[turbine].name, index, shift)
+    }
+  }
+
+  names = turbines.map(turbine => farm.turbines[turbine].name)
+  own_rows = names.map(name => @rows.filter(row => row.turbine == name))
   List.filled_by(shifts.size, index => {
     is_calm = is_calm_enough(shifts[index], @max_wind)
     own_rows.map(rows => is_calm and rows.all(row => row.allows(index, shifts[index])))

@@ -86,6 +86,15 @@ pub type Width = F64 where 0.0 <= it <= 360.0, "must be from 0 to 360"
 // Shares each wind's hours evenly over a sector around its direction, in steps of at most a degree.
 // Without this, a coarse wind rose overstates the losses along rows that line up with it.
 pub fn spread(take winds: List<Wind>, width: Width) -> List<Wind> {
+  // Wind limits are tested after this, so it has to keep the speeds, and add none.
+  claim every wind in old winds {
+    any part in result { identical(part.speed, wind.speed) }
+  }
+
+  claim every part in result {
+    any wind in old winds { identical(part.speed, wind.speed) }
+  }
+
   steps = max(width.ceil().to_int() else panic("a width is finite"), 1)
   if steps == 1 { return winds }
 
