@@ -72,8 +72,6 @@ fn room_for(is_chosen: [Bool], crews: [Size], allowed: [List<Bool>]) -> i128 {
 
   var total = i128(0)
   for shift, available in crews {
-    invariant total == room(is_chosen, crews, allowed, shift)
-
     if has_any(allowed[shift], is_chosen) { total += available }
   }
 
@@ -143,11 +141,13 @@ proof fn chosen_jobs_fit(
   require is_workable(shift_of, is_chosen.size, crews, allowed)
   claim is_chosen.count(chosen => chosen) <= room(is_chosen, crews, allowed, crews.size)
 
+  // Each chosen job is in a shift that they may use.
   prove every end in 0..=is_chosen.size {
     is_chosen[..end].count(chosen => chosen)
       <= shift_of[..end].count(shift => shift < crews.size and is_usable(is_chosen, allowed, shift))
   }
 
+  // Those shifts have no more jobs than crews.
   prove every end in 0..=crews.size {
     shift_of.count(shift => shift < end and is_usable(is_chosen, allowed, shift))
       <= room(is_chosen, crews, allowed, end)

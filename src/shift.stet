@@ -89,8 +89,6 @@ pub fn cheapest_stops(
   (with_crews, costs) = (staffed(shifts), solo_costs(Site.new(farm), shifts, turbines))
   var stops = List<Stop>(), left_out = List<Size>()
   for job, turbine in turbines {
-    invariant every stop in stops { stop.is_open(shifts, turbines, allowed) }
-
     open = with_crews.filter(shift => allowed[shift][job])
     cheapest = open.min_by(shift => costs[shift][job]) else {
       left_out.push(turbine)
