@@ -3,7 +3,7 @@
 import random
 import server/scenarios { CommandResult, run_command, write_file }
 import ./plain
-import ./samples { random_farm, random_winds, tolerance, with_random_models }
+import ./samples { all_plans, random_farm, random_winds, tolerance, with_random_models }
 
 const turbines_header = "name,x_m,y_m,hub_height_m,diameter_m,model\n"
 const turbines = turbines_header + "West,0,0,70,80,a\nEast,800,0,70,80,a"
@@ -555,6 +555,80 @@ test "each printed row costs what the plain version says of the turbines that it
 
   expect named.sorted() == names.sorted()
   expect kwh_in(rows[shifts.size + 1][1]).is_near(total, 0.5 + 4.0 * tolerance(winds))
+}
+
+// A forecast and jobs for A to D, with `open[shift][turbine]` as the ticket's words give it. Each
+// shift has an hour of wind from the north at each of its speeds.
+data Week {
+  forecast: Text,
+  jobs: Text,
+  crews: List<Size>,
+  speeds: List<List<Int>>,
+  open: List<List<Bool>>,
+}
+
+const letters: List<Text> = ["A", "B", "C", "D"]
+
+fn random_week(edit rng: random.Rng, max_wind: Int) -> Week {
+  crews = List.filled_by(4, shift => Size(rng.between(Int(shift == 2), 3)))
+  speeds = List.filled_by(4, _ => List.filled_by(2, _ => rng.between(4, 9)))
+  var rows = "", jobs = ""
+  for shift, own in speeds {
+    for speed in own { rows.add("S{shift},{crews[shift]},1,0,{speed}\n") }
+  }
+
+  var open = List.filled_by(4, shift => {
+    List.filled(4, crews[shift] > 0 and speeds[shift].all(speed => speed <= max_wind))
+  })
+
+  for _ in 0..rng.between(1, 5) {
+    // The values that limit nothing are left blank.
+    (turbine, limit, first) = (rng.below(4), rng.between(6, 10), max(rng.between(-3, 3), -1))
+    last = min(rng.between(max(first, 0), 6), 4)
+    dates = [first, last].map(shift => if 0 <= shift < 4 { "S{shift}" } else { "" })
+    jobs.add("{letters[turbine]},{if limit < 10 { "{limit}" } else { "" }},{dates.join(",")}\n")
+    for shift, own in speeds {
+      if shift < first or shift > last or own.any(speed => speed > limit) {
+        open[shift][turbine] = false
+      }
+    }
+  }
+
+  Week { forecast: rows, jobs, crews, speeds, open }
+}
+
+// No turbine shades another, and each makes 200 kW for each m/s above 3.
+fn Week.cost(self, shift: Int) -> Int { @speeds[shift].sum(speed => 200 * (speed - 3)) }
+
+test "from drawn files, rank and plan use just open shifts, and plan is refused only if it must be" (
+  seed: u32,
+) with scenarios {
+  var rng = random.new(seed)
+  max_wind = rng.between(8, 10)
+  week = random_week(edit rng, max_wind)
+  options = "forecast D C B A --jobs jobs --max-wind {max_wind} --spread {rng.below(4)}"
+  with_files(() => {
+    ranked = with_jobs("rank {options}", 4, week.forecast, week.jobs).stdout
+    for turbine, letter in letters {
+      best =
+        [0, 1, 2, 3].filter(shift => week.open[shift][turbine]).min_by(shift => week.cost(shift))
+      cell: Text = if best is some(shift) { "S{shift}" } else { "-" }
+      expect ranked.lines().count(row => cells_of(row)[..2] == [letter[..], cell[..]]) == 1
+    }
+
+    (planned, plans) = (wakes("plan {options}"), all_plans(4, week.crews, week.open))
+    least = plans.map(plan => plan.sum(shift => week.cost(shift))).min() else {
+      expect planned.exit_code == 1 and planned.stdout == ""
+      return
+    }
+
+    stops = planned.stdout.lines()[1..5].map(row => cells_of(row)[3])
+    chosen = letters.map(letter => {
+      Size(stops.find_where(names => names.contains(letter)) else panic("each turbine is stopped"))
+    })
+
+    expect plans.has(chosen) and chosen.sum(shift => week.cost(shift)) == least
+  })
 }
 
 test "with too few crews there's no plan, and the exit code is 1" with scenarios {
