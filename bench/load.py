@@ -70,6 +70,16 @@ def forecast():
         yield f"S{hour // 12},6,1,{direction:.1f},{speed:.1f}"
 
 
+def jobs_file(job, names):
+    """Writes a wind limit and two weeks' dates for each turbine, and returns the file's name."""
+    with open(f"{job}.csv", "w") as file:
+        file.write("turbine,max_wind_mps,earliest,latest\n")
+        for index, name in enumerate(names):
+            first = (0, 0, 7, 14, 14)[index % 5]
+            file.write(f"{name},{(12, 15, '')[index % 3]},S{first},S{first + 13}\n")
+    return f"{job}.csv"
+
+
 def jobs():
     for command in ("losses", "shading"):
         for size in ("1k", "10k"):
@@ -83,7 +93,9 @@ def jobs():
         ("plan-12", "plan", random.sample(names, 12)),
         ("plan-12-in-a-row", "plan", names[:12]),
     ):
-        yield job, f"-t 1k.csv --spread 15 {command} forecast.csv {' '.join(chosen)}"
+        start = f"-t 1k.csv --spread 15 {command} forecast.csv"
+        yield job, f"{start} {' '.join(chosen)}"
+        yield f"{job}-jobs", f"{start} --jobs {jobs_file(job, chosen)}"
 
 
 def run(program, arguments, output):
@@ -118,7 +130,7 @@ def main():
         runs = []
         while len(runs) < 15 and sum(seconds for seconds, _ in runs) < 3:
             runs.append(run(program, arguments, f"{job}.{os.path.basename(program)}"))
-        print("{:20} {:8.3f} s {:7.1f} MB".format(job, *min(runs)), flush=True)
+        print("{:22} {:8.3f} s {:7.1f} MB".format(job, *min(runs)), flush=True)
 
 
 main()

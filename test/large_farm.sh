@@ -43,6 +43,41 @@ wakes plan forecast.csv $(cat requested) > out
 tr -s ' ,' '\n\n' < out | grep '^T' | sort | diff requested -
 awk 'gsub(/T/, "T") > 5 { exit 1 }' out
 
+# With a job for each of the 1,024, the plan has each once, within its dates and its wind limit.
+# Odd days end with a gust of 20 m/s, which only every other turbine may be stopped in.
+awk 'BEGIN {
+  print "shift,crews,hours,direction_deg,speed_mps"
+  for (day = 0; day < 28; day++) {
+    print "day" day ",45,8," day * 45 % 360 "," 6 + day % 5
+    if (day % 2) print "day" day ",45,0.1,0,20"
+  }
+}' > gusts.csv
+awk 'BEGIN {
+  print "turbine,max_wind_mps,earliest,latest"
+  for (i = 0; i < 1024; i++) print "T" i "," (i % 2 ? "" : 12) ",day" i % 21 ",day" i % 21 + 7
+}' > jobs.csv
+wakes plan gusts.csv --jobs jobs.csv > out
+tr -d , < out | awk '/^day/ {
+  day = substr($1, 4) + 0
+  if (NF - 5 > 45) wrong++
+  for (at = 6; at <= NF && $at != "-"; at++) {
+    i = substr($at, 2) + 0
+    if (seen[i]++ || day < i % 21 || day > i % 21 + 7 || (day % 2 && i % 2 == 0)) wrong++
+    stops++
+  }
+} END { exit wrong || stops != 1024 }'
+
+# If none may be stopped in a gust, 14 days are too few, and the message names every turbine.
+status=0
+wakes plan gusts.csv --jobs jobs.csv --max-wind 12 > out 2> error || status=$?
+test $status = 1
+test ! -s out
+awk 'BEGIN {
+  printf "wakes: the crews and limits leave no room for %d of these: T0", 1024 - 14 * 45
+  for (i = 1; i < 1024; i++) printf ", T%d", i
+  print ""
+}' | diff - error
+
 # When two days cost the same to within 0.1 kWh a stop, all 1,024 turbines go on the first.
 printf 'shift,crews,hours,direction_deg,speed_mps\nmon,1024,8,9,13\ntue,1024,7.99999,9,13\n' > tie.csv
 printf 'model,speed_mps,power_kw,thrust_coefficient\na,4,2000,0.1\na,25,2000,0.1\n' > flat.csv
