@@ -46,12 +46,7 @@ pub fn find_shortage(jobs: Size, crews: [Size], allowed: [List<Bool>]) -> Shorta
     jobs > crews.sum()
   }
 
-  // The source still reaches the jobs that the largest flow leaves out, and all whose place one of
-  // them could take, directly or by moving others. Together they fill every shift that they may
-  // use.
-  routes = Routes.new(jobs, crews, allowed)
-  flow = routes.network.max_flow(routes.source, routes.sink, routes.capacities)
-  is_crowded = flow.is_source_side[..jobs]
+  is_crowded = most_crowded(jobs, crews, allowed)
   excess = is_crowded.count(crowded => crowded) - room_for(is_crowded, crews, allowed)
   prove every shift_of: List<Size> {
     if is_workable(shift_of, jobs, crews, allowed) { excess <= 0 }
@@ -60,6 +55,17 @@ pub fn find_shortage(jobs: Size, crews: [Size], allowed: [List<Bool>]) -> Shorta
   }
 
   if excess > 0 { Shortage { excess: Size(excess), is_crowded } } else { none }
+}
+
+// If there's a shortage, returns which jobs are in it. They fill every shift that they may use.
+fn most_crowded(jobs: Size, crews: [Size], allowed: [List<Bool>]) -> List<Bool> {
+  // With no limits, it's all of them.
+  if not allowed.any(row => row.has(false)) { return List.filled(jobs, true) }
+
+  // The source still reaches the jobs that the largest flow leaves out, and all whose place one of
+  // them could take, directly or by moving others.
+  routes = Routes.new(jobs, crews, allowed)
+  copy routes.network.max_flow(routes.source, routes.sink, routes.capacities).is_source_side[..jobs]
 }
 
 // Returns the crews of all the shifts that any of the chosen jobs is allowed in.

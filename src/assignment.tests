@@ -31,7 +31,12 @@ test "a shortage has the fewest to drop, and just the jobs whose removal lowers 
   var rng = random.new(seed)
   jobs = Size(rng.below(7))
   crews = List.filled_by(rng.below(5), _ => Size([0, 1, 1, 1, 2, 3, 1 << 56][rng.below(7)]))
-  allowed = some_times(edit rng, crews.size, jobs)
+  allowed = if each(false, true) {
+    some_times(edit rng, crews.size, jobs)
+  } else {
+    any_time(crews.size, jobs)
+  }
+
   excess = fewest_dropped(jobs, crews, allowed)
   if excess == 0 {
     expect find_shortage(jobs, crews, allowed) is none
