@@ -1,6 +1,11 @@
 # Notes
 
 ## Open questions about the spec
+- **May plans without limits settle one rare tie as plans with limits do?** When two of up to 12
+  turbines tie for a cheap late shift, the choice can decide how soon the other is done. Where
+  limits rule out any shift, the sooner plan wins. Otherwise the first turbine gets the late shift,
+  as it always has, since those answers have to stay the same. The cost is the same either way. In 1
+  of about 700 small made-up forecasts full of ties, that left a turbine a shift later.
 - **May a jobs file have no rows?** For now it's refused, as every other file is, even beside names
   on the command line. An export that lost its rows would otherwise give a plan with no limits.
 
@@ -39,10 +44,10 @@
 - `--jobs` and `--max-wind` come after `rank` or `plan`. Either one brings the message about what to
   drop, even if its limits close no shift.
 - Among open shifts that cost the same, `rank` takes the earliest. A plan for up to 12 does too, by
-  leaving as few turbines as it can to the last shift, and so on backward. A stop or a whole plan
-  that's within 0.1 kWh of the cheapest counts as costing the same. Beyond that, a turbine still
-  comes forward for a rise that could be rounding: a millionth of the most that any turbine could
-  make in a shift, and at most 0.1 kWh.
+  leaving as few turbines as it can to the last shift, and so on backward, but for the first open
+  question. A stop or a whole plan that's within 0.1 kWh of the cheapest counts as costing the same.
+  Beyond that, a turbine still comes forward for a rise that could be rounding: a millionth of the
+  most that any turbine could make in a shift, and at most 0.1 kWh.
 - In a plan for more than 12, a move to an earlier shift that adds up to 0.1 kWh counts as adding
   none. Where such moves would add up to a real rise, that margin is narrowed until they don't.
 - A shift's rows must agree on its crews, and a blank row doesn't end it. Shifts don't overlap.
