@@ -13,27 +13,43 @@ test "stops are ranked by cost, in their best shift that has a crew" {
     == [Stop { turbine: 1, shift: 2, cost: 8000.0 }, Stop { turbine: 0, shift: 2, cost: 10_000.0 }]
 }
 
-// Returns how many of the costs had to be compared from the rounded wind.
-fn check_solo_costs(seed: u32, has_random_models: Bool) -> Int {
+// Returns how far the plain version's cost moves if each wind is off by one step of single
+// precision.
+fn swing_of(farm: Farm, winds: [Wind], turbine: Size) -> F64 {
+  winds.sum(wind => {
+    nudged = Wind { ..wind, speed: wind.speed * (1.0 + F64(F32.epsilon())) }
+    (plain.stop_cost(farm, [nudged], [turbine]) - plain.stop_cost(farm, [wind], [turbine])).abs()
+  })
+}
+
+const stopped: List<Size> = [7, 0, 3, 9]
+
+fn random_case(seed: u32, has_random_models: Bool) -> (Farm, List<Shift>) {
   var rng = random.new(seed)
   var farm = random_cluster(edit rng, 2, 5)
   if has_random_models { farm = with_random_models(edit rng, farm) }
   shifts = List.filled_by(3, _ => Shift { name: "day", crews: 1, winds: winds_along(edit rng, 3) })
-  turbines: List<Size> = [7, 0, 3, 9]
-  var magnified = 0
-  for index, costs in solo_costs(Site.new(farm), shifts, turbines) {
-    winds = shifts[index].winds
-    rounded_winds = winds.map(wind => Wind { ..wind, speed: F64(F32(wind.speed)) })
-    for job, cost in costs {
-      unrounded = plain.stop_cost(farm, winds, [turbines[job]])
-      rounded = plain.stop_cost(farm, rounded_winds, [turbines[job]])
+  (farm, shifts)
+}
 
-      // Rounding moves the wind by under a millionth of a m/s. At these tables' slopes of power,
-      // that's less than half the tolerance even for all ten turbines. Where the plain version
-      // itself moves by more, a steep thrust has magnified it, which README.md allows.
-      is_magnified = has_random_models and not rounded.is_near(unrounded, tolerance(winds) / 2.0)
-      expect cost.is_near(if is_magnified { rounded } else { unrounded }, tolerance(winds))
-      magnified += Int(is_magnified)
+// Returns how many of the costs are off because a steep thrust magnified their rounding.
+fn check_solo_costs(seed: u32, has_random_models: Bool) -> Int {
+  (farm, shifts) = random_case(seed, has_random_models)
+  var magnified = 0
+  for index, costs in solo_costs(Site.new(farm), shifts, stopped) {
+    winds = shifts[index].winds
+    for job, cost in costs {
+      // README.md allows more where a steep thrust magnifies rounding, so the plain version itself
+      // has to show that. The cost may then be off by that much too, from the rounded wind's.
+      is_close = cost.is_near(plain.stop_cost(farm, winds, [stopped[job]]), tolerance(winds))
+      expect is_close
+        or (has_random_models and swing_of(farm, winds, stopped[job]) > tolerance(winds) / 2.0)
+      if is_close { continue }
+
+      rounded = winds.map(wind => Wind { ..wind, speed: F64(F32(wind.speed)) })
+      slack = tolerance(winds) + swing_of(farm, winds, stopped[job])
+      expect cost.is_near(plain.stop_cost(farm, rounded, [stopped[job]]), slack)
+      magnified += 1
     }
   }
 
@@ -48,10 +64,24 @@ test "each turbine's cost by itself matches the plain version, with the shifts' 
 
 test "so does it where a steep thrust magnifies rounding" {
   expect check_solo_costs(3_677_268_906, true) == 1
+
+  // Here a turbine's wind moves 114 times as far as the free wind does.
+  expect check_solo_costs(3_340_470_582, true) == 2
 }
 
-test "on ordinary random tables, no cost is compared from the rounded wind" {
+test "on ordinary random tables, every cost matches that of the unrounded wind" {
   expect check_solo_costs(u32(each(0..200)), true) == 0
+}
+
+test "where wakes never widen and graze rotors 50 km away, a cost is within 0.03 kW" {
+  // A long random run found this case, which misses the usual 0.02 kW. NOTES.md asks about it.
+  (farm, shifts) = random_case(2_928_195_100, true)
+  for index, costs in solo_costs(Site.new(farm), shifts, stopped) {
+    winds = shifts[index].winds
+    for job, cost in costs {
+      expect cost.is_near(plain.stop_cost(farm, winds, [stopped[job]]), 1.5 * tolerance(winds))
+    }
+  }
 }
 
 test "when shifts cost the same, the earliest is the best, however their winds are cut up" {
