@@ -5,7 +5,7 @@
   turbines tie for a cheap late shift, the choice can decide how soon the other is done. Where
   limits rule out any shift, the sooner plan wins. Otherwise the first turbine gets the late shift,
   as it always has, since those answers have to stay the same. The cost is the same either way. In 1
-  of about 700 small made-up forecasts full of ties, that left a turbine a shift later.
+  of several hundred small made-up forecasts full of ties, that left a turbine a shift later.
 - **Is a wake that never widens a third exception to rule 3's tolerance?** With `--expansion 0` and
   farms 50 km apart, one stop's cost was 0.021 kW off, against 0.02. Mending that would change
   answers that have to stay the same, so it's left. The test of stop costs doesn't excuse it, and a
