@@ -1,22 +1,16 @@
 # Notes
 
 ## Open questions about the spec
-- **May plans without limits settle one rare tie as plans with limits do?** When two of up to 12
-  turbines tie for a cheap late shift, the choice can decide how soon the other is done. Where
-  limits rule out any shift, the sooner plan wins. Otherwise the first turbine gets the late shift,
-  as it always has, since those answers have to stay the same. The cost is the same either way. In 1
-  of several hundred small made-up forecasts full of ties, that left a turbine a shift later.
-- **Is a wake that never widens a third exception to rule 3's tolerance?** With `--expansion 0` and
-  farms 50 km apart, one stop's cost was 0.021 kW off, against 0.02. Mending that would change
-  answers that have to stay the same, so it's left. The test of stop costs doesn't excuse it, and a
-  random run of some minutes may meet it again.
-- **May a jobs file have no rows?** For now it's refused, as every other file is, even beside names
-  on the command line. An export that lost its rows would otherwise give a plan with no limits.
+- **Should a turbine that's both down and requested be serviced?** The ticket says to leave out one
+  that's down, but the plan has to include every requested turbine (rule 5), and the job may be its
+  repair. So it's left out only of the costs. It's ranked and planned at a cost of 0, takes a crew,
+  keeps its limits, and stays down after its service. Nothing hurries it, except that ties go early.
 
 ## Rules that must always hold
 1. A turbine never slows one upwind of it.
 2. A stopped turbine makes neither power nor wake, so the rest run as if it weren't there.
-3. The figures match those of a plain version, within tolerance.
+3. The figures match those of a plain version, within tolerance. README.md gives the only three
+   exceptions. The third is a wake that never widens, grazing a rotor tens of kilometers away.
 4. Every kilowatt-hour that a turbine loses is put down to the turbines that shade it, once.
 5. The service plan includes every requested turbine exactly once, and no other.
 6. The service plan never needs more crews in a shift than that shift has.
@@ -27,6 +21,8 @@
    by more.
 10. The warning of a coarse rose changes no figure and no exit code.
 11. No turbine is ever planned or ranked in a shift that's too windy for it, or outside its dates.
+12. With turbines down, stopping any of the others costs what it would in a farm without those that
+    are down. What those are already losing is no part of any cost or total.
 
 ## Other rules that a user would notice
 - A service takes one crew for one whole shift, and the turbine is stopped for just that shift. If
@@ -45,11 +41,14 @@
 - A turbine that's requested twice is serviced once. An unknown name is refused.
 - A forecast with no crew at all is bad input, with limits or without.
 - A job's dates go by the forecast's order, and may name a shift that has no crew.
-- `--jobs` and `--max-wind` come after `rank` or `plan`. Either one brings the message about what to
-  drop, even if its limits close no shift.
+- A jobs file with no rows is refused, even beside names on the command line.
+- `--jobs`, `--max-wind` and `--down` come after `rank` or `plan`. Either of the first two brings the
+  message about what to drop, even if its limits close no shift.
+- `--down` requests no service. A turbine that's down still needs a valid row in the turbines file,
+  and counts toward a plan's 12 only if it's requested.
 - Among open shifts that cost the same, `rank` takes the earliest. A plan for up to 12 does too, by
-  leaving as few turbines as it can to the last shift, and so on backward, but for the first open
-  question. A stop or a whole plan that's within 0.1 kWh of the cheapest counts as costing the same.
+  leaving as few turbines as it can to the last shift, and so on backward, with limits or
+  without. A stop or a whole plan that's within 0.1 kWh of the cheapest counts as costing the same.
   Beyond that, a turbine still comes forward for a rise that could be rounding: a millionth of the
   most that any turbine could make in a shift, and at most 0.1 kWh.
 - In a plan for more than 12, a move to an earlier shift that adds up to 0.1 kWh counts as adding
