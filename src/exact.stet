@@ -30,7 +30,7 @@ pub fn cheapest(
   claim result.plan.allowed == allowed
 
   (crews, costs) = (shifts.map(shift => shift.crews), set_costs(site, shifts, turbines, allowed))
-  proposal = best_shifts(costs, turbines.size, has_limits: allowed.any(row => row.has(false)))
+  proposal = best_shifts(costs, turbines.size)
   plan = Plan.checked(turbines, crews, allowed, proposal)
     else panic("the exact search keeps within the crews and limits")
   look_up_costs(brought_forward(plan, costs, stop_rounding(site, shifts)), costs)
@@ -108,62 +108,88 @@ fn look_up_costs(plan: Plan, costs: [List<F64>]) -> CostedPlan {
 
 // A plan's last shifts. The jobs that are `left` come before them. The whole plan has one margin,
 // which each shift may use up a part of.
-type Ending { shift_of: List<Size>, left: Size, margin: F64 }
+type Ending { shift_of: [u32; max_jobs], left: Size, margin: F64 }
 
 // Returns each job's shift in the plan whose sets cost least. A tie goes to doing the work sooner.
-fn best_shifts(costs: [List<F64>], jobs: Size, has_limits: Bool) -> List<Size> {
+fn best_shifts(costs: [List<F64>], jobs: Size) -> List<Size> {
   // Stage s has the least that each set can cost in the first s shifts.
   var stages: List<List<F64>> = [List.filled(1 << jobs, impossible)]
   stages[0][0] = 0.0
-  for shift, own in costs { stages.push(next_stage(stages[shift], own)) }
+  for shift, own in costs {
+    stages.push(if shift == 0 { copy own } else { next_stage(stages[shift], own) })
+  }
 
+  // Which of two tied jobs goes in a shift decides how soon the other can be done, so all the
+  // choices are kept.
   var endings: List<Ending> = [
-    Ending { shift_of: List.filled(jobs, Size(0)), left: (1 << jobs) - 1, margin: tie_margin },
+    Ending { shift_of: [0; max_jobs], left: (1 << jobs) - 1, margin: tie_margin },
   ]
   for shift in reverse 0..costs.size {
-    endings = longer_endings(endings, shift, costs[shift], stages[shift], stages[shift + 1])
-
-    // With limits, which of two tied jobs goes here decides how soon the other can be done, so all
-    // the choices are kept. Without them the first is taken, as those plans have to stay the same.
-    if not has_limits { endings.truncate(1) }
+    step = Step { shift, own: costs[shift], earlier: stages[shift], least: stages[shift + 1] }
+    if not step.leave_empty(edit endings) { endings = step.longer_endings(endings) }
   }
 
   best = endings.first() else panic("there's room for all the jobs")
-  best.shift_of
+  best.shift_of[..jobs].map(shift => Size(shift))
 }
 
-// Puts a shift in front of the endings, in each way that gives it the fewest jobs for no more cost.
-// `own` has its costs, and `earlier` and `least` are the stages before and after it.
-fn longer_endings(
-  endings: [Ending],
-  shift: Size,
-  own: [F64],
-  earlier: [F64],
-  least: [F64],
-) -> List<Ending> {
-  var by_left = Map<Size, Ending>(), fewest = max_jobs
+// A shift to put in front of the endings. `own` has its costs, and `earlier` and `least` are the
+// stages before and after it.
+type Step { shift: Size, own: [F64], earlier: [F64], least: [F64] }
+
+// Returns how much more than the least the plan costs, if the shift takes this part of what's left.
+inline fn Step.rise(self, ending: Ending, part: Size) -> F64 {
+  @earlier[ending.left - part] + @own[part] - @least[ending.left]
+}
+
+// If any endings can do without the shift, keeps just those and returns true. There may be hundreds
+// of endings, and all but 12 shifts are empty, so this works in place.
+fn Step.leave_empty(self, edit endings: List<Ending>) -> Bool {
+  if not endings.any(ending => @rise(ending, 0) <= ending.margin) { return false }
+
+  var are_all_kept = true
+  for edit ending in endings {
+    ending.margin -= @rise(ending, 0)
+    if ending.margin < 0.0 { are_all_kept = false }
+  }
+
+  if not are_all_kept { endings.retain(ending => ending.margin >= 0.0) }
+  true
+}
+
+// Puts the shift in front of the endings, in each way that gives it the fewest jobs for no more
+// cost.
+fn Step.longer_endings(self, endings: [Ending]) -> List<Ending> {
+  var longer = List<Ending>(), is_found = List.filled(@own.size, false), fewest = max_jobs
   for ending in endings {
     var part = 0
     loop {
-      (left, count) = (ending.left - part, u64(part).count_ones())
-      rise = earlier[left] + own[part] - least[ending.left]
-      if count <= fewest and rise <= ending.margin {
-        if count < fewest { (by_left, fewest) = (Map(), count) }
-        _ = by_left.get_or_insert_by(left, () => ending.with_part(part, shift, rise))
-      }
+      part = next_part(part, ending.left, fewest)
+      if part == 0 { break }
 
-      if left == 0 { break }
-      part = (part - ending.left) & ending.left
+      (count, rise) = (u64(part).count_ones(), @rise(ending, part))
+      if rise <= ending.margin and not replace(edit is_found[ending.left - part], true) {
+        if count < fewest { (longer, fewest) = ([], count) }
+        longer.push(ending.with_part(part, @shift, rise))
+      }
     }
   }
 
-  by_left.values()
+  longer
+}
+
+// Returns the next higher subset that has no more than `most` jobs, or 0 after the last. `part`
+// can't have more than that itself, and `most` can't be 0.
+inline fn next_part(part: Int, set: Int, most: Int) -> Int {
+  // A full part can only give up its first job for a later one.
+  step = if u64(part).count_ones() < most { 1 } else { part & -part }
+  ((part | ~set) + step) & set
 }
 
 fn Ending.with_part(self, part: Size, shift: Size, rise: F64) -> Ending {
   var shift_of = @shift_of
   for job, edit its_shift in shift_of {
-    if (part >> job) & 1 == 1 { its_shift = shift }
+    if (part >> job) & 1 == 1 { its_shift = u32(shift) }
   }
 
   Ending { shift_of, left: @left - part, margin: @margin - rise }

@@ -68,10 +68,10 @@ test "by the plain version, no plan that does the work sooner is as cheap" (seed
   }
 }
 
-test "with limits, a tie leaves the fewest jobs to the last shift, and so on backward" (seed: u32) {
+test "a tie leaves the fewest jobs to the last shift, and so on backward" (seed: u32) {
   var rng = random.new(seed)
   crews = List.filled_by(4, _ => Size(rng.between(1, 3)))
-  allowed = times_with_room(edit rng, crews, 4)
+  allowed = if each(false, true) { times_with_room(edit rng, crews, 4) } else { any_time(4, 4) }
   plans = all_plans(4, crews, allowed)
 
   // Each set that some plan has in a shift costs 0 or 1 there, so that many plans tie.
@@ -86,7 +86,7 @@ test "with limits, a tie leaves the fewest jobs to the last shift, and so on bac
     ([0, 1, 2, 3].sum(shift => costs[shift][sets[shift]]), counts)
   })
 
-  chosen = plans.find(best_shifts(costs, 4, has_limits: true)) else panic("it's one of the plans")
+  chosen = plans.find(best_shifts(costs, 4)) else panic("it's one of the plans")
   expect order.all(other => order[chosen] <= other)
 }
 
@@ -95,6 +95,18 @@ fn sets_in(plan: [Size]) -> List<Int> {
   var sets = List.filled(4, 0)
   for job, shift in plan { sets[shift] += 1 << job }
   sets
+}
+
+test "the parts that are tried are all those that are small enough, in rising order" {
+  (set, most) = (each(0..64), each(1..=6))
+  var tried = List<Int>(), part = next_part(0, set, most)
+  while part != 0 {
+    tried.push(part)
+    part = next_part(part, set, most)
+  }
+
+  all = List.filled_by(63, at => at + 1)
+  expect tried == all.filter(own => own & set == own and u64(own).count_ones() <= most)
 }
 
 test "a stage has the least of all splits of each set" (seed: u32) {

@@ -337,6 +337,19 @@ test "of two that tie for a cheap shift, the one that can't come sooner gets it"
   })
 }
 
+test "without limits too, a tie leaves as few as it can to each later shift" with scenarios {
+  with_files(() => {
+    shifts = "Mon,2,12,90,8\nTue,2,12,270,8\nWed,1,12,90,5"
+    expect with_jobs("plan forecast A B C D", 4, shifts, "") == printed([
+      "shift        crews  cost kWh  stop",
+      "Mon         2 of 2    17,346  A, C",
+      "Tue         1 of 2     7,820  B",
+      "Wed         1 of 1     3,116  D",
+      "whole plan            28,283",
+    ])
+  })
+}
+
 test "a plan for 13 leaves the cheap shift to those that can have no other" with scenarios {
   with_files(() => {
     rows = List.filled_by(13, at => "T{at + 1},{1000 * (at + 1)},{1000 * (at + 1)},70,80,a")
