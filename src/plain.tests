@@ -131,3 +131,16 @@ pub fn plan_cost(farm: Farm, shifts: [Shift], turbines: [Size], shift_of: [Size]
 
   total
 }
+
+// The cost in a farm that never had the turbines that are down. Stopping one of those costs
+// nothing.
+pub fn cost_with_down(farm: Farm, winds: [Wind], down: [Text], stopped: [Text]) -> F64 {
+  var rest = Farm { ..farm, turbines: [] }, chosen = List<Size>()
+  for turbine in farm.turbines {
+    if down.has(turbine.name) { continue }
+    if stopped.has(turbine.name) { chosen.push(rest.turbines.size) }
+    rest.turbines.push(turbine)
+  }
+
+  stop_cost(rest, winds, chosen)
+}
