@@ -6,6 +6,7 @@ import ./curve { Speed }
 import ./energy
 import ./farm { Expansion, Farm }
 import ./input { Invalid }
+import ./outage
 import ./planner { NoRoom, make_plan }
 import ./report
 import ./request { Request }
@@ -26,15 +27,15 @@ type Command =
   | losses(rose: cli.File)                   // each turbine's yearly energy and losses
   | shading(rose: cli.File, ShadingOptions)  // who shades whom, and what that costs in a year
   // which of the named turbines cost least to stop
-  | rank(forecast: cli.File, names: List<Text>, LimitOptions)
+  | rank(forecast: cli.File, names: List<Text>, ServiceOptions)
   // a shift in which to service each named turbine
-  | plan(forecast: cli.File, names: List<Text>, LimitOptions)
+  | plan(forecast: cli.File, names: List<Text>, ServiceOptions)
 
 // Names may be left out only if there's a jobs file.
 fn Command.lacks_turbines(self) -> Bool {
   match self {
     :losses(_) | :shading(_, _) => false
-    :rank(_, names, limits) | :plan(_, names, limits) => names.is_empty() and limits.jobs is none
+    :rank(_, names, service) | :plan(_, names, service) => names.is_empty() and service.jobs is none
   }
 }
 
@@ -42,13 +43,14 @@ data ShadingOptions {
   top: Size = 20,  // how many pairs to list
 }
 
-data LimitOptions {
+data ServiceOptions {
   jobs: cli.File?,   // a CSV of turbine, max_wind_mps, earliest, latest
   max_wind: Speed?,  // the most wind, in m/s, that any work may be done in
+  down: List<Text>,  // a turbine that's out for the whole forecast
 }
 
 ShadingOptions is cli.Cli
-LimitOptions is cli.Cli
+ServiceOptions is cli.Cli { down as "--down NAME" }
 
 Options is cli.Cli {
   turbines as "-t --turbines", curves as "-c --curves", command as "COMMAND"
@@ -81,13 +83,19 @@ fn load_forecast(file: cli.File, width: Width?) -> List<Shift> {
   shifts.map(shift => Shift { ..shift, winds: spread(shift.winds, width else 0.0) })
 }
 
-fn load_request(names: [Text], limits: LimitOptions, farm: Farm, shifts: [Shift]) -> Request {
-  var request = Request { names, max_wind: limits.max_wind }
-  if limits.jobs is some(file) {
+fn load_request(names: [Text], service: ServiceOptions, farm: Farm, shifts: [Shift]) -> Request {
+  var request = Request { names, max_wind: service.max_wind }
+  if service.jobs is some(file) {
     request.rows = load(file, text => input.read_jobs(text, farm, shifts))
   }
 
   request
+}
+
+// Every name has to be in the turbines file.
+fn without_down(farm: Farm, down: [Text], request: Request) -> Farm {
+  _ = input.find_turbines(farm, down)
+  outage.leave_out(farm, down, request.all_names())
 }
 
 fn service_ranking(farm: Farm, shifts: [Shift], request: Request) -> Text {
@@ -174,17 +182,19 @@ fn run(options: Options) -> Text {
     :shading(rose, shading) => {
       report.shading(farm, largest_pairs(farm, load_rose(rose, options.spread), shading.top))
     }
-    :rank(forecast, names, limits) => {
+    :rank(forecast, names, service) => {
       shifts = load_forecast(forecast, options.spread)
-      service_ranking(farm, shifts, load_request(names, limits, farm, shifts))
+      request = load_request(names, service, farm, shifts)
+      service_ranking(without_down(farm, service.down, request), shifts, request)
     }
-    :plan(forecast, names, limits) => {
+    :plan(forecast, names, service) => {
       shifts = load_forecast(forecast, options.spread)
-      request = load_request(names, limits, farm, shifts)
-      service_plan(farm, shifts, request) catch NoRoom(no_room) {
-        has_limits = limits.jobs is not none or limits.max_wind is not none
+      request = load_request(names, service, farm, shifts)
+      rest = without_down(farm, service.down, request)
+      service_plan(rest, shifts, request) catch NoRoom(no_room) {
+        has_limits = service.jobs is not none or service.max_wind is not none
         message = if has_limits {
-          report.what_to_drop(farm, no_room)
+          report.what_to_drop(rest, no_room)
         } else {
           report.too_few_crews(no_room)
         }

@@ -210,9 +210,9 @@ test "--max-wind is from 0 to 1,000, and limits aren't for losses or shading" wi
   })
 }
 
-// Runs a command on A to E, which stand 800 m apart from west to east.
+// Runs a command on A to F, which stand 800 m apart from west to east.
 fn with_jobs(command: Str, count: Size, shifts: Str, jobs: Str) -> CommandResult {
-  rows = List.filled_by(count, at => "{["A", "B", "C", "D", "E"][at]},{800 * at},0,70,80,a")
+  rows = List.filled_by(count, at => "{["A", "B", "C", "D", "E", "F"][at]},{800 * at},0,70,80,a")
   write_file("turbines", turbines_header + rows.join("\n"))
   write_file("curves", storm_curves)
   write_file("forecast", forecast_header + shifts)
@@ -641,6 +641,137 @@ test "from drawn files, rank and plan use just open shifts, and plan is refused 
     })
 
     expect plans.has(chosen) and chosen.sum(shift => week.cost(shift)) == least
+  })
+}
+
+test "rank counts no wake from a turbine that's down, and no gain at it" with scenarios {
+  with_files(() => {
+    expect with_jobs("rank forecast A C D --down B", 4, "Mon,1,8,270,8", "") == printed([
+      "turbine  best shift  cost kWh",
+      "C        Mon            6,040",
+      "D        Mon            6,351",
+      "A        Mon            7,240",
+    ])
+
+    command = "rank forecast {each("A --down B", "--down B A")}"
+    expect with_jobs(command, 2, "Mon,1,8,270,8\nTue,1,8,0,7.5", "")
+      == printed(["turbine  best shift  cost kWh", "A        Tue            7,200"])
+  })
+}
+
+test "what a turbine that's down is losing is no part of a plan's costs" with scenarios {
+  with_files(() => {
+    shifts = "Mon,1,8,270,8\nTue,1,8,90,7\nWed,2,8,0,9"
+    expect with_jobs("plan forecast B C --down A", 4, shifts, "") == printed([
+      "shift        crews  cost kWh  stop",
+      "Mon         1 of 1     5,360  C",
+      "Tue         1 of 1     4,868  B",
+      "Wed         0 of 2         0  -",
+      "whole plan            10,228",
+    ])
+  })
+}
+
+test "--down may be repeated, and works with the other options" with scenarios {
+  with_files(() => {
+    expect with_jobs(
+      "plan forecast F --jobs jobs --max-wind 15 --spread 4 --down E --down B --down E",
+      6,
+      "Mon,2,7,270,6\nMon,2,1,270,13\nTue,2,8,268,9\nWed,1,8,90,7\nThu,2,8,0,27",
+      "A,12,,\nC,,Tue,Wed\nD,,,Tue",
+    )
+      == printed([
+        "shift        crews  cost kWh  stop",
+        "Mon         2 of 2    10,265  D, F",
+        "Tue         1 of 2     7,335  C",
+        "Wed         1 of 1     5,669  A",
+        "Thu         0 of 2         0  -",
+        "whole plan            23,268",
+      ])
+  })
+}
+
+test "a plan for 13 allows for turbines that are down too" with scenarios {
+  with_files(() => {
+    rows = List.filled_by(16, at => "T{at + 1},{800 * at},0,70,80,a")
+    jobs = [2, 3, 5, 7, 10, 12, 14].map(number => "T{number},,,Mon")
+      + [4, 6, 8, 11, 13, 16].map(number => "T{number},,,")
+    write_file("turbines", turbines_header + rows.join("\n"))
+    write_file("curves", storm_curves)
+    write_file("forecast", forecast_header + "Mon,7,8,270,8\nTue,6,8,90,7")
+    write_file("jobs", jobs_header + jobs.join("\n"))
+    expect wakes("plan forecast --jobs jobs --down T1 --down T9") == printed([
+      "shift        crews  cost kWh  stop",
+      "Mon         7 of 7    38,798  T2, T3, T5, T7, T10, T12, T14",
+      "Tue         6 of 6    24,867  T4, T6, T8, T11, T13, T16",
+      "whole plan            63,665",
+    ])
+  })
+}
+
+test "--down has to name a turbine, and isn't for losses or shading" with scenarios {
+  with_files(() => {
+    expect wakes("{each("losses", "shading")} rose --down East")
+      == refused("unknown option --down (see --help)")
+
+    command = "{each("rank", "plan")} forecast"
+    expect wakes("{command} West --down Z9 --down East") == refused("there's no turbine named Z9")
+    expect wakes("{command} Z9 --down East") == refused("there's no turbine named Z9")
+    expect wakes("{command} --down East")
+      == refused("too few arguments for FORECAST NAMES...: expected at least 2 (see --help)")
+  })
+}
+
+test "one that's down and requested is serviced within its limits, at no cost" with scenarios {
+  with_files(() => {
+    // A stays down after its service, so it takes nothing from B on Wednesday.
+    (shifts, jobs) = ("Mon,1,8,0,9\nTue,1,8,0,10\nWed,1,8,270,8", "A,,Tue,")
+    expect with_jobs("plan forecast B --jobs jobs --down A", 2, shifts, jobs) == printed([
+      "shift        crews  cost kWh  stop",
+      "Mon         0 of 1         0  -",
+      "Tue         1 of 1         0  A",
+      "Wed         1 of 1     8,000  B",
+      "whole plan             8,000",
+    ])
+    expect wakes("rank forecast B --jobs jobs --down A") == printed([
+      "turbine  best shift  cost kWh",
+      "A        Tue                0",
+      "B        Wed            8,000",
+    ])
+  })
+}
+
+test "it needs a crew, and one that's only down doesn't" with scenarios {
+  with_files(() => {
+    expect with_jobs("plan forecast B C --down A --down B", 3, "Mon,1,8,0,8", "") == CommandResult {
+      exit_code: 1,
+      stderr: "wakes: 2 turbines await service, but the crews can only do 1\n",
+    }
+
+    expect wakes("plan forecast B C --down A --down B --max-wind 12") == no_room(1, "B, C")
+    expect wakes("plan forecast C --down A --down B").exit_code == 0
+  })
+}
+
+test "--down prints just what a turbines file without those rows does" (seed: u32) with scenarios {
+  // A regular grid is full of ties, which the least change in rounding could settle otherwise.
+  var rng = random.new(seed), numbers = List.filled_by(20, at => at)
+  rng.shuffle(edit numbers)
+  (down, requested) = (numbers[..rng.between(1, 5)], numbers[5..][..each(4, 14)])
+  rows = List.filled_by(20, at => (at, "T{at},{500 * (at % 5)},{500 * (at / 5)},70,80,a\n"))
+  shifts = List.filled_by(4, at => "S{at},4,8,{45 * rng.below(8)},{rng.between(4, 9)}")
+  names = requested.map(number => "T{number}").join(" ")
+  option = ["", "--spread 3", "--max-wind 8"][rng.below(3)]
+  command = "{each("rank", "plan")} forecast {names} {option}"
+  with_files(() => {
+    write_file("forecast", forecast_header + shifts.join("\n"))
+    kept = rows.filter(row => not down.has(row.0))
+    write_file("turbines", turbines_header + kept.map(row => row.1).join(""))
+    expected = wakes(command)
+    expect expected.exit_code != 2
+
+    write_file("turbines", turbines_header + rows.map(row => row.1).join(""))
+    expect wakes(command + down.map(number => " --down T{number}").join("")) == expected
   })
 }
 
