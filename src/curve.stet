@@ -36,6 +36,7 @@ type Grid { halves: List<Half>, cells_per_speed: F32, last_speed: F32, last_in_f
 
 // Each point starts a segment. One more, of zeros, starts just above the last point.
 pub type Curve { pub readonly points: List<Point>, segments: List<Segment>, grid: Grid? = none }
+  claim if @points.is_empty() { @segments.is_empty() and @grid is none }
 
 pub data SpeedNotRising {}
 
@@ -149,6 +150,8 @@ inline fn Half.at(self, cell: [u32; lanes], part: Row) -> (Row, Row) {
 // Looking up each lane's own segment would take gathers. It's quicker to pass over all the segments
 // from the slowest lane's to the fastest's, and let each lane keep the last one that it reaches.
 inline fn Curve.search(self, speeds: Row) -> (Row, Row) {
+  claim if @points.is_empty() { result.0 == zeros and result.1 == zeros }
+
   (slowest, fastest) = (lowest(speeds), highest(speeds))
   reached_by_all = @segments.partition_point(segment => segment.start <= slowest)
   var power = zeros, thrust = zeros

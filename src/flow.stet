@@ -25,6 +25,11 @@ pub inline fn operate(curve: Curve, speeds: Row, fastest: F32, is_stopped: Bool)
     if is_stopped { result.0[k] == 0.0 and result.1[k] == 0.0 }
   }
 
+  // Nor does one that's down, which is given a table with no rows.
+  claim every k in 0..lanes {
+    if curve.points.is_empty() { result.0[k] == 0.0 and result.1[k] == 0.0 }
+  }
+
   if is_stopped { return (zeros, zeros) }
 
   (power, thrust) = curve.at(speeds, fastest)

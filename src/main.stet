@@ -92,8 +92,10 @@ fn load_request(names: [Text], service: ServiceOptions, farm: Farm, shifts: [Shi
   request
 }
 
-// Every name has to be in the turbines file.
-fn without_down(farm: Farm, down: [Text], request: Request) -> Farm {
+fn without_down(take farm: Farm, down: [Text], request: Request) -> Farm {
+  // A name is refused just when it isn't in the turbines file.
+  claim succeeds == down.all(name => (old farm.turbines).any(turbine => turbine.name == name))
+
   _ = input.find_turbines(farm, down)
   outage.leave_out(farm, down, request.all_names())
 }
@@ -174,6 +176,23 @@ fn service_plan(farm: Farm, shifts: [Shift], request: Request) -> Text {
 fn run(options: Options) -> Text {
   claim never uses report.schedule except [service_plan]
   claim never uses report.ranking except [service_ranking]
+
+  // Turbines are only ranked and planned once those that --down names have been left out.
+  claim before service_ranking(its_farm, _, its_request) {
+    last outage.leave_out(_, down, requested) returned left
+      and identical(left, its_farm)
+      and requested == its_request.all_names()
+      and options.command is :rank(_, _, given)
+      and down == given.down
+  }
+
+  claim before service_plan(its_farm, _, its_request) {
+    last outage.leave_out(_, down, requested) returned left
+      and identical(left, its_farm)
+      and requested == its_request.all_names()
+      and options.command is :plan(_, _, given)
+      and down == given.down
+  }
 
   curves = load(options.curves, text => input.read_curves(text))
   farm = load(options.turbines, text => input.read_farm(text, curves, options.expansion))
