@@ -78,6 +78,20 @@ awk 'BEGIN {
   print ""
 }' | diff - error
 
+# With every third turbine down, the rest get just what they would from a file without those rows.
+awk -F , 'NR == 1 || NR % 3' turbines.csv > running.csv
+down=$(awk -F , 'NR % 3 == 0 { print "--down", $1 }' turbines.csv)
+cut -d , -f 1 running.csv | grep T > running
+for job in "rank gusts.csv $(cat running)" "plan forecast.csv $(head -n 128 running)"; do
+  wakes $job $down > out
+  "$PROGRAM" -t running.csv -c curves.csv $job | diff out -
+done
+
+# If those that are down have jobs too, the plan still has each of the 1,024 once.
+wakes plan gusts.csv --jobs jobs.csv $down > out
+cut -d , -f 1 jobs.csv | grep T | sort > all
+tr -s ' ,' '\n\n' < out | grep '^T' | sort | diff all -
+
 # When two days cost the same to within 0.1 kWh a stop, all 1,024 turbines go on the first.
 printf 'shift,crews,hours,direction_deg,speed_mps\nmon,1024,8,9,13\ntue,1024,7.99999,9,13\n' > tie.csv
 printf 'model,speed_mps,power_kw,thrust_coefficient\na,4,2000,0.1\na,25,2000,0.1\n' > flat.csv
