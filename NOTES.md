@@ -42,8 +42,8 @@
 - A forecast with no crew at all is bad input, with limits or without.
 - A job's dates go by the forecast's order, and may name a shift that has no crew.
 - A jobs file with no rows is refused, even beside names on the command line.
-- `--jobs`, `--max-wind` and `--down` come after `rank` or `plan`. Either of the first two brings the
-  message about what to drop, even if its limits close no shift.
+- `--jobs`, `--max-wind` and `--down` come after `rank` or `plan`. Either of the first two brings
+  the message about what to drop, even if its limits close no shift.
 - `--down` requests no service. A turbine that's down still needs a valid row in the turbines file,
   and counts toward a plan's 12 only if it's requested.
 - Among open shifts that cost the same, `rank` takes the earliest. A plan for up to 12 does too, by
