@@ -61,3 +61,64 @@ Run `bench/load.py tmp/main rank-1000` to make the files, and then in tmp/load:
 - **One that's down and requested counts toward the 12,** and so can bring on bug 1. With bug 1's
   files and a turbine X 5 km to the north, `plan T1 ... T12 --down X` costs -941 kWh. Requesting X
   too makes it -480, though X costs nothing and there's a crew to spare.
+
+## 2027-01-09, at ba7c47b
+The code is as it was in the review above, so its two bugs stand. This one looked elsewhere.
+
+### What was tried
+- About 12,000 clusters of up to 900 turbines against a new model in double precision, for `losses`
+  and `shading`: hills, mixed rotors, tables that taper in a storm or are padded with zeros, up to
+  300 speeds in a direction, and `--top` up to 5,000. In 71, a figure was over 0.5 MWh off. The
+  winds that were looked into were at a table's first or last speed, or ones in which rounding is
+  magnified down a row. README.md allows both, but see the last point below.
+- About 40,000 runs each of `rank` and `plan` against that model, for up to 25 neighbors among 700,
+  with up to a third down, in light winds, at rated power and in storms. Every plan's costs agreed
+  within 2 kWh, none could be bettered by a move or a swap, and those for up to 7 were the cheapest.
+  Two costs in `rank` were further off: one by 2.1 in 200,788 kWh, and one by 4 kWh at a table's
+  first speed, where the wake took under a ten-millionth of the wind.
+- About 83,000 sets of files at the ends of the allowed ranges, through all four commands. None
+  panicked, hung or was refused. A loss can print as `-Infinity%`, but that was only seen with
+  numbers that no real farm has, such as a frequency of 1e-320.
+- Times for a year's forecast with 1,000 jobs, hourly winds with unrounded directions, rotors that
+  nearly touch, `--top 1000000` among 10,000, and plans for 12. Only the last took over 13 s.
+- All four commands under valgrind, which hides AVX-512. They printed the same.
+- Odd cells and line ends in a jobs file, names that look like commands or options, a refusal that
+  lists 1,000 names, and a closed or full standard error beside the rose's warning.
+
+### Bug 3: a plan for 12 neighbors in a large cluster takes 16 times as long as with a 13th
+Run `bench/load.py tmp/main rank-1000` to make the files, and then in tmp/load, with bash:
+
+    ../main -c curves.csv -t 10k.csv --spread 30 plan forecast.csv F0T{0..11}
+
+- **Right answer:** a plan in seconds. It's one row and a bit of one farm, in a cluster of a size
+  that README.md times. Ranking the same 12 takes 2.2 s. Adding `F99T99 --down F99T99`, a 13th job
+  that costs nothing, gives a plan with the same total, 11,960 kWh, in 5 s.
+- **What it did:** it took 82 s on four cores, or 5.4 minutes of processor time. With `--spread 15`
+  it took 42 s, and 115 s for a forecast of 90 such shifts, where 13 neighbors took 5.4 s. With a
+  jobs file that fixes each `F0Ti` to shift `Si`, so that there's nothing to choose, it still took
+  81 s at `--spread 30`.
+
+It's like bug 2, but that's for more than 12, so check a cure for either on both. One farm of 1,000
+is fine, at 0.4 s.
+
+### For the owner to decide
+- **`--down` with two names services the second.** With the example's files,
+  `plan forecast.csv A1 --down A3 B1` takes B1 as running, gives it Sat's crew, and exits with 0.
+  The ticket does say one name, but the slip is easy, and only B1's place in the table shows it.
+  Should a name straight after `--down NAME` be refused?
+- **Ditto marks in a column of notes drop a job.** With the example's files and this jobs file,
+  `plan` services A1, A2 and A4 but not A3, and exits with 0. As CSV it's right, since the two marks
+  quote all that's between them, and a spreadsheet would have escaped them. Should a cell that runs
+  over several lines be refused?
+
+      turbine,max_wind_mps,earliest,latest,note
+      A1,,,,gearbox
+      A2,,,,"
+      A3,,,,"
+      A4,,,,
+
+- **An ordinary table can count as steep.** README.md's example of that exception has a thrust that
+  rises to 0.82 in 0.1 m/s. A rise over 1 m/s will do too, in a very close row. Put `2MW,3,0,0` at
+  the top of the example's table, and take T0 to T39, with the rows `Ti,240*i,0,70,80,2MW`. With
+  `--expansion 0.04` and a rose of just `270,8.6,1`, T37 loses 7,191.3 MWh, where double precision
+  gives 7,046.0. That's 17 kW. At 320 m apart, or with 20 turbines, none was over 0.2 kW off.
