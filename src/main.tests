@@ -793,3 +793,24 @@ test "a missing file, a wrong file and a bad option all exit with 2" with scenar
     expect wakes("losses rose --expansion 2").exit_code == 2
   })
 }
+
+test "an option that's given twice is refused, so that neither value is dropped" with scenarios {
+  with_files(() => {
+    write_file("west", jobs_header + "West,12,,mon")
+    write_file("east", jobs_header + "East,,,")
+    (arguments, option) = each(
+      ("plan forecast --jobs west --jobs east", "--jobs"),
+      ("rank forecast --jobs=west --jobs west", "--jobs"),
+      ("rank forecast West --max-wind 3 --max-wind 20", "--max-wind"),
+      ("plan forecast --max-wind 9 West --max-wind=9", "--max-wind"),
+      ("--spread 30 losses rose --spread 30", "--spread"),
+      ("losses rose --expansion 0.05 --expansion 0.1", "--expansion"),
+      ("shading rose --top 1 --top 2", "--top"),
+      ("losses rose -t turbines", "--turbines"),
+      ("--turbines turbines losses rose", "--turbines"),
+      ("losses rose -c curves", "--curves"),
+      ("losses rose --curves=curves", "--curves"),
+    )
+    expect wakes(arguments) == refused("{option} was given twice (see --help)")
+  })
+}
