@@ -225,7 +225,10 @@ fn run(options: Options) -> Text {
 }
 
 fn main() -> u8 {
-  options = cli.read<Options>("wakes") catch error { return cli.report(error) }
+  options = cli.read<Options>("wakes", reject_repeats: true) catch error {
+    return cli.report(error)
+  }
+
   output = run(options) catch failure {
     return match failure {
       Invalid(invalid) => io.report(2, "wakes: {system.unquoted_line(invalid.message)}")
