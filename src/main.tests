@@ -814,3 +814,59 @@ test "an option that's given twice is refused, so that neither value is dropped"
     expect wakes(arguments) == refused("{option} was given twice (see --help)")
   })
 }
+
+test "ditto marks in a column of notes are refused, and don't swallow a row" with scenarios {
+  with_files(() => {
+    write_file(
+      "jobs",
+      """
+        turbine,max_wind_mps,earliest,latest,note
+        West,,,,gearbox
+        West,,,,"
+        East,,,,"
+        """,
+    )
+    expect wakes("plan forecast --jobs jobs")
+      == refused("jobs: a cell runs over several lines, on line 3")
+
+    write_file(
+      "gusty",
+      """
+        shift,crews,hours,direction_deg,speed_mps,source
+        Mon,1,2,0,4,mast
+        Mon,1,2,0,5,buoy
+        Mon,1,3,0,6,"
+        Mon,1,1,0,20,"
+        Tue,1,8,0,9,
+        """,
+    )
+    expect wakes("plan gusty West --max-wind 12")
+      == refused("gusty: a cell runs over several lines, on line 4")
+  })
+}
+
+test "quoted cells on one line are read" with scenarios {
+  with_files(() => {
+    write_file(
+      "turbines",
+      turbines_header
+        + "A,0,0,70,80,a\nB,800,0,70,80,a\nC,1600,0,70,80,a\n"
+        + "D,2400,0,70,80,a\nE,3200,0,70,80,a",
+    )
+    write_file("curves", storm_curves)
+    write_file("forecast", forecast_header + "Mon,2,8,270,8\nTue,2,8,0,7")
+    rows = [
+      `turbine,max_wind_mps,earliest,latest,note`,
+      `A,,,,"gearbox, oil"`,
+      `"B",,,,"2"" bolts"`,
+      `D,,,,""""`,
+    ]
+    write_file("jobs", rows.join("\r\n") + "\r\n")
+    expect wakes("plan forecast --jobs jobs --down C --down E --down C") == printed([
+      "shift        crews  cost kWh  stop",
+      "Mon         1 of 2     5,984  B",
+      "Tue         2 of 2    12,800  A, D",
+      "whole plan            18,784",
+    ])
+  })
+}
