@@ -1,3 +1,4 @@
+import random
 import sim
 
 const curves_header = "model,speed_mps,power_kw,thrust_coefficient\n"
@@ -205,4 +206,65 @@ test "a jobs file needs all four columns" {
   text = jobs_header.replace(columns[missing], "note") + "T1,,,"
   expect complaint(() => { _ = jobs_from(text) })
     == "{columns[missing]}: there's no column with this name (no field matches 'note'), on line 2"
+}
+
+type Kind = curves | turbines | rose | forecast | jobs
+
+// Returns the header's cells, and a valid row's.
+fn Kind.cells(self, number: Int) -> (List<Text>, List<Text>) {
+  (header, row): (Str, Text) = match self {
+    :curves => (curves_header, "a,{number},100,0.8")
+    :turbines => (turbines_header, "T{number},{500 * number},0,70,80,a")
+    :rose => (rose_header, "{number},8,1")
+    :forecast => (forecast_header, "day,1,4,{number},8")
+    :jobs => (jobs_header, "T1,{number},,")
+  }
+
+  (header.trim().split(',').map(cell => Text(cell)), row.split(',').map(cell => Text(cell)))
+}
+
+fn Kind.rows_read(self, text: Str) -> Int {
+  match self {
+    :curves => read_curves(text).values()[0].points.size
+    :turbines => farm_from(text).turbines.size
+    :rose => read_rose(text).size
+    :forecast => read_forecast(text)[0].winds.size
+    :jobs => jobs_from(text).size
+  }
+}
+
+test "each line of any file is a row, or it's refused at the first cell that runs over" (
+  seed: u32,
+) {
+  var rng = random.new(seed)
+  (kind, count) = (each(Kind.all), rng.between(2, 6))
+  var lines = List.filled_by(count, number => kind.cells(number).1)
+  lines.insert(0, kind.cells(0).0)
+  for at, edit cells in lines {
+    for edit cell in cells {
+      if rng.chance(0.1) { cell = "\"{cell}\"" }
+    }
+
+    cells.push(if at == 0 { "note" } else { ["", "new", `"a, b"`, `"2"" bolts"`][rng.below(4)] })
+  }
+
+  (above, ending) = (rng.below(3), ["\n", "\r\n"][rng.below(2)])
+  expect kind.rows_read(ending.repeat(above) + lines.map(cells => cells.join(",")).join(ending))
+    == count
+
+  // A cell holds a line break, or its quote is closed in any column of a later line, or a row has
+  // nothing but a line break.
+  (first, width) = (rng.below(lines.size), lines[0].size)
+  if first < count and rng.chance(0.5) {
+    for edit cells in lines[first..] { cells = cells.map(cell => cell.replace("\"", "")) }
+    lines[first][rng.below(width)] = "\""
+    lines[rng.between(first + 1, count)][rng.below(width)] = "\""
+  } else {
+    if rng.chance(0.3) { lines[first] = List.filled(width, "") }
+    lines[first][rng.below(width)] = "\"{["\n", "\r\n", "\r", "a\nb"][rng.below(4)]}\""
+  }
+
+  text = ending.repeat(above) + lines.map(cells => cells.join(",")).join(ending)
+  expect complaint(() => { _ = kind.rows_read(text) })
+    == "a cell runs over several lines, on line {above + first + 1}"
 }
