@@ -1,10 +1,7 @@
 # Notes
 
 ## Open questions about the spec
-- **Should a turbine that's both down and requested be serviced?** The ticket says to leave out one
-  that's down, but the plan has to include every requested turbine (rule 5), and the job may be its
-  repair. So it's left out only of the costs. It's ranked and planned at a cost of 0, takes a crew,
-  keeps its limits, and stays down after its service. Nothing hurries it, except that ties go early.
+None.
 
 ## Rules that must always hold
 1. A turbine never slows one upwind of it.
@@ -23,6 +20,7 @@
 11. No turbine is ever planned or ranked in a shift that's too windy for it, or outside its dates.
 12. With turbines down, stopping any of the others costs what it would in a farm without those that
     are down. What those are already losing is no part of any cost or total.
+13. No row of data in a file, and no option's value, is silently dropped.
 
 ## Other rules that a user would notice
 - A service takes one crew for one whole shift, and the turbine is stopped for just that shift. If
@@ -44,6 +42,8 @@
 - A jobs file with no rows is refused, even beside names on the command line.
 - `--jobs`, `--max-wind` and `--down` come after `rank` or `plan`. Either of the first two brings
   the message about what to drop, even if its limits close no shift.
+- A line break in a cell is a CR or an LF. A quote that's never closed is refused as just that.
+- Nothing hurries the service of a turbine that's down, except that ties go early.
 - `--down` requests no service. A turbine that's down still needs a valid row in the turbines file,
   and counts toward a plan's 12 only if it's requested.
 - Among open shifts that cost the same, `rank` takes the earliest. A plan for up to 12 does too, by

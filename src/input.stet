@@ -9,6 +9,8 @@ import ./wind { Wind }
 
 const hours_per_year = 8760.0
 
+const line_breaks = ascii_set("\r\n")
+
 // What's wrong with an input, in words for the operator.
 pub data Invalid { message: Text }
 
@@ -213,17 +215,41 @@ pub fn find_turbines(farm: Farm, names: [Text]) -> List<Size> {
 fn numbered_rows<T: csv.Csv + Owned>(text: Str) -> List<(Size, T)> {
   var rows = List<(Size, T)>()
   {
+    var header = csv.reader(text, ',')
+    _ = next_row(edit header)
+
     var reader = csv.named_reader(text, ',')
-    while reader.next() {
+    while next_row(edit reader) {
       if reader.row.all(cell => cell.is_blank()) { continue }  // A spreadsheet's empty row.
       rows.push((reader.line, reader.decode<T>(csv.RecordOptions { trim_cells: true })))
     }
   } catch problem {
-    fail Invalid { message: "{problem}" }
+    fail match problem {
+      Invalid(invalid) => invalid
+      else => Invalid { message: "{problem}" }
+    }
   }
 
   if rows.is_empty() { fail Invalid { message: "it has no rows of data" } }
   rows
+}
+
+fn next_row(edit reader: csv.Reader) -> Bool {
+  has_row = reader.next() catch problem {
+    // A cell that runs over may be why its row makes no sense.
+    keep_to_one_line(reader.row, reader.line)
+    fail problem
+  }
+
+  keep_to_one_line(reader.row, reader.line)
+  has_row
+}
+
+// CSV allows a line break between quotes, but two stray ones would swallow the rows between them.
+fn keep_to_one_line(cells: [Text], line: Size) {
+  if cells.any(cell => cell.find_in(line_breaks) is not none) {
+    fail on_line(line, "a cell runs over several lines")
+  }
 }
 
 fn on_line(line: Size, problem: Str) -> Invalid { Invalid { message: "{problem}, on line {line}" } }
