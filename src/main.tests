@@ -870,3 +870,44 @@ test "quoted cells on one line are read" with scenarios {
     ])
   })
 }
+
+const example_curves = curves_header + """
+  2MW,4,65,0.82
+  2MW,5,155,0.81
+  2MW,6,280,0.8
+  2MW,7,460,0.8
+  2MW,8,700,0.8
+  2MW,9,1000,0.8
+  2MW,10,1340,0.79
+  2MW,11,1660,0.74
+  2MW,12,1870,0.7
+  2MW,13,1960,0.41
+  2MW,15,2000,0.25
+  2MW,20,2000,0.1
+  2MW,25,2000,0.05
+  """
+
+fn plan_row_of_13(spacing: Int, shifts: Str, options: Str) -> CommandResult {
+  rows = List.filled_by(13, at => "T{at + 1},{spacing * (at + 1)},0,70,80,2MW")
+  write_file("turbines", turbines_header + rows.join("\n"))
+  write_file("curves", example_curves)
+  write_file("forecast", forecast_header + shifts)
+  wakes("plan forecast {List.filled_by(13, at => "T{at + 1}").join(" ")} {options}")
+}
+
+test "a close row of 13 is stopped by turns, which no single swap leads to" with scenarios {
+  with_files(() => {
+    expect plan_row_of_13(320, "Mon,7,8,270,8\nTue,7,8,270,9", "") == printed([
+      "shift        crews  cost kWh  stop",
+      "Mon         7 of 7     1,552  T1, T3, T5, T7, T9, T11, T13",
+      "Tue         6 of 7      -769  T2, T4, T6, T8, T10, T12",
+      "whole plan               783",
+    ])
+    expect plan_row_of_13(400, "Mon,7,10,270,8\nTue,7,10,270,5", "--spread 15") == printed([
+      "shift        crews  cost kWh  stop",
+      "Mon         6 of 7     5,302  T2, T4, T6, T8, T10, T12",
+      "Tue         7 of 7     1,319  T1, T3, T5, T7, T9, T11, T13",
+      "whole plan             6,621",
+    ])
+  })
+}
