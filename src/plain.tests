@@ -144,3 +144,62 @@ pub fn cost_with_down(farm: Farm, winds: [Wind], down: [Text], stopped: [Text]) 
 
   stop_cost(rest, winds, chosen)
 }
+
+// Returns the least that any plan to stop all the turbines costs. There are at least two shifts,
+// with one wind each. A set of turbines is a number, with a bit for each.
+pub fn least_cost(farm: Farm, shifts: [Shift]) -> F64 {
+  (early, late) = (shifts[..shifts.size / 2], shifts[shifts.size / 2..])
+  first = least_costs(farm, early, late.sum(shift => shift.crews))
+  second = least_costs(farm, late, early.sum(shift => shift.crews))
+  var least = F64.infinity()
+  for set, cost in first { least = min(least, cost + second[second.size - 1 - set]) }
+  least
+}
+
+// Returns the least that each set costs in these shifts, if other crews can do the rest.
+fn least_costs(farm: Farm, shifts: [Shift], other_crews: Int) -> List<F64> {
+  own = set_costs(farm, shifts[0])
+  if shifts.size == 1 { return own }
+  later = least_costs(farm, shifts[1..], other_crews + shifts[0].crews)
+  crews = shifts.sum(shift => shift.crews)
+  List.filled_by(own.size, set => {
+    var least = F64.infinity(), part = set
+    if not farm.turbines.size - other_crews <= u64(set).count_ones() <= crews { return least }
+    loop {
+      least = min(least, own[part] + later[set - part])
+      if part == 0 { return least }
+      part = (part - 1) & set
+    }
+  })
+}
+
+// The turbines so far, from upwind: the set that's stopped, their kW, and each one's first deficit.
+data Upwind { stopped: Int = 0, power: F64 = 0.0, deficits: [F64; 18] = [0.0; 18] }
+
+// This is `stop_cost` for every set that the crews can do, with the work shared.
+fn set_costs(farm: Farm, shift: Shift) -> List<F64> {
+  (count, wind) = (farm.turbines.size, shift.winds[0])
+  order =
+    List.filled_by(count, index => index).sorted_by(index => offsets(farm, wind.direction, 0, index).0)
+  var ways: List<Upwind> = [Upwind {}]
+  for target in order {
+    shares = List.filled_by(count, source => share_felt(farm, wind.direction, source, target))
+    for at in 0..ways.size {
+      if u64(ways[at].stopped).count_ones() < shift.crews {
+        ways.push(Upwind { ..ways[at], stopped: ways[at].stopped + (1 << target) })
+      }
+
+      edit way = ways[at]
+      var felt = 0.0
+      for source, share in shares { felt += (share * way.deficits[source]) * (share * way.deficits[source]) }
+      speed = wind.speed * max(1.0 - felt.sqrt(), 0.0)
+      (kilowatts, thrust) = look_up(farm.curves[farm.turbines[target].model].points, speed)
+      way.power += kilowatts
+      way.deficits[target] = 1.0 - (1.0 - min(thrust, 1.0)).sqrt()
+    }
+  }
+
+  var costs = List.filled(1 << count, F64.infinity())
+  for way in ways { costs[way.stopped] = wind.hours * (ways[0].power - way.power) }
+  costs
+}

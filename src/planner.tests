@@ -1,7 +1,8 @@
 import random
 import ./plain
 import ./samples {
-  any_time, curve_of, farm_at, random_farm, random_shifts, same_cost, times_with_room, tolerance,
+  any_time, curve_of, example_model, farm_at, random_farm, random_shifts, same_cost,
+  times_with_room, tolerance,
 }
 import ./wind { Wind }
 
@@ -169,4 +170,40 @@ test "rises that are each too small to count don't add up to a real cost" {
   for shift in plan_freely(farm, shifts, turbines).plan.shift_of {
     expect step * F64(99 - shift) <= tolerance(shifts[0].winds)
   }
+}
+
+// Draws farms of close rows, with few spare crews and the wind along the rows, and requests every
+// turbine. Returns how many of the plans are over 5% above the cheapest.
+fn count_costly_plans(farms: Int, fewest: Int, most: Int, rows: Int) -> Int {
+  var rng = random.new(fewest + rows), costly = 0
+  for _ in 0..farms {
+    (count, spacing) = (rng.between(fewest, most), 80.0 * (4.0 + 3.0 * rng.float()))
+    all = List.filled_by(count, at => Size(at))
+    var farm = farm_at(all.map(at => (spacing * F64(at / rows), 500.0 * F64(at % rows))))
+    farm.curves = [example_model()]
+
+    (days, crews) = (rng.between(2, 4), count + rng.below(4))
+    shifts = List.filled_by(days, day => {
+      direction = (if rng.chance(0.15) { 87.0 } else { 267.0 }) + 6.0 * rng.float()
+      wind = Wind { direction, speed: 5.0 + 6.0 * rng.float(), hours: 8.0 }
+      Shift { name: "day", crews: Size((crews + day) / days), winds: [wind] }
+    })
+
+    cost = plain.plan_cost(farm, shifts, all, plan_freely(farm, shifts, all).plan.shift_of)
+    least = plain.least_cost(farm, shifts)
+    expect cost > least - same_cost
+    if cost > least + 0.05 * least.abs() + same_cost { costly += 1 }
+  }
+
+  costly
+}
+
+test "at most 1 in 100 plans for a close row of 13 or 14 is over 5% above the cheapest" {
+  set_time_limit(120s)
+  expect count_costly_plans(200, 13, 14, 1) <= 2
+}
+
+test "nor are plans for a longer row, or for two" {
+  set_time_limit(120s)
+  expect count_costly_plans(40, 15, 16, each(1, 2)) == 0
 }
