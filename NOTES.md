@@ -21,6 +21,9 @@ None.
 12. With turbines down, stopping any of the others costs what it would in a farm without those that
     are down. What those are already losing is no part of any cost or total.
 13. No row of data in a file, and no option's value, is silently dropped.
+14. A plan for up to 12 is the cheapest, and no single move or swap improves a larger one, within
+    0.1 kWh and each stop's rounding. That counts the whole cluster.
+15. The same input always gives the same plan, on any number of cores.
 
 ## Other rules that a user would notice
 - A service takes one crew for one whole shift, and the turbine is stopped for just that shift. If

@@ -1,7 +1,9 @@
 // Improves a plan by what its stops cost together. Stopping a turbine lets those behind it make
 // more, but only if they aren't stopped too, and costs that are taken one at a time miss that.
+import random
 import ./plan { CostedPlan, Plan }
 import ./prices { Prices, reprice }
+import ./shake { shaken }
 import ./shift { Shift, tie_margin }
 import ./site { Site }
 
@@ -10,6 +12,14 @@ const least_saving = 0.01
 
 // In kWh. If ties this close still add up to a saving, then that saving is only rounding too.
 const least_margin = 1e-5
+
+// A plan is shaken up this many times, unless that takes more than this much work. Work is counted
+// and not timed, so that the plan is the same on any machine. A unit takes about a nanosecond.
+const shakes = 100
+const shaking_work = 4e8
+
+// Weighing one exchange takes this much work.
+const exchange_work = 8.0
 
 // A job goes to another shift. It either takes a free crew, or trades places with a partner.
 type Exchange { job: Size, from: Size, to: Size, partner: Size?, saving: F64 }
@@ -21,6 +31,7 @@ type Search {
   site: read Site,
   shifts: [Shift],
   solo: [List<F64>],
+  work: F64 = 0.0,  // so far
 }
   claim @prices.size == @plan.crews.size
   claim every shift, own in @prices { @plan.has_just(own.inside, shift) }
@@ -33,6 +44,7 @@ pub fn improve(take plan: Plan, site: Site, shifts: [Shift], solo: [List<F64>]) 
   prices = reprice(site, shifts, plan, solo, solo.map(own => Prices.empty(own)))
   var search = Search { plan, prices, site, shifts, solo }
   _ = search.save_more_than(least_saving)
+  search.shake_up()
 
   // Bringing a job forward frees a crew and changes prices, which may open up a saving.
   var margin = tie_margin, lowest = F64.infinity()
@@ -51,16 +63,43 @@ pub fn improve(take plan: Plan, site: Site, shifts: [Shift], solo: [List<F64>]) 
 fn Search.total(self) -> F64 { @prices.sum(own => own.cost().energy) }
 
 fn Search.adopt(edit self, take next: Plan) {
+  insides = @prices.map(own => own.inside)
   @prices = reprice(@site, @shifts, next, @solo, replace(edit @prices, []))
   @plan = next
+
+  @work += exchange_work * F64(@plan.turbines.size) * F64(@plan.turbines.size + @prices.size)
+  for shift, own in @prices {
+    if own.inside != insides[shift] { @work += own.work() }
+  }
 }
 
-// Makes exchanges until none saves more than this many kWh. Returns whether it made any.
-fn Search.save_more_than(edit self, least: F64) -> Bool {
+// A plan that no exchange improves may still be far from the cheapest. So this shakes it up, makes
+// exchanges from there, and keeps the result if it's cheaper.
+fn Search.shake_up(edit self) {
+  claim @plan.is_like(old @plan)
+
+  if @prices.sum(own => own.work()) > shaking_work { return }
+  most_work = @work + shaking_work
+  var rng = random.new(0)
+  for _ in 0..shakes {
+    if @work > most_work { break }
+    (plan, prices, total) = (@plan, @prices, @total())
+    @adopt(shaken(@plan, @site, edit rng))
+    _ = @save_more_than(least_saving, most_work)
+    if @total() >= total - tie_margin { (@plan, @prices) = (plan, prices) }
+  }
+
+  // The last try may have been cut short.
+  _ = @save_more_than(least_saving)
+}
+
+// Makes exchanges until none saves more than this many kWh, or the work passes a limit. Returns
+// whether it made any.
+fn Search.save_more_than(edit self, least: F64, most_work: F64 = F64.infinity()) -> Bool {
   claim @plan.is_like(old @plan)
 
   var has_saved = false
-  loop {
+  while @work <= most_work {
     // A shift's prices only hold until it changes, so it gets one exchange in each round.
     var next = @plan, stale = List<Size>()
     for exchange in @worthwhile_exchanges(least) {
@@ -85,6 +124,8 @@ fn Search.save_more_than(edit self, least: F64) -> Bool {
 
     has_saved = true
   }
+
+  has_saved
 }
 
 // Moves jobs to free crews in earlier shifts, until each such move costs more than the margin.

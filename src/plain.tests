@@ -179,8 +179,9 @@ data Upwind { stopped: Int = 0, power: F64 = 0.0, deficits: [F64; 18] = [0.0; 18
 // This is `stop_cost` for every set that the crews can do, with the work shared.
 fn set_costs(farm: Farm, shift: Shift) -> List<F64> {
   (count, wind) = (farm.turbines.size, shift.winds[0])
-  order =
-    List.filled_by(count, index => index).sorted_by(index => offsets(farm, wind.direction, 0, index).0)
+  order = List
+    .filled_by(count, index => index)
+    .sorted_by(index => offsets(farm, wind.direction, 0, index).0)
   var ways: List<Upwind> = [Upwind {}]
   for target in order {
     shares = List.filled_by(count, source => share_felt(farm, wind.direction, source, target))
@@ -191,7 +192,10 @@ fn set_costs(farm: Farm, shift: Shift) -> List<F64> {
 
       edit way = ways[at]
       var felt = 0.0
-      for source, share in shares { felt += (share * way.deficits[source]) * (share * way.deficits[source]) }
+      for source, share in shares {
+        felt += (share * way.deficits[source]) * (share * way.deficits[source])
+      }
+
       speed = wind.speed * max(1.0 - felt.sqrt(), 0.0)
       (kilowatts, thrust) = look_up(farm.curves[farm.turbines[target].model].points, speed)
       way.power += kilowatts
@@ -200,6 +204,9 @@ fn set_costs(farm: Farm, shift: Shift) -> List<F64> {
   }
 
   var costs = List.filled(1 << count, F64.infinity())
-  for way in ways { costs[way.stopped] = wind.hours * (ways[0].power - way.power) }
+  for way in ways {
+    costs[way.stopped] = wind.hours * (ways[0].power - way.power)
+  }
+
   costs
 }

@@ -199,7 +199,7 @@ fn count_costly_plans(farms: Int, fewest: Int, most: Int, rows: Int) -> Int {
 }
 
 test "at most 1 in 100 plans for a close row of 13 or 14 is over 5% above the cheapest" {
-  set_time_limit(120s)
+  set_time_limit(480s)
   expect count_costly_plans(200, 13, 14, 1) <= 2
 }
 

@@ -14,7 +14,13 @@ pub type Prices { pub readonly inside: List<Size>, totals: Totals }
 // Costs are in kWh. The shift's jobs cost `cost`, and `leaving` has how much each one's leaving
 // adds to that. For each job of the plan, `joining` has how much its joining adds, and
 // `swapping[place][job]` has how much more it adds if the one at that place inside has left.
-type Totals { cost: F64 = 0.0, leaving: List<F64>, joining: List<F64>, swapping: List<List<F64>> }
+type Totals {
+  cost: F64 = 0.0,
+  leaving: List<F64>,
+  joining: List<F64>,
+  swapping: List<List<F64>>,
+  work: F64 = 0.0,
+}
 
 // What one batch adds to a shift's prices. `joining` has a job and how much more it adds than it
 // would alone, and `swapping` has a place, a job and how much more it adds then.
@@ -23,6 +29,7 @@ type Found {
   leaving: List<F64> = [],
   joining: List<(Size, F64)> = [],
   swapping: List<(Size, Size, F64)> = [],
+  work: F64 = 0.0,
 }
 
 // `solo` has each job's cost by itself. These are the totals if no stops affect each other.
@@ -38,6 +45,9 @@ fn Totals.apart(inside: Size, solo: [F64]) -> Totals {
 pub fn Prices.empty(solo: [F64]) -> Prices { Prices { inside: [], totals: Totals.apart(0, solo) } }
 
 pub fn Prices.cost(self) -> Cost { Cost { jobs: @inside, energy: @totals.cost } }
+
+// Returns roughly how much work it took to find these prices.
+pub fn Prices.work(self) -> F64 { @totals.work }
 
 // Returns how much the cost rises if the job at one place inside leaves, and a job from outside
 // joins.
@@ -97,6 +107,7 @@ pub fn reprice(
 
 fn Totals.add(edit self, found: Found) {
   @cost += found.cost
+  @work += found.work
   for place, cost in found.leaving { @leaving[place] += cost }
   for (job, cost) in found.joining { @joining[job] += cost }
   for (place, job, cost) in found.swapping { @swapping[place][job] += cost }
@@ -145,5 +156,6 @@ fn in_one_batch(site: Site, batch: Batch, plan: Plan, inside: [Size], edit scene
     _ = scene.switch(site, place)
   }
 
+  found.work = scene.work(switches: inside.size + 2)
   found
 }

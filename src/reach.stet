@@ -75,6 +75,11 @@ pub inline fn Reach.affects(self, slot: Size, other: Size) -> Bool {
   bit != no_bit and (@word(slot, bit / 64) >> (bit % 64)) & 1 == 1
 }
 
+// It includes the slot itself.
+pub fn Reach.count_affected(self, slot: Size) -> Int {
+  @sets[@bits[slot] * @chunks..][..@chunks].sum(chunk => chunk.sum(word => word.count_ones()))
+}
+
 // Visits a slot, and then the others that it affects, from upwind to downwind.
 pub inline fn Reach.each_affected(self, links: Links, slot: Size, visit: fn(Size)) {
   visit(slot)
