@@ -29,16 +29,39 @@ seconds() {
     awk -F '[ms]' 'NR == 2 { print 60 * $1 + $2 }'
 }
 
+# Writes a job for so many turbines, from the first and in steps of so many. If there's a number of
+# shifts, each job is fixed to one of those.
+write_jobs() {
+  awk -v count="$1" -v first="$2" -v step="$3" -v shifts="$4" 'BEGIN {
+    print "turbine,max_wind_mps,earliest,latest"
+    for (i = 0; i < count; i++) {
+      date = shifts ? "S" i % shifts : ""
+      print "T" first + step * i ",," date "," date
+    }
+  }' > jobs.csv
+}
+
 # The aim is ten times the ranking's time. This allows twice that, since machines differ.
 check() {
-  ranking=$(seconds rank forecast.csv "$@")
-  planning=$(seconds plan forecast.csv "$@")
-  echo "ranked in $ranking s, planned in $planning s: $1 ..."
+  write_jobs "$@"
+  ranking=$(seconds rank forecast.csv --jobs jobs.csv)
+  planning=$(seconds plan forecast.csv --jobs jobs.csv)
+  echo "jobs $*: ranked in $ranking s, planned in $planning s"
   grep -q '^whole plan' out
   awk "BEGIN { exit $planning > 20 * $ranking }"
 }
 
-names() { awk -v count="$1" 'BEGIN { for (i = 0; i < count; i++) print "T" i }'; }
+check 12 0 1
+check 150 0 1
 
-check $(names 12)
-check $(names 150)
+# On both sides of the limit for an exact plan, in the middle of the cluster, and spread over it.
+check 13 0 1
+check 60 0 1
+check 12 3300 1
+check 100 3300 1
+check 100 0 97
+
+# With nothing to choose.
+check 12 0 1 12
+check 12 0 1 2
+check 150 0 1 25
