@@ -9,8 +9,9 @@ import ./subsets { add_subsets, subset_shares }
 // The work triples with each job.
 pub const max_jobs = 12
 
-// This keeps a core's variants to 4 MB.
-const most_variants = 1 << 16
+// This keeps a core's variants to 4 MB. Each time that fewer are kept, all the wakes are read
+// again, so where those take more room than that, the variants may take twice as much.
+const usual_variants = 1 << 16
 
 // The cost of what the crews can't do, or the limits rule out.
 const impossible = F64.infinity()
@@ -208,6 +209,7 @@ fn set_costs(
     (edit scene, batch) => {
       scene.load(site, batch, batch.fan(site), turbines)
       crews = batch.uses.map(use => shifts[use.shift].crews).max() else panic("a batch has a wind")
+      most_variants = max(usual_variants, 2 * scene.links.kept_wakes())
       subset_shares(scene, site.curves, crews, most_variants).entry_list()
     },
     (edit totals, batch, shares) => {

@@ -46,6 +46,9 @@ pub fn Links.find(edit self, take fan: Fan, turbines: [Size]) {
   @fan = fan
 }
 
+// Returns how many wakes there are on the affected slots.
+pub fn Links.kept_wakes(self) -> Size { Size(@affected.sum(slot => @fan.sources_of(slot).size)) }
+
 // Returns the sources and the weights of the wakes on an affected slot.
 pub inline fn Links.to(self, slot: Size) -> ([u32], [Row]) {
   sources = @fan.sources_of(slot)

@@ -22,6 +22,24 @@ pub inline fn minus(a: Row, b: Row) -> Row {
   difference
 }
 
+pub inline fn lower(a: Row, b: Row) -> Row {
+  var least = zeros
+  for k in 0..lanes {
+    least[k] = if a[k] < b[k] { a[k] } else { b[k] }
+  }
+
+  least
+}
+
+pub inline fn higher(a: Row, b: Row) -> Row {
+  var most = zeros
+  for k in 0..lanes {
+    most[k] = if a[k] > b[k] { a[k] } else { b[k] }
+  }
+
+  most
+}
+
 pub inline fn scaled_onto(sum: Row, scale: F32, row: Row) -> Row {
   var more = zeros
   for k in 0..lanes { more[k] = scale.mul_add(row[k], sum[k]) }
@@ -70,14 +88,14 @@ inline fn lower_of<T>(least: Row, items: [T], count: Int, value: fn(T) -> F32) -
   claim every k in 0..lanes { least[k].is_nan() or result[k] <= least[k] }
   claim every k in 0..count { not value(items[k]) < result[k] }
 
-  var lower = zeros
+  var lowered = zeros
   for k in 0..lanes {
     own = value(items[k])
     next = if positions[k] < F32(count) { own } else { F32.infinity() }
-    lower[k] = if next < least[k] { next } else { least[k] }
+    lowered[k] = if next < least[k] { next } else { least[k] }
   }
 
-  lower
+  lowered
 }
 
 // Floats are combined in the order that's written, so this goes by halves to stay in vectors.

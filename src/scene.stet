@@ -105,11 +105,10 @@ pub fn Scene.try_switch(edit self, site: Site, job: Size) -> Row {
 // Returns roughly how many nanoseconds it takes a core to load the scene, and to switch each job so
 // many times. One has to have been switched.
 pub fn Scene.work(self, switches: Int) -> F64 {
-  (fan, affected) = (@links.fan, @links.affected)
-  wakes = F64(affected.sum(slot => fan.sources_of(slot).size))
+  (fan, wakes) = (@links.fan, F64(@links.kept_wakes()))
   loading = 5000.0 + 100.0 * F64(fan.order.size) + 2.0 * F64(fan.sources.size) + 25.0 * wakes
   solved = F64(@links.jobs.sum(slot => @reach.count_affected(slot)))
-  loading + F64(switches) * solved * (20.0 + wakes / F64(affected.size))
+  loading + F64(switches) * solved * (20.0 + wakes / F64(@links.affected.size))
 }
 
 // A rotor's wakes are added in the same order whatever the jobs are, so that a stop's cost doesn't

@@ -2,16 +2,27 @@
 // job j.
 //
 // A turbine is affected by only some of the jobs, its causes. So it's solved once for each set of
-// those, which is called a variant, however many sets there are of all the jobs.
+// those, which is called a variant, however many sets there are of all the jobs. In a cluster most
+// of its wakes are from far away, and differ too little between variants to be added to each.
 import masks
 import ./curve { Curve }
-import ./flow { operate, slowed }
-import ./row { Row, lanes, minus, plus, plus_product, zeros }
+import ./flow { faint, operate, slowed }
+import ./row { Row, higher, lanes, lower, minus, plus, plus_product, scaled_onto, zeros }
 import ./scene { Scene }
 
 // A turbine's variants are at `first` and on in a list. They're numbered like sets, with a bit for
 // each of its causes that's `varied`.
 type Variants { causes: u32 = 0, varied: u32 = 0, first: Size = 0 }
+
+// The least and the most of a turbine's wake, in the variants that were last solved.
+type Swing { low: Row, high: Row }
+
+// A wake that differs between variants: its place among those on a rotor, and its source's
+// variants.
+type Varying { at: u32, varied: u32, first: Size }
+
+// This many variants' sums stay in registers.
+const at_once = 8
 
 // The kW lost by the turbines that have some causes, for each set of those.
 type Losses = Map<u32, List<Row>>
@@ -47,10 +58,13 @@ pub fn subset_shares(
     casts.grow_by(count_sets(slots[slot].varied), scene.nodes[slot].cast)
   }
 
+  casts.grow_by(at_once, zeros)
+
+  var swings = scene.nodes.map(node => Swing { low: node.cast, high: node.cast })
   var losses = Losses(), shares = Map<u32, Row>()
   each_variant(all - varied, (_, fixed) => {
     if fixed.count_ones() <= crews {
-      solve_variants(scene, curves, slots, fixed, crews, edit casts, edit losses)
+      solve_variants(scene, curves, slots, fixed, crews, edit casts, edit swings, edit losses)
     }
   })
 
@@ -74,20 +88,20 @@ simd fn solve_variants(
   fixed: u32,
   crews: Size,
   edit casts: [Row],
+  edit swings: [Swing],
   edit losses: Losses,
 ) {
-  var felt = List<Row>(), sums = List<Row>()
+  var felt = List<Row>(), sums = List<Row>(), varying = List<Varying>()
   for slot in scene.links.affected {
     own = slots[slot]
     felt.clear()
-    felt.push(zeros)
+    felt.push(sum_steady(scene, slots, swings, slot, edit varying))
 
     // Wakes whose sources have the same causes are added up together, and then spread out.
-    var causes = u32(0)
-    while causes != no_more {
-      next = add_wakes(scene, slots, casts, slot, causes, edit sums)
-      spread_out(sums, variant_of(causes, own.varied), edit felt)
-      causes = next
+    varying.sort_by_int(wake => Int(wake.varied))
+    for alike in varying.chunks_by(wake => wake.varied) {
+      add_wakes(alike, scene.links.to(slot).1, casts, edit sums)
+      spread_out(sums, variant_of(alike[0].varied, own.varied), edit felt)
     }
 
     // Its own job may be the last cause, and changes nothing that it feels.
@@ -97,15 +111,19 @@ simd fn solve_variants(
     edit lost =
       losses.get_or_insert_by(own.causes, () => List.filled(count_sets(own.causes), zeros))
     (first, is_new) = (Int(variant_of(fixed, own.causes)), fixed & ~own.causes == 0)
+    var low = [F32.infinity(); lanes], high = zeros
     each_variant(own.varied, (variant, set) => {
       if (set | fixed).count_ones() > crews { return }
       speeds = slowed(scene.free, felt[variant & (felt.size - 1)])
       (power, cast) = run_in_set(scene, curve, speeds, place, own_jobs, set | fixed)
       casts[own.first + variant] = cast
+      (low, high) = (lower(low, cast), higher(high, cast))
       if is_new {
         lost[first + variant] = plus(lost[first + variant], minus(before, power))
       }
     })
+
+    swings[slot] = Swing { low, high }
   }
 }
 
@@ -149,34 +167,53 @@ inline fn run_in_set(
   operate(curve, speeds, scene.fastest, set & own_jobs != 0)
 }
 
-const no_more = u32.max_value()
-
-// Sets `sums` to each variant of the wakes on a slot from sources that have these causes. Returns
-// the next higher causes that any of its sources has.
-inline fn add_wakes(
+// Returns the sum of the wakes on a slot that differ only faintly between variants, and lists the
+// others. They're measured against the least that it can feel, so where that's nothing, any
+// difference counts.
+inline fn sum_steady(
   scene: Scene,
   slots: [Variants],
-  casts: [Row],
+  swings: [Swing],
   slot: Size,
-  causes: u32,
-  edit sums: List<Row>,
-) -> u32 {
-  count = count_sets(causes)
-  sums.clear()
-  sums.grow_to(count, zeros)
-  edit totals = sums[..count]
-  var next = no_more
+  edit varying: List<Varying>,
+) -> Row {
   (sources, weights) = scene.links.to(slot)
+  var least = zeros, steady = zeros
+  for at, source in sources { least = plus_product(least, weights[at], swings[source].low) }
+
+  limit = scaled_onto(zeros, faint, least)
+  varying.clear()
   for at, source in sources {
-    varied = slots[source].varied
-    next = min(next, if varied > causes { varied } else { no_more })
-    if varied != causes { continue }
-    for variant, cast in casts[slots[source].first..][..count] {
-      totals[variant] = plus_product(totals[variant], weights[at], cast)
+    (weight, swing) = (weights[at], minus(swings[source].high, swings[source].low))
+    if masks.bitmask_x16(k => weight[k] * swing[k] > limit[k]) == 0 {
+      steady = plus_product(steady, weight, swings[source].low)
+    } else {
+      varying.push(Varying {
+        at: u32(at),
+        varied: slots[source].varied,
+        first: slots[source].first,
+      })
     }
   }
 
-  next
+  steady
+}
+
+// Sets `sums` to each variant of some wakes whose sources have the same causes. It may go on past
+// the last, so `casts` has to be padded.
+inline fn add_wakes(wakes: [Varying], weights: [Row], casts: [Row], edit sums: List<Row>) {
+  count = count_sets(wakes[0].varied)
+  sums.grow_to(count + at_once, zeros)
+  for start in 0..count by at_once {
+    var totals = [zeros; at_once]
+    for wake in wakes {
+      (weight, own) = (weights[wake.at], casts[wake.first + start..][..at_once])
+      for row in 0..at_once { totals[row] = plus_product(totals[row], weight, own[row]) }
+    }
+
+    edit rows = sums[start..][..at_once]
+    for row in 0..at_once { rows[row] = totals[row] }
+  }
 }
 
 // Adds `sums`, which vary only with some bits of a variant, to each variant of `felt`. That has

@@ -2,7 +2,7 @@ import random
 import ./batch { Spell, batches_of, energy_of }
 import ./plain
 import ./farm { Farm }
-import ./samples { curve_of, random_cluster, tolerance, winds_along, with_bare_towers }
+import ./samples { curve_of, fading_line, random_cluster, tolerance, winds_along, with_bare_towers }
 import ./site { Site }
 import ./wind { Wind }
 
@@ -57,4 +57,52 @@ test "at a table's first speed, a set costs exactly what bare towers would" (see
   farm.curves[1] = curve_of([(4.0, 330.0, 1.1), (12.0, 5000.0, 0.7)])
   winds = winds_along(edit rng, 4).map(wind => Wind { ..wind, speed: 4.0, hours: 1.0 })
   expect_costs_of_bare_towers(edit rng, farm, winds)
+}
+
+// Returns what each set of the turbines costs by its shares, and by switching them one at a time.
+fn by_variants_and_switches(
+  farm: Farm,
+  winds: [Wind],
+  turbines: [Size],
+  most_variants: Size,
+) -> List<(F64, F64)> {
+  site = Site.new(farm)
+  batch = batches_of(site, winds.map(wind => Spell { shift: 0, wind }))[0]
+  var scene = Scene.new(), costs = List.filled(1 << turbines.size, 0.0)
+  scene.load(site, batch, batch.fan(site), turbines)
+  for set, share in subset_shares(scene, site.curves, turbines.size, most_variants) {
+    costs[set] = energy_of(share, batch.hours())
+  }
+
+  add_subsets(edit costs)
+  List.filled_by(costs.size, set => {
+    scene.load(site, batch, batch.fan(site), turbines)
+    var switched = 0.0
+    for job in 0..turbines.size {
+      if (set >> job) & 1 == 1 {
+        switched += energy_of(scene.switch(site, job), batch.hours())
+      }
+    }
+
+    (costs[set], switched)
+  })
+}
+
+test "upwind of many farms, a set costs the same as when no wake is taken as steady" (seed: u32) {
+  var rng = random.new(seed)
+  farm = random_cluster(edit rng, 6, 16)
+  wind = Wind { direction: 267.0 + 6.0 * rng.float(), speed: 5.0 + 9.0 * rng.float(), hours: 1.0 }
+  turbines = rng.sample(List.filled_by(16, index => Size(index)), 3)
+  for (cost, switched) in by_variants_and_switches(farm, [wind], turbines, rng.below(1000)) {
+    expect cost.is_near(switched, tolerance([wind]))
+  }
+}
+
+test "a wake that's faint beside the others counts in a set that stops them" {
+  var farm = fading_line(400.0)
+  farm.turbines[5].x = -200_000.0
+  wind = Wind { direction: 270.0, speed: 4.0, hours: 1.0 }
+  for (cost, switched) in by_variants_and_switches(farm, [wind], [1, 2, 3, 4, 5], each(0, 1000)) {
+    expect cost.is_near(switched, tolerance([wind]))
+  }
 }
