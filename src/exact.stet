@@ -203,12 +203,17 @@ fn set_costs(
   turbines: [Size],
   allowed: [List<Bool>],
 ) -> List<List<F64>> {
+  // The most jobs that each shift could take.
+  room = List.filled_by(shifts.size, shift => {
+    Size(min(shifts[shift].crews, allowed[shift].count(is_allowed => is_allowed)))
+  })
+
   var costs = fold_batches(
-    batches_in(site, shifts, staffed(shifts)),
+    batches_in(site, shifts, staffed(shifts).filter(shift => room[shift] > 0)),
     List.filled(shifts.size, List.filled(1 << turbines.size, 0.0)),
     (edit scene, batch) => {
       scene.load(site, batch, batch.fan(site), turbines)
-      crews = batch.uses.map(use => shifts[use.shift].crews).max() else panic("a batch has a wind")
+      crews = batch.uses.map(use => room[use.shift]).max() else panic("a batch has a wind")
       most_variants = max(usual_variants, 2 * scene.links.kept_wakes())
       subset_shares(scene, site.curves, crews, most_variants).entry_list()
     },

@@ -50,7 +50,7 @@ pub fn Prices.cost(self) -> Cost { Cost { jobs: @inside, energy: @totals.cost } 
 pub fn Prices.work(self) -> F64 { @totals.work }
 
 // Returns how much the cost rises if the job at one place inside leaves, and a job from outside
-// joins.
+// joins. The limits have to let it.
 pub fn Prices.rise(self, leaving: Size?, joining: Size?) -> F64 {
   match (leaving, joining) {
     (none, none) => 0.0
@@ -122,7 +122,7 @@ fn in_one_batch(site: Site, batch: Batch, plan: Plan, inside: [Size], edit scene
   var outside = List<(Size, u64)>()
   for job, turbine in plan.turbines {
     mark = marks[fan.slots[turbine]]
-    if mark != 0 and plan.shift_of[job] != batch.shift() {
+    if mark != 0 and plan.shift_of[job] != batch.shift() and plan.allowed[batch.shift()][job] {
       outside.push((job, mark))
       turbines.push(turbine)
     }
