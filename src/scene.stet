@@ -10,7 +10,7 @@ import ./fan { Fan }
 import ./flow { operate, slowed }
 import ./links { Links }
 import ./reach { Reach }
-import ./row { Row, highest, lanes, plus_product, zeros }
+import ./row { Row, highest, lanes, minus, plus, plus_product, zeros }
 import ./site { Site }
 import ./workers
 
@@ -83,23 +83,24 @@ pub fn Scene.switch(edit self, site: Site, job: Size) -> Row {
   claim @is_stopped
     == (old @is_stopped).with_item_at(old @links.jobs[job], not old @is_stopped[@links.jobs[job]])
 
-  lost = @try_switch(site, job)
+  @find_reach()
   @keep_switch(site.curves, job)
-  lost
 }
 
-// Returns the same, but leaves the scene as it was.
+// Returns the same apart from rounding, but leaves the scene as it was.
 pub fn Scene.try_switch(edit self, site: Site, job: Size) -> Row {
   claim identical(@nodes, old @nodes) and @is_stopped == old @is_stopped
   claim identical(@links, old @links)
 
-  if not @has_reach {
-    @reach.find(@links)
-    @trials.grow_to(@nodes.size, Trial {})
-    @has_reach = true
-  }
-
+  @find_reach()
   @follow(site.curves, job)
+}
+
+fn Scene.find_reach(edit self) {
+  if @has_reach { return }
+  @reach.find(@links)
+  @trials.grow_to(@nodes.size, Trial {})
+  @has_reach = true
 }
 
 // Returns roughly how many nanoseconds it takes a core to load the scene, and to switch each job so
@@ -131,17 +132,22 @@ inline fn felt_from(nodes: [Node], sources: [u32], weights: [Row]) -> Row {
 }
 
 // A stopped turbine adds exactly 0 to each sum, so the rest run just as if it weren't there.
-simd fn Scene.keep_switch(edit self, curves: [Curve], job: Size) {
+simd fn Scene.keep_switch(edit self, curves: [Curve], job: Size) -> Row {
   claim before Conditions.run(_, slot, _, is_off) { is_off == (old self).is_off_after(job, slot) }
 
   (start, links) = (@links.jobs[job], @links)
   conditions = Conditions { curves, models: links.fan.models, free: @free, fastest: @fastest }
   @is_stopped[start] = not @is_stopped[start]
   edit nodes = @nodes[..]
+  var lost = zeros
   @reach.each_affected(links, start, slot => {
     (sources, weights) = links.to(slot)
-    nodes[slot] = conditions.run(slot, felt_from(nodes, sources, weights), @is_stopped[slot])
+    node = conditions.run(slot, felt_from(nodes, sources, weights), @is_stopped[slot])
+    lost = plus(lost, minus(nodes[slot].power, node.power))
+    nodes[slot] = node
   })
+
+  lost
 }
 
 // Whether a slot's turbine is stopped once a job has been switched.

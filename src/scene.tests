@@ -2,7 +2,6 @@ import random
 import ./batch { Spell, batches_of }
 import ./farm { Farm, Turbine }
 import ./plain
-import ./row { minus, plus }
 import ./samples {
   fading_line, farm_at, random_cluster, random_farm, random_model, small_model, unrounded_farm,
   with_bare_towers, with_random_models,
@@ -223,13 +222,22 @@ test "it's exact at any speed in a farm whose wakes add up without rounding" (se
   expect scene.try_switch(case.site, chosen) == case.loss_with_towers(stopped, chosen)
 }
 
-test "trying a switch gives the same loss as making it, and changes nothing" (seed: u32) {
+test "a switch that's made loses exactly what a bare tower would" (seed: u32) {
+  var rng = random.new(seed), scene = Scene.new()
+  case = random_case(edit rng).at_first_speeds()
+  stopped = case.switch_some(edit rng, edit scene)
+  chosen = Size(rng.below(case.farm.turbines.size))
+  expect scene.switch(case.site, chosen) == case.loss_with_towers(stopped, chosen)
+}
+
+test "trying a switch changes nothing" (seed: u32) {
   var rng = random.new(seed)
   case = random_case(edit rng)
   (tried, chosen) = (rng.below(case.farm.turbines.size), rng.below(case.farm.turbines.size))
   var scene = case.scene([]), fresh = case.scene([])
   _ = scene.try_switch(case.site, tried)
-  expect scene.try_switch(case.site, chosen) == fresh.switch(case.site, chosen)
+  expect scene.try_switch(case.site, chosen) == fresh.try_switch(case.site, chosen)
+  expect scene.switch(case.site, chosen) == fresh.switch(case.site, chosen)
 }
 
 test "a scene that's used again keeps nothing from before" (seed: u32) {
