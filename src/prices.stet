@@ -128,15 +128,20 @@ fn in_one_batch(site: Site, batch: Batch, plan: Plan, inside: [Size], edit scene
     }
   }
 
-  // The scene's jobs are those inside, and then those outside.
+  // The scene's jobs are those inside, and then those outside. Only the differences in what those
+  // outside cost are used, so estimates will do.
   scene.load(site, batch, fan, turbines)
-  alone =
-    List.filled_by(outside.size, at => energy_of(scene.try_switch(site, inside.size + at), hours))
+  alone = List.filled_by(
+    outside.size,
+    at => energy_of(scene.estimate_switch(site, inside.size + at), hours),
+  )
   var found = Found {}
   for place in 0..inside.size { found.cost += energy_of(scene.switch(site, place), hours) }
 
-  joining =
-    List.filled_by(outside.size, at => energy_of(scene.try_switch(site, inside.size + at), hours))
+  joining = List.filled_by(
+    outside.size,
+    at => energy_of(scene.estimate_switch(site, inside.size + at), hours),
+  )
   for at, (job, _) in outside { found.joining.push((job, joining[at] - alone[at])) }
 
   for place in 0..inside.size {
@@ -149,7 +154,7 @@ fn in_one_batch(site: Site, batch: Batch, plan: Plan, inside: [Size], edit scene
     found.leaving.push(energy_of(scene.switch(site, place), hours))
     for at, (job, mark) in outside {
       if mark & bit == 0 { continue }
-      cost = energy_of(scene.try_switch(site, inside.size + at), hours)
+      cost = energy_of(scene.estimate_switch(site, inside.size + at), hours)
       found.swapping.push((place, job, cost - joining[at]))
     }
 

@@ -1,6 +1,7 @@
 // The wakes from each turbine that a stop may affect, and all that they affect in turn.
 import masks
 import ./links { Links }
+import ./row { Row, highest, lanes, zeros }
 import ./workers { make_room }
 
 // `index` is the wake's place among the links' weights.
@@ -14,11 +15,18 @@ type Chunk = [u64; words_in_chunk]
 
 const no_bit = u32.max_value()
 
+// This many strengths are tested at once. Their list is padded.
+const at_once = 64
+
+// This is added to what a rotor feels, so that a wake with no weight has no strength even there.
+const next_to_nothing: F32 = 1e-30
+
 // The wakes from slot s are those from `starts[s]` up to `starts[s + 1]`.
 pub type Reach {
   starts: List<u32> = [],
   wakes: List<Wake> = [],
-  bits: List<u32> = [],  // for each slot
+  strengths: List<F32> = [],  // for each wake, once they've been found
+  bits: List<u32> = [],       // for each slot
   chunks: Size = 0,
   sets: List<Chunk> = [],  // for each bit, the set of those that it affects, itself included
 }
@@ -68,6 +76,37 @@ pub simd fn Reach.find(edit self, links: Links) {
 
 pub inline fn Reach.wakes_from(self, slot: Size) -> [Wake] {
   @wakes[@starts[slot]..@starts[slot + 1]]
+}
+
+// A wake's strength is its weight over all that its rotor feels, in the lane where that's most.
+pub simd fn Reach.find_strengths(edit self, links: Links, felt: [Row]) {
+  var by_index = List<F32>()
+  for slot in links.affected {
+    var scale = zeros
+    for k in 0..lanes { scale[k] = 1.0 / (felt[slot][k] + next_to_nothing) }
+    for weight in links.to(slot).1 {
+      var shares = zeros
+      for k in 0..lanes { shares[k] = weight[k] * scale[k] }
+      by_index.push(highest(shares))
+    }
+  }
+
+  @strengths.grow_to(by_index.size + at_once, 0.0)
+  for at, edit strength in @strengths[..by_index.size] { strength = by_index[@wakes[at].index] }
+}
+
+// Visits the wakes from a slot that have more than this strength.
+pub inline fn Reach.each_stronger(self, slot: Size, least: F32, visit: fn(Wake)) {
+  (from, to) = (Int(@starts[slot]), Int(@starts[slot + 1]))
+  for at in from..to by at_once {
+    strengths = @strengths[at..at + at_once]
+    var hits = masks.bitmask_x64(k => strengths[k] > least)
+    if to - at < at_once { hits &= (u64(1) << (to - at)) - 1 }
+    while hits != 0 {
+      visit(@wakes[at + masks.first_set_bit(hits)])
+      hits = masks.clear_first_set_bit(hits)
+    }
+  }
 }
 
 pub inline fn Reach.affects(self, slot: Size, other: Size) -> Bool {

@@ -7,10 +7,10 @@ import masks
 import ./batch { Batch }
 import ./curve { Curve }
 import ./fan { Fan }
-import ./flow { operate, slowed }
+import ./flow { faint, operate, slowed }
 import ./links { Links }
-import ./reach { Reach }
-import ./row { Row, highest, lanes, minus, plus, plus_product, zeros }
+import ./reach { Reach, Wake }
+import ./row { Row, higher, highest, lanes, minus, plus, plus_product, zeros }
 import ./site { Site }
 import ./workers
 
@@ -55,6 +55,7 @@ pub type Scene {
   is_stopped: List<Bool> = [],
   reach: Reach = Reach.new(),
   has_reach: Bool = false,
+  felt_then: List<Row> = [],  // when the wakes' strengths were found, if they have been
 }
   // A stopped turbine makes neither power nor wake.
   claim every slot, is_off in @is_stopped {
@@ -73,6 +74,7 @@ pub fn Scene.load(edit self, site: Site, batch: Batch, take fan: Fan, turbines: 
   @nodes.grow_to(site.rotors.size, Node {})
   @is_stopped = List.filled(@nodes.size, false)
   @has_reach = false
+  @felt_then.clear()
   @solve(site, batch)
 }
 
@@ -88,12 +90,28 @@ pub fn Scene.switch(edit self, site: Site, job: Size) -> Row {
 }
 
 // Returns the same apart from rounding, but leaves the scene as it was.
-pub fn Scene.try_switch(edit self, site: Site, job: Size) -> Row {
+pub simd fn Scene.try_switch(edit self, site: Site, job: Size) -> Row {
   claim identical(@nodes, old @nodes) and @is_stopped == old @is_stopped
   claim identical(@links, old @links)
 
   @find_reach()
-  @follow(site.curves, job)
+  @follow(site.curves, job, skips_faint: false)
+}
+
+// Returns nearly the same, without passing on the faint changes. In a cluster that's far quicker.
+// What it leaves out is much the same whatever else is stopped, and so hardly shows in a
+// difference.
+pub simd fn Scene.estimate_switch(edit self, site: Site, job: Size) -> Row {
+  claim identical(@nodes, old @nodes) and @is_stopped == old @is_stopped
+  claim identical(@links, old @links)
+
+  @find_reach()
+  if @felt_then.is_empty() {
+    @felt_then = @nodes.map(node => node.felt)
+    @reach.find_strengths(@links, @felt_then)
+  }
+
+  @follow(site.curves, job, skips_faint: true)
 }
 
 fn Scene.find_reach(edit self) {
@@ -156,7 +174,7 @@ spec fn Scene.is_off_after(self, job: Int, slot: Int) -> Bool {
   if @links.jobs.get(job) is some(own) and own == slot { not was_off } else { was_off }
 }
 
-simd fn Scene.follow(edit self, curves: [Curve], job: Size) -> Row {
+inline fn Scene.follow(edit self, curves: [Curve], job: Size, skips_faint: Bool) -> Row {
   // The job's turbine is run, and each that's run is stopped or not just as after the switch.
   claim any Conditions.run(_, slot, _, _) returned _ { slot == @links.jobs[job] }
   claim before Conditions.run(_, slot, _, is_off) { is_off == (old self).is_off_after(job, slot) }
@@ -167,14 +185,17 @@ simd fn Scene.follow(edit self, curves: [Curve], job: Size) -> Row {
   conditions = Conditions { curves, models, free: @free, fastest: @fastest }
   nodes = @nodes[..models.size]
   edit trials = @trials[..models.size]
-  is_stopped = @is_stopped[..models.size]
+  (is_stopped, felt_then) = (@is_stopped[..models.size], @felt_then[..])
 
   var lost = zeros
   reach.each_affected(links, start, slot => {
     var felt = zeros
     (before, change) = (nodes[slot].felt, replace(edit trials[slot].change, zeros))
     for k in 0..lanes { felt[k] = before[k] + change[k] }
-    if masks.bitmask_x16(k => felt[k] < least_left * before[k]) != 0 {
+
+    // A change that was faint may not be so beside the little that's left.
+    most = if skips_faint { higher(before, felt_then[slot]) } else { before }
+    if masks.bitmask_x16(k => felt[k] < least_left * most[k]) != 0 {
       felt = zeros
       (sources, own_weights) = links.to(slot)
       for at, source in sources {
@@ -191,13 +212,23 @@ simd fn Scene.follow(edit self, curves: [Curve], job: Size) -> Row {
     }
 
     trials[slot].cast = tried.cast
-    for wake in reach.wakes_from(slot) {
-      edit trial = trials[wake.target]
-      trial.change = plus_product(trial.change, weights[wake.index], more)
+    if not skips_faint {
+      for wake in reach.wakes_from(slot) { pass_on(more, wake, weights, edit trials) }
+      return
+    }
+
+    size = highest(higher(more, minus(zeros, more)))
+    if size > 0.0 {
+      reach.each_stronger(slot, faint / size, wake => pass_on(more, wake, weights, edit trials))
     }
   })
 
   lost
+}
+
+inline fn pass_on(more: Row, wake: Wake, weights: [Row], edit trials: [Trial]) {
+  edit trial = trials[wake.target]
+  trial.change = plus_product(trial.change, weights[wake.index], more)
 }
 
 // Does some work on each batch, on all cores, and adds up the results in order.
