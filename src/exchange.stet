@@ -1,10 +1,11 @@
 // Improves a plan by what its stops cost together. Stopping a turbine lets those behind it make
 // more, but only if they aren't stopped too, and costs that are taken one at a time miss that.
 import random
+import ./farm { Farm }
 import ./plan { CostedPlan, Plan }
 import ./prices { Prices, reprice }
 import ./shake { shaken }
-import ./shift { Shift, tie_margin }
+import ./shift { Shift, solo_costs, tie_margin }
 import ./site { Site }
 
 // In kWh. A smaller saving is only rounding.
@@ -31,20 +32,28 @@ type Search {
   site: read Site,
   shifts: [Shift],
   solo: [List<F64>],
-  work: F64 = 0.0,  // so far
+  beyond: List<List<F64>>? = none,  // the part of each of those that's lost outside the site
+  work: F64 = 0.0,                  // so far
 }
   claim @prices.size == @plan.crews.size
   claim every shift, own in @prices { @plan.has_just(own.inside, shift) }
 
 // Makes exchanges until none saves anything, and no job waits for a shift that's no cheaper. `solo`
-// has what each job costs by itself, by shift and then by job.
-pub fn improve(take plan: Plan, site: Site, shifts: [Shift], solo: [List<F64>]) -> CostedPlan {
+// has what each job costs by itself, by shift and then by job. If the jobs have a `vicinity`, most
+// of the search is done there, but the whole site has the last word.
+pub fn improve(
+  take plan: Plan,
+  site: Site,
+  shifts: [Shift],
+  solo: [List<F64>],
+  vicinity: Farm? = none,
+) -> CostedPlan {
   claim result.plan.is_like(old plan)
 
-  prices = reprice(site, shifts, plan, solo, solo.map(own => Prices.empty(own)))
-  var search = Search { plan, prices, site, shifts, solo }
+  if vicinity is some(farm) { plan = rehearsed(plan, Site.new(farm), shifts, solo) }
+  var search = Search.new(plan, site, shifts, solo, none)
   _ = search.save_more_than(least_saving)
-  search.shake_up()
+  if vicinity is none { search.shake_up() }
 
   // Bringing a job forward frees a crew and changes prices, which may open up a saving.
   var margin = tie_margin, lowest = F64.infinity()
@@ -60,11 +69,41 @@ pub fn improve(take plan: Plan, site: Site, shifts: [Shift], solo: [List<F64>]) 
   CostedPlan.new(search.plan, search.prices.map(own => own.cost()))
 }
 
+// Improves a plan in a site whose first turbines are its jobs'. Each still costs what it does in
+// the whole farm, and only their effects on each other are judged here.
+fn rehearsed(plan: Plan, near: Site, shifts: [Shift], solo: [List<F64>]) -> Plan {
+  claim result.is_like(plan)
+
+  turbines = List.filled_by(plan.turbines.size, job => Size(job))
+  var beyond = solo_costs(near, shifts, turbines)
+  for shift, edit own in beyond {
+    for job, edit cost in own { cost = solo[shift][job] - cost }
+  }
+
+  var search = Search.new(plan.for_turbines(turbines), near, shifts, solo, beyond)
+  _ = search.save_more_than(least_saving)
+  search.shake_up()
+  search.plan.for_turbines(plan.turbines)
+}
+
+fn Search.new(
+  take plan: Plan,
+  site: Site,
+  shifts: [Shift],
+  solo: [List<F64>],
+  take beyond: List<List<F64>>?,
+) -> Search {
+  claim identical(result.plan, old plan)
+
+  prices = reprice(site, shifts, plan, solo, solo.map(own => Prices.empty(own)), beyond)
+  Search { plan, prices, site, shifts, solo, beyond }
+}
+
 fn Search.total(self) -> F64 { @prices.sum(own => own.cost().energy) }
 
 fn Search.adopt(edit self, take next: Plan) {
   insides = @prices.map(own => own.inside)
-  @prices = reprice(@site, @shifts, next, @solo, replace(edit @prices, []))
+  @prices = reprice(@site, @shifts, next, @solo, replace(edit @prices, []), @beyond)
   @plan = next
 
   @work += exchange_work * F64(@plan.turbines.size) * F64(@plan.turbines.size + @prices.size)

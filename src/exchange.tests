@@ -61,3 +61,14 @@ test "of two in line that could each come forward for nothing, only one does" {
   search.bring_forward(tie_margin)
   for pair in search.plan.shift_of.chunks(2) { expect pair.sorted() == [0, 1] }
 }
+
+test "in a rehearsal, each stop costs what it does in the whole farm" {
+  // Far to the east, a turbine gains from the first one's stop in a west wind, and the second's
+  // stop gains nothing. The vicinity alone would take the two for the same.
+  near = farm_at([(0.0, 0.0), (-900.0, 2000.0)])
+  whole = Site.new(farm_at([(8000.0, 0.0), (0.0, 0.0), (-900.0, 2000.0)]))
+  shifts = [steady(0.0, 8.0, 1), steady(270.0, 8.0, 1)]
+  draft = Plan.checked([1, 2], [1, 1], any_time(2, 2), each([0, 1], [1, 0])) else panic("that fits")
+  plan = rehearsed(draft, Site.new(near), shifts, solo_costs(whole, shifts, [1, 2]))
+  expect plan.turbines == [1, 2] and plan.shift_of == [1, 0]
+}

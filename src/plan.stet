@@ -60,6 +60,13 @@ pub spec fn Plan.is_like(self, other: Plan) -> Bool {
   @turbines == other.turbines and @crews == other.crews and @allowed == other.allowed
 }
 
+// The same plan, in a farm whose turbines are numbered differently.
+pub fn Plan.for_turbines(self, turbines: [Size]) -> Plan {
+  require turbines.size == @turbines.size
+
+  Plan { ..self, turbines }
+}
+
 pub fn Plan.jobs_in(self, shift: Size) -> List<Size> {
   require shift < @crews.size
   claim result.size <= @crews[shift]

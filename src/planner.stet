@@ -6,6 +6,7 @@ import ./farm { Farm }
 import ./plan { CostedPlan, Plan, is_workable }
 import ./shift { Shift, solo_costs }
 import ./site { Site }
+import ./vicinity
 
 // At least `excess` turbines have to be dropped, and dropping any one of these lowers that number.
 pub data NoRoom { excess: Size, turbines: List<Size> }
@@ -53,5 +54,5 @@ pub fn make_plan(
   proposal = cheapest_assignment(turbines.size, crews, allowed, solo)
   draft = Plan.checked(turbines, crews, allowed, proposal)
     else panic("a full flow gives each job one crew")
-  exchange.improve(draft, site, shifts, solo)
+  exchange.improve(draft, site, shifts, solo, vicinity.around(farm, turbines))
 }

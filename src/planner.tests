@@ -1,8 +1,8 @@
 import random
 import ./plain
 import ./samples {
-  any_time, curve_of, example_model, farm_at, random_farm, random_shifts, same_cost,
-  times_with_room, tolerance,
+  any_time, curve_of, example_model, farm_at, random_cluster, random_farm, random_shifts, same_cost,
+  steady, times_with_room, tolerance,
 }
 import ./wind { Wind }
 
@@ -102,6 +102,10 @@ fn check_moves_and_swaps(seed: u32, has_limits: Bool) {
     any_time(roster.size, turbines.size)
   }
 
+  expect_no_better_exchange(farm, shifts, turbines, allowed)
+}
+
+fn expect_no_better_exchange(farm: Farm, shifts: [Shift], turbines: [Size], allowed: [List<Bool>]) {
   costed = make_plan(farm, shifts, turbines, allowed)
   chosen = costed.plan.shift_of
   (cost, slack) = (plain.plan_cost(farm, shifts, turbines, chosen), tolerance(shifts[0].winds))
@@ -136,6 +140,32 @@ test "by the plain version, no turbine waits for nothing, and no move or swap sa
 
 test "that holds within any limits that leave room, and they're kept" (seed: u32) {
   check_moves_and_swaps(seed, true)
+}
+
+test "and for neighbors in a cluster, counting the farms that are far from them" (seed: u32) {
+  var rng = random.new(seed)
+  var farm = random_cluster(edit rng, 3, 13)
+  for at, edit turbine in farm.turbines { turbine.x += 5000.0 * F64(at / 13) }
+
+  first = 13 * rng.below(2)
+  turbines = List.filled_by(13, at => Size(first + at))
+  expect vicinity.around(farm, turbines) is not none
+
+  shifts = List.filled_by(3, _ => {
+    steady(264.0 + 12.0 * rng.float(), 7.0 + 2.0 * rng.float(), 5)
+  })
+
+  allowed = if rng.chance(0.3) { times_with_room(edit rng, [5, 5, 5], 13) } else { any_time(3, 13) }
+  expect_no_better_exchange(farm, shifts, turbines, allowed)
+}
+
+test "a close row is stopped by turns in a cluster too" {
+  row = List.filled_by(13, at => (320.0 * F64(at), 0.0))
+  var farm = farm_at(List.filled_by(30, at => (500.0 * F64(at), 9000.0)) + row)
+  farm.curves = [example_model()]
+  shifts = [steady(270.0, 8.0, 7), steady(270.0, 9.0, 7)]
+  plan = plan_freely(farm, shifts, List.filled_by(13, at => Size(30 + at))).plan
+  expect plan.shift_of == List.filled_by(13, at => Size(at % 2))
 }
 
 test "at any speed, a steady day isn't passed over for a gusty one that costs the same" {

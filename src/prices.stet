@@ -62,13 +62,14 @@ pub fn Prices.rise(self, leaving: Size?, joining: Size?) -> F64 {
 }
 
 // Works out the prices again for each shift whose jobs have changed. `solo` is by shift and then by
-// job.
+// job. So is `beyond`, the part of it that's lost outside the site, if that isn't the whole farm.
 pub fn reprice(
   site: Site,
   shifts: [Shift],
   plan: Plan,
   solo: [List<F64>],
   take prices: List<Prices>,
+  beyond: List<List<F64>>? = none,
 ) -> List<Prices> {
   require prices.size == plan.crews.size
 
@@ -80,7 +81,13 @@ pub fn reprice(
   var blank = Map<Size, Totals>(), batches = List<Batch>()
   for shift, inside in insides {
     if inside == prices[shift].inside { continue }
-    blank[shift] = Totals.apart(inside.size, solo[shift])
+    var totals = Totals.apart(inside.size, solo[shift])
+    if beyond is some(costs) {
+      totals.cost = inside.sum(job => costs[shift][job])
+      totals.leaving = inside.map(job => -costs[shift][job])
+    }
+
+    blank[shift] = totals
     if not inside.is_empty() { batches.append(batches_in(site, shifts, [shift])) }
   }
 
