@@ -44,6 +44,9 @@ type Trial {
 // If a change leaves less than this share of a sum, the sum's rounding could matter.
 const least_left: F32 = 0.015625
 
+// It's quicker to pass a change on through this many wakes than to pick out the strong ones.
+const few_wakes = 64
+
 // A job is a turbine that may be stopped, and is known by its place in the list that was given. The
 // other lists are by slot, and may be longer than the batch needs.
 pub type Scene {
@@ -212,7 +215,7 @@ inline fn Scene.follow(edit self, curves: [Curve], job: Size, skips_faint: Bool)
     }
 
     trials[slot].cast = tried.cast
-    if not skips_faint {
+    if not skips_faint or reach.wakes_from(slot).size <= few_wakes {
       for wake in reach.wakes_from(slot) { pass_on(more, wake, weights, edit trials) }
       return
     }

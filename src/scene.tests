@@ -261,32 +261,38 @@ test "a stop reaches the end of a line of more than 512" {
   for turbine, power in case.scene([0]).powers() { expect (power > 0.0) == (turbine % 2 == 1) }
 }
 
-// Other stops are made after the first estimate, so the wakes' strengths are out of date.
-fn check_estimate(edit rng: random.Rng, case: Case) {
-  var scene = case.scene([])
-  count = case.farm.turbines.size
-  _ = scene.estimate_switch(case.site, 0)
-  for _ in 0..rng.below(2 * count) { _ = scene.switch(case.site, Size(rng.below(count))) }
-
-  chosen = Size(rng.below(count))
-  (estimate, lost) = (scene.estimate_switch(case.site, chosen), scene.switch(case.site, chosen))
-  for k in 0..lanes { expect estimate[k].is_near(lost[k], 0.02) }
-}
-
-test "an estimate is within 0.02 kW, upwind of many farms and at a table's first speed" (
+test "upwind of many farms, an estimate is within 0.02 kW, also at a table's first speed" (
   seed: u32,
 ) {
-  var rng = random.new(seed)
-  farm = random_cluster(edit rng, 6, rng.between(1, 16))
-  check_estimate(edit rng, Case.of(farm, random_winds_from(edit rng, 266.0)).at_first_speeds())
+  var rng = random.new(seed), farm = random_cluster(edit rng, 7, 24)
+  farm.expansion = [0.04, 0.075, 0.3][rng.below(3)]
+  case = Case.of(farm, random_winds_from(edit rng, 266.0)).at_first_speeds()
+
+  // Other stops are made after the first estimate, so the wakes' strengths are out of date.
+  var scene = case.scene([])
+  _ = scene.estimate_switch(case.site, 0)
+  for _ in 0..rng.below(30) { _ = scene.switch(case.site, Size(rng.below(72))) }
+
+  for chosen in 0..24 {
+    (estimate, lost) =
+      (scene.estimate_switch(case.site, chosen), scene.try_switch(case.site, chosen))
+    for k in 0..lanes { expect estimate[k].is_near(lost[k], 0.02) }
+  }
 }
 
 test "a wake that was faint beside others counts in an estimate once those have stopped" {
   var farm = fading_line(400.0)
   farm.turbines[5].x = -200_000.0
+
+  // The far one shades enough others for its strong wakes to be picked out.
+  for at in 1..=few_wakes {
+    farm.turbines.push(Turbine { ..farm.turbines[0], y: 100.0 * F64(at) })
+  }
+
   case = Case.of(farm, [Wind { direction: 270.0, speed: 4.0, hours: 1.0 }])
   var scene = case.scene([])
   _ = scene.estimate_switch(case.site, 5)
   for turbine in 1..5 { _ = scene.switch(case.site, turbine) }
-  expect scene.estimate_switch(case.site, 5)[0] == 300.0 - 200.0
+  expect scene.estimate_switch(case.site, 5) == scene.switch(case.site, 5)
+  expect scene.powers()[0] == 200.0
 }
