@@ -266,7 +266,12 @@ test "upwind of many farms, an estimate is within 0.02 kW, also at a table's fir
 ) {
   var rng = random.new(seed), farm = random_cluster(edit rng, 7, 24)
   farm.expansion = [0.04, 0.075, 0.3][rng.below(3)]
-  case = Case.of(farm, random_winds_from(edit rng, 266.0)).at_first_speeds()
+
+  // A lane in which turbines stand still makes most wakes strong, so only some cases have one.
+  winds =
+    random_winds_from(edit rng, 266.0).map(wind => Wind { ..wind, speed: 8.0 + wind.speed / 4.0 })
+  var case = Case.of(farm, winds)
+  if rng.chance(0.3) { case = case.at_first_speeds() }
 
   // Other stops are made after the first estimate, so the wakes' strengths are out of date.
   var scene = case.scene([])
