@@ -80,6 +80,15 @@ def jobs_file(job, names):
     return f"{job}.csv"
 
 
+def fixed_file(job, names):
+    """Writes a jobs file that leaves each turbine just one shift, and returns its name."""
+    with open(f"{job}-fixed.csv", "w") as file:
+        file.write("turbine,max_wind_mps,earliest,latest\n")
+        for index, name in enumerate(names):
+            file.write(f"{name},,S{index % 25},S{index % 25}\n")
+    return f"{job}-fixed.csv"
+
+
 def jobs():
     for command in ("losses", "shading"):
         for size in ("1k", "10k"):
@@ -96,6 +105,12 @@ def jobs():
         start = f"-t 1k.csv --spread 15 {command} forecast.csv"
         yield job, f"{start} {' '.join(chosen)}"
         yield f"{job}-jobs", f"{start} --jobs {jobs_file(job, chosen)}"
+
+    for count, spread in ((150, 15), (12, 30)):
+        job, start = f"neighbors-{count}", f"-t 10k.csv --spread {spread}"
+        for command in ("rank", "plan"):
+            yield f"{job}-{command}", f"{start} {command} forecast.csv {' '.join(names[:count])}"
+        yield f"{job}-fixed", f"{start} plan forecast.csv --jobs {fixed_file(job, names[:count])}"
 
 
 def run(program, arguments, output):
