@@ -14,7 +14,8 @@ awk 'BEGIN {
 }' > turbines.csv
 awk 'BEGIN {
   print "model,speed_mps,power_kw,thrust_coefficient"
-  for (speed = 3; speed <= 11; speed++) print "a," speed "," 6 * speed ^ 3 - 120 "," 0.9 - speed / 80
+  for (speed = 3; speed <= 11; speed++)
+    print "a," speed "," 6 * speed ^ 3 - 120 "," 0.9 - speed / 80
   print "a,15,7866,0.3\na,25,7866,0.05"
 }' > curves.csv
 awk 'BEGIN {
