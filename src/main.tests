@@ -911,3 +911,101 @@ test "a close row of 13 is stopped by turns, which no single swap leads to" with
     ])
   })
 }
+
+test "losses allows for mixed models and heights, with --expansion and --spread" with scenarios {
+  with_files(() => {
+    write_file(
+      "turbines",
+      turbines_header + "A,0,0,70,80,s\nB,600,40,120,126,l\nC,1300,-30,70,80,s",
+    )
+    write_file(
+      "curves",
+      curves_header
+        + "s,4,200,0.75\ns,13,2000,0.75\ns,25,2000,0.05\n"
+        + "l,3,40,1.13\nl,8,1770,0.8\nl,11.4,5000,0.7\nl,25,5000,0.06",
+    )
+    write_file("rose", rose_header + "270,9,7\n270,3.5,1\n90,7,2\n0,0,1")
+    expect wakes("--expansion 0.075 --spread 10 losses rose") == printed([
+      "turbine     gross MWh   net MWh  lost MWh    lost",
+      "A             7,963.6   7,498.0     465.7   5.85%",
+      "B            17,600.4  14,351.4   3,249.1  18.46%",
+      "C             7,963.6   6,685.5   1,278.2  16.05%",
+      "whole farm   33,527.7  28,534.8   4,992.9  14.89%",
+    ])
+  })
+}
+
+test "shading orders gains and losses together, by their size" with scenarios {
+  with_files(() => {
+    write_file("turbines", turbines_header + "A,0,0,70,80,a\nB,800,0,70,80,a\nC,1600,0,70,80,a")
+    write_file("curves", curves_header + "a,3,0,0.75\na,13,2000,0.75\na,20,2000,0.75\na,30,0,0.75")
+    write_file("rose", rose_header + "270,26,2\n90,8,3")
+    expect wakes("--spread 0 shading rose --top 3") == printed([
+      "turbine  shades  lost MWh",
+      "A        B       -2,277.6",
+      "B        C       -2,081.3",
+      "C        B        1,051.2",
+    ])
+  })
+}
+
+test "a turbine that's named twice counts once when the crews are too few" with scenarios {
+  with_files(() => {
+    shifts = "Mon,1,8,270,8\nTue,0,8,0,5\nWed,1,8,0,7"
+    expect with_jobs("plan forecast A B C A", 3, shifts, "") == CommandResult {
+      exit_code: 1,
+      stderr: "wakes: 3 turbines await service, but the crews can only do 2\n",
+    }
+  })
+}
+
+test "a turbine that's down keeps its wind limit, and takes that shift's crew" with scenarios {
+  with_files(() => {
+    shifts = "Mon,1,8,0,9\nTue,1,8,270,6\nWed,1,8,270,8"
+    expect with_jobs("plan forecast B C --jobs jobs --down A", 4, shifts, "A,7,,") == printed([
+      "shift        crews  cost kWh  stop",
+      "Mon         1 of 1     9,600  B",
+      "Tue         1 of 1         0  A",
+      "Wed         1 of 1     5,360  C",
+      "whole plan            14,960",
+    ])
+  })
+}
+
+test "--down takes one name, and a name after that is a request for service" with scenarios {
+  with_files(() => {
+    shifts = "Mon,1,8,270,8\nTue,1,8,0,7.5"
+    expect with_jobs("rank forecast A --down B C", 4, shifts, "") == printed([
+      "turbine  best shift  cost kWh",
+      "C        Mon            6,040",
+      "A        Tue            7,200",
+    ])
+  })
+}
+
+test "a plan for a close row of 13 counts a farm that's far behind it" with scenarios {
+  with_files(() => {
+    row = List.filled_by(13, at => "T{at + 1},{360 * at},0,70,80,2MW")
+    far = List.filled_by(30, at => {
+      "F{at + 1},{12_000 + 500 * (at / 5)},{400 * (at % 5) - 800},70,80,2MW"
+    })
+
+    write_file("turbines", turbines_header + (row + far).join("\n"))
+    write_file("curves", example_curves)
+    write_file("forecast", forecast_header + "Mon,7,8,270,8\nTue,7,8,271,9")
+    expect wakes("plan forecast {List.filled_by(13, at => "T{at + 1}").join(" ")}") == printed([
+      "shift        crews  cost kWh  stop",
+      "Mon         7 of 7     3,209  T1, T3, T5, T7, T9, T11, T13",
+      "Tue         6 of 7       537  T2, T4, T6, T8, T10, T12",
+      "whole plan             3,746",
+    ])
+  })
+}
+
+test "positions in kilometers are refused, since the rotors would collide" with scenarios {
+  with_files(() => {
+    write_file("turbines", turbines_header + "A,0,0,70,80,a\nB,0.8,0,70,80,a")
+    expect wakes("losses rose")
+      == refused("turbines: the rotors of A and B would collide, on line 3")
+  })
+}
