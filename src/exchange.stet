@@ -3,7 +3,7 @@
 import random
 import ./farm { Farm }
 import ./plan { CostedPlan, Plan }
-import ./prices { Prices, reprice }
+import ./prices { Pricer, Prices }
 import ./shake { shaken }
 import ./shift { Shift, solo_costs, tie_margin }
 import ./site { Site }
@@ -29,11 +29,8 @@ type Exchange { job: Size, from: Size, to: Size, partner: Size?, saving: F64 }
 type Search {
   plan: Plan,
   prices: List<Prices>,
-  site: read Site,
-  shifts: [Shift],
-  solo: [List<F64>],
-  beyond: List<List<F64>>? = none,  // the part of each of those that's lost outside the site
-  work: F64 = 0.0,                  // so far
+  pricer: Pricer,
+  work: F64 = 0.0,  // so far
 }
   claim @prices.size == @plan.crews.size
   claim every shift, own in @prices { @plan.has_just(own.inside, shift) }
@@ -50,8 +47,9 @@ pub fn improve(
 ) -> CostedPlan {
   claim result.plan.is_like(old plan)
 
-  if vicinity is some(farm) { plan = rehearsed(plan, Site.new(farm), shifts, solo) }
-  var search = Search.new(plan, site, shifts, solo, none)
+  pricer = Pricer.new(site, shifts, solo)
+  if vicinity is some(farm) { plan = rehearsed(plan, Site.new(farm), pricer) }
+  var search = Search.new(plan, pricer)
   _ = search.save_more_than(least_saving)
   if vicinity is none { search.shake_up() }
 
@@ -71,39 +69,29 @@ pub fn improve(
 
 // Improves a plan in a site whose first turbines are its jobs'. Each still costs what it does in
 // the whole farm, and only their effects on each other are judged here.
-fn rehearsed(plan: Plan, near: Site, shifts: [Shift], solo: [List<F64>]) -> Plan {
+fn rehearsed(plan: Plan, near: Site, whole: Pricer) -> Plan {
   claim result.is_like(plan)
 
   turbines = List.filled_by(plan.turbines.size, job => Size(job))
-  var beyond = solo_costs(near, shifts, turbines)
-  for shift, edit own in beyond {
-    for job, edit cost in own { cost = solo[shift][job] - cost }
-  }
-
-  var search = Search.new(plan.for_turbines(turbines), near, shifts, solo, beyond)
+  solo = solo_costs(near, whole.shifts, turbines)
+  var search = Search.new(plan.for_turbines(turbines), whole.for_part(near, solo))
   _ = search.save_more_than(least_saving)
   search.shake_up()
   search.plan.for_turbines(plan.turbines)
 }
 
-fn Search.new(
-  take plan: Plan,
-  site: Site,
-  shifts: [Shift],
-  solo: [List<F64>],
-  take beyond: List<List<F64>>?,
-) -> Search {
+fn Search.new(take plan: Plan, pricer: Pricer) -> Search {
   claim identical(result.plan, old plan)
 
-  prices = reprice(site, shifts, plan, solo, solo.map(own => Prices.empty(own)), beyond)
-  Search { plan, prices, site, shifts, solo, beyond }
+  prices = pricer.price(plan)
+  Search { plan, prices, pricer }
 }
 
 fn Search.total(self) -> F64 { @prices.sum(own => own.cost().energy) }
 
 fn Search.adopt(edit self, take next: Plan) {
   insides = @prices.map(own => own.inside)
-  @prices = reprice(@site, @shifts, next, @solo, replace(edit @prices, []), @beyond)
+  @prices = @pricer.reprice(next, replace(edit @prices, []))
   @plan = next
 
   @work += exchange_work * F64(@plan.turbines.size) * F64(@plan.turbines.size + @prices.size)
@@ -123,7 +111,7 @@ fn Search.shake_up(edit self) {
   for _ in 0..shakes {
     if @work > most_work { break }
     (plan, prices, total) = (@plan, @prices, @total())
-    @adopt(shaken(@plan, @site, edit rng))
+    @adopt(shaken(@plan, @pricer.site, edit rng))
     _ = @save_more_than(least_saving, most_work)
     if @total() >= total - tie_margin { (@plan, @prices) = (plan, prices) }
   }

@@ -56,8 +56,7 @@ test "of two in line that could each come forward for nothing, only one does" {
     all.map(index => Size(2 - index % 2)),
   ) else panic("that fits")
   solo = solo_costs(site, shifts, all)
-  prices = reprice(site, shifts, late, solo, solo.map(own => Prices.empty(own)))
-  var search = Search { plan: late, prices, site, shifts, solo }
+  var search = Search.new(late, Pricer.new(site, shifts, solo))
   search.bring_forward(tie_margin)
   for pair in search.plan.shift_of.chunks(2) { expect pair.sorted() == [0, 1] }
 }
@@ -69,6 +68,7 @@ test "in a rehearsal, each stop costs what it does in the whole farm" {
   whole = Site.new(farm_at([(8000.0, 0.0), (0.0, 0.0), (-900.0, 2000.0)]))
   shifts = [steady(0.0, 8.0, 1), steady(270.0, 8.0, 1)]
   draft = Plan.checked([1, 2], [1, 1], any_time(2, 2), each([0, 1], [1, 0])) else panic("that fits")
-  plan = rehearsed(draft, Site.new(near), shifts, solo_costs(whole, shifts, [1, 2]))
+  solo = solo_costs(whole, shifts, [1, 2])
+  plan = rehearsed(draft, Site.new(near), Pricer.new(whole, shifts, solo))
   expect plan.turbines == [1, 2] and plan.shift_of == [1, 0]
 }

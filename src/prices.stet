@@ -15,7 +15,7 @@ pub type Prices { pub readonly inside: List<Size>, totals: Totals }
 // adds to that. For each job of the plan, `joining` has how much its joining adds, and
 // `swapping[place][job]` has how much more it adds if the one at that place inside has left.
 type Totals {
-  cost: F64 = 0.0,
+  cost: F64,
   leaving: List<F64>,
   joining: List<F64>,
   swapping: List<List<F64>>,
@@ -31,18 +31,6 @@ type Found {
   swapping: List<(Size, Size, F64)> = [],
   work: F64 = 0.0,
 }
-
-// `solo` has each job's cost by itself. These are the totals if no stops affect each other.
-fn Totals.apart(inside: Size, solo: [F64]) -> Totals {
-  Totals {
-    leaving: List.filled(inside, 0.0),
-    joining: solo,
-    swapping: List.filled(inside, List.filled(solo.size, 0.0)),
-  }
-}
-
-// The prices of a shift that has no jobs.
-pub fn Prices.empty(solo: [F64]) -> Prices { Prices { inside: [], totals: Totals.apart(0, solo) } }
 
 pub fn Prices.cost(self) -> Cost { Cost { jobs: @inside, energy: @totals.cost } }
 
@@ -61,16 +49,41 @@ pub fn Prices.rise(self, leaving: Size?, joining: Size?) -> F64 {
   }
 }
 
-// Works out the prices again for each shift whose jobs have changed. `solo` is by shift and then by
-// job. So is `beyond`, the part of it that's lost outside the site, if that isn't the whole farm.
-pub fn reprice(
-  site: Site,
-  shifts: [Shift],
-  plan: Plan,
-  solo: [List<F64>],
-  take prices: List<Prices>,
-  beyond: List<List<F64>>? = none,
-) -> List<Prices> {
+// Prices plans in a site, which may be just a part of the farm. `in_farm` and `in_site` have what
+// each job costs by itself in each of those, by shift and then by job.
+pub type Pricer {
+  pub readonly site: read Site,
+  pub readonly shifts: [Shift],
+  in_farm: [List<F64>],
+  in_site: [List<F64>],
+}
+
+// The site is the whole farm, and `solo` has what each job costs by itself there.
+pub fn Pricer.new(site: Site, shifts: [Shift], solo: [List<F64>]) -> Pricer {
+  Pricer { site, shifts, in_farm: solo, in_site: solo }
+}
+
+// Returns a pricer for a part of the farm, given what each job costs by itself there. A stop still
+// costs what it does in the whole farm, and only the stops' effects on each other are judged in the
+// part.
+pub fn Pricer.for_part(self, part: Site, solo: [List<F64>]) -> Pricer {
+  Pricer { site: part, shifts: @shifts, in_farm: @in_farm, in_site: solo }
+}
+
+// Returns each shift's prices.
+pub fn Pricer.price(self, plan: Plan) -> List<Prices> {
+  claim result.size == plan.crews.size
+  claim every shift, own in result { plan.has_just(own.inside, shift) }
+
+  empty = List.filled_by(@in_farm.size, shift => {
+    Prices { inside: [], totals: @before_batches(shift, []) }
+  })
+
+  @reprice(plan, empty)
+}
+
+// Works out the prices again for each shift whose jobs have changed.
+pub fn Pricer.reprice(self, plan: Plan, take prices: List<Prices>) -> List<Prices> {
   require prices.size == plan.crews.size
 
   // No shift is left with the prices of jobs that it no longer has.
@@ -81,20 +94,14 @@ pub fn reprice(
   var blank = Map<Size, Totals>(), batches = List<Batch>()
   for shift, inside in insides {
     if inside == prices[shift].inside { continue }
-    var totals = Totals.apart(inside.size, solo[shift])
-    if beyond is some(costs) {
-      totals.cost = inside.sum(job => costs[shift][job])
-      totals.leaving = inside.map(job => -costs[shift][job])
-    }
-
-    blank[shift] = totals
-    if not inside.is_empty() { batches.append(batches_in(site, shifts, [shift])) }
+    blank[shift] = @before_batches(shift, inside)
+    if not inside.is_empty() { batches.append(batches_in(@site, @shifts, [shift])) }
   }
 
   var fresh = fold_batches(
     batches,
     blank,
-    (edit scene, batch) => in_one_batch(site, batch, plan, insides[batch.shift()], edit scene),
+    (edit scene, batch) => in_one_batch(@site, batch, plan, insides[batch.shift()], edit scene),
     (edit all, batch, found) => {
       edit totals = all.get(batch.shift()) else panic("only stale shifts have batches")
       totals.add(found)
@@ -110,6 +117,18 @@ pub fn reprice(
   }
 
   prices
+}
+
+// Returns the totals that a shift's batches are added to. Those inside cost only what's lost beyond
+// the site, which is nothing if that's the whole farm, and no stops affect each other.
+fn Pricer.before_batches(self, shift: Size, inside: [Size]) -> Totals {
+  beyond = inside.map(job => @in_farm[shift][job] - @in_site[shift][job])
+  Totals {
+    cost: beyond.sum(cost => cost),
+    leaving: beyond.map(cost => -cost),
+    joining: @in_farm[shift],
+    swapping: List.filled(inside.size, List.filled(@in_farm[shift].size, 0.0)),
+  }
 }
 
 fn Totals.add(edit self, found: Found) {

@@ -14,8 +14,7 @@ fn set_costs(site: Site, shifts: [Shift], sets: [List<Size>]) -> List<F64> {
   plan = Plan.checked(turbines, crews, any_time(crews.size, turbines.size), shift_of)
     else panic("that fits")
   solo = List.filled(shifts.size, List.filled(turbines.size, 0.0))
-  reprice(site, shifts, plan, solo, solo.map(own => Prices.empty(own)))
-    .map(own => own.cost().energy)
+  Pricer.new(site, shifts, solo).price(plan).map(own => own.cost().energy)
 }
 
 test "stopping the front turbine gives its wake back, unless the one behind is stopped too" {
@@ -60,7 +59,7 @@ test "the price of every change matches the plain version" (seed: u32) {
   plan = Plan.checked(turbines, [3, 3], any_time(2, 6), [0, 1, 1, 0, 1, 0]) else panic("that fits")
   site = Site.new(farm)
   solo = solo_costs(site, shifts, turbines)
-  prices = reprice(site, shifts, plan, solo, solo.map(own => Prices.empty(own)))[0]
+  prices = Pricer.new(site, shifts, solo).price(plan)[0]
 
   for leaving in [none, some(Size(0)), some(1), some(2)] {
     for joining in [none, some(Size(1)), some(2), some(4)] {
