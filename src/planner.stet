@@ -1,12 +1,12 @@
 // Chooses a shift for each turbine that's awaiting service.
 import ./assignment { cheapest_assignment, find_shortage }
 import ./exact
-import ./exchange
 import ./farm { Farm }
 import ./plan { CostedPlan, Plan, is_workable }
+import ./prices { Pricer }
+import ./search
 import ./shift { Shift, solo_costs }
 import ./site { Site }
-import ./vicinity
 
 // At least `excess` turbines have to be dropped, and dropping any one of these lowers that number.
 pub data NoRoom { excess: Size, turbines: List<Size> }
@@ -54,5 +54,5 @@ pub fn make_plan(
   proposal = cheapest_assignment(turbines.size, crews, allowed, solo)
   draft = Plan.checked(turbines, crews, allowed, proposal)
     else panic("a full flow gives each job one crew")
-  exchange.improve(draft, site, shifts, solo, vicinity.around(farm, turbines))
+  search.improve(draft, farm, Pricer.new(site, shifts, solo))
 }

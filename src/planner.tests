@@ -5,6 +5,7 @@ import ./samples {
   steady, times_with_room, tolerance,
 }
 import ./wind { Wind }
+import ./vicinity
 
 type Crews = Int where 0 <= it <= 9
 type Roster = List<Crews> where it.size <= 5

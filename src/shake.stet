@@ -1,13 +1,41 @@
 // Changes a plan by more than one move or swap. Along a close row it's cheapest to stop turbines by
 // turns, and a stretch that's out of step can only be mended all at once.
 import random
+import ./exchange { make_exchanges }
 import ./plan { Plan }
+import ./priced_plan { PricedPlan }
+import ./shift { tie_margin }
 import ./site { Site }
+
+// A plan is shaken up this many times, unless that takes more than this much work. Work is counted
+// and not timed, so that the plan is the same on any machine. A unit takes about a nanosecond.
+const shakes = 100
+const shaking_work = 4e8
 
 // With fewer, three or four shifts seldom all trade their jobs.
 const most_trades = 3
 
-pub fn shaken(take plan: Plan, site: Site, edit rng: random.Rng) -> Plan {
+// A plan that no exchange improves may still be far from the cheapest. So this shakes it up, makes
+// exchanges from there, and keeps the result if it's cheaper.
+pub fn shake_up(edit priced: PricedPlan) {
+  claim priced.plan.is_like(old priced.plan)
+
+  if priced.prices.sum(own => own.work()) > shaking_work { return }
+  most_work = priced.work + shaking_work
+  var rng = random.new(0)
+  for _ in 0..shakes {
+    if priced.work > most_work { break }
+    before = copy priced
+    priced.adopt(shaken(priced.plan, priced.pricer.site, edit rng))
+    _ = make_exchanges(edit priced, most_work: most_work)
+    if priced.total() >= before.total() - tie_margin { priced.go_back_to(before) }
+  }
+
+  // The last try may have been cut short.
+  _ = make_exchanges(edit priced)
+}
+
+fn shaken(take plan: Plan, site: Site, edit rng: random.Rng) -> Plan {
   require plan.turbines.size > 0
   claim result.is_like(old plan)
 

@@ -1,7 +1,6 @@
 import random
 import ./plain
 import ./samples { any_time, farm_at, random_farm, random_shifts, some_times, steady, tolerance }
-import ./shift { solo_costs }
 
 const turbines: List<Size> = [5, 0, 3, 2]
 const crews: List<Size> = [2, 1, 2]
@@ -16,7 +15,8 @@ test "by the plain version, no move or swap would make the result cheaper" (seed
   for job, shift in draft { allowed[shift][job] = true }
   first = Plan.checked(turbines, crews, allowed, draft) else panic("that fits")
   site = Site.new(farm)
-  costed = improve(first, site, shifts, solo_costs(site, shifts, turbines))
+  solo = solo_costs(site, shifts, turbines)
+  costed = improve(first, farm, Pricer.new(site, shifts, solo))
   plan = costed.plan
 
   var rivals: List<List<Size>> = [draft]
@@ -42,23 +42,6 @@ test "by the plain version, no move or swap would make the result cheaper" (seed
     if [0, 1, 2, 3].any(job => not allowed[rival[job]][job]) { continue }
     expect cost <= plain.plan_cost(farm, shifts, turbines, rival) + slack
   }
-}
-
-test "of two in line that could each come forward for nothing, only one does" {
-  // On any day, one of a pair costs 8,000 kWh and both cost 18,000.
-  all = List.filled_by(2 * each(1..9), index => Size(index))
-  site = Site.new(farm_at(all.map(index => (800.0 * F64(index % 2), 2000.0 * F64(index / 2)))))
-  shifts = List.filled(3, steady(270.0, 8.0, 16))
-  late = Plan.checked(
-    all,
-    [16, 16, 16],
-    any_time(3, all.size),
-    all.map(index => Size(2 - index % 2)),
-  ) else panic("that fits")
-  solo = solo_costs(site, shifts, all)
-  var search = Search.new(late, Pricer.new(site, shifts, solo))
-  search.bring_forward(tie_margin)
-  for pair in search.plan.shift_of.chunks(2) { expect pair.sorted() == [0, 1] }
 }
 
 test "in a rehearsal, each stop costs what it does in the whole farm" {
