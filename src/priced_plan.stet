@@ -1,9 +1,7 @@
 // The plan that a search has reached, with prices that are always that plan's.
 import ./plan { CostedPlan, Plan }
 import ./prices { Pricer, Prices }
-
-// Weighing one exchange takes this much work.
-const exchange_work = 8.0
+import ./work
 
 pub type PricedPlan {
   pub readonly plan: Plan,
@@ -44,7 +42,7 @@ pub fn PricedPlan.adopt(edit self, take next: Plan) {
   @prices = @pricer.reprice(next, replace(edit @prices, []))
   @plan = next
 
-  @work += exchange_work * F64(@plan.turbines.size) * F64(@plan.turbines.size + @prices.size)
+  @work += work.to_weigh_exchanges(@plan.turbines.size, @prices.size)
   for shift, own in @prices {
     if own.inside != insides[shift] { @work += own.work() }
   }

@@ -7,6 +7,7 @@ import ./plan { Cost, Plan }
 import ./scene { Scene, fold_batches }
 import ./shift { Shift, batches_in }
 import ./site { Site }
+import ./work
 
 // A shift's prices hold for as long as its jobs are those `inside`.
 pub type Prices { pub readonly inside: List<Size>, totals: Totals }
@@ -34,7 +35,7 @@ type Found {
 
 pub fn Prices.cost(self) -> Cost { Cost { jobs: @inside, energy: @totals.cost } }
 
-// Returns roughly how much work it took to find these prices.
+// Returns how much work it took to find these prices, as work.stet counts it.
 pub fn Prices.work(self) -> F64 { @totals.work }
 
 // Returns how much the cost rises if the job at one place inside leaves, and a job from outside
@@ -187,6 +188,6 @@ fn in_one_batch(site: Site, batch: Batch, plan: Plan, inside: [Size], edit scene
     _ = scene.switch(site, place)
   }
 
-  found.work = scene.work(switches: inside.size + 2)
+  found.work = work.to_price(scene, inside.size)
   found
 }

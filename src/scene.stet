@@ -124,14 +124,9 @@ fn Scene.find_reach(edit self) {
   @has_reach = true
 }
 
-// Returns roughly how many nanoseconds it takes a core to load the scene, and to switch each job so
-// many times. One has to have been switched.
-pub fn Scene.work(self, switches: Int) -> F64 {
-  (fan, wakes) = (@links.fan, F64(@links.kept_wakes()))
-  loading = 5000.0 + 100.0 * F64(fan.order.size) + 2.0 * F64(fan.sources.size) + 25.0 * wakes
-  solved = F64(@links.jobs.sum(slot => @reach.count_affected(slot)))
-  loading + F64(switches) * solved * (20.0 + wakes / F64(@links.affected.size))
-}
+// Returns how many turbines each job affects, added up over the jobs. One has to have been
+// switched.
+pub fn Scene.count_affected(self) -> Int { @links.jobs.sum(slot => @reach.count_affected(slot)) }
 
 // A rotor's wakes are added in the same order whatever the jobs are, so that a stop's cost doesn't
 // depend even by rounding on what else might be stopped.

@@ -6,11 +6,10 @@ import ./plan { Plan }
 import ./priced_plan { PricedPlan }
 import ./shift { tie_margin }
 import ./site { Site }
+import ./work
 
-// A plan is shaken up this many times, unless that takes more than this much work. Work is counted
-// and not timed, so that the plan is the same on any machine. A unit takes about a nanosecond.
+// A plan is shaken up this many times, unless the budget of work runs out first.
 const shakes = 100
-const shaking_work = 4e8
 
 // With fewer, three or four shifts seldom all trade their jobs.
 const most_trades = 3
@@ -20,8 +19,8 @@ const most_trades = 3
 pub fn shake_up(edit priced: PricedPlan) {
   claim priced.plan.is_like(old priced.plan)
 
-  if priced.prices.sum(own => own.work()) > shaking_work { return }
-  most_work = priced.work + shaking_work
+  pricing_once = priced.prices.sum(own => own.work())
+  most_work = work.limit_for_shaking(priced.work, pricing_once) else return
   var rng = random.new(0)
   for _ in 0..shakes {
     if priced.work > most_work { break }
