@@ -25,8 +25,9 @@ const next_to_nothing: F32 = 1e-30
 pub type Reach {
   starts: List<u32> = [],
   wakes: List<Wake> = [],
-  strengths: List<F32> = [],  // for each wake, once they've been found
-  bits: List<u32> = [],       // for each slot
+  strengths: List<F32> = [],               // for each wake, once they've been found
+  pub readonly felt_then: List<Row> = [],  // for each slot, when they were found
+  bits: List<u32> = [],                    // for each slot
   chunks: Size = 0,
   sets: List<Chunk> = [],  // for each bit, the set of those that it affects, itself included
 }
@@ -79,7 +80,7 @@ pub inline fn Reach.wakes_from(self, slot: Size) -> [Wake] {
 }
 
 // A wake's strength is its weight over all that its rotor feels, in the lane where that's most.
-pub simd fn Reach.find_strengths(edit self, links: Links, felt: [Row]) {
+pub simd fn Reach.find_strengths(edit self, links: Links, take felt: List<Row>) {
   var by_index = List<F32>()
   for slot in links.affected {
     var scale = zeros
@@ -93,6 +94,7 @@ pub simd fn Reach.find_strengths(edit self, links: Links, felt: [Row]) {
 
   @strengths.grow_to(by_index.size + at_once, 0.0)
   for at, edit strength in @strengths[..by_index.size] { strength = by_index[@wakes[at].index] }
+  @felt_then = felt
 }
 
 // Visits the wakes from a slot that have more than this strength.

@@ -1,16 +1,21 @@
 // The wind through the farm in each lane of a batch, as turbines are stopped and started.
 //
-// A stop only affects a few turbines, so only those are solved again. To price a stop, each passes
-// the change in its wake on to those behind it. That's quick, but its rounding would pile up from
-// one stop to the next, so a stop that's kept has their wakes added up afresh.
+// A stop only affects a few turbines, so only those are solved again. There are three ways to price
+// one, from the slowest to the quickest:
+// - `switch` keeps the stop. It adds up their wakes afresh, so that rounding can't pile up from one
+//   stop to the next.
+// - `try_switch` leaves the scene as it was. Each of them just passes the change in its wake on to
+//   those behind it, which rounds a little.
+// - `estimate_switch` does the same, but doesn't pass on the changes that are faint.
 import masks
 import ./batch { Batch }
 import ./curve { Curve }
 import ./fan { Fan }
-import ./flow { faint, operate, slowed }
+import ./flow { operate, slowed }
 import ./links { Links }
-import ./reach { Reach, Wake }
-import ./row { Row, higher, highest, lanes, minus, plus, plus_product, zeros }
+import ./passing { AllChanges, Passing, StrongChanges }
+import ./reach { Reach }
+import ./row { Row, highest, lanes, minus, plus, plus_product, zeros }
 import ./site { Site }
 import ./workers
 
@@ -41,11 +46,13 @@ type Trial {
   cast: Row = zeros,
 }
 
-// If a change leaves less than this share of a sum, the sum's rounding could matter.
+// If a change leaves less than this share of a sum, the sum's error could matter, and so what's
+// left is added up afresh.
 const least_left: F32 = 0.015625
 
-// It's quicker to pass a change on through this many wakes than to pick out the strong ones.
-const few_wakes = 64
+// How much of the reach has been worked out since the scene was loaded. Each part is left until a
+// switch needs it.
+type Known = nothing | wakes | wakes_and_strengths
 
 // A job is a turbine that may be stopped, and is known by its place in the list that was given. The
 // other lists are by slot, and may be longer than the batch needs.
@@ -57,8 +64,7 @@ pub type Scene {
   trials: List<Trial> = [],
   is_stopped: List<Bool> = [],
   reach: Reach = Reach.new(),
-  has_reach: Bool = false,
-  felt_then: List<Row> = [],  // when the wakes' strengths were found, if they have been
+  known: Known = :nothing,
 }
   // A stopped turbine makes neither power nor wake.
   claim every slot, is_off in @is_stopped {
@@ -76,8 +82,7 @@ pub fn Scene.load(edit self, site: Site, batch: Batch, take fan: Fan, turbines: 
   (@free, @fastest) = (batch.speeds, highest(batch.speeds))
   @nodes.grow_to(site.rotors.size, Node {})
   @is_stopped = List.filled(@nodes.size, false)
-  @has_reach = false
-  @felt_then.clear()
+  @known = :nothing
   @solve(site, batch)
 }
 
@@ -98,7 +103,7 @@ pub simd fn Scene.try_switch(edit self, site: Site, job: Size) -> Row {
   claim identical(@links, old @links)
 
   @find_reach()
-  @follow(site.curves, job, skips_faint: false)
+  @follow(site.curves, job, AllChanges {})
 }
 
 // Returns nearly the same, without passing on the faint changes. In a cluster that's far quicker.
@@ -108,20 +113,22 @@ pub simd fn Scene.estimate_switch(edit self, site: Site, job: Size) -> Row {
   claim identical(@nodes, old @nodes) and @is_stopped == old @is_stopped
   claim identical(@links, old @links)
 
-  @find_reach()
-  if @felt_then.is_empty() {
-    @felt_then = @nodes.map(node => node.felt)
-    @reach.find_strengths(@links, @felt_then)
-  }
-
-  @follow(site.curves, job, skips_faint: true)
+  @find_strengths()
+  @follow(site.curves, job, StrongChanges {})
 }
 
 fn Scene.find_reach(edit self) {
-  if @has_reach { return }
+  if @known is not :nothing { return }
   @reach.find(@links)
   @trials.grow_to(@nodes.size, Trial {})
-  @has_reach = true
+  @known = :wakes
+}
+
+fn Scene.find_strengths(edit self) {
+  if @known is :wakes_and_strengths { return }
+  @find_reach()
+  @reach.find_strengths(@links, @nodes.map(node => node.felt))
+  @known = :wakes_and_strengths
 }
 
 // Returns how many turbines each job affects, added up over the jobs. One has to have been
@@ -172,7 +179,8 @@ spec fn Scene.is_off_after(self, job: Int, slot: Int) -> Bool {
   if @links.jobs.get(job) is some(own) and own == slot { not was_off } else { was_off }
 }
 
-inline fn Scene.follow(edit self, curves: [Curve], job: Size, skips_faint: Bool) -> Row {
+// Follows a switch downwind without making it, and returns the kW that it would lose.
+inline fn Scene.follow(edit self, curves: [Curve], job: Size, passing: any Passing) -> Row {
   // The job's turbine is run, and each that's run is stopped or not just as after the switch.
   claim any Conditions.run(_, slot, _, _) returned _ { slot == @links.jobs[job] }
   claim before Conditions.run(_, slot, _, is_off) { is_off == (old self).is_off_after(job, slot) }
@@ -183,7 +191,7 @@ inline fn Scene.follow(edit self, curves: [Curve], job: Size, skips_faint: Bool)
   conditions = Conditions { curves, models, free: @free, fastest: @fastest }
   nodes = @nodes[..models.size]
   edit trials = @trials[..models.size]
-  (is_stopped, felt_then) = (@is_stopped[..models.size], @felt_then[..])
+  is_stopped = @is_stopped[..models.size]
 
   var lost = zeros
   reach.each_affected(links, start, slot => {
@@ -191,8 +199,7 @@ inline fn Scene.follow(edit self, curves: [Curve], job: Size, skips_faint: Bool)
     (before, change) = (nodes[slot].felt, replace(edit trials[slot].change, zeros))
     for k in 0..lanes { felt[k] = before[k] + change[k] }
 
-    // A change that was faint may not be so beside the little that's left.
-    most = if skips_faint { higher(before, felt_then[slot]) } else { before }
+    most = passing.most_felt(reach, slot, before)
     if masks.bitmask_x16(k => felt[k] < least_left * most[k]) != 0 {
       felt = zeros
       (sources, own_weights) = links.to(slot)
@@ -210,23 +217,13 @@ inline fn Scene.follow(edit self, curves: [Curve], job: Size, skips_faint: Bool)
     }
 
     trials[slot].cast = tried.cast
-    if not skips_faint or reach.wakes_from(slot).size <= few_wakes {
-      for wake in reach.wakes_from(slot) { pass_on(more, wake, weights, edit trials) }
-      return
-    }
-
-    size = highest(higher(more, minus(zeros, more)))
-    if size > 0.0 {
-      reach.each_stronger(slot, faint / size, wake => pass_on(more, wake, weights, edit trials))
-    }
+    passing.each_wake(reach, slot, more, wake => {
+      edit trial = trials[wake.target]
+      trial.change = plus_product(trial.change, weights[wake.index], more)
+    })
   })
 
   lost
-}
-
-inline fn pass_on(more: Row, wake: Wake, weights: [Row], edit trials: [Trial]) {
-  edit trial = trials[wake.target]
-  trial.change = plus_product(trial.change, weights[wake.index], more)
 }
 
 // Does some work on each batch, on all cores, and adds up the results in order.

@@ -1,6 +1,7 @@
 import random
 import ./batch { Spell, batches_of }
 import ./farm { Farm, Turbine }
+import ./passing { few_wakes }
 import ./plain
 import ./samples {
   fading_line, farm_at, random_cluster, random_farm, random_model, small_model, unrounded_farm,
