@@ -1,11 +1,6 @@
 import random
 import sim
-
-const curves_header = "model,speed_mps,power_kw,thrust_coefficient\n"
-const turbines_header = "name,x_m,y_m,hub_height_m,diameter_m,model\n"
-const rose_header = "direction_deg,speed_mps,frequency\n"
-const jobs_header = "turbine,max_wind_mps,earliest,latest\n"
-const forecast_header = "shift,crews,hours,direction_deg,speed_mps\n"
+import ./sample_files { curves_header, forecast_header, jobs_header, rose_header, turbines_header }
 
 fn farm_from(text: Str) -> Farm {
   curves = read_curves(curves_header + "a,4,200,0.8\nb,3,0,1.1\na,25,2000,0.1\nb,30,5000,0.1\n")

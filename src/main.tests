@@ -3,24 +3,16 @@
 import random
 import server/scenarios { CommandResult, run_command, write_file }
 import ./plain
+import ./sample_files {
+  curves_header, example_curves, forecast_header, jobs_header, rose_header, turbines_header,
+}
 import ./samples { all_plans, random_farm, random_winds, tolerance, with_random_models }
 
-const turbines_header = "name,x_m,y_m,hub_height_m,diameter_m,model\n"
 const turbines = turbines_header + "West,0,0,70,80,a\nEast,800,0,70,80,a"
-const curves_header = "model,speed_mps,power_kw,thrust_coefficient\n"
 const curves = curves_header + "a,4,200,0.75\na,13,2000,0.75"
 const storm_curves = curves_header + "a,3,0,0.75\na,13,2000,0.75\na,25,2000,0.1"
-const rose_header = "direction_deg,speed_mps,frequency\n"
 const rose = rose_header + "270,8,30\n90,8,10\n0,8,60"
-const forecast_header = "shift,crews,hours,direction_deg,speed_mps\n"
-const jobs_header = "turbine,max_wind_mps,earliest,latest\n"
-const forecast = """
-  shift,crews,hours,direction_deg,speed_mps
-  sun,0,10,0,2
-  mon,2,10,0,8
-  tue,1,4,270,8
-  tue,1,6,90,8
-  """
+const forecast = forecast_header + "sun,0,10,0,2\nmon,2,10,0,8\ntue,1,4,270,8\ntue,1,6,90,8"
 
 fn with_files(scene: fn()) {
   scenarios.run(
@@ -77,7 +69,7 @@ test "a wind that's spread all round costs both turbines the same" with scenario
 
 test "a year of calm has no percentage lost" with scenarios {
   with_files(() => {
-    write_file("calm", "direction_deg,speed_mps,frequency\n0,0,1")
+    write_file("calm", rose_header + "0,0,1")
     expect wakes("losses calm").stdout.ends_with("whole farm        0.0      0.0       0.0     -\n")
   })
 }
@@ -94,7 +86,7 @@ test "shading lists the costliest pairs first" with scenarios {
 test "a wake that shelters a turbine from a storm is a negative loss" with scenarios {
   with_files(() => {
     write_file("curves", curves + "\na,23,1000,0.75")
-    write_file("storm", "direction_deg,speed_mps,frequency\n270,16,1")
+    write_file("storm", rose_header + "270,16,1")
     expect wakes("shading storm").stdout.ends_with("West     East    -1,752.0\n")
   })
 }
@@ -427,10 +419,7 @@ test "plan lists every shift, and stops each named turbine once" with scenarios 
 test "of two days with the same forecast, plan uses the first" with scenarios {
   with_files(() => {
     write_file("turbines", turbines + "\nFar,3000,3000,70,80,a")
-    write_file(
-      "same",
-      "shift,crews,hours,direction_deg,speed_mps\nmon,3,7.2,0,7.3\ntue,3,7.2,0,7.3",
-    )
+    write_file("same", forecast_header + "mon,3,7.2,0,7.3\ntue,3,7.2,0,7.3")
     expect wakes("plan same West East Far") == printed([
       "shift        crews  cost kWh  stop",
       "mon         3 of 3    18,576  West, East, Far",
@@ -442,7 +431,7 @@ test "of two days with the same forecast, plan uses the first" with scenarios {
 
 // Plans the service of T1 to T`count`. T1 shades T2 in a west wind, and T2 shades T14.
 fn plan_for(count: Size, shifts: Str) -> CommandResult {
-  var farm = "name,x_m,y_m,hub_height_m,diameter_m,model\nT1,0,0,70,80,a\nT2,500,60,70,80,a\n"
+  var farm = turbines_header + "T1,0,0,70,80,a\nT2,500,60,70,80,a\n"
   for number in 3..=13 {
     farm.add("T{number},{1000 * number},{1000 * number},70,80,a\n")
   }
@@ -486,10 +475,7 @@ test "the rounding of 12 large turbines' costs doesn't add up to a saving" with 
 test "of two days whose winds mirror each other along a row, rank takes the first" with scenarios {
   with_files(() => {
     (first, second) = each((262, 278), (278, 262))
-    write_file(
-      "mirror",
-      "shift,crews,hours,direction_deg,speed_mps\nmon,1,8,{first},8\ntue,1,8,{second},8",
-    )
+    write_file("mirror", forecast_header + "mon,1,8,{first},8\ntue,1,8,{second},8")
 
     output = wakes("rank mirror West East --spread 15").stdout
     expect output.lines()[1..].map(row => cells_of(row)[1]) == ["mon", "mon"]
@@ -777,7 +763,7 @@ test "--down prints just what a turbines file without those rows does" (seed: u3
 
 test "with too few crews there's no plan, and the exit code is 1" with scenarios {
   with_files(() => {
-    write_file("short", "shift,crews,hours,direction_deg,speed_mps\nmon,1,8,0,8")
+    write_file("short", forecast_header + "mon,1,8,0,8")
     expect wakes("plan short West East") == CommandResult {
       exit_code: 1,
       stderr: "wakes: 2 turbines await service, but the crews can only do 1\n",
@@ -787,7 +773,7 @@ test "with too few crews there's no plan, and the exit code is 1" with scenarios
 
 test "a missing file, a wrong file and a bad option all exit with 2" with scenarios {
   with_files(() => {
-    write_file("bad", "direction_deg,speed_mps,frequency\n400,8,1")
+    write_file("bad", rose_header + "400,8,1")
     expect wakes("losses bad") == refused("bad: direction_deg: must be from 0 to 360, on line 2")
     expect wakes("losses missing") == refused("missing: no such file or folder")
     expect wakes("losses rose --expansion 2").exit_code == 2
@@ -870,22 +856,6 @@ test "quoted cells on one line are read" with scenarios {
     ])
   })
 }
-
-const example_curves = curves_header + """
-  2MW,4,65,0.82
-  2MW,5,155,0.81
-  2MW,6,280,0.8
-  2MW,7,460,0.8
-  2MW,8,700,0.8
-  2MW,9,1000,0.8
-  2MW,10,1340,0.79
-  2MW,11,1660,0.74
-  2MW,12,1870,0.7
-  2MW,13,1960,0.41
-  2MW,15,2000,0.25
-  2MW,20,2000,0.1
-  2MW,25,2000,0.05
-  """
 
 fn plan_row_of_13(spacing: Int, shifts: Str, options: Str) -> CommandResult {
   rows = List.filled_by(13, at => "T{at + 1},{spacing * (at + 1)},0,70,80,2MW")

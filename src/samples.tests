@@ -2,6 +2,8 @@
 import random
 import ./curve { Curve, Point }
 import ./farm { Farm, Turbine }
+import ./input { read_curves }
+import ./sample_files { example_curves }
 import ./shift { Shift }
 import ./wind { Wind, spread }
 
@@ -281,19 +283,6 @@ pub fn tolerance(winds: [Wind]) -> F64 { 0.02 * winds.sum(wind => wind.hours) }
 
 // The turbine of example/curves.csv.
 pub fn example_model() -> Curve {
-  curve_of([
-    (4.0, 65.0, 0.82),
-    (5.0, 155.0, 0.81),
-    (6.0, 280.0, 0.8),
-    (7.0, 460.0, 0.8),
-    (8.0, 700.0, 0.8),
-    (9.0, 1000.0, 0.8),
-    (10.0, 1340.0, 0.79),
-    (11.0, 1660.0, 0.74),
-    (12.0, 1870.0, 0.7),
-    (13.0, 1960.0, 0.41),
-    (15.0, 2000.0, 0.25),
-    (20.0, 2000.0, 0.1),
-    (25.0, 2000.0, 0.05),
-  ])
+  curves = read_curves(example_curves) catch _ { panic("the example is valid") }
+  curves.values()[0]
 }
