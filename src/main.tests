@@ -8,19 +8,49 @@ import ./sample_files {
 }
 import ./samples { all_plans, random_farm, random_winds, tolerance, with_random_models }
 
-const turbines = turbines_header + "West,0,0,70,80,a\nEast,800,0,70,80,a"
-const curves = curves_header + "a,4,200,0.75\na,13,2000,0.75"
-const storm_curves = curves_header + "a,3,0,0.75\na,13,2000,0.75\na,25,2000,0.1"
-const rose = rose_header + "270,8,30\n90,8,10\n0,8,60"
-const forecast = forecast_header + "sun,0,10,0,2\nmon,2,10,0,8\ntue,1,4,270,8\ntue,1,6,90,8"
+const west_and_east: List<Text> = [turbine_at("West", 0, 0), turbine_at("East", 800, 0)]
 
+// Tables for model a. With either, a turbine makes 200 kW for each m/s above 3, up to 2,000 kW.
+const up_to_rated = "a,4,200,0.75\na,13,2000,0.75"
+const up_to_storm = "a,3,0,0.75\na,13,2000,0.75\na,25,2000,0.1"
+
+// Returns a row of the turbines file.
+fn turbine_at(name: Str, x: Int, y: Int, model: Str = "a") -> Text {
+  "{name},{x},{y},70,80,{model}"
+}
+
+// Returns the rows of T1 to T`count`, each so far east and north of the one before.
+fn in_line(count: Size, east: Int, north: Int, model: Str = "a") -> List<Text> {
+  List.filled_by(count, at => turbine_at("T{at + 1}", east * at, north * at, model))
+}
+
+// Returns T1 to T`count`, for a command line.
+fn first_names(count: Size) -> Text { List.filled_by(count, at => "T{at + 1}").join(" ") }
+
+fn write_turbines(rows: [Text]) { write_file("turbines", turbines_header + rows.join("\n")) }
+fn write_curves(rows: Str) { write_file("curves", curves_header + rows) }
+fn write_rose(rows: Str) { write_file("rose", rose_header + rows) }
+fn write_forecast(rows: Str) { write_file("forecast", forecast_header + rows) }
+fn write_jobs(rows: Str) { write_file("jobs", jobs_header + rows) }
+
+// Starts a scene with West and East, a rose and a forecast.
 fn with_files(scene: fn()) {
-  scenarios.run(
-    main,
-    autostart: false,
-    files: [("turbines", turbines), ("curves", curves), ("rose", rose), ("forecast", forecast)],
-    scene,
-  )
+  scenarios.run(main, autostart: false, () => {
+    write_turbines(west_and_east)
+    write_curves(up_to_rated)
+    write_rose("270,8,30\n90,8,10\n0,8,60")
+    write_forecast("sun,0,10,0,2\nmon,2,10,0,8\ntue,1,4,270,8\ntue,1,6,90,8")
+    scene()
+  })
+}
+
+// Starts one with A, B and so on, which stand 800 m apart from west to east and run up to 25 m/s.
+fn with_row(count: Size, scene: fn()) {
+  with_files(() => {
+    write_turbines(List.filled_by(count, at => turbine_at("ABCDEF"[at..at + 1], 800 * at, 0)))
+    write_curves(up_to_storm)
+    scene()
+  })
 }
 
 fn wakes(arguments: Str) -> CommandResult { run_command("{arguments} -t turbines -c curves") }
@@ -69,8 +99,8 @@ test "a wind that's spread all round costs both turbines the same" with scenario
 
 test "a year of calm has no percentage lost" with scenarios {
   with_files(() => {
-    write_file("calm", rose_header + "0,0,1")
-    expect wakes("losses calm").stdout.ends_with("whole farm        0.0      0.0       0.0     -\n")
+    write_rose("0,0,1")
+    expect wakes("losses rose").stdout.ends_with("whole farm        0.0      0.0       0.0     -\n")
   })
 }
 
@@ -85,15 +115,15 @@ test "shading lists the costliest pairs first" with scenarios {
 
 test "a wake that shelters a turbine from a storm is a negative loss" with scenarios {
   with_files(() => {
-    write_file("curves", curves + "\na,23,1000,0.75")
-    write_file("storm", rose_header + "270,16,1")
-    expect wakes("shading storm").stdout.ends_with("West     East    -1,752.0\n")
+    write_curves(up_to_rated + "\na,23,1000,0.75")
+    write_rose("270,16,1")
+    expect wakes("shading rose").stdout.ends_with("West     East    -1,752.0\n")
   })
 }
 
 test "losses warns of a coarse rose, counting a frequency of 0, and 360 as 0" with scenarios {
   with_files(() => {
-    write_file("rose", rose_header + "0,8,1\n90,8,1\n180,8,0\n270,8,2\n360,8,1")
+    write_rose("0,8,1\n90,8,1\n180,8,0\n270,8,2\n360,8,1")
     expect wakes("losses rose") == warned(4, [
       "turbine     gross MWh   net MWh  lost MWh   lost",
       "West          8,760.0   8,409.6     350.4  4.00%",
@@ -106,13 +136,13 @@ test "losses warns of a coarse rose, counting a frequency of 0, and 360 as 0" wi
 test "shading warns of a rose with 36 directions" with scenarios {
   with_files(() => {
     rows = List.filled_by(36, at => "{10 * at},8,{if at < 18 { 1 } else { 3 }}")
-    write_file("rose", rose_header + rows.join("\n"))
+    write_rose(rows.join("\n"))
     lines = ["turbine  shades  lost MWh", "West     East        73.0", "East     West        24.3"]
     expect wakes("shading rose") == warned(36, lines)
   })
 }
 
-// A rose with this many directions, each in several rows and in no order.
+// The rows of a rose with this many directions, each in several rows and in no order.
 fn random_rose(edit rng: random.Rng, directions: Size) -> Text {
   step = [0.01, 1.0, 360.0 / F64(directions)][rng.below(3)]
   var rows: List<Text> = ["0,8,1"]
@@ -129,7 +159,7 @@ fn random_rose(edit rng: random.Rng, directions: Size) -> Text {
   }
 
   rng.shuffle(edit rows)
-  rose_header + rows.join("\n")
+  rows.join("\n")
 }
 
 test "just a rose of 2 to 36 directions with no spread warns, and that changes nothing else" (
@@ -137,9 +167,9 @@ test "just a rose of 2 to 36 directions with no spread warns, and that changes n
 ) with scenarios {
   var rng = random.new(seed)
   (command, directions) = (["losses", "shading"][rng.below(2)], each(1, 2, 12, 36, 37, 72))
-  text = random_rose(edit rng, directions)
+  rows = random_rose(edit rng, directions)
   with_files(() => {
-    write_file("rose", text)
+    write_rose(rows)
     quiet = wakes("{command} rose --spread 0")
     expect quiet == CommandResult { stdout: quiet.stdout }
     expect wakes("{command} rose --spread 3").stderr == ""
@@ -155,7 +185,7 @@ test "refused input gets only its error, though the rose is coarse" with scenari
     write_file("still", rose_header + "0,8,0\n90,8,0")
     expect wakes("{command} still") == refused("still: the frequencies are all 0")
 
-    write_file("turbines", turbines + "\nFar,3000,3000,70,80,b")
+    write_turbines(west_and_east + [turbine_at("Far", 3000, 3000, "b")])
     expect wakes("{command} rose") == refused("turbines: there's no curve for model b, on line 4")
   })
 }
@@ -176,8 +206,8 @@ test "rank lists each named turbine once, with its cheapest shift" with scenario
 test "rank passes over a shift with any row above --max-wind, however brief" with scenarios {
   with_files(() => {
     // The wake leaves East only 7.1 m/s of the gust, but it's the forecast's speed that counts.
-    write_file("gust", forecast_header + "mon,1,8,0,4\nmon,1,0.001,270,8.1\ntue,1,8,0,8")
-    rank = "rank gust East --spread {each(0, 5)} --max-wind"
+    write_forecast("mon,1,8,0,4\nmon,1,0.001,270,8.1\ntue,1,8,0,8")
+    rank = "rank forecast East --spread {each(0, 5)} --max-wind"
     heading = "turbine  best shift  cost kWh"
     expect wakes("{rank} 8.1") == printed([heading, "East     mon            1,601"])
     expect wakes("{rank} 8") == printed([heading, "East     tue            8,000"])
@@ -202,124 +232,97 @@ test "--max-wind is from 0 to 1,000, and limits aren't for losses or shading" wi
   })
 }
 
-// Runs a command on A to F, which stand 800 m apart from west to east.
-fn with_jobs(command: Str, count: Size, shifts: Str, jobs: Str) -> CommandResult {
-  rows = List.filled_by(count, at => "{["A", "B", "C", "D", "E", "F"][at]},{800 * at},0,70,80,a")
-  write_file("turbines", turbines_header + rows.join("\n"))
-  write_file("curves", storm_curves)
-  write_file("forecast", forecast_header + shifts)
-  write_file("jobs", jobs_header + jobs)
-  wakes(command)
-}
-
 test "rank takes jobs and names, and lists last those that have no open shift" with scenarios {
-  with_files(() => {
-    expect with_jobs(
-      "rank forecast D --jobs jobs",
-      5,
-      "Mon,1,8,270,8\nTue,0,8,270,2\nWed,1,8,270,27\nThu,1,8,0,6",
-      "E,5,,\nB,12,,Wed\nA,,Tue,Tue\nC,12,,",
-    )
-      == printed([
-        "turbine  best shift  cost kWh",
-        "D        Wed                0",
-        "C        Thu            4,800",
-        "B        Mon            5,169",
-        "A        -                  -",
-        "E        -                  -",
-      ])
+  with_row(5, () => {
+    write_forecast("Mon,1,8,270,8\nTue,0,8,270,2\nWed,1,8,270,27\nThu,1,8,0,6")
+    write_jobs("E,5,,\nB,12,,Wed\nA,,Tue,Tue\nC,12,,")
+    expect wakes("rank forecast D --jobs jobs") == printed([
+      "turbine  best shift  cost kWh",
+      "D        Wed                0",
+      "C        Thu            4,800",
+      "B        Mon            5,169",
+      "A        -                  -",
+      "E        -                  -",
+    ])
   })
 }
 
 test "a mistake in the jobs is refused with its file and line" with scenarios {
-  with_files(() => {
+  with_row(2, () => {
     command = "{each("rank", "plan")} forecast --jobs jobs"
-    expect with_jobs(command, 2, "Mon,1,8,0,8\nTue,1,8,0,8", "A,12,,Tue\nB,12,,Fri")
-      == refused("jobs: there's no shift named Fri, on line 3")
+    write_forecast("Mon,1,8,0,8\nTue,1,8,0,8")
+    write_jobs("A,12,,Tue\nB,12,,Fri")
+    expect wakes(command) == refused("jobs: there's no shift named Fri, on line 3")
   })
 }
 
 test "plan keeps out of a storm, though a stop there costs nothing" with scenarios {
-  with_files(() => {
-    expect with_jobs(
-      "plan forecast A B --max-wind 12",
-      3,
-      "Mon,1,8,270,6\nTue,2,8,270,27\nWed,1,8,0,7",
-      "",
-    )
-      == printed([
-        "shift        crews  cost kWh  stop",
-        "Mon         1 of 1     2,820  B",
-        "Tue         0 of 2         0  -",
-        "Wed         1 of 1     6,400  A",
-        "whole plan             9,220",
-      ])
+  with_row(3, () => {
+    write_forecast("Mon,1,8,270,6\nTue,2,8,270,27\nWed,1,8,0,7")
+    expect wakes("plan forecast A B --max-wind 12") == printed([
+      "shift        crews  cost kWh  stop",
+      "Mon         1 of 1     2,820  B",
+      "Tue         0 of 2         0  -",
+      "Wed         1 of 1     6,400  A",
+      "whole plan             9,220",
+    ])
   })
 }
 
 test "plan keeps each job's wind limit and dates" with scenarios {
-  with_files(() => {
-    expect with_jobs(
-      "plan forecast --jobs jobs",
-      4,
-      "Mon,2,7,270,4\nMon,2,1,270,12.5\nTue,2,4,270,8\nTue,2,4,270,12\nWed,1,8,0,5\nThu,2,10,90,8",
-      "A,12,,Tue\nB,,,\nC,8,Thu,\nD,10,Tue,Thu",
+  with_row(4, () => {
+    write_forecast(
+      "Mon,2,7,270,4\nMon,2,1,270,12.5\nTue,2,4,270,8\nTue,2,4,270,12\nWed,1,8,0,5\nThu,2,10,90,8"
     )
-      == printed([
-        "shift        crews  cost kWh  stop",
-        "Mon         1 of 2     1,537  B",
-        "Tue         1 of 2     8,955  A",
-        "Wed         1 of 1     3,200  D",
-        "Thu         1 of 2     6,517  C",
-        "whole plan            20,208",
-      ])
+    write_jobs("A,12,,Tue\nB,,,\nC,8,Thu,\nD,10,Tue,Thu")
+    expect wakes("plan forecast --jobs jobs") == printed([
+      "shift        crews  cost kWh  stop",
+      "Mon         1 of 2     1,537  B",
+      "Tue         1 of 2     8,955  A",
+      "Wed         1 of 1     3,200  D",
+      "Thu         1 of 2     6,517  C",
+      "whole plan            20,208",
+    ])
   })
 }
 
 test "a turbine that's requested several times keeps all its limits" with scenarios {
-  with_files(() => {
-    expect with_jobs(
-      "plan forecast A C --jobs jobs --max-wind 15",
-      3,
-      "Mon,2,8,0,4\nTue,2,8,0,27\nWed,2,8,0,9\nThu,2,8,0,7\nFri,2,8,0,5",
-      "A,30,Tue,\nB,,Tue,\nA,,,Thu",
-    )
-      == printed([
-        "shift        crews  cost kWh  stop",
-        "Mon         1 of 2     1,600  C",
-        "Tue         0 of 2         0  -",
-        "Wed         0 of 2         0  -",
-        "Thu         1 of 2     6,400  A",
-        "Fri         1 of 2     3,200  B",
-        "whole plan            11,200",
-      ])
+  with_row(3, () => {
+    write_forecast("Mon,2,8,0,4\nTue,2,8,0,27\nWed,2,8,0,9\nThu,2,8,0,7\nFri,2,8,0,5")
+    write_jobs("A,30,Tue,\nB,,Tue,\nA,,,Thu")
+    expect wakes("plan forecast A C --jobs jobs --max-wind 15") == printed([
+      "shift        crews  cost kWh  stop",
+      "Mon         1 of 2     1,600  C",
+      "Tue         0 of 2         0  -",
+      "Wed         0 of 2         0  -",
+      "Thu         1 of 2     6,400  A",
+      "Fri         1 of 2     3,200  B",
+      "whole plan            11,200",
+    ])
   })
 }
 
 test "a tie goes to the earliest shift that's open" with scenarios {
-  with_files(() => {
-    expect with_jobs(
-      "plan forecast --jobs jobs",
-      2,
-      "Mon,2,8,0,8\nTue,2,4,0,3\nTue,2,4,0,13\nWed,2,8,0,8\nThu,2,8,0,8",
-      "A,12,Tue,\nB,,Tue,",
-    )
-      == printed([
-        "shift        crews  cost kWh  stop",
-        "Mon         0 of 2         0  -",
-        "Tue         1 of 2     8,000  B",
-        "Wed         1 of 2     8,000  A",
-        "Thu         0 of 2         0  -",
-        "whole plan            16,000",
-      ])
+  with_row(2, () => {
+    write_forecast("Mon,2,8,0,8\nTue,2,4,0,3\nTue,2,4,0,13\nWed,2,8,0,8\nThu,2,8,0,8")
+    write_jobs("A,12,Tue,\nB,,Tue,")
+    expect wakes("plan forecast --jobs jobs") == printed([
+      "shift        crews  cost kWh  stop",
+      "Mon         0 of 2         0  -",
+      "Tue         1 of 2     8,000  B",
+      "Wed         1 of 2     8,000  A",
+      "Thu         0 of 2         0  -",
+      "whole plan            16,000",
+    ])
   })
 }
 
 test "of two that tie for a cheap shift, the one that can't come sooner gets it" with scenarios {
-  with_files(() => {
+  with_row(2, () => {
     (early, late) = each(("A", "B"), ("B", "A"))
-    shifts = "Mon,1,8,0,8\nTue,1,8,0,8\nWed,1,8,0,5"
-    expect with_jobs("plan forecast {early} --jobs jobs", 2, shifts, "{late},,Tue,") == printed([
+    write_forecast("Mon,1,8,0,8\nTue,1,8,0,8\nWed,1,8,0,5")
+    write_jobs("{late},,Tue,")
+    expect wakes("plan forecast {early} --jobs jobs") == printed([
       "shift        crews  cost kWh  stop",
       "Mon         1 of 1     8,000  {early}",
       "Tue         0 of 1         0  -",
@@ -330,9 +333,9 @@ test "of two that tie for a cheap shift, the one that can't come sooner gets it"
 }
 
 test "without limits too, a tie leaves as few as it can to each later shift" with scenarios {
-  with_files(() => {
-    shifts = "Mon,2,12,90,8\nTue,2,12,270,8\nWed,1,12,90,5"
-    expect with_jobs("plan forecast A B C D", 4, shifts, "") == printed([
+  with_row(4, () => {
+    write_forecast("Mon,2,12,90,8\nTue,2,12,270,8\nWed,1,12,90,5")
+    expect wakes("plan forecast A B C D") == printed([
       "shift        crews  cost kWh  stop",
       "Mon         2 of 2    17,346  A, C",
       "Tue         1 of 2     7,820  B",
@@ -344,18 +347,12 @@ test "without limits too, a tie leaves as few as it can to each later shift" wit
 
 test "a plan for 13 leaves the cheap shift to those that can have no other" with scenarios {
   with_files(() => {
-    rows = List.filled_by(13, at => "T{at + 1},{1000 * (at + 1)},{1000 * (at + 1)},70,80,a")
-    write_file("turbines", turbines_header + rows.join("\n"))
-    write_file("curves", storm_curves)
-    write_file(
-      "forecast",
-      forecast_header + "Mon,5,8,0,9\nTue,4,8,0,5\nWed,13,8,0,27\nThu,13,8,0,11\nFri,13,8,0,10",
-    )
-    write_file(
-      "jobs",
-      jobs_header
-        + "T1,,,\nT2,12,,\nT3,12,,Thu\nT4,,Thu,\nT5,,,Tue\nT6,,,Tue\nT7,,,Tue\nT8,,,Tue\n"
-        + "T9,,,Tue\nT10,6,,\nT11,6,,\nT12,6,,\nT13,6,,",
+    write_turbines(in_line(13, 1000, 1000))
+    write_curves(up_to_storm)
+    write_forecast("Mon,5,8,0,9\nTue,4,8,0,5\nWed,13,8,0,27\nThu,13,8,0,11\nFri,13,8,0,10")
+    write_jobs(
+      "T1,,,\nT2,12,,\nT3,12,,Thu\nT4,,Thu,\nT5,,,Tue\nT6,,,Tue\nT7,,,Tue\nT8,,,Tue\n"
+        + "T9,,,Tue\nT10,6,,\nT11,6,,\nT12,6,,\nT13,6,,"
     )
 
     expect wakes("plan forecast --jobs jobs") == printed([
@@ -376,36 +373,33 @@ fn no_room(excess: Int, names: Str) -> CommandResult {
 }
 
 test "when the limits leave no room, plan says what could be dropped" with scenarios {
-  with_files(() => {
-    expect with_jobs(
-      "plan forecast --jobs jobs",
-      5,
-      "Mon,1,8,270,6\nTue,1,8,270,7\nWed,1,8,270,11\nThu,4,8,270,14",
-      "D,8,,\nA,,,Mon\nB,12,,Tue\nC,12,,\nE,,,",
-    ) == no_room(1, "A, B, D")
+  with_row(5, () => {
+    write_forecast("Mon,1,8,270,6\nTue,1,8,270,7\nWed,1,8,270,11\nThu,4,8,270,14")
+    write_jobs("D,8,,\nA,,,Mon\nB,12,,Tue\nC,12,,\nE,,,")
+    expect wakes("plan forecast --jobs jobs") == no_room(1, "A, B, D")
   })
 }
 
 test "with either option that's the message, even if the crews alone are too few" with scenarios {
   with_files(() => {
-    write_file("short", forecast_header + "mon,1,8,0,8")
-    write_file("jobs", jobs_header + "East,,,")
+    write_forecast("mon,1,8,0,8")
+    write_jobs("East,,,")
     limit = each("--max-wind 1000", "--jobs jobs")
-    expect wakes("plan short East West {limit}") == no_room(1, "West, East")
-    expect wakes("plan short East West --max-wind 0") == no_room(2, "West, East")
+    expect wakes("plan forecast East West {limit}") == no_room(1, "West, East")
+    expect wakes("plan forecast East West --max-wind 0") == no_room(2, "West, East")
   })
 }
 
 test "rows that together leave a turbine no shift aren't bad input" with scenarios {
   with_files(() => {
-    write_file("jobs", jobs_header + "East,,tue,\nEast,,,mon")
+    write_jobs("East,,tue,\nEast,,,mon")
     expect wakes("plan forecast West --jobs jobs") == no_room(1, "East")
   })
 }
 
 test "plan lists every shift, and stops each named turbine once" with scenarios {
   with_files(() => {
-    write_file("turbines", turbines + "\nFar,3000,3000,70,80,a")
+    write_turbines(west_and_east + [turbine_at("Far", 3000, 3000)])
     expect wakes("plan forecast Far West Far") == printed([
       "shift        crews  cost kWh  stop",
       "sun         0 of 0         0  -",
@@ -418,9 +412,9 @@ test "plan lists every shift, and stops each named turbine once" with scenarios 
 
 test "of two days with the same forecast, plan uses the first" with scenarios {
   with_files(() => {
-    write_file("turbines", turbines + "\nFar,3000,3000,70,80,a")
-    write_file("same", forecast_header + "mon,3,7.2,0,7.3\ntue,3,7.2,0,7.3")
-    expect wakes("plan same West East Far") == printed([
+    write_turbines(west_and_east + [turbine_at("Far", 3000, 3000)])
+    write_forecast("mon,3,7.2,0,7.3\ntue,3,7.2,0,7.3")
+    expect wakes("plan forecast West East Far") == printed([
       "shift        crews  cost kWh  stop",
       "mon         3 of 3    18,576  West, East, Far",
       "tue         0 of 3         0  -",
@@ -429,28 +423,26 @@ test "of two days with the same forecast, plan uses the first" with scenarios {
   })
 }
 
-// Plans the service of T1 to T`count`. T1 shades T2 in a west wind, and T2 shades T14.
-fn plan_for(count: Size, shifts: Str) -> CommandResult {
-  var farm = turbines_header + "T1,0,0,70,80,a\nT2,500,60,70,80,a\n"
-  for number in 3..=13 {
-    farm.add("T{number},{1000 * number},{1000 * number},70,80,a\n")
-  }
-
-  write_file("turbines", farm + "T14,1000,135,70,80,a")
-  write_file("forecast", forecast_header + shifts)
-  wakes("plan forecast " + List.filled_by(count, index => "T{index + 1}").join(" "))
+// Of T1 to T13, only T1 shades another in a west wind, and that's T2. T2 shades T14.
+fn write_one_shaded_pair() {
+  pair: List<Text> = [turbine_at("T1", 0, 0), turbine_at("T2", 500, 60)]
+  write_turbines(pair + in_line(13, 1000, 1000)[2..] + [turbine_at("T14", 1000, 135)])
 }
 
 test "a plan for 13 puts work off for a saving, and not for a tie" with scenarios {
   with_files(() => {
-    write_file("curves", storm_curves)
-    expect plan_for(13, "Mon,13,8,0,8.01\nTue,13,8,0,8") == printed([
+    write_one_shaded_pair()
+    write_curves(up_to_storm)
+    write_forecast("Mon,13,8,0,8.01\nTue,13,8,0,8")
+    expect wakes("plan forecast {first_names(13)}") == printed([
       "shift          crews  cost kWh  stop",
       "Mon          0 of 13         0  -",
       "Tue         13 of 13   104,000  T1, T2, T3, T4, T5, T6, T7, T8, T9, T10, T11, T12, T13",
       "whole plan             104,000",
     ])
-    expect plan_for(13, "Mon,13,8,0,8\nTue,13,8,270,8") == printed([
+
+    write_forecast("Mon,13,8,0,8\nTue,13,8,270,8")
+    expect wakes("plan forecast {first_names(13)}") == printed([
       "shift          crews  cost kWh  stop",
       "Mon         12 of 13    96,000  T1, T3, T4, T5, T6, T7, T8, T9, T10, T11, T12, T13",
       "Tue          1 of 13     6,061  T2",
@@ -462,8 +454,10 @@ test "a plan for 13 puts work off for a saving, and not for a tie" with scenario
 test "the rounding of 12 large turbines' costs doesn't add up to a saving" with scenarios {
   // Power is a straight line here, so both days cost the same.
   with_files(() => {
-    write_file("curves", curves_header + "a,4,1500,0.75\na,13,15000,0.75")
-    expect plan_for(12, "Mon,12,12,0,7.3\nTue,12,6,0,7.2\nTue,12,6,0,7.4") == printed([
+    write_curves("a,4,1500,0.75\na,13,15000,0.75")
+    write_one_shaded_pair()
+    write_forecast("Mon,12,12,0,7.3\nTue,12,6,0,7.2\nTue,12,6,0,7.4")
+    expect wakes("plan forecast {first_names(12)}") == printed([
       "shift          crews  cost kWh  stop",
       "Mon         12 of 12   928,800  T1, T2, T3, T4, T5, T6, T7, T8, T9, T10, T11, T12",
       "Tue          0 of 12         0  -",
@@ -475,9 +469,9 @@ test "the rounding of 12 large turbines' costs doesn't add up to a saving" with 
 test "of two days whose winds mirror each other along a row, rank takes the first" with scenarios {
   with_files(() => {
     (first, second) = each((262, 278), (278, 262))
-    write_file("mirror", forecast_header + "mon,1,8,{first},8\ntue,1,8,{second},8")
+    write_forecast("mon,1,8,{first},8\ntue,1,8,{second},8")
 
-    output = wakes("rank mirror West East --spread 15").stdout
+    output = wakes("rank forecast West East --spread 15").stdout
     expect output.lines()[1..].map(row => cells_of(row)[1]) == ["mon", "mon"]
   })
 }
@@ -501,8 +495,8 @@ test "a shift's name that comes back is refused, whatever the crews" with scenar
 test "a blank row doesn't end a shift" with scenarios {
   with_files(() => {
     blank = each(",,,,", "")
-    write_file("gap", forecast_header + "Mon,1,4,0,5\n{blank}\nMon,1,4,0,6\nTue,1,8,0,9")
-    expect wakes("plan gap West") == printed([
+    write_forecast("Mon,1,4,0,5\n{blank}\nMon,1,4,0,6\nTue,1,8,0,9")
+    expect wakes("plan forecast West") == printed([
       "shift        crews  cost kWh  stop",
       "Mon         1 of 1     4,000  West",
       "Tue         0 of 1         0  -",
@@ -556,7 +550,7 @@ test "each printed row costs what the plain version says of the turbines that it
   expect kwh_in(rows[shifts.size + 1][1]).is_near(total, 0.5 + 4.0 * tolerance(winds))
 }
 
-// A forecast and jobs for A to D, with `open[shift][turbine]` as the ticket's words give it. Each
+// A forecast and jobs for A to D, with `open[shift][turbine]` as README.md defines it. Each
 // shift has an hour of wind from the north at each of its speeds.
 data Week {
   forecast: Text,
@@ -606,8 +600,10 @@ test "from drawn files, rank and plan use just open shifts, and plan is refused 
   max_wind = rng.between(8, 10)
   week = random_week(edit rng, max_wind)
   options = "forecast D C B A --jobs jobs --max-wind {max_wind} --spread {rng.below(4)}"
-  with_files(() => {
-    ranked = with_jobs("rank {options}", 4, week.forecast, week.jobs).stdout
+  with_row(4, () => {
+    write_forecast(week.forecast)
+    write_jobs(week.jobs)
+    ranked = wakes("rank {options}").stdout
     for turbine, letter in letters {
       best =
         [0, 1, 2, 3].filter(shift => week.open[shift][turbine]).min_by(shift => week.cost(shift))
@@ -630,25 +626,31 @@ test "from drawn files, rank and plan use just open shifts, and plan is refused 
   })
 }
 
-test "rank counts no wake from a turbine that's down, and no gain at it" with scenarios {
-  with_files(() => {
-    expect with_jobs("rank forecast A C D --down B", 4, "Mon,1,8,270,8", "") == printed([
+test "rank counts no wake from a turbine that's down" with scenarios {
+  with_row(4, () => {
+    write_forecast("Mon,1,8,270,8")
+    expect wakes("rank forecast A C D --down B") == printed([
       "turbine  best shift  cost kWh",
       "C        Mon            6,040",
       "D        Mon            6,351",
       "A        Mon            7,240",
     ])
+  })
+}
 
+test "rank counts no gain at a turbine that's down, wherever --down comes" with scenarios {
+  with_row(2, () => {
     command = "rank forecast {each("A --down B", "--down B A")}"
-    expect with_jobs(command, 2, "Mon,1,8,270,8\nTue,1,8,0,7.5", "")
+    write_forecast("Mon,1,8,270,8\nTue,1,8,0,7.5")
+    expect wakes(command)
       == printed(["turbine  best shift  cost kWh", "A        Tue            7,200"])
   })
 }
 
 test "what a turbine that's down is losing is no part of a plan's costs" with scenarios {
-  with_files(() => {
-    shifts = "Mon,1,8,270,8\nTue,1,8,90,7\nWed,2,8,0,9"
-    expect with_jobs("plan forecast B C --down A", 4, shifts, "") == printed([
+  with_row(4, () => {
+    write_forecast("Mon,1,8,270,8\nTue,1,8,90,7\nWed,2,8,0,9")
+    expect wakes("plan forecast B C --down A") == printed([
       "shift        crews  cost kWh  stop",
       "Mon         1 of 1     5,360  C",
       "Tue         1 of 1     4,868  B",
@@ -659,13 +661,10 @@ test "what a turbine that's down is losing is no part of a plan's costs" with sc
 }
 
 test "--down may be repeated, and works with the other options" with scenarios {
-  with_files(() => {
-    expect with_jobs(
-      "plan forecast F --jobs jobs --max-wind 15 --spread 4 --down E --down B --down E",
-      6,
-      "Mon,2,7,270,6\nMon,2,1,270,13\nTue,2,8,268,9\nWed,1,8,90,7\nThu,2,8,0,27",
-      "A,12,,\nC,,Tue,Wed\nD,,,Tue",
-    )
+  with_row(6, () => {
+    write_forecast("Mon,2,7,270,6\nMon,2,1,270,13\nTue,2,8,268,9\nWed,1,8,90,7\nThu,2,8,0,27")
+    write_jobs("A,12,,\nC,,Tue,Wed\nD,,,Tue")
+    expect wakes("plan forecast F --jobs jobs --max-wind 15 --spread 4 --down E --down B --down E")
       == printed([
         "shift        crews  cost kWh  stop",
         "Mon         2 of 2    10,265  D, F",
@@ -679,13 +678,12 @@ test "--down may be repeated, and works with the other options" with scenarios {
 
 test "a plan for 13 allows for turbines that are down too" with scenarios {
   with_files(() => {
-    rows = List.filled_by(16, at => "T{at + 1},{800 * at},0,70,80,a")
     jobs = [2, 3, 5, 7, 10, 12, 14].map(number => "T{number},,,Mon")
       + [4, 6, 8, 11, 13, 16].map(number => "T{number},,,")
-    write_file("turbines", turbines_header + rows.join("\n"))
-    write_file("curves", storm_curves)
-    write_file("forecast", forecast_header + "Mon,7,8,270,8\nTue,6,8,90,7")
-    write_file("jobs", jobs_header + jobs.join("\n"))
+    write_turbines(in_line(16, 800, 0))
+    write_curves(up_to_storm)
+    write_forecast("Mon,7,8,270,8\nTue,6,8,90,7")
+    write_jobs(jobs.join("\n"))
     expect wakes("plan forecast --jobs jobs --down T1 --down T9") == printed([
       "shift        crews  cost kWh  stop",
       "Mon         7 of 7    38,798  T2, T3, T5, T7, T10, T12, T14",
@@ -709,10 +707,11 @@ test "--down has to name a turbine, and isn't for losses or shading" with scenar
 }
 
 test "one that's down and requested is serviced within its limits, at no cost" with scenarios {
-  with_files(() => {
+  with_row(2, () => {
     // A stays down after its service, so it takes nothing from B on Wednesday.
-    (shifts, jobs) = ("Mon,1,8,0,9\nTue,1,8,0,10\nWed,1,8,270,8", "A,,Tue,")
-    expect with_jobs("plan forecast B --jobs jobs --down A", 2, shifts, jobs) == printed([
+    write_forecast("Mon,1,8,0,9\nTue,1,8,0,10\nWed,1,8,270,8")
+    write_jobs("A,,Tue,")
+    expect wakes("plan forecast B --jobs jobs --down A") == printed([
       "shift        crews  cost kWh  stop",
       "Mon         0 of 1         0  -",
       "Tue         1 of 1         0  A",
@@ -728,8 +727,9 @@ test "one that's down and requested is serviced within its limits, at no cost" w
 }
 
 test "it needs a crew, and one that's only down doesn't" with scenarios {
-  with_files(() => {
-    expect with_jobs("plan forecast B C --down A --down B", 3, "Mon,1,8,0,8", "") == CommandResult {
+  with_row(3, () => {
+    write_forecast("Mon,1,8,0,8")
+    expect wakes("plan forecast B C --down A --down B") == CommandResult {
       exit_code: 1,
       stderr: "wakes: 2 turbines await service, but the crews can only do 1\n",
     }
@@ -744,27 +744,27 @@ test "--down prints just what a turbines file without those rows does" (seed: u3
   var rng = random.new(seed), numbers = List.filled_by(20, at => at)
   rng.shuffle(edit numbers)
   (down, requested) = (numbers[..rng.between(1, 5)], numbers[5..][..each(4, 14)])
-  rows = List.filled_by(20, at => (at, "T{at},{500 * (at % 5)},{500 * (at / 5)},70,80,a\n"))
+  rows = List.filled_by(20, at => (at, turbine_at("T{at}", 500 * (at % 5), 500 * (at / 5))))
   shifts = List.filled_by(4, at => "S{at},4,8,{45 * rng.below(8)},{rng.between(4, 9)}")
   names = requested.map(number => "T{number}").join(" ")
   option = ["", "--spread 3", "--max-wind 8"][rng.below(3)]
   command = "{each("rank", "plan")} forecast {names} {option}"
   with_files(() => {
-    write_file("forecast", forecast_header + shifts.join("\n"))
+    write_forecast(shifts.join("\n"))
     kept = rows.filter(row => not down.has(row.0))
-    write_file("turbines", turbines_header + kept.map(row => row.1).join(""))
+    write_turbines(kept.map(row => row.1))
     expected = wakes(command)
     expect expected.exit_code != 2
 
-    write_file("turbines", turbines_header + rows.map(row => row.1).join(""))
+    write_turbines(rows.map(row => row.1))
     expect wakes(command + down.map(number => " --down T{number}").join("")) == expected
   })
 }
 
 test "with too few crews there's no plan, and the exit code is 1" with scenarios {
   with_files(() => {
-    write_file("short", forecast_header + "mon,1,8,0,8")
-    expect wakes("plan short West East") == CommandResult {
+    write_forecast("mon,1,8,0,8")
+    expect wakes("plan forecast West East") == CommandResult {
       exit_code: 1,
       stderr: "wakes: 2 turbines await service, but the crews can only do 1\n",
     }
@@ -832,15 +832,8 @@ test "ditto marks in a column of notes are refused, and don't swallow a row" wit
 }
 
 test "quoted cells on one line are read" with scenarios {
-  with_files(() => {
-    write_file(
-      "turbines",
-      turbines_header
-        + "A,0,0,70,80,a\nB,800,0,70,80,a\nC,1600,0,70,80,a\n"
-        + "D,2400,0,70,80,a\nE,3200,0,70,80,a",
-    )
-    write_file("curves", storm_curves)
-    write_file("forecast", forecast_header + "Mon,2,8,270,8\nTue,2,8,0,7")
+  with_row(5, () => {
+    write_forecast("Mon,2,8,270,8\nTue,2,8,0,7")
     rows = [
       `turbine,max_wind_mps,earliest,latest,note`,
       `A,,,,"gearbox, oil"`,
@@ -857,23 +850,21 @@ test "quoted cells on one line are read" with scenarios {
   })
 }
 
-fn plan_row_of_13(spacing: Int, shifts: Str, options: Str) -> CommandResult {
-  rows = List.filled_by(13, at => "T{at + 1},{spacing * (at + 1)},0,70,80,2MW")
-  write_file("turbines", turbines_header + rows.join("\n"))
-  write_file("curves", example_curves)
-  write_file("forecast", forecast_header + shifts)
-  wakes("plan forecast {List.filled_by(13, at => "T{at + 1}").join(" ")} {options}")
-}
-
 test "a close row of 13 is stopped by turns, which no single swap leads to" with scenarios {
   with_files(() => {
-    expect plan_row_of_13(320, "Mon,7,8,270,8\nTue,7,8,270,9", "") == printed([
+    write_file("curves", example_curves)
+    write_turbines(in_line(13, 320, 0, "2MW"))
+    write_forecast("Mon,7,8,270,8\nTue,7,8,270,9")
+    expect wakes("plan forecast {first_names(13)}") == printed([
       "shift        crews  cost kWh  stop",
       "Mon         7 of 7     1,552  T1, T3, T5, T7, T9, T11, T13",
       "Tue         6 of 7      -769  T2, T4, T6, T8, T10, T12",
       "whole plan               783",
     ])
-    expect plan_row_of_13(400, "Mon,7,10,270,8\nTue,7,10,270,5", "--spread 15") == printed([
+
+    write_turbines(in_line(13, 400, 0, "2MW"))
+    write_forecast("Mon,7,10,270,8\nTue,7,10,270,5")
+    expect wakes("plan forecast {first_names(13)} --spread 15") == printed([
       "shift        crews  cost kWh  stop",
       "Mon         6 of 7     5,302  T2, T4, T6, T8, T10, T12",
       "Tue         7 of 7     1,319  T1, T3, T5, T7, T9, T11, T13",
@@ -884,17 +875,12 @@ test "a close row of 13 is stopped by turns, which no single swap leads to" with
 
 test "losses allows for mixed models and heights, with --expansion and --spread" with scenarios {
   with_files(() => {
-    write_file(
-      "turbines",
-      turbines_header + "A,0,0,70,80,s\nB,600,40,120,126,l\nC,1300,-30,70,80,s",
+    write_turbines(["A,0,0,70,80,s", "B,600,40,120,126,l", "C,1300,-30,70,80,s"])
+    write_curves(
+      "s,4,200,0.75\ns,13,2000,0.75\ns,25,2000,0.05\n"
+        + "l,3,40,1.13\nl,8,1770,0.8\nl,11.4,5000,0.7\nl,25,5000,0.06"
     )
-    write_file(
-      "curves",
-      curves_header
-        + "s,4,200,0.75\ns,13,2000,0.75\ns,25,2000,0.05\n"
-        + "l,3,40,1.13\nl,8,1770,0.8\nl,11.4,5000,0.7\nl,25,5000,0.06",
-    )
-    write_file("rose", rose_header + "270,9,7\n270,3.5,1\n90,7,2\n0,0,1")
+    write_rose("270,9,7\n270,3.5,1\n90,7,2\n0,0,1")
     expect wakes("--expansion 0.075 --spread 10 losses rose") == printed([
       "turbine     gross MWh   net MWh  lost MWh    lost",
       "A             7,963.6   7,498.0     465.7   5.85%",
@@ -906,10 +892,9 @@ test "losses allows for mixed models and heights, with --expansion and --spread"
 }
 
 test "shading orders gains and losses together, by their size" with scenarios {
-  with_files(() => {
-    write_file("turbines", turbines_header + "A,0,0,70,80,a\nB,800,0,70,80,a\nC,1600,0,70,80,a")
-    write_file("curves", curves_header + "a,3,0,0.75\na,13,2000,0.75\na,20,2000,0.75\na,30,0,0.75")
-    write_file("rose", rose_header + "270,26,2\n90,8,3")
+  with_row(3, () => {
+    write_curves("a,3,0,0.75\na,13,2000,0.75\na,20,2000,0.75\na,30,0,0.75")
+    write_rose("270,26,2\n90,8,3")
     expect wakes("--spread 0 shading rose --top 3") == printed([
       "turbine  shades  lost MWh",
       "A        B       -2,277.6",
@@ -920,9 +905,9 @@ test "shading orders gains and losses together, by their size" with scenarios {
 }
 
 test "a turbine that's named twice counts once when the crews are too few" with scenarios {
-  with_files(() => {
-    shifts = "Mon,1,8,270,8\nTue,0,8,0,5\nWed,1,8,0,7"
-    expect with_jobs("plan forecast A B C A", 3, shifts, "") == CommandResult {
+  with_row(3, () => {
+    write_forecast("Mon,1,8,270,8\nTue,0,8,0,5\nWed,1,8,0,7")
+    expect wakes("plan forecast A B C A") == CommandResult {
       exit_code: 1,
       stderr: "wakes: 3 turbines await service, but the crews can only do 2\n",
     }
@@ -930,9 +915,10 @@ test "a turbine that's named twice counts once when the crews are too few" with 
 }
 
 test "a turbine that's down keeps its wind limit, and takes that shift's crew" with scenarios {
-  with_files(() => {
-    shifts = "Mon,1,8,0,9\nTue,1,8,270,6\nWed,1,8,270,8"
-    expect with_jobs("plan forecast B C --jobs jobs --down A", 4, shifts, "A,7,,") == printed([
+  with_row(4, () => {
+    write_forecast("Mon,1,8,0,9\nTue,1,8,270,6\nWed,1,8,270,8")
+    write_jobs("A,7,,")
+    expect wakes("plan forecast B C --jobs jobs --down A") == printed([
       "shift        crews  cost kWh  stop",
       "Mon         1 of 1     9,600  B",
       "Tue         1 of 1         0  A",
@@ -943,9 +929,9 @@ test "a turbine that's down keeps its wind limit, and takes that shift's crew" w
 }
 
 test "--down takes one name, and a name after that is a request for service" with scenarios {
-  with_files(() => {
-    shifts = "Mon,1,8,270,8\nTue,1,8,0,7.5"
-    expect with_jobs("rank forecast A --down B C", 4, shifts, "") == printed([
+  with_row(4, () => {
+    write_forecast("Mon,1,8,270,8\nTue,1,8,0,7.5")
+    expect wakes("rank forecast A --down B C") == printed([
       "turbine  best shift  cost kWh",
       "C        Mon            6,040",
       "A        Tue            7,200",
@@ -955,15 +941,14 @@ test "--down takes one name, and a name after that is a request for service" wit
 
 test "a plan for a close row of 13 counts a farm that's far behind it" with scenarios {
   with_files(() => {
-    row = List.filled_by(13, at => "T{at + 1},{360 * at},0,70,80,2MW")
     far = List.filled_by(30, at => {
-      "F{at + 1},{12_000 + 500 * (at / 5)},{400 * (at % 5) - 800},70,80,2MW"
+      turbine_at("F{at + 1}", 12_000 + 500 * (at / 5), 400 * (at % 5) - 800, "2MW")
     })
 
-    write_file("turbines", turbines_header + (row + far).join("\n"))
+    write_turbines(in_line(13, 360, 0, "2MW") + far)
     write_file("curves", example_curves)
-    write_file("forecast", forecast_header + "Mon,7,8,270,8\nTue,7,8,271,9")
-    expect wakes("plan forecast {List.filled_by(13, at => "T{at + 1}").join(" ")}") == printed([
+    write_forecast("Mon,7,8,270,8\nTue,7,8,271,9")
+    expect wakes("plan forecast {first_names(13)}") == printed([
       "shift        crews  cost kWh  stop",
       "Mon         7 of 7     3,209  T1, T3, T5, T7, T9, T11, T13",
       "Tue         6 of 7       537  T2, T4, T6, T8, T10, T12",
@@ -974,7 +959,7 @@ test "a plan for a close row of 13 counts a farm that's far behind it" with scen
 
 test "positions in kilometers are refused, since the rotors would collide" with scenarios {
   with_files(() => {
-    write_file("turbines", turbines_header + "A,0,0,70,80,a\nB,0.8,0,70,80,a")
+    write_turbines(["A,0,0,70,80,a", "B,0.8,0,70,80,a"])
     expect wakes("losses rose")
       == refused("turbines: the rotors of A and B would collide, on line 3")
   })
