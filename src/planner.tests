@@ -1,8 +1,8 @@
 import random
 import ./plain
 import ./samples {
-  any_time, curve_of, example_model, farm_at, random_cluster, random_farm, random_shifts, same_cost,
-  steady, times_with_room, tolerance,
+  all_rivals, any_time, curve_of, example_model, farm_at, random_cluster, random_farm,
+  random_shifts, same_cost, steady, times_with_room, tolerance,
 }
 import ./wind { Wind }
 import ./vicinity
@@ -112,26 +112,10 @@ fn expect_no_better_exchange(farm: Farm, shifts: [Shift], turbines: [Size], allo
   (cost, slack) = (plain.plan_cost(farm, shifts, turbines, chosen), tolerance(shifts[0].winds))
   expect costed.total().is_near(cost, F64(turbines.size) * slack)
 
-  for job, from in chosen {
-    expect allowed[from][job]
-    for to, shift in shifts {
-      if not allowed[to][job] { continue }
-      if to == from or chosen.count(each => each == to) == shift.crews { continue }
-      var moved = copy chosen
-      moved[job] = to
-      rise = plain.plan_cost(farm, shifts, turbines, moved) - cost
-      expect rise > if to < from { same_cost } else { -slack }
-    }
-
-    for other in 0..job {
-      if chosen[other] == from or not allowed[chosen[other]][job] or not allowed[from][other] {
-        continue
-      }
-
-      var swapped = copy chosen
-      swapped.swap(job, other)
-      expect plain.plan_cost(farm, shifts, turbines, swapped) - cost > -slack
-    }
+  for job, shift in chosen { expect allowed[shift][job] }
+  for rival in all_rivals(chosen, shifts.map(shift => shift.crews), allowed) {
+    rise = plain.plan_cost(farm, shifts, turbines, rival.shift_of) - cost
+    expect rise > if rival.is_earlier_move { same_cost } else { -slack }
   }
 }
 

@@ -252,6 +252,33 @@ pub fn all_plans(jobs: Size, crews: [Size], allowed: [List<Bool>]) -> List<List<
   plans
 }
 
+// A plan that differs from another by one move or swap.
+pub data Rival { shift_of: List<Size>, is_earlier_move: Bool = false }
+
+// Returns every one that keeps the crews and the limits.
+pub fn all_rivals(shift_of: [Size], crews: [Size], allowed: [List<Bool>]) -> List<Rival> {
+  var rivals = List<Rival>()
+  for job, from in shift_of {
+    for to, available in crews {
+      if to == from or not allowed[to][job] { continue }
+      if shift_of.count(each => each == to) < available {
+        var moved = copy shift_of
+        moved[job] = to
+        rivals.push(Rival { shift_of: moved, is_earlier_move: to < from })
+      }
+
+      for other in 0..job {
+        if shift_of[other] != to or not allowed[from][other] { continue }
+        var swapped = copy shift_of
+        swapped.swap(job, other)
+        rivals.push(Rival { shift_of: swapped })
+      }
+    }
+  }
+
+  rivals
+}
+
 // Four turbines in a row from west to east. Some are too far apart to matter much to each other.
 pub fn random_row(edit rng: random.Rng) -> Farm {
   gaps = List.filled_by(4, _ => [500.0, 900.0, 20_000.0][rng.below(3)])

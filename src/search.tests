@@ -1,6 +1,8 @@
 import random
 import ./plain
-import ./samples { any_time, farm_at, random_farm, random_shifts, some_times, steady, tolerance }
+import ./samples {
+  all_rivals, any_time, farm_at, random_farm, random_shifts, some_times, steady, tolerance,
+}
 
 const turbines: List<Size> = [5, 0, 3, 2]
 const crews: List<Size> = [2, 1, 2]
@@ -19,27 +21,12 @@ test "by the plain version, no move or swap would make the result cheaper" (seed
   costed = improve(first, farm, Pricer.new(site, shifts, solo))
   plan = costed.plan
 
-  var rivals: List<List<Size>> = [draft]
-  for job in 0..turbines.size {
-    for other in 0..job {
-      var swapped = plan.shift_of
-      swapped.swap(job, other)
-      rivals.push(swapped)
-    }
-
-    for shift, available in crews {
-      var moved = plan.shift_of
-      moved[job] = shift
-      if moved.count(each => each == shift) <= available { rivals.push(moved) }
-    }
-  }
-
   cost = plain.plan_cost(farm, shifts, turbines, plan.shift_of)
   slack = 0.01 + shifts.sum(shift => tolerance(shift.winds))
   expect [0, 1, 2, 3].all(job => allowed[plan.shift_of[job]][job])
   expect costed.total().is_near(cost, slack)
-  for rival in rivals {
-    if [0, 1, 2, 3].any(job => not allowed[rival[job]][job]) { continue }
+  rivals = all_rivals(plan.shift_of, crews, allowed).map(rival => rival.shift_of)
+  for rival in rivals + [draft] {
     expect cost <= plain.plan_cost(farm, shifts, turbines, rival) + slack
   }
 }

@@ -1,19 +1,26 @@
 import random
-import ./batch { Spell, batches_of, energy_of }
+import ./batch { Batch, Spell, batches_of, energy_of }
 import ./plain
 import ./farm { Farm }
 import ./samples { curve_of, fading_line, random_cluster, tolerance, winds_along, with_bare_towers }
 import ./site { Site }
 import ./wind { Wind }
 
-test "every set's cost matches the plain version, however few variants are kept" (seed: u32) {
-  var rng = random.new(seed)
-  farm = random_cluster(edit rng, 2, 5)
-  winds = winds_along(edit rng, 2)
-  turbines = rng.sample(List.filled_by(10, index => Size(index)), 5)
-  (site, crews, most_variants) = (Site.new(farm), rng.between(1, 5), rng.below(100))
-  var costs = List.filled(32, 0.0), scene = Scene.new()
-  for batch in batches_of(site, winds.map(wind => Spell { shift: 0, wind })) {
+fn batches_for(site: Site, winds: [Wind]) -> List<Batch> {
+  batches_of(site, winds.map(wind => Spell { shift: 0, wind }))
+}
+
+// Returns what each set of the turbines costs, by its shares. It's only right for a set that the
+// crews can do.
+fn costs_by_shares(
+  site: Site,
+  batches: [Batch],
+  turbines: [Size],
+  crews: Size,
+  most_variants: Size,
+) -> List<F64> {
+  var costs = List.filled(1 << turbines.size, 0.0), scene = Scene.new()
+  for batch in batches {
     scene.load(site, batch, batch.fan(site), turbines)
     for set, share in subset_shares(scene, site.curves, crews, most_variants) {
       costs[set] += energy_of(share, batch.hours())
@@ -21,8 +28,22 @@ test "every set's cost matches the plain version, however few variants are kept"
   }
 
   add_subsets(edit costs)
+  costs
+}
+
+fn jobs_of(set: Int) -> List<Size> {
+  List.filled_by(32, job => Size(job)).filter(job => (set >> job) & 1 == 1)
+}
+
+test "every set's cost matches the plain version, however few variants are kept" (seed: u32) {
+  var rng = random.new(seed)
+  farm = random_cluster(edit rng, 2, 5)
+  winds = winds_along(edit rng, 2)
+  turbines = rng.sample(List.filled_by(10, index => Size(index)), 5)
+  (site, crews, most_variants) = (Site.new(farm), rng.between(1, 5), rng.below(100))
+  costs = costs_by_shares(site, batches_for(site, winds), turbines, crews, most_variants)
   for set, cost in costs {
-    stopped = [0, 1, 2, 3, 4].filter(job => (set >> job) & 1 == 1).map(job => turbines[job])
+    stopped = jobs_of(set).map(job => turbines[job])
     if stopped.size <= crews {
       expect cost.is_near(plain.stop_cost(farm, winds, stopped), tolerance(winds))
     }
@@ -32,18 +53,13 @@ test "every set's cost matches the plain version, however few variants are kept"
 // Every power has to be a whole number, so that the shares add up without rounding.
 fn expect_costs_of_bare_towers(edit rng: random.Rng, farm: Farm, winds: [Wind]) {
   site = Site.new(farm)
-  batch = batches_of(site, winds.map(wind => Spell { shift: 0, wind }))[0]
+  batch = batches_for(site, winds)[0]
   all = List.filled_by(farm.turbines.size, index => Size(index))
   turbines = rng.sample(all, 5)
-  var scene = Scene.new(), costs = List.filled(32, 0.0)
-  scene.load(site, batch, batch.fan(site), turbines)
-  for set, share in subset_shares(scene, site.curves, 5, rng.below(300)) {
-    costs[set] = energy_of(share, batch.hours())
-  }
-
-  add_subsets(edit costs)
+  costs = costs_by_shares(site, [batch], turbines, 5, rng.below(300))
+  var scene = Scene.new()
   outputs = List.filled_by(32, set => {
-    stopped = [0, 1, 2, 3, 4].filter(job => (set >> job) & 1 == 1).map(job => turbines[job])
+    stopped = jobs_of(set).map(job => turbines[job])
     towers = Site.new(with_bare_towers(farm, stopped))
     scene.load(towers, batch, batch.fan(towers), all)
     scene.nodes.sum(node => energy_of(node.power, batch.hours()))
@@ -60,28 +76,21 @@ test "at a table's first speed, a set costs exactly what bare towers would" (see
 }
 
 // Returns what each set of the turbines costs by its shares, and by switching them one at a time.
-fn by_variants_and_switches(
+fn by_shares_and_switches(
   farm: Farm,
   winds: [Wind],
   turbines: [Size],
   most_variants: Size,
 ) -> List<(F64, F64)> {
   site = Site.new(farm)
-  batch = batches_of(site, winds.map(wind => Spell { shift: 0, wind }))[0]
-  var scene = Scene.new(), costs = List.filled(1 << turbines.size, 0.0)
-  scene.load(site, batch, batch.fan(site), turbines)
-  for set, share in subset_shares(scene, site.curves, turbines.size, most_variants) {
-    costs[set] = energy_of(share, batch.hours())
-  }
-
-  add_subsets(edit costs)
+  batch = batches_for(site, winds)[0]
+  costs = costs_by_shares(site, [batch], turbines, turbines.size, most_variants)
+  var scene = Scene.new()
   List.filled_by(costs.size, set => {
     scene.load(site, batch, batch.fan(site), turbines)
     var switched = 0.0
-    for job in 0..turbines.size {
-      if (set >> job) & 1 == 1 {
-        switched += energy_of(scene.switch(site, job), batch.hours())
-      }
+    for job in jobs_of(set) {
+      switched += energy_of(scene.switch(site, job), batch.hours())
     }
 
     (costs[set], switched)
@@ -93,7 +102,7 @@ test "upwind of many farms, a set costs the same as when no wake is taken as ste
   farm = random_cluster(edit rng, 6, 16)
   wind = Wind { direction: 267.0 + 6.0 * rng.float(), speed: 5.0 + 9.0 * rng.float(), hours: 1.0 }
   turbines = rng.sample(List.filled_by(16, index => Size(index)), 3)
-  for (cost, switched) in by_variants_and_switches(farm, [wind], turbines, rng.below(1000)) {
+  for (cost, switched) in by_shares_and_switches(farm, [wind], turbines, rng.below(1000)) {
     expect cost.is_near(switched, tolerance([wind]))
   }
 }
@@ -102,7 +111,7 @@ test "a wake that's faint beside the others counts in a set that stops them" {
   var farm = fading_line(400.0)
   farm.turbines[5].x = -200_000.0
   wind = Wind { direction: 270.0, speed: 4.0, hours: 1.0 }
-  for (cost, switched) in by_variants_and_switches(farm, [wind], [1, 2, 3, 4, 5], each(0, 1000)) {
+  for (cost, switched) in by_shares_and_switches(farm, [wind], [1, 2, 3, 4, 5], each(0, 1000)) {
     expect cost.is_near(switched, tolerance([wind]))
   }
 }
