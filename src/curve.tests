@@ -24,7 +24,9 @@ test "power is interpolated within the table, ends included, and is 0 outside it
   expect power_at(25.0) == 2000.0
 }
 
-test "each lane matches the plain version, whatever the others hold" (eighths: [u8; 16]) {
+test "each lane's power and thrust match the plain version, whatever the others hold" (
+  eighths: [u8; 16],
+) {
   model = each(small_model(), large_model(), fine_model())
   var speeds = zeros
   scale: F32 = each(8.0, 16.0)
@@ -38,7 +40,9 @@ test "each lane matches the plain version, whatever the others hold" (eighths: [
   }
 }
 
-test "so does a table of any shape, at its own speeds and between them" (seed: u32) {
+test "a table of any shape matches the plain version, at its own speeds and between them" (
+  seed: u32,
+) {
   var rng = random.new(seed), speeds = zeros
   model = random_model(edit rng, [0.0, 3.0, 3.1][rng.below(3)])
   (first, last) = (model.points[0], model.points[model.points.size - 1])

@@ -39,7 +39,7 @@ test "distant wakes slow the wind as in the plain version, within two millionths
   _ = expect_plain_deficits(seed, 3)
 }
 
-test "so do those of many farms" {
+test "the distant wakes of many farms slow the wind as in the plain version" {
   set_time_limit(120s)
   expect [1, 2, 3, 4].sum(seed => expect_plain_deficits(u32(seed), 6)) > 100
 }

@@ -26,20 +26,22 @@ test "each turbine's energy matches the plain version" (seed: u32) {
   expect_plain_energy(farm, random_winds(edit rng, rng.below(40)))
 }
 
-test "so does it with more speeds than the bands hold, some of them repeated" (seed: u32) {
+test "energy matches the plain version with more speeds than the bands hold, some repeated" (
+  seed: u32,
+) {
   var rng = random.new(seed)
   farm = random_farm(edit rng, 4)
   winds = random_winds(edit rng, rng.below(400))
   expect_plain_energy(farm, winds + winds.first_items(20))
 }
 
-test "so does it in a cluster of farms, with directions that share a fan" (seed: u32) {
+test "energy matches the plain version in a cluster, with directions that share a fan" (seed: u32) {
   var rng = random.new(seed)
   farm = random_cluster(edit rng, 3, rng.between(1, 24))
   expect_plain_energy(farm, winds_along(edit rng, 6))
 }
 
-test "so does it with tables of any shape" (seed: u32) {
+test "energy matches the plain version with tables of any shape" (seed: u32) {
   var rng = random.new(seed)
   farm = with_random_models(edit rng, random_cluster(edit rng, rng.between(1, 2), 6))
   expect_plain_energy(farm, winds_along(edit rng, 30))
@@ -53,7 +55,7 @@ fn at_edge_of_fan(edit rng: random.Rng, direction: F64, speeds: [F64]) -> List<W
     + [Wind { direction: other, speed: 8.0, hours: 0.0 }]
 }
 
-test "so does it with farms on every side, at the edge of a fan" (seed: u32) {
+test "energy matches the plain version with farms on every side, at a fan's edge" (seed: u32) {
   var rng = random.new(seed)
   (farm, direction) = (random_sea(edit rng, 4), 360.0 * rng.float())
   speed = 4.0 + 10.0 * rng.float()
@@ -111,7 +113,9 @@ fn check_behind_idle_turbines(seed: u32) {
   expect_same_turbines_run(edit rng, farm, direction, 4.0)
 }
 
-test "so do they behind a farm that's partly idle" (seed: u32) { check_behind_idle_turbines(seed) }
+test "behind a farm that's partly idle, the same turbines run as in the plain version" (seed: u32) {
+  check_behind_idle_turbines(seed)
+}
 
 test "the rounding of distant wakes that pass by stalls no turbine" {
   for seed in 0..300 { check_behind_idle_turbines(u32(seed)) }

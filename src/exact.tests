@@ -6,7 +6,7 @@ import ./samples {
 }
 import ./wind { Wind }
 
-test "by the plain version, no plan at all is cheaper" (seed: u32) {
+test "by the plain version, no plan is cheaper than the exact search's" (seed: u32) {
   var rng = random.new(seed)
   farm = random_farm(edit rng, 5)
   shifts = random_shifts(edit rng, [3, 1, 2])

@@ -1,6 +1,6 @@
 import ./plain
 
-test "disks that are apart, touching, nested or the same" {
+test "the covered share is exact for disks that are apart, touching, nested or the same" {
   expect covered_fraction(40.0, 60.0, each(100.0, 500.0)) == 0.0
   expect covered_fraction(40.0, 60.0, each(0.0, 20.0)) == 1.0
   expect covered_fraction(64.0, 32.0, each(0.0, 32.0)) == 0.25
@@ -11,7 +11,7 @@ test "equal disks that pass through each other's centers share 39.1%" {
   expect covered_fraction(50.0, 50.0, 50.0).is_near(0.391002, 1e-6)
 }
 
-test "it matches the plain version as a rotor crosses a wake's edge" {
+test "the covered share matches the plain version as a rotor crosses a wake's edge" {
   rotor = 64.0
   wake = each(2.0, 40.0, 63.875, 64.0, 64.125, 100.0, 1000.0, 20_000.0)
   for step in 0..=1100 {

@@ -158,7 +158,7 @@ pub fn least_cost(farm: Farm, shifts: [Shift]) -> F64 {
 
 // Returns the least that each set costs in these shifts, if other crews can do the rest.
 fn least_costs(farm: Farm, shifts: [Shift], other_crews: Int) -> List<F64> {
-  own = set_costs(farm, shifts[0])
+  own = stop_cost_by_set(farm, shifts[0])
   if shifts.size == 1 { return own }
   later = least_costs(farm, shifts[1..], other_crews + shifts[0].crews)
   crews = shifts.sum(shift => shift.crews)
@@ -177,7 +177,7 @@ fn least_costs(farm: Farm, shifts: [Shift], other_crews: Int) -> List<F64> {
 data Upwind { stopped: Int = 0, power: F64 = 0.0, deficits: [F64; 18] = [0.0; 18] }
 
 // This is `stop_cost` for every set that the crews can do, with the work shared.
-fn set_costs(farm: Farm, shift: Shift) -> List<F64> {
+fn stop_cost_by_set(farm: Farm, shift: Shift) -> List<F64> {
   (count, wind) = (farm.turbines.size, shift.winds[0])
   order = List
     .filled_by(count, index => index)

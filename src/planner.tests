@@ -123,11 +123,11 @@ test "by the plain version, no turbine waits for nothing, and no move or swap sa
   check_moves_and_swaps(seed, false)
 }
 
-test "that holds within any limits that leave room, and they're kept" (seed: u32) {
+test "a plan keeps its limits, and within them no move or swap saves, and none waits" (seed: u32) {
   check_moves_and_swaps(seed, true)
 }
 
-test "and for neighbors in a cluster, counting the farms that are far from them" (seed: u32) {
+test "no move or swap saves for neighbors in a cluster, counting the far farms" (seed: u32) {
   var rng = random.new(seed)
   var farm = random_cluster(edit rng, 3, 13)
   for at, edit turbine in farm.turbines { turbine.x += 5000.0 * F64(at / 13) }
@@ -144,7 +144,7 @@ test "and for neighbors in a cluster, counting the farms that are far from them"
   expect_no_better_exchange(farm, shifts, turbines, allowed)
 }
 
-test "a close row is stopped by turns in a cluster too" {
+test "a close row in a cluster is stopped by turns" {
   row = List.filled_by(13, at => (320.0 * F64(at), 0.0))
   var farm = farm_at(List.filled_by(30, at => (500.0 * F64(at), 9000.0)) + row)
   farm.curves = [example_model()]
@@ -218,7 +218,7 @@ test "at most 1 in 100 plans for a close row of 13 or 14 is over 5% above the ch
   expect count_costly_plans(200, 13, 14, 1) <= 2
 }
 
-test "nor are plans for a longer row, or for two" {
+test "no sampled plan for 15 or 16, in one close row or two, is over 5% above the cheapest" {
   set_time_limit(120s)
   expect count_costly_plans(40, 15, 16, each(1, 2)) == 0
 }

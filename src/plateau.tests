@@ -2,14 +2,14 @@ import random
 import ./plain
 import ./samples { curve_of, large_model, random_model, small_model }
 
-test "the stronger the wakes, the stronger the wind has to be" {
+test "the stronger the wakes, the stronger a wind has to be before it's skipped" {
   // From 13 m/s the small model makes 2,000 kW, and its wake takes at most half of the wind.
   expect lossless([small_model()], 0.0).low.is_near(13.0, 0.02)
   expect lossless([small_model()], 0.25).low.is_near(13.0 / 0.75, 0.03)
   expect not lossless([small_model()], 1.0).has(25.0)
 }
 
-test "it ends where any model's power falls off, and there's none if one's never stops rising" {
+test "skipping ends where any model's power falls off, and never starts if one's keeps rising" {
   speeds = lossless([small_model(), large_model()], 0.0625)
   expect speeds.has(25.0) and not speeds.has(25.1)
 
@@ -50,7 +50,7 @@ test "whatever the tables, the worst wakes cost nothing at a speed that's skippe
   _ = expect_no_loss_at_worst(seed)
 }
 
-test "nor do they with a thousand tables, many of which have speeds to skip" {
+test "many of a thousand tables have speeds to skip, at which the worst wakes cost nothing" {
   skips = List.filled_by(1000, seed => expect_no_loss_at_worst(u32(seed)))
   expect skips.count(has_some => has_some) > 150
 }

@@ -7,7 +7,7 @@ import ./samples {
 import ./shift { solo_costs }
 
 // Returns the cost in each shift of stopping its set of turbines together.
-fn set_costs(site: Site, shifts: [Shift], sets: [List<Size>]) -> List<F64> {
+fn costs_by_shift(site: Site, shifts: [Shift], sets: [List<Size>]) -> List<F64> {
   all = List.filled_by(shifts.size, shift => Size(shift))
   (turbines, crews) = (sets.flat_map(set => set), sets.map(set => Size(set.size)))
   shift_of = all.flat_map(shift => List.filled(crews[shift], shift))
@@ -19,13 +19,17 @@ fn set_costs(site: Site, shifts: [Shift], sets: [List<Size>]) -> List<F64> {
 
 test "stopping the front turbine gives its wake back, unless the one behind is stopped too" {
   farm = farm_at([(0.0, 0.0), (800.0, 0.0)])
-  expect set_costs(Site.new(farm), List.filled(4, steady(270.0, 8.0, 1)), [[], [0], [1], [0, 1]])
-    == [0.0, 8000.0, 8000.0, 18_000.0]
+  expect costs_by_shift(Site.new(farm), List.filled(4, steady(270.0, 8.0, 1)), [
+    [],
+    [0],
+    [1],
+    [0, 1],
+  ]) == [0.0, 8000.0, 8000.0, 18_000.0]
 }
 
 test "stopping all that shade a turbine lets it start, in a wind of exactly its first speed" {
   (farm, shift) = (fading_line(F64(each(400..420))), steady(270.0, 4.0, 5))
-  expect set_costs(Site.new(farm), [shift], [[1, 2, 3, 4, 5]])[0]
+  expect costs_by_shift(Site.new(farm), [shift], [[1, 2, 3, 4, 5]])[0]
     .is_near(plain.stop_cost(farm, shift.winds, [1, 2, 3, 4, 5]), tolerance(shift.winds))
 }
 
@@ -38,10 +42,10 @@ fn check_sets(seed: u32) {
   for _ in 0..19 { sets.push(rng.sample(all, rng.below(5))) }
 
   site = Site.new(farm)
-  costs = set_costs(site, List.filled(sets.size, shift), sets)
+  costs = costs_by_shift(site, List.filled(sets.size, shift), sets)
   for index, set in sets {
     expect costs[index].is_near(plain.stop_cost(farm, shift.winds, set), tolerance(shift.winds))
-    expect set_costs(site, [shift], [set]) == [costs[index]]
+    expect costs_by_shift(site, [shift], [set]) == [costs[index]]
   }
 }
 
@@ -49,7 +53,9 @@ test "a set's cost matches the plain version, and is the same in any shift" (see
   check_sets(seed)
 }
 
-test "so is it where the order of adding up a rotor's wakes matters" { check_sets(255) }
+test "a set costs the same in any shift, even where the order of adding its wakes matters" {
+  check_sets(255)
+}
 
 test "the price of every change matches the plain version" (seed: u32) {
   var rng = random.new(seed)

@@ -17,7 +17,7 @@ fn Case.of(farm: Farm, winds: [Wind]) -> Case {
   Case { farm, batch: batches_of(site, winds.map(wind => Spell { shift: 0, wind }))[0], site }
 }
 
-fn steady(places: [(F64, F64)], speed: F64) -> Case {
+fn Case.in_west_wind(places: [(F64, F64)], speed: F64) -> Case {
   Case.of(farm_at(places), [Wind { direction: 270.0, speed, hours: 1.0 }])
 }
 
@@ -59,15 +59,15 @@ fn Scene.of(self, turbine: Size) -> Node { @nodes[@links.jobs[turbine]] }
 
 fn Scene.powers(self) -> List<F32> { @links.jobs.map(node => @nodes[node].power[0]) }
 
-test "two turbines in line, worked by hand, with each one stopped in turn" {
-  case = steady([(800.0, 0.0), (0.0, 0.0)], 8.0)
+test "two turbines in line make what was worked by hand, with each one stopped in turn" {
+  case = Case.in_west_wind([(800.0, 0.0), (0.0, 0.0)], 8.0)
   expect case.scene([]).powers() == [800.0, 1000.0]
   expect case.scene([0]).powers() == [0.0, 1000.0]
   expect case.scene([1]).powers() == [1000.0, 0.0]
 }
 
 test "a turbine that a wake holds below its cut-in speed casts no wake" {
-  powers = steady([(0.0, 0.0), (800.0, 0.0), (1600.0, 0.0)], 4.5).scene([]).powers()
+  powers = Case.in_west_wind([(0.0, 0.0), (800.0, 0.0), (1600.0, 0.0)], 4.5).scene([]).powers()
   expect powers[1] == 0.0
   expect powers[2].is_near(250.0, 0.001)  // It loses an 18th of the wind to the first.
 }
@@ -163,7 +163,7 @@ test "after any switches, the rest run exactly as if those stopped were taken aw
   for at, turbine in rest { expect scene.of(turbine) == without.of(at) }
 }
 
-test "and exactly as if they were bare towers, in a cluster and with any tables" (seed: u32) {
+test "stopped turbines act exactly as bare towers, in a cluster and with any tables" (seed: u32) {
   var rng = random.new(seed), scene = Scene.new(), case = random_case(edit rng)
   if rng.chance(0.5) { case = case.on(with_random_models(edit rng, case.farm)) }
   case = case.at_first_speeds()
@@ -211,7 +211,7 @@ test "a switch's price is exact at a table's first speed, and else within 0.02 k
   }
 }
 
-test "it's exact at any speed in a farm whose wakes add up without rounding" (seed: u32) {
+test "a switch's price is exact at any speed, if the wakes add up without rounding" (seed: u32) {
   var rng = random.new(seed), scene = Scene.new()
   farm = unrounded_farm(edit rng, rng.between(1, 24))
   case = Case.of(farm, List.filled_by(lanes, k => {

@@ -7,7 +7,7 @@ import ./samples {
 const turbines: List<Size> = [5, 0, 3, 2]
 const crews: List<Size> = [2, 1, 2]
 
-test "by the plain version, no move or swap would make the result cheaper" (seed: u32) {
+test "by the plain version, no move or swap would make an improved draft cheaper" (seed: u32) {
   var rng = random.new(seed)
   farm = random_farm(edit rng, 6)
   shifts = random_shifts(edit rng, crews)

@@ -70,7 +70,7 @@ test "no wake is excused if it widens, or is near, or covers or misses the whole
 
 const stopped: List<Size> = [7, 0, 3, 9]
 
-fn random_case(seed: u32, has_random_models: Bool) -> (Farm, List<Shift>) {
+fn random_farm_and_shifts(seed: u32, has_random_models: Bool) -> (Farm, List<Shift>) {
   var rng = random.new(seed)
   var farm = random_cluster(edit rng, 2, 5)
   if has_random_models { farm = with_random_models(edit rng, farm) }
@@ -82,7 +82,7 @@ fn random_case(seed: u32, has_random_models: Bool) -> (Farm, List<Shift>) {
 data Excused { magnified: Int = 0, grazed: Int = 0 }
 
 fn check_solo_costs(seed: u32, has_random_models: Bool) -> Excused {
-  (farm, shifts) = random_case(seed, has_random_models)
+  (farm, shifts) = random_farm_and_shifts(seed, has_random_models)
   var excused = Excused {}
   for index, costs in solo_costs(Site.new(farm), shifts, stopped) {
     winds = shifts[index].winds
@@ -108,7 +108,7 @@ test "each turbine's cost by itself matches the plain version, with the shifts' 
   _ = check_solo_costs(seed, each(false, true))
 }
 
-test "so does it where a steep thrust magnifies rounding" {
+test "where a steep thrust magnifies rounding, a cost is off by no more than that explains" {
   expect check_solo_costs(3_677_268_906, true) == Excused { magnified: 1 }
 
   // Here a turbine's wind moves 114 times as far as the free wind does.
@@ -125,7 +125,7 @@ test "a cost that's off for a far wake that never widens is off by no more than 
 
 test "where wakes never widen and graze rotors 50 km away, a cost is within 0.03 kW" {
   // A long random run found this case, which misses the usual 0.02 kW.
-  (farm, shifts) = random_case(2_928_195_100, true)
+  (farm, shifts) = random_farm_and_shifts(2_928_195_100, true)
   for index, costs in solo_costs(Site.new(farm), shifts, stopped) {
     winds = shifts[index].winds
     for job, cost in costs {

@@ -23,7 +23,7 @@ test "in no direction of a fan do a rotor's wakes weigh more than skipping allow
 }
 
 // Two turbines meet the bound exactly, which a random farm seldom does.
-test "that holds for a rotor that comes nearer as the wind turns" {
+test "the weight that skipping allows for is met by a rotor that nears as the wind turns" {
   farm = Farm { ..farm_at([(0.0, 0.0), (800.0, each(-300.0, 0.0, 300.0))]), expansion: 1.0 }
   site = Site.new(farm)
   fan = Fan.new(site, 265.0, 275.0, site.for_each_block(0.0))

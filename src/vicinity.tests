@@ -10,6 +10,6 @@ test "a vicinity has the requested turbines in their order, and then the others 
   expect names_around(30, [2, 1]) == ["T2", "T1", "T0", "T3", "T4", "T5", "T6"]
 }
 
-test "there's none if it would be over a third of the farm" {
+test "there's no vicinity if it would be over a third of the farm" {
   expect names_around(20, [2, 1]) is none
 }
