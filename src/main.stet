@@ -8,10 +8,11 @@ import ./farm { Expansion, Farm }
 import ./input { Invalid }
 import ./outage
 import ./planner { NoRoom, make_plan }
+import ./ranking { cheapest_stops }
 import ./report
 import ./request { Request }
 import ./shading { largest_pairs }
-import ./shift { Shift, cheapest_stops }
+import ./shift { Shift }
 import ./wind { Width, Wind, coarse_directions, spread }
 
 // Works out the wake losses of a wind farm, and which turbines are cheapest to stop for service.

@@ -4,8 +4,9 @@ import ./energy { Energy }
 import ./farm { Farm }
 import ./plan { CostedPlan }
 import ./planner { NoRoom }
+import ./ranking { Ranking }
 import ./shading { Pair }
-import ./shift { Ranking, Shift }
+import ./shift { Shift }
 
 pub fn losses(farm: Farm, energies: [Energy]) -> Text {
   var rows: List<List<Text>> = [["turbine", "gross MWh", "net MWh", "lost MWh", "lost"]]

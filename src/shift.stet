@@ -4,8 +4,6 @@
 // would have made, less what those behind them gain. So it depends on which are stopped together,
 // and it can be negative.
 import ./batch { Batch, Spell, batches_of }
-import ./farm { Farm }
-import ./plan { is_allowed }
 import ./scene { fold_batches }
 import ./site { Site }
 import ./wind { Wind }
@@ -54,51 +52,4 @@ pub fn staffed(shifts: [Shift]) -> List<Size> {
 fn settled(cost: F64) -> F64 {
   scaled = cost * 65_537.0
   scaled - (scaled - cost)
-}
-
-pub data Stop { turbine: Size, shift: Size, cost: F64 }
-
-pub spec fn Stop.is_open(self, shifts: [Shift], turbines: [Size], allowed: [List<Bool>]) -> Bool {
-  @shift < shifts.size
-    and shifts[@shift].crews > 0
-    and any job, turbine in turbines { turbine == @turbine and is_allowed(allowed, @shift, job) }
-}
-
-// `stops` has the cheapest first, and `left_out` has the turbines that have no open shift.
-pub data Ranking { stops: List<Stop>, left_out: List<Size> }
-
-// Ranks each turbine by its cheapest stop by itself, in a shift that has a crew and is
-// `allowed[shift][job]`. A tie goes to the earliest shift.
-pub fn cheapest_stops(
-  farm: Farm,
-  shifts: [Shift],
-  turbines: [Size],
-  allowed: [List<Bool>],
-) -> Ranking {
-  // A turbine is only ranked in a shift that's open to it, and only left out if there's none.
-  claim every stop in result.stops { stop.is_open(shifts, turbines, allowed) }
-  claim every left in result.left_out {
-    any job, turbine in turbines {
-      turbine == left
-        and every index, shift in shifts { shift.crews == 0 or not allowed[index][job] }
-    }
-  }
-
-  claim result.stops.size + result.left_out.size == turbines.size
-
-  (with_crews, costs) = (staffed(shifts), solo_costs(Site.new(farm), shifts, turbines))
-  var stops = List<Stop>(), left_out = List<Size>()
-  for job, turbine in turbines {
-    open = with_crews.filter(shift => allowed[shift][job])
-    cheapest = open.min_by(shift => costs[shift][job]) else {
-      left_out.push(turbine)
-      continue
-    }
-
-    best = open.first_where(shift => costs[shift][job] <= costs[cheapest][job] + tie_margin)
-      else panic("the cheapest is within the margin")
-    stops.push(Stop { turbine, shift: best, cost: costs[best][job] })
-  }
-
-  Ranking { stops: stops.sorted_by(stop => stop.cost), left_out }
 }
