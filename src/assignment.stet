@@ -1,7 +1,7 @@
 // Gives each job a shift, as a flow of one unit through each job, and at most its crews through
 // each shift. A job may only go where it's `allowed[shift][job]`.
 import graph
-import ./plan { is_allowed, is_workable }
+import ./plan { has_no_limits, is_allowed, is_workable }
 
 // The flow solver takes whole numbers, so the range of the costs is cut into this many steps.
 const cost_steps = 1e9
@@ -42,9 +42,7 @@ pub fn find_shortage(jobs: Size, crews: [Size], allowed: [List<Bool>]) -> Shorta
     every shift_of: List<Size> { not is_workable(shift_of, jobs, crews, allowed) }
   }
 
-  claim if result is not none and allowed.all(row => row.all(is_let_in => is_let_in)) {
-    jobs > crews.sum()
-  }
+  claim if result is not none and has_no_limits(allowed) { jobs > crews.sum() }
 
   is_crowded = most_crowded(jobs, crews, allowed)
   excess = is_crowded.count(crowded => crowded) - room_for(is_crowded, crews, allowed)
@@ -59,7 +57,7 @@ pub fn find_shortage(jobs: Size, crews: [Size], allowed: [List<Bool>]) -> Shorta
 
 // If there's a shortage, returns which jobs are in it. They fill every shift that they may use.
 fn most_crowded(jobs: Size, crews: [Size], allowed: [List<Bool>]) -> List<Bool> {
-  // With no limits, it's all of them.
+  // With no limits, it's all of them. The claims check this test against `has_no_limits`.
   if not allowed.any(row => row.has(false)) { return List.filled(jobs, true) }
 
   // The source still reaches the jobs that the largest flow leaves out, and all whose place one of
@@ -72,9 +70,7 @@ fn most_crowded(jobs: Size, crews: [Size], allowed: [List<Bool>]) -> List<Bool> 
 fn room_for(is_chosen: [Bool], crews: [Size], allowed: [List<Bool>]) -> i128 {
   claim result == room(is_chosen, crews, allowed, crews.size)
 
-  claim if is_chosen.has(true) and allowed.all(row => row.all(is_let_in => is_let_in)) {
-    result == crews.sum()
-  }
+  claim if is_chosen.has(true) and has_no_limits(allowed) { result == crews.sum() }
 
   var total = i128(0)
   for shift, available in crews {

@@ -5,6 +5,7 @@ import ./scene { fold_batches }
 import ./shift { Shift, batches_in, staffed, tie_margin }
 import ./site { Site, range_of }
 import ./subsets { add_subsets, subset_shares }
+import ./workload { Workload }
 
 // The work triples with each job.
 pub const max_jobs = 12
@@ -20,21 +21,14 @@ const impossible = F64.infinity()
 const rounding_share = 1e-6
 
 // There has to be room for all the jobs.
-pub fn cheapest(
-  site: Site,
-  shifts: [Shift],
-  turbines: [Size],
-  allowed: [List<Bool>],
-) -> CostedPlan {
-  require turbines.size <= max_jobs
-  claim result.plan.turbines == turbines and result.plan.crews == shifts.map(shift => shift.crews)
-  claim result.plan.allowed == allowed
+pub fn cheapest(site: Site, workload: Workload) -> CostedPlan {
+  require workload.turbines.size <= max_jobs
+  claim workload.is_planned_by(result.plan)
 
-  (crews, costs) = (shifts.map(shift => shift.crews), set_costs(site, shifts, turbines, allowed))
-  proposal = best_shifts(costs, turbines.size)
-  plan = Plan.checked(turbines, crews, allowed, proposal)
+  costs = set_costs(site, workload)
+  plan = workload.checked_plan(best_shifts(costs, workload.turbines.size))
     else panic("the exact search keeps within the crews and limits")
-  look_up_costs(brought_forward(plan, costs, stop_rounding(site, shifts)), costs)
+  look_up_costs(brought_forward(plan, costs, stop_rounding(site, workload.shifts)), costs)
 }
 
 // Returns how many kWh of one stop's cost may be put down to rounding.
@@ -197,12 +191,9 @@ fn Ending.with_part(self, part: Size, shift: Size, rise: F64) -> Ending {
 }
 
 // Returns the cost of each set in each shift.
-fn set_costs(
-  site: Site,
-  shifts: [Shift],
-  turbines: [Size],
-  allowed: [List<Bool>],
-) -> List<List<F64>> {
+fn set_costs(site: Site, workload: Workload) -> List<List<F64>> {
+  (shifts, turbines, allowed) = (workload.shifts, workload.turbines, workload.allowed)
+
   // The most jobs that each shift could take.
   room = List.filled_by(shifts.size, shift => {
     Size(min(shifts[shift].crews, allowed[shift].count(is_allowed => is_allowed)))

@@ -2,7 +2,7 @@ import random
 import ./plain
 import ./samples {
   all_plans, any_time, farm_at, random_farm, random_row, random_shifts, same_cost, tied_shifts,
-  times_with_room, tolerance,
+  times_with_room, tolerance, without_limits,
 }
 import ./wind { Wind }
 
@@ -12,7 +12,7 @@ test "by the plain version, no plan is cheaper than the exact search's" (seed: u
   shifts = random_shifts(edit rng, [3, 1, 2])
   turbines: List<Size> = [4, 0, 3, 2]
   allowed = if each(false, true) { times_with_room(edit rng, [3, 1, 2], 4) } else { any_time(3, 4) }
-  costed = cheapest(Site.new(farm), shifts, turbines, allowed)
+  costed = cheapest(Site.new(farm), Workload { shifts, turbines, allowed })
   cost = plain.plan_cost(farm, shifts, turbines, costed.plan.shift_of)
   slack = shifts.sum(shift => tolerance(shift.winds))
   expect costed.total().is_near(cost, slack)
@@ -27,9 +27,9 @@ test "by the plain version, no plan is cheaper than the exact search's" (seed: u
 test "when shifts cost the same, the earliest are used" {
   calm = Shift { name: "day", crews: 2, winds: [Wind { direction: 0.0, speed: 0.0, hours: 8.0 }] }
   farm = farm_at([(0.0, 0.0), (800.0, 0.0), (1600.0, 0.0)])
-  expect cheapest(Site.new(farm), List.filled(4, calm), [0, 1, 2], any_time(4, 3)).plan.shift_of
-      .sorted()
-    == [0, 0, 1]
+  shifts = List.filled(4, calm)
+  plan = cheapest(Site.new(farm), without_limits(shifts, [0, 1, 2])).plan
+  expect plan.shift_of.sorted() == [0, 0, 1]
 }
 
 test "savings that are each too small to count aren't given up together" {
@@ -40,7 +40,7 @@ test "savings that are each too small to count aren't given up together" {
     winds: [Wind { direction: 0.0, speed: 8.0, hours: 8.0 - 0.00006 * F64(at) }],
   })
 
-  expect cheapest(Site.new(farm_at([(0.0, 0.0)])), shifts, [0], any_time(50, 1)).plan.shift_of
+  expect cheapest(Site.new(farm_at([(0.0, 0.0)])), without_limits(shifts, [0])).plan.shift_of
     == [48]
 }
 
@@ -61,7 +61,7 @@ test "by the plain version, no plan that does the work sooner is as cheap" (seed
   costs = plans.map(plan => plain.plan_cost(farm, shifts, turbines, plan))
   least = costs.min_by(cost => cost) else panic("the crews are enough")
 
-  chosen = cheapest(Site.new(farm), shifts, turbines, allowed).plan.shift_of
+  chosen = cheapest(Site.new(farm), Workload { shifts, turbines, allowed }).plan.shift_of
   expect plain.plan_cost(farm, shifts, turbines, chosen) <= least + 2.0 * tolerance(shifts[0].winds)
   for at, rival in plans {
     if costs[at] <= least + same_cost { expect not is_sooner(rival, chosen) }

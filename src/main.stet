@@ -14,6 +14,7 @@ import ./request { Request }
 import ./shading { largest_pairs }
 import ./shift { Shift }
 import ./wind { Width, Wind, coarse_directions, spread }
+import ./workload { Workload }
 
 // Works out the wake losses of a wind farm, and which turbines are cheapest to stop for service.
 data Options {
@@ -101,6 +102,12 @@ fn without_down(take farm: Farm, down: [Text], request: Request) -> Farm {
   outage.leave_out(farm, down, request.all_names())
 }
 
+fn workload_of(farm: Farm, shifts: [Shift], request: Request) -> Workload {
+  turbines = input.find_turbines(farm, request.all_names())
+  allowed = request.allowed(farm, shifts, turbines)
+  Workload { shifts, turbines, allowed }
+}
+
 fn service_ranking(farm: Farm, shifts: [Shift], request: Request) -> Text {
   // No turbine is ranked in a shift that's too windy for it, or outside its dates, or has no crew.
   claim before report.ranking(_, _, ranked) {
@@ -125,9 +132,7 @@ fn service_ranking(farm: Farm, shifts: [Shift], request: Request) -> Text {
 
   claim if succeeds { last report.ranking returned table and result == table }
 
-  turbines = input.find_turbines(farm, request.all_names())
-  ranked = cheapest_stops(farm, shifts, turbines, request.allowed(farm, shifts, turbines))
-  report.ranking(farm, shifts, ranked)
+  report.ranking(farm, shifts, cheapest_stops(farm, workload_of(farm, shifts, request)))
 }
 
 fn service_plan(farm: Farm, shifts: [Shift], request: Request) -> Text {
@@ -168,9 +173,7 @@ fn service_plan(farm: Farm, shifts: [Shift], request: Request) -> Text {
 
   claim if succeeds { last report.schedule returned table and result == table }
 
-  turbines = input.find_turbines(farm, request.all_names())
-  allowed = request.allowed(farm, shifts, turbines)
-  report.schedule(farm, shifts, make_plan(farm, shifts, turbines, allowed))
+  report.schedule(farm, shifts, make_plan(farm, workload_of(farm, shifts, request)))
 }
 
 // Returns what to print.

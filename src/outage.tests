@@ -2,7 +2,9 @@ import random
 import ./input { find_turbines }
 import ./plain
 import ./planner { make_plan }
-import ./samples { any_time, fading_line, farm_at, random_farm, random_winds, steady, tolerance }
+import ./samples {
+  fading_line, farm_at, random_farm, random_winds, steady, tolerance, without_limits,
+}
 import ./shift { Shift, solo_costs }
 import ./site { Site }
 import ./wind { Wind }
@@ -56,7 +58,7 @@ test "with any turbines down, requested or not, costs match the plain version" (
     if down.has(name) { expect cost == 0.0 }
   }
 
-  costed = make_plan(farm, shifts, turbines, any_time(shifts.size, turbines.size))
+  costed = make_plan(farm, without_limits(shifts, turbines))
   stops = costed.plan.stops().map(own => own.map(turbine => farm.turbines[turbine].name))
   expect stops.flat_map(own => own).sorted() == requested.sorted()
   for index, stopped in stops {

@@ -21,6 +21,11 @@ pub spec fn is_allowed(allowed: [List<Bool>], shift: Int, job: Int) -> Bool {
   0 <= shift < allowed.size and 0 <= job < allowed[shift].size and allowed[shift][job]
 }
 
+// Every job is allowed in every shift.
+pub spec fn has_no_limits(allowed: [List<Bool>]) -> Bool {
+  allowed.all(row => row.all(is_let_in => is_let_in))
+}
+
 // A proposal has one shift for each job, within the crews and the limits.
 pub spec fn is_workable(shift_of: [Size], jobs: Int, crews: [Size], allowed: [List<Bool>]) -> Bool {
   shift_of.size == jobs

@@ -2,9 +2,10 @@ import random
 import ./plain
 import ./samples {
   all_rivals, any_time, curve_of, example_model, farm_at, random_cluster, random_farm,
-  random_shifts, same_cost, steady, times_with_room, tolerance,
+  random_shifts, same_cost, steady, times_with_room, tolerance, without_limits,
 }
 import ./wind { Wind }
+import ./shift { Shift }
 import ./vicinity
 
 type Crews = Int where 0 <= it <= 9
@@ -15,7 +16,7 @@ fn pick(edit rng: random.Rng, farm: Farm, count: Size) -> List<Size> {
 }
 
 fn plan_freely(farm: Farm, shifts: [Shift], turbines: [Size]) -> CostedPlan {
-  make_plan(farm, shifts, turbines, any_time(shifts.size, turbines.size))
+  make_plan(farm, without_limits(shifts, turbines))
 }
 
 test "each turbine is stopped once, within the crews, whenever there are enough" (
@@ -103,11 +104,12 @@ fn check_moves_and_swaps(seed: u32, has_limits: Bool) {
     any_time(roster.size, turbines.size)
   }
 
-  expect_no_better_exchange(farm, shifts, turbines, allowed)
+  expect_no_better_exchange(farm, Workload { shifts, turbines, allowed })
 }
 
-fn expect_no_better_exchange(farm: Farm, shifts: [Shift], turbines: [Size], allowed: [List<Bool>]) {
-  costed = make_plan(farm, shifts, turbines, allowed)
+fn expect_no_better_exchange(farm: Farm, workload: Workload) {
+  (shifts, turbines, allowed) = (workload.shifts, workload.turbines, workload.allowed)
+  costed = make_plan(farm, workload)
   chosen = costed.plan.shift_of
   (cost, slack) = (plain.plan_cost(farm, shifts, turbines, chosen), tolerance(shifts[0].winds))
   expect costed.total().is_near(cost, F64(turbines.size) * slack)
@@ -141,7 +143,7 @@ test "no move or swap saves for neighbors in a cluster, counting the far farms" 
   })
 
   allowed = if rng.chance(0.3) { times_with_room(edit rng, [5, 5, 5], 13) } else { any_time(3, 13) }
-  expect_no_better_exchange(farm, shifts, turbines, allowed)
+  expect_no_better_exchange(farm, Workload { shifts, turbines, allowed })
 }
 
 test "a close row in a cluster is stopped by turns" {

@@ -2,13 +2,14 @@ import random
 import ./plain
 import ./samples {
   any_time, farm_at, random_row, same_cost, some_times, steady, tied_shifts, tolerance,
+  without_limits,
 }
 import ./wind { Wind, spread }
 
 test "stops are ranked by cost, in their best shift that has a crew" {
   farm = farm_at([(0.0, 5000.0), (0.0, 0.0), (800.0, 0.0)])
   shifts = [steady(0.0, 0.0, 0), steady(270.0, 12.0, 1), steady(270.0, 8.0, 1)]
-  expect cheapest_stops(farm, shifts, [0, 1], any_time(3, 2)).stops
+  expect cheapest_stops(farm, without_limits(shifts, [0, 1])).stops
     == [Stop { turbine: 1, shift: 2, cost: 8000.0 }, Stop { turbine: 0, shift: 2, cost: 10_000.0 }]
 }
 
@@ -21,7 +22,7 @@ test "when shifts cost the same, the earliest is the best, however their winds a
   })
 
   later = shifts[each(0..3)..]
-  expect cheapest_stops(farm_at([(0.0, 0.0)]), later, [0], any_time(later.size, 1)).stops
+  expect cheapest_stops(farm_at([(0.0, 0.0)]), without_limits(later, [0])).stops
     == [Stop { turbine: 0, shift: 0, cost: 24_000.0 }]
 }
 
@@ -32,7 +33,7 @@ test "by the plain version, the best open shift is the cheapest, and no earlier 
   (farm, shifts) = (random_row(edit rng), tied_shifts(edit rng, [1, 1, 1, 1]))
   allowed = if each(false, true) { some_times(edit rng, 4, 4) } else { any_time(4, 4) }
   all: List<Size> = [0, 1, 2, 3]
-  ranked = cheapest_stops(farm, shifts, all, allowed)
+  ranked = cheapest_stops(farm, Workload { shifts, turbines: all, allowed })
   expect ranked.left_out == all.filter(turbine => allowed.all(row => not row[turbine]))
   expect (ranked.stops.map(stop => stop.turbine) + ranked.left_out).sorted() == all
   for stop in ranked.stops {

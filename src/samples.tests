@@ -6,6 +6,7 @@ import ./input { read_curves }
 import ./sample_files { example_curves }
 import ./shift { Shift }
 import ./wind { Wind, spread }
+import ./workload { Workload }
 
 pub fn curve_of(rows: [(F64, F64, F64)]) -> Curve {
   var built = Curve.new()
@@ -217,6 +218,10 @@ pub fn random_shifts(edit rng: random.Rng, roster: [Size]) -> List<Shift> {
 // Lets every job into every shift.
 pub fn any_time(shifts: Size, jobs: Size) -> List<List<Bool>> {
   List.filled(shifts, List.filled(jobs, true))
+}
+
+pub fn without_limits(shifts: [Shift], turbines: [Size]) -> Workload {
+  Workload { shifts, turbines, allowed: any_time(shifts.size, turbines.size) }
 }
 
 // Keeps a few of the jobs out of each shift, or most of them.

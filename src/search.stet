@@ -1,14 +1,13 @@
-// Improves a plan by what its stops cost together. Stopping a turbine lets those behind it make
-// more, but only if they aren't stopped too, and costs that are taken one at a time miss that.
+// Finds a cheap plan for more jobs than exact.stet can take. The search has these stages:
+// 1. It drafts the plan that would be cheapest if stops didn't affect each other (assignment.stet).
+//    But a stop lets those behind it make more, and only if they aren't stopped too.
+// 2. It makes moves and swaps, by what the stops cost together, until none saves (exchange.stet).
+// 3. It shakes the plan up many times, and keeps what turns out cheaper (shake.stet).
+// 4. It brings jobs forward to shifts that cost the same (ties.stet).
 //
-// The search has these stages:
-// 1. It makes moves and swaps until none saves anything (exchange.stet).
-// 2. It shakes the plan up many times, and keeps what turns out cheaper (shake.stet).
-// 3. It brings jobs forward to shifts that cost the same (ties.stet).
-//
-// In a cluster, pricing a plan is too slow for the second. So the first two are rehearsed among the
-// turbines near the jobs (vicinity.stet), and the whole farm then has the last word, in the first
-// and the third.
+// In a cluster, pricing a plan is too slow for shaking. So stages 2 and 3 are rehearsed among the
+// turbines near the jobs (vicinity.stet), and the whole farm has the last word, in stages 2 and 4.
+import ./assignment { cheapest_assignment }
 import ./exchange { make_exchanges }
 import ./farm { Farm }
 import ./plan { CostedPlan, Plan }
@@ -19,10 +18,25 @@ import ./shift { solo_costs }
 import ./site { Site }
 import ./ties { settle_ties }
 import ./vicinity
+import ./workload { Workload }
 
-// Returns a plan that no exchange improves, and in which no job waits for a shift that's no
-// cheaper. The pricer is the whole farm's.
-pub fn improve(draft: Plan, farm: Farm, pricer: Pricer) -> CostedPlan {
+// There has to be room for all the jobs.
+pub fn find_plan(farm: Farm, workload: Workload) -> CostedPlan {
+  claim workload.is_planned_by(result.plan)
+
+  site = Site.new(farm)
+  solo = solo_costs(site, workload.shifts, workload.turbines)
+  improve(drafted(workload, solo), farm, Pricer.new(site, workload.shifts, solo))
+}
+
+// Runs stage 1. `solo` has what each job costs by itself, by shift and then by job.
+fn drafted(workload: Workload, solo: [List<F64>]) -> Plan {
+  proposal = cheapest_assignment(workload.turbines.size, workload.crews(), workload.allowed, solo)
+  workload.checked_plan(proposal) else panic("a full flow gives each job one crew")
+}
+
+// Runs stages 2 to 4. The pricer is the whole farm's.
+fn improve(draft: Plan, farm: Farm, pricer: Pricer) -> CostedPlan {
   claim result.plan.is_like(draft)
 
   var best = match vicinity.around(farm, draft.turbines) {
@@ -34,7 +48,7 @@ pub fn improve(draft: Plan, farm: Farm, pricer: Pricer) -> CostedPlan {
   best.costed()
 }
 
-// Runs the first stage.
+// Runs stage 2.
 fn exchanged(plan: Plan, pricer: Pricer) -> PricedPlan {
   claim result.plan.is_like(plan)
 
@@ -43,7 +57,7 @@ fn exchanged(plan: Plan, pricer: Pricer) -> PricedPlan {
   priced
 }
 
-// Runs the first two stages.
+// Runs stages 2 and 3.
 fn explored(plan: Plan, pricer: Pricer) -> PricedPlan {
   claim result.plan.is_like(plan)
 
