@@ -37,7 +37,7 @@ type Command =
 fn Command.lacks_turbines(self) -> Bool {
   match self {
     :losses(_) | :shading(_, _) => false
-    :rank(_, names, service) | :plan(_, names, service) => names.is_empty() and service.jobs is none
+    :rank(_, names, given) | :plan(_, names, given) => names.is_empty() and given.jobs is none
   }
 }
 
@@ -85,9 +85,9 @@ fn load_forecast(file: cli.File, width: Width?) -> List<Shift> {
   shifts.map(shift => Shift { ..shift, winds: spread(shift.winds, width else 0.0) })
 }
 
-fn load_request(names: [Text], service: ServiceOptions, farm: Farm, shifts: [Shift]) -> Request {
-  var request = Request { names, max_wind: service.max_wind }
-  if service.jobs is some(file) {
+fn load_request(names: [Text], given: ServiceOptions, farm: Farm, shifts: [Shift]) -> Request {
+  var request = Request { names, max_wind: given.max_wind }
+  if given.jobs is some(file) {
     request.rows = load(file, text => input.read_jobs(text, farm, shifts))
   }
 
@@ -100,6 +100,22 @@ fn without_down(take farm: Farm, down: [Text], request: Request) -> Farm {
 
   _ = input.find_turbines(farm, down)
   outage.leave_out(farm, down, request.all_names())
+}
+
+// What `rank` and `plan` are given. The farm is what's left once --down is allowed for.
+data Service { farm: Farm, shifts: List<Shift>, request: Request }
+
+fn load_service(
+  take farm: Farm,
+  forecast: cli.File,
+  width: Width?,
+  names: [Text],
+  given: ServiceOptions,
+) -> Service {
+  shifts = load_forecast(forecast, width)
+  request = load_request(names, given, farm, shifts)
+  rest = without_down(farm, given.down, request)
+  Service { farm: rest, shifts, request }
 }
 
 fn workload_of(farm: Farm, shifts: [Shift], request: Request) -> Workload {
@@ -205,24 +221,14 @@ fn run(options: Options) -> Text {
     :shading(rose, shading) => {
       report.shading(farm, largest_pairs(farm, load_rose(rose, options.spread), shading.top))
     }
-    :rank(forecast, names, service) => {
-      shifts = load_forecast(forecast, options.spread)
-      request = load_request(names, service, farm, shifts)
-      service_ranking(without_down(farm, service.down, request), shifts, request)
+    :rank(forecast, names, given) => {
+      service = load_service(farm, forecast, options.spread, names, given)
+      service_ranking(service.farm, service.shifts, service.request)
     }
-    :plan(forecast, names, service) => {
-      shifts = load_forecast(forecast, options.spread)
-      request = load_request(names, service, farm, shifts)
-      rest = without_down(farm, service.down, request)
-      service_plan(rest, shifts, request) catch NoRoom(no_room) {
-        has_limits = service.jobs is not none or service.max_wind is not none
-        message = if has_limits {
-          report.what_to_drop(rest, no_room)
-        } else {
-          report.too_few_crews(no_room)
-        }
-
-        fail NoPlan { message }
+    :plan(forecast, names, given) => {
+      service = load_service(farm, forecast, options.spread, names, given)
+      service_plan(service.farm, service.shifts, service.request) catch NoRoom(no_room) {
+        fail NoPlan { message: report.refusal(service.farm, service.request, no_room) }
       }
     }
   }

@@ -5,6 +5,7 @@ import ./farm { Farm }
 import ./plan { CostedPlan }
 import ./planner { NoRoom }
 import ./ranking { Ranking }
+import ./request { Request }
 import ./shading { Pair }
 import ./shift { Shift }
 
@@ -97,13 +98,18 @@ fn shift_row(farm: Farm, shift: Shift, stopped: [Size], cost: F64) -> List<Text>
   [shift.name, "{names.size} of {shift.crews}", number(cost, 0), listed]
 }
 
-pub fn what_to_drop(farm: Farm, no_room: NoRoom) -> Text {
+// Says why there's no plan.
+pub fn refusal(farm: Farm, request: Request, no_room: NoRoom) -> Text {
+  if request.mentions_limits() { what_to_drop(farm, no_room) } else { too_few_crews(no_room) }
+}
+
+fn what_to_drop(farm: Farm, no_room: NoRoom) -> Text {
   names = no_room.turbines.map(turbine => farm.turbines[turbine].name)
   "the crews and limits leave no room for {no_room.excess} of these: {names.join(", ")}"
 }
 
 // This is for a request with no limits, where any of its turbines could be the one to drop.
-pub fn too_few_crews(no_room: NoRoom) -> Text {
+fn too_few_crews(no_room: NoRoom) -> Text {
   needed = no_room.turbines.size
   "{needed} turbines await service, but the crews can only do {needed - no_room.excess}"
 }

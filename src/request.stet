@@ -11,6 +11,10 @@ pub data Request { names: List<Text>, rows: List<Limits> = [], max_wind: Speed? 
 
 pub fn Request.all_names(self) -> List<Text> { @names + @rows.map(row => row.turbine) }
 
+// The operator gave a jobs file or --max-wind, whether or not that closes any shift. A jobs file
+// always has a row.
+pub fn Request.mentions_limits(self) -> Bool { not @rows.is_empty() or @max_wind is not none }
+
 // No limit is broken if the turbine with this name stops in the shift, which has this index.
 pub spec fn Request.is_kept_by(self, name: Str, index: Int, shift: Shift) -> Bool {
   (every wind in shift.winds {
