@@ -3,12 +3,10 @@ import ./blame { Blame }
 import ./distant { Distant }
 import ./fan { Block, Fan }
 import ./flow { operate, slowed }
-import ./row { Row, lanes, scaled_onto, total, zeros }
+import ./row { Row, lanes, max_rows, scaled_onto, total, zeros }
 import ./site { Site }
 import ./workers { make_room }
 
-// A turbine's sums for this many rows stay in registers.
-const max_rows = 4
 pub const band_lanes = max_rows * lanes
 
 // This many turbines' rows stay in the fastest cache.

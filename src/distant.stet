@@ -12,7 +12,7 @@ import ./cones { Cones, Keys }
 import ./fan { Block, Fan, Turn }
 import ./offsets { Offsets }
 import ./overlap { Offset }
-import ./row { Row, lanes, least_of, scaled_onto, zeros }
+import ./row { Row, lanes, least_of, max_rows, scaled_onto, zeros }
 import ./site { Site }
 
 // The depths at which wakes are summed. A depth is how much a cone has widened since the front of
@@ -374,20 +374,20 @@ inline fn sixth_power(x: F32) -> F32 { (x * x * x) * (x * x * x) }
 // `rows` rows for each slot, which for one beyond the horizon are the squared deficits that it
 // casts.
 pub fn Distant.sum_into(self, edit casts: [Row], rows: Size) {
-  require 1 <= rows <= 4
+  require 1 <= rows <= max_rows
 
   // No turbine outside the block is slowed.
   claim same_outside(casts, old casts, @block.start * rows, @block.end * rows)
 
-  var faint = List<u32>()
+  var doubtful = List<u32>()
   match rows {
-    1 => @sum_rows<1>(edit casts, edit faint)
-    2 => @sum_rows<2>(edit casts, edit faint)
-    3 => @sum_rows<3>(edit casts, edit faint)
-    else => @sum_rows<4>(edit casts, edit faint)
+    1 => @sum_rows<1>(edit casts, edit doubtful)
+    2 => @sum_rows<2>(edit casts, edit doubtful)
+    3 => @sum_rows<3>(edit casts, edit doubtful)
+    else => @sum_rows<max_rows>(edit casts, edit doubtful)
   }
 
-  for member in faint { @sum_one_by_one(member, edit casts, rows) }
+  for member in doubtful { @sum_one_by_one(member, edit casts, rows) }
 }
 
 spec fn same_outside(rows: [Row], others: [Row], from: Int, to: Int) -> Bool {
@@ -398,10 +398,17 @@ spec fn same_outside(rows: [Row], others: [Row], from: Int, to: Int) -> Bool {
 // Less than this share of a sum could be nothing but the rounding of some thousands of wakes.
 const least_left: F32 = 1.0 / 4096.0
 
-// Wakes that were added and taken off again leave some rounding, which the square root of a faint
-// sum would magnify, and which is enough to stall a turbine at its table's first speed. That's
-// rare, and the members where it could matter are listed in `faint`.
-simd fn Distant.sum_rows<n>(self, edit casts: [Row], edit faint: List<u32>) {
+// Wakes that were added and taken off again leave rounding in what's `left`, in proportion to all
+// that `entered`. That matters in two cases:
+// - Under `least_left` of `entered`, there may be no wake at all, and yet the rounding would stall
+//   a turbine at its table's first speed.
+// - The wind is slowed by the square root of `left`, which divides the rounding by that root. Under
+//   the square of `entered`, that makes it more than the wind's own.
+// One test against the sum of the two bounds covers both.
+inline fn is_in_doubt(left: F32, entered: F32) -> Bool { left < entered * (entered + least_left) }
+
+// Lists the members whose sums are in doubt, which is rare.
+simd fn Distant.sum_rows<n>(self, edit casts: [Row], edit doubtful: List<u32>) {
   claim same_outside(casts, old casts, @block.start * n, @block.end * n)
 
   (from, to) = (@block.start * n, @block.end * n)
@@ -412,16 +419,16 @@ simd fn Distant.sum_rows<n>(self, edit casts: [Row], edit faint: List<u32>) {
 
   @crossings[1].sum<n>(edit casts, @shares, (edit rows, member, felt) => {
     edit own = rows[from..to][Int(member) * n..][..n]
-    var faint_lanes = u16(0)
+    var doubtful_lanes = u16(0)
     for row in 0..n {
       entered = own[row]
       var left = zeros
       for k in 0..lanes { left[k] = entered[k] + felt[row][k] }
-      faint_lanes |= masks.bitmask_x16(k => left[k] < entered[k] * (entered[k] + least_left))
+      doubtful_lanes |= masks.bitmask_x16(k => is_in_doubt(left[k], entered[k]))
       own[row] = left
     }
 
-    if faint_lanes != 0 { faint.push(member) }
+    if doubtful_lanes != 0 { doubtful.push(member) }
   })
 }
 
@@ -470,7 +477,7 @@ simd fn Distant.sum_one_by_one(self, member: Size, edit casts: [Row], rows: Size
   claim same_outside(casts, old casts, @block.start * rows, @block.end * rows)
 
   (entering, target) = (@crossings[0], @places[@block.start + member])
-  var felt = [zeros; 4]
+  var felt = [zeros; max_rows]
   for at in 0..entering.count by lanes {
     sources = entering.sources[at..at + lanes]
     var weights = zeros

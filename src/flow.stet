@@ -8,7 +8,7 @@ import ./row { Row, lanes, zeros }
 
 // A change in one wake is faint if it's less than this share of all that the rotor feels. That's an
 // eighth of what adding the wake to the others can lose by rounding.
-pub const faint: F32 = 1.0 / 134_217_728.0
+pub const faint_share: F32 = 1.0 / 134_217_728.0
 
 // Many strong wakes can add up to more than the whole wind. Then the air is still.
 pub inline fn slowed(free: Row, felt: Row) -> Row {

@@ -33,7 +33,9 @@ type Command =
   // a shift in which to service each named turbine
   | plan(forecast: cli.File, names: List<Text>, ServiceOptions)
 
-// Names may be left out only if there's a jobs file.
+// Names may be left out only if there's a jobs file. The parser can't be told that, so Options has
+// a rule for it. The rule's message is worded as the parser's own for too few operands, since it's
+// the same mistake to the operator. The 2 are the forecast and one name.
 fn Command.lacks_turbines(self) -> Bool {
   match self {
     :losses(_) | :shading(_, _) => false

@@ -1,5 +1,5 @@
 // The two ways to pass a change in one turbine's wake on to those behind it.
-import ./flow { faint }
+import ./flow { faint_share }
 import ./reach { Reach, Wake }
 import ./row { Row, higher, highest, minus, zeros }
 
@@ -37,7 +37,7 @@ pub StrongChanges is Passing {
     }
 
     size = highest(higher(change, minus(zeros, change)))
-    if size > 0.0 { reach.each_stronger(slot, faint / size, visit) }
+    if size > 0.0 { reach.each_stronger(slot, faint_share / size, visit) }
   }
 
   // A change is faint beside what the rotor felt when the strengths were found. Stops may have

@@ -6,6 +6,10 @@ pub type Row = [F32; lanes]
 
 pub const zeros: Row = [0.0; lanes]
 
+// The most rows of speeds that a turbine is solved in at once. Its sums for this many stay in
+// registers.
+pub const max_rows = 4
+
 const positions: Row = [
   0.0, 1.0, 2.0, 3.0, 4.0, 5.0, 6.0, 7.0, 8.0, 9.0, 10.0, 11.0, 12.0, 13.0, 14.0, 15.0,
 ]

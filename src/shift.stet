@@ -47,9 +47,13 @@ pub fn staffed(shifts: [Shift]) -> List<Size> {
   List.filled_by(shifts.size, index => Size(index)).filter(index => shifts[index].crews > 0)
 }
 
-// Drops a cost's last 16 bits, which depend on the order that it was added up in. When all run at
-// their rated power, those bits would be all that a large plan's first draft had to go by.
+// A cost's last bits depend on the order that it was added up in. When all run at their rated
+// power, those bits would be all that a large plan's first draft had to go by.
+const unsettled_bits = 16
+
+// Rounds those bits away, by Veltkamp's split. The cost times 2^16 + 1 is too large to hold them,
+// so taking the cost times 2^16 off it again leaves the cost without them.
 fn settled(cost: F64) -> F64 {
-  scaled = cost * 65_537.0
+  scaled = cost * F64((1 << unsettled_bits) + 1)
   scaled - (scaled - cost)
 }

@@ -6,7 +6,7 @@
 // of its wakes are from far away, and differ too little between variants to be added to each.
 import masks
 import ./curve { Curve }
-import ./flow { faint, operate, slowed }
+import ./flow { faint_share, operate, slowed }
 import ./row { Row, higher, lanes, lower, minus, plus, plus_product, scaled_onto, zeros }
 import ./scene { Scene }
 
@@ -181,7 +181,7 @@ inline fn sum_steady(
   var least = zeros, steady = zeros
   for at, source in sources { least = plus_product(least, weights[at], swings[source].low) }
 
-  limit = scaled_onto(zeros, faint, least)
+  limit = scaled_onto(zeros, faint_share, least)
   varying.clear()
   for at, source in sources {
     (weight, swing) = (weights[at], minus(swings[source].high, swings[source].low))
