@@ -1,6 +1,6 @@
 // Finds a cheap plan for more jobs than exact.stet can take. The search has these stages:
 // 1. It drafts the plan that would be cheapest if stops didn't affect each other (assignment.stet).
-//    But a stop lets those behind it make more, and only if they aren't stopped too.
+//    They do, since those behind a stop only make more if they aren't stopped too.
 // 2. It makes moves and swaps, by what the stops cost together, until none saves (exchange.stet).
 // 3. It shakes the plan up many times, and keeps what turns out cheaper (shake.stet).
 // 4. It brings jobs forward to shifts that cost the same (ties.stet).
